@@ -1,0 +1,41 @@
+# Notes
+
+## Open questions
+- **Is a worker's pay in two months one secret, or two?** The brief doesn't say. Pay often stays
+  the same, so if one worker joins a line, February's total less January's is that worker's pay. We
+  took the safer reading: an auditor's totals from all months are tested together, and a card number
+  stands for the same pay in each. That refuses some totals that a test within each month would give.
+- **Should auditors who work together share one history?** The brief protects against one auditor's
+  totals, and so do we. Two auditors who pool their answers can work out a worker's pay, and so can
+  one person with two accounts. So nobody can create their own account.
+- **Should very small groups be refused too?** The brief refuses only what gives one worker's exact
+  pay. So the total of two workers is given, though it's an upper limit on what either earns.
+
+## Rules that always hold
+Who may do what:
+- An **auditor** sees the locked months, how many workers are in each line and grade, and their own
+  questions. They ask for totals. They never see a worker's name, card number or pay, a month that
+  isn't locked, or another auditor's questions.
+- A **clerk** enters and locks each month's list, sees all pay and every auditor's questions, and
+  invites and disables auditors. Clerks don't ask questions.
+- An **admin** does all that a clerk does, gives out roles, and can load the sample factory.
+- Anyone else sees only the sign-in form.
+
+The desk:
+- No combination of one auditor's totals, added, subtracted or scaled, ever gives one worker's pay,
+  even when two questions are sent at once.
+- A total is refused only if it would complete such a combination. A refused question doesn't count
+  against later ones.
+- A refusal depends only on who is in the groups, and never on what anyone is paid.
+- A total is exactly the pay of the workers who are on a ticked line and in a ticked grade.
+- Questions are only asked about a locked list.
+- Every question that's answered or refused goes in the history, under the name of whoever asked
+  it, and is never changed or removed.
+
+The lists:
+- Only clerks and admins change a list.
+- A month has one list, and a card number is on it once.
+- A locked list is never changed, unlocked or deleted, by anyone.
+- Nobody locks a list that has changed since they last saw it.
+
+## Other rules
