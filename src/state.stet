@@ -1,8 +1,10 @@
 // What the server saves, and the rules that every change has to follow.
 import time { YearMonth }
 import server/members
+import server/private_rows { Private }
 import server/saved_state
 import server/store
+import ../share/wages { Card, Grade, Line, Pay, Worker, WorkerName }
 import ./roles { Role }
 
 // A form shows the message that follows each `where`.
@@ -12,9 +14,18 @@ pub type UserName = Text
 // One month's list of workers. `version` is new each time that the list changes.
 pub data Payroll { version: Text }
 
+// A worker is saved in two halves. Only the place has any part in deciding what's refused.
+pub data Place { line: Line, grade: Grade }
+pub data Payslip { name: WorkerName, pay: Pay }
+
+// The owner of every payslip's row.
+pub const payroll_office = "payroll office"
+
 pub type State {
   pub names: store.Table<Text, UserName> = store.Table(),  // by account id
   pub payrolls: store.Table<YearMonth, Payroll> = store.Table(),
+  pub places: store.Table<(YearMonth, Card), Place> = store.Table(),
+  pub payslips: store.Table<(YearMonth, Card), Private<Payslip>> = store.Table(),
 }
 
 pub State is store.Tables
@@ -38,14 +49,40 @@ pub State is saved_state.Stored {
   // This runs after every change, whichever mutation made it. If a rule is broken, nothing is
   // saved.
   fn rules(before: State, after: State, edit tx: saved_state.Tx) {
-    State { names, payrolls } = after
+    State { names, payrolls, places, payslips } = after
     is_staff = tx.role >= Role.clerk.rank()
 
     only_own_name = names.all_changes(before.names, (member_id, _, _) => member_id == tx.user_id)
     tx.guard_rule("only staff can set someone else's name", only_own_name or is_staff)
 
     same_lists = payrolls.all_changes(before.payrolls, (_, _, _) => false)
+      and places.all_changes(before.places, (_, _, _) => false)
+      and payslips.all_changes(before.payslips, (_, _, _) => false)
     kept_by_staff = tx.keeps_rule("only staff can change a list", is_staff or same_lists)
     proved require kept_by_staff
   }
+
+  fn invariants(before: State, after: State, edit checks: saved_state.Checks) {
+    State { places, payslips, .. } = after
+    is_whole = places.all_changes(
+      before.places,
+      (key, _, _) => places.has(key) == payslips.has(key),
+    ) and payslips.all_changes(before.payslips, (key, _, _) => places.has(key) == payslips.has(key))
+    checks.guard_rule("every worker has a place and a payslip", is_whole)
+  }
+}
+
+pub fn State.cards_in(self, month: YearMonth) -> List<Card> {
+  @places.all().under(month).keys().map(key => key.1)
+}
+
+pub fn State.put_worker(edit self, month: YearMonth, worker: Worker) {
+  Worker { card, name, line, grade, pay } = worker
+  @places.put((month, card), Place { line, grade })
+  @payslips.put((month, card), Private(payroll_office, Payslip { name, pay }))
+}
+
+pub fn State.remove_worker(edit self, month: YearMonth, card: Card) {
+  @places.remove((month, card))
+  @payslips.remove((month, card))
 }

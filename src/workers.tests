@@ -1,0 +1,88 @@
+import server/scenarios { TestClient }
+import ../share/wages { Grade, Pay }
+import ./account { joined }
+import ./main { play }
+import ./months { february, january, new_clerk }
+
+with scenarios
+
+pub fn worker(card: Card, line: Line, grade: Grade, pay: Pay) -> Worker {
+  name = WorkerName.of("Worker {card.trim()}") else panic("that's short")
+  Worker { card, name, line, grade, pay }
+}
+
+pub fn start_with(clerk: TestClient, month: YearMonth, workers: [Worker]) {
+  clerk.send(Server.months.start(month))
+  for typed in workers { clerk.send(Server.workers.add(month, typed)) }
+}
+
+test "a card is on a month's list once, however it's typed" {
+  play(() => {
+    rina = new_clerk()
+    start_with(rina, january, [worker("k1", "Cutting", 4, 12_500)])
+    expect rina.send(Server.workers.add(january, worker(" K1 ", "Sewing", 3, 13_000))) fails e
+      and e.message == "Card K1 is already on this list."
+
+    start_with(rina, february, [worker("K1", "Sewing", 3, 13_000)])
+    expect rina.send(Server.workers.list(january)).map(it => it.pay) == [12_500]
+  })
+}
+
+test "a line keeps one spelling, which its only worker can correct" {
+  play(() => {
+    rina = new_clerk()
+    first = worker("1", "sewing a", 4, 12_500)
+    start_with(rina, january, [first])
+    _ = rina.send(Server.workers.update(january, "1", Edit.of(first, Worker {
+      ..first,
+      line: "Sewing A",
+    })))
+
+    rina.send(Server.workers.add(january, worker("2", " SEWING A ", 4, 12_500)))
+    expect rina.send(Server.workers.list(january)).map(it => it.line) == ["Sewing A", "Sewing A"]
+  })
+}
+
+test "a clerk can't overwrite or remove a worker whom another has just changed" {
+  play(() => {
+    (rina, tariq, seen) = (new_clerk(), new_clerk("tariq"), worker("1", "Cutting", 4, 12_500))
+    start_with(rina, january, [seen])
+    raised = Worker { ..seen, pay: 14_000 }
+    _ = tariq.send(Server.workers.update(january, "1", Edit.of(seen, raised)))
+
+    lowered = Edit.of(seen, Worker { ..seen, pay: 12_000 })
+    expect rina.send(Server.workers.update(january, "1", lowered)) fails _
+    expect rina.send(Server.workers.remove(january, Seen.of(seen))) fails _
+    expect rina.send(Server.workers.list(january)) == [raised]
+
+    tariq.send(Server.workers.remove(january, Seen.of(raised)))
+    expect rina.send(Server.workers.update(january, "1", lowered)) fails e
+      and e.message == "That worker has been removed from the list."
+  })
+}
+
+test "an edit can't take over another worker's card" {
+  play(() => {
+    rina = new_clerk()
+    (first, second) = (worker("1", "Cutting", 4, 12_500), worker("2", "Cutting", 4, 13_000))
+    start_with(rina, january, [first, second])
+    _ = rina.send(Server.workers.update(january, "1", Edit.of(first, Worker {
+      ..first,
+      card: "2",
+    })))
+
+    expect rina.send(Server.workers.list(january)) == [first, second]
+  })
+}
+
+test "an auditor can't read or change a list" {
+  play(() => {
+    (ann, saved) = (joined("ann"), worker("1", "Cutting", 4, 12_500))
+    start_with(new_clerk(), january, [saved])
+    expect ann.send(Server.workers.list(january)) fails e and e.kind is :forbidden
+    expect ann.send(Server.workers.add(january, saved)) fails e and e.kind is :forbidden
+    expect ann.send(Server.workers.update(january, "1", Edit.of(saved, saved))) fails e
+      and e.kind is :forbidden
+    expect ann.send(Server.workers.remove(january, Seen.of(saved))) fails e and e.kind is :forbidden
+  })
+}
