@@ -44,3 +44,4 @@ The lists:
 - A card number has up to 20 English letters, digits or dashes, and is saved in capitals. 042 and 42
   are different cards. To correct one, remove the worker and add them again.
 - A line that differs from one on the list only in its capitals is taken to be that line.
+- A list needs at least two workers to be locked. Until it's locked, it can be deleted.

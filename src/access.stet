@@ -5,10 +5,20 @@ import time { YearMonth }
 import server/backend { Staff }
 import server/private_rows
 import ../share/wages { Card, Worker }
+import ../share/wording { month_name }
 import ./state { Payroll, State }
 
 pub fn payroll(db: State, _staff: Staff, month: YearMonth) -> Payroll {
   db.payrolls.get(month) else fail calls.not_found("There's no list for that month.")
+}
+
+pub fn open_payroll(db: State, staff: Staff, month: YearMonth) -> Payroll {
+  found = payroll(db, staff, month)
+  if found.lock is not none {
+    fail calls.forbidden("The list for {month_name(month)} is locked, so it can't be changed.")
+  }
+
+  found
 }
 
 // Only the server's sign-in code can make a `Staff`, so an auditor's call never gets here.

@@ -1,17 +1,40 @@
-// The months that clerks keep lists for.
-import calls
+// The months that clerks keep lists for. A list is open until it's locked, which is for good.
+import calls { Seen }
 import time { YearMonth }
 import server/backend { Staff, Tx }
-import ./state { Payroll, State }
+import ../share/wages { Taka }
+import ./access
+import ./account
+import ./state { Lock, Payroll, State }
 
-pub data MonthSummary { key month: YearMonth }
-
-// Gives the latest month first.
-export query list(_: Staff, db: State) -> List<MonthSummary> {
-  db.payrolls.all().reversed().keys().map(month => MonthSummary { month })
+// A clerk passes this back to lock or delete a list. It has the list's version, so that's refused
+// if anything has changed since they saw it.
+pub data MonthSummary {
+  key month: YearMonth,
+  version: Text,
+  head_count: Int,
+  total: Taka,
+  lock: ShownLock?,
 }
 
-export mutation start(_: Staff, edit db: State, edit tx: Tx, month: YearMonth) {
+pub data ShownLock { clerk: Text, at: Moment }
+
+// Gives the latest month first.
+export query list(staff: Staff, db: State) -> List<MonthSummary> {
+  db.payrolls.all().reversed().keys().map(month => summarize(db, staff, month))
+}
+
+export query summary(staff: Staff, db: State, month: YearMonth) -> MonthSummary {
+  summarize(db, staff, month)
+}
+
+export mutation start(
+  staff: Staff,
+  edit db: State,
+  edit tx: Tx,
+  month: YearMonth,
+  copy_of: YearMonth?,
+) {
   if month > factory_month(tx.now) {
     fail calls.invalid("That month hasn't begun yet.", field: "month")
   }
@@ -20,7 +43,47 @@ export mutation start(_: Staff, edit db: State, edit tx: Tx, month: YearMonth) {
     fail calls.invalid("That month already has a list.", field: "month")
   }
 
+  if copy_of is some(source) {
+    _ = access.payroll(db, staff, source)
+    for worker in access.workers(db, staff, source) { db.put_worker(month, worker) }
+  }
+
   db.payrolls.insert(month, Payroll { version: tx.new_id() })
+}
+
+export mutation lock(staff: Staff, edit db: State, edit tx: Tx, seen: Seen<MonthSummary>) {
+  month = seen.value.month
+  var payroll = access.open_payroll(db, staff, month)
+  current = summarize(db, staff, month)
+  seen.check_unchanged(current, message: has_changed)
+  if current.head_count < 2 {
+    fail calls.invalid("Add at least two workers before you lock it.")
+  }
+
+  payroll.lock = Lock { clerk_id: staff.id, at: tx.now }
+  db.payrolls.put(month, payroll)
+}
+
+export mutation delete(staff: Staff, edit db: State, seen: Seen<MonthSummary>) {
+  month = seen.value.month
+  _ = access.open_payroll(db, staff, month)
+  seen.check_unchanged(summarize(db, staff, month), message: has_changed)
+  for card in db.cards_in(month) { db.remove_worker(month, card) }
+  db.payrolls.remove(month)
+}
+
+const has_changed = "This list has changed since you saw it. Check it, and then try again."
+
+fn summarize(db: State, staff: Staff, month: YearMonth) -> MonthSummary {
+  payroll = access.payroll(db, staff, month)
+  workers = access.workers(db, staff, month)
+  MonthSummary {
+    month,
+    version: payroll.version,
+    head_count: workers.size,
+    total: workers.sum(worker => worker.pay),
+    lock: payroll.lock.map(it => ShownLock { clerk: account.name_of(db, it.clerk_id), at: it.at }),
+  }
 }
 
 // Bangladesh is six hours ahead of UTC all year.

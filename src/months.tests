@@ -1,8 +1,12 @@
+import calls { Edit }
+import tasks
 import test_tabs { css }
 import server/scenarios { TestClient, anonymous }
-import ./account { joined }
+import ../share/wages { Worker }
+import ./account { joined, signed_in }
 import ./main { play }
 import ./people { invited }
+import ./workers { start_with, worker }
 
 // A scene starts on 1 March 2027.
 pub const january = YearMonth { year: 2027, month: 1 }
@@ -10,17 +14,104 @@ pub const february = YearMonth { year: 2027, month: 2 }
 
 pub fn new_clerk(name: Str = "rina") -> TestClient { invited(name, :clerk).0 }
 
+pub fn lock_with(clerk: TestClient, month: YearMonth, workers: [Worker]) {
+  start_with(clerk, month, workers)
+  clerk.send(Server.months.lock(seen_by(clerk, month)))
+}
+
+pub fn seen_by(clerk: TestClient, month: YearMonth) -> Seen<MonthSummary> {
+  Seen.of(clerk.send(Server.months.summary(month)))
+}
+
+pub fn two_cutters() -> List<Worker> {
+  [worker("1", "Cutting", 4, 12_500), worker("2", "Cutting", 4, 13_100.50)]
+}
+
 test "a month begins at midnight in Dhaka" {
   expect time.parse("2027-01-31T17:59:59Z").map(now => factory_month(now)) == january
   expect time.parse("2027-01-31T18:00:00Z").map(now => factory_month(now)) == february
 }
 
-test "only staff can start a month or list the months" with scenarios {
+test "only staff can see, start, lock or delete a month" with scenarios {
   play(() => {
-    auditor = joined("ann")
-    expect auditor.send(Server.months.start(january)) fails e and e.kind is :forbidden
+    (auditor, rina) = (joined("ann"), new_clerk())
+    start_with(rina, february, two_cutters())
+    seen = seen_by(rina, february)
+    expect auditor.send(Server.months.lock(seen)) fails e and e.kind is :forbidden
+    expect auditor.send(Server.months.delete(seen)) fails e and e.kind is :forbidden
+    expect auditor.send(Server.months.summary(february)) fails e and e.kind is :forbidden
+    expect auditor.send(Server.months.start(january, none)) fails e and e.kind is :forbidden
     expect auditor.send(Server.months.list()) fails e and e.kind is :forbidden
     expect anonymous().send(Server.months.list()) fails e and e.kind is :signed_out
+  })
+}
+
+test "nobody can change a locked list, not even an admin" with scenarios {
+  play(() => {
+    (admin, first) = (signed_in("admin"), copy two_cutters()[0])
+    lock_with(new_clerk(), january, two_cutters())
+    raise = Edit.of(first, Worker { ..first, pay: 20_000 })
+    replies = [
+      admin.post_call(Server.workers.add(january, worker("3", "Cutting", 4, 12_500))),
+      admin.post_call(Server.workers.update(january, "1", raise)),
+      admin.post_call(Server.workers.remove(january, Seen.of(first))),
+      admin.post_call(Server.months.lock(seen_by(admin, january))),
+      admin.post_call(Server.months.delete(seen_by(admin, january))),
+    ]
+
+    expect replies.all(reply => reply.contains("The list for January 2027 is locked"))
+    expect admin.send(Server.workers.list(january)) == two_cutters()
+  })
+}
+
+test "a list isn't locked or deleted if even a name has changed since it was seen" with scenarios {
+  play(() => {
+    (rina, tariq, first) = (new_clerk(), new_clerk("tariq"), copy two_cutters()[0])
+    start_with(rina, january, two_cutters())
+    seen = seen_by(rina, january)
+    renamed = Edit.of(first, Worker { ..first, name: "Shirin" })
+    _ = tariq.send(Server.workers.update(january, "1", renamed))
+    expect rina.send(Server.months.lock(seen)) fails e and e.message.contains("has changed")
+    expect rina.send(Server.months.delete(seen)) fails e and e.message.contains("has changed")
+  })
+}
+
+test "if one clerk locks a list as another adds to it, just one succeeds" with scenarios {
+  play(() => {
+    (rina, tariq) = (new_clerk(), new_clerk("tariq"))
+    start_with(rina, january, two_cutters())
+    late = worker("3", "Cutting", 4, 12_500)
+    requests = [
+      rina.new_call(Server.months.lock(seen_by(rina, january))),
+      tariq.new_call(Server.workers.add(january, late)),
+    ]
+
+    order = each([0, 1], [1, 0])
+    replies = tasks.map_index(2, i => requests[order[i]].send())
+    expect replies.count(reply => reply.status() < 300) == 1
+    after = rina.send(Server.months.summary(january))
+    expect after.head_count == if after.lock is none { 3 } else { 2 }
+  })
+}
+
+test "a list of one worker can't be locked" with scenarios {
+  play(() => {
+    expect lock_with(new_clerk(), january, two_cutters()[..1]) fails e
+      and e.message.contains("at least two workers")
+  })
+}
+
+test "a list can begin as a copy of another, and deleting it leaves nothing behind" with scenarios {
+  play(() => {
+    rina = new_clerk()
+    lock_with(rina, january, two_cutters())
+    rina.send(Server.months.start(february, january))
+    expect rina.send(Server.workers.list(february)) == two_cutters()
+
+    rina.send(Server.months.delete(seen_by(rina, february)))
+    rina.send(Server.months.start(february, none))
+    expect rina.send(Server.months.list()).map(it => (it.head_count, it.total))
+      == [(0, 0), (2, 25_600.50)]
   })
 }
 

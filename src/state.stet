@@ -12,7 +12,8 @@ pub type UserName = Text
   where not it.is_blank() and it.char_count() <= 100, "Enter a name of up to 100 characters."
 
 // One month's list of workers. `version` is new each time that the list changes.
-pub data Payroll { version: Text }
+pub data Payroll { version: Text, lock: Lock? = none }
+pub data Lock { clerk_id: Text, at: Moment }
 
 // A worker is saved in two halves. Only the place has any part in deciding what's refused.
 pub data Place { line: Line, grade: Grade }
@@ -60,6 +61,12 @@ pub State is saved_state.Stored {
       and payslips.all_changes(before.payslips, (_, _, _) => false)
     kept_by_staff = tx.keeps_rule("only staff can change a list", is_staff or same_lists)
     proved require kept_by_staff
+
+    stays_locked = payrolls.all_old_rows(before.payrolls, payroll => payroll.lock is none)
+      and places.all_changes(before.places, (key, _, _) => not before.is_locked(key.0))
+      and payslips.all_changes(before.payslips, (key, _, _) => not before.is_locked(key.0))
+    kept_locked = tx.keeps_rule("a locked list is never changed, unlocked or deleted", stays_locked)
+    proved require kept_locked
   }
 
   fn invariants(before: State, after: State, edit checks: saved_state.Checks) {
@@ -70,6 +77,10 @@ pub State is saved_state.Stored {
     ) and payslips.all_changes(before.payslips, (key, _, _) => places.has(key) == payslips.has(key))
     checks.guard_rule("every worker has a place and a payslip", is_whole)
   }
+}
+
+pub fn State.is_locked(self, month: YearMonth) -> Bool {
+  @payrolls.get(month) is some(payroll) and payroll.lock is not none
 }
 
 pub fn State.cards_in(self, month: YearMonth) -> List<Card> {

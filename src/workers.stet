@@ -60,7 +60,7 @@ export mutation remove(
 
 // Every change to a list's workers starts here.
 pub fn begin_change(edit db: State, edit tx: Tx, staff: Staff, month: YearMonth) {
-  var payroll = access.payroll(db, staff, month)
+  var payroll = access.open_payroll(db, staff, month)
   payroll.version = tx.new_id()
   db.payrolls.put(month, payroll)
 }

@@ -12,7 +12,7 @@ pub fn worker(card: Card, line: Line, grade: Grade, pay: Pay) -> Worker {
 }
 
 pub fn start_with(clerk: TestClient, month: YearMonth, workers: [Worker]) {
-  clerk.send(Server.months.start(month))
+  clerk.send(Server.months.start(month, none))
   for typed in workers { clerk.send(Server.workers.add(month, typed)) }
 }
 

@@ -13,6 +13,15 @@ view MonthsScreen() at "/months" in Shell {
   </ul>
   <form class="card short-form" on.submit={await Server.months.start(form)}>
     <Field label="Month" name="month" type="month" placeholder="2027-01" required/>
+    <label>
+      "Begin with"
+      <select name="copy_of">
+        <option value="">"An empty list"</option>
+        for summary in @summaries {
+          <option value={summary.month}>"A copy of {month_name(summary.month)}"</option>
+        }
+      </select>
+    </label>
     <button class="primary">"Start the list"</button>
   </form>
 }
