@@ -45,3 +45,5 @@ The lists:
   are different cards. To correct one, remove the worker and add them again.
 - A line that differs from one on the list only in its capitals is taken to be that line.
 - A list needs at least two workers to be locked. Until it's locked, it can be deleted.
+- Ticking the same lines and grades again brings back the earlier entry, and adds none.
+- A group with nobody in it is turned away, and isn't recorded.

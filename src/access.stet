@@ -4,9 +4,14 @@ import calls
 import time { YearMonth }
 import server/backend { Staff }
 import server/private_rows
-import ../share/wages { Card, Worker }
+import ../share/headcount { Headcount }
+import ../share/wages { Card, Taka, Worker }
 import ../share/wording { month_name }
+import ./judging
+import ./roles { Role }
 import ./state { Payroll, State }
+
+// ## Clerks and admins
 
 pub fn payroll(db: State, _staff: Staff, month: YearMonth) -> Payroll {
   db.payrolls.get(month) else fail calls.not_found("There's no list for that month.")
@@ -32,4 +37,34 @@ pub fn worker(db: State, _staff: Staff, month: YearMonth, card: Card) -> Worker?
 // Gives them in the order of their card numbers.
 pub fn workers(db: State, staff: Staff, month: YearMonth) -> List<Worker> {
   db.cards_in(month).map(card => worker(db, staff, month, card) else panic("it has a payslip"))
+}
+
+// ## Auditors
+
+pub fn check_is_auditor(rank: Int) {
+  if rank >= Role.clerk.rank() { fail calls.forbidden("Only auditors ask questions.") }
+}
+
+// An open list is refused just as a missing one is.
+pub fn headcount(db: State, month: YearMonth) -> Headcount {
+  if not db.is_locked(month) {
+    fail calls.not_found("There's no locked list for that month.")
+  }
+
+  Headcount.of(db.places.all().under(month).values().map(place => (place.line, place.grade)))
+}
+
+// This is the only way from payslips to an auditor, so it only adds up a group that's in their
+// history as answered.
+pub fn add_up(db: State, auditor_id: Str, number: Int) -> Taka? {
+  claim if result is not none { db.questions.row((auditor_id, number))?.verdict == :answered }
+
+  question = try db.questions.get((auditor_id, number))
+  if question.verdict is not :answered { return none }
+
+  reader = private_rows.read_as(state.payroll_office)
+  judging.group_of(db.places, question.selection).keys().sum(card => {
+    stored = db.payslips.get((question.selection.month, card)) else panic("it has a payslip")
+    stored.read(reader)?.pay else panic("payslips are the payroll office's")
+  })
 }

@@ -17,8 +17,8 @@ import ./people
 import ./routes
 import ./state { database }
 
-// Only this can look inside a payslip.
-claim never uses private_rows.read_as except [access.worker]
+// Only these can look inside a payslip.
+claim never uses private_rows.read_as except [access.worker, access.add_up]
 
 fn main() {
   system.private_file_modes()  // so that this machine's other users can't read what it saves

@@ -1,10 +1,13 @@
 // What the server saves, and the rules that every change has to follow.
+import big { Integer }
 import time { YearMonth }
 import server/members
 import server/private_rows { Private }
 import server/saved_state
 import server/store
-import ../share/wages { Card, Grade, Line, Pay, Worker, WorkerName }
+import ../share/selection { Selection }
+import ../share/wages { Card, Grade, Line, Pay, Taka, Worker, WorkerName }
+import ./judging
 import ./roles { Role }
 
 // A form shows the message that follows each `where`.
@@ -22,11 +25,34 @@ pub data Payslip { name: WorkerName, pay: Pay }
 // The owner of every payslip's row.
 pub const payroll_office = "payroll office"
 
+// A question's total is saved apart from it, so that judging later questions never meets an amount.
+pub data Question {
+  selection: Selection,
+  has_every_line: Bool,
+  has_every_grade: Bool,
+  head_count: Int,
+  asked_at: Moment,
+  verdict: Verdict,
+}
+
+// A refusal keeps the steps that would have led to one worker's pay.
+pub type Verdict = answered | refused(List<Step>)
+
+// Add a question's total this many times. The number is none for the refused question itself.
+pub data Step { earlier_number: Int?, times: Integer }
+
+pub type Places = store.Table<(YearMonth, Card), Place>
+
+// Each auditor's questions are numbered from 1, and the key is the auditor's id and that number.
+pub type Questions = store.Table<(Text, Int), Question>
+
 pub type State {
   pub names: store.Table<Text, UserName> = store.Table(),  // by account id
   pub payrolls: store.Table<YearMonth, Payroll> = store.Table(),
-  pub places: store.Table<(YearMonth, Card), Place> = store.Table(),
+  pub places: Places = store.Table(),
   pub payslips: store.Table<(YearMonth, Card), Private<Payslip>> = store.Table(),
+  pub questions: Questions = store.Table(),
+  pub totals: store.Table<(Text, Int), Private<Taka>> = store.Table(),  // owned by the auditor
 }
 
 pub State is store.Tables
@@ -50,7 +76,7 @@ pub State is saved_state.Stored {
   // This runs after every change, whichever mutation made it. If a rule is broken, nothing is
   // saved.
   fn rules(before: State, after: State, edit tx: saved_state.Tx) {
-    State { names, payrolls, places, payslips } = after
+    State { names, payrolls, places, payslips, questions, totals } = after
     is_staff = tx.role >= Role.clerk.rank()
 
     only_own_name = names.all_changes(before.names, (member_id, _, _) => member_id == tx.user_id)
@@ -67,6 +93,33 @@ pub State is saved_state.Stored {
       and payslips.all_changes(before.payslips, (key, _, _) => not before.is_locked(key.0))
     kept_locked = tx.keeps_rule("a locked list is never changed, unlocked or deleted", stays_locked)
     proved require kept_locked
+
+    is_fixed = questions.all_old_rows(before.questions, _ => false)
+      and totals.all_old_rows(before.totals, _ => false)
+    kept_history = tx.keeps_rule("the history is never changed or removed", is_fixed)
+    proved require kept_history
+
+    asked_properly = questions.all_changes(before.questions, (key, _, question) => {
+      asked = question else return true
+      key.0 == tx.user_id and not is_staff and before.is_locked(asked.selection.month)
+    })
+
+    kept_asking =
+      tx.keeps_rule("only an auditor asks, in their own name, about a locked list", asked_properly)
+    proved require kept_asking
+
+    only_answers = totals.all_changes(before.totals, (key, _, total) => {
+      total?.owner == key.0 and questions.get(key)?.verdict == :answered
+    })
+
+    tx.guard_rule("a total is only saved for the auditor whose question it answers", only_answers)
+
+    // Lists that have been asked about are locked, so only a new answer could break this.
+    hides_everyone = questions.all_changes(before.questions, (key, _, question) => {
+      question?.verdict != :answered or judging.is_safe(places, questions, key.0)
+    })
+
+    tx.guard_rule("no combination of an auditor's totals gives one worker's pay", hides_everyone)
   }
 
   fn invariants(before: State, after: State, edit checks: saved_state.Checks) {

@@ -1,15 +1,29 @@
 // These tests break each rule in `State.rules` on purpose. The mutations never do, so nothing else
 // would notice if a rule were weakened or removed.
-import ./months { february, january, two_cutters }
+import ./desk { small_factory, ticks }
+import ./months { february, january }
 import ./workers { worker }
 
-// January is locked, with two workers.
+// January is locked, and Ann has been given the total of the grade 4 cutters.
 fn example() -> State {
   var db = State {}
   lock = Lock { clerk_id: "rina", at: Moment.epoch() }
   db.payrolls.put(january, Payroll { version: "1", lock })
-  for cutter in two_cutters() { db.put_worker(january, cutter) }
+  for member in small_factory() { db.put_worker(january, member) }
+  db.questions.put(("ann", 1), question(ticks(["Cutting"], [4])))
+  db.totals.put(("ann", 1), Private("ann", 25_400.25))
   db
+}
+
+fn question(selection: Selection, verdict: Verdict = :answered) -> Question {
+  Question {
+    selection,
+    has_every_line: false,
+    has_every_grade: false,
+    head_count: 2,
+    asked_at: Moment.epoch(),
+    verdict,
+  }
 }
 
 // Returns whether the rules let someone make this edit to the example.
@@ -46,11 +60,46 @@ test "every worker has a place and a payslip" {
 test "a locked list is never changed, unlocked or deleted" {
   added_or_changed = each(
     worker("9", "Cutting", 4, 12_500),
-    worker("1", "Sewing", 4, 12_500),
-    worker("1", "Cutting", 4, 12_501),
+    worker("C2", "Sewing", 4, 12_500),
+    worker("C2", "Cutting", 4, 12_501),
   )
   expect not is_allowed("root", :admin, db => db.put_worker(january, added_or_changed))
-  expect not is_allowed("root", :admin, db => db.remove_worker(january, "1"))
+  expect not is_allowed("root", :admin, db => db.remove_worker(january, "C2"))
   expect not is_allowed("root", :admin, db => db.payrolls.put(january, Payroll { version: "1" }))
   expect not is_allowed("root", :admin, db => db.payrolls.remove(january))
+}
+
+test "the history is never changed or removed" {
+  other = question(ticks(["Sewing"], [4]))
+  expect not is_allowed("ann", :auditor, db => db.questions.put(("ann", 1), other))
+  expect not is_allowed("root", :admin, db => db.questions.remove(("ann", 1)))
+  expect not is_allowed("ann", :auditor, db => db.totals.put(("ann", 1), Private("ann", 1)))
+}
+
+test "only an auditor asks, in their own name, about a locked list" {
+  (sewing, too_early) =
+    (question(ticks(["Sewing"], [4])), question(ticks(["Sewing"], [4], february)))
+  expect is_allowed("bo", :auditor, db => db.questions.put(("bo", 1), sewing))
+  expect not is_allowed("ann", :auditor, db => db.questions.put(("bo", 1), sewing))
+  expect not is_allowed("bo", :clerk, db => db.questions.put(("bo", 1), sewing))
+  expect not is_allowed("bo", :auditor, db => db.questions.put(("bo", 1), too_early))
+}
+
+test "a total is only saved for the auditor whose question it answers" {
+  (verdict, owner) = (each(Verdict.answered, :refused([])), each("bo", "ann"))
+  is_saved = is_allowed("bo", :auditor, db => {
+    db.questions.put(("bo", 1), question(ticks(["Sewing"], [4]), verdict))
+    db.totals.put(("bo", 1), Private(owner, 26_800))
+  })
+
+  expect is_saved == (verdict is :answered and owner == "bo")
+}
+
+test "no combination of an auditor's totals gives one worker's pay" {
+  cutting = ticks(["Cutting"], [1, 4])
+  expect not is_allowed("ann", :auditor, db => db.questions.put(("ann", 2), question(cutting)))
+  expect is_allowed("bo", :auditor, db => db.questions.put(("bo", 1), question(cutting)))
+
+  refused = question(cutting, :refused([]))
+  expect is_allowed("ann", :auditor, db => db.questions.put(("ann", 2), refused))
 }

@@ -1,0 +1,65 @@
+// Where auditors ask for totals.
+import calls
+import time { YearMonth }
+import server/backend { Tx, User }
+import server/private_rows { Private }
+import ../share/selection { Selection }
+import ./access
+import ./judging
+import ./state { Question, State }
+
+// The question's number in the auditor's history, and whether it was there already.
+pub data Receipt { number: Int, is_repeat: Bool }
+
+// The test and the save are one transaction, and the store runs one at a time. So of two questions
+// that are sent at once, the second is tested against the first.
+export mutation ask(edit db: State, edit tx: Tx, ticked: Selection) -> Receipt {
+  access.check_is_auditor(tx.role)
+  asked = tidy(db, ticked)
+  if number_of(db, tx.user_id, asked) is some(number) { return Receipt { number, is_repeat: true } }
+
+  question = consider(db, tx.user_id, asked, tx.now)
+  number = db.questions.count_under(tx.user_id) + 1
+  db.questions.insert((tx.user_id, number), question)
+  if access.add_up(db, tx.user_id, number) is some(total) {
+    db.totals.insert((tx.user_id, number), Private(tx.user_id, total))
+  }
+
+  Receipt { number, is_repeat: false }
+}
+
+// Keeps the ticked lines and grades that the month has, once each and in order.
+fn tidy(db: State, ticked: Selection) -> Selection {
+  headcount = access.headcount(db, ticked.month)
+  Selection {
+    month: ticked.month,
+    lines: headcount.lines().filter(line => ticked.lines.has(line)),
+    grades: headcount.grades.filter(grade => ticked.grades.has(grade)),
+  }
+}
+
+// Asking again can't change a verdict, since no list or earlier answer is ever taken back.
+fn number_of(db: State, auditor_id: Str, asked: Selection) -> Int? {
+  for row in db.questions.all().under(auditor_id) {
+    if row.value().selection == asked { return row.key().1 }
+  }
+
+  none
+}
+
+pub fn consider(db: State, auditor_id: Str, asked: Selection, now: Moment) -> Question {
+  headcount = access.headcount(db, asked.month)
+  head_count = headcount.count(asked)
+  if head_count == 0 {
+    fail calls.invalid("Nobody is in that group. Tick a line and a grade that have workers.")
+  }
+
+  Question {
+    selection: asked,
+    has_every_line: asked.lines == headcount.lines(),
+    has_every_grade: asked.grades == headcount.grades,
+    head_count,
+    asked_at: now,
+    verdict: judging.verdict(db.places, db.questions, auditor_id, asked),
+  }
+}
