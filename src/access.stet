@@ -2,14 +2,14 @@
 // functions here that can look inside them.
 import calls
 import time { YearMonth }
-import server/backend { Staff }
+import server/backend { Staff, User }
 import server/private_rows
 import ../share/headcount { Headcount }
 import ../share/wages { Card, Taka, Worker }
 import ../share/wording { month_name }
 import ./judging
 import ./roles { Role }
-import ./state { Payroll, State }
+import ./state { Payroll, Question, State }
 
 // ## Clerks and admins
 
@@ -67,4 +67,30 @@ pub fn add_up(db: State, auditor_id: Str, number: Int) -> Taka? {
     stored = db.payslips.get((question.selection.month, card)) else panic("it has a payslip")
     stored.read(reader)?.pay else panic("payslips are the payroll office's")
   })
+}
+
+// ## The history
+
+fn is_staff(user: User) -> Bool { user.role >= Role.clerk.rank() }
+
+pub fn question_keys(db: State, user: User) -> List<(Text, Int)> {
+  if is_staff(user) { db.questions.all().keys() } else { db.questions.all().under(user.id).keys() }
+}
+
+// Another auditor's question is refused just as a missing one is.
+pub fn question(db: State, user: User, auditor_id: Str, number: Int) -> Question {
+  claim if succeeds { auditor_id == user.id or user.role >= Role.clerk.rank() }
+
+  may_see = is_staff(user) or auditor_id == user.id
+  if may_see and db.questions.get((auditor_id, number)) is some(found) { return found }
+  fail calls.not_found("There's no such question.")
+}
+
+pub fn total(db: State, user: User, auditor_id: Str, number: Int) -> Taka? {
+  claim if result is not none and user.role < Role.clerk.rank() {
+    db.totals.row((auditor_id, number))?.owner == user.id
+  }
+
+  stored = try db.totals.get((auditor_id, number))
+  stored.read(private_rows.read_as(if is_staff(user) { stored.owner } else { user.id }))
 }

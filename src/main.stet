@@ -17,8 +17,8 @@ import ./people
 import ./routes
 import ./state { database }
 
-// Only these can look inside a payslip.
-claim never uses private_rows.read_as except [access.worker, access.add_up]
+// Only these can look inside a payslip or a total.
+claim never uses private_rows.read_as except [access.worker, access.add_up, access.total]
 
 fn main() {
   system.private_file_modes()  // so that this machine's other users can't read what it saves

@@ -1,0 +1,67 @@
+// The questions that have been asked. Auditors see their own, and staff see everyone's.
+import big { Integer }
+import time { YearMonth }
+import server/backend { User }
+import ../share/wages { Taka }
+import ./access
+import ./account
+import ./state { Question, State }
+
+pub data Entry {
+  auditor_id: Text,
+  auditor: Text,
+  number: Int,
+  asked_at: Moment,
+  month: YearMonth,
+  lines: Text,
+  grades: Text,
+  head_count: Int,
+  total: Taka?,  // none if it was refused
+}
+
+// If the question was refused, adding up these terms would have left one worker's pay, or a
+// multiple of it. The first is the question itself.
+pub data Details { entry: Entry, terms: List<Term> }
+pub data Term { times: Integer, entry: Entry }
+
+// Gives the newest first.
+export query list(user: User, db: State) -> List<Entry> {
+  var entries = access.question_keys(db, user).map(key => find(db, user, key.0, key.1))
+  entries.sort_by(entry => (entry.asked_at, entry.number))
+  entries.reversed()
+}
+
+export query details(user: User, db: State, auditor_id: Text, number: Int) -> Details {
+  steps = match access.question(db, user, auditor_id, number).verdict {
+    :answered => []
+    :refused(steps) => steps
+  }
+
+  terms = steps.map(step => Term {
+    times: step.times,
+    entry: find(db, user, auditor_id, step.earlier_number else number),
+  })
+
+  Details { entry: find(db, user, auditor_id, number), terms }
+}
+
+fn find(db: State, user: User, auditor_id: Str, number: Int) -> Entry {
+  question = access.question(db, user, auditor_id, number)
+  Entry {
+    auditor_id,
+    auditor: account.name_of(db, auditor_id),
+    number,
+    asked_at: question.asked_at,
+    month: question.selection.month,
+    lines: if question.has_every_line { "All lines" } else { question.selection.lines.join(", ") },
+    grades: describe_grades(question),
+    head_count: question.head_count,
+    total: access.total(db, user, auditor_id, number),
+  }
+}
+
+fn describe_grades(question: Question) -> Text {
+  if question.has_every_grade { return "All grades" }
+  grades = question.selection.grades.map(grade => "{grade}")
+  if grades.size == 1 { "Grade {grades[0]}" } else { "Grades {grades.join(", ")}" }
+}

@@ -1,0 +1,83 @@
+import server/scenarios { TestClient, kill, start }
+import ../share/selection { Selection }
+import ./account { joined, signed_in }
+import ./desk { small_factory, ticks }
+import ./main { play }
+import ./months { february, january, lock_with, new_clerk }
+import ./people { invited }
+import ./workers { worker }
+
+with scenarios
+
+pub fn ask(auditor: TestClient, ticked: Selection) -> Details {
+  number = auditor.send(Server.desk.ask(ticked)).number
+  auditor.send(Server.history.details(auditor.send(Server.account.me()).id, number))
+}
+
+// Each term's weight and question number.
+fn recipe(refusal: Details) -> List<(Text, Int)> {
+  refusal.terms.map(term => ("{term.times}", term.entry.number))
+}
+
+test "a total has just the workers whose line and grade are both ticked" {
+  play(() => {
+    ann = joined("ann")
+    lock_with(new_clerk(), january, small_factory())
+    entry = ask(ann, ticks(["Sewing", "Cutting"], [3, 4])).entry
+    expect entry.total == 82_150.75 and entry.head_count == 6
+    expect entry.lines == "Cutting, Sewing" and entry.grades == "Grades 3, 4"
+  })
+}
+
+test "a refusal shows the combination that it stopped, and doesn't count against later questions" {
+  play(() => {
+    ann = joined("ann")
+    lock_with(new_clerk(), january, small_factory())
+    expect recipe(ask(ann, ticks(["Cutting"], [1]))) == [("1", 1)]
+    expect ask(ann, ticks(["Cutting"], [1, 3, 4])).entry.total == 46_400.25
+
+    refusal = ask(ann, ticks(["Cutting"], [4]))
+    expect refusal.entry.total is none and recipe(refusal) == [("1", 3), ("-1", 2)]
+
+    // Either refused total would have made this one unsafe.
+    expect ask(ann, ticks(["Cutting", "Sewing"], [1])).entry.total == 40_500
+  })
+}
+
+test "one auditor's totals don't count against another, who can't read them" {
+  play(() => {
+    ((ann, ann_id), bo, rina) = (invited("ann"), joined("bo"), new_clerk())
+    lock_with(rina, january, small_factory())
+    _ = ask(ann, ticks(["Cutting"], [1, 4]))
+    expect ask(bo, ticks(["Cutting"], [4])).entry.total == 25_400.25
+
+    expect bo.send(Server.history.details(ann_id, 1)) fails e and e.kind is :not_found
+    expect bo.send(Server.history.list()).map(entry => entry.auditor) == ["bo"]
+    expect rina.send(Server.history.list()).map(entry => (entry.auditor, entry.total else 0))
+      == [("bo", 25_400.25), ("ann", 46_400.25)]
+  })
+}
+
+test "two months that differ by one newcomer can't be subtracted" {
+  play(() => {
+    (ann, rina) = (joined("ann"), new_clerk())
+    lock_with(rina, january, small_factory())
+    lock_with(rina, february, small_factory() + [worker("S6", "Sewing", 4, 12_750)])
+    expect ask(ann, ticks(["Sewing"], [4])).entry.total == 26_800
+    expect recipe(ask(ann, ticks(["Sewing"], [4], february))) == [("1", 2), ("-1", 1)]
+    expect ask(ann, ticks(["Packing"], [4], february)).entry.total == 25_900
+  })
+}
+
+test "an answer still counts after the server is killed, or its auditor's role changes and back" {
+  play(() => {
+    ((ann, ann_id), admin) = (invited("ann"), signed_in("admin"))
+    lock_with(admin, january, small_factory())
+    _ = ask(ann, ticks(["Cutting"], [1, 4]))
+    kill()
+    start([])
+    admin.send(Server.people.set_role(ann_id, :clerk))
+    admin.send(Server.people.set_role(ann_id, :auditor))
+    expect ask(ann, ticks(["Cutting"], [4])).entry.total is none
+  })
+}
