@@ -64,7 +64,7 @@ pub fn add_up(db: State, auditor_id: Str, number: Int) -> Taka? {
 
   reader = private_rows.read_as(state.payroll_office)
   judging.group_of(db.places, question.selection).keys().sum(card => {
-    stored = db.payslips.get((question.selection.month, card)) else panic("it has a payslip")
+    stored = db.payslips.get((question.selection.month, Card(card))) else panic("it has a payslip")
     stored.read(reader)?.pay else panic("payslips are the payroll office's")
   })
 }

@@ -1,0 +1,102 @@
+// These go through the real server, and so cover the routes that the proof leaves out.
+import server/scenarios { Reply, TestClient, anonymous }
+import server/two_worlds
+import ../share/wages { Grade, Line, Pay, Worker, WorkerName }
+import ./account { joined }
+import ./desk { small_factory, ticks }
+import ./disclosure { Group }
+import ./elimination { model_finds_leak }
+import ./history { ask }
+import ./main { play }
+import ./months { february, january, lock_with, new_clerk, seen_by }
+import ./workers { start_with, worker }
+
+with scenarios
+
+// In both worlds the grade 4 cutters earn 25,400 between them, and nothing else is the same.
+test "an auditor can't tell how a total is shared out, or who its workers are" {
+  set_time_limit(5m)
+  two_worlds.run(play, worlds => {
+    (ann, rina) = (joined("ann"), new_clerk())
+    start_with(rina, january, [])
+    _ = worlds.secretly_either(
+      owner: rina,
+      outsiders: [copy ann, anonymous()],
+      () => add_cutters(rina, "Shirin", 21_000, 12_500, 12_900),
+      () => add_cutters(rina, "Rahima", 30_000, 11_000, 14_400),
+    )
+    rina.send(Server.months.lock(seen_by(rina, january)))
+    expect ask(ann, ticks(["Cutting"], [4])).entry.total == 25_400
+    expect ask(ann, ticks(["Cutting"], [1, 4])).entry.total is none
+  })
+}
+
+fn add_cutters(clerk: TestClient, name: WorkerName, head: Pay, first: Pay, second: Pay) -> Reply {
+  clerk.send(Server.workers.add(january, worker("C1", "Cutting", 1, head)))
+  clerk.send(Server.workers.add(january, worker("C2", "Cutting", 4, first)))
+  clerk.post_call(Server.workers.add(january, Worker {
+    ..worker("C3", "Cutting", 4, second),
+    name,
+  }))
+}
+
+test "an auditor can't tell that a list has been started, or what another auditor has asked" {
+  set_time_limit(5m)
+  two_worlds.run(play, worlds => {
+    (ann, bo, rina) = (joined("ann"), joined("bo"), new_clerk())
+    lock_with(rina, january, small_factory()[..3])
+    _ = worlds.secretly(owner: rina, outsiders: [copy ann, anonymous()], () => {
+      _ = ask(bo, ticks(["Cutting"], [1, 4]))
+      rina.post_call(Server.months.start(february, january))
+    })
+
+    _ = ask(ann, ticks(["Cutting"], [4]))
+    _ = ann.post_call(Server.desk.ask(ticks(["Cutting"], [4], february)))
+  })
+}
+
+// A bit for each of three lines, or of three grades.
+type Bits = Int where 1 <= it <= 7
+data Ticks { lines: Bits, grades: Bits, is_february: Bool }
+
+fn ticked<T: Copy + Owned>(choices: [T], bits: Int) -> List<T> {
+  [0, 1, 2].filter(i => (bits >> i) & 1 == 1).map(i => choices[i])
+}
+
+// By February, C2 has left, C3 has been promoted and S6 has joined.
+fn february_factory() -> List<Worker> {
+  small_factory().filter(it => it.card != "C2" and it.card != "C3")
+    + [worker("C3", "Cutting", 3, 13_900), worker("S6", "Sewing", 4, 12_750)]
+}
+
+test "every verdict and total is the one that a plain model gives" (questions: [Ticks; 16]) {
+  set_time_limit(2m)
+  play(() => {
+    (ann, rina) = (joined("ann"), new_clerk())
+    lock_with(rina, january, small_factory())
+    lock_with(rina, february, february_factory())
+
+    var answered = List<Group>()
+    for question in questions {
+      lines = ticked<Line>(["Cutting", "Packing", "Sewing"], question.lines)
+      grades = ticked<Grade>([1, 3, 4], question.grades)
+      (month, workers) = if question.is_february {
+        (february, february_factory())
+      } else {
+        (january, small_factory())
+      }
+
+      members = workers.filter(it => lines.has(it.line) and grades.has(it.grade))
+      if members.is_empty() { continue }
+
+      group = Set.of(members.map(it => Text(it.card)))
+      total = ask(ann, ticks(lines, grades, month)).entry.total
+      if model_finds_leak(answered + [group]) {
+        expect total is none
+      } else {
+        expect total == members.sum(it => it.pay)
+        answered.push(group)
+      }
+    }
+  })
+}
