@@ -45,7 +45,7 @@ export mutation start(
 
   if copy_of is some(source) {
     _ = access.payroll(db, staff, source)
-    for worker in access.workers(db, staff, source) { db.put_worker(month, worker) }
+    db.put_workers(month, access.workers(db, staff, source))
   }
 
   db.payrolls.insert(month, Payroll { version: tx.new_id() })
@@ -68,7 +68,8 @@ export mutation delete(staff: Staff, edit db: State, seen: Seen<MonthSummary>) {
   month = seen.value.month
   _ = access.open_payroll(db, staff, month)
   seen.check_unchanged(summarize(db, staff, month), message: has_changed)
-  for card in db.cards_in(month) { db.remove_worker(month, card) }
+  _ = db.places.remove_range(:under(month))
+  _ = db.payslips.remove_range(:under(month))
   db.payrolls.remove(month)
 }
 

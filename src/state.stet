@@ -146,6 +146,19 @@ pub fn State.put_worker(edit self, month: YearMonth, worker: Worker) {
   @payslips.put((month, card), Private(payroll_office, Payslip { name, pay }))
 }
 
+pub fn State.put_workers(edit self, month: YearMonth, workers: [Worker]) {
+  for worker in workers {
+    // No other month's list is touched.
+    invariant every key: (YearMonth, Card) {
+      key.0 == month
+        or (@places.row(key) == (old @places).row(key)
+          and @payslips.row(key) == (old @payslips).row(key))
+    }
+
+    @put_worker(month, worker)
+  }
+}
+
 pub fn State.remove_worker(edit self, month: YearMonth, card: Card) {
   @places.remove((month, card))
   @payslips.remove((month, card))
