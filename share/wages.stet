@@ -1,4 +1,5 @@
 // What's known about a worker. A form shows the message that follows each `where`.
+import fields
 
 pub type Taka = Decimal(2)
 
@@ -20,6 +21,7 @@ pub const last_grade = 7
 pub type Grade = Int where 1 <= it <= last_grade, "Enter a grade from 1 to 7."
 
 pub data Worker { card: Card, name: WorkerName, line: Line, grade: Grade, pay: Pay }
+pub Worker is fields.Fields
 
 fn is_card(text: Str) -> Bool {
   1 <= text.size <= 20 and text.bytes.all(c => c is 'a'..='z' | 'A'..='Z' | '0'..='9' | '-')

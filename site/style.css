@@ -25,3 +25,8 @@
 .sign-in-again > .row { order: -1 }
 .sign-in-again::backdrop { background: var(--background) }
 fieldset[name=code] { display: contents }
+
+/* A month's list */
+.new-worker { display: grid; grid-template-columns: repeat(auto-fit, minmax(8rem, 1fr)); align-items: start; max-width: none }
+.new-worker > button { margin-top: 1.6rem; justify-self: stretch }
+@media (min-width: 60rem) { .new-worker { grid-template-columns: 3fr 5fr 4fr 2fr 3fr auto } }

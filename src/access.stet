@@ -6,7 +6,7 @@ import server/backend { Staff, User }
 import server/private_rows
 import ../share/headcount { Headcount }
 import ../share/wages { Card, Taka, Worker }
-import ../share/wording { month_name }
+import ../share/calendar { month_name }
 import ./judging
 import ./roles { Role }
 import ./state { Payroll, Question, State }

@@ -2,6 +2,7 @@
 import calls { Seen }
 import time { YearMonth }
 import server/backend { Staff, Tx }
+import ../share/calendar { factory_month }
 import ../share/wages { Taka }
 import ./access
 import ./account
@@ -85,10 +86,4 @@ fn summarize(db: State, staff: Staff, month: YearMonth) -> MonthSummary {
     total: workers.sum(worker => worker.pay),
     lock: payroll.lock.map(it => ShownLock { clerk: account.name_of(db, it.clerk_id), at: it.at }),
   }
-}
-
-// Bangladesh is six hours ahead of UTC all year.
-pub fn factory_month(now: Moment) -> YearMonth {
-  today = time.date(now + 6h)
-  YearMonth { year: today.year, month: today.month }
 }

@@ -1,10 +1,11 @@
 import calls { Edit }
 import tasks
 import test_tabs { css }
-import server/scenarios { TestClient, anonymous }
+import server/scenarios { TestClient, anonymous, wait }
 import ../share/wages { Worker }
 import ./account { joined, signed_in }
-import ./main { play }
+import ./desk { small_factory }
+import ./main { play, rows }
 import ./people { invited }
 import ./workers { start_with, worker }
 
@@ -25,11 +26,6 @@ pub fn seen_by(clerk: TestClient, month: YearMonth) -> Seen<MonthSummary> {
 
 pub fn two_cutters() -> List<Worker> {
   [worker("1", "Cutting", 4, 12_500), worker("2", "Cutting", 4, 13_100.50)]
-}
-
-test "a month begins at midnight in Dhaka" {
-  expect time.parse("2027-01-31T17:59:59Z").map(now => factory_month(now)) == january
-  expect time.parse("2027-01-31T18:00:00Z").map(now => factory_month(now)) == february
 }
 
 test "only staff can see, start, lock or delete a month" with scenarios {
@@ -115,18 +111,76 @@ test "a list can begin as a copy of another, and deleting it leaves nothing behi
   })
 }
 
-test "a clerk starts each month once, and not before it begins" with scenarios, test_tabs {
+test "a month is started once, and not before it begins" with scenarios {
   play(() => {
-    tab = new_clerk().open_tab("/months")
-    for month in ["2027-01", "2027-03", "2027-01"] {
-      tab.type("Month", month)
-      tab.click("Start the list")
-    }
+    rina = new_clerk()
+    start_with(rina, YearMonth { year: 2027, month: 3 }, [])
+    expect start_with(rina, YearMonth { year: 2027, month: 3 }, []) fails e
+      and e.message == "That month already has a list."
+    expect start_with(rina, YearMonth { year: 2027, month: 4 }, []) fails e
+      and e.message == "That month hasn't begun yet."
+  })
+}
 
-    expect tab.is_visible("That month already has a list.")
-    tab.type("Month", "2027-04")
+// ## Through the page
+
+test "the months are listed with their figures, and a new one can be a copy"
+    with scenarios, test_tabs {
+  play(() => {
+    rina = new_clerk()
+    tab = rina.open_tab("/")
+    expect tab.has_text(css("main"), "There are no lists yet.")
+    lock_with(rina, january, small_factory())
+    tab.reload()
+
+    tab.click("Start a month")
+    expect tab.texts(css("select[name=month] option"))[..3]
+      == ["March 2027", "February 2027", "December 2026"]
+    tab.type(css("[name=month]"), "February 2027")
+    tab.type("Begin with", "A copy of January 2027, with its pay")
     tab.click("Start the list")
-    expect tab.is_visible("That month hasn't begun yet.")
-    expect tab.texts(css("main li")) == ["March 2027", "January 2027"]
+    expect tab.address() == "/months/2027-02"
+    tab.click("Remove C1")
+    tab.click("Remove")
+
+    tab.click("Months")
+    expect rows(tab) == [
+      "February 2027 | Being entered | 10 | 141,650.75 | 14,165.08",
+      "January 2027 | Locked | 11 | 162,650.75 | 14,786.43",
+    ]
+  })
+}
+
+test "locking takes the buttons away, and is stopped if the list changes first"
+    with scenarios, test_tabs {
+  play(() => {
+    (rina, tariq) = (new_clerk(), new_clerk("tariq"))
+    start_with(rina, january, two_cutters())
+    tab = rina.open_tab("/months/2027-01")
+    tab.click("Lock list")
+    expect tab.has_text(css("dialog"), "It has 2 workers, paid Tk 25,600.50 in all.")
+    tariq.send(Server.workers.add(january, worker("3", "Sewing", 3, 14_000)))
+    wait(5s)
+    tab.click("Lock for good")
+    expect tab.has_text(css("body"), "changed") and tab.is_visible("Being entered")
+
+    tab.click("Lock list")
+    tab.click("Lock for good")
+    expect tab.has_text(css("hgroup"), "Locked by rina on Mar 1, 2027.")
+    expect tab.texts(css(".stats dd")) == ["3", "2", "Tk 39,600.50", "Tk 13,200.17"]
+    for button in ["Add worker", "Edit 1", "Remove 1", "Delete list", "Lock list"] {
+      expect not tab.is_visible(button)
+    }
+  })
+}
+
+test "a clerk deletes a list that they started by mistake" with scenarios, test_tabs {
+  play(() => {
+    rina = new_clerk()
+    start_with(rina, january, two_cutters())
+    tab = rina.open_tab("/months/2027-01")
+    tab.click("Delete list")
+    tab.click("Delete")
+    expect tab.address() == "/months" and tab.has_text(css("main"), "There are no lists yet.")
   })
 }

@@ -1,7 +1,8 @@
+import test_tabs { BrowserTab, css }
 import server/scenarios { TestClient }
 import ../share/wages { Grade, Pay }
 import ./account { joined }
-import ./main { play }
+import ./main { play, rows }
 import ./months { february, january, new_clerk }
 
 with scenarios
@@ -85,4 +86,50 @@ test "an auditor can't read or change a list" {
       and e.kind is :forbidden
     expect ann.send(Server.workers.remove(january, Seen.of(saved))) fails e and e.kind is :forbidden
   })
+}
+
+// ## Through the page
+
+test "a clerk adds two workers to a line, and corrects one" with test_tabs {
+  play(() => {
+    rina = new_clerk()
+    start_with(rina, january, [])
+    tab = rina.open_tab("/months/2027-01")
+    expect tab.is_visible("Nobody is on this list yet.") and tab.is_disabled("Lock list")
+    tab.type(css("[name=line]"), "Sewing A")
+    tab.type(css("[name=grade]"), "3")
+    add_by_form(tab, "k1", "Shirin Akter", "14200.5")
+    add_by_form(tab, "k2", "Rahima Begum", "13550")
+    expect tab.is_focused("Card number") and tab.value(css("[name=pay]")) == ""
+
+    tab.click("Edit K2")
+    tab.type(css("dialog [inputmode=decimal]"), "13800")
+    tab.click("Save")
+    expect rows(tab) == [
+      "Shirin Akter | K1 | Sewing A | 3 | 14,200.50",
+      "Rahima Begum | K2 | Sewing A | 3 | 13,800.00",
+    ]
+  })
+}
+
+test "a mistake is explained, and what was typed stays" with test_tabs {
+  play(() => {
+    rina = new_clerk()
+    start_with(rina, january, [worker("K1", "Cutting", 4, 12_500)])
+    tab = rina.open_tab("/months/2027-01")
+    tab.type(css("[name=line]"), "Cutting")
+    tab.type(css("[name=grade]"), "4")
+    add_by_form(tab, "K2", "Shirin Akter", "0")
+    expect tab.is_visible("Enter pay of more than 0, up to 10,000,000 taka.")
+    add_by_form(tab, "k1", "Shirin Akter", "12500")
+    expect tab.is_visible("Card K1 is already on this list.")
+    expect tab.value(css("[name=name]")) == "Shirin Akter"
+  })
+}
+
+fn add_by_form(tab: BrowserTab, card: Str, name: Str, pay: Str) {
+  tab.type("Card number", card)
+  tab.type(css("[name=name]"), name)
+  tab.type(css("[name=pay]"), pay)
+  tab.click("Add worker")
 }

@@ -5,6 +5,7 @@ import site
 import ../../src/account
 import ./layout { Entrance, Shell }
 import ./account_screen
+import ./month_screen
 import ./months_screen
 import ./people_screen
 import ./reset_screens

@@ -1,0 +1,85 @@
+// One month's list, as clerks see it.
+import calls
+import icons { Icon }
+import locale
+import router
+import time { YearMonth }
+import widgets/dialog
+import ../../share/calendar { month_name }
+import ../../src/months { MonthSummary }
+import ../../src/workers
+import ./figures { average, taka }
+import ./layout { Shell }
+import ./months_screen { LockBadge }
+import ./worker_forms { NewWorkerForm }
+import ./worker_table { WorkerTable }
+
+view MonthScreen(month: YearMonth) at "/months/{month}" in Shell {
+  live summary = await Server.months.summary(month)
+  live everyone = await Server.workers.list(month)
+  live is_open = @summary.lock is none
+  live lines = Set.of(@everyone.map(worker => worker.line)).keys()
+
+  <title>{month_name(month)}</title>
+  <header>
+    <hgroup>
+      <div class="row"><h1>{month_name(month)}</h1> <LockBadge is_locked={not @is_open}/></div>
+      <p>
+        if @summary.lock is some(lock) {
+          "Locked by {lock.clerk} on {locale.moment_date(lock.at)}. Auditors can ask for its totals."
+        } else {
+          "Auditors can't see this month until you lock it."
+        }
+      </p>
+    </hgroup>
+    if @is_open { <ListButtons summary={@summary}/> }
+  </header>
+  <dl class="stats">
+    <div><dt>"Workers"</dt><dd>{@summary.head_count.with_commas()}</dd></div>
+    <div><dt>"Lines"</dt><dd>"{@lines.size}"</dd></div>
+    <div><dt>"Total pay"</dt><dd>{taka(@summary.total)}</dd></div>
+    <div><dt>"Average pay"</dt><dd>{taka(average(@summary.total, @summary.head_count))}</dd></div>
+  </dl>
+  if @is_open { <NewWorkerForm month={month} lines={@lines}/> }
+  <WorkerTable month={month} everyone={@everyone} is_open={@is_open}/>
+}
+
+view ListButtons(summary: MonthSummary) {
+  live decision = calls.deciding_on(summary)
+  live name = month_name(summary.month)
+  live contents = "{summary.head_count.with_noun("worker", "workers")}, paid {taka(summary.total)}"
+
+  <div class="row">
+    <button
+      class="ghost"
+      on.click={
+        if await dialog.confirm(
+          "Delete the list for {@name}?",
+          detail: "It has {@contents} in all.",
+          accept: "Delete",
+          is_destructive: true,
+        ) {
+          await Server.months.delete(@decision.seen)
+          router.replace("/months")
+        }
+      }
+    >
+      "Delete list"
+    </button>
+    <button
+      class="primary"
+      disabled={summary.head_count < 2}
+      on.click={
+        if await dialog.confirm(
+          "Lock {@name} for good?",
+          detail: "It has {@contents} in all. Nobody can change or unlock it afterward, since totals from before and after a change would give away someone's pay.",
+          accept: "Lock for good",
+        ) {
+          await Server.months.lock(@decision.seen)
+        }
+      }
+    >
+      <Icon name={icons.lock}/>"Lock list"
+    </button>
+  </div>
+}
