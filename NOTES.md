@@ -47,3 +47,4 @@ The lists:
 - A list needs at least two workers to be locked. Until it's locked, it can be deleted.
 - Ticking the same lines and grades again brings back the earlier entry, and adds none.
 - A group with nobody in it is turned away, and isn't recorded.
+- An imported wage sheet only adds workers, and adds none if any row is wrong or repeats a card.

@@ -30,3 +30,5 @@ fieldset[name=code] { display: contents }
 .new-worker { display: grid; grid-template-columns: repeat(auto-fit, minmax(8rem, 1fr)); align-items: start; max-width: none }
 .new-worker > button { margin-top: 1.6rem; justify-self: stretch }
 @media (min-width: 60rem) { .new-worker { grid-template-columns: 3fr 5fr 4fr 2fr 3fr auto } }
+dialog.import { width: 44rem }
+.import textarea { min-height: 12rem; max-height: 45dvh; font-family: ui-monospace, monospace; white-space: pre }

@@ -9,6 +9,7 @@ import ../../share/calendar { month_name }
 import ../../src/months { MonthSummary }
 import ../../src/workers
 import ./figures { average, taka }
+import ./import_dialog { ImportDialog }
 import ./layout { Shell }
 import ./months_screen { LockBadge }
 import ./worker_forms { NewWorkerForm }
@@ -48,7 +49,11 @@ view ListButtons(summary: MonthSummary) {
   live decision = calls.deciding_on(summary)
   live name = month_name(summary.month)
   live contents = "{summary.head_count.with_noun("worker", "workers")}, paid {taka(summary.total)}"
+  var is_importing = false
 
+  if @is_importing {
+    <ImportDialog month={summary.month} on.close={@is_importing = false}/>
+  }
   <div class="row">
     <button
       class="ghost"
@@ -66,6 +71,7 @@ view ListButtons(summary: MonthSummary) {
     >
       "Delete list"
     </button>
+    <button on.click={@is_importing = true}><Icon name={icons.upload}/>"Import"</button>
     <button
       class="primary"
       disabled={summary.head_count < 2}

@@ -1,0 +1,88 @@
+// Adds a whole wage sheet to a list, from a CSV file or from cells copied out of a spreadsheet.
+import calls { CallError }
+import csv
+import time { YearMonth }
+import unicode
+import server/backend { Staff, Tx }
+import ../share/wages { Card, Grade, Line, Pay, Taka, Worker, WorkerName }
+import ./state { State }
+import ./workers { Spellings }
+
+// Returns how many workers were added. If any row is wrong, none of them is.
+export mutation add(
+  staff: Staff,
+  edit db: State,
+  edit tx: Tx,
+  month: YearMonth,
+  sheet: Text,
+) -> Int {
+  workers.begin_change(edit db, edit tx, staff, month)
+  var spellings = Spellings(db, month)
+  rows = read(sheet) catch csv.ParseError(error) {
+    fail problem(error.line, error.kind.message().text())
+  }
+
+  for row in rows {
+    worker = spellings.tidy(row.worker)
+    if db.places.has((month, worker.card)) {
+      fail problem(row.number, "card {worker.card} is already on the list, or on an earlier row")
+    }
+
+    db.put_worker(month, worker)
+  }
+
+  rows.size
+}
+
+data Row { number: Int, worker: Worker }
+
+const headings: List<Text> = ["card", "name", "line", "grade", "pay"]
+
+fn read(sheet: Str) -> List<Row> {
+  var reader = csv.named_reader(sheet, csv.guess_separator(sheet))
+  reader.rename_columns(name => name.trim().lower_ascii())
+  if headings.first_where(heading => not reader.names.has(heading)) is some(missing) {
+    fail problem(1, "there's no column headed “{missing}”")
+  }
+
+  var rows = List<Row>()
+  while reader.next() {
+    if reader.row.all(cell => cell.is_blank()) { continue }
+    rows.push(Row { number: reader.line, worker: read_worker(reader) })
+  }
+
+  if rows.is_empty() { fail problem(2, "there are no workers under the headings") }
+  rows
+}
+
+fn read_worker(reader: csv.Reader) -> Worker {
+  row = reader.line
+  Worker {
+    card: Card.of(cell(reader, "card"))
+      else fail problem(row, "the card needs 1 to 20 English letters, digits or dashes"),
+    name: WorkerName.of(cell(reader, "name"))
+      else fail problem(row, "the name needs 1 to 100 characters"),
+    line: Line.of(cell(reader, "line")) else fail problem(row, "the line needs 1 to 30 characters"),
+    grade: read_grade(cell(reader, "grade")) else fail problem(row, "the grade has to be 1 to 7"),
+    pay: read_pay(cell(reader, "pay"))
+      else fail problem(row, "the pay has to be an amount above 0, such as 12,500 or 13550.75"),
+  }
+}
+
+fn cell(reader: csv.Reader, heading: Str) -> Text {
+  unicode.trim(reader.get(heading) else panic("every heading has been found"))
+}
+
+fn read_grade(text: Str) -> Grade? { Grade.of(try text.to_int()) }
+
+// Commas may mark thousands or lakhs. One that could be a decimal mark, as in 12,50, is refused.
+fn read_pay(text: Str) -> Pay? {
+  (whole, fraction) = text.cut('.')
+  if whole.cut_last(',').1 is some(last_group) and last_group.size != 3 { return none }
+  if fraction is some(paisa) and (paisa.size > 2 or paisa.has(',')) { return none }
+  Pay.of(try Taka.read(text.replace(",", "")))
+}
+
+fn problem(row: Int, reason: Str) -> CallError {
+  calls.invalid("Nobody was added, because of row {row}: {reason}.", field: "sheet")
+}

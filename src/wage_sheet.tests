@@ -1,0 +1,78 @@
+import test_tabs { css }
+import server/scenarios
+import ./account { joined }
+import ./main { play, rows }
+import ./months { february, january, lock_with, new_clerk, two_cutters }
+import ./workers { start_with }
+
+test "pay is read as people write it, unless it's ambiguous" {
+  expect read_pay("13550.75") == 13_550.75
+  expect read_pay("12,500") == 12_500
+  expect read_pay("1,25,000.5") == 125_000.50
+  expect read_pay(each("12,50", "12.500", "12.500,00", "0", "-5", "", "lots")) is none
+}
+
+test "one bad row keeps the whole sheet out, and is named" with scenarios {
+  play(() => {
+    rina = new_clerk()
+    start_with(rina, january, two_cutters())
+    for (last_row, reason) in [
+      ("k7,Mina,Sewing,4,12500", "card K7 is already on the list, or on an earlier row"),
+      ("2,Mina,Sewing,4,12500", "card 2 is already on the list"),
+      ("K 8,Mina,Sewing,4,12500", "the card needs"),
+      ("K8, ,Sewing,4,12500", "the name needs"),
+      ("K8,Mina,,4,12500", "the line needs"),
+      ("K8,Mina,Sewing,8,12500", "the grade has to be"),
+      ("K8,Mina,Sewing,4,", "the pay has to be"),
+      ("K8,Mina,Sewing,4,12,500", ""),
+    ] {
+      sheet = "Card,Name,Line,Grade,Pay\nK7,Shirin,Sewing,4,12500\n{last_row}\n"
+      expect rina.send(Server.wage_sheet.add(january, sheet)) fails e
+        and e.message.starts_with("Nobody was added, because of row 3: {reason}")
+    }
+
+    expect rina.send(Server.workers.list(january)) == two_cutters()
+  })
+}
+
+test "a sheet needs its headings, a worker, an open list and a clerk" with scenarios {
+  play(() => {
+    rina = new_clerk()
+    lock_with(rina, january, two_cutters())
+    start_with(rina, february, [])
+    for sheet in ["", "K7,Shirin,Sewing,4,12500", "card,name,line,grade,pay\n"] {
+      expect rina.send(Server.wage_sheet.add(february, sheet)) fails e and e.kind is :invalid
+    }
+
+    good = "card,name,line,grade,pay\nK7,Shirin,Sewing,4,12500"
+    expect rina.send(Server.wage_sheet.add(january, good)) fails e and e.message.contains("locked")
+    expect joined("ann").send(Server.wage_sheet.add(february, good)) fails e
+      and e.kind is :forbidden
+  })
+}
+
+test "a clerk pastes some cells, and then drops a file" with scenarios, test_tabs {
+  play(() => {
+    rina = new_clerk()
+    start_with(rina, january, [])
+    tab = rina.open_tab("/months/2027-01")
+    tab.click("Import")
+    tab.type(
+      "Wage sheet",
+      "Name\tShift\tCard\tPay\tLine\tGrade\nশিরিন\tDay\tk1\t14,200\tSewing A\t3\n\t\t\t\t\t",
+    )
+    tab.click("Add these workers")
+    expect tab.is_visible("Added 1 worker.")
+
+    tab.click("Import")
+    tab.add_file(
+      "pay.csv",
+      "text/csv",
+      "card,name,line,grade,pay\r\nK2,Mina,sewing a,4,\"12,500\"\r\n",
+    )
+    tab.drop_files(css(".drop-zone"), ["pay.csv"])
+    tab.click("Add these workers")
+    expect rows(tab)
+      == ["শিরিন | K1 | Sewing A | 3 | 14,200.00", "Mina | K2 | Sewing A | 4 | 12,500.00"]
+  })
+}
