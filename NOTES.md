@@ -48,3 +48,5 @@ The lists:
 - Ticking the same lines and grades again brings back the earlier entry, and adds none.
 - A group with nobody in it is turned away, and isn't recorded.
 - An imported wage sheet only adds workers, and adds none if any row is wrong or repeats a card.
+- The sample factory can only be loaded while there are no lists. It fills the two months before
+  this one and leaves them open. Once locked, they're as permanent as any other.

@@ -8,6 +8,7 @@ import ./history
 import ./months
 import ./people
 import ./reset
+import ./sample
 import ./state { database }
 import ./wage_sheet
 import ./workers
@@ -27,6 +28,7 @@ pub fn add(edit router: backend.Router) {
   months.add_routes(edit router)
   people.add_routes(edit router)
   reset.add_routes(edit router)
+  sample.add_routes(edit router)
   wage_sheet.add_routes(edit router)
   workers.add_routes(edit router)
   backend.add_sign_out(edit router, database)

@@ -7,7 +7,9 @@ import extra/data_table { column }
 import widgets/dialog
 import ../../share/calendar { factory_month, month_name }
 import ../../share/wages { Taka }
+import ../../src/account
 import ../../src/months { MonthSummary }
+import ../../src/sample
 import ./figures { amount, average }
 import ./layout { Shell }
 
@@ -16,6 +18,7 @@ MonthRow is fields.Fields
 
 view MonthsScreen() at "/months" in Shell {
   live summaries = await Server.months.list()
+  live me = await Server.account.me()
   var is_starting = false
 
   <title>"Months"</title>
@@ -32,6 +35,9 @@ view MonthsScreen() at "/months" in Shell {
     <div class="empty">
       <Icon name={icons.calendar_days}/>
       <p>"There are no lists yet. Start a month, and then add its workers."</p>
+      if @me.role is :admin {
+        <button on.click={await Server.sample.load()}>"Load a sample factory"</button>
+      }
     </div>
   } else {
     <MonthTable summaries={@summaries}/>
