@@ -32,3 +32,37 @@ fieldset[name=code] { display: contents }
 @media (min-width: 60rem) { .new-worker { grid-template-columns: 3fr 5fr 4fr 2fr 3fr auto } }
 dialog.import { width: 44rem }
 .import textarea { min-height: 12rem; max-height: 45dvh; font-family: ui-monospace, monospace; white-space: pre }
+
+/* The desk */
+.desk { display: grid; gap: 2rem; align-items: start; grid-template-columns: minmax(0, 1fr) }
+@media (min-width: 56rem) { .desk { grid-template-columns: minmax(0, 3fr) minmax(20rem, 2fr) } }
+.head-count { font-size: 1.25rem; font-weight: 600 }
+.legend { font-size: .875rem }
+
+.picker { overflow-x: auto }
+.picker table { width: 100%; border-collapse: separate; border-spacing: 4px }
+.picker :is(th, td) { border: 0; padding: 0; vertical-align: middle }
+.picker label { display: flex; align-items: center; gap: .5rem; padding: .6rem .25rem; color: var(--foreground); font-size: .9375rem; cursor: pointer }
+.picker thead label { flex-direction: column-reverse; gap: .35rem; white-space: nowrap }
+.picker td {
+  border-radius: var(--radius);
+  background: var(--muted);
+  text-align: center;
+  font-variant-numeric: tabular-nums;
+  transition: background-color .12s;
+}
+.picker td.vacant { background: none; color: var(--muted-foreground) }
+.picker td.alone { background: light-dark(#fdeec8, #4a3810); font-weight: 600 }
+.picker td.picked { background: var(--primary); color: var(--primary-foreground); font-weight: 600 }
+.picker td.alone.picked { box-shadow: inset 0 0 0 3px #f0b429 }
+
+/* An answer or a refusal */
+.answer { --tone: light-dark(#17663a, #6fd39b); padding: 1.25rem; border-radius: var(--radius); background: color-mix(in srgb, var(--tone) 8%, var(--card)) }
+.answer.refused { --tone: light-dark(#a3261c, #ff9c91) }
+.verdict { display: flex; align-items: center; gap: .5rem; color: var(--tone); font-weight: 600 }
+.answer .total { font-size: 2rem; font-weight: 650; line-height: 1.25; font-variant-numeric: tabular-nums }
+.recipe { display: grid; gap: .5rem; max-height: 24rem; margin: 0; padding: 0; overflow-y: auto; list-style: none; overflow-wrap: anywhere }
+.recipe li { display: grid; grid-template-columns: 1.5rem 1fr; margin: 0 }
+.recipe small { display: block; color: var(--muted-foreground) }
+.recipe .sign { font-weight: 700 }
+.recipe .result { padding-top: .5rem; border-top: 1px solid var(--foreground); color: var(--tone) }

@@ -15,6 +15,8 @@ test "each route keeps users apart" with scenarios {
   access_test.run(play_with_lists, set_up_users, [
     :shared("/_calls/account/join"),
     :shared("/_calls/reset/*"),
+    :shared("/_calls/desk/months"),
+    :shared("/_calls/desk/headcount"),
   ])
 }
 

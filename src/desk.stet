@@ -3,10 +3,22 @@ import calls
 import time { YearMonth }
 import server/backend { Tx, User }
 import server/private_rows { Private }
+import ../share/headcount { Headcount }
 import ../share/selection { Selection }
 import ./access
 import ./judging
 import ./state { Question, State }
+
+// Gives the locked months, with the latest first.
+export query months(user: User, db: State) -> List<YearMonth> {
+  access.check_is_auditor(user.role)
+  db.payrolls.all().reversed().keys().filter(month => db.is_locked(month))
+}
+
+export query headcount(user: User, db: State, month: YearMonth) -> Headcount {
+  access.check_is_auditor(user.role)
+  access.headcount(db, month)
+}
 
 // The question's number in the auditor's history, and whether it was there already.
 pub data Receipt { number: Int, is_repeat: Bool }
@@ -30,11 +42,11 @@ export mutation ask(edit db: State, edit tx: Tx, ticked: Selection) -> Receipt {
 
 // Keeps the ticked lines and grades that the month has, once each and in order.
 fn tidy(db: State, ticked: Selection) -> Selection {
-  headcount = access.headcount(db, ticked.month)
+  counts = access.headcount(db, ticked.month)
   Selection {
     month: ticked.month,
-    lines: headcount.lines().filter(line => ticked.lines.has(line)),
-    grades: headcount.grades.filter(grade => ticked.grades.has(grade)),
+    lines: counts.lines().filter(line => ticked.lines.has(line)),
+    grades: counts.grades.filter(grade => ticked.grades.has(grade)),
   }
 }
 
@@ -48,16 +60,16 @@ fn number_of(db: State, auditor_id: Str, asked: Selection) -> Int? {
 }
 
 pub fn consider(db: State, auditor_id: Str, asked: Selection, now: Moment) -> Question {
-  headcount = access.headcount(db, asked.month)
-  head_count = headcount.count(asked)
+  counts = access.headcount(db, asked.month)
+  head_count = counts.count(asked)
   if head_count == 0 {
     fail calls.invalid("Nobody is in that group. Tick a line and a grade that have workers.")
   }
 
   Question {
     selection: asked,
-    has_every_line: asked.lines == headcount.lines(),
-    has_every_grade: asked.grades == headcount.grades,
+    has_every_line: asked.lines == counts.lines(),
+    has_every_grade: asked.grades == counts.grades,
     head_count,
     asked_at: now,
     verdict: judging.verdict(db.places, db.questions, auditor_id, asked),

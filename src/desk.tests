@@ -1,8 +1,9 @@
 import tasks
-import server/scenarios { TestClient, anonymous, stored_rows }
+import test_tabs { BrowserTab, css }
+import server/scenarios { anonymous, stored_rows, wait }
 import ../share/wages { Grade, Line, Worker }
 import ./account { joined, signed_in }
-import ./main { play }
+import ./main { play, rows }
 import ./months { february, january, lock_with, new_clerk }
 import ./workers { start_with, worker }
 
@@ -90,5 +91,97 @@ test "of four questions that are sent at once and together leak, just three are 
       expect receipts.map(receipt => receipt.number).sorted() == [1, 2, 3, 4]
       expect stored_rows("totals").size == 3
     })
+  })
+}
+
+// ## Through the page
+
+// Clicks each of these boxes, and then asks.
+pub fn toggle_and_ask(tab: BrowserTab, boxes: [Str]) {
+  for box in boxes { tab.click(box) }
+  tab.click("Ask for their total")
+}
+
+test "an auditor waits for a locked list, and then sees only its head counts" with test_tabs {
+  play(() => {
+    (rina, tab) = (new_clerk(), joined("ann").open_tab("/"))
+    start_with(rina, february, small_factory())
+    wait(5s)
+    expect tab.has_text(css("main"), "hasn't locked a month yet")
+
+    lock_with(rina, january, small_factory())
+    wait(5s)
+    expect tab.address() == "/ask/2027-01" and tab.texts(css("option")) == ["January 2027"]
+    expect tab.texts(css(".picker thead label")) == ["Grade 1", "Grade 3", "Grade 4"]
+    expect rows(tab, ".picker")
+      == ["Cutting | 1 | – | 2", "Packing | – | 1 | 2", "Sewing | 1 | 2 | 2"]
+    expect tab.count(css("td.alone")) == 3 and tab.is_disabled("Ask for their total")
+    expect not tab.received_text().contains("Worker C1")
+  })
+}
+
+test "an auditor gets a total, and then the reason why a narrower one is refused" with test_tabs {
+  play(() => {
+    lock_with(new_clerk(), january, small_factory())
+    tab = joined("ann").open_tab("/")
+    toggle_and_ask(tab, ["Cutting", "Packing", "Grade 3"])
+    expect tab.is_visible("5 workers ticked") and tab.texts(css("td.picked")) == ["1", "2", "2"]
+    expect tab.texts(css(".answer p")) == [
+      "Question 1 was answered",
+      "Cutting, Packing · Grades 1, 4 · January 2027",
+      "Tk 72,300.25",
+      "in all, for 5 workers. That's Tk 14,460.05 each on average.",
+    ]
+
+    toggle_and_ask(tab, ["Grade 1"])
+    expect tab.is_visible("Question 2 was refused") and not tab.has_text(css(".answer"), "Tk")
+    expect tab.texts(css(".recipe b")) == ["Question 1", "Question 2", "one worker's pay"]
+    expect tab.texts(css(".recipe .sign")) == ["", "−", "="]
+
+    toggle_and_ask(tab, ["Grade 1"])
+    expect tab.is_visible("You've asked this before.") and tab.is_visible("Tk 72,300.25")
+    toggle_and_ask(tab, ["Grade 4"])
+    expect tab.has_text(css(".answer"), "Only one worker is in this group")
+  })
+}
+
+test "a refusal shows when the totals would have to be halved" with test_tabs {
+  play(() => {
+    workers = [
+      worker("1", "A", 4, 12_500), worker("2", "B", 4, 12_600), worker("3", "C", 4, 12_700),
+    ]
+    lock_with(new_clerk(), january, workers)
+    tab = joined("ann").open_tab("/")
+    for boxes in [["A", "B"], ["A", "C"], ["A", "B"]] { toggle_and_ask(tab, boxes) }
+    expect tab.texts(css(".recipe b"))
+      == ["Question 3", "Question 1", "Question 2", "2 × one worker's pay"]
+    expect tab.texts(css(".recipe .sign")) == ["", "+", "−", "="]
+  })
+}
+
+test "a refusal says when it comes from another month" with test_tabs {
+  play(() => {
+    rina = new_clerk()
+    lock_with(rina, january, small_factory())
+    lock_with(rina, february, small_factory() + [worker("S6", "Sewing", 4, 12_750)])
+    tab = joined("ann").open_tab("/")
+    toggle_and_ask(tab, ["Tick all lines"])
+    expect tab.is_visible("All lines · All grades · February 2027")
+    expect tab.is_visible("Tk 175,400.75")
+
+    tab.type("Month", "January 2027")
+    toggle_and_ask(tab, ["Tick all lines"])
+    expect tab.has_text(css(".answer"), "totals from different months are tested together")
+  })
+}
+
+test "a question whose reply is lost is answered and recorded once" with test_tabs {
+  play(() => {
+    lock_with(new_clerk(), january, small_factory())
+    tab = joined("ann").open_tab("/")
+    tab.set_network(:lost_reply(1), only: "/_calls/desk/ask")
+    toggle_and_ask(tab, ["Packing"])
+    wait(30s)
+    expect tab.is_visible("Tk 40,000.00") and stored_rows("questions").size == 1
   })
 }

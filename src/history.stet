@@ -20,7 +20,7 @@ pub data Entry {
 }
 
 // If the question was refused, adding up these terms would have left one worker's pay, or a
-// multiple of it. The first is the question itself.
+// multiple of it.
 pub data Details { entry: Entry, terms: List<Term> }
 pub data Term { times: Integer, entry: Entry }
 

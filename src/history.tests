@@ -37,7 +37,7 @@ test "a refusal shows the combination that it stopped, and doesn't count against
     expect ask(ann, ticks(["Cutting"], [1, 3, 4])).entry.total == 46_400.25
 
     refusal = ask(ann, ticks(["Cutting"], [4]))
-    expect refusal.entry.total is none and recipe(refusal) == [("1", 3), ("-1", 2)]
+    expect refusal.entry.total is none and recipe(refusal) == [("1", 2), ("-1", 3)]
 
     // Either refused total would have made this one unsafe.
     expect ask(ann, ticks(["Cutting", "Sewing"], [1])).entry.total == 40_500

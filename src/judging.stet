@@ -8,13 +8,13 @@ import ./elimination
 import ./state { Place, Places, Questions, Step, Verdict }
 
 pub fn verdict(places: Places, questions: Questions, auditor_id: Str, asked: Selection) -> Verdict {
-  spec groups = groups_of(places, answered(questions, auditor_id).values() + [asked])
-  claim (result is :answered) == disclosure.hides_everyone(groups)
+  spec with_asked = groups_of(places, answered(questions, auditor_id).values() + [asked])
+  claim (result is :answered) == disclosure.hides_everyone(with_asked)
 
   earlier = answered(questions, auditor_id)
-  recipe =
-    elimination.find_leak(groups_of(places, earlier.values() + [asked])) else return :answered
-  :refused(steps_of(recipe, earlier.keys()))
+  groups = groups_of(places, earlier.values() + [asked])
+  recipe = elimination.find_leak(groups) else return :answered
+  :refused(steps_of(recipe, groups, earlier.keys()))
 }
 
 // `State.rules` asks this of whatever is about to be saved.
@@ -65,16 +65,16 @@ fn members(workers: [(Card, Place)], asked: Selection) -> Group {
   group
 }
 
-// Puts a recipe in terms of the auditor's questions. The refused one is last in the recipe, and
-// first in the steps, where it's added and not subtracted.
-fn steps_of(recipe: Recipe, numbers: [Int]) -> List<Step> {
-  own = recipe.weights[numbers.size]
-  sign = if own.negative { -1 } else { 1 }
-  var steps: List<Step> = [Step { earlier_number: none, times: own.mul_int(sign) }]
-  for i, number in numbers {
-    times = recipe.weights[i].mul_int(sign)
-    if not times.is_zero() { steps.push(Step { earlier_number: number, times }) }
+// Puts a recipe in terms of the auditor's questions, which `numbers` lists up to the refused one.
+// To read as a sum would, the steps come to a positive multiple, and those that add go first.
+fn steps_of(recipe: Recipe, groups: [Group], numbers: [Int]) -> List<Step> {
+  sign = disclosure.count(groups, recipe.weights, recipe.card).sign()
+  var steps = List<Step>()
+  for i, weight in reverse recipe.weights {
+    if weight.is_zero() { continue }
+    steps.push(Step { earlier_number: numbers.get(i), times: weight.mul_int(sign) })
   }
 
+  steps.sort_by(step => step.times.negative)
   steps
 }

@@ -5,6 +5,7 @@ import site
 import ../../src/account
 import ./layout { Entrance, Shell }
 import ./account_screen
+import ./desk_screen
 import ./month_screen
 import ./months_screen
 import ./people_screen
@@ -17,7 +18,7 @@ view Home() at "/" in Shell {
   live me = await Server.account.me()
 
   task redirect {
-    router.replace(if @me.role is :auditor { "/account" } else { "/months" })
+    router.replace(if @me.role is :auditor { "/ask" } else { "/months" })
   }
 }
 

@@ -48,7 +48,9 @@ pub view Shell(children: view()) in Layout {
     <header>
       <a class="brand" href="/"><Icon name={icons.scale}/>"Wage Totals"</a>
       <nav>
-        if @me.role is not :auditor {
+        if @me.role is :auditor {
+          <a href="/ask" aria-current={current_if("ask")}><Icon name={icons.sigma}/>"Ask"</a>
+        } else {
           <a href="/months" aria-current={current_if("months")}>
             <Icon name={icons.calendar_days}/>"Months"
           </a>

@@ -1,0 +1,77 @@
+// What the desk said to one question: its total, or why it was refused.
+import big { Integer }
+import icons { Icon }
+import ../../share/calendar { month_name }
+import ../../src/history { Details, Entry, Term }
+import ./figures { average, taka }
+
+pub view Answer(details: Details) {
+  live entry = details.entry
+
+  <div class="answer stack" class.refused={@entry.total is none}>
+    <div>
+      <p class="verdict">
+        if @entry.total is none {
+          <Icon name={icons.shield_x}/>"Question {@entry.number} was refused"
+        } else {
+          <Icon name={icons.circle_check}/>"Question {@entry.number} was answered"
+        }
+      </p>
+      <p class="muted">{describe(@entry)}</p>
+    </div>
+    if @entry.total is some(total) {
+      <div>
+        <p class="total">{taka(total)}</p>
+        <p>
+          "in all, for {@entry.head_count.with_commas()} workers. That's {taka(average(total, @entry.head_count))} each on average."
+        </p>
+      </div>
+    } else if @entry.head_count == 1 {
+      <p>"Only one worker is in this group, so its total is their pay. Try a wider group."</p>
+    } else {
+      <Reason terms={details.terms}/>
+    }
+  </div>
+}
+
+view Reason(terms: List<Term>) {
+  live months = Set.of(terms.map(term => term.entry.month))
+
+  <p>"With earlier answers, its total would give away one worker's pay:"</p>
+  <ol class="recipe">
+    for i, term in terms key term.entry.number {
+      <li>
+        <span class="sign">
+          if term.times.negative { "−" } else if i > 0 { "+" }
+        </span>
+        <div>
+          <b>"{times(term.times)}Question {term.entry.number}"</b>
+          <small>"{describe(term.entry)} · {term.entry.head_count.with_commas()} workers"</small>
+        </div>
+      </li>
+    }
+    <li class="result">
+      <span class="sign">"="</span>
+      <b>"{times(times_left(terms))}one worker's pay"</b>
+    </li>
+  </ol>
+  if @months.size > 1 {
+    <p class="muted">
+      "Pay often stays the same from month to month, so totals from different months are tested together."
+    </p>
+  }
+}
+
+// Everyone else cancels out, so the head counts add up to how many times the one worker is left.
+fn times_left(terms: [Term]) -> Integer {
+  var sum = Integer.from_int(0)
+  for term in terms { sum = sum.add(term.times.mul_int(term.entry.head_count)) }
+  sum
+}
+
+// Gives "3 × " for 3 or -3, and nothing for 1 or -1.
+fn times(weight: Integer) -> Text {
+  if weight.abs().to_int() == 1 { "" } else { "{weight.abs()} × " }
+}
+
+fn describe(entry: Entry) -> Text { "{entry.lines} · {entry.grades} · {month_name(entry.month)}" }
