@@ -66,3 +66,6 @@ dialog.import { width: 44rem }
 .recipe small { display: block; color: var(--muted-foreground) }
 .recipe .sign { font-weight: 700 }
 .recipe .result { padding-top: .5rem; border-top: 1px solid var(--foreground); color: var(--tone) }
+
+/* The history */
+small.grades { color: var(--muted-foreground); font-size: inherit }

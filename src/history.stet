@@ -1,5 +1,6 @@
 // The questions that have been asked. Auditors see their own, and staff see everyone's.
 import big { Integer }
+import fields
 import time { YearMonth }
 import server/backend { User }
 import ../share/wages { Taka }
@@ -18,6 +19,8 @@ pub data Entry {
   head_count: Int,
   total: Taka?,  // none if it was refused
 }
+
+pub Entry is fields.Fields
 
 // If the question was refused, adding up these terms would have left one worker's pay, or a
 // multiple of it.

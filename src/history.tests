@@ -1,8 +1,9 @@
-import server/scenarios { TestClient, kill, start }
+import test_tabs { css }
+import server/scenarios { TestClient, kill, start, wait }
 import ../share/selection { Selection }
 import ./account { joined, signed_in }
 import ./desk { small_factory, ticks }
-import ./main { play }
+import ./main { play, rows }
 import ./months { february, january, lock_with, new_clerk }
 import ./people { invited }
 import ./workers { worker }
@@ -79,5 +80,38 @@ test "an answer still counts after the server is killed, or its auditor's role c
     admin.send(Server.people.set_role(ann_id, :clerk))
     admin.send(Server.people.set_role(ann_id, :auditor))
     expect ask(ann, ticks(["Cutting"], [4])).entry.total is none
+  })
+}
+
+// ## Through the page
+
+test "each side reads the history, opens a refusal and downloads the rows" with test_tabs {
+  play(() => {
+    (ann, bo, rina) = (joined("ann"), joined("bo"), new_clerk())
+    lock_with(rina, january, small_factory())
+    office = rina.open_tab("/history")
+    expect office.is_visible("No questions have been asked yet.")
+    _ = ask(ann, ticks(["Cutting"], [1, 3, 4]))
+    _ = ask(ann, ticks(["Cutting"], [4]))
+    wait(1h)
+    _ = ask(bo, ticks(["Cutting", "Packing", "Sewing"], [3]))
+    wait(5s)
+
+    expect office.texts(css(".stats dd")) == ["3", "2", "1"]
+    expect rows(office) == [
+      "No. 1 | bo | January 2027 | All lines · Grade 3 | 3 | Answered | 44,050.50 | Mar 1, 2027, 10:00 AM",
+      "No. 2 | ann | January 2027 | Cutting · Grade 4 | 2 | Refused | – | Mar 1, 2027, 9:00 AM",
+      "No. 1 | ann | January 2027 | Cutting · All grades | 3 | Answered | 46,400.25 | Mar 1, 2027, 9:00 AM",
+    ]
+    office.click("Open ann's question 2")
+    expect office.texts(css(".recipe b")) == ["Question 1", "Question 2", "one worker's pay"]
+
+    own = ann.open_tab("/history")
+    expect own.texts(css(".stats dd")) == ["2", "1", "1"] and rows(own).size == 2
+    own.click("Download")
+    lines = own.downloads()[0].text().lines()
+    expect lines.size == 3 and lines[1].starts_with("ann,2,2027-03-01T09:00")
+    expect lines[1].ends_with(",January 2027,Cutting,Grade 4,2,Refused,")
+    expect lines[2].ends_with(",January 2027,Cutting,All grades,3,Answered,46400.25")
   })
 }

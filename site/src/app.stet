@@ -6,6 +6,7 @@ import ../../src/account
 import ./layout { Entrance, Shell }
 import ./account_screen
 import ./desk_screen
+import ./history_screen
 import ./month_screen
 import ./months_screen
 import ./people_screen

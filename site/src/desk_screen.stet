@@ -11,6 +11,7 @@ import ../../src/desk { Receipt }
 import ../../src/history { Details }
 import ./answer { Answer }
 import ./group_picker { GroupPicker }
+import ./history_table { HistoryTable }
 import ./layout { Shell }
 
 // This goes on to the latest locked month, as soon as there is one.
@@ -37,6 +38,7 @@ view DeskScreen(month: YearMonth) at "/ask/{month}" in Shell {
   live months = await Server.desk.months()
   live me = await Server.account.me()
   live headcount = await Server.desk.headcount(month)
+  live entries = await Server.history.list()
 
   <title>"Ask about {month_name(month)}"</title>
   <header>
@@ -49,6 +51,12 @@ view DeskScreen(month: YearMonth) at "/ask/{month}" in Shell {
     </select>
   </header>
   <QuestionForm auditor_id={@me.id} month={month} headcount={@headcount}/>
+  if not @entries.is_empty() {
+    <section>
+      <h2>"Your questions so far"</h2>
+      <HistoryTable entries={@entries} shows_auditor={false}/>
+    </section>
+  }
 }
 
 view QuestionForm(auditor_id: Text, month: YearMonth, headcount: Headcount) {

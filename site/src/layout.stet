@@ -58,6 +58,9 @@ pub view Shell(children: view()) in Layout {
             <Icon name={icons.users}/>"People"
           </a>
         }
+        <a href="/history" aria-current={current_if("history")}>
+          <Icon name={icons.history}/>"History"
+        </a>
         <a href="/account" aria-current={current_if("account")}>
           <Icon name={icons.circle_user}/>"Account"
         </a>

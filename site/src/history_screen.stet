@@ -1,0 +1,30 @@
+// The history, which is an auditor's own or, for staff, everyone's.
+import ../../src/account
+import ../../src/history
+import ./history_table { HistoryTable }
+import ./layout { Shell }
+
+view HistoryScreen() at "/history" in Shell {
+  live me = await Server.account.me()
+  live entries = await Server.history.list()
+  live is_staff = @me.role is not :auditor
+  live refused = @entries.count(entry => entry.total is none)
+
+  <title>"History"</title>
+  <hgroup>
+    <h1>"History"</h1>
+    <p>
+      if @is_staff {
+        "Every question that an auditor has asked. Nobody can change or remove one."
+      } else {
+        "Every question that you've asked. The payroll office sees these too, and nobody can change them."
+      }
+    </p>
+  </hgroup>
+  <dl class="stats">
+    <div><dt>"Questions"</dt><dd>{@entries.size.with_commas()}</dd></div>
+    <div><dt>"Answered"</dt><dd>{(@entries.size - @refused).with_commas()}</dd></div>
+    <div><dt>"Refused"</dt><dd>{@refused.with_commas()}</dd></div>
+  </dl>
+  <HistoryTable entries={@entries} shows_auditor={@is_staff}/>
+}
