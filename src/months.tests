@@ -184,3 +184,15 @@ test "a clerk deletes a list that they started by mistake" with scenarios, test_
     expect tab.address() == "/months" and tab.has_text(css("main"), "There are no lists yet.")
   })
 }
+
+test "a clerk sees the head counts that auditors will, and any group's pay"
+    with scenarios, test_tabs {
+  play(() => {
+    rina = new_clerk()
+    start_with(rina, january, small_factory())
+    tab = rina.open_tab("/months/2027-01")
+    for target in ["What auditors see", "Sewing", "Grade 1"] { tab.click(target) }
+    expect rows(tab) == ["Cutting | 1 | – | 2", "Packing | – | 1 | 2", "Sewing | 1 | 2 | 2"]
+    expect tab.is_visible("4 workers, paid Tk 56,750.50")
+  })
+}

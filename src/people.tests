@@ -1,7 +1,7 @@
 import test_tabs { open_tab }
 import server/scenarios { TestClient, anonymous, checkpoint }
 import ./account { mailed_code, signed_in }
-import ./main { play }
+import ./main { play, rows }
 import ./people
 import ./reset
 import ./roles { Role }
@@ -24,6 +24,7 @@ test "an admin invites someone as a clerk, demotes them, and disables them"
   play(() => {
     (office, since) = (signed_in("admin").open_tab("/"), checkpoint())
     office.click("People")
+    office.click("Invite someone")
     office.type("Their name", "ann")
     office.type("Their email", "ann@example.com")
     office.type("Their role", "clerk")
@@ -32,9 +33,16 @@ test "an admin invites someone as a clerk, demotes them, and disables them"
 
     ann = signed_in("ann")
     expect ann.send(Server.people.list()).size == 2
-    office.click("Make ann@example.com auditor")
+    office.click("Change ann@example.com")
+    office.click("Make auditor")
+    office.click("Change role")
     expect ann.send(Server.people.list()) fails e and e.kind is :forbidden
-    office.click("Disable ann@example.com")
+    office.click("Change ann@example.com")
+    office.click("Disable")
+    expect rows(office).sorted() == [
+      "Admin | admin@example.com | Admin | Active",
+      "ann | ann@example.com | Auditor | Disabled",
+    ]
     expect ann.send(Server.people.list()) fails e and e.kind is :signed_out
   })
 }
@@ -56,5 +64,13 @@ test "an admin can disable another, even the first, but not themselves" with sce
     ann.send(Server.people.set_disabled(id_of(ann, "admin"), true))
     expect first.send(Server.people.list()) fails e and e.kind is :signed_out
     expect ann.send(Server.people.set_disabled(ann_id, true)) fails e and e.kind is :forbidden
+  })
+}
+
+test "an auditor can't get a second account by inviting themselves" with scenarios {
+  play(() => {
+    (ann, _) = invited("ann")
+    inviting = Server.people.invite("ann", "ann2@example.com", :auditor)
+    expect ann.send(inviting) fails e and e.kind is :forbidden
   })
 }

@@ -73,10 +73,7 @@ view QuestionForm(auditor_id: Text, month: YearMonth, headcount: Headcount) {
   }
 
   <div class="desk">
-    <div class="stack">
-      <GroupPicker headcount={headcount} lines={edit @lines} grades={edit @grades}/>
-      <p class="muted legend">"An amber 1 marks a worker who is alone in their line and grade."</p>
-    </div>
+    <GroupPicker headcount={headcount} lines={edit @lines} grades={edit @grades}/>
     <div class="stack">
       <form class="card" on.submit={await ask()}>
         <div>

@@ -3,25 +3,32 @@ import ../../share/headcount { Headcount }
 import ../../share/wages { Grade, Line }
 
 pub view GroupPicker(headcount: Headcount, edit lines: List<Line>, edit grades: List<Grade>) {
-  live has_every_line = @lines.size == headcount.rows.size
-  live has_every_grade = @grades.size == headcount.grades.size
+  live has_every_line = headcount.rows.all(row => @lines.has(row.line))
+  live has_every_grade = headcount.grades.all(grade => @grades.has(grade))
 
-  <div class="row">
-    <button
-      type="button"
-      class="small"
-      on.click={@lines = if @has_every_line { [] } else { headcount.lines() }}
-    >
-      if @has_every_line { "Clear lines" } else { "Tick all lines" }
-    </button>
-    <button
-      type="button"
-      class="small"
-      on.click={@grades = if @has_every_grade { [] } else { headcount.grades }}
-    >
-      if @has_every_grade { "Clear grades" } else { "Tick all grades" }
-    </button>
+  <div class="stack">
+    <div class="row">
+      <button
+        type="button"
+        class="small"
+        on.click={@lines = if @has_every_line { [] } else { headcount.lines() }}
+      >
+        if @has_every_line { "Clear lines" } else { "Tick all lines" }
+      </button>
+      <button
+        type="button"
+        class="small"
+        on.click={@grades = if @has_every_grade { [] } else { headcount.grades }}
+      >
+        if @has_every_grade { "Clear grades" } else { "Tick all grades" }
+      </button>
+    </div>
+    <Grid headcount={headcount} lines={edit @lines} grades={edit @grades}/>
+    <p class="muted legend">"An amber 1 marks a worker who is alone in their line and grade."</p>
   </div>
+}
+
+view Grid(headcount: Headcount, edit lines: List<Line>, edit grades: List<Grade>) {
   <div class="picker">
     <table aria-label="Workers in each line and grade">
       <thead>

@@ -5,21 +5,29 @@ import locale
 import router
 import time { YearMonth }
 import widgets/dialog
+import widgets/tabs
 import ../../share/calendar { month_name }
 import ../../src/months { MonthSummary }
 import ../../src/workers
 import ./figures { average, taka }
+import ./group_check { GroupCheck }
 import ./import_dialog { ImportDialog }
 import ./layout { Shell }
 import ./months_screen { LockBadge }
 import ./worker_forms { NewWorkerForm }
 import ./worker_table { WorkerTable }
 
+table Section | label: Str {
+  workers     | "Workers"
+  head_counts | "What auditors see"
+}
+
 view MonthScreen(month: YearMonth) at "/months/{month}" in Shell {
   live summary = await Server.months.summary(month)
   live everyone = await Server.workers.list(month)
   live is_open = @summary.lock is none
   live lines = Set.of(@everyone.map(worker => worker.line)).keys()
+  var section = Section.workers
 
   <title>{month_name(month)}</title>
   <header>
@@ -41,8 +49,25 @@ view MonthScreen(month: YearMonth) at "/months/{month}" in Shell {
     <div><dt>"Total pay"</dt><dd>{taka(@summary.total)}</dd></div>
     <div><dt>"Average pay"</dt><dd>{taka(average(@summary.total, @summary.head_count))}</dd></div>
   </dl>
-  if @is_open { <NewWorkerForm month={month} lines={@lines}/> }
-  <WorkerTable month={month} everyone={@everyone} is_open={@is_open}/>
+  <tabs.Tabs
+    id="list"
+    aria-label="Views of the list"
+    items={Section.all}
+    selected={@section}
+    on.select={@section = value}
+  >
+    view label(choice) { {choice.label} }
+  </tabs.Tabs>
+  <tabs.Panel id="list" class="stack">
+    if @section is :workers {
+      if @is_open { <NewWorkerForm month={month} lines={@lines}/> }
+      <WorkerTable month={month} everyone={@everyone} is_open={@is_open}/>
+    } else if @everyone.is_empty() {
+      <p class="empty">"Nobody is on this list yet."</p>
+    } else {
+      <GroupCheck month={month} everyone={@everyone}/>
+    }
+  </tabs.Panel>
 }
 
 view ListButtons(summary: MonthSummary) {
