@@ -3,7 +3,11 @@
 /* Indigo, the dye that Bengal was known for, on the gray of unbleached cotton. */
 @palette { color: #34479b; gray: warm }
 
+:root { --indigo: #222f6b }
+.shell > header { --background: var(--indigo); --primary-text: #f6c667; --muted-foreground: #c6cdec; background: var(--indigo) }
+.shell > header :is(nav a[aria-current], nav a:hover, button:hover) { background: #ffffff1f }
 .short-form { max-width: 28rem }
+.stats dd { font-size: clamp(1.05rem, 2.2vw, 1.75rem); white-space: nowrap }
 
 /* Signing in */
 .entrance { display: grid; min-height: 100dvh; grid-template-columns: repeat(auto-fit, minmax(min(24rem, 100%), 1fr)) }
@@ -13,7 +17,7 @@
   background:
     repeating-linear-gradient(90deg, #ffffff0a 0 2px, transparent 2px 28px),
     repeating-linear-gradient(0deg, #ffffff0a 0 2px, transparent 2px 28px),
-    #222f6b;
+    var(--indigo);
 }
 .pitch p { max-width: 32rem }
 .pitch .brand { display: flex; align-items: center; gap: .5rem; font-weight: 600; color: inherit }
@@ -31,19 +35,22 @@ fieldset[name=code] { display: contents }
 .new-worker > button { margin-top: 1.6rem; justify-self: stretch }
 @media (min-width: 60rem) { .new-worker { grid-template-columns: 3fr 5fr 4fr 2fr 3fr auto } }
 dialog.import { width: 44rem }
+.import footer > :first-child { margin-inline-end: auto }
 .import textarea { min-height: 12rem; max-height: 45dvh; font-family: ui-monospace, monospace; white-space: pre }
 
 /* The desk */
 .desk { display: grid; gap: 2rem; align-items: start; grid-template-columns: minmax(0, 1fr) }
 @media (min-width: 56rem) { .desk { grid-template-columns: minmax(0, 3fr) minmax(20rem, 2fr) } }
+@media (min-width: 56rem) { .desk > :last-child { position: sticky; top: 4.5rem } }
+.desk p { margin: 0 }
 .head-count { font-size: 1.25rem; font-weight: 600 }
 .legend { font-size: .875rem }
 
 .picker { overflow-x: auto }
 .picker table { width: 100%; border-collapse: separate; border-spacing: 4px }
 .picker :is(th, td) { border: 0; padding: 0; vertical-align: middle }
-.picker label { display: flex; align-items: center; gap: .5rem; padding: .6rem .25rem; color: var(--foreground); font-size: .9375rem; cursor: pointer }
-.picker thead label { flex-direction: column-reverse; gap: .35rem; white-space: nowrap }
+.picker label { display: flex; align-items: center; gap: .5rem; padding: .6rem .25rem; color: var(--foreground); font-size: .9375rem; white-space: nowrap; cursor: pointer }
+.picker thead label { flex-direction: column-reverse; gap: .35rem; font-size: clamp(.75rem, 2vw, .9375rem) }
 .picker td {
   border-radius: var(--radius);
   background: var(--muted);
@@ -59,13 +66,11 @@ dialog.import { width: 44rem }
 /* An answer or a refusal */
 .answer { --tone: light-dark(#17663a, #6fd39b); padding: 1.25rem; border-radius: var(--radius); background: color-mix(in srgb, var(--tone) 8%, var(--card)) }
 .answer.refused { --tone: light-dark(#a3261c, #ff9c91) }
+.answer p { margin: 0 }
 .verdict { display: flex; align-items: center; gap: .5rem; color: var(--tone); font-weight: 600 }
 .answer .total { font-size: 2rem; font-weight: 650; line-height: 1.25; font-variant-numeric: tabular-nums }
 .recipe { display: grid; gap: .5rem; max-height: 24rem; margin: 0; padding: 0; overflow-y: auto; list-style: none; overflow-wrap: anywhere }
-.recipe li { display: grid; grid-template-columns: 1.5rem 1fr; margin: 0 }
+.recipe li { display: grid; grid-template-columns: 1rem 1fr auto; gap: .5rem; margin: 0 }
 .recipe small { display: block; color: var(--muted-foreground) }
 .recipe .sign { font-weight: 700 }
 .recipe .result { padding-top: .5rem; border-top: 1px solid var(--foreground); color: var(--tone) }
-
-/* The history */
-small.grades { color: var(--muted-foreground); font-size: inherit }

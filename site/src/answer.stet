@@ -46,8 +46,9 @@ view Reason(terms: List<Term>) {
         </span>
         <div>
           <b>"{times(term.times)}Question {term.entry.number}"</b>
-          <small>"{describe(term.entry)} · {term.entry.head_count.with_commas()} workers"</small>
+          <small>{describe(term.entry)}</small>
         </div>
+        <span class="muted number">"{term.entry.head_count.with_commas()} workers"</span>
       </li>
     }
     <li class="result">

@@ -3,7 +3,7 @@ import calls { CallError }
 import router
 import site
 import ../../src/account
-import ./layout { Entrance, Shell }
+import ./layout { Entrance, Layout, Shell }
 import ./account_screen
 import ./desk_screen
 import ./history_screen
@@ -25,12 +25,14 @@ view Home() at "/" in Shell {
 
 // This takes a screen's place if there's no such address, or if a query that the screen awaits is
 // refused.
-view ErrorPage(error: CallError) at else in Entrance {
-  // If a session has just ended, the layout is already offering a sign-in.
-  if error.kind is :signed_out and not Server.session_ended {
-    <SignInForm/>
-  } else {
-    <h1>{error.message}</h1>
-    <a href="/">"Go to your desk"</a>
-  }
+view ErrorPage(error: CallError) at else in Layout {
+  <Entrance>
+    // If a session has just ended, the layout is already offering a sign-in.
+    if error.kind is :signed_out and not Server.session_ended {
+      <SignInForm/>
+    } else {
+      <h1>{error.message}</h1>
+      <a href="/">"Go to your desk"</a>
+    }
+  </Entrance>
 }

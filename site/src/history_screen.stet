@@ -11,16 +11,18 @@ view HistoryScreen() at "/history" in Shell {
   live refused = @entries.count(entry => entry.total is none)
 
   <title>"History"</title>
-  <hgroup>
-    <h1>"History"</h1>
-    <p>
-      if @is_staff {
-        "Every question that an auditor has asked. Nobody can change or remove one."
-      } else {
-        "Every question that you've asked. The payroll office sees these too, and nobody can change them."
-      }
-    </p>
-  </hgroup>
+  <header>
+    <hgroup>
+      <h1>"History"</h1>
+      <p>
+        if @is_staff {
+          "Every question that an auditor has asked. Nobody can change or remove one."
+        } else {
+          "Every question that you've asked. The payroll office sees these too, and nobody can change them."
+        }
+      </p>
+    </hgroup>
+  </header>
   <dl class="stats">
     <div><dt>"Questions"</dt><dd>{@entries.size.with_commas()}</dd></div>
     <div><dt>"Answered"</dt><dd>{(@entries.size - @refused).with_commas()}</dd></div>

@@ -45,7 +45,7 @@ pub view HistoryTable(entries: List<Entry>, shows_auditor: Bool) {
           "No. {entry.number}"
         </button>
         "entry.lines" => <span>
-          {entry.lines} <small class="grades">" · {entry.grades}"</small>
+          "{entry.lines} " <small>{entry.grades}</small>
         </span>
         "verdict" => <span
           class="status"

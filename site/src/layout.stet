@@ -22,8 +22,8 @@ pub view Layout(children: view()) {
   if Server.session_ended { <title>"Sign in again"</title> }
 }
 
-// Goes around the screens that need no account.
-pub view Entrance(children: view()) in Layout {
+// Goes around the sign-in form, and whatever else needs no account.
+pub view Entrance(children: view()) {
   <main class="entrance">
     <section class="pitch">
       <p class="brand"><Icon name={icons.scale}/>"Wage Totals"</p>
@@ -45,7 +45,7 @@ pub view Shell(children: view()) in Layout {
   task live { await Server.follow_changes() }
 
   <div class="shell">
-    <header>
+    <header class="dark">
       <a class="brand" href="/"><Icon name={icons.scale}/>"Wage Totals"</a>
       <nav>
         if @me.role is :auditor {
@@ -54,19 +54,21 @@ pub view Shell(children: view()) in Layout {
           <a href="/months" aria-current={current_if("months")}>
             <Icon name={icons.calendar_days}/>"Months"
           </a>
-          <a href="/people" aria-current={current_if("people")}>
-            <Icon name={icons.users}/>"People"
-          </a>
         }
         <a href="/history" aria-current={current_if("history")}>
           <Icon name={icons.history}/>"History"
         </a>
+        if @me.role is not :auditor {
+          <a href="/people" aria-current={current_if("people")}>
+            <Icon name={icons.users}/>"People"
+          </a>
+        }
         <a href="/account" aria-current={current_if("account")}>
           <Icon name={icons.circle_user}/>"Account"
         </a>
       </nav>
       <div class="row">
-        <span class="muted wide-only">"{@me.name}, {@me.role.name}"</span>
+        <span class="muted wide-only">"{@me.name} ({@me.role.name})"</span>
         <button class="ghost" on.click={Server.sign_out("/")}>"Sign out"</button>
       </div>
     </header>
