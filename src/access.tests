@@ -1,10 +1,12 @@
+import calls { Edit, Seen }
+import time { YearMonth }
 import server/access_test { Customer }
-import server/scenarios { anonymous }
+import server/scenarios { TestClient, anonymous }
 import server/two_worlds
 import ./account { joined, signed_in }
 import ./desk { ticks }
 import ./main { play }
-import ./months { february, january, lock_with, two_cutters }
+import ./months { february, january, lock_with, seen_by, two_cutters }
 import ./people { invited }
 import ./workers { start_with }
 
@@ -59,6 +61,7 @@ fn set_up_users(name: Str) -> Customer {
   _ = user.send(Server.desk.ask(ticks(["Cutting"], [4])))
   ((clerk, _), (leaver, leaver_id)) =
     (invited("clerk-{name}", :clerk), invited("left-{name}", :clerk))
+  use_the_lists(admin, year: if name == access_test.names[0] { 2025 } else { 2026 })
   Customer {
     people: [user],
     staff: [copy admin, copy clerk],  // They may see every user's data.
@@ -69,4 +72,14 @@ fn set_up_users(name: Str) -> Customer {
     refused: [(signed_out, "/_calls/account/me"), (clerk, only_for_admins)],
     leavers: [(leaver, admin.new_call(Server.people.set_disabled(leaver_id, true)))],
   }
+}
+
+// The test can't make these calls up, so it copies them. Some only work once, so they come last.
+fn use_the_lists(admin: TestClient, year: time.Year) {
+  (month, cutter) = (YearMonth { year, month: 12 }, copy two_cutters()[0])
+  start_with(admin, month, two_cutters())
+  _ = admin.send(Server.workers.update(month, cutter.card, Edit.of(cutter, cutter)))
+  admin.send(Server.workers.remove(month, Seen.of(cutter)))
+  admin.send(Server.months.delete(seen_by(admin, month)))
+  lock_with(admin, month, two_cutters())
 }
