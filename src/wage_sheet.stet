@@ -17,21 +17,26 @@ export mutation add(
   sheet: Text,
 ) -> Int {
   workers.begin_change(edit db, edit tx, staff, month)
-  var spellings = Spellings(db, month)
   rows = read(sheet) catch csv.ParseError(error) {
     fail problem(error.line, error.kind.message().text())
   }
 
+  db.put_workers(month, newcomers(db, month, rows))
+  rows.size
+}
+
+fn newcomers(db: State, month: YearMonth, rows: [Row]) -> List<Worker> {
+  var spellings = Spellings(db, month), by_card = Map<Card, Worker>()
   for row in rows {
     worker = spellings.tidy(row.worker)
-    if db.places.has((month, worker.card)) {
+    if db.places.has((month, worker.card)) or by_card.has(worker.card) {
       fail problem(row.number, "card {worker.card} is already on the list, or on an earlier row")
     }
 
-    db.put_worker(month, worker)
+    by_card[worker.card] = worker
   }
 
-  rows.size
+  by_card.values()
 }
 
 data Row { number: Int, worker: Worker }
