@@ -117,7 +117,9 @@ test "a mistake is explained, and what was typed stays" with test_tabs {
     rina = new_clerk()
     start_with(rina, january, [worker("K1", "Cutting", 4, 12_500)])
     tab = rina.open_tab("/months/2027-01")
-    tab.type(css("[name=line]"), "Cutting")
+    tab.type(css("[name=line]"), "cut")
+    tab.click(css("[role=option]", text: "Cutting"))
+    expect tab.value(css("[name=line]")) == "Cutting"
     tab.type(css("[name=grade]"), "4")
     add_by_form(tab, "K2", "Shirin Akter", "0")
     expect tab.is_visible("Enter pay of more than 0, up to 10,000,000 taka.")

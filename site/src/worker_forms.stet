@@ -1,7 +1,9 @@
 // The forms that add and correct a worker. Neither keeps what's typed on the device, since that has
 // someone's pay in it.
 import editing { Draft }
+import text_search
 import time { YearMonth }
+import widgets/combobox { Combobox }
 import widgets/dialog
 import widgets/toasts
 import ../../share/wages { Line, Worker, last_grade }
@@ -31,7 +33,7 @@ pub view NewWorkerForm(month: YearMonth, lines: List<Line>) {
       autocomplete="off"
     />
     <Field label="Name" name="name" value={edit @name} required autocomplete="off"/>
-    <Field label="Line" name="line" list="lines" required autocomplete="off"/>
+    <LineField lines={lines}/>
     <Field label="Grade" name="grade" type="number" min="1" max="{last_grade}" required/>
     <Field
       label="Pay (Tk)"
@@ -42,10 +44,22 @@ pub view NewWorkerForm(month: YearMonth, lines: List<Line>) {
       autocomplete="off"
     />
     <button>"Add worker"</button>
-    <datalist id="lines">
-      for line in lines key line { <option value={line}></option> }
-    </datalist>
   </form>
+}
+
+// Suggests the lines that the list already has, but takes a new one too.
+view LineField(lines: List<Line>) {
+  var typed = ""
+  live matches = lines.filter(line => text_search.contains(line, @typed))
+
+  <div>
+    <label>
+      "Line"
+      <Combobox name="line" text={@typed} options={@matches} no_options="" required on.input={@typed = value} on.pick={@typed = value}>
+        view row(line) { {line} }
+      </Combobox>
+    </label>
+  </div>
 }
 
 pub view WorkerEditor(month: YearMonth, worker: Worker, on.close) {
@@ -63,7 +77,7 @@ pub view WorkerEditor(month: YearMonth, worker: Worker, on.close) {
       }
     >
       <Field label="Name" value={edit @draft.name} required autocomplete="off"/>
-      <Field label="Line" value={edit @draft.line} list="lines" required autocomplete="off"/>
+      <Field label="Line" value={edit @draft.line} required autocomplete="off"/>
       <Field
         label="Grade"
         value={edit @draft.grade}
