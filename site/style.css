@@ -4,8 +4,9 @@
 @palette { color: #34479b; gray: warm }
 
 :root { --indigo: #222f6b }
-.shell > header { --background: var(--indigo); --primary-text: #f6c667; --muted-foreground: #c6cdec; background: var(--indigo) }
+.shell > header { --background: var(--indigo); --muted-foreground: #c6cdec; background: var(--indigo) }
 .shell > header :is(nav a[aria-current], nav a:hover, button:hover) { background: #ffffff1f }
+.shell > header nav a[aria-current], .shell > header nav a[aria-current] svg { color: white }
 .short-form { max-width: 28rem }
 .stats dd { font-size: clamp(1.05rem, 2.2vw, 1.75rem); white-space: nowrap }
 

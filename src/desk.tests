@@ -185,3 +185,13 @@ test "a question whose reply is lost is answered and recorded once" with test_ta
     expect tab.is_visible("Tk 40,000.00") and stored_rows("questions").size == 1
   })
 }
+
+test "an auditor who opens a clerk's address is turned away, and can get back" with test_tabs {
+  play(() => {
+    lock_with(new_clerk(), january, small_factory())
+    tab = joined("ann").open_tab("/months/2027-01")
+    expect tab.is_visible("You don't have permission to do that.")
+    tab.click("Go to your desk")
+    expect tab.address() == "/ask/2027-01"
+  })
+}

@@ -55,7 +55,15 @@ view LineField(lines: List<Line>) {
   <div>
     <label>
       "Line"
-      <Combobox name="line" text={@typed} options={@matches} no_options="" required on.input={@typed = value} on.pick={@typed = value}>
+      <Combobox
+        name="line"
+        text={@typed}
+        options={@matches}
+        no_options=""
+        required
+        on.input={@typed = value}
+        on.pick={@typed = value}
+      >
         view row(line) { {line} }
       </Combobox>
     </label>
