@@ -4,12 +4,14 @@
 - **Is a worker's pay in two months one secret, or two?** The brief doesn't say. Pay often stays
   the same, so if one worker joins a line, February's total less January's is that worker's pay. We
   took the safer reading: an auditor's totals from all months are tested together, and a card number
-  stands for the same pay in each. That refuses some totals that a test within each month would give.
+  stands for the same pay in each. That refuses some totals that a test within each month would
+  give. It relies on workers keeping their card numbers.
 - **Should auditors who work together share one history?** The brief protects against one auditor's
   totals, and so do we. Two auditors who pool their answers can work out a worker's pay, and so can
   one person with two accounts. So nobody can create their own account.
 - **Should very small groups be refused too?** The brief refuses only what gives one worker's exact
-  pay. So the total of two workers is given, though it's an upper limit on what either earns.
+  pay. So the total of two workers is given, though it's an upper limit on what either earns,
+  and anyone who knows one's pay can work out the other's.
 
 ## Rules that always hold
 Who may do what:
@@ -50,3 +52,4 @@ The lists:
 - An imported wage sheet only adds workers, and adds none if any row is wrong or repeats a card.
 - The sample factory can only be loaded while there are no lists. It fills the two months before
   this one and leaves them open. Once locked, they're as permanent as any other.
+- An auditor's history stays with their account when it's disabled or its role is changed.
