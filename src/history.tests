@@ -115,3 +115,18 @@ test "each side reads the history, opens a refusal and downloads the rows" with 
     expect lines[2].ends_with(",January 2027,Cutting,All grades,3,Answered,46400.25")
   })
 }
+
+test "a download has just the rows that match the search" with test_tabs {
+  play(() => {
+    ann = joined("ann")
+    lock_with(new_clerk(), january, small_factory())
+    _ = ask(ann, ticks(["Cutting"], [4]))
+    _ = ask(ann, ticks(["Sewing"], [4]))
+    tab = ann.open_tab("/history")
+    tab.type(css("input[type=search]"), "cutting")
+    wait(1s)
+    tab.click("Download")
+    lines = tab.downloads()[0].text().lines()
+    expect lines.size == 2 and lines[1].ends_with(",Cutting,Grade 4,2,Answered,25400.25")
+  })
+}
