@@ -84,7 +84,7 @@ pub type Shifts = Map<Text, Integer>
 // Returns true if the shifts change everyone's pay, and yet no group's total. The totals then fit
 // two payrolls that differ for every worker, so they can't settle what any of them was paid.
 pub fn is_cover(groups: [Group], shifts: Shifts) -> Bool {
-  claim if result { hides_everyone(groups) }
+  claim if result { covers(groups, shifts) and hides_everyone(groups) }
 
   for card in everyone_in(groups) {
     shift = shifts.get(card) else return false

@@ -11,7 +11,7 @@ pub fn find_leak(groups: [Group]) -> Recipe? {
   claim if result is some(recipe) {
     disclosure.isolates(groups, recipe.weights, recipe.card)
   } else {
-    disclosure.hides_everyone(groups)
+    disclosure.has_cover(groups) and disclosure.hides_everyone(groups)
   }
 
   match find_evidence(groups) {

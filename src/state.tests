@@ -15,7 +15,7 @@ fn example() -> State {
   db
 }
 
-fn question(selection: Selection, verdict: Verdict = :answered) -> Question {
+pub fn question(selection: Selection, verdict: Verdict = :answered) -> Question {
   Question {
     selection,
     has_every_line: false,

@@ -10,11 +10,15 @@ spec fn shift_within(group: Group, shifts: Shifts, cards: [Text]) -> Int {
   cards.sum(card => if group.has(card) { shift_of(shifts, card) } else { 0 })
 }
 
-spec fn covers(groups: [Group], shifts: Shifts) -> Bool {
+pub spec fn covers(groups: [Group], shifts: Shifts) -> Bool {
   every group in groups {
     shift_within(group, shifts, shifts.keys()) == 0
       and every card in group { shift_of(shifts, card) != 0 }
   }
+}
+
+pub spec fn has_cover(groups: [Group]) -> Bool {
+  any shifts: Shifts { covers(groups, shifts) }
 }
 
 proof fn cover_hides_everyone(groups: [Group], shifts: Shifts) {
@@ -28,7 +32,7 @@ proof fn cover_hides_everyone(groups: [Group], shifts: Shifts) {
   }
 }
 
-proof fn cover_hides(groups: [Group], shifts: Shifts, weights: [Integer], card: Text) {
+pub proof fn cover_hides(groups: [Group], shifts: Shifts, weights: [Integer], card: Text) {
   require covers(groups, shifts)
   claim not isolates(groups, weights, card)
 
@@ -76,7 +80,7 @@ proof fn last_group_adds(groups: [Group], shifts: Shifts, weights: [Integer], ca
   }
 }
 
-proof fn last_group_counts(groups: [Group], weights: [Integer], card: Text) {
+pub proof fn last_group_counts(groups: [Group], weights: [Integer], card: Text) {
   require weights.size == groups.size > 0
 
   spec last = groups.size - 1

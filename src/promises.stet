@@ -1,0 +1,65 @@
+// What the desk promises, in terms of the saved rows alone. None of this runs, and it mustn't call
+// the code that it judges, or a slip there would weaken the promise too.
+import big { Integer }
+import ../share/selection { Selection }
+import ../share/wages { Card }
+import ./state { Places, Questions }
+
+// ## Who is in a group
+
+// The worker is on that month's list, on a ticked line and in a ticked grade.
+pub spec fn is_ticked(places: Places, asked: Selection, card: Text) -> Bool {
+  Card.of(card) is some(valid)
+    and places.row((asked.month, valid)) is some(place)
+    and asked.lines.has(place.line)
+    and asked.grades.has(place.grade)
+}
+
+pub spec fn is_group(places: Places, asked: Selection, group: Set<Text>) -> Bool {
+  every card: Text { group.has(card) == is_ticked(places, asked, card) }
+}
+
+// ## What an auditor has been told
+
+// What this question of the auditor's asked for, if it was answered.
+pub spec fn answer(questions: Questions, auditor_id: Text, number: Int) -> Selection? {
+  question = try questions.row((auditor_id, number))
+  if question.verdict is :answered { question.selection } else { none }
+}
+
+// They were given this group's total, however long ago.
+pub spec fn was_told(questions: Questions, auditor_id: Text, group: Selection) -> Bool {
+  any number: Int { answer(questions, auditor_id, number) == group }
+}
+
+// ## What they could work out
+
+// A group's total, multiplied. Fractions can be multiplied out, so whole numbers are enough.
+pub data Term { group: Selection, times: Integer }
+
+// How many times a worker's pay is in the sum of these terms.
+pub spec fn times_counted(places: Places, terms: [Term], card: Text) -> Int {
+  terms.sum(term => if is_ticked(places, term.group, card) { term.times.value() } else { 0 })
+}
+
+// The sum is a multiple of this worker's pay, and has nobody else's in it.
+pub spec fn isolates(places: Places, terms: [Term], card: Text) -> Bool {
+  times_counted(places, terms, card) != 0
+    and every other: Text { other == card or times_counted(places, terms, other) == 0 }
+}
+
+// No sum of the auditor's totals leaves one worker's pay, even if they're also told `more`.
+pub spec fn hides_everyone(
+  places: Places,
+  questions: Questions,
+  auditor_id: Text,
+  more: [Selection],
+) -> Bool {
+  every terms: List<Term> {
+    if every term in terms {
+      was_told(questions, auditor_id, term.group) or more.has(term.group)
+    } {
+      every card: Text { not isolates(places, terms, card) }
+    }
+  }
+}
