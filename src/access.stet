@@ -8,8 +8,9 @@ import ../share/headcount { Headcount }
 import ../share/wages { Card, Taka, Worker }
 import ../share/calendar { month_name }
 import ./judging
+import ./promises
 import ./roles { Role }
-import ./state { Payroll, Question, State }
+import ./state { Payroll, Payslips, Places, Question, Questions, State }
 
 // ## Clerks and admins
 
@@ -56,15 +57,25 @@ pub fn headcount(db: State, month: YearMonth) -> Headcount {
 
 // This is the only way from payslips to an auditor, so it only adds up a group that's in their
 // history as answered.
-pub fn add_up(db: State, auditor_id: Str, number: Int) -> Taka? {
-  claim if result is not none { db.questions.row((auditor_id, number))?.verdict == :answered }
+pub fn add_up(
+  places: Places,
+  payslips: Payslips,
+  questions: Questions,
+  auditor_id: Str,
+  number: Int,
+) -> Taka? {
+  claim (result is not none) == (questions.row((auditor_id, number))?.verdict == :answered)
+  claim if result is some(sum) {
+    promises.answer(questions, auditor_id, number) is some(asked)
+      and promises.is_total(places, payslips, asked, sum)
+  }
 
-  question = try db.questions.get((auditor_id, number))
+  question = try questions.get((auditor_id, number))
   if question.verdict is not :answered { return none }
 
   reader = private_rows.read_as(state.payroll_office)
-  judging.group_of(db.places, question.selection).keys().sum(card => {
-    stored = db.payslips.get((question.selection.month, Card(card))) else panic("it has a payslip")
+  judging.group_of(places, question.selection).keys().sum(card => {
+    stored = payslips.get((question.selection.month, Card(card))) else panic("it has a payslip")
     stored.read(reader)?.pay else panic("payslips are the payroll office's")
   })
 }

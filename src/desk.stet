@@ -33,7 +33,7 @@ export mutation ask(edit db: State, edit tx: Tx, ticked: Selection) -> Receipt {
   question = consider(db, tx.user_id, asked, tx.now)
   number = db.questions.count_under(tx.user_id) + 1
   db.questions.insert((tx.user_id, number), question)
-  if access.add_up(db, tx.user_id, number) is some(total) {
+  if access.add_up(db.places, db.payslips, db.questions, tx.user_id, number) is some(total) {
     db.totals.insert((tx.user_id, number), Private(tx.user_id, total))
   }
 

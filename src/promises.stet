@@ -1,9 +1,11 @@
 // What the desk promises, in terms of the saved rows alone. None of this runs, and it mustn't call
 // the code that it judges, or a slip there would weaken the promise too.
 import big { Integer }
+import time { YearMonth }
+import server/private_rows
 import ../share/selection { Selection }
-import ../share/wages { Card }
-import ./state { Places, Questions }
+import ../share/wages { Card, Taka }
+import ./state { Payslips, Places, Questions }
 
 // ## Who is in a group
 
@@ -61,5 +63,21 @@ pub spec fn hides_everyone(
     } {
       every card: Text { not isolates(places, terms, card) }
     }
+  }
+}
+
+// ## What a total is
+
+spec fn paisa_paid(payslips: Payslips, month: YearMonth, card: Text) -> Int {
+  valid = Card.of(card) else return 0
+  stored = payslips.row((month, valid)) else return 0
+  stored.read(private_rows.read_as(stored.owner))?.pay.units else 0
+}
+
+// It's that month's pay of everyone who is ticked, once each, and of nobody else.
+pub spec fn is_total(places: Places, payslips: Payslips, asked: Selection, total: Taka) -> Bool {
+  any group: Set<Text> {
+    is_group(places, asked, group)
+      and total.units == group.keys().sum(card => paisa_paid(payslips, asked.month, card))
   }
 }

@@ -7,6 +7,7 @@ import server/saved_state
 import server/store
 import ../share/selection { Selection }
 import ../share/wages { Card, Grade, Line, Pay, Taka, Worker, WorkerName }
+import ./access
 import ./judging
 import ./roles { Role }
 
@@ -42,6 +43,7 @@ pub type Verdict = answered | refused(List<Step>)
 pub data Step { earlier_number: Int?, times: Integer }
 
 pub type Places = store.Table<(YearMonth, Card), Place>
+pub type Payslips = store.Table<(YearMonth, Card), Private<Payslip>>
 
 // Each auditor's questions are numbered from 1, and the key is the auditor's id and that number.
 pub type Questions = store.Table<(Text, Int), Question>
@@ -50,7 +52,7 @@ pub type State {
   pub names: store.Table<Text, UserName> = store.Table(),  // by account id
   pub payrolls: store.Table<YearMonth, Payroll> = store.Table(),
   pub places: Places = store.Table(),
-  pub payslips: store.Table<(YearMonth, Card), Private<Payslip>> = store.Table(),
+  pub payslips: Payslips = store.Table(),
   pub questions: Questions = store.Table(),
   pub totals: store.Table<(Text, Int), Private<Taka>> = store.Table(),  // owned by the auditor
 }
@@ -112,14 +114,27 @@ pub State is saved_state.Stored {
       total?.owner == key.0 and questions.get(key)?.verdict == :answered
     })
 
-    tx.guard_rule("a total is only saved for the auditor whose question it answers", only_answers)
+    kept_owner =
+      tx.keeps_rule("a total is only saved for the auditor whose question it answers", only_answers)
+    proved require kept_owner
+
+    adds_up = questions.all_changes(before.questions, (key, _, _) => {
+      pay = access.add_up(places, payslips, questions, key.0, key.1) else return true
+      totals.get(key) == Private(key.0, pay)
+    })
+
+    kept_totals =
+      tx.keeps_rule("an answer is saved with the pay of the group that was judged", adds_up)
+    proved require kept_totals
 
     // Lists that have been asked about are locked, so only a new answer could break this.
     hides_everyone = questions.all_changes(before.questions, (key, _, question) => {
       question?.verdict != :answered or judging.is_safe(places, questions, key.0)
     })
 
-    tx.guard_rule("no combination of an auditor's totals gives one worker's pay", hides_everyone)
+    kept_hidden =
+      tx.keeps_rule("no combination of an auditor's totals gives one worker's pay", hides_everyone)
+    proved require kept_hidden
   }
 
   fn invariants(before: State, after: State, edit checks: saved_state.Checks) {

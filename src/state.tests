@@ -10,9 +10,13 @@ fn example() -> State {
   lock = Lock { clerk_id: "rina", at: Moment.epoch() }
   db.payrolls.put(january, Payroll { version: "1", lock })
   for member in small_factory() { db.put_worker(january, member) }
-  db.questions.put(("ann", 1), question(ticks(["Cutting"], [4])))
-  db.totals.put(("ann", 1), Private("ann", 25_400.25))
+  put_answer(edit db, ("ann", 1), ticks(["Cutting"], [4]), 25_400.25)
   db
+}
+
+fn put_answer(edit db: State, key: (Text, Int), asked: Selection, total: Taka) {
+  db.questions.put(key, question(asked))
+  db.totals.put(key, Private(key.0, total))
 }
 
 pub fn question(selection: Selection, verdict: Verdict = :answered) -> Question {
@@ -77,12 +81,11 @@ test "the history is never changed or removed" {
 }
 
 test "only an auditor asks, in their own name, about a locked list" {
-  (sewing, too_early) =
-    (question(ticks(["Sewing"], [4])), question(ticks(["Sewing"], [4], february)))
-  expect is_allowed("bo", :auditor, db => db.questions.put(("bo", 1), sewing))
-  expect not is_allowed("ann", :auditor, db => db.questions.put(("bo", 1), sewing))
-  expect not is_allowed("bo", :clerk, db => db.questions.put(("bo", 1), sewing))
-  expect not is_allowed("bo", :auditor, db => db.questions.put(("bo", 1), too_early))
+  (sewing, too_early) = (ticks(["Sewing"], [4]), ticks(["Sewing"], [4], february))
+  expect is_allowed("bo", :auditor, db => put_answer(edit db, ("bo", 1), sewing, 26_800))
+  expect not is_allowed("ann", :auditor, db => put_answer(edit db, ("bo", 1), sewing, 26_800))
+  expect not is_allowed("bo", :clerk, db => put_answer(edit db, ("bo", 1), sewing, 26_800))
+  expect not is_allowed("bo", :auditor, db => put_answer(edit db, ("bo", 1), too_early, 0))
 }
 
 test "a total is only saved for the auditor whose question it answers" {
@@ -95,10 +98,20 @@ test "a total is only saved for the auditor whose question it answers" {
   expect is_saved == (verdict is :answered and owner == "bo")
 }
 
+test "an answer is saved with the pay of the group that was judged" {
+  sewing = ticks(["Sewing"], [4])
+  expect is_allowed("bo", :auditor, db => put_answer(edit db, ("bo", 1), sewing, 26_800))
+  expect not is_allowed("bo", :auditor, db => db.questions.put(("bo", 1), question(sewing)))
+
+  // A paisa too much, one of its two workers, and all of their line.
+  wrong: Taka = each(26_800.01, 13_000, 76_250.50)
+  expect not is_allowed("bo", :auditor, db => put_answer(edit db, ("bo", 1), sewing, wrong))
+}
+
 test "no combination of an auditor's totals gives one worker's pay" {
   cutting = ticks(["Cutting"], [1, 4])
-  expect not is_allowed("ann", :auditor, db => db.questions.put(("ann", 2), question(cutting)))
-  expect is_allowed("bo", :auditor, db => db.questions.put(("bo", 1), question(cutting)))
+  expect not is_allowed("ann", :auditor, db => put_answer(edit db, ("ann", 2), cutting, 46_400.25))
+  expect is_allowed("bo", :auditor, db => put_answer(edit db, ("bo", 1), cutting, 46_400.25))
 
   refused = question(cutting, :refused([]))
   expect is_allowed("ann", :auditor, db => db.questions.put(("ann", 2), refused))
