@@ -7,6 +7,7 @@ import ../share/headcount { Headcount }
 import ../share/selection { Selection }
 import ./access
 import ./judging
+import ./promises
 import ./state { Question, State }
 
 // Gives the locked months, with the latest first.
@@ -26,6 +27,8 @@ pub data Receipt { number: Int, is_repeat: Bool }
 // The test and the save are one transaction, and the store runs one at a time. So of two questions
 // that are sent at once, the second is tested against the first.
 export mutation ask(edit db: State, edit tx: Tx, ticked: Selection) -> Receipt {
+  claim if succeeds { db.questions.row((tx.user_id, result.number)) is not none }
+
   access.check_is_auditor(tx.role)
   asked = tidy(db, ticked)
   if number_of(db, tx.user_id, asked) is some(number) { return Receipt { number, is_repeat: true } }
@@ -35,6 +38,7 @@ export mutation ask(edit db: State, edit tx: Tx, ticked: Selection) -> Receipt {
   db.questions.insert((tx.user_id, number), question)
   if access.add_up(db.places, db.payslips, db.questions, tx.user_id, number) is some(total) {
     db.totals.insert((tx.user_id, number), Private(tx.user_id, total))
+    prove promises.is_answered_truly(db, tx.user_id, number)
   }
 
   Receipt { number, is_repeat: false }

@@ -1,11 +1,13 @@
 // What the desk promises, in terms of the saved rows alone. None of this runs, and it mustn't call
 // the code that it judges, or a slip there would weaken the promise too.
+part proofs/promises
+
 import big { Integer }
 import time { YearMonth }
 import server/private_rows
 import ../share/selection { Selection }
 import ../share/wages { Card, Taka }
-import ./state { Payslips, Places, Questions }
+import ./state { Payslips, Places, Questions, State }
 
 // ## Who is in a group
 
@@ -81,3 +83,29 @@ pub spec fn is_total(places: Places, payslips: Payslips, asked: Selection, total
       and total.units == group.keys().sum(card => paisa_paid(payslips, asked.month, card))
   }
 }
+
+// ## All that's saved
+
+// This is true of a new desk, and `State.rules` proves that every change keeps it true.
+pub spec fn are_kept(db: State) -> Bool {
+  every auditor_id: Text {
+    hides_everyone(db.places, db.questions, auditor_id, [])
+      and every number: Int { is_answered_truly(db, auditor_id, number) }
+  }
+}
+
+// Just the answered questions have a total. It's their group's pay, on a list that's locked.
+pub spec fn is_answered_truly(db: State, auditor_id: Text, number: Int) -> Bool {
+  stored = db.totals.row((auditor_id, number))
+  asked = answer(db.questions, auditor_id, number) else return stored is none
+  is_locked(db, asked.month)
+    and stored is some(row)
+    and row.read(private_rows.read_as(auditor_id)) is some(total)
+    and is_total(db.places, db.payslips, asked, total)
+}
+
+spec fn is_locked(db: State, month: YearMonth) -> Bool {
+  db.payrolls.row(month) is some(payroll) and payroll.lock is not none
+}
+
+pub proof fn new_desk_keeps_them() { claim are_kept(State {}) }

@@ -9,6 +9,7 @@ import ../share/selection { Selection }
 import ../share/wages { Card, Grade, Line, Pay, Taka, Worker, WorkerName }
 import ./access
 import ./judging
+import ./promises
 import ./roles { Role }
 
 // A form shows the message that follows each `where`.
@@ -135,6 +136,11 @@ pub State is saved_state.Stored {
     kept_hidden =
       tx.keeps_rule("no combination of an auditor's totals gives one worker's pay", hides_everyone)
     proved require kept_hidden
+
+    if not tx.skips_proof {
+      proof promises.outlast_change(before, after)
+      proved require if promises.are_kept(before) { promises.are_kept(after) }
+    }
   }
 
   fn invariants(before: State, after: State, edit checks: saved_state.Checks) {
