@@ -48,6 +48,13 @@ pub fn check_is_auditor(rank: Int) {
 
 // An open list is refused just as a missing one is.
 pub fn headcount(db: State, month: YearMonth) -> Headcount {
+  claim succeeds == promises.is_locked(db, month)
+  claim if succeeds {
+    result.is_well_formed() and every card: Card {
+      if db.places.row((month, card)) is some(place) { result.has(place.line, place.grade) }
+    }
+  }
+
   if not db.is_locked(month) {
     fail calls.not_found("There's no locked list for that month.")
   }

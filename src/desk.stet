@@ -8,6 +8,7 @@ import ../share/selection { Selection }
 import ./access
 import ./judging
 import ./promises
+import ./roles { Role }
 import ./state { Question, State }
 
 // Gives the locked months, with the latest first.
@@ -27,7 +28,26 @@ pub data Receipt { number: Int, is_repeat: Bool }
 // The test and the save are one transaction, and the store runs one at a time. So of two questions
 // that are sent at once, the second is tested against the first.
 export mutation ask(edit db: State, edit tx: Tx, ticked: Selection) -> Receipt {
-  claim if succeeds { db.questions.row((tx.user_id, result.number)) is not none }
+  // The receipt is for a question in their history, about just the workers that they ticked.
+  claim if succeeds {
+    db.questions.row((tx.user_id, result.number)) is some(saved)
+      and promises.is_same_group(db.places, saved.selection, ticked)
+  }
+
+  // A new question is answered, unless that would give someone away.
+  claim if succeeds
+      and not result.is_repeat
+      and db.questions.row((tx.user_id, result.number)) is some(saved) {
+    (saved.verdict is :answered)
+      == promises.hides_everyone(db.places, (old db).questions, tx.user_id, [saved.selection])
+  }
+
+  // Nothing else turns an auditor away from a locked list, if they've ticked anyone.
+  claim if fails {
+    tx.role >= Role.clerk.rank()
+      or not promises.is_locked(old db, ticked.month)
+      or every card: Text { not promises.is_ticked((old db).places, ticked, card) }
+  }
 
   access.check_is_auditor(tx.role)
   asked = tidy(db, ticked)
@@ -46,6 +66,8 @@ export mutation ask(edit db: State, edit tx: Tx, ticked: Selection) -> Receipt {
 
 // Keeps the ticked lines and grades that the month has, once each and in order.
 fn tidy(db: State, ticked: Selection) -> Selection {
+  claim if succeeds { promises.is_same_group(db.places, result, ticked) }
+
   counts = access.headcount(db, ticked.month)
   Selection {
     month: ticked.month,
@@ -56,6 +78,8 @@ fn tidy(db: State, ticked: Selection) -> Selection {
 
 // Asking again can't change a verdict, since no list or earlier answer is ever taken back.
 fn number_of(db: State, auditor_id: Str, asked: Selection) -> Int? {
+  claim if result is some(number) { db.questions.row((auditor_id, number))?.selection == asked }
+
   for row in db.questions.all().under(auditor_id) {
     if row.value().selection == asked { return row.key().1 }
   }
@@ -64,6 +88,10 @@ fn number_of(db: State, auditor_id: Str, asked: Selection) -> Int? {
 }
 
 pub fn consider(db: State, auditor_id: Str, asked: Selection, now: Moment) -> Question {
+  claim if fails and promises.is_locked(db, asked.month) {
+    every card: Text { not promises.is_ticked(db.places, asked, card) }
+  }
+
   counts = access.headcount(db, asked.month)
   head_count = counts.count(asked)
   if head_count == 0 {

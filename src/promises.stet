@@ -23,6 +23,11 @@ pub spec fn is_group(places: Places, asked: Selection, group: Set<Text>) -> Bool
   every card: Text { group.has(card) == is_ticked(places, asked, card) }
 }
 
+pub spec fn is_same_group(places: Places, a: Selection, b: Selection) -> Bool {
+  a.month == b.month
+    and every card: Text { is_ticked(places, a, card) == is_ticked(places, b, card) }
+}
+
 // ## What an auditor has been told
 
 // What this question of the auditor's asked for, if it was answered.
@@ -104,7 +109,7 @@ pub spec fn is_answered_truly(db: State, auditor_id: Text, number: Int) -> Bool 
     and is_total(db.places, db.payslips, asked, total)
 }
 
-spec fn is_locked(db: State, month: YearMonth) -> Bool {
+pub spec fn is_locked(db: State, month: YearMonth) -> Bool {
   db.payrolls.row(month) is some(payroll) and payroll.lock is not none
 }
 
