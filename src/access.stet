@@ -72,6 +72,7 @@ pub fn add_up(
   number: Int,
 ) -> Taka? {
   claim (result is not none) == (questions.row((auditor_id, number))?.verdict == :answered)
+
   claim if result is some(sum) {
     promises.answer(questions, auditor_id, number) is some(asked)
       and promises.is_total(places, payslips, asked, sum)
@@ -81,10 +82,21 @@ pub fn add_up(
   if question.verdict is not :answered { return none }
 
   reader = private_rows.read_as(state.payroll_office)
-  judging.group_of(places, question.selection).keys().sum(card => {
-    stored = payslips.get((question.selection.month, Card(card))) else panic("it has a payslip")
-    stored.read(reader)?.pay else panic("payslips are the payroll office's")
-  })
+  (month, cards) = (question.selection.month, judging.group_of(places, question.selection).keys())
+  var total: Taka = 0
+  for done, card in cards {
+    invariant total.units == cards[..done].sum(it => promises.paisa_paid(payslips, month, it))
+    invariant 0 <= total.units <= done * 1_000_000_000
+
+    stored = payslips.get((month, Card.of(card) else has_no_payslip())) else has_no_payslip()
+    total += stored.read(reader)?.pay else has_no_payslip()
+  }
+
+  total
+}
+
+fn has_no_payslip() -> never {
+  panic("every worker has a payslip, which is the payroll office's")
 }
 
 // ## The history

@@ -3,6 +3,7 @@ import calls
 import time { YearMonth }
 import server/backend { Tx, User }
 import server/private_rows { Private }
+import server/store
 import ../share/headcount { Headcount }
 import ../share/selection { Selection }
 import ./access
@@ -49,6 +50,9 @@ export mutation ask(edit db: State, edit tx: Tx, ticked: Selection) -> Receipt {
       or every card: Text { not promises.is_ticked((old db).places, ticked, card) }
   }
 
+  // privacy.stet proves that no amount changes the reply. This rules out a panic over one too.
+  claim never uses private_rows.read_as except [save_total]
+
   access.check_is_auditor(tx.role)
   asked = tidy(db, ticked)
   if number_of(db, tx.user_id, asked) is some(number) { return Receipt { number, is_repeat: true } }
@@ -56,12 +60,27 @@ export mutation ask(edit db: State, edit tx: Tx, ticked: Selection) -> Receipt {
   question = consider(db, tx.user_id, asked, tx.now)
   number = db.questions.count_under(tx.user_id) + 1
   db.questions.insert((tx.user_id, number), question)
-  if access.add_up(db.places, db.payslips, db.questions, tx.user_id, number) is some(total) {
-    db.totals.insert((tx.user_id, number), Private(tx.user_id, total))
-    prove promises.is_answered_truly(db, tx.user_id, number)
-  }
-
+  save_total(edit db, tx.user_id, number)
   Receipt { number, is_repeat: false }
+}
+
+// This is the only part of asking that meets an amount, so no amount may make it fail or panic.
+fn save_total(edit db: State, auditor_id: Str, number: Int) fails nothing {
+  // None of these depends on what a row holds.
+  claim never panics except [
+    access.has_no_payslip,
+    store.panic_too_many_rows,
+    store.panic_key_has_wrong_type,
+    store.panic_missing_row,
+    store.panic_key_is_taken,
+  ]
+
+  total = access.add_up(db.places, db.payslips, db.questions, auditor_id, number) else return
+  db.totals.insert((auditor_id, number), Private(auditor_id, total))
+  prove if promises.answer(db.questions, auditor_id, number) is some(asked)
+      and promises.is_locked(db, asked.month) {
+    promises.is_answered_truly(db, auditor_id, number)
+  }
 }
 
 // Keeps the ticked lines and grades that the month has, once each and in order.

@@ -1,34 +1,37 @@
 // Proves that a refusal has nothing to do with the amounts. Nothing calls this code.
 import calls { CallError }
-import time { YearMonth }
+import server/backend { Tx }
 import server/private_rows { Private }
 import server/store
 import ../share/selection { Selection }
-import ../share/wages { Card, Taka }
+import ../share/wages { Taka }
 import ./desk
-import ./state { Payslip, Question, State }
+import ./state { Payslips, State }
 
-type Outcome = recorded(Question) | turned_away(CallError)
+type Outcome<T, E> = replied(T) | turned_away(E)
 
-fn outcome(db: State, auditor_id: Str, asked: Selection, now: Moment) -> Outcome {
-  :recorded(desk.consider(db, auditor_id, asked, now) catch error { return :turned_away(error) })
+fn outcome<T, E>(call: fn() -> T fails E) -> Outcome<T, E> {
+  :replied(call() catch error { return :turned_away(error) })
 }
 
-// Replace every payslip and every earlier total with anything at all. A question still gets the
-// same verdict, with the same explanation.
+// Replace every payslip and every earlier total with anything at all. The route still sends the
+// same reply, and records the same verdict with the same explanation.
 pub fn amounts_change_no_verdict(
   edit db: State,
-  auditor_id: Str,
-  asked: Selection,
-  now: Moment,
-  take other_payslips: store.Table<(YearMonth, Card), Private<Payslip>>,
+  edit tx: Tx,
+  ticked: Selection,
+  take other_payslips: Payslips,
   take other_totals: store.Table<(Text, Int), Private<Taka>>,
 ) -> ProofOnly<Bool> fails nothing {
   claim result
 
-  before = outcome(db, auditor_id, asked, now)
-  db.payslips = other_payslips
-  db.totals = other_totals
-  after = outcome(db, auditor_id, asked, now)
-  proof_only(identical(before, after))
+  var other = State { ..copy db, payslips: other_payslips, totals: other_totals }
+  reply = outcome(() => desk.ask(edit db, edit tx, ticked))
+
+  // allow(lost-edit): the two runs are only compared.
+  other_reply = outcome(() => desk.ask(edit other, edit tx, ticked))
+  proof_only(
+    identical(reply, other_reply)
+      and every key: (Text, Int) { identical(db.questions.row(key), other.questions.row(key)) }
+  )
 }

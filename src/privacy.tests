@@ -1,7 +1,7 @@
 // These go through the real server, and so cover the routes that the proof leaves out.
 import server/scenarios { Reply, TestClient, anonymous }
 import server/two_worlds
-import ../share/wages { Grade, Line, Pay, Worker, WorkerName }
+import ../share/wages { Grade, Line, Pay, Taka, Worker, WorkerName }
 import ./account { joined }
 import ./desk { small_factory, ticks }
 import ./disclosure { Group }
@@ -98,5 +98,16 @@ test "every verdict and total is the one that a plain model gives" (questions: [
         answered.push(group)
       }
     }
+  })
+}
+
+test "the least and the most that can be paid get the same verdicts" {
+  pay: Pay = each(0.01, 10_000_000)
+  play(() => {
+    ann = joined("ann")
+    lock_with(new_clerk(), january, small_factory().map(it => Worker { ..it, pay }))
+    expect ask(ann, ticks(["Cutting"], [4])).entry.total == Taka(pay) * 2
+    expect ask(ann, ticks(["Cutting"], [1, 4])).entry.total is none
+    expect ask(ann, ticks(["Packing", "Sewing"], [1, 3, 4])).entry.total == Taka(pay) * 8
   })
 }

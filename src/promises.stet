@@ -75,7 +75,7 @@ pub spec fn hides_everyone(
 
 // ## What a total is
 
-spec fn paisa_paid(payslips: Payslips, month: YearMonth, card: Text) -> Int {
+pub spec fn paisa_paid(payslips: Payslips, month: YearMonth, card: Text) -> Int {
   valid = Card.of(card) else return 0
   stored = payslips.row((month, valid)) else return 0
   stored.read(private_rows.read_as(stored.owner))?.pay.units else 0
