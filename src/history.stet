@@ -6,6 +6,8 @@ import server/backend { User }
 import ../share/wages { Taka }
 import ./access
 import ./account
+import ./promises
+import ./roles { Role }
 import ./state { Question, State }
 
 pub data Entry {
@@ -29,12 +31,32 @@ pub data Term { times: Integer, entry: Entry }
 
 // Gives the newest first.
 export query list(user: User, db: State) -> List<Entry> {
+  claim if succeeds {
+    every entry in result { is_fit_to_show(db, user, entry) }
+  }
+
+  // Nothing is left out.
+  claim every key: (Text, Int) {
+    if db.questions.row(key) is not none and may_read(user, key.0) {
+      succeeds and any entry in result { entry.auditor_id == key.0 and entry.number == key.1 }
+    }
+  }
+
   var entries = access.question_keys(db, user).map(key => find(db, user, key.0, key.1))
   entries.sort_by(entry => (entry.asked_at, entry.number))
   entries.reversed()
 }
 
 export query details(user: User, db: State, auditor_id: Text, number: Int) -> Details {
+  claim if succeeds {
+    result.entry.auditor_id == auditor_id and result.entry.number == number
+  }
+
+  claim if succeeds {
+    is_fit_to_show(db, user, result.entry)
+      and every term in result.terms { is_fit_to_show(db, user, term.entry) }
+  }
+
   steps = match access.question(db, user, auditor_id, number).verdict {
     :answered => []
     :refused(steps) => steps
@@ -48,7 +70,24 @@ export query details(user: User, db: State, auditor_id: Text, number: Int) -> De
   Details { entry: find(db, user, auditor_id, number), terms }
 }
 
+spec fn may_read(user: User, auditor_id: Text) -> Bool {
+  auditor_id == user.id or user.role >= Role.clerk.rank()
+}
+
+// The user may read this entry. It has a total just if it was answered, which is its group's pay.
+spec fn is_fit_to_show(db: State, user: User, entry: Entry) -> Bool {
+  if not may_read(user, entry.auditor_id) { return false }
+  if not promises.are_kept(db) { return true }  // The store never gets into such a state.
+  asked =
+    promises.answer(db.questions, entry.auditor_id, entry.number) else return entry.total is none
+  entry.total is some(total) and promises.is_total(db.places, db.payslips, asked, total)
+}
+
 fn find(db: State, user: User, auditor_id: Str, number: Int) -> Entry {
+  claim if succeeds {
+    result.auditor_id == auditor_id and result.number == number and is_fit_to_show(db, user, result)
+  }
+
   question = access.question(db, user, auditor_id, number)
   Entry {
     auditor_id,

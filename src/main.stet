@@ -13,6 +13,7 @@ import server/http
 import server/private_rows
 import server/saved_state
 import ./access
+import ./desk
 import ./people
 import ./privacy
 import ./routes
@@ -20,6 +21,9 @@ import ./state { database }
 
 // Only these can look inside a payslip or a total.
 claim never uses private_rows.read_as except [access.worker, access.add_up, access.total]
+
+// A group's pay is only added up to be saved as an answer, and to check that.
+claim never uses access.add_up except [desk.save_total, state.State.rules]
 
 fn main() {
   system.private_file_modes()  // so that this machine's other users can't read what it saves

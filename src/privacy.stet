@@ -1,11 +1,13 @@
-// Proves that a refusal has nothing to do with the amounts. Nothing calls this code.
-import calls { CallError }
-import server/backend { Tx }
+// Proves that an auditor is told nothing about amounts but their totals. Nothing calls this code.
+import time { YearMonth }
+import server/backend { Tx, User }
 import server/private_rows { Private }
 import server/store
+import ../share/headcount { Headcount }
 import ../share/selection { Selection }
 import ../share/wages { Taka }
 import ./desk
+import ./history { Details, Entry }
 import ./state { Payslips, State }
 
 type Outcome<T, E> = replied(T) | turned_away(E)
@@ -34,4 +36,38 @@ pub fn amounts_change_no_verdict(
     identical(reply, other_reply)
       and every key: (Text, Int) { identical(db.questions.row(key), other.questions.row(key)) }
   )
+}
+
+// Every query of an auditor's that reads a list or the history. Add a case for each new one.
+pub type Query = months | headcount(YearMonth) | history | details(auditor_id: Text, number: Int)
+
+type Reply =
+  | months(List<YearMonth>)
+  | headcount(Headcount)
+  | history(List<Entry>)
+  | details(Details)
+
+fn reply_to(db: State, user: User, query: Query) -> Reply {
+  match query {
+    :months => :months(desk.months(user, db))
+    :headcount(month) => :headcount(desk.headcount(user, db, month))
+    :history => :history(history.list(user, db))
+    :details(auditor_id, number) => :details(history.details(user, db, auditor_id, number))
+  }
+}
+
+// Replace every payslip, and those queries still reply the same. So pay only reaches an auditor in
+// the totals that were saved.
+pub fn payslips_change_no_reply(
+  edit db: State,
+  user: User,
+  query: Query,
+  take other_payslips: Payslips,
+) -> ProofOnly<Bool> fails nothing {
+  claim result
+
+  before = outcome(() => reply_to(db, user, query))
+  db.payslips = other_payslips
+  after = outcome(() => reply_to(db, user, query))
+  proof_only(identical(before, after))
 }
