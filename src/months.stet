@@ -53,6 +53,10 @@ export mutation start(
 }
 
 export mutation lock(staff: Staff, edit db: State, edit tx: Tx, seen: Seen<MonthSummary>) {
+  claim if succeeds {
+    (old db).payrolls.row(seen.value.month)?.version == seen.value.version
+  }
+
   month = seen.value.month
   var payroll = access.open_payroll(db, staff, month)
   current = summarize(db, staff, month)

@@ -97,6 +97,17 @@ pub State is saved_state.Stored {
     kept_locked = tx.keeps_rule("a locked list is never changed, unlocked or deleted", stays_locked)
     proved require kept_locked
 
+    // A clerk's lock is refused if the version isn't the one that they saw.
+    is_noticed = places.all_changes(
+      before.places,
+      (key, _, _) => after.version_of(key.0) != before.version_of(key.0),
+    )
+      and payslips.all_changes(
+        before.payslips,
+        (key, _, _) => after.version_of(key.0) != before.version_of(key.0),
+      )
+    tx.guard_rule("a list gets a new version when its workers change", is_noticed)
+
     is_fixed = questions.all_old_rows(before.questions, _ => false)
       and totals.all_old_rows(before.totals, _ => false)
     kept_history = tx.keeps_rule("the history is never changed or removed", is_fixed)
@@ -156,6 +167,8 @@ pub State is saved_state.Stored {
 pub fn State.is_locked(self, month: YearMonth) -> Bool {
   @payrolls.get(month) is some(payroll) and payroll.lock is not none
 }
+
+fn State.version_of(self, month: YearMonth) -> Text? { @payrolls.get(month)?.version }
 
 pub fn State.cards_in(self, month: YearMonth) -> List<Card> {
   @places.all().under(month).keys().map(key => key.1)

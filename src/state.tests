@@ -4,12 +4,15 @@ import ./desk { small_factory, ticks }
 import ./months { february, january }
 import ./workers { worker }
 
-// January is locked, and Ann has been given the total of the grade 4 cutters.
+const march = YearMonth { year: 2027, month: 3 }
+
+// January is locked and March is open. Ann has been given the total of January's grade 4 cutters.
 fn example() -> State {
   var db = State {}
   lock = Lock { clerk_id: "rina", at: Moment.epoch() }
   db.payrolls.put(january, Payroll { version: "1", lock })
   for member in small_factory() { db.put_worker(january, member) }
+  put_in_march(edit db, worker("M1", "Cutting", 4, 12_500), "1")
   put_answer(edit db, ("ann", 1), ticks(["Cutting"], [4]), 25_400.25)
   db
 }
@@ -30,89 +33,116 @@ pub fn question(selection: Selection, verdict: Verdict = :answered) -> Question 
   }
 }
 
-// Returns whether the rules let someone make this edit to the example.
-fn is_allowed(user_id: Str, role: Role, make_edit: fn(edit State)) -> Bool {
+// Returns the first rule that someone would break by making this edit to the example. The tests
+// name it, so that one rule can't hide the loss of another.
+fn broken(user_id: Str, role: Role, make_edit: fn(edit State)) -> Text? {
   before = example()
   var after = copy before, tx = saved_state.fake_tx(user_id, Moment.epoch(), role.rank())
   make_edit(edit after)
   saved_state.run_rules(before, after, edit tx)
-  tx.broken_rule is none
+  tx.broken_rule.map(name => "{name}")
 }
 
 test "only staff can set someone else's name" {
-  expect is_allowed("ann", :auditor, db => db.names.put("ann", "Ann"))
-  expect not is_allowed("bo", :auditor, db => db.names.put("ann", "Ann"))
-  expect is_allowed("rina", :clerk, db => db.names.put("ann", "Ann"))
+  rule = "only staff can set someone else's name"
+  expect broken("ann", :auditor, db => db.names.put("ann", "Ann")) is none
+  expect broken("bo", :auditor, db => db.names.put("ann", "Ann")) == rule
+  expect broken("rina", :clerk, db => db.names.put("ann", "Ann")) is none
 }
 
 test "only staff can change a list" {
-  expect is_allowed("rina", :clerk, db => db.payrolls.put(february, Payroll { version: "1" }))
-  expect not is_allowed("ann", :auditor, db => db.payrolls.put(february, Payroll { version: "1" }))
+  rule = "only staff can change a list"
+  expect broken("rina", :clerk, db => db.payrolls.put(february, Payroll { version: "1" })) is none
+  expect broken("ann", :auditor, db => db.payrolls.put(february, Payroll { version: "1" })) == rule
+}
+
+fn put_in_march(edit db: State, member: Worker, version: Str) {
+  db.payrolls.put(march, Payroll { version })
+  db.put_worker(march, member)
 }
 
 test "only staff can add a worker" {
+  rule = "only staff can change a list"
   hired = worker("9", "Cutting", 4, 12_500)
-  expect is_allowed("rina", :clerk, db => db.put_worker(february, hired))
-  expect not is_allowed("ann", :auditor, db => db.put_worker(february, hired))
+  expect broken("rina", :clerk, db => put_in_march(edit db, hired, "2")) is none
+  expect broken("ann", :auditor, db => put_in_march(edit db, hired, "2")) == rule
 }
 
 test "every worker has a place and a payslip" {
+  rule = "every worker has a place and a payslip"
   place = Place { line: "Cutting", grade: 4 }
-  expect not is_allowed("rina", :clerk, db => db.places.put((february, "9"), place))
+  expect broken("rina", :clerk, db => {
+    db.payrolls.put(march, Payroll { version: "2" })
+    db.places.put((march, "9"), place)
+  }) == rule
+}
+
+test "a list gets a new version when its workers change" {
+  rule = "a list gets a new version when its workers change"
+  moved_or_raised = each(worker("M1", "Sewing", 4, 12_500), worker("M1", "Cutting", 4, 12_501))
+  expect broken("rina", :clerk, db => put_in_march(edit db, moved_or_raised, "2")) is none
+  expect broken("rina", :clerk, db => put_in_march(edit db, moved_or_raised, "1")) == rule
+  expect broken("rina", :clerk, db => db.remove_worker(march, "M1")) == rule
 }
 
 test "a locked list is never changed, unlocked or deleted" {
+  rule = "a locked list is never changed, unlocked or deleted"
   added_or_changed = each(
     worker("9", "Cutting", 4, 12_500),
     worker("C2", "Sewing", 4, 12_500),
     worker("C2", "Cutting", 4, 12_501),
   )
-  expect not is_allowed("root", :admin, db => db.put_worker(january, added_or_changed))
-  expect not is_allowed("root", :admin, db => db.remove_worker(january, "C2"))
-  expect not is_allowed("root", :admin, db => db.payrolls.put(january, Payroll { version: "1" }))
-  expect not is_allowed("root", :admin, db => db.payrolls.remove(january))
+  expect broken("root", :admin, db => db.put_worker(january, added_or_changed)) == rule
+  expect broken("root", :admin, db => db.remove_worker(january, "C2")) == rule
+  expect broken("root", :admin, db => db.payrolls.put(january, Payroll { version: "1" })) == rule
+  expect broken("root", :admin, db => db.payrolls.remove(january)) == rule
 }
 
 test "the history is never changed or removed" {
+  rule = "the history is never changed or removed"
   other = question(ticks(["Sewing"], [4]))
-  expect not is_allowed("ann", :auditor, db => db.questions.put(("ann", 1), other))
-  expect not is_allowed("root", :admin, db => db.questions.remove(("ann", 1)))
-  expect not is_allowed("ann", :auditor, db => db.totals.put(("ann", 1), Private("ann", 1)))
+  expect broken("ann", :auditor, db => db.questions.put(("ann", 1), other)) == rule
+  expect broken("root", :admin, db => db.questions.remove(("ann", 1))) == rule
+  expect broken("ann", :auditor, db => db.totals.put(("ann", 1), Private("ann", 1))) == rule
 }
 
 test "only an auditor asks, in their own name, about a locked list" {
+  rule = "only an auditor asks, in their own name, about a locked list"
   (sewing, too_early) = (ticks(["Sewing"], [4]), ticks(["Sewing"], [4], february))
-  expect is_allowed("bo", :auditor, db => put_answer(edit db, ("bo", 1), sewing, 26_800))
-  expect not is_allowed("ann", :auditor, db => put_answer(edit db, ("bo", 1), sewing, 26_800))
-  expect not is_allowed("bo", :clerk, db => put_answer(edit db, ("bo", 1), sewing, 26_800))
-  expect not is_allowed("bo", :auditor, db => put_answer(edit db, ("bo", 1), too_early, 0))
+  expect broken("bo", :auditor, db => put_answer(edit db, ("bo", 1), sewing, 26_800)) is none
+  expect broken("ann", :auditor, db => put_answer(edit db, ("bo", 1), sewing, 26_800)) == rule
+  expect broken("bo", :clerk, db => put_answer(edit db, ("bo", 1), sewing, 26_800)) == rule
+  expect broken("bo", :auditor, db => put_answer(edit db, ("bo", 1), too_early, 0)) == rule
 }
 
 test "a total is only saved for the auditor whose question it answers" {
+  rule = "a total is only saved for the auditor whose question it answers"
   (verdict, owner) = (each(Verdict.answered, :refused([])), each("bo", "ann"))
-  is_saved = is_allowed("bo", :auditor, db => {
+  found = broken("bo", :auditor, db => {
     db.questions.put(("bo", 1), question(ticks(["Sewing"], [4]), verdict))
     db.totals.put(("bo", 1), Private(owner, 26_800))
   })
 
-  expect is_saved == (verdict is :answered and owner == "bo")
+  expect if verdict is :answered and owner == "bo" { found is none } else { found == rule }
 }
 
 test "an answer is saved with the pay of the group that was judged" {
+  rule = "an answer is saved with the pay of the group that was judged"
   sewing = ticks(["Sewing"], [4])
-  expect is_allowed("bo", :auditor, db => put_answer(edit db, ("bo", 1), sewing, 26_800))
-  expect not is_allowed("bo", :auditor, db => db.questions.put(("bo", 1), question(sewing)))
+  expect broken("bo", :auditor, db => put_answer(edit db, ("bo", 1), sewing, 26_800)) is none
+  expect broken("bo", :auditor, db => db.questions.put(("bo", 1), question(sewing))) == rule
 
   // A paisa too much, one of its two workers, and all of their line.
   wrong: Taka = each(26_800.01, 13_000, 76_250.50)
-  expect not is_allowed("bo", :auditor, db => put_answer(edit db, ("bo", 1), sewing, wrong))
+  expect broken("bo", :auditor, db => put_answer(edit db, ("bo", 1), sewing, wrong)) == rule
 }
 
 test "no combination of an auditor's totals gives one worker's pay" {
+  rule = "no combination of an auditor's totals gives one worker's pay"
   cutting = ticks(["Cutting"], [1, 4])
-  expect not is_allowed("ann", :auditor, db => put_answer(edit db, ("ann", 2), cutting, 46_400.25))
-  expect is_allowed("bo", :auditor, db => put_answer(edit db, ("bo", 1), cutting, 46_400.25))
+  expect broken("ann", :auditor, db => put_answer(edit db, ("ann", 2), cutting, 46_400.25)) == rule
+  expect broken("bo", :auditor, db => put_answer(edit db, ("bo", 1), cutting, 46_400.25)) is none
 
   refused = question(cutting, :refused([]))
-  expect is_allowed("ann", :auditor, db => db.questions.put(("ann", 2), refused))
+  expect broken("ann", :auditor, db => db.questions.put(("ann", 2), refused)) is none
 }
