@@ -1,10 +1,14 @@
 import tasks
 import test_tabs { BrowserTab, css }
-import server/scenarios { anonymous, stored_rows, wait }
+import server/scenarios { TestClient, anonymous, checkpoint, stored_rows, wait }
 import ../share/wages { Grade, Line, Worker }
-import ./account { joined, signed_in }
+import ./account { joined, mailed_code, signed_in }
+import ./history
 import ./main { play, rows }
-import ./months { february, january, lock_with, new_clerk }
+import ./months { february, january, lock_with, new_clerk, seen_by }
+import ./people
+import ./reset
+import ./wage_sheet
 import ./workers { start_with, worker }
 
 with scenarios
@@ -74,24 +78,77 @@ test "the same ticks in any order are the same question" {
   })
 }
 
-// Any three of these are safe, and all four would give away the grade 1 cutter.
-test "of four questions that are sent at once and together leak, just three are answered" {
-  play(() => {
-    simulate(only: [], () => {
-      ann = joined("ann")
-      lock_with(new_clerk(), january, small_factory())
-      questions = [
-        ticks(["Cutting", "Sewing"], [1, 3, 4]),
-        ticks(["Sewing"], [1, 3]),
-        ticks(["Sewing"], [4]),
-        ticks(["Cutting"], [4]),
-      ]
+// ## At the same time
 
-      receipts = tasks.map_index(4, i => ann.send(Server.desk.ask(questions[i])))
-      expect receipts.map(receipt => receipt.number).sorted() == [1, 2, 3, 4]
-      expect stored_rows("totals").size == 3
-    })
+// Any three of these are safe, and all four would give away the grade 1 cutter.
+pub fn four_that_leak() -> List<Selection> {
+  [
+    ticks(["Cutting", "Sewing"], [1, 3, 4]),
+    ticks(["Sewing"], [1, 3]),
+    ticks(["Sewing"], [4]),
+    ticks(["Cutting"], [4]),
+  ]
+}
+
+// A simulation repeats its setup for each order, so this takes as few calls as it can.
+fn auditor_of_small_factory() -> TestClient {
+  (admin, since) = (signed_in("admin"), checkpoint())
+  admin.send(Server.people.invite("ann", "ann@example.com", :auditor))
+  lines = small_factory().map(it => "{it.card},{it.name},{it.line},{it.grade},{it.pay}")
+  admin.send(Server.months.start(january, none))
+  _ = admin.send(Server.wage_sheet.add(january, "card,name,line,grade,pay\n{lines.join("\n")}"))
+  admin.send(Server.months.lock(seen_by(admin, january)))
+  anonymous().send(Server.reset.set_password(mailed_code("ann", since), "a-password"))
+  signed_in("ann")
+}
+
+// Whether each of their questions has a total, from the first on.
+fn answers_of(auditor: TestClient) -> List<Bool> {
+  entries = auditor.send(Server.history.list()).sorted_by(entry => entry.number)
+  entries.map(entry => entry.total is not none)
+}
+
+// Each of the 24 numbers stands for one order of four things.
+fn nth_order<T: Copy + Owned>(take items: List<T>, take number: Int) -> List<T> {
+  var ordered = List<T>()
+  while not items.is_empty() {
+    size = items.size
+    ordered.push(items.remove(number % size))
+    number /= size
+  }
+
+  ordered
+}
+
+expect Set.of(List.filled_by(24, number => nth_order([1, 2, 3, 4], number))).size == 24
+
+test "of four questions that are sent at once and together leak, just three are answered" {
+  questions = nth_order(four_that_leak(), each(0..24))
+  play(() => {
+    ann = auditor_of_small_factory()
+    receipts = tasks.map_index(4, i => ann.send(Server.desk.ask(questions[i])))
+    expect receipts.map(receipt => receipt.number).sorted() == [1, 2, 3, 4]
+    expect stored_rows("totals").size == 3 and answers_of(ann) == [true, true, true, false]
   })
+}
+
+test "whatever fails or overlaps while those four are in flight, just three are ever answered" {
+  play(() => {
+    (ann, questions) = (auditor_of_small_factory(), four_that_leak())
+    receipts = simulate(() => tasks.map_index(4, i => receipt_if_any(ann, questions[i])))
+
+    // A question that got its receipt is remembered, and the others are asked again.
+    for i, asked in reverse questions {
+      again = ann.send(Server.desk.ask(asked))
+      if receipts[i] is some(first) { expect again == Receipt { ..first, is_repeat: true } }
+    }
+
+    expect stored_rows("totals").size == 3 and answers_of(ann) == [true, true, true, false]
+  })
+}
+
+fn receipt_if_any(auditor: TestClient, ticked: Selection) -> Receipt? {
+  auditor.send(Server.desk.ask(ticked)) catch _ { return none }
 }
 
 // ## Through the page

@@ -1,6 +1,10 @@
 // These tests break each rule in `State.rules` on purpose. The mutations never do, so nothing else
 // would notice if a rule were weakened or removed.
-import ./desk { small_factory, ticks }
+import sim
+import system { FakeDisk, FakeEnv, FakeLog }
+import tasks
+import server/rules
+import ./desk { Receipt, four_that_leak, small_factory, ticks }
 import ./months { february, january }
 import ./workers { worker }
 
@@ -145,4 +149,45 @@ test "no combination of an auditor's totals gives one worker's pay" {
 
   refused = question(cutting, :refused([]))
   expect broken("ann", :auditor, db => db.questions.put(("ann", 2), refused)) is none
+}
+
+// ## Changes at the same time
+
+// This runs the real store with no server around it. That's short enough to try in many orders.
+test "however the store's tasks take turns, just three of four questions that leak are answered"
+    with Fs, Disk = FakeDisk.new(), Env = admin_settings(), Log = FakeLog.new() {
+  sim.fast_hashes()
+  with saved_state.Store = database.open(store_options) {
+    // Only staff may save a list, so the change that adds the admin does.
+    members.add_admin_from_env_with(
+      "EMAIL",
+      "PASSWORD",
+      database,
+      Role.admin.rank(),
+      (draft, admin) => {
+        lock = Lock { clerk_id: admin.id, at: Moment.epoch() }
+        draft.state.payrolls.put(january, Payroll { version: "1", lock })
+        draft.state.put_workers(january, small_factory())
+      },
+    )
+
+    questions = four_that_leak()
+    receipts = simulate(only: [], () => tasks.map_index(4, i => ask_as_ann(questions[i])))
+    expect receipts.map(receipt => receipt.number).sorted() == [1, 2, 3, 4]
+    expect database.state().totals.all().keys().map(key => key.1) == [1, 2, 3]
+  }
+}
+
+fn admin_settings() -> FakeEnv {
+  var vars = Map<Text, Text>()
+  vars["EMAIL"] = "admin@example.com"
+  vars["PASSWORD"] = "a-password"
+  FakeEnv { vars }
+}
+
+fn ask_as_ann(ticked: Selection) -> Receipt {
+  database.change(rules.no_caller(), (db, tx) => {
+    saved_state.act_as(edit tx, "ann")
+    desk.ask(edit db, edit tx, ticked)
+  })
 }
