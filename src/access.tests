@@ -3,11 +3,14 @@ import time { YearMonth }
 import server/access_test { Customer }
 import server/scenarios { TestClient, anonymous }
 import server/two_worlds
+import ../share/wages { Worker }
 import ./account { joined, signed_in }
 import ./desk { ticks }
 import ./main { play }
-import ./months { february, january, lock_with, seen_by, two_cutters }
+import ./months { MonthSummary, february, january, lock_with, seen_by, two_cutters }
 import ./people { invited }
+import ./sample
+import ./wage_sheet
 import ./workers { start_with }
 
 // This fails if an auditor can see or change what's another's, or use what's only for staff. It
@@ -29,13 +32,35 @@ test "only staff can tell what a member's email address is" with scenarios {
   set_time_limit(5m)
   two_worlds.run(play, worlds => {
     (admin, (bo, _)) = (signed_in("admin"), invited("bo"))
+    lock_with(admin, january, two_cutters())
     _ = worlds.secretly_either(
       owner: admin,
       outsiders: [bo, anonymous()],
       () => admin.post_call(Server.people.invite("Ann", "ann@example.com", :auditor)),
       () => admin.post_call(Server.people.invite("Ann", "amy@example.com", :auditor)),
     )
+
+    for outsider in [bo, anonymous()] { pry(outsider, january, two_cutters()[0]) }
   })
+}
+
+// two_worlds can't make these calls up. `guess` is right in one world, if a worker is the secret.
+pub fn pry(outsider: TestClient, month: YearMonth, guess: Worker) {
+  Worker { card, name, line, grade, pay } = guess
+  sheet: Text = "card,name,line,grade,pay\n{card},{name},{line},{grade},{pay}"
+  summary = Seen.of(MonthSummary { month, version: "", head_count: 2, total: pay, lock: none })
+  _ = [
+    outsider.post_call(Server.desk.headcount(month)),
+    outsider.post_call(Server.desk.ask(ticks([line], [grade], month))),
+    outsider.post_call(Server.wage_sheet.add(month, sheet)),
+    outsider.post_call(Server.workers.add(month, guess)),
+    outsider.post_call(Server.workers.update(month, card, Edit.of(guess, guess))),
+    outsider.post_call(Server.workers.remove(month, Seen.of(guess))),
+    outsider.post_call(Server.months.start(month, none)),
+    outsider.post_call(Server.months.lock(summary)),
+    outsider.post_call(Server.months.delete(summary)),
+    outsider.post_call(Server.sample.load()),
+  ]
 }
 
 // List what a lower role may use after `except`, so that a route that's added later is refused too.

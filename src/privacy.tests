@@ -1,7 +1,8 @@
-// These go through the real server, and so cover the routes that the proof leaves out.
+// These go through the real server, and so cover what the proofs leave out, such as signing in.
 import server/scenarios { Reply, TestClient, anonymous }
 import server/two_worlds
 import ../share/wages { Grade, Line, Pay, Taka, Worker, WorkerName }
+import ./access { pry }
 import ./account { joined }
 import ./desk { small_factory, ticks }
 import ./disclosure { Group }
@@ -25,7 +26,12 @@ test "an auditor can't tell how a total is shared out, or who its workers are" {
       () => add_cutters(rina, "Shirin", 21_000, 12_500, 12_900),
       () => add_cutters(rina, "Rahima", 30_000, 11_000, 14_400),
     )
+
+    // They guess at a worker while the list is open, and again once it's locked.
+    guess = Worker { ..worker("C3", "Cutting", 4, 12_900), name: "Shirin" }
+    for outsider in [copy ann, anonymous()] { pry(outsider, january, guess) }
     rina.send(Server.months.lock(seen_by(rina, january)))
+    for outsider in [copy ann, anonymous()] { pry(outsider, january, guess) }
     expect ask(ann, ticks(["Cutting"], [4])).entry.total == 25_400
     expect ask(ann, ticks(["Cutting"], [1, 4])).entry.total is none
   })
@@ -51,7 +57,7 @@ test "an auditor can't tell that a list has been started, or what another audito
     })
 
     _ = ask(ann, ticks(["Cutting"], [4]))
-    _ = ann.post_call(Server.desk.ask(ticks(["Cutting"], [4], february)))
+    for outsider in [copy ann, anonymous()] { pry(outsider, february, small_factory()[1]) }
   })
 }
 
