@@ -83,6 +83,21 @@ test "an answer still counts after the server is killed, or its auditor's role c
   })
 }
 
+test "an answer still counts after its auditor is disabled, and can't be shed by a new invitation" {
+  play(() => {
+    ((ann, ann_id), rina) = (invited("ann"), new_clerk())
+    lock_with(rina, january, small_factory())
+    _ = ask(ann, ticks(["Cutting"], [1, 4]))
+    rina.send(Server.people.set_disabled(ann_id, true))
+    expect rina.send(Server.people.withdraw(ann_id)) fails _
+    expect rina.send(Server.people.invite("ann", "ANN@example.com", :auditor)) fails _
+    expect rina.send(Server.history.list()).map(entry => entry.auditor) == ["ann"]
+
+    rina.send(Server.people.set_disabled(ann_id, false))
+    expect ask(signed_in("ann"), ticks(["Cutting"], [4])).entry.total is none
+  })
+}
+
 // ## Through the page
 
 test "each side reads the history, opens a refusal and downloads the rows" with test_tabs {

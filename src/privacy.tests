@@ -1,4 +1,5 @@
 // These go through the real server, and so cover what the proofs leave out, such as signing in.
+import time { YearMonth }
 import server/scenarios { Reply, TestClient, anonymous }
 import server/two_worlds
 import ../share/wages { Grade, Line, Pay, Taka, Worker, WorkerName }
@@ -7,7 +8,7 @@ import ./account { joined }
 import ./desk { small_factory, ticks }
 import ./disclosure { Group }
 import ./elimination { model_finds_leak }
-import ./history { ask }
+import ./history { Details, Term, ask }
 import ./main { play }
 import ./months { february, january, lock_with, new_clerk, seen_by }
 import ./workers { start_with, worker }
@@ -69,42 +70,60 @@ fn ticked<T: Copy + Owned>(choices: [T], bits: Int) -> List<T> {
   [0, 1, 2].filter(i => (bits >> i) & 1 == 1).map(i => choices[i])
 }
 
+const december = YearMonth { year: 2026, month: 12 }
+
 // By February, C2 has left, C3 has been promoted and S6 has joined.
 fn february_factory() -> List<Worker> {
   small_factory().filter(it => it.card != "C2" and it.card != "C3")
     + [worker("C3", "Cutting", 3, 13_900), worker("S6", "Sewing", 4, 12_750)]
 }
 
-test "every verdict and total is the one that a plain model gives" (questions: [Ticks; 16]) {
+test "every verdict, total and explanation agrees with a plain model" (questions: [Ticks; 16]) {
   set_time_limit(2m)
   play(() => {
     (ann, rina) = (joined("ann"), new_clerk())
-    lock_with(rina, january, small_factory())
+    lock_with(rina, december, small_factory())
     lock_with(rina, february, february_factory())
 
-    var answered = List<Group>()
+    var answered = Map<Int, Group>()  // by number
     for question in questions {
       lines = ticked<Line>(["Cutting", "Packing", "Sewing"], question.lines)
       grades = ticked<Grade>([1, 3, 4], question.grades)
       (month, workers) = if question.is_february {
         (february, february_factory())
       } else {
-        (january, small_factory())
+        (december, small_factory())
       }
 
       members = workers.filter(it => lines.has(it.line) and grades.has(it.grade))
       if members.is_empty() { continue }
 
       group = Set.of(members.map(it => Text(it.card)))
-      total = ask(ann, ticks(lines, grades, month)).entry.total
-      if model_finds_leak(answered + [group]) {
-        expect total is none
+      Details { entry, terms } = ask(ann, ticks(lines, grades, month))
+      expect entry.head_count == members.size
+      if model_finds_leak(answered.values() + [group]) {
+        expect entry.total is none
+        var known = copy answered
+        known[entry.number] = group
+        expect workers_left(terms, known) == 1
       } else {
-        expect total == members.sum(it => it.pay)
-        answered.push(group)
+        expect entry.total == members.sum(it => it.pay) and terms.is_empty()
+        answered[entry.number] = group
       }
     }
   })
+}
+
+// Follows a refusal's explanation, which may only use these groups.
+fn workers_left(terms: [Term], groups: Map<Int, Group>) -> Int {
+  var counted = Map<Text, Int>()
+  for term in terms {
+    for card in groups.get(term.entry.number) else panic("its total wasn't given") {
+      counted.get_or_insert(card, 0) += term.times.to_int() else panic("weights are small here")
+    }
+  }
+
+  counted.count((_, times) => times != 0)
 }
 
 test "the least and the most that can be paid get the same verdicts" {
