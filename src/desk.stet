@@ -14,6 +14,10 @@ import ./state { Question, State }
 
 // Gives the locked months, with the latest first.
 export query months(user: User, db: State) -> List<YearMonth> {
+  claim if succeeds {
+    every month: YearMonth { result.has(month) == promises.is_locked(db, month) }
+  }
+
   access.check_is_auditor(user.role)
   db.payrolls.all().reversed().keys().filter(month => db.is_locked(month))
 }

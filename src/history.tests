@@ -30,6 +30,18 @@ test "a total has just the workers whose line and grade are both ticked" {
   })
 }
 
+test "an entry names every line and grade that was ticked, unless all of them were" {
+  play(() => {
+    ann = joined("ann")
+    dyers = [worker("D1", "Dyeing", 2, 14_000), worker("D2", "Dyeing", 2, 14_400)]
+    lock_with(new_clerk(), january, small_factory() + dyers)
+    most = ask(ann, ticks(["Cutting", "Packing", "Sewing"], [1, 3, 4])).entry
+    expect most.lines == "Cutting, Packing, Sewing" and most.grades == "Grades 1, 3, 4"
+    all = ask(ann, ticks(["Cutting", "Dyeing", "Packing", "Sewing"], [1, 2, 3, 4])).entry
+    expect all.lines == "All lines" and all.grades == "All grades"
+  })
+}
+
 test "a refusal shows the combination that it stopped, and doesn't count against later questions" {
   play(() => {
     ann = joined("ann")
