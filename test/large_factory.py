@@ -1,13 +1,16 @@
 #!/usr/bin/env python3
-"""Runs the built server on a factory of 5,000 workers, over three months.
+"""Runs the built server on a factory of 5,000 workers, over three months that span a new year.
 
 An auditor sends questions four at a time. Each total is compared with the wage sheets, and each
-refusal's explanation is followed, to see that it does leave one worker.
+refusal's explanation is followed, to see that it does leave one worker. Then all the totals that
+were given are put together, to see that they don't.
 
-To measure it by hand, pass the number of questions, and then "tangled" for random ticks.
+To measure it by hand, pass the number of questions. Add "tangled" for random ticks, or "year" for
+twelve months.
 """
 import collections
 import concurrent.futures
+import fractions
 import http.cookiejar
 import json
 import os
@@ -21,7 +24,8 @@ import uuid
 
 URL = os.environ["URL"]
 PASSWORD = "a-long-test-password"
-MONTHS = ["2024-01", "2024-02", "2024-03"]
+YEAR = [f"{2023 + month // 12}-{month % 12 + 1:02}" for month in range(10, 22)]
+MONTHS = YEAR if "year" in sys.argv else YEAR[:3]
 LINES = [f"Line {number}" for number in range(1, 41)]
 GRADES = [1, 2, 3, 4]
 
@@ -95,6 +99,19 @@ def make_question(rng, is_tangled):
     return {"month": rng.choice(MONTHS), "lines": lines, "grades": grades}
 
 
+def make_ambush():
+    """Returns questions to ask first, and others that give someone away if those are forgotten."""
+
+    def ticks(month, lines, grades):
+        return {"month": month, "lines": lines, "grades": grades}
+
+    # A line, less all but its one worker in grade 1. Then three of those workers, two at a time.
+    a, b, c, d = LINES[:4]
+    first = [ticks(MONTHS[0], [a], GRADES), ticks(MONTHS[0], [b, c], [1])]
+    first.append(ticks(MONTHS[1], [c, d], [1]))
+    return first, [ticks(MONTHS[0], [a], GRADES[1:]), ticks(MONTHS[2], [b, d], [1])]
+
+
 def group_of(sheets, ticked):
     return {
         card: worker.pay
@@ -104,23 +121,70 @@ def group_of(sheets, ticked):
 
 
 def check(auditor, groups):
-    """Returns how many questions were refused."""
+    """Returns the groups whose totals were given."""
     auditor_id = auditor.call("account/me")["id"]
-    refusals = 0
-    for number, group in groups.items():
+    answered = {}
+    for number, group in sorted(groups.items()):
         details = auditor.call("history/details", auditor_id=auditor_id, number=number)
         if not details["terms"]:
             assert details["entry"]["total"] == sum(group.values()), details
+            answered[number] = group
             continue
 
         counted = collections.Counter()
         for term in details["terms"]:
-            for card in groups[term["entry"]["number"]]:
+            used = term["entry"]["number"]
+            assert used == number or used in answered, details
+            for card in groups[used]:
                 counted[card] += int(term["times"])
         assert sum(times != 0 for times in counted.values()) == 1, details
         assert details["entry"].get("total") is None, details
-        refusals += 1
-    return refusals
+    return list(answered.values())
+
+
+def exposed_by(groups):
+    """Returns the cards whose pay follows from these groups' totals.
+
+    This is the textbook's reduced row echelon form, in exact fractions, and shares nothing with
+    the server's. A worker's pay follows just if one of its rows has only them.
+    """
+    memberships = collections.defaultdict(list)
+    for position, group in enumerate(groups):
+        for card in group:
+            memberships[card].append(position)
+
+    # Workers who are in just the same groups share a column, and hide each other.
+    alike = collections.defaultdict(list)
+    for card, membership in memberships.items():
+        alike[tuple(membership)].append(card)
+    cards_of = {cards[0]: cards for cards in alike.values()}
+
+    rows = {}  # by pivot
+    for group in groups:
+        row = {card: fractions.Fraction(1) for card in group if card in cards_of}
+        for pivot in [card for card in row if card in rows]:
+            subtract(row, row[pivot], rows[pivot])
+        if not row:
+            continue
+        pivot, scale = next(iter(row.items()))
+        row = {card: count / scale for card, count in row.items()}
+        for other in rows.values():
+            if pivot in other:
+                subtract(other, other[pivot], row)
+        rows[pivot] = row
+    return [pivot for pivot, row in rows.items() if len(row) == len(cards_of[pivot]) == 1]
+
+
+def subtract(row, times, other):
+    for card, count in other.items():
+        row[card] = row.get(card, 0) - times * count
+        if row[card] == 0:
+            del row[card]
+
+
+assert exposed_by(["abc", "ab"]) == ["c"]
+assert sorted(exposed_by(["ab", "bc", "ac"])) == ["a", "b", "c"]
+assert exposed_by(["ab", "bc", "cd", "ad"]) == exposed_by(["abcd", "ab"]) == []
 
 
 def audit(question_count, is_tangled):
@@ -131,7 +195,8 @@ def audit(question_count, is_tangled):
         lock(admin, month, workers)
 
     auditor = invite_auditor(admin)
-    questions = [make_question(rng, is_tangled) for _ in range(question_count)]
+    first, last = make_ambush()
+    questions = first + [make_question(rng, is_tangled) for _ in range(question_count)] + last
     with concurrent.futures.ThreadPoolExecutor(4) as pool:
         receipts = list(pool.map(lambda it: auditor.call("desk/ask", ticked=it), questions[:-5]))
 
@@ -144,7 +209,11 @@ def audit(question_count, is_tangled):
 
     groups = {it["number"]: group_of(sheets, ticked) for it, ticked in zip(receipts, questions)}
     assert sorted(groups) == list(range(1, len(groups) + 1))
-    refusals = check(auditor, groups)
+    answered = check(auditor, groups)
+    exposed = exposed_by(answered)
+    assert not exposed, f"The totals that were given reveal the pay of {exposed}."
+
+    refusals = len(groups) - len(answered)
     assert is_tangled or 0 < refusals < len(groups) / 2
     print(f"{len(groups)} questions, {refusals} refused. The last took up to {slowest:.2f} s.")
 
