@@ -39,6 +39,10 @@ export mutation ask(edit db: State, edit tx: Tx, ticked: Selection) -> Receipt {
       and promises.is_same_group(db.places, saved.selection, ticked)
   }
 
+  claim if succeeds {
+    result.is_repeat == ((old db).questions.row((tx.user_id, result.number)) is not none)
+  }
+
   // A new question is answered, unless that would give someone away.
   claim if succeeds
       and not result.is_repeat
@@ -110,7 +114,7 @@ fn number_of(db: State, auditor_id: Str, asked: Selection) -> Int? {
   none
 }
 
-pub fn consider(db: State, auditor_id: Str, asked: Selection, now: Moment) -> Question {
+fn consider(db: State, auditor_id: Str, asked: Selection, now: Moment) -> Question {
   claim if fails and promises.is_locked(db, asked.month) {
     every card: Text { not promises.is_ticked(db.places, asked, card) }
   }

@@ -23,7 +23,7 @@ import ./state { database }
 claim never uses private_rows.read_as except [access.worker, access.add_up, access.total]
 
 // A group's pay is only added up to be saved as an answer, and to check that.
-claim never uses access.add_up except [desk.save_total, state.State.rules]
+claim never uses access.add_up except [desk.save_total, state.State.has_true_total]
 
 fn main() {
   system.private_file_modes()  // so that this machine's other users can't read what it saves

@@ -98,14 +98,8 @@ pub State is saved_state.Stored {
     proved require kept_locked
 
     // A clerk's lock is refused if the version isn't the one that they saw.
-    is_noticed = places.all_changes(
-      before.places,
-      (key, _, _) => after.version_of(key.0) != before.version_of(key.0),
-    )
-      and payslips.all_changes(
-        before.payslips,
-        (key, _, _) => after.version_of(key.0) != before.version_of(key.0),
-      )
+    is_noticed = places.all_changes(before.places, (key, _, _) => is_revised(before, after, key.0))
+      and payslips.all_changes(before.payslips, (key, _, _) => is_revised(before, after, key.0))
     tx.guard_rule("a list gets a new version when its workers change", is_noticed)
 
     is_fixed = questions.all_old_rows(before.questions, _ => false)
@@ -130,11 +124,7 @@ pub State is saved_state.Stored {
       tx.keeps_rule("a total is only saved for the auditor whose question it answers", only_answers)
     proved require kept_owner
 
-    adds_up = questions.all_changes(before.questions, (key, _, _) => {
-      pay = access.add_up(places, payslips, questions, key.0, key.1) else return true
-      totals.get(key) == Private(key.0, pay)
-    })
-
+    adds_up = questions.all_changes(before.questions, (key, _, _) => after.has_true_total(key))
     kept_totals =
       tx.keeps_rule("an answer is saved with the pay of the group that was judged", adds_up)
     proved require kept_totals
@@ -148,6 +138,7 @@ pub State is saved_state.Stored {
       tx.keeps_rule("no combination of an auditor's totals gives one worker's pay", hides_everyone)
     proved require kept_hidden
 
+    // This doesn't rest on the rules above, so loosening one of them can't loosen it.
     if not tx.skips_proof {
       proof promises.outlast_change(before, after)
       proved require if promises.are_kept(before) { promises.are_kept(after) }
@@ -168,7 +159,15 @@ pub fn State.is_locked(self, month: YearMonth) -> Bool {
   @payrolls.get(month) is some(payroll) and payroll.lock is not none
 }
 
-fn State.version_of(self, month: YearMonth) -> Text? { @payrolls.get(month)?.version }
+fn is_revised(before: State, after: State, month: YearMonth) -> Bool {
+  after.payrolls.get(month)?.version != before.payrolls.get(month)?.version
+}
+
+// The rules only meet an amount here, so none of them can refuse one for its size.
+fn State.has_true_total(self, key: (Text, Int)) -> Bool {
+  pay = access.add_up(@places, @payslips, @questions, key.0, key.1) else return true
+  @totals.get(key) == Private(key.0, pay)
+}
 
 pub fn State.cards_in(self, month: YearMonth) -> List<Card> {
   @places.all().under(month).keys().map(key => key.1)
