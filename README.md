@@ -14,26 +14,38 @@ src/elimination.stet runs Gaussian elimination on who is in each group, with int
 - For a refusal, a weight for each total that leaves just one worker.
 - For an answer, a rise or a cut for every worker that leaves all the totals as they are.
 
-src/disclosure.stet checks that evidence, and is the place to start reading. src/state.stet has the saved data and its rules, and src/access.stet says who may see it. The page is in site/.
+src/disclosure.stet checks that evidence. src/promises.stet says what all this has to achieve, in terms of the saved rows, and is the place to start reading. src/state.stet has the saved data and its rules, and src/access.stet says who may see it. The page is in site/.
 
 ## What's proved, and what's only tested
-Proved:
-- Evidence that passes its check is right. For an answer, no combination of those groups' totals leaves one worker's pay, and for a refusal, there's one that does.
-- A question's verdict and its explanation stay the same, whatever the saved pay and the earlier totals are. That the routes send nothing more is only tested.
-- No mutation lets anyone but a clerk or an admin change a list.
-- No mutation changes, unlocks or deletes a locked list, or changes or removes a question or a total.
+Proved, for every change that any route can make:
+- No combination of one auditor's saved totals leaves one worker's pay. That counts every answer that they've had, however old, with exactly the workers who were ticked.
+- Every answered question has a total, which is exactly the pay of those workers. A refused one has none.
+- Only a clerk or an admin changes a list. Nobody changes, unlocks or deletes a locked list, or changes or removes a question or a total.
 - A question is only saved for an auditor, in their own name, about a locked list.
-- Only three functions, in src/access.stet, can open a saved payslip or total. The one that adds up pay only does so for a question that's recorded as answered, and the one that reads a total gives an auditor only those that they own.
+
+Proved, of the routes that there are:
+- If an auditor ticks anyone on a locked list, the desk doesn't turn them away, and their history has a question about just those workers. A new one is refused only if its total would complete such a combination.
+- Asking gets the same reply, verdict and explanation, whatever the saved pay and the earlier totals are. Adding up a group's pay can't fail or panic, however large or small it is.
+- The history has all of an auditor's questions and nobody else's, and staff get everyone's. Each answer in it comes with its true total, and no refusal has one.
+- The months, the head counts and the history stay the same whatever the payslips say, so they only show pay through saved totals. Auditors are offered just the locked months.
+- A list is only locked at the version that the clerk saw.
+- Only three functions, in src/access.stet, can open a saved payslip or total. The one that adds up pay is only used to save an answer, and to check it.
+
+Where those proofs stop:
+- They take Stet's word that sign-in finds the right person, and that the store keeps its rows and runs one change at a time.
+- They start from an empty desk, and so don't vouch for rows that another release saved, or for a restored backup.
+- They're about calls that finish. A request can still panic or run out of time, and then nothing is told or saved. They say nothing of how long a reply takes.
+- A card number stands for one worker. Someone who is given a new card counts as a newcomer.
 
 Checked on every call:
-- The elimination itself isn't proved. If its evidence failed the check, the request would fail, and nothing would be told or saved.
-- Before an answer is saved, a rule tests all of that auditor's answers together again. Another checks that a total belongs to the auditor whose question it answers.
+- The elimination itself isn't proved, but its evidence has to pass a check that is. If it didn't, the request would fail. That it always finds good evidence is only tested.
+- A list gets a new version whenever its workers change, every worker has both a place and a payslip, and only staff set someone else's name.
 
 Only tested:
-- Finding an auditor's earlier answers and who is in each group, and adding up their pay. Generated histories go through the real server, and each verdict and total is compared with a plain model's.
-- Questions that are sent at once, lost replies, restarts and screens that are out of date.
-- That an auditor learns nothing of names, open lists or other auditors' questions.
-- Importing, accounts, and all of the page.
+- The head counts, the words that name a group, and that a refusal's explanation does leave one worker. Generated histories go through the real server, and are compared with a plain model.
+- Questions that are sent at once, lost replies, crashes and screens that are out of date.
+- That an auditor can't use the staff's routes, and learns nothing of open lists, or of other auditors' questions outside the history.
+- Importing, accounts, that nobody can create their own, and all of the page.
 
 ## Speed
 Other saves wait while a question is tested. With 5,000 workers over three months, that took 0.1 s after 90 questions, and 0.3 s after 500. Random ticks of 20 lines at a time are far slower: 0.8 s after 200, and about 3 s near 400. The server stops a request after 10 s of work, with nothing told or saved. test/large_factory.py measures this.
