@@ -42,13 +42,14 @@ Checked on every call:
 - A list gets a new version whenever its workers change, every worker has both a place and a payslip, and only staff set someone else's name.
 
 Only tested:
-- The head counts, the words that name a group, and that a refusal's explanation does leave one worker. Generated histories go through the real server, and are compared with a plain model.
+- A question's head count, and that a refusal's explanation does leave one worker. Generated histories go through the real server, and are compared with a plain model.
+- The head counts of each line and grade, and the words that name a group.
 - Questions that are sent at once, lost replies, crashes and screens that are out of date.
 - That an auditor can't use the staff's routes, and learns nothing of open lists, or of other auditors' questions outside the history.
 - Importing, accounts, that nobody can create their own, and all of the page.
 
 ## Speed
-Other saves wait while a question is tested. With 5,000 workers over three months, that took 0.1 s after 90 questions, and 0.3 s after 500. Random ticks of 20 lines at a time are far slower: 0.8 s after 200, and about 3 s near 400. The server stops a request after 10 s of work, with nothing told or saved. test/large_factory.py measures this.
+Other saves wait while a question is tested. With 5,000 workers over three months, that took 0.1 s after 90 questions, and 0.3 s after 500. Over twelve months, it took 1.4 s after 2,000. Random ticks of 20 lines at a time are far slower: 0.8 s after 200, and about 3 s near 400. The server stops a request after 10 s of work, with nothing told or saved. test/large_factory.py measures this, and checks by its own elimination that the totals that were given are safe together. slow/year_audit.sh runs it on the twelve months.
 
 ## Page parts
 The grid of lines and grades is a plain table, and not extra/data_table. Its columns are ticked as well as its rows, and it's never sorted, searched or paged. Workers are edited in a dialog and not in data_table's grid, so that a clash with another clerk's edit is shown and settled.
