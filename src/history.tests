@@ -4,8 +4,9 @@ import ../share/selection { Selection }
 import ./account { joined, signed_in }
 import ./desk { small_factory, ticks }
 import ./main { play, rows }
-import ./months { february, january, lock_with, new_clerk }
+import ./months { february, january, lock_with, new_clerk, seen_by }
 import ./people { invited }
+import ./wage_sheet
 import ./workers { worker }
 
 with scenarios
@@ -79,6 +80,25 @@ test "two months that differ by one newcomer can't be subtracted" {
     expect ask(ann, ticks(["Sewing"], [4])).entry.total == 26_800
     expect recipe(ask(ann, ticks(["Sewing"], [4], february))) == [("1", 2), ("-1", 1)]
     expect ask(ann, ticks(["Packing"], [4], february)).entry.total == 25_900
+  })
+}
+
+test "a newcomer stays hidden when a spreadsheet has dropped the zeros from the others' cards" {
+  play(() => {
+    (ann, rina) = (joined("ann"), new_clerk())
+    sewers = [worker("0041", "Sewing", 4, 12_500), worker("0042", "Sewing", 4, 13_100)]
+    lock_with(rina, january, sewers)
+    rina.send(Server.months.start(february, none))
+    sheet = """
+      card,name,line,grade,pay
+      41,Shirin,Sewing,4,12500
+      42,Rahima,Sewing,4,13100
+      43,Nasrin,Sewing,4,14777
+      """
+    _ = rina.send(Server.wage_sheet.add(february, sheet))
+    rina.send(Server.months.lock(seen_by(rina, february)))
+    expect ask(ann, ticks(["Sewing"], [4])).entry.total == 25_600
+    expect ask(ann, ticks(["Sewing"], [4], february)).entry.total is none
   })
 }
 
