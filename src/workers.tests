@@ -4,6 +4,7 @@ import ../share/wages { Grade, Pay }
 import ./account { joined }
 import ./main { play, rows }
 import ./months { february, january, new_clerk }
+import ./wage_sheet
 
 with scenarios
 
@@ -26,6 +27,41 @@ test "a card is on a month's list once, however it's typed" {
 
     start_with(rina, february, [worker("K1", "Sewing", 3, 13_000)])
     expect rina.send(Server.workers.list(january)).map(it => it.pay) == [12_500]
+  })
+}
+
+// A way to write a card number, and to get it onto a list.
+type Zeros = Int where 0 <= it <= 3
+data Writing { zeros: Zeros, is_lower: Bool, is_imported: Bool }
+
+fn enter(clerk: TestClient, month: YearMonth, number: Str, writing: Writing) {
+  letters = if writing.is_lower { number.lower_ascii() } else { Text(number) }
+  card = Card("{"0".repeat(writing.zeros)}{letters}")
+  if writing.is_imported {
+    sheet: Text = "card,name,line,grade,pay\n{card},Mina,Sewing,4,12500"
+    _ = clerk.send(Server.wage_sheet.add(month, sheet))
+  } else {
+    clerk.send(Server.workers.add(month, worker(card, "Sewing", 4, 12_500)))
+  }
+}
+
+// The desk can only tell who has joined or left if everyone else's card stays the same.
+test "each worker has one card on all the lists, however it's written" (writings: [Writing; 12]) {
+  set_time_limit(2m)
+  play(() => {
+    (rina, numbers) = (new_clerk(), ["41", "410", "401", "7B"])
+    for i, month in [february, january] {
+      start_with(rina, month, [])
+      for j, number in numbers { enter(rina, month, number, writings[4 * i + j]) }
+    }
+
+    for j, number in numbers {
+      expect enter(rina, january, number, writings[8 + j]) fails e
+        and e.message.contains("is already on")
+    }
+
+    cards = rina.send(Server.workers.list(january)).map(it => it.card)
+    expect cards.size == 4 and rina.send(Server.workers.list(february)).map(it => it.card) == cards
   })
 }
 
