@@ -44,7 +44,8 @@ The lists:
 - A month can't be started before it has begun in Dhaka.
 - Pay is in taka, to the paisa, and is more than 0 and at most 10,000,000. Grades run from 1 to 7.
 - A card number has up to 20 English letters, digits or dashes, and is saved in capitals. 042 and 42
-  are different cards. To correct one, remove the worker and add them again.
+  are the same card, which is saved as it's already written on any list. To correct one, remove the
+  worker and add them again.
 - A line that differs from one on the list only in its capitals is taken to be that line.
 - A list needs at least two workers to be locked. Until it's locked, it can be deleted.
 - Ticking the same lines and grades again brings back the earlier entry, and adds none.

@@ -35,12 +35,12 @@ export mutation update(
   begin_change(edit db, edit tx, staff, month)
   saved = access.worker(db, staff, month, card)
     else fail calls.not_found("That worker has been removed from the list.")
-  typed = Worker { ..change.over(saved), card }
+  typed = change.over(saved)
 
   // If they're alone on their line, its old spelling goes with them, and so can be corrected.
   db.remove_worker(month, card)
   var spellings = Spellings(db, month)
-  worker = spellings.tidy(typed)
+  worker = Worker { ..spellings.tidy(typed), card }
   db.put_worker(month, worker)
   worker
 }
@@ -65,20 +65,36 @@ pub fn begin_change(edit db: State, edit tx: Tx, staff: Staff, month: YearMonth)
   db.payrolls.put(month, payroll)
 }
 
-// How a month's lines are spelled. Without this, "sewing a" would be a line of one worker, beside
-// "Sewing A".
-pub type Spellings { lines: Map<Text, Line> }
+// How a month's lines are spelled, and how cards are written on all the lists. Without this,
+// "sewing a" would be a line of one worker, beside "Sewing A". And once a spreadsheet had turned
+// 0041 into 41, the desk would take that worker for someone else, and miss what two months give
+// away.
+pub type Spellings { lines: Map<Text, Line>, cards: Map<Text, Card> }
 
 pub fn Spellings.new(db: State, month: YearMonth) -> Spellings {
   lines = db.places.all().under(month).map(row => row.value().line)
-  Spellings { lines: Map.of(lines, line => (unicode.name_key(line), line)) }
+  cards = db.places.all().map(row => row.key().1)
+  Spellings {
+    lines: Map.of(lines, line => (unicode.name_key(line), line)),
+    cards: Map.of(cards, card => (card_key(card), card)),
+  }
 }
 
-// Trims what was typed, puts the card number in capitals, and spells the line as it was before.
+// Trims what was typed, puts the card number in capitals, and writes the card and the line as they
+// were before.
 pub fn Spellings.tidy(edit self, typed: Worker) -> Worker {
   card = Card.of(typed.card.trim().upper_ascii()) else panic("it's still a card number")
   name =
     WorkerName.of(unicode.trim(typed.name)) else fail calls.invalid("Enter a name.", field: "name")
   line = Line.of(unicode.trim(typed.line)) else fail calls.invalid("Enter a line.", field: "line")
-  Worker { ..typed, card, name, line: @lines.get_or_insert(unicode.name_key(line), line) }
+  Worker {
+    ..typed,
+    card: @cards.get_or_insert(card_key(card), card),
+    name,
+    line: @lines.get_or_insert(unicode.name_key(line), line),
+  }
 }
+
+const zero = ascii_set("0")
+
+fn card_key(card: Card) -> Text { card.trim_start_chars(zero) }
