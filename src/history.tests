@@ -31,6 +31,18 @@ test "a total has just the workers whose line and grade are both ticked" {
   })
 }
 
+test "a line's total has a worker whose line was typed with a second space" {
+  play(() => {
+    ann = joined("ann")
+    lock_with(new_clerk(), january, [
+      worker("1", "Sewing A", 4, 12_500),
+      worker("2", "Sewing A", 4, 13_100),
+      worker("3", "Sewing  A", 4, 14_000),
+    ])
+    expect ask(ann, ticks(["Sewing A"], [4])).entry.total == 39_600
+  })
+}
+
 test "an entry names every line and grade that was ticked, unless all of them were" {
   play(() => {
     ann = joined("ann")
