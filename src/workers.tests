@@ -80,6 +80,40 @@ test "a line keeps one spelling, which its only worker can correct" {
   })
 }
 
+// What can come between two words, and be seen as one space.
+table Gap    | text: Str {
+  space      | " "
+  two_spaces | "  "
+  tab        | "\t"
+  line_break | "\n"
+  no_break   | "\u{a0}"
+  zero_width | "\u{200b} "
+  direction  | " \u{200e}"
+}
+
+data Typing { gap: Gap, is_upper: Bool, has_hidden_end: Bool }
+
+fn typed_line(first: Str, second: Str, typing: Typing) -> Line {
+  text: Text =
+    "{first}{typing.gap.text}{second}{if typing.has_hidden_end { "\u{200c}" } else { "" }}"
+  Line(if typing.is_upper { unicode.upper(text) } else { text })
+}
+
+test "lines that read the same are one line, and no others are" (typings: [Typing; 8]) {
+  set_time_limit(2m)
+  play(() => {
+    rina = new_clerk()
+    names = [("Line 1", "2"), ("Line", "12"), ("লাইন", "ক"), ("লাইন", "কা")]
+    start_with(rina, january, List.filled_by(8, i => {
+      (first, second) = names[i / 2]
+      worker(Card("{i}"), typed_line(first, second, typings[i]), 4, 12_500)
+    }))
+
+    lines = rina.send(Server.workers.list(january)).map(it => it.line)
+    expect lines.chunks(2).all(pair => pair[0] == pair[1]) and Set.of(lines).size == 4
+  })
+}
+
 test "a clerk can't overwrite or remove a worker whom another has just changed" {
   play(() => {
     (rina, tariq, seen) = (new_clerk(), new_clerk("tariq"), worker("1", "Cutting", 4, 12_500))
