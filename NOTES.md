@@ -46,7 +46,8 @@ The lists:
 - A card number has up to 20 English letters, digits or dashes, and is saved in capitals. 042 and 42
   are the same card, which is saved as it's already written on any list. To correct one, remove the
   worker and add them again.
-- A line that differs from one on the list only in its capitals is taken to be that line.
+- A line that differs from one on the list only in its capitals, in how wide its spaces are, or by
+  invisible characters, is taken to be that line.
 - A list needs at least two workers to be locked. Until it's locked, it can be deleted.
 - Ticking the same lines and grades again brings back the earlier entry, and adds none.
 - A group with nobody in it is turned away, and isn't recorded.

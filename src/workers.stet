@@ -75,7 +75,7 @@ pub fn Spellings.new(db: State, month: YearMonth) -> Spellings {
   lines = db.places.all().under(month).map(row => row.value().line)
   cards = db.places.all().map(row => row.key().1)
   Spellings {
-    lines: Map.of(lines, line => (unicode.name_key(line), line)),
+    lines: Map.of(lines, line => (line_key(line), line)),
     cards: Map.of(cards, card => (card_key(card), card)),
   }
 }
@@ -91,8 +91,14 @@ pub fn Spellings.tidy(edit self, typed: Worker) -> Worker {
     ..typed,
     card: @cards.get_or_insert(card_key(card), card),
     name,
-    line: @lines.get_or_insert(unicode.name_key(line), line),
+    line: @lines.get_or_insert(line_key(line), line),
   }
+}
+
+// A page shows any run of spaces as one, and some characters not at all.
+fn line_key(line: Line) -> Text {
+  visible = unicode.split_where(line, unicode.is_default_ignorable).join("")
+  unicode.name_key(unicode.words(visible).join(" "))
 }
 
 const zero = ascii_set("0")
