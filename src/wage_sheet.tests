@@ -12,6 +12,9 @@ test "pay is read as people write it, unless it's ambiguous" {
   expect read_pay(each("12,50", "12.500", "12.500,00", "0", "-5", "", "lots")) is none
 }
 
+// That's how a spreadsheet shows 12,500 in a narrow column, and what's copied is what's shown.
+test "pay that a spreadsheet has rounded to 1E+04 is refused" { expect read_pay("1E+04") is none }
+
 test "one bad row keeps the whole sheet out, and is named" with scenarios {
   play(() => {
     rina = new_clerk()
