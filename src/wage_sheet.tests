@@ -15,6 +15,45 @@ test "pay is read as people write it, unless it's ambiguous" {
 // That's how a spreadsheet shows 12,500 in a narrow column, and what's copied is what's shown.
 test "pay that a spreadsheet has rounded to 1E+04 is refused" { expect read_pay("1E+04") is none }
 
+// The ways to write an amount that leave no doubt: with no commas, in thousands or in lakhs.
+fn ways_to_write(pay: Pay) -> List<Text> {
+  (taka, paisa) = (pay.units / 100, pay.units % 100)
+  var fractions: List<Text> = [".{paisa.zero_pad(2)}"]
+  if paisa % 10 == 0 { fractions.push(".{paisa / 10}") }
+  if paisa == 0 { fractions.extend(["", "."]) }
+  wholes: List<Text> = ["{taka}", taka.with_commas(), in_lakhs(taka)]
+  wholes.flat_map(whole => fractions.map(fraction => whole + fraction))
+}
+
+fn in_lakhs(taka: Int) -> Text {
+  if taka < 1_000 { return "{taka}" }
+  var rest = taka / 1_000, text: Text = ",{(taka % 1_000).zero_pad(3)}"
+  while rest >= 100 {
+    text = ",{(rest % 100).zero_pad(2)}{text}"
+    rest /= 100
+  }
+
+  "{rest}{text}"
+}
+
+expect in_lakhs(10_000_000) == "1,00,00,000"
+
+test "any pay is read back from each way to write it" (pay: Pay) {
+  for text in ways_to_write(pay) { expect read_pay(text) == pay }
+}
+
+// This tries every cell of up to seven of these characters.
+test "nothing else is read as pay, apart from zeros in front" {
+  var cells: List<Text> = [""]
+  for _ in 0..7 {
+    cells = cells.flat_map(cell => ["0", "1", ",", ".", "e", "+"].map(it => cell + it))
+    for cell in cells {
+      pay = read_pay(cell) else continue
+      expect ways_to_write(pay).any(way => way.pad_start(cell.size, '0') == cell)
+    }
+  }
+}
+
 test "one bad row keeps the whole sheet out, and is named" with scenarios {
   play(() => {
     rina = new_clerk()
