@@ -80,12 +80,23 @@ fn cell(reader: csv.Reader, heading: Str) -> Text {
 
 fn read_grade(text: Str) -> Grade? { Grade.of(try text.to_int()) }
 
-// Commas may mark thousands or lakhs. One that could be a decimal mark, as in 12,50, is refused.
+// Commas may mark thousands or lakhs. One that could be a decimal mark, as in 12,50, is refused. So
+// is an exponent, since a spreadsheet only shows 1E+04 when it has rounded the amount.
 fn read_pay(text: Str) -> Pay? {
+  if not text.bytes.all(c => c is '0'..='9' | ',' | '.') { return none }
   (whole, fraction) = text.cut('.')
-  if whole.cut_last(',').1 is some(last_group) and last_group.size != 3 { return none }
+  if not is_well_grouped(whole) { return none }
   if fraction is some(paisa) and (paisa.size > 2 or paisa.has(',')) { return none }
   Pay.of(try Taka.read(text.replace(",", "")))
+}
+
+fn is_well_grouped(whole: Str) -> Bool {
+  sizes = whole.split(',').list().map(group => group.size)
+  if sizes.size == 1 { return sizes[0] > 0 }
+  not whole.starts_with("0")
+    and sizes[0] is 1..=3
+    and sizes[1..].all(size => size is 2..=3)
+    and sizes.last() == 3
 }
 
 fn problem(row: Int, reason: Str) -> CallError {
