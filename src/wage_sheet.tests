@@ -77,6 +77,12 @@ test "one bad row keeps the whole sheet out, and is named" with scenarios {
   })
 }
 
+test "a sheet may have two other columns with one heading" {
+  sheet =
+    "Card,Name,Line,Grade,Hours,Amount,Hours,Amount,Pay\nK7,Mina,Sewing,4,208,12500,2,240,12740"
+  expect read(sheet).map(row => row.worker.pay) == [12_740]
+}
+
 test "a sheet needs its headings, a worker, an open list and a clerk" with scenarios {
   play(() => {
     rina = new_clerk()
