@@ -83,6 +83,26 @@ test "a sheet may have two other columns with one heading" {
   expect read(sheet).map(row => row.worker.pay) == [12_740]
 }
 
+type Position = Int where 0 <= it <= 5
+type Other = Int where 0 <= it <= 5
+data Column { position: Position, heading: Other }
+
+test "no other columns change what's read, but a second Pay is refused" (others: [Column; 4]) {
+  var names: List<Text> = ["Card", "Name", "Line", "Grade", "Pay"]
+  var cells: List<Text> = ["K7", "Mina", "Sewing", "4", "12500"]
+  for other in others {
+    names.insert(other.position, ["", " ", "OT", "ot", "Basic pay", "বোনাস"][other.heading])
+    cells.insert(other.position, "3")
+  }
+
+  (top, row) = (names.join("\t"), cells.join("\t"))
+  expect read("{top}\n{row}").map(it => it.worker)
+    == [Worker { card: "K7", name: "Mina", line: "Sewing", grade: 4, pay: 12_500 }]
+  expect read("{top}\tpay\n{row}\t13000") fails _
+  expect read("{top}\n{row}\t500") fails _
+  expect read("{top}\tNote\n{row}") fails _
+}
+
 test "a sheet needs its headings, a worker, an open list and a clerk" with scenarios {
   play(() => {
     rina = new_clerk()
