@@ -43,39 +43,49 @@ data Row { number: Int, worker: Worker }
 
 const headings: List<Text> = ["card", "name", "line", "grade", "pay"]
 
+// csv.named_reader would refuse a repeated heading even among the columns that are ignored.
 fn read(sheet: Str) -> List<Row> {
-  var reader = csv.named_reader(sheet, csv.guess_separator(sheet))
-  reader.rename_columns(name => name.trim().lower_ascii())
-  if headings.first_where(heading => not reader.names.has(heading)) is some(missing) {
-    fail problem(1, "there's no column headed “{missing}”")
+  var reader = csv.reader(sheet, csv.guess_separator(sheet))
+  names = if reader.next() { reader.row.map(name => name.trim().lower_ascii()) } else { [] }
+  for heading in headings {
+    count = names.count(name => name == heading)
+    if count == 0 { fail problem(1, "there's no column headed “{heading}”") }
+    if count > 1 {
+      fail problem(1, "more than one column is headed “{heading}”")
+    }
   }
 
   var rows = List<Row>()
   while reader.next() {
     if reader.row.all(cell => cell.is_blank()) { continue }
-    rows.push(Row { number: reader.line, worker: read_worker(reader) })
+    if reader.row.size != names.size {
+      fail problem(reader.line, "it has a different number of cells than the headings")
+    }
+
+    rows.push(Row { number: reader.line, worker: read_worker(reader.line, names, reader.row) })
   }
 
   if rows.is_empty() { fail problem(2, "there are no workers under the headings") }
   rows
 }
 
-fn read_worker(reader: csv.Reader) -> Worker {
-  row = reader.line
+fn read_worker(row: Int, names: [Text], cells: [Text]) -> Worker {
   Worker {
-    card: Card.of(cell(reader, "card"))
+    card: Card.of(cell(names, cells, "card"))
       else fail problem(row, "the card needs 1 to 20 English letters, digits or dashes"),
-    name: WorkerName.of(cell(reader, "name"))
+    name: WorkerName.of(cell(names, cells, "name"))
       else fail problem(row, "the name needs 1 to 100 characters"),
-    line: Line.of(cell(reader, "line")) else fail problem(row, "the line needs 1 to 30 characters"),
-    grade: read_grade(cell(reader, "grade")) else fail problem(row, "the grade has to be 1 to 7"),
-    pay: read_pay(cell(reader, "pay"))
+    line: Line.of(cell(names, cells, "line"))
+      else fail problem(row, "the line needs 1 to 30 characters"),
+    grade: read_grade(cell(names, cells, "grade"))
+      else fail problem(row, "the grade has to be 1 to 7"),
+    pay: read_pay(cell(names, cells, "pay"))
       else fail problem(row, "the pay has to be an amount above 0, such as 12,500 or 13550.75"),
   }
 }
 
-fn cell(reader: csv.Reader, heading: Str) -> Text {
-  unicode.trim(reader.get(heading) else panic("every heading has been found"))
+fn cell(names: [Text], cells: [Text], heading: Text) -> Text {
+  unicode.trim(cells[names.find(heading) else panic("every heading has been found")])
 }
 
 fn read_grade(text: Str) -> Grade? { Grade.of(try text.to_int()) }
