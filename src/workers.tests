@@ -1,5 +1,5 @@
 import test_tabs { BrowserTab, css }
-import server/scenarios { TestClient }
+import server/scenarios { TestClient, wait }
 import ../share/wages { Grade, Pay }
 import ./account { joined }
 import ./main { play, rows }
@@ -196,6 +196,22 @@ test "a mistake is explained, and what was typed stays" with test_tabs {
     add_by_form(tab, "k1", "Shirin Akter", "12500")
     expect tab.is_visible("Card K1 is already on this list.")
     expect tab.value(css("[name=name]")) == "Shirin Akter"
+  })
+}
+
+test "an editor doesn't open by itself when a worker who was removed is added again"
+    with test_tabs {
+  play(() => {
+    (rina, tariq, saved) = (new_clerk(), new_clerk("tariq"), worker("K1", "Cutting", 4, 12_500))
+    start_with(rina, january, [saved])
+    tab = rina.open_tab("/months/2027-01")
+    tab.click("Edit K1")
+    tariq.send(Server.workers.remove(january, Seen.of(saved)))
+    wait(5s)
+    tab.press("escape")
+    tariq.send(Server.workers.add(january, saved))
+    wait(5s)
+    expect not tab.is_visible("Card K1")
   })
 }
 
