@@ -3,7 +3,7 @@ import server/scenarios { TestClient, wait }
 import ../share/wages { Grade, Pay }
 import ./account { joined }
 import ./main { play, rows }
-import ./months { february, january, new_clerk }
+import ./months { february, january, new_clerk, seen_by }
 import ./wage_sheet
 
 with scenarios
@@ -212,6 +212,37 @@ test "an editor doesn't open by itself when a worker who was removed is added ag
     tariq.send(Server.workers.add(january, saved))
     wait(5s)
     expect not tab.is_visible("Card K1")
+  })
+}
+
+type Interruption = adds | removes | replaces | locks
+
+test "whatever another clerk does to the list, an edit is kept until it's saved or refused"
+    with test_tabs {
+  interruption = each(Interruption.adds, :removes, :replaces, :locks)
+  play(() => {
+    (rina, tariq, saved) = (new_clerk(), new_clerk("tariq"), worker("K1", "Cutting", 4, 12_500))
+    start_with(rina, january, [saved, worker("K2", "Cutting", 4, 13_000)])
+    (tab, pay) = (rina.open_tab("/months/2027-01"), css("dialog [inputmode=decimal]"))
+    tab.click("Edit K1")
+    tab.type(pay, "13800")
+    match interruption {
+      :adds => tariq.send(Server.workers.add(january, worker("K0", "Cutting", 4, 12_500)))
+      :removes | :replaces => tariq.send(Server.workers.remove(january, Seen.of(saved)))
+      :locks => tariq.send(Server.months.lock(seen_by(tariq, january)))
+    }
+
+    wait(5s)
+    if interruption is :replaces { tariq.send(Server.workers.add(january, saved)) }
+    wait(5s)
+    expect tab.count(pay) == 1 and tab.value(pay) == "13800"
+
+    tab.click("Save")
+    expect match interruption {
+      :adds | :replaces => rows(tab).has("Worker K1 | K1 | Cutting | 4 | 13,800.00")
+      :removes => tab.has_text(css("dialog"), "That worker has been removed from the list.")
+      :locks => tab.has_text(css("dialog"), "The list for January 2027 is locked")
+    }
   })
 }
 
