@@ -4,13 +4,13 @@ import icons { Icon }
 import time { YearMonth }
 import extra/data_table { column, DataTable }
 import widgets/dialog
-import ../../share/wages { Card, Worker }
+import ../../share/wages { Worker }
 import ../../src/workers
 import ./figures { amount }
 import ./worker_forms { WorkerEditor }
 
 pub view WorkerTable(month: YearMonth, everyone: List<Worker>, is_open: Bool) {
-  var edited_card: Card? = none
+  var edited: Worker? = none
   live details: List<data_table.Column> = [
     column("name", "Name"),
     column("card", "Card"),
@@ -33,14 +33,16 @@ pub view WorkerTable(month: YearMonth, everyone: List<Worker>, is_open: Bool) {
         "actions" => <WorkerButtons
           month={month}
           worker={worker}
-          on.edit={@edited_card = worker.card}
+          on.edit={@edited = worker}
         />
         else => "{@table.cell_text(worker, field)}"
       }
     }
   </DataTable>
-  if is_open and everyone.first_where(it => it.card == @edited_card) is some(worker) {
-    <WorkerEditor month={month} worker={worker} on.close={@edited_card = none}/>
+  // The editor stays if the worker is removed or the list is locked, and a save then says so.
+  if @edited is some(opened) {
+    latest = everyone.first_where(it => it.card == opened.card) else opened
+    <WorkerEditor month={month} worker={latest} on.close={@edited = none}/>
   }
 }
 
