@@ -144,3 +144,17 @@ test "a clerk pastes some cells, and then drops a file" with scenarios, test_tab
       == ["শিরিন | K1 | Sewing A | 3 | 14,200.00", "Mina | K2 | Sewing A | 4 | 12,500.00"]
   })
 }
+
+test "a pasted sheet is still there after its dialog is closed by mistake"
+    with scenarios, test_tabs {
+  play(() => {
+    rina = new_clerk()
+    start_with(rina, january, [])
+    (tab, sheet) = (rina.open_tab("/months/2027-01"), "card,name,line,grade,pay\nK1,Mina,A,4,12500")
+    tab.click("Import")
+    tab.type("Wage sheet", sheet)
+    tab.press("escape")
+    tab.click("Import")
+    expect tab.value("Wage sheet") == sheet
+  })
+}
