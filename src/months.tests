@@ -196,3 +196,36 @@ test "a clerk sees the head counts that auditors will, and any group's pay"
     expect tab.is_visible("4 workers, paid Tk 56,750.50")
   })
 }
+
+type Detour = other_view | other_clerk | confirmation
+
+// Neither form is stored on the device, so the page won't put their typing back by itself.
+test "what's typed on a month's screen lasts until it's saved or canceled"
+    with scenarios, test_tabs {
+  detour = each(Detour.other_view, :other_clerk, :confirmation)
+  play(() => {
+    (rina, tariq) = (new_clerk(), new_clerk("tariq"))
+    start_with(rina, january, two_cutters())
+    (tab, sheet) = (rina.open_tab("/months/2027-01"), "card,name,line,grade,pay\nK1,Mina,A,4,12500")
+    typed = [("card", "K2"), ("name", "Lipi"), ("grade", "3"), ("line", "A"), ("pay", "13000")]
+    for (field, text) in typed { tab.type(css("[name={field}]"), text) }
+    tab.click("Import")
+    tab.type("Wage sheet", sheet)
+    tab.press("escape")
+
+    match detour {
+      :other_view => for target in ["What auditors see", "Workers"] { tab.click(target) }
+      :other_clerk => tariq.send(Server.workers.add(january, worker("3", "Sewing", 3, 14_000)))
+      :confirmation => for target in ["Lock list", "Cancel"] { tab.click(target) }
+    }
+
+    wait(5s)
+    for (field, text) in typed { expect tab.value(css("[name={field}]")) == text }
+    tab.click("Import")
+    expect tab.value("Wage sheet") == sheet
+
+    tab.click(each("Add these workers", "Cancel"))
+    tab.click("Import")
+    expect tab.value("Wage sheet") == ""
+  })
+}
