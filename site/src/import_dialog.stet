@@ -9,9 +9,9 @@ import ../../src/wage_sheet
 
 const example = "Card,Name,Line,Grade,Pay\nK-0101,Shirin Akter,Sewing A,3,15420"
 
-pub view ImportDialog(month: YearMonth, on.close) {
-  var sheet = ""
-
+// The caller holds the sheet, so that Escape or a click outside doesn't lose it. Those send
+// `on.close`. Once the sheet has been added or canceled, this sends `on.finish`.
+pub view ImportDialog(month: YearMonth, edit sheet: Text, on.close, on.finish) {
   action load(files: List<File>) {
     restart if running
 
@@ -27,7 +27,7 @@ pub view ImportDialog(month: YearMonth, on.close) {
       on.submit={
         count = await Server.wage_sheet.add(month, form)
         toasts.show("Added {count.with_noun("worker", "workers")}.", kind: :success)
-        await on.close()
+        await on.finish()
       }
     >
       <p class="muted">
@@ -49,7 +49,7 @@ pub view ImportDialog(month: YearMonth, on.close) {
         <uploads.FileButton accept=".csv,.tsv,.txt" multiple={false} on.files={load(value)}>
           "Choose a file"
         </uploads.FileButton>
-        <button type="button" on.click={on.close()}>"Cancel"</button>
+        <button type="button" on.click={on.finish()}>"Cancel"</button>
         <button class="primary">"Add these workers"</button>
       </footer>
     </form>

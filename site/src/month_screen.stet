@@ -59,8 +59,11 @@ view MonthScreen(month: YearMonth) at "/months/{month}" in Shell {
     view label(choice) { {choice.label} }
   </tabs.Tabs>
   <tabs.Panel id="list" class="stack">
+    // This is only hidden in the other view, so that it keeps what's typed.
+    if @is_open {
+      <div hidden={@section is not :workers}><NewWorkerForm month={month} lines={@lines}/></div>
+    }
     if @section is :workers {
-      if @is_open { <NewWorkerForm month={month} lines={@lines}/> }
       <WorkerTable month={month} everyone={@everyone} is_open={@is_open}/>
     } else if @everyone.is_empty() {
       <p class="empty">"Nobody is on this list yet."</p>
@@ -74,10 +77,15 @@ view ListButtons(summary: MonthSummary) {
   live decision = calls.deciding_on(summary)
   live name = month_name(summary.month)
   live contents = "{summary.head_count.with_noun("worker", "workers")}, paid {taka(summary.total)}"
-  var is_importing = false
+  var is_importing = false, sheet = ""
 
   if @is_importing {
-    <ImportDialog month={summary.month} on.close={@is_importing = false}/>
+    <ImportDialog
+      month={summary.month}
+      sheet={edit @sheet}
+      on.close={@is_importing = false}
+      on.finish={(@is_importing, @sheet) = (false, "")}
+    />
   }
   <div class="row">
     <button

@@ -30,15 +30,12 @@ pub view WorkerTable(month: YearMonth, everyone: List<Worker>, is_open: Bool) {
     view cell(worker, field) {
       match field {
         "pay" => "{amount(worker.pay)}"
-        "actions" => <WorkerButtons
-          month={month}
-          worker={worker}
-          on.edit={@edited = worker}
-        />
+        "actions" => <WorkerButtons month={month} worker={worker} on.edit={@edited = worker}/>
         else => "{@table.cell_text(worker, field)}"
       }
     }
   </DataTable>
+
   // The editor stays if the worker is removed or the list is locked, and a save then says so.
   if @edited is some(opened) {
     latest = everyone.first_where(it => it.card == opened.card) else opened
