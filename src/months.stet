@@ -6,6 +6,7 @@ import ../share/calendar { factory_month }
 import ../share/wages { Taka }
 import ./access
 import ./account
+import ./promises
 import ./state { Lock, Payroll, State }
 
 // A clerk passes this back to lock or delete a list. It has the list's version, so that's refused
@@ -55,6 +56,12 @@ export mutation start(
 export mutation lock(staff: Staff, edit db: State, edit tx: Tx, seen: Seen<MonthSummary>) {
   claim if succeeds {
     (old db).payrolls.row(seen.value.month)?.version == seen.value.version
+  }
+
+  claim if succeeds {
+    every other: YearMonth {
+      promises.is_locked(db, other) == (other == seen.value.month or promises.is_locked(old db, other))
+    }
   }
 
   month = seen.value.month

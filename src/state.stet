@@ -102,6 +102,14 @@ pub State is saved_state.Stored {
       and payslips.all_changes(before.payslips, (key, _, _) => is_revised(before, after, key.0))
     tx.guard_rule("a list gets a new version when its workers change", is_noticed)
 
+    // So no route can save a list already locked, or change one as it locks it.
+    was_there_to_see = payrolls.all_changes(before.payrolls, (_, old_list, new_list) => {
+      new_list?.lock is none or new_list?.version == old_list?.version
+    })
+
+    kept_version = tx.keeps_rule("a list is only locked as it already stood", was_there_to_see)
+    proved require kept_version
+
     is_fixed = questions.all_old_rows(before.questions, _ => false)
       and totals.all_old_rows(before.totals, _ => false)
     kept_history = tx.keeps_rule("the history is never changed or removed", is_fixed)

@@ -102,6 +102,17 @@ test "a locked list is never changed, unlocked or deleted" {
   expect broken("root", :admin, db => db.payrolls.remove(january)) == rule
 }
 
+test "a list is only locked as it already stood" {
+  rule = "a list is only locked as it already stood"
+  lock = Lock { clerk_id: "rina", at: Moment.epoch() }
+  expect broken("rina", :clerk, db => db.payrolls.put(march, Payroll { version: "1", lock }))
+    is none
+  expect broken("rina", :clerk, db => db.payrolls.put(march, Payroll { version: "2", lock }))
+    == rule
+  expect broken("rina", :clerk, db => db.payrolls.put(february, Payroll { version: "1", lock }))
+    == rule
+}
+
 test "the history is never changed or removed" {
   rule = "the history is never changed or removed"
   other = question(ticks(["Sewing"], [4]))
@@ -158,16 +169,26 @@ test "however the store's tasks take turns, just three of four questions that le
     with Fs, Disk = FakeDisk.new(), Env = admin_settings(), Log = FakeLog.new() {
   sim.fast_hashes()
   with saved_state.Store = database.open(store_options) {
-    // Only staff may save a list, so the change that adds the admin does.
+    // Only staff may save a list or lock it, so the changes that add a clerk and an admin do.
     members.add_admin_from_env_with(
-      "EMAIL",
+      "CLERK",
+      "PASSWORD",
+      database,
+      Role.clerk.rank(),
+      (draft, _) => {
+        draft.state.payrolls.put(january, Payroll { version: "1" })
+        draft.state.put_workers(january, small_factory())
+      },
+    )
+
+    members.add_admin_from_env_with(
+      "ADMIN",
       "PASSWORD",
       database,
       Role.admin.rank(),
       (draft, admin) => {
         lock = Lock { clerk_id: admin.id, at: Moment.epoch() }
         draft.state.payrolls.put(january, Payroll { version: "1", lock })
-        draft.state.put_workers(january, small_factory())
       },
     )
 
@@ -180,7 +201,8 @@ test "however the store's tasks take turns, just three of four questions that le
 
 fn admin_settings() -> FakeEnv {
   var vars = Map<Text, Text>()
-  vars["EMAIL"] = "admin@example.com"
+  vars["CLERK"] = "rina@example.com"
+  vars["ADMIN"] = "admin@example.com"
   vars["PASSWORD"] = "a-password"
   FakeEnv { vars }
 }
