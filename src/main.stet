@@ -22,6 +22,9 @@ import ./state { database }
 // Only these can look inside a payslip or a total.
 claim never uses private_rows.read_as except [access.worker, access.add_up, access.total]
 
+// Any query can read an index's keys, so an index on pay would be a way around those.
+claim never uses private_rows.Private.read_for_index
+
 // A group's pay is only added up to be saved as an answer, and to check that.
 claim never uses access.add_up except [desk.save_total, state.State.has_true_total]
 

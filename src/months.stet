@@ -60,7 +60,8 @@ export mutation lock(staff: Staff, edit db: State, edit tx: Tx, seen: Seen<Month
 
   claim if succeeds {
     every other: YearMonth {
-      promises.is_locked(db, other) == (other == seen.value.month or promises.is_locked(old db, other))
+      promises.is_locked(db, other)
+        == (other == seen.value.month or promises.is_locked(old db, other))
     }
   }
 
