@@ -103,6 +103,11 @@ test "no other columns change what's read, but a second Pay is refused" (others:
   expect read("{top}\tNote\n{row}") fails _
 }
 
+test "two ditto marks in pasted cells don't give one worker the next one's pay" {
+  sheet = "Card\tName\tLine\tGrade\tPay\nK1\tMina\t\"\t4\t12500\nK2\tLipi\t\"\t3\t14000"
+  expect read(sheet) fails _
+}
+
 test "a sheet needs its headings, a worker, an open list and a clerk" with scenarios {
   play(() => {
     rina = new_clerk()
