@@ -108,6 +108,27 @@ test "two ditto marks in pasted cells don't give one worker the next one's pay" 
   expect read(sheet) fails _
 }
 
+type RowIndex = Int where 0 <= it <= 2
+data Ditto { row: RowIndex, column: Position }
+
+test "wherever stray quotes are, a sheet is refused or has every worker's own pay" (
+  dittos: [Ditto; 2],
+) {
+  separator = each("\t", ",", ";")
+  var cells = List.filled_by(3, i => "K{i} Mina A 4 1250{i} day".words().list().map(it => Text(it)))
+  for ditto in dittos { cells[ditto.row][ditto.column] = "\"" }
+  lines = ["Card Name Line Grade Pay Shift".replace(" ", separator)]
+    + cells.map(row => row.join(separator))
+  found = read(lines.join("\n")) catch _ { return }
+  expect found.map(row => (Text(row.worker.card), row.worker.pay))
+    == [("K0", 12_500), ("K1", 12_501), ("K2", 12_502)]
+}
+
+test "another column may have a cell of several lines" {
+  sheet = "Card,Name,Line,Grade,Pay,Address\nK1,Mina,A,4,12500,\"House 4, Road 2,\nSavar, Dhaka\""
+  expect read(sheet).map(row => row.worker.pay) == [12_500]
+}
+
 test "a sheet needs its headings, a worker, an open list and a clerk" with scenarios {
   play(() => {
     rina = new_clerk()
