@@ -52,7 +52,8 @@ The lists:
 - Ticking the same lines and grades again brings back the earlier entry, and adds none.
 - A group with nobody in it is turned away, and isn't recorded.
 - An imported wage sheet only adds workers, and adds none if any row is wrong or repeats a card.
-  Its pay is in plain digits, with commas only for thousands or lakhs, so 1E+04 is refused.
+  Its pay is in plain digits, with commas only for thousands or lakhs, so 1E+04 is refused. So
+  is a quoted cell that could hold a whole row, as two ditto marks make.
 - The sample factory can only be loaded while there are no lists. It fills the two months before
   this one and leaves them open. Once locked, they're as permanent as any other.
 - An auditor's history stays with their account when it's disabled or its role is changed.

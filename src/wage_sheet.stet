@@ -45,7 +45,8 @@ const headings: List<Text> = ["card", "name", "line", "grade", "pay"]
 
 // csv.named_reader would refuse a repeated heading even among the columns that are ignored.
 fn read(sheet: Str) -> List<Row> {
-  var reader = csv.reader(sheet, csv.guess_separator(sheet))
+  separator = csv.guess_separator(sheet)
+  var reader = csv.reader(sheet, separator)
   names = if reader.next() { reader.row.map(name => name.trim().lower_ascii()) } else { [] }
   for heading in headings {
     count = names.count(name => name == heading)
@@ -60,6 +61,11 @@ fn read(sheet: Str) -> List<Row> {
     if reader.row.all(cell => cell.is_blank()) { continue }
     if reader.row.size != names.size {
       fail problem(reader.line, "it has a different number of cells than the headings")
+    }
+
+    // Two ditto marks in a column are read as the quotes around one cell, with a whole row in it.
+    if reader.row.any(cell => cell.has('\n') and cell.split(separator).list().size >= names.size) {
+      fail problem(reader.line, "it has a quotation mark that takes in the next row")
     }
 
     rows.push(Row { number: reader.line, worker: read_worker(reader.line, names, reader.row) })
