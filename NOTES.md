@@ -53,7 +53,7 @@ The lists:
 - A group with nobody in it is turned away, and isn't recorded.
 - An imported wage sheet only adds workers, and adds none if any row is wrong or repeats a card.
   Its pay is in plain digits, with commas only for thousands or lakhs, so 1E+04 is refused. So
-  is a quoted cell that could hold a whole row, as two ditto marks make.
+  is a row whose quoted cells could hold a whole other row, as happens with ditto marks.
 - The sample factory can only be loaded while there are no lists. It fills the two months before
   this one and leaves them open. Once locked, they're as permanent as any other.
 - An auditor's history stays with their account when it's disabled or its role is changed.

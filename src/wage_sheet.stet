@@ -58,21 +58,27 @@ fn read(sheet: Str) -> List<Row> {
 
   var rows = List<Row>()
   while reader.next() {
-    if reader.row.all(cell => cell.is_blank()) { continue }
     if reader.row.size != names.size {
       fail problem(reader.line, "it has a different number of cells than the headings")
     }
 
-    // Two ditto marks in a column are read as the quotes around one cell, with a whole row in it.
-    if reader.row.any(cell => cell.has('\n') and cell.split(separator).list().size >= names.size) {
+    if holds_another_row(reader.row, separator) {
       fail problem(reader.line, "it has a quotation mark that takes in the next row")
     }
 
+    if reader.row.all(cell => cell.is_blank()) { continue }
     rows.push(Row { number: reader.line, worker: read_worker(reader.line, names, reader.row) })
   }
 
   if rows.is_empty() { fail problem(2, "there are no workers under the headings") }
   rows
+}
+
+// Ditto marks in two rows are read as quotes, and join the rows. The cells then have a line break
+// in them, and a row's worth of separators.
+fn holds_another_row(cells: [Text], separator: csv.Separator) -> Bool {
+  text = cells.join("")
+  text.has('\n') and text.split(separator).list().size >= cells.size
 }
 
 fn read_worker(row: Int, names: [Text], cells: [Text]) -> Worker {

@@ -112,16 +112,30 @@ type RowIndex = Int where 0 <= it <= 2
 data Ditto { row: RowIndex, column: Position }
 
 test "wherever stray quotes are, a sheet is refused or has every worker's own pay" (
-  dittos: [Ditto; 2],
+  dittos: [Ditto?; 6],
 ) {
   separator = each("\t", ",", ";")
   var cells = List.filled_by(3, i => "K{i} Mina A 4 1250{i} day".words().list().map(it => Text(it)))
-  for ditto in dittos { cells[ditto.row][ditto.column] = "\"" }
+  for ditto in dittos {
+    if ditto is some(at) { cells[at.row][at.column] = "\"" }
+  }
+
   lines = ["Card Name Line Grade Pay Shift".replace(" ", separator)]
     + cells.map(row => row.join(separator))
-  found = read(lines.join("\n")) catch _ { return }
+  found = read(lines.join("\n")) catch _ {
+    expect dittos.any(ditto => ditto is not none)
+    return
+  }
+
   expect found.map(row => (Text(row.worker.card), row.worker.pay))
     == [("K0", 12_500), ("K1", 12_501), ("K2", 12_502)]
+}
+
+test "ditto marks that spread a row over two cells, or make it look blank, are refused too" {
+  expect read(
+    "Card\tName\tLine\tGrade\tPay\tShift\n\"\t\"\t\"\t\"\t\"\t\"\nK2\tLipi\tA\t4\t14000\tday"
+  ) fails _
+  expect read("Card,Name,Line,Grade,Pay\nK1,\",A,4,12500\n\",\",\",4,14000") fails _
 }
 
 test "another column may have a cell of several lines" {
