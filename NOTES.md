@@ -5,13 +5,25 @@
   the same, so if one worker joins a line, February's total less January's is that worker's pay. We
   took the safer reading: an auditor's totals from all months are tested together, and a card number
   stands for the same pay in each. That refuses some totals that a test within each month would
-  give. It relies on workers keeping their card numbers.
+  give, even where everyone's pay did change.
+- **Can a worker's card number change?** The desk knows a worker only by their card. If one is
+  reissued or mistyped, as K42 for K-42, it gives two months' totals that differ by just a
+  newcomer's pay. If that can happen, the lists need a number that lasts, or the clerk needs to be
+  shown who has joined and left before locking.
 - **Should auditors who work together share one history?** The brief protects against one auditor's
   totals, and so do we. Two auditors who pool their answers can work out a worker's pay, and so can
   one person with two accounts. So nobody can create their own account.
 - **Should very small groups be refused too?** The brief refuses only what gives one worker's exact
   pay. So the total of two workers is given, though it's an upper limit on what either earns,
-  and anyone who knows one's pay can work out the other's.
+  and anyone who knows one's pay can work out the other's. And a total that's just the minimum wage
+  times its head count shows what everyone in it earns, though no refusal may depend on that.
+- **What should happen to auditors when a backup is restored?** It forgets their later questions,
+  but leaves them signed in, so they can ask for the other half of a subtraction. For now, whoever
+  restores it has to disable them. The alternative is a desk that stays shut after a restore.
+- **How many questions does one auditor need?** There's no limit, but each takes longer than the
+  last, and other saves wait for it. Some 630 tangled questions about a year of 5,000 workers reach
+  the server's 10 s, and that account's questions then start to fail, for good. The alternatives are
+  a stated limit, or keeping the elimination's work from one question to the next.
 
 ## Rules that always hold
 Who may do what:

@@ -21,6 +21,7 @@ Proved, for every change that any route can make:
 - No combination of one auditor's saved totals leaves one worker's pay. That counts every answer that they've had, however old, with exactly the workers who were ticked.
 - Every answered question has a total, which is exactly the pay of those workers. A refused one has none.
 - Only a clerk or an admin changes a list. Nobody changes, unlocks or deletes a locked list, or changes or removes a question or a total.
+- A list is never saved already locked, and keeps its version as it's locked.
 - A question is only saved for an auditor, in their own name, about a locked list.
 
 Proved, of the routes that there are:
@@ -28,14 +29,15 @@ Proved, of the routes that there are:
 - Asking gets the same reply, verdict and explanation, whatever the saved pay and the earlier totals are. Adding up a group's pay can't fail or panic, however large or small it is.
 - The history has all of an auditor's questions and nobody else's, and staff get everyone's. Each answer in it comes with its true total, and no refusal has one.
 - The months, the head counts and the history stay the same whatever the payslips say, so they only show pay through saved totals. Auditors are offered just the locked months.
-- A list is only locked at the version that the clerk saw.
+- Locking locks just the list that the clerk chose, and only at the version that they saw.
 - Only three functions, in src/access.stet, can open a saved payslip or total. The one that adds up pay is only used to save an answer, and to check it.
 
 Where those proofs stop:
 - They take Stet's word that sign-in finds the right person, and that the store keeps its rows and runs one change at a time.
 - They start from an empty desk, and so don't vouch for rows that another release saved, or for a restored backup.
 - They're about calls that finish. A request can still panic or run out of time, and then nothing is told or saved. They say nothing of how long a reply takes.
-- A card number stands for one worker. Someone who is given a new card counts as a newcomer.
+- A card number stands for one worker, with the same pay in every month. So a total may be refused though pay has changed, and someone who is given a new card counts as a newcomer.
+- Code can compare a saved payslip or total with an exact guess, without opening it. That no route does is only proved of payslips, for the auditor's routes above.
 
 Checked on every call:
 - The elimination itself isn't proved, but its evidence has to pass a check that is. If it didn't, the request would fail. That it always finds good evidence is only tested.
@@ -44,12 +46,13 @@ Checked on every call:
 Only tested:
 - A question's head count, and that a refusal's explanation does leave one worker. Generated histories go through the real server, and are compared with a plain model.
 - The head counts of each line and grade, and the words that name a group.
+- That a card or a line is saved one way however it's typed, and that no other route locks a list.
 - Questions that are sent at once, lost replies, crashes and screens that are out of date.
 - That an auditor can't use the staff's routes, and learns nothing of open lists, or of other auditors' questions outside the history.
 - Importing, accounts, that nobody can create their own, and all of the page.
 
 ## Speed
-Other saves wait while a question is tested. With 5,000 workers over three months, that took 0.1 s after 90 questions, and 0.3 s after 500. Over twelve months, it took 1.4 s after 2,000. Random ticks of 20 lines at a time are far slower: 0.8 s after 200, and about 3 s near 400. The server stops a request after 10 s of work, with nothing told or saved. test/large_factory.py measures this, and checks by its own elimination that the totals that were given are safe together. slow/year_audit.sh runs it on the twelve months.
+Other saves wait while a question is tested. With 5,000 workers over three months, that took 0.1 s after 90 questions, and 0.3 s after 500. Over twelve months, it took 1.4 s after 2,000. Random ticks of 20 lines at a time are far slower: 0.8 s after 200, and about 3 s near 400. Over twelve months, they reach 10 s near 630. The server stops a request there, with nothing told or saved. With 60 such questions sent at once, staff waited for just one, and could still disable the account. test/large_factory.py measures this, and checks by its own elimination that the totals that were given are safe together. slow/year_audit.sh runs it on the twelve months.
 
 ## Page parts
 The grid of lines and grades is a plain table, and not extra/data_table. Its columns are ticked as well as its rows, and it's never sorted, searched or paged. Workers are edited in a dialog and not in data_table's grid, so that a clash with another clerk's edit is shown and settled.
@@ -63,5 +66,5 @@ For a hosting service, run `stet release --verify --target x86_64-linux-gnu` and
 - DATA is the folder that it saves in, which has to be on a disk that lasts. After the first start, set DATA_THERE=1, so that it won't start empty if that disk is missing. Back it up with `out/backup --from FOLDER --to NEW_FOLDER`, and never with cp.
 - ADMIN_EMAIL and ADMIN_PASSWORD add an admin. Use an address that's yours, since its mail can reset the password. If no admin can sign in, a new address adds another.
 - SMTP is the mail relay's HOST:PORT, and SMTP_LOGIN is user:password@HOST if it needs a login. MAIL_FROM is the sender's address, and SITE_URL is where a mail's links lead.
-- A restored backup forgets the questions since it was made, but their auditors don't. Disable anyone who asked one before you open the desk again. The data folder and its backups hold everyone's pay unencrypted.
+- A restored backup forgets the questions since it was made, but their auditors don't. It can't tell you who they were, and they're still signed in. So start it where only you can reach it, with no HOST or proxy, and disable every auditor who may have asked one. The data folder and its backups hold everyone's pay unencrypted.
 - Any admin can demote or disable another.
