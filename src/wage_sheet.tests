@@ -77,6 +77,33 @@ test "one bad row keeps the whole sheet out, and is named" with scenarios {
   })
 }
 
+test "pay that a comma has split is refused, and isn't saved as 12" with scenarios {
+  play(() => {
+    rina = new_clerk()
+    start_with(rina, january, [])
+    sheet = "card,name,line,grade,pay,note\nK1,Rina,Cutting,4,12,500\nK2,Mina,Cutting,4,12500,"
+    expect rina.send(Server.wage_sheet.add(january, sheet)) fails e
+      and e.message.starts_with("Nobody was added, because of row 2: ")
+      and e.message.contains("12500")
+      and e.message.contains("12.00")
+    expect rina.send(Server.workers.list(january)).is_empty()
+  })
+}
+
+test "small pay is read if it can't have been split" {
+  (row, pay): (Str, Pay) = each(
+    ("K1,Rina,Cutting,4,12.00,500", 12),
+    ("K1,Rina,Cutting,4,800,26", 800),
+    ("K1,Rina,Cutting,4,\"12,500\",26", 12_500),
+    ("K1,Rina,Cutting,4,12,left early", 12),
+    ("K1,Rina,Cutting,4,12,", 12),
+  )
+  expect read("card,name,line,grade,pay,note\n{row}").map(it => it.worker.pay) == [pay]
+
+  other = "card,name,line,grade,pay,note\nK1,Rina,Cutting,4,12,500".replace(",", each("\t", ";"))
+  expect read(other).map(it => it.worker.pay) == [12]
+}
+
 test "a sheet may have two other columns with one heading" {
   sheet =
     "Card,Name,Line,Grade,Hours,Amount,Hours,Amount,Pay\nK7,Mina,Sewing,4,208,12500,2,240,12740"
