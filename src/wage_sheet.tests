@@ -90,6 +90,36 @@ test "pay that a comma has split is refused, and isn't saved as 12" with scenari
   })
 }
 
+type PayColumn = Int where 0 <= it <= 4
+type Spares = Int where 0 <= it <= 3
+
+// A row may leave off its empty last cells, and so have room for the pieces of its pay. A first
+// piece of three digits is left out, since 125,000 can't be told from 125 and then a note.
+test "however pay is written without quotes, a row is refused or has all of it" (
+  most: Pay,
+  column: PayColumn,
+  spares: Spares,
+) {
+  pay = Pay(Taka.units(max(1, most.units / each(1, 100, 10_000))))
+  for written in ways_to_write(pay) {
+    if written.find(',') == 3 { continue }
+    var names: List<Text> = ["card", "name", "line", "grade"]
+    var cells: List<Text> = ["7", "8", "9", "4"]
+    names.insert(column, "pay")
+    cells.insert(column, written)
+    for padding in 0..=spares {
+      sheet = "{names.join(",")}{",note".repeat(spares)}\n{cells.join(",")}{",".repeat(padding)}"
+      found = read(sheet) catch _ {
+        expect written.has(',') or padding < spares or written.size <= 2
+        continue
+      }
+
+      expect found.map(row => row.worker)
+        == [Worker { card: "7", name: "8", line: "9", grade: 4, pay }]
+    }
+  }
+}
+
 test "small pay is read if it can't have been split" {
   (row, pay): (Str, Pay) = each(
     ("K1,Rina,Cutting,4,12.00,500", 12),
