@@ -66,6 +66,8 @@ The lists:
 - An imported wage sheet only adds workers, and adds none if any row is wrong or repeats a card.
   Its pay is in plain digits, with commas only for thousands or lakhs, so 1E+04 is refused. So
   is a row whose quoted cells could hold a whole other row, as happens with ditto marks.
+- In a sheet that's separated by commas, a row is refused if its pay is just one or two digits and
+  its next cell begins with a digit, since that may be 12,500. A pay of 12 is then written 12.00.
 - The sample factory can only be loaded while there are no lists. It fills the two months before
   this one and leaves them open. Once locked, they're as permanent as any other.
 - An auditor's history stays with their account when it's disabled or its role is changed.

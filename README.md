@@ -9,6 +9,9 @@ Both need Node 22.15 or later. Sign in as the admin, load the sample factory, an
 
 NOTES.md has the rules, and what the desk doesn't protect against.
 
+## Importing
+In a sheet that's separated by commas, pay with a comma in it needs quotes. Without them, 12,500 is two cells, so the import refuses pay of one or two digits if the next cell begins with a digit. That doesn't catch three digits before the comma: if the row also leaves off its last cell, 125,000 is saved as 125. Nor does it catch a decimal comma, as in 12500,50, a comma that splits another column, or a sheet that a spreadsheet has already split and that's pasted with tabs. So sort the list by pay before you lock it.
+
 ## How it decides
 src/elimination.stet runs Gaussian elimination on who is in each group, with integers of any size. It comes back with evidence one way or the other:
 - For a refusal, a weight for each total that leaves just one worker.

@@ -58,6 +58,13 @@ fn read(sheet: Str) -> List<Row> {
 
   var rows = List<Row>()
   while reader.next() {
+    if separator == ',' and may_have_split_pay(names, reader.row) {
+      fail problem(
+        reader.line,
+        "a comma may have split a cell. Write pay as 12500, or as 12.00 if that's meant",
+      )
+    }
+
     if reader.row.size != names.size {
       fail problem(reader.line, "it has a different number of cells than the headings")
     }
@@ -72,6 +79,14 @@ fn read(sheet: Str) -> List<Row> {
 
   if rows.is_empty() { fail problem(2, "there are no workers under the headings") }
   rows
+}
+
+// Without quotes, 12,500 is two cells. A row that leaves off its last cell has room for both.
+fn may_have_split_pay(names: [Text], cells: [Text]) -> Bool {
+  column = column_of(names, "pay")
+  if column + 1 >= cells.size { return false }
+  (pay, next) = (unicode.trim(cells[column]), unicode.trim(cells[column + 1]))
+  pay.size is 1..=2 and pay.bytes.all(c => c.is_digit()) and next.bytes.first() is some('0'..='9')
 }
 
 // Ditto marks in two rows are read as quotes, and join the rows. The cells then have a line break
@@ -97,7 +112,11 @@ fn read_worker(row: Int, names: [Text], cells: [Text]) -> Worker {
 }
 
 fn cell(names: [Text], cells: [Text], heading: Text) -> Text {
-  unicode.trim(cells[names.find(heading) else panic("every heading has been found")])
+  unicode.trim(cells[column_of(names, heading)])
+}
+
+fn column_of(names: [Text], heading: Text) -> Int {
+  names.find(heading) else panic("every heading has been found")
 }
 
 fn read_grade(text: Str) -> Grade? { Grade.of(try text.to_int()) }

@@ -66,7 +66,8 @@ test "one bad row keeps the whole sheet out, and is named" with scenarios {
       ("K8,Mina,,4,12500", "the line needs"),
       ("K8,Mina,Sewing,8,12500", "the grade has to be"),
       ("K8,Mina,Sewing,4,", "the pay has to be"),
-      ("K8,Mina,Sewing,4,12,500", ""),
+      ("K8,Mina,Sewing,4,12,500", "a comma may have split a cell"),
+      ("K8,Mina,Sewing,4,12500,day", "it has a different number of cells"),
     ] {
       sheet = "Card,Name,Line,Grade,Pay\nK7,Shirin,Sewing,4,12500\n{last_row}\n"
       expect rina.send(Server.wage_sheet.add(january, sheet)) fails e
