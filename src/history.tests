@@ -1,11 +1,12 @@
 import test_tabs { css }
-import server/scenarios { TestClient, kill, start, wait }
+import server/scenarios { TestClient, anonymous, as_user, checkpoint, kill, start, wait }
 import ../share/selection { Selection }
-import ./account { joined, signed_in }
+import ./account { UserName, code_mailed_to, joined, signed_in }
 import ./desk { small_factory, ticks }
 import ./main { play, rows }
 import ./months { february, january, lock_with, new_clerk, seen_by }
 import ./people { invited }
+import ./reset
 import ./wage_sheet
 import ./workers { worker }
 
@@ -187,5 +188,38 @@ test "a download has just the rows that match the search" with test_tabs {
     tab.click("Download")
     lines = tab.downloads()[0].text().lines()
     expect lines.size == 2 and lines[1].ends_with(",Cutting,Grade 4,2,Answered,25400.25")
+  })
+}
+
+// ## Auditors who share a name
+
+fn auditor_at(name: UserName, email: Text) -> TestClient {
+  (admin, since) = (signed_in("admin"), checkpoint())
+  admin.send(Server.people.invite(name, email, :auditor))
+  anonymous().send(Server.reset.set_password(code_mailed_to(email, since), "a-password"))
+  as_user(email).with_login(anonymous().post_call(Server.account.sign_in(email, "a-password")))
+}
+
+test "staff can tell which Md. Rahman was told what, and neither sees the other's address"
+    with test_tabs {
+  play(() => {
+    (a, b) =
+      (auditor_at("Md. Rahman", "rahman@a.example"), auditor_at("Md. Rahman", "rahman@b.example"))
+    rina = new_clerk()
+    lock_with(rina, january, small_factory())
+    _ = ask(a, ticks(["Cutting"], [4]))
+    wait(1m)
+    _ = ask(b, ticks(["Sewing"], [4]))
+
+    office = rina.open_tab("/history")
+    expect rows(office) == [
+      "No. 1 | Md. Rahman rahman@b.example | January 2027 | Sewing Grade 4 | 2 | Answered | 26,800.00 | Mar 1, 2027, 9:01 AM",
+      "No. 1 | Md. Rahman rahman@a.example | January 2027 | Cutting Grade 4 | 2 | Answered | 25,400.25 | Mar 1, 2027, 9:00 AM",
+    ]
+
+    for (auditor, other) in [(a, "rahman@b.example"), (b, "rahman@a.example")] {
+      own = auditor.open_tab("/history")
+      expect rows(own).size == 1 and not own.received_text().contains(other)
+    }
   })
 }
