@@ -1,6 +1,8 @@
+import csv
 import test_tabs { css }
 import server/scenarios { TestClient, anonymous, as_user, checkpoint, kill, start, wait }
 import ../share/selection { Selection }
+import ../share/wages { Line }
 import ./account { UserName, code_mailed_to, joined, signed_in }
 import ./desk { small_factory, ticks }
 import ./main { play, rows }
@@ -220,6 +222,45 @@ test "staff can tell which Md. Rahman was told what, and neither sees the other'
     for (auditor, other) in [(a, "rahman@b.example"), (b, "rahman@a.example")] {
       own = auditor.open_tab("/history")
       expect rows(own).size == 1 and not own.received_text().contains(other)
+    }
+  })
+}
+
+type Fate = stays | is_disabled | becomes_clerk
+
+test "whatever auditors are called, each place that shows staff a question says whose it is"
+    with test_tabs {
+  set_time_limit(2m)
+  names: List<UserName> = each(["Rahman", "Rahman"], ["Rahman", "Ann"], ["b@x.example", "A, B (C)"])
+  fate = each(Fate.stays, :is_disabled, :becomes_clerk)
+  play(() => {
+    admin = signed_in("admin")
+    lock_with(admin, january, small_factory())
+    askers: List<(Text, Line)> = [("a@x.example", "Cutting"), ("b@x.example", "Sewing")]
+    for i, (email, line) in askers { _ = ask(auditor_at(names[i], email), ticks([line], [4])) }
+    id = copy admin.send(Server.history.list())[0].auditor_id
+    match fate {
+      :stays => {}
+      :is_disabled => admin.send(Server.people.set_disabled(id, true))
+      :becomes_clerk => admin.send(Server.people.set_role(id, :clerk))
+    }
+
+    for i, (email, line) in askers {
+      (tab, who) = (admin.open_tab("/history"), "{names[i]} ({email})")
+      tab.click("Download")
+      sheet = csv.rows(tab.downloads().last()?.text() else "", ',')
+      expect sheet[0][1] == "Email" and sheet.size == 3
+      expect sheet.filter(row => row[1] == email).map(row => (copy row[0], copy row[5]))
+        == [(Text(names[i]), Text(line))]
+
+      tab.click(css("button[popovertarget]", text: "Auditor"))
+      tab.click(who)
+      tab.press("escape")
+      expect rows(tab).size == 1
+      expect rows(tab)[0].starts_with("No. 1 | {names[i]} {email} | January 2027 | {line} ")
+
+      tab.click("Open {who}'s question 1")
+      expect tab.has_text(css("dialog"), "Asked by {who},") and tab.has_text(css("dialog"), line)
     }
   })
 }
