@@ -70,4 +70,5 @@ The lists:
   its next cell begins with a digit, since that may be 12,500. A pay of 12 is then written 12.00.
 - The sample factory can only be loaded while there are no lists. It fills the two months before
   this one and leaves them open. Once locked, they're as permanent as any other.
+- Staff see each auditor's email address with their name, wherever the history shows who asked.
 - An auditor's history stays with their account when it's disabled or its role is changed.

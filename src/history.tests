@@ -161,11 +161,11 @@ test "each side reads the history, opens a refusal and downloads the rows" with 
 
     expect office.texts(css(".stats dd")) == ["3", "2", "1"]
     expect rows(office) == [
-      "No. 1 | bo | January 2027 | All lines Grade 3 | 3 | Answered | 44,050.50 | Mar 1, 2027, 10:00 AM",
-      "No. 2 | ann | January 2027 | Cutting Grade 4 | 2 | Refused | – | Mar 1, 2027, 9:00 AM",
-      "No. 1 | ann | January 2027 | Cutting All grades | 3 | Answered | 46,400.25 | Mar 1, 2027, 9:00 AM",
+      "No. 1 | bo bo@example.com | January 2027 | All lines Grade 3 | 3 | Answered | 44,050.50 | Mar 1, 2027, 10:00 AM",
+      "No. 2 | ann ann@example.com | January 2027 | Cutting Grade 4 | 2 | Refused | – | Mar 1, 2027, 9:00 AM",
+      "No. 1 | ann ann@example.com | January 2027 | Cutting All grades | 3 | Answered | 46,400.25 | Mar 1, 2027, 9:00 AM",
     ]
-    office.click("Open ann's question 2")
+    office.click("Open ann (ann@example.com)'s question 2")
     expect office.texts(css(".recipe b")) == ["Question 1", "Question 2", "one worker's pay"]
 
     own = ann.open_tab("/history")

@@ -54,7 +54,7 @@ view DeskScreen(month: YearMonth) at "/ask/{month}" in Shell {
   if not @entries.is_empty() {
     <section>
       <h2>"Your questions so far"</h2>
-      <HistoryTable entries={@entries} shows_auditor={false}/>
+      <HistoryTable entries={@entries}/>
     </section>
   }
 }

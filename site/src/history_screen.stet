@@ -1,6 +1,7 @@
 // The history, which is an auditor's own or, for staff, everyone's.
 import ../../src/account
-import ../../src/history
+import ../../src/history { Entry }
+import ../../src/people
 import ./history_table { HistoryTable }
 import ./layout { Shell }
 
@@ -28,5 +29,14 @@ view HistoryScreen() at "/history" in Shell {
     <div><dt>"Answered"</dt><dd>{(@entries.size - @refused).with_commas()}</dd></div>
     <div><dt>"Refused"</dt><dd>{@refused.with_commas()}</dd></div>
   </dl>
-  <HistoryTable entries={@entries} shows_auditor={@is_staff}/>
+  if @is_staff { <StaffTable entries={@entries}/> } else { <HistoryTable entries={@entries}/> }
+}
+
+// The addresses come from a query that's only for staff, so no auditor is ever sent one.
+view StaffTable(entries: List<Entry>) {
+  live everyone = Server.people.list()
+
+  if @everyone is some(everyone) {
+    <HistoryTable entries={entries} emails={Map.of(everyone, person => (person.id, person.email))}/>
+  }
 }

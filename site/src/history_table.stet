@@ -10,20 +10,30 @@ import ../../src/history { Entry }
 import ./answer { Answer }
 import ./figures { amount }
 
-data Row { entry: Entry, month: Text, verdict: Text }
+// `auditor` is their name, and then their address if that's shown.
+data Row { entry: Entry, email: Text?, auditor: Text, month: Text, verdict: Text }
 Row is fields.Fields
 
-fn Row.new(entry: Entry) -> Row {
+fn Row.new(entry: Entry, email: Text?) -> Row {
+  auditor = if email is some(address) { "{entry.auditor} ({address})" } else { entry.auditor }
   verdict = if entry.total is none { "Refused" } else { "Answered" }
-  Row { entry, month: month_name(entry.month), verdict }
+  Row { entry, email, auditor, month: month_name(entry.month), verdict }
 }
 
-pub view HistoryTable(entries: List<Entry>, shows_auditor: Bool) {
-  var opened: Entry? = none
-  live rows = entries.map(entry => Row(entry))
+// Two auditors may have one name, so staff pass everyone's email address, by account id.
+pub view HistoryTable(entries: List<Entry>, emails: Map<Text, Text>? = none) {
+  var opened: Row? = none
+  live shows_auditor = emails is not none
+  live rows = entries.map(entry => Row(entry, emails?.get(entry.auditor_id)))
   live columns = [
     column("entry.number", "Question"),
-    column("entry.auditor", "Auditor", filter: shows_auditor, hidden: not shows_auditor),
+    column(
+      "auditor",
+      "Auditor",
+      filter: @shows_auditor,
+      hidden: not @shows_auditor,
+      cell_class: "wrap",
+    ),
     column("month", "Month", sortable: false, filter: true),
     column("entry.lines", "Group", cell_class: "wrap", also_shows: ["entry.grades"]),
     column("entry.head_count", "Workers"),
@@ -39,11 +49,14 @@ pub view HistoryTable(entries: List<Entry>, shows_auditor: Bool) {
       match field {
         "entry.number" => <button
           class="link"
-          aria-label="Open {entry.auditor}'s question {entry.number}"
-          on.click={@opened = entry}
+          aria-label="Open {row.auditor}'s question {entry.number}"
+          on.click={@opened = row}
         >
           "No. {entry.number}"
         </button>
+        "auditor" => <span>
+          "{entry.auditor} " <small>"{row.email else ""}"</small>
+        </span>
         "entry.lines" => <span>
           "{entry.lines} " <small>{entry.grades}</small>
         </span>
@@ -60,36 +73,43 @@ pub view HistoryTable(entries: List<Entry>, shows_auditor: Bool) {
       }
     }
     view buttons() {
-      <button disabled={@table.total == 0} on.click={download(@table.matching_rows())}>
+      <button disabled={@table.total == 0} on.click={download(@table.matching_rows(), @shows_auditor)}>
         <Icon name={icons.download}/>"Download"
       </button>
     }
   </DataTable>
-  if @opened is some(entry) {
-    <QuestionDialog entry={entry} on.close={@opened = none}/>
+  if @opened is some(row) {
+    <QuestionDialog entry={row.entry} auditor={row.auditor} on.close={@opened = none}/>
   }
 }
 
-view QuestionDialog(entry: Entry, on.close) {
+view QuestionDialog(entry: Entry, auditor: Str, on.close) {
   live details = Server.history.details(entry.auditor_id, entry.number)
 
   <dialog.Dialog aria-label="Question {entry.number}" on.close={on.close()}>
     <div class="stack">
-      <p class="muted">"Asked by {entry.auditor}, {locale.date_time(entry.asked_at)}"</p>
+      <p class="muted">"Asked by {auditor}, {locale.date_time(entry.asked_at)}"</p>
       if @details is some(details) { <Answer details={details}/> }
       <button class="end" on.click={on.close()}>"Close"</button>
     </div>
   </dialog.Dialog>
 }
 
-fn download(rows: [Row]) {
-  var sheet = csv.Writer.for_people(',', [:words, :general, :general, :general, :words])
-  sheet.write_row([
+fn download(rows: [Row], has_emails: Bool) {
+  var formats: List<csv.ColumnFormat> = [:words, :general, :general, :general, :words]
+  var headings: List<Text> = [
     "Auditor", "Question", "Asked (UTC)", "Month", "Lines", "Grades", "Workers", "Verdict",
     "Total (Tk)",
-  ])
-  for Row { entry, month, verdict } in rows {
-    sheet.write_row([
+  ]
+  if has_emails {
+    formats.insert(1, :words)
+    headings.insert(1, "Email")
+  }
+
+  var sheet = csv.Writer.for_people(',', formats)
+  sheet.write_row(headings)
+  for Row { entry, email, month, verdict, .. } in rows {
+    var cells: List<Text> = [
       entry.auditor,
       "{entry.number}",
       "{entry.asked_at}",
@@ -99,7 +119,9 @@ fn download(rows: [Row]) {
       "{entry.head_count}",
       verdict,
       entry.total.map(total => "{total}") else "",
-    ])
+    ]
+    if has_emails { cells.insert(1, email else "") }
+    sheet.write_row(cells)
   }
 
   // Without the mark at the start, Excel would garble Bangla names.
