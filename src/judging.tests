@@ -1,3 +1,6 @@
+import random
+import tasks
+import ../share/wages { Grade, Line }
 import ./desk { small_factory, ticks }
 import ./months { january }
 import ./state { question, State }
@@ -22,4 +25,68 @@ test "an answer still counts after two years and 2,100 other questions" {
 
   db.questions.put(("ann", 2_102), question(narrower))
   expect not is_safe(db.places, db.questions, "ann")
+}
+
+// ## Long audits
+
+fn audit_month(index: Int) -> YearMonth {
+  january.plus_months(index - 36) else panic("it's recent")
+}
+
+// An ordinary audit, in which Ann was given the factory, each grade, each line and each grade on
+// each line, every month. Workers come, go and move in pairs, so that all of that is safe. In the
+// first month alone, she also asked about the stores, whose third worker then left.
+fn long_audit(
+  worker_count: Int,
+  line_count: Int,
+  percent_replaced: Int,
+  percent_moved: Int,
+) -> State {
+  var db = State {}, rng = random.new(1)
+  lines = List.filled_by(line_count, i => Line("Line {i}"))
+  line_choices: List<List<Line>> = [copy lines] + lines.map(line => List.filled(1, line))
+  grades: List<Grade> = [1, 2, 3, 4]
+  var pairs = List.filled_by(worker_count / 2, i => ("{i}", rng.below(line_count)))
+  var asked: List<Selection> = [ticks(["Stores"], [4], audit_month(0))]
+  for index in 0..36 {
+    month = audit_month(index)
+    for i, edit pair in pairs {
+      if rng.below(100) < percent_replaced { pair.0 = "{index}-{i}" }
+      if rng.below(100) < percent_moved { pair.1 = rng.below(line_count) }
+      place = Place { line: lines[pair.1], grade: grades[i % 4] }
+      for half in ["A", "B"] { db.places.put((month, Card("{half}{pair.0}")), place) }
+    }
+
+    for i in 0..if index == 0 { 3 } else { 2 } {
+      db.places.put((month, Card("S{i}")), Place { line: "Stores", grade: 4 })
+    }
+
+    for some_lines in line_choices {
+      asked.push(ticks(some_lines, grades, month))
+      for grade in grades { asked.push(ticks(some_lines, [grade], month)) }
+    }
+  }
+
+  for i, selection in asked { db.questions.put(("ann", i + 1), question(selection)) }
+  db
+}
+
+// The server gives a request this much memory.
+fn verdict_in_request(db: State, asked: Selection) -> Verdict {
+  tasks.isolated(
+    limits: tasks.Limits { memory: 256 << 20 },
+    () => verdict(db.places, db.questions, "ann", asked),
+  )
+}
+
+const after_first_answer = Verdict.refused([
+  Step { earlier_number: 1, times: Integer.from_int(1) },
+  Step { earlier_number: none, times: Integer.from_int(-1) },
+])
+
+test "after three years of 5,000 workers, a question is judged, and the first answer still counts" {
+  set_time_limit(2m)
+  db = long_audit(5_000, 40, 3, 2)
+  expect verdict_in_request(db, ticks(["Line 1", "Line 2"], [1], audit_month(35))) == :answered
+  expect verdict_in_request(db, ticks(["Stores"], [4], audit_month(35))) == after_first_answer
 }
