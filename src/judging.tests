@@ -84,9 +84,12 @@ const after_first_answer = Verdict.refused([
   Step { earlier_number: none, times: Integer.from_int(-1) },
 ])
 
-test "after three years of 5,000 workers, a question is judged, and the first answer still counts" {
+// The shapes are workers, lines, and the percent who are replaced and who move each month.
+test "after three years of any ordinary audit, a question is judged and the first answer counts" {
   set_time_limit(2m)
-  db = long_audit(5_000, 40, 3, 2)
+  (workers, lines, replaced, moved) =
+    each((5_000, 40, 3, 2), (1_200, 20, 3, 2), (2_000, 60, 0, 0), (2_000, 40, 30, 10))
+  db = long_audit(workers, lines, replaced, moved)
   expect verdict_in_request(db, ticks(["Line 1", "Line 2"], [1], audit_month(35))) == :answered
   expect verdict_in_request(db, ticks(["Stores"], [4], audit_month(35))) == after_first_answer
 }

@@ -10,6 +10,7 @@ twelve months.
 """
 import collections
 import concurrent.futures
+import contextlib
 import fractions
 import http.cookiejar
 import json
@@ -218,17 +219,20 @@ def audit(question_count, is_tangled):
     print(f"{len(groups)} questions, {refusals} refused. The last took up to {slowest:.2f} s.")
 
 
-def main():
+@contextlib.contextmanager
+def running_server():
     settings = {"ADMIN_EMAIL": "admin@example.com", "ADMIN_PASSWORD": PASSWORD, "SMTP": "log"}
     with open("server.log", "w") as log:
         server = subprocess.Popen(
             [os.environ["PROGRAM"]], env=os.environ | settings, stdout=log, stderr=log
         )
         try:
-            audit(int(sys.argv[1]) if len(sys.argv) > 1 else 100, "tangled" in sys.argv)
+            yield
         finally:
             server.terminate()
             server.wait()
 
 
-main()
+if __name__ == "__main__":
+    with running_server():
+        audit(int(sys.argv[1]) if len(sys.argv) > 1 else 100, "tangled" in sys.argv)
