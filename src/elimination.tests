@@ -23,7 +23,7 @@ test "totals that give someone away" {
 // ## Against a plain model
 
 // The rank of a small matrix, by the textbook's elimination.
-fn rank(take rows: List<List<Int>>) -> Int {
+pub fn rank(take rows: List<List<Int>>) -> Int {
   var found = 0, divisor = 1
   while rows.pop() is some(row) {
     column = row.find_where(n => n != 0) else continue
