@@ -1,110 +1,138 @@
 // What it means for some totals to give away a worker's pay, and two short checks that settle it
-// either way. Nothing here knows an amount: a group is just the card numbers of those in it.
+// either way. Nothing here knows an amount, only who was where in each month.
 part proofs/disclosure
 
 import big { Integer }
+import time { YearMonth }
+import ../share/selection { Selection }
+import ./state { Place }
 
-pub type Group = Set<Text>
+// Each worker's line and grade in one month.
+pub type Roster = Map<Text, Place>
+pub type Rosters = Map<YearMonth, Roster>
+
+spec fn is_on(roster: Roster, group: Selection, worker: Text) -> Bool {
+  roster.get(worker) is some(place) and group.includes(place.line, place.grade)
+}
+
+pub spec fn is_in(rosters: Rosters, group: Selection, worker: Text) -> Bool {
+  rosters.get(group.month) is some(roster) and is_on(roster, group, worker)
+}
 
 // Multiply each group's total by its weight, and add them up. This is how many times one worker's
 // pay is in the result. Fractions need no weights of their own, since they can be multiplied out.
-pub spec fn times_counted(groups: [Group], weights: [Integer], card: Text) -> Int {
+pub spec fn times_counted(
+  rosters: Rosters,
+  groups: [Selection],
+  weights: [Integer],
+  worker: Text,
+) -> Int {
   require weights.size == groups.size
 
-  range_list(0, groups.size).sum(i => if groups[i].has(card) { weights[i].value() } else { 0 })
+  range_list(0, groups.size)
+    .sum(i => if is_in(rosters, groups[i], worker) { weights[i].value() } else { 0 })
 }
 
 // The result is a multiple of this worker's pay, and has nobody else's in it.
-pub spec fn isolates(groups: [Group], weights: [Integer], card: Text) -> Bool {
+pub spec fn isolates(
+  rosters: Rosters,
+  groups: [Selection],
+  weights: [Integer],
+  worker: Text,
+) -> Bool {
   weights.size == groups.size
-    and times_counted(groups, weights, card) != 0
-    and every other: Text { other == card or times_counted(groups, weights, other) == 0 }
-}
-
-pub spec fn hides_everyone(groups: [Group]) -> Bool {
-  every weights: List<Integer> {
-    every card: Text { not isolates(groups, weights, card) }
-  }
+    and times_counted(rosters, groups, weights, worker) != 0
+    and every other: Text {
+      other == worker or times_counted(rosters, groups, weights, other) == 0
+    }
 }
 
 // ## The evidence for a refusal
 
 // A way to work out one worker's pay, with a weight for each group.
-pub data Recipe { card: Text, weights: List<Integer> }
+pub data Recipe { worker: Text, weights: List<Integer> }
 
-pub fn is_recipe(groups: [Group], recipe: Recipe) -> Bool {
-  claim if result { isolates(groups, recipe.weights, recipe.card) }
+pub fn is_recipe(rosters: Rosters, groups: [Selection], recipe: Recipe) -> Bool {
+  claim if result { isolates(rosters, groups, recipe.weights, recipe.worker) }
 
   if recipe.weights.size != groups.size { return false }
-  if count(groups, recipe.weights, recipe.card).is_zero() { return false }
-  cards = everyone_in(groups)
-  for card in cards {
-    if card != recipe.card and not count(groups, recipe.weights, card).is_zero() { return false }
+  var counts = Map<Text, Integer>()
+  for i, group in groups {
+    invariant every worker: Text {
+      value_for(counts, worker) == times_counted(rosters, groups[..i], recipe.weights[..i], worker)
+    }
+
+    if not recipe.weights[i].is_zero() and rosters.get(group.month) is some(roster) {
+      add_to_members(edit counts, roster, group, recipe.weights[i])
+    }
   }
 
-  prove every card: Text {
-    if not cards.has(card) { times_counted(groups, recipe.weights, card) == 0 }
-  } by {
-    outsider_is_not_counted(groups, recipe.weights, card)
-  }
-
-  true
+  counts.has(recipe.worker)
+    and counts.all((worker, count) => count.is_zero() != (worker == recipe.worker))
 }
 
-pub fn count(groups: [Group], weights: [Integer], card: Text) -> Integer {
-  require weights.size == groups.size
-  claim result.value() == times_counted(groups, weights, card)
-
-  var sum = Integer.from_int(0)
-  for i in 0..groups.size {
-    if groups[i].has(card) { sum = sum.add(weights[i]) }
+fn add_to_members(
+  edit counts: Map<Text, Integer>,
+  roster: Roster,
+  group: Selection,
+  weight: Integer,
+) {
+  claim every worker: Text {
+    value_for(counts, worker)
+      == value_for(old counts, worker)
+        + if is_on(roster, group, worker) { weight.value() } else { 0 }
   }
 
-  sum
-}
-
-fn everyone_in(groups: [Group]) -> Set<Text> {
-  claim every group in groups {
-    every card in group { result.has(card) }
+  for worker, place in roster {
+    if group.includes(place.line, place.grade) {
+      edit count = counts.get_or_insert(worker, Integer.from_int(0))
+      count = count.add(weight)
+    }
   }
-
-  var cards = Set<Text>()
-  for group in groups {
-    for card in group { cards.add(card) }
-  }
-
-  cards
 }
 
 // ## The evidence for an answer
 
-// A rise or a cut in each worker's pay, by card number.
+// A rise or a cut in each worker's pay.
 pub type Shifts = Map<Text, Integer>
 
 // Returns true if the shifts change everyone's pay, and yet no group's total. The totals then fit
 // two payrolls that differ for every worker, so they can't settle what any of them was paid.
-pub fn is_cover(groups: [Group], shifts: Shifts) -> Bool {
-  claim if result { covers(groups, shifts) and hides_everyone(groups) }
+pub fn is_cover(rosters: Rosters, groups: [Selection], shifts: Shifts) -> Bool {
+  claim if result { covers(rosters, groups, shifts) }
 
-  for card in everyone_in(groups) {
-    shift = shifts.get(card) else return false
-    if shift.is_zero() { return false }
+  for month, roster in rosters {
+    if not roster.all((worker, _) => shifts.get(worker)?.is_zero() == false) { return false }
+    changes = changes_by_place(roster, shifts)
+    for group in groups {
+      if group.month == month and not change_in_total(changes, group).is_zero() { return false }
+    }
   }
 
-  for group in groups {
-    if not change_in_total(group, shifts).is_zero() { return false }
-  }
-
-  proof cover_hides_everyone(groups, shifts)
   true
 }
 
-fn change_in_total(group: Group, shifts: Shifts) -> Integer {
-  claim result.value() == shift_within(group, shifts, shifts.keys())
+fn changes_by_place(roster: Roster, shifts: Shifts) -> Map<Place, Integer> {
+  claim every group: Selection {
+    change_within(result, group) == shift_on(roster, group, shifts, shifts.keys())
+  }
+
+  var changes = Map<Place, Integer>()
+  for worker, shift in shifts {
+    place = roster.get(worker) else continue
+    edit change = changes.get_or_insert(place, Integer.from_int(0))
+    change = change.add(shift)
+  }
+
+  changes
+}
+
+fn change_in_total(changes: Map<Place, Integer>, group: Selection) -> Integer {
+  claim result.value() == change_within(changes, group)
 
   var sum = Integer.from_int(0)
-  for card in shifts.keys() {
-    if group.has(card) and shifts.get(card) is some(shift) { sum = sum.add(shift) }
+  for place, change in changes {
+    if group.includes(place.line, place.grade) { sum = sum.add(change) }
   }
 
   sum

@@ -1,182 +1,131 @@
-// Decides whether some totals give away a worker's pay, by Gaussian elimination. It uses integers
-// of any size, so nothing is ever rounded.
+// Decides whether some totals give away a worker's pay, by asking how everyone's pay could shift
+// without changing any of them.
 //
 // The elimination only proposes evidence. The proved checks in disclosure.stet have the last word.
-import big { Integer, Nat }
+import big { Integer }
 import random
-import ./disclosure { Group, Recipe, Shifts }
+import time { YearMonth }
+import ../share/selection { Selection }
+import ./disclosure { Recipe, Roster, Rosters, Shifts }
+import ./equations { Equation }
+import ./state { Place }
 
 // Returns a way to work out one worker's pay from these groups' totals, or none if there isn't any.
-pub fn find_leak(groups: [Group]) -> Recipe? {
+pub fn find_leak(rosters: Rosters, groups: [Selection]) -> Recipe? {
   claim if result is some(recipe) {
-    disclosure.isolates(groups, recipe.weights, recipe.card)
+    disclosure.isolates(rosters, groups, recipe.weights, recipe.worker)
   } else {
-    disclosure.has_cover(groups) and disclosure.hides_everyone(groups)
+    disclosure.has_cover(rosters, groups)
   }
 
-  match find_evidence(groups) {
-    :cover(shifts) if disclosure.is_cover(groups, shifts) => none
-    :leak(recipe) if disclosure.is_recipe(groups, recipe) => recipe
+  match find_evidence(rosters, groups) {
+    :cover(shifts) if disclosure.is_cover(rosters, groups, shifts) => none
+    :leak(recipe) if disclosure.is_recipe(rosters, groups, recipe) => recipe
     else => panic("the elimination's evidence is wrong")
   }
 }
 
 type Evidence = cover(Shifts) | leak(Recipe)
 
-// A worker whose pay can be worked out gets no shift in any attempt at a cover. Another worker may
-// get none by chance, and then we try again with larger shifts.
-fn find_evidence(groups: [Group]) -> Evidence {
-  echelon = Echelon(groups)
-  for bits in 2..=62 by 20 {
-    shifts = echelon.balanced_shifts(1 << bits)
-    unmoved = shifts.find_where(shift => shift.is_zero()) else {
-      var by_card = Shifts()
-      for worker, card in echelon.cards { by_card[card] = shifts[worker] }
-      return :cover(by_card)
+// A worker whose pay can be worked out gets no shift in any solution. The guesses are too large to
+// leave anyone else without one by chance. Their seed is fixed, so the evidence never varies.
+fn find_evidence(rosters: Rosters, groups: [Selection]) -> Evidence {
+  system = System(rosters, groups)
+  var rng = random.new(1), shifts = Shifts()
+  guesses = List.filled_by(system.unknown_count, _ => Integer.from_int(1 + rng.below(1 << 56)))
+  solution = equations.solve(copy system.equations, guesses)
+  for worker, unknown in system.workers {
+    if solution[unknown].is_zero() {
+      return :leak(Recipe { worker, weights: system.weights_leaving(unknown)[..groups.size] })
     }
 
-    if echelon.recipe_for(unmoved) is some(recipe) { return :leak(recipe) }
+    shifts[worker] = solution[unknown]
   }
 
-  panic("shifts that large don't cancel by chance")
+  :cover(shifts)
 }
 
-// A combination of totals, with a weight for each group. It counts the worker `pivot` this many
-// times, which isn't 0, and doesn't count the pivot of any earlier row.
-type Row { weights: List<Integer>, pivot: Int, pivot_count: Integer }
-
-// The groups in row echelon form. Workers and groups go by their positions here. A row has only its
-// weights and not its count of each worker, since there are far fewer groups than workers.
-type Echelon {
-  group_count: Int,
-  cards: List<Text> = [],
-  memberships: List<List<Int>> = [],  // for each worker, the groups that they're in
-  rows: List<Row> = [],
+// The first equations say that each group's total doesn't shift. They would be long if they listed
+// its workers, so they add up subtotals, one for each line and grade. The other equations say that
+// a subtotal is what it was before, with those who came and without those who went. So a worker is
+// only counted in the months when they join, move or leave.
+type System {
+  equations: List<Equation>,
+  unknown_count: Int = 0,
+  workers: Map<Text, Int> = Map(),     // each one's unknown
+  subtotals: Map<Place, Int> = Map(),  // each one's latest unknown
 }
 
-fn Echelon.new(groups: [Group]) -> Echelon {
-  var by_card = Map<Text, List<Int>>()
-  for position, group in groups {
-    for card in group { by_card.get_or_insert(card, []).push(position) }
-  }
-
-  var echelon = Echelon {
-    group_count: groups.size,
-    cards: by_card.keys(),
-    memberships: by_card.values(),
-  }
-
-  // Workers who are in just the same groups are always counted alike, so one stands for them all.
-  var one_of_each = Map<List<Int>, Int>()
-  for worker, membership in echelon.memberships { one_of_each[membership] = worker }
-  candidates = one_of_each.values()
-  for group in 0..groups.size { echelon.add_row(group, candidates) }
-  echelon
-}
-
-// A group adds no row if its total follows from the earlier ones.
-fn Echelon.add_row(edit self, group: Int, candidates: [Int]) {
-  weights = @reduce(group)
-  pivot = candidates.first_where(worker => not @count(weights, worker).is_zero()) else return
-  @rows.push(Row { pivot_count: @count(weights, pivot), weights, pivot })
-}
-
-// Takes multiples of the rows from a group's total, until it counts none of their pivots.
-fn Echelon.reduce(self, group: Int) -> List<Integer> {
-  var weights = List.filled(group, Integer.from_int(0))
-  weights.push(Integer.from_int(1))
-  for row in @rows {
-    count = @count(weights, row.pivot)
-    if count.is_zero() { continue }
-    (scale, multiple) = lowest_terms(row.pivot_count, count)
-    scale_all(edit weights, scale)
-    for i, weight in row.weights {
-      if not weight.is_zero() { weights[i] = weights[i].sub(weight.mul(multiple)) }
+fn System.new(rosters: Rosters, groups: [Selection]) -> System {
+  var system = System { equations: List.filled(groups.size, Equation()) }
+  var previous: YearMonth? = none
+  for month in rosters.keys().sorted() {
+    match previous {
+      some(earlier) => system.add_subtotals(rosters[earlier], rosters[month])
+      none => system.add_subtotals(Roster(), rosters[month])
     }
 
-    if scale.magnitude != one { cancel_common_factor(edit weights) }
+    previous = month
+    for position, group in groups {
+      if group.month == month { system.equations[position] = system.total_of(group) }
+    }
   }
 
-  weights
+  system
 }
 
-// How many times a combination counts a worker. Groups beyond its weights have a weight of 0.
-fn Echelon.count(self, weights: [Integer], worker: Int) -> Integer {
-  var sum = Integer.from_int(0)
-  for group in @memberships[worker] {
-    if group >= weights.size { break }
-    if not weights[group].is_zero() { sum = sum.add(weights[group]) }
-  }
-
-  sum
-}
-
-// Asks for the total of a group that has just this worker. If that follows from the other totals,
-// the weights that cancel it are the recipe.
-fn Echelon.recipe_for(self, worker: Int) -> Recipe? {
-  var extended = copy self
-  extended.memberships[worker].push(@group_count)
-  weights = extended.reduce(@group_count)
-  for other in 0..@cards.size {
-    if not extended.count(weights, other).is_zero() { return none }
-  }
-
-  Recipe { card: @cards[worker], weights: weights[..@group_count] }
-}
-
-// Gives each worker a shift from 1 to `limit`, and then corrects the pivots' until no total
-// changes. The seed is fixed, so the same groups always get the same evidence.
-fn Echelon.balanced_shifts(self, limit: Int) -> List<Integer> {
-  var rng = random.new(1)
-  var shifts = List<Integer>(), changes = List.filled(@group_count, Integer.from_int(0))
-  for membership in @memberships {
-    shift = Integer.from_int(1 + rng.below(limit))
-    for group in membership { changes[group] = changes[group].add(shift) }
-    shifts.push(shift)
-  }
-
-  // Later rows don't count this row's pivot, so going backward leaves them balanced.
-  for row in reverse @rows {
-    var excess = Integer.from_int(0)
-    for group, weight in row.weights { excess = excess.add(weight.mul(changes[group])) }
-    (scale, correction) = lowest_terms(row.pivot_count, excess)
-    scale_all(edit shifts, scale)
-    scale_all(edit changes, scale)
-    shifts[row.pivot] = shifts[row.pivot].sub(correction)
-    for group in @memberships[row.pivot] { changes[group] = changes[group].sub(correction) }
-  }
-
-  shifts
-}
-
-// ## Keeping the numbers small
-
-const one = Nat.from_u64(1)
-
-// Returns the same ratio with no common factor, and with the first number positive. `a` isn't 0.
-fn lowest_terms(a: Integer, b: Integer) -> (Integer, Integer) {
-  factor = Integer.from_sign_and_magnitude(a.negative, a.magnitude.gcd(b.magnitude))
-  (divide(a, factor), divide(b, factor))
-}
-
-fn scale_all(edit numbers: List<Integer>, scale: Integer) {
-  if scale.magnitude == one { return }
-  for edit number in numbers {
-    if not number.is_zero() { number = number.mul(scale) }
+fn System.add_subtotals(edit self, before: Roster, after: Roster) {
+  var changes = Map<Place, Equation>()
+  @note_moves(edit changes, after, before, 1)
+  @note_moves(edit changes, before, after, -1)
+  for (place, change) in take changes.into_list() {
+    var equation = change
+    subtotal = @new_unknown()
+    equation[subtotal] = Integer.from_int(-1)
+    if @subtotals.put(place, subtotal) is some(earlier) { equation[earlier] = Integer.from_int(1) }
+    @equations.push(equation)
   }
 }
 
-fn cancel_common_factor(edit numbers: List<Integer>) {
-  var factor = Nat.zero()
-  for number in numbers {
-    factor = factor.gcd(number.magnitude)
-    if factor == one { return }
+// Counts each worker who has a place on one roster that they don't have on the other.
+fn System.note_moves(
+  edit self,
+  edit changes: Map<Place, Equation>,
+  roster: Roster,
+  other: Roster,
+  times: Int,
+) {
+  for worker, place in roster {
+    if other.get(worker) == place { continue }
+    if not @workers.has(worker) { @workers[worker] = @new_unknown() }
+    changes.get_or_insert(place, Equation())[@workers[worker]] = Integer.from_int(times)
   }
-
-  divisor = factor.to_integer()
-  for edit number in numbers { number = divide(number, divisor) }
 }
 
-fn divide(number: Integer, factor: Integer) -> Integer {
-  number.div_rem_truncated(factor)?.quotient else panic("a common factor isn't 0")
+fn System.new_unknown(edit self) -> Int {
+  @unknown_count += 1
+  @unknown_count - 1
+}
+
+fn System.total_of(self, group: Selection) -> Equation {
+  var total = Equation()
+  for place, subtotal in @subtotals {
+    if group.includes(place.line, place.grade) { total[subtotal] = Integer.from_int(1) }
+  }
+
+  total
+}
+
+// Gives a weight for each equation, so that their sum counts this unknown a positive number of
+// times, and no other. That's the same matrix turned on its side. Most weights stay 0.
+fn System.weights_leaving(self, left: Int) -> List<Integer> {
+  var columns = List.filled(@unknown_count, Equation())
+  for position, equation in @equations {
+    for unknown, times in equation { columns[unknown][position] = times }
+  }
+
+  times_left = @equations.size
+  columns[left][times_left] = Integer.from_int(-1)
+  guesses = List.filled(times_left, Integer.from_int(0)) + [Integer.from_int(1)]
+  equations.solve(columns, guesses, kept: times_left)
 }

@@ -1,6 +1,19 @@
-import ./disclosure { groups_of }
+import ../share/wages { Grade, Line }
+import ./disclosure { Group, Layout, groups_of, lay_out }
+import ./privacy { ticked }
 
-fn exposed(members: [Str]) -> Text? { find_leak(groups_of(members))?.card }
+// It has to come to the same verdict whichever way the groups are laid out.
+fn leak_in(groups: [Group]) -> Recipe? {
+  [by_line, by_month] = Layout.all.map(layout => {
+    (rosters, selections) = lay_out(groups, layout)
+    find_leak(rosters, selections)
+  }) else panic("there are two layouts")
+
+  expect (by_line is none) == (by_month is none)
+  by_line
+}
+
+fn exposed(members: [Str]) -> Text? { leak_in(groups_of(members))?.worker }
 
 test "totals that hide everyone" {
   expect exposed([]) is none
@@ -56,9 +69,46 @@ test "it agrees with the model as a history grows" (masks: [u8; 16]) {
   for mask in masks {
     workers = [0, 1, 2, 3, 4, 5, 6, 7].filter(bit => (Int(mask) >> bit) & 1 == 1)
     groups.push(Set.of(workers.map(worker => "{worker}")))
-    leaks = find_leak(groups) is not none
+    leaks = leak_in(groups) is not none
     expect leaks == model_finds_leak(groups)
     if leaks { _ = groups.pop() }
+  }
+}
+
+// Where one of six workers is in a month, if they're on its list.
+type Spot = Int where 0 <= it <= 3
+type MonthIndex = Int where 0 <= it <= 3
+type Bits = Int where 1 <= it <= 3
+data Ticks { month: MonthIndex, lines: Bits, grades: Bits }
+
+test "it agrees with the model as workers join, move, leave and return" (
+  spots: [[Spot?; 6]; 4],
+  questions: [Ticks; 16],
+) {
+  months = List.filled_by(4, i => YearMonth { year: 2027, month: time.Month(i + 1) })
+  (lines, grades): (List<Line>, List<Grade>) = (["A", "B"], [1, 2])
+  var rosters = Rosters(), asked = List<Selection>(), groups = List<Group>()
+  for i, month in reverse months {
+    rosters[month] = Roster()
+    for worker, spot in spots[i] {
+      at = spot else continue
+      rosters[month]["{worker}"] = Place { line: lines[at / 2], grade: grades[at % 2] }
+    }
+  }
+
+  for ticks in questions {
+    selection = Selection {
+      month: months[ticks.month],
+      lines: ticked(lines, ticks.lines),
+      grades: ticked(grades, ticks.grades),
+    }
+
+    members = rosters[selection.month].filter((_, it) => selection.includes(it.line, it.grade))
+    groups.push(Set.of(members.keys()))
+    asked.push(selection)
+    leaks = find_leak(rosters, asked) is not none
+    expect leaks == model_finds_leak(groups)
+    if leaks { _ = (groups.pop(), asked.pop()) }
   }
 }
 
@@ -76,7 +126,7 @@ pub fn random_groups(count: Int, workers: Int) -> List<Group> {
 }
 
 test "it stays exact when the weights outgrow 64 bits" {
-  expect find_leak(random_groups(59, 60)) is none
-  recipe = find_leak(random_groups(60, 60)) else panic("60 independent totals give all 60 away")
+  expect leak_in(random_groups(59, 60)) is none
+  recipe = leak_in(random_groups(60, 60)) else panic("60 independent totals give all 60 away")
   expect recipe.weights.any(weight => weight.to_int() is none)
 }

@@ -5,7 +5,7 @@ part proofs/judging
 import time { YearMonth }
 import ../share/selection { Selection }
 import ../share/wages { Card }
-import ./disclosure { Group, Recipe }
+import ./disclosure { Recipe, Roster, Rosters }
 import ./elimination
 import ./promises
 import ./state { Place, Places, Questions, Step, Verdict }
@@ -15,11 +15,11 @@ pub fn verdict(places: Places, questions: Questions, auditor_id: Str, asked: Sel
 
   earlier = answered(questions, auditor_id)
   selections = earlier.values() + [asked]
-  groups = groups_of(places, selections)
-  leak = elimination.find_leak(groups)
-  proof evidence_settles(places, questions, auditor_id, [asked], selections, groups, leak)
+  rosters = rosters_of(places, selections)
+  leak = elimination.find_leak(rosters, selections)
+  proof evidence_settles(places, questions, auditor_id, [asked], selections, rosters, leak)
   recipe = leak else return :answered
-  :refused(steps_of(recipe, groups, earlier.keys()))
+  :refused(steps_of(recipe, earlier.keys()))
 }
 
 // `State.rules` asks this of whatever is about to be saved.
@@ -27,9 +27,9 @@ pub fn is_safe(places: Places, questions: Questions, auditor_id: Str) -> Bool {
   claim result == promises.hides_everyone(places, questions, auditor_id, [])
 
   selections = answered(questions, auditor_id).values()
-  groups = groups_of(places, selections)
-  leak = elimination.find_leak(groups)
-  proof evidence_settles(places, questions, auditor_id, [], selections, groups, leak)
+  rosters = rosters_of(places, selections)
+  leak = elimination.find_leak(rosters, selections)
+  proof evidence_settles(places, questions, auditor_id, [], selections, rosters, leak)
   leak is none
 }
 
@@ -55,58 +55,54 @@ fn answered(questions: Questions, auditor_id: Str) -> Map<Int, Selection> {
   found
 }
 
-pub fn group_of(places: Places, asked: Selection) -> Group {
+// The cards of those who are ticked.
+pub fn group_of(places: Places, asked: Selection) -> Set<Text> {
   claim promises.is_group(places, asked, result)
 
-  members(roster(places, asked.month), asked)
-}
-
-// This reads each month's list just once.
-fn groups_of(places: Places, selections: [Selection]) -> List<Group> {
-  claim are_groups(places, selections, result)
-
-  var rosters = Map<YearMonth, List<(Card, Place)>>(), groups = List<Group>()
-  for done, asked in selections {
-    invariant every month, workers in rosters { is_roster(places, month, workers) }
-    invariant groups.size == done
-    invariant every i in 0..done { promises.is_group(places, selections[i], groups[i]) }
-
-    if not rosters.has(asked.month) { rosters[asked.month] = roster(places, asked.month) }
-    groups.push(members(rosters.get(asked.month) else panic("it was just added"), asked))
-  }
-
-  groups
-}
-
-fn roster(places: Places, month: YearMonth) -> List<(Card, Place)> {
-  claim is_roster(places, month, result)
-
-  places.all().under(month).to_list().map(((key, place)) => (key.1, place))
-}
-
-fn members(workers: [(Card, Place)], asked: Selection) -> Group {
-  claim every card: Text {
-    result.has(card) == any (listed, place) in workers {
-      listed == card and asked.lines.has(place.line) and asked.grades.has(place.grade)
-    }
-  }
-
-  var group = Group()
-  for (card, place) in workers {
+  var group = Set<Text>()
+  for (card, place) in listed_in(places, asked.month) {
     if asked.includes(place.line, place.grade) { group.add(card) }
   }
 
   group
 }
 
+// This reads each month's list just once.
+fn rosters_of(places: Places, selections: [Selection]) -> Rosters {
+  claim have_groups(places, selections, result)
+
+  var rosters = Rosters()
+  for done, asked in selections {
+    invariant every month, roster in rosters { is_roster(places, month, roster) }
+    invariant every i in 0..done { rosters.has(selections[i].month) }
+
+    if not rosters.has(asked.month) { rosters[asked.month] = roster_of(places, asked.month) }
+  }
+
+  rosters
+}
+
+fn roster_of(places: Places, month: YearMonth) -> Roster {
+  claim is_roster(places, month, result)
+
+  var roster = Roster()
+  for (card, place) in take listed_in(places, month) { roster[card] = place }
+  roster
+}
+
+fn listed_in(places: Places, month: YearMonth) -> List<(Card, Place)> {
+  claim is_list(places, month, result)
+
+  places.all().under(month).to_list().map(((key, place)) => (key.1, place))
+}
+
 // Puts a recipe in terms of the auditor's questions, which `numbers` lists up to the refused one.
-// To read as a sum would, the steps come to a positive multiple, and those that add go first.
-fn steps_of(recipe: Recipe, groups: [Group], numbers: [Int]) -> List<Step> {
-  sign = disclosure.count(groups, recipe.weights, recipe.card).sign()
+// To read as a sum would, those that add go first.
+fn steps_of(recipe: Recipe, numbers: [Int]) -> List<Step> {
   var steps = List<Step>()
   for i, weight in reverse recipe.weights {
     if weight.is_zero() { continue }
-    steps.push(Step { earlier_number: numbers.get(i), times: weight.mul_int(sign) })
+    steps.push(Step { earlier_number: numbers.get(i), times: weight })
   }
 
   steps.sort_by(step => step.times.negative)

@@ -66,7 +66,7 @@ test "an auditor can't tell that a list has been started, or what another audito
 type Bits = Int where 1 <= it <= 7
 data Ticks { lines: Bits, grades: Bits, is_february: Bool }
 
-fn ticked<T: Copy + Owned>(choices: [T], bits: Int) -> List<T> {
+pub fn ticked<T: Copy + Owned>(choices: [T], bits: Int) -> List<T> {
   [0, 1, 2].filter(i => (bits >> i) & 1 == 1).map(i => choices[i])
 }
 

@@ -73,7 +73,10 @@ pub view HistoryTable(entries: List<Entry>, emails: Map<Text, Text>? = none) {
       }
     }
     view buttons() {
-      <button disabled={@table.total == 0} on.click={download(@table.matching_rows(), @shows_auditor)}>
+      <button
+        disabled={@table.total == 0}
+        on.click={download(@table.matching_rows(), @shows_auditor)}
+      >
         <Icon name={icons.download}/>"Download"
       </button>
     }

@@ -2,95 +2,120 @@
 // totals. But they would change one that had only a single worker's pay in it.
 part of disclosure
 
-spec fn shift_of(shifts: Shifts, card: Text) -> Int {
-  if shifts.get(card) is some(shift) { shift.value() } else { 0 }
+spec fn value_for(numbers: Map<Text, Integer>, worker: Text) -> Int {
+  if numbers.get(worker) is some(number) { number.value() } else { 0 }
 }
 
-spec fn shift_within(group: Group, shifts: Shifts, cards: [Text]) -> Int {
-  cards.sum(card => if group.has(card) { shift_of(shifts, card) } else { 0 })
+spec fn change_within(changes: Map<Place, Integer>, group: Selection) -> Int {
+  changes.entry_list()
+    .sum(it => if group.includes(it.key.line, it.key.grade) { it.value.value() } else { 0 })
 }
 
-pub spec fn covers(groups: [Group], shifts: Shifts) -> Bool {
+spec fn shift_on(roster: Roster, group: Selection, shifts: Shifts, workers: [Text]) -> Int {
+  workers.sum(worker => if is_on(roster, group, worker) { value_for(shifts, worker) } else { 0 })
+}
+
+spec fn shift_within(rosters: Rosters, group: Selection, shifts: Shifts, workers: [Text]) -> Int {
+  if rosters.get(group.month) is some(roster) {
+    shift_on(roster, group, shifts, workers)
+  } else {
+    0
+  }
+}
+
+pub spec fn covers(rosters: Rosters, groups: [Selection], shifts: Shifts) -> Bool {
   every group in groups {
-    shift_within(group, shifts, shifts.keys()) == 0
-      and every card in group { shift_of(shifts, card) != 0 }
+    shift_within(rosters, group, shifts, shifts.keys()) == 0 and every worker: Text {
+      not is_in(rosters, group, worker) or value_for(shifts, worker) != 0
+    }
   }
 }
 
-pub spec fn has_cover(groups: [Group]) -> Bool {
-  any shifts: Shifts { covers(groups, shifts) }
+pub spec fn has_cover(rosters: Rosters, groups: [Selection]) -> Bool {
+  any shifts: Shifts { covers(rosters, groups, shifts) }
 }
 
-proof fn cover_hides_everyone(groups: [Group], shifts: Shifts) {
-  require covers(groups, shifts)
-  claim hides_everyone(groups)
+pub proof fn cover_hides(
+  rosters: Rosters,
+  groups: [Selection],
+  shifts: Shifts,
+  weights: [Integer],
+  worker: Text,
+) {
+  require covers(rosters, groups, shifts)
+  claim not isolates(rosters, groups, weights, worker)
 
-  prove every weights: List<Integer> {
-    every card: Text { not isolates(groups, weights, card) }
-  } by {
-    cover_hides(groups, shifts, weights, card)
-  }
-}
-
-pub proof fn cover_hides(groups: [Group], shifts: Shifts, weights: [Integer], card: Text) {
-  require covers(groups, shifts)
-  claim not isolates(groups, weights, card)
-
-  if isolates(groups, weights, card) {
-    combination_is_unchanged(groups, shifts, weights)
-    prove any group in groups { group.has(card) }
-    prove shift_of(shifts, card) != 0
-    cards = shifts.keys()
-    if cards.find(card) is some(at) {
-      sum_differs_at(cards, at, other => effect(groups, shifts, weights, other), _ => 0)
+  if isolates(rosters, groups, weights, worker) {
+    combination_is_unchanged(rosters, groups, shifts, weights)
+    prove any group in groups { is_in(rosters, group, worker) }
+    prove value_for(shifts, worker) != 0
+    workers = shifts.keys()
+    if workers.find(worker) is some(at) {
+      sum_differs_at(workers, at, other => effect(rosters, groups, shifts, weights, other), _ => 0)
     }
   }
 }
 
 // How much one worker's shift changes the combination.
-spec fn effect(groups: [Group], shifts: Shifts, weights: [Integer], card: Text) -> Int {
+spec fn effect(
+  rosters: Rosters,
+  groups: [Selection],
+  shifts: Shifts,
+  weights: [Integer],
+  worker: Text,
+) -> Int {
   require weights.size == groups.size
 
-  shift_of(shifts, card) * times_counted(groups, weights, card)
+  value_for(shifts, worker) * times_counted(rosters, groups, weights, worker)
 }
 
 // No combination of the totals is changed. This goes by induction on the number of groups.
-proof fn combination_is_unchanged(groups: [Group], shifts: Shifts, weights: [Integer]) {
-  require covers(groups, shifts) and weights.size == groups.size
-  claim shifts.keys().sum(card => effect(groups, shifts, weights, card)) == 0
+proof fn combination_is_unchanged(
+  rosters: Rosters,
+  groups: [Selection],
+  shifts: Shifts,
+  weights: [Integer],
+) {
+  require covers(rosters, groups, shifts) and weights.size == groups.size
+  claim shifts.keys().sum(worker => effect(rosters, groups, shifts, weights, worker)) == 0
 
   last = groups.size - 1
   if last >= 0 {
-    combination_is_unchanged(groups[..last], shifts, weights[..last])
-    last_group_adds(groups, shifts, weights, shifts.keys())
+    combination_is_unchanged(rosters, groups[..last], shifts, weights[..last])
+    last_group_adds(rosters, groups, shifts, weights, shifts.keys())
   }
 }
 
-proof fn last_group_adds(groups: [Group], shifts: Shifts, weights: [Integer], cards: [Text]) {
+proof fn last_group_adds(
+  rosters: Rosters,
+  groups: [Selection],
+  shifts: Shifts,
+  weights: [Integer],
+  workers: [Text],
+) {
   require weights.size == groups.size > 0
 
   spec last = groups.size - 1
-  claim cards.sum(card => effect(groups, shifts, weights, card))
-    == cards.sum(card => effect(groups[..last], shifts, weights[..last], card))
-      + weights[last].value() * shift_within(groups[last], shifts, cards)
+  claim workers.sum(worker => effect(rosters, groups, shifts, weights, worker))
+    == workers.sum(worker => effect(rosters, groups[..last], shifts, weights[..last], worker))
+      + weights[last].value() * shift_within(rosters, groups[last], shifts, workers)
 
-  if cards.last() is some(card) {
-    last_group_adds(groups, shifts, weights, cards[..cards.size - 1])
-    last_group_counts(groups, weights, card)
+  if workers.last() is some(worker) {
+    last_group_adds(rosters, groups, shifts, weights, workers[..workers.size - 1])
+    last_group_counts(rosters, groups, weights, worker)
   }
 }
 
-pub proof fn last_group_counts(groups: [Group], weights: [Integer], card: Text) {
+pub proof fn last_group_counts(
+  rosters: Rosters,
+  groups: [Selection],
+  weights: [Integer],
+  worker: Text,
+) {
   require weights.size == groups.size > 0
 
   spec last = groups.size - 1
-  claim times_counted(groups, weights, card)
-    == times_counted(groups[..last], weights[..last], card)
-      + if groups[last].has(card) { weights[last].value() } else { 0 }
-}
-
-proof fn outsider_is_not_counted(groups: [Group], weights: [Integer], card: Text) {
-  require weights.size == groups.size
-  require every group in groups { not group.has(card) }
-  claim times_counted(groups, weights, card) == 0
+  claim times_counted(rosters, groups, weights, worker)
+    == times_counted(rosters, groups[..last], weights[..last], worker)
+      + if is_in(rosters, groups[last], worker) { weights[last].value() } else { 0 }
 }

@@ -1,4 +1,4 @@
-// Carries what's known about a list of groups over to the saved rows that they were built from.
+// Carries what's known about some rosters over to the saved rows that they were built from.
 part of judging
 
 import big { Integer }
@@ -6,60 +6,71 @@ import ../disclosure { Shifts }
 import ../promises { Term }
 
 // `workers` has just those who are on the month's list.
-spec fn is_roster(places: Places, month: YearMonth, workers: [(Card, Place)]) -> Bool {
+spec fn is_list(places: Places, month: YearMonth, workers: [(Card, Place)]) -> Bool {
   (every (card, place) in workers { places.row((month, card)) == place }) and every card: Card {
     places.row((month, card)) is none or any worker in workers { worker.0 == card }
   }
 }
 
-spec fn are_groups(places: Places, selections: [Selection], groups: [Group]) -> Bool {
-  groups.size == selections.size
-    and every i in 0..groups.size { promises.is_group(places, selections[i], groups[i]) }
+spec fn is_roster(places: Places, month: YearMonth, roster: Roster) -> Bool {
+  every card: Text {
+    roster.get(card) == if Card.of(card) is some(valid) { places.row((month, valid)) } else { none }
+  }
+}
+
+spec fn have_groups(places: Places, selections: [Selection], rosters: Rosters) -> Bool {
+  every group in selections {
+    every worker: Text {
+      disclosure.is_in(rosters, group, worker) == promises.is_ticked(places, group, worker)
+    }
+  }
 }
 
 // Terms and weighted groups are two ways to write the same sum.
 proof fn counts_agree(
   places: Places,
   terms: [Term],
-  groups: [Group],
+  rosters: Rosters,
+  groups: [Selection],
   weights: [Integer],
-  card: Text,
+  worker: Text,
 ) {
   require groups.size == terms.size and weights.size == terms.size
-  require every i in 0..terms.size {
-    promises.is_group(places, terms[i].group, groups[i]) and terms[i].times == weights[i]
-  }
-
-  claim promises.times_counted(places, terms, card)
-    == disclosure.times_counted(groups, weights, card)
+  require have_groups(places, groups, rosters)
+  require every i in 0..terms.size { terms[i].group == groups[i] and terms[i].times == weights[i] }
+  claim promises.times_counted(places, terms, worker)
+    == disclosure.times_counted(rosters, groups, weights, worker)
 
   last = terms.size - 1
   if last >= 0 {
-    counts_agree(places, terms[..last], groups[..last], weights[..last], card)
-    disclosure.last_group_counts(groups, weights, card)
+    counts_agree(places, terms[..last], rosters, groups[..last], weights[..last], worker)
+    disclosure.last_group_counts(rosters, groups, weights, worker)
   }
 }
 
 // A cover of the groups also covers any choice of them, in any order and with repeats.
-proof fn cover_hides(places: Places, selections: [Selection], groups: [Group], terms: [Term]) {
-  require are_groups(places, selections, groups) and disclosure.has_cover(groups)
+proof fn cover_hides(places: Places, selections: [Selection], rosters: Rosters, terms: [Term]) {
+  require have_groups(places, selections, rosters) and disclosure.has_cover(rosters, selections)
   require every term in terms { selections.has(term.group) }
-  claim every card: Text { not promises.isolates(places, terms, card) }
+  claim every worker: Text { not promises.isolates(places, terms, worker) }
 
-  chosen = terms.map(term => groups[selections.find(term.group) else 0])
+  chosen = terms.map(term => term.group)
   weights = terms.map(term => term.times)
-  prove disclosure.has_cover(chosen)
-  prove every card: Text {
-    promises.times_counted(places, terms, card) == disclosure.times_counted(chosen, weights, card)
+  prove disclosure.has_cover(rosters, chosen)
+  prove every worker: Text {
+    promises.times_counted(places, terms, worker)
+      == disclosure.times_counted(rosters, chosen, weights, worker)
   } by {
-    counts_agree(places, terms, chosen, weights, card)
+    counts_agree(places, terms, rosters, chosen, weights, worker)
   }
 
-  prove every card: Text { not disclosure.isolates(chosen, weights, card) } by {
+  prove every worker: Text { not disclosure.isolates(rosters, chosen, weights, worker) } by {
     prove every shifts: Shifts {
-      if disclosure.covers(chosen, shifts) { not disclosure.isolates(chosen, weights, card) }
+      if disclosure.covers(rosters, chosen, shifts) {
+        not disclosure.isolates(rosters, chosen, weights, worker)
+      }
     } by {
-      disclosure.cover_hides(chosen, shifts, weights, card)
+      disclosure.cover_hides(rosters, chosen, shifts, weights, worker)
     }
   }
 }
@@ -83,38 +94,38 @@ proof fn evidence_settles(
   auditor_id: Text,
   more: [Selection],
   selections: [Selection],
-  groups: [Group],
+  rosters: Rosters,
   leak: Recipe?,
 ) {
   require is_all_known(questions, auditor_id, more, selections)
-  require are_groups(places, selections, groups)
+  require have_groups(places, selections, rosters)
   require if leak is some(recipe) {
-    disclosure.isolates(groups, recipe.weights, recipe.card)
+    disclosure.isolates(rosters, selections, recipe.weights, recipe.worker)
   } else {
-    disclosure.has_cover(groups)
+    disclosure.has_cover(rosters, selections)
   }
 
   claim (leak is none) == promises.hides_everyone(places, questions, auditor_id, more)
 
   if leak is some(recipe) {
-    terms =
-      range_list(0, groups.size).map(i => Term { group: selections[i], times: recipe.weights[i] })
-    prove every card: Text {
-      promises.times_counted(places, terms, card)
-        == disclosure.times_counted(groups, recipe.weights, card)
+    terms = range_list(0, selections.size)
+      .map(i => Term { group: selections[i], times: recipe.weights[i] })
+    prove every worker: Text {
+      promises.times_counted(places, terms, worker)
+        == disclosure.times_counted(rosters, selections, recipe.weights, worker)
     } by {
-      counts_agree(places, terms, groups, recipe.weights, card)
+      counts_agree(places, terms, rosters, selections, recipe.weights, worker)
     }
 
-    prove promises.isolates(places, terms, recipe.card)
+    prove promises.isolates(places, terms, recipe.worker)
     prove every term in terms { selections.has(term.group) }
   } else {
     prove every terms: List<Term> {
       if every term in terms { selections.has(term.group) } {
-        every card: Text { not promises.isolates(places, terms, card) }
+        every worker: Text { not promises.isolates(places, terms, worker) }
       }
     } by {
-      cover_hides(places, selections, groups, terms)
+      cover_hides(places, selections, rosters, terms)
     }
   }
 }
