@@ -102,6 +102,8 @@ pub fn is_cover(rosters: Rosters, groups: [Selection], shifts: Shifts) -> Bool {
   claim if result { covers(rosters, groups, shifts) }
 
   for month, roster in rosters {
+    invariant every group in groups { _rest.has(group.month) or is_covered(rosters, group, shifts) }
+
     if not roster.all((worker, _) => shifts.get(worker)?.is_zero() == false) { return false }
     changes = changes_by_place(roster, shifts)
     for group in groups {
@@ -118,10 +120,15 @@ fn changes_by_place(roster: Roster, shifts: Shifts) -> Map<Place, Integer> {
   }
 
   var changes = Map<Place, Integer>()
-  for worker, shift in shifts {
+  workers = shifts.keys()
+  for done, worker in workers {
+    invariant every group: Selection {
+      change_within(changes, group) == shift_on(roster, group, shifts, workers[..done])
+    }
+
     place = roster.get(worker) else continue
     edit change = changes.get_or_insert(place, Integer.from_int(0))
-    change = change.add(shift)
+    change = change.add(shifts[worker])
   }
 
   changes

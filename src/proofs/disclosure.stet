@@ -23,12 +23,14 @@ spec fn shift_within(rosters: Rosters, group: Selection, shifts: Shifts, workers
   }
 }
 
-pub spec fn covers(rosters: Rosters, groups: [Selection], shifts: Shifts) -> Bool {
-  every group in groups {
-    shift_within(rosters, group, shifts, shifts.keys()) == 0 and every worker: Text {
-      not is_in(rosters, group, worker) or value_for(shifts, worker) != 0
-    }
+spec fn is_covered(rosters: Rosters, group: Selection, shifts: Shifts) -> Bool {
+  shift_within(rosters, group, shifts, shifts.keys()) == 0 and every worker: Text {
+    not is_in(rosters, group, worker) or value_for(shifts, worker) != 0
   }
+}
+
+pub spec fn covers(rosters: Rosters, groups: [Selection], shifts: Shifts) -> Bool {
+  every group in groups { is_covered(rosters, group, shifts) }
 }
 
 pub spec fn has_cover(rosters: Rosters, groups: [Selection]) -> Bool {
