@@ -6,6 +6,7 @@ import server/private_rows { Private }
 import server/store
 import ../share/headcount { Headcount }
 import ../share/selection { Selection }
+import ../share/too_hard { too_hard }
 import ./access
 import ./judging
 import ./promises
@@ -51,8 +52,8 @@ export mutation ask(edit db: State, edit tx: Tx, ticked: Selection) -> Receipt {
       == promises.hides_everyone(db.places, (old db).questions, tx.user_id, [saved.selection])
   }
 
-  // Nothing else turns an auditor away from a locked list, if they've ticked anyone.
-  claim if fails {
+  // If they've ticked anyone on a locked list, only a history that's too hard turns them away.
+  claim if fails and judging.verdict never failed {
     tx.role >= Role.clerk.rank()
       or not promises.is_locked(old db, ticked.month)
       or every card: Text { not promises.is_ticked((old db).places, ticked, card) }
@@ -115,7 +116,7 @@ fn number_of(db: State, auditor_id: Str, asked: Selection) -> Int? {
 }
 
 fn consider(db: State, auditor_id: Str, asked: Selection, now: Moment) -> Question {
-  claim if fails and promises.is_locked(db, asked.month) {
+  claim if fails and promises.is_locked(db, asked.month) and judging.verdict never failed {
     every card: Text { not promises.is_ticked(db.places, asked, card) }
   }
 
@@ -131,6 +132,8 @@ fn consider(db: State, auditor_id: Str, asked: Selection, now: Moment) -> Questi
     has_every_grade: asked.grades == counts.grades,
     head_count,
     asked_at: now,
-    verdict: judging.verdict(db.places, db.questions, auditor_id, asked),
+    verdict: judging.verdict(db.places, db.questions, auditor_id, asked) catch _ {
+      fail too_hard()
+    },
   }
 }

@@ -1,13 +1,16 @@
+import random
 import tasks
 import test_tabs { BrowserTab, css }
+import server/saved_state
 import server/scenarios { TestClient, anonymous, checkpoint, stored_rows, wait }
-import ../share/wages { Grade, Line, Worker }
+import ../share/wages { Card, Grade, Line, Worker }
 import ./account { joined, mailed_code, signed_in }
 import ./history
 import ./main { play, rows }
 import ./months { february, january, lock_with, new_clerk, seen_by }
 import ./people
 import ./reset
+import ./state { Lock, Payroll, question }
 import ./wage_sheet
 import ./workers { start_with, worker }
 
@@ -76,6 +79,25 @@ test "the same ticks in any order are the same question" {
       == Receipt { number: 1, is_repeat: true }
     expect ann.send(Server.desk.ask(ticks(["Sewing"], [4]))).number == 2
   })
+}
+
+test "a question that's too hard to test is turned away, and nothing is saved" {
+  set_time_limit(5m)
+  var db = State {}, rng = random.new(1), lines = List.filled_by(400, i => Line("Line {i}"))
+  db.payrolls.put(january, Payroll {
+    version: "1",
+    lock: Lock { clerk_id: "", at: Moment.epoch() },
+  })
+
+  db.put_workers(january, List.filled_by(800, i => worker(Card("{i}"), lines[i / 2], 4, 12_500)))
+  for number in 1..=300 {
+    rng.shuffle(edit lines)
+    db.questions.put(("ann", number), question(ticks(lines[..200], [4])))
+  }
+
+  var tx = saved_state.fake_tx("ann", Moment.epoch(), Role.auditor.rank())
+  expect ask(edit db, edit tx, ticks(["Line 1"], [4])) fails e and "{e}" == "{too_hard()}"
+  expect db.questions.size() == 300 and db.totals.size() == 0
 }
 
 // ## At the same time

@@ -12,11 +12,11 @@ import ./state { Place }
 
 // Returns a way to work out one worker's pay from these groups' totals, or none if there isn't any.
 pub fn find_leak(rosters: Rosters, groups: [Selection]) -> Recipe? {
-  claim if result is some(recipe) {
+  claim if succeeds and result is some(recipe) {
     disclosure.isolates(rosters, groups, recipe.weights, recipe.worker)
-  } else {
-    disclosure.has_cover(rosters, groups)
   }
+
+  claim if succeeds and result is none { disclosure.has_cover(rosters, groups) }
 
   match find_evidence(rosters, groups) {
     :cover(shifts) if disclosure.is_cover(rosters, groups, shifts) => none

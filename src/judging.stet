@@ -10,8 +10,11 @@ import ./elimination
 import ./promises
 import ./state { Place, Places, Questions, Step, Verdict }
 
+// Fails with `equations.TooHard` if it gives up.
 pub fn verdict(places: Places, questions: Questions, auditor_id: Str, asked: Selection) -> Verdict {
-  claim (result is :answered) == promises.hides_everyone(places, questions, auditor_id, [asked])
+  claim if succeeds {
+    (result is :answered) == promises.hides_everyone(places, questions, auditor_id, [asked])
+  }
 
   earlier = answered(questions, auditor_id)
   selections = earlier.values() + [asked]
@@ -28,7 +31,10 @@ pub fn is_safe(places: Places, questions: Questions, auditor_id: Str) -> Bool {
 
   selections = answered(questions, auditor_id).values()
   rosters = rosters_of(places, selections)
-  leak = elimination.find_leak(rosters, selections)
+  leak = elimination.find_leak(rosters, selections) catch _ {
+    panic("`verdict` has just settled the same groups")
+  }
+
   proof evidence_settles(places, questions, auditor_id, [], selections, rosters, leak)
   leak is none
 }

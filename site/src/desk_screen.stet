@@ -5,6 +5,7 @@ import time { YearMonth }
 import ../../share/calendar { month_name }
 import ../../share/headcount { Headcount }
 import ../../share/selection { Selection }
+import ../../share/too_hard { too_hard }
 import ../../share/wages { Grade, Line }
 import ../../src/account
 import ../../src/desk { Receipt }
@@ -68,7 +69,11 @@ view QuestionForm(auditor_id: Text, month: YearMonth, headcount: Headcount) {
 
   fn ask() {
     @latest = none
-    receipt = await Server.desk.ask(@ticked)
+    receipt = await Server.desk.ask(@ticked) catch error {
+      // These are the server's limits on a request's memory and time.
+      fail if error.status is some(413 | 422) { too_hard() } else { error }
+    }
+
     @latest = (receipt, await Server.history.details(auditor_id, receipt.number))
   }
 

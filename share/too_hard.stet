@@ -1,0 +1,8 @@
+// What an auditor is told if the desk gives up on a question, or the server stops it.
+import calls { CallError }
+
+pub fn too_hard() -> CallError {
+  calls.invalid(
+    "The desk couldn't test this question against your earlier answers. Nothing was told or saved."
+  )
+}
