@@ -49,7 +49,9 @@ export mutation ask(edit db: State, edit tx: Tx, ticked: Selection) -> Receipt {
       and not result.is_repeat
       and db.questions.row((tx.user_id, result.number)) is some(saved) {
     (saved.verdict is :answered)
-      == promises.hides_everyone(db.places, (old db).questions, tx.user_id, [saved.selection])
+      == promises.hides_everyone(db.places, db.marks, (old db).questions, tx.user_id, [
+        saved.selection,
+      ])
   }
 
   // If they've ticked anyone on a locked list, only a history that's too hard turns them away.
@@ -132,7 +134,7 @@ fn consider(db: State, auditor_id: Str, asked: Selection, now: Moment) -> Questi
     has_every_grade: asked.grades == counts.grades,
     head_count,
     asked_at: now,
-    verdict: judging.verdict(db.places, db.questions, auditor_id, asked) catch _ {
+    verdict: judging.verdict(db.places, db.marks, db.questions, auditor_id, asked) catch _ {
       fail too_hard()
     },
   }

@@ -8,34 +8,40 @@ import ../share/wages { Card }
 import ./disclosure { Recipe, Roster, Rosters }
 import ./elimination
 import ./promises
-import ./state { Place, Places, Questions, Step, Verdict }
+import ./state { Marks, Place, Places, Questions, Step, Verdict }
 
 // Fails with `equations.TooHard` if it gives up.
-pub fn verdict(places: Places, questions: Questions, auditor_id: Str, asked: Selection) -> Verdict {
+pub fn verdict(
+  places: Places,
+  marks: Marks,
+  questions: Questions,
+  auditor_id: Str,
+  asked: Selection,
+) -> Verdict {
   claim if succeeds {
-    (result is :answered) == promises.hides_everyone(places, questions, auditor_id, [asked])
+    (result is :answered) == promises.hides_everyone(places, marks, questions, auditor_id, [asked])
   }
 
   earlier = answered(questions, auditor_id)
   selections = earlier.values() + [asked]
-  rosters = rosters_of(places, selections)
+  rosters = rosters_of(places, marks, selections)
   leak = elimination.find_leak(rosters, selections)
-  proof evidence_settles(places, questions, auditor_id, [asked], selections, rosters, leak)
+  proof evidence_settles(places, marks, questions, auditor_id, [asked], selections, rosters, leak)
   recipe = leak else return :answered
   :refused(steps_of(recipe, earlier.keys()))
 }
 
 // `State.rules` asks this of whatever is about to be saved.
-pub fn is_safe(places: Places, questions: Questions, auditor_id: Str) -> Bool {
-  claim result == promises.hides_everyone(places, questions, auditor_id, [])
+pub fn is_safe(places: Places, marks: Marks, questions: Questions, auditor_id: Str) -> Bool {
+  claim result == promises.hides_everyone(places, marks, questions, auditor_id, [])
 
   selections = answered(questions, auditor_id).values()
-  rosters = rosters_of(places, selections)
+  rosters = rosters_of(places, marks, selections)
   leak = elimination.find_leak(rosters, selections) catch _ {
     panic("`verdict` has just settled the same groups")
   }
 
-  proof evidence_settles(places, questions, auditor_id, [], selections, rosters, leak)
+  proof evidence_settles(places, marks, questions, auditor_id, [], selections, rosters, leak)
   leak is none
 }
 
@@ -74,8 +80,8 @@ pub fn group_of(places: Places, asked: Selection) -> Set<Text> {
 }
 
 // This reads each month's list just once.
-fn rosters_of(places: Places, selections: [Selection]) -> Rosters {
-  claim have_groups(places, selections, result)
+fn rosters_of(places: Places, marks: Marks, selections: [Selection]) -> Rosters {
+  claim have_groups(places, marks, selections, result)
 
   var rosters = Rosters()
   for done, asked in selections {

@@ -14,17 +14,17 @@ test "an answer still counts after two years and 2,100 other questions" {
     db.questions.put(("ann", number), question(ticks(["Sewing"], [4])))
   }
 
-  expect is_safe(db.places, db.questions, "ann")
-  expect verdict(db.places, db.questions, "ann", ticks(["Packing"], [4])) == :answered
+  expect is_safe(db.places, db.marks, db.questions, "ann")
+  expect verdict(db.places, db.marks, db.questions, "ann", ticks(["Packing"], [4])) == :answered
 
   narrower = ticks(["Cutting"], [4])
-  expect verdict(db.places, db.questions, "ann", narrower) == :refused([
+  expect verdict(db.places, db.marks, db.questions, "ann", narrower) == :refused([
     Step { earlier_number: 1, times: Integer.from_int(1) },
     Step { earlier_number: none, times: Integer.from_int(-1) },
   ])
 
   db.questions.put(("ann", 2_102), question(narrower))
-  expect not is_safe(db.places, db.questions, "ann")
+  expect not is_safe(db.places, db.marks, db.questions, "ann")
 }
 
 // ## Long audits
@@ -75,7 +75,7 @@ fn long_audit(
 fn verdict_in_request(db: State, asked: Selection) -> Verdict {
   tasks.isolated(
     limits: tasks.Limits { memory: 256 << 20 },
-    () => verdict(db.places, db.questions, "ann", asked),
+    () => verdict(db.places, db.marks, db.questions, "ann", asked),
   )
 }
 

@@ -7,7 +7,7 @@ import time { YearMonth }
 import server/private_rows
 import ../share/selection { Selection }
 import ../share/wages { Card, Taka }
-import ./state { Payslips, Places, Questions, State }
+import ./state { Marks, Payslips, Places, Questions, State }
 
 // ## Who is in a group
 
@@ -26,6 +26,37 @@ pub spec fn is_group(places: Places, asked: Selection, group: Set<Text>) -> Bool
 pub spec fn is_same_group(places: Places, a: Selection, b: Selection) -> Bool {
   a.month == b.month
     and every card: Text { is_ticked(places, a, card) == is_ticked(places, b, card) }
+}
+
+// ## Whose a card is
+
+// A worker goes by their first card.
+pub spec fn worker_with(marks: Marks, card: Card) -> Card {
+  if marks.row(card) is some(mark) { mark.first_card } else { card }
+}
+
+// The worker is in the group, with any of their cards.
+pub spec fn is_counted(places: Places, marks: Marks, asked: Selection, worker: Text) -> Bool {
+  any card: Card {
+    is_ticked(places, asked, card) and worker_with(marks, card) == worker
+  }
+}
+
+// A marked card is the same worker's as the card that the clerk chose.
+pub spec fn is_marked_truly(db: State, card: Card) -> Bool {
+  mark = db.marks.row(card) else return true
+  is_on_locked_list(db, mark.same_as)
+    and worker_with(db.marks, card) == worker_with(db.marks, mark.same_as)
+}
+
+// Only locked lists are asked about, and a change leaves the same workers in each of their groups.
+pub spec fn keeps_groups(before: State, after: State) -> Bool {
+  every asked: Selection {
+    not is_locked(before, asked.month) or every worker: Text {
+      is_counted(after.places, after.marks, asked, worker)
+        == is_counted(before.places, before.marks, asked, worker)
+    }
+  }
 }
 
 // ## What an auditor has been told
@@ -47,19 +78,25 @@ pub spec fn was_told(questions: Questions, auditor_id: Text, group: Selection) -
 pub data Term { group: Selection, times: Integer }
 
 // How many times a worker's pay is in the sum of these terms.
-pub spec fn times_counted(places: Places, terms: [Term], card: Text) -> Int {
-  terms.sum(term => if is_ticked(places, term.group, card) { term.times.value() } else { 0 })
+pub spec fn times_counted(places: Places, marks: Marks, terms: [Term], worker: Text) -> Int {
+  terms.sum(term => if is_counted(places, marks, term.group, worker) {
+    term.times.value()
+  } else {
+    0
+  })
 }
 
 // The sum is a multiple of this worker's pay, and has nobody else's in it.
-pub spec fn isolates(places: Places, terms: [Term], card: Text) -> Bool {
-  times_counted(places, terms, card) != 0
-    and every other: Text { other == card or times_counted(places, terms, other) == 0 }
+pub spec fn isolates(places: Places, marks: Marks, terms: [Term], worker: Text) -> Bool {
+  times_counted(places, marks, terms, worker) != 0 and every other: Text {
+    other == worker or times_counted(places, marks, terms, other) == 0
+  }
 }
 
 // No sum of the auditor's totals leaves one worker's pay, even if they're also told `more`.
 pub spec fn hides_everyone(
   places: Places,
+  marks: Marks,
   questions: Questions,
   auditor_id: Text,
   more: [Selection],
@@ -68,7 +105,7 @@ pub spec fn hides_everyone(
     if every term in terms {
       was_told(questions, auditor_id, term.group) or more.has(term.group)
     } {
-      every card: Text { not isolates(places, terms, card) }
+      every worker: Text { not isolates(places, marks, terms, worker) }
     }
   }
 }
@@ -93,8 +130,8 @@ pub spec fn is_total(places: Places, payslips: Payslips, asked: Selection, total
 
 // This is true of a new desk, and `State.rules` proves that every change keeps it true.
 pub spec fn are_kept(db: State) -> Bool {
-  every auditor_id: Text {
-    hides_everyone(db.places, db.questions, auditor_id, [])
+  (every card: Card { is_marked_truly(db, card) }) and every auditor_id: Text {
+    hides_everyone(db.places, db.marks, db.questions, auditor_id, [])
       and every number: Int { is_answered_truly(db, auditor_id, number) }
   }
 }
@@ -111,6 +148,12 @@ pub spec fn is_answered_truly(db: State, auditor_id: Text, number: Int) -> Bool 
 
 pub spec fn is_locked(db: State, month: YearMonth) -> Bool {
   db.payrolls.row(month) is some(payroll) and payroll.lock is not none
+}
+
+pub spec fn is_on_locked_list(db: State, card: Card) -> Bool {
+  any month: YearMonth {
+    is_locked(db, month) and db.places.row((month, card)) is not none
+  }
 }
 
 pub proof fn new_desk_keeps_them() { claim are_kept(State {}) }

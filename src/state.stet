@@ -24,6 +24,10 @@ pub data Lock { clerk_id: Text, at: Moment }
 pub data Place { line: Line, grade: Grade }
 pub data Payslip { name: WorkerName, pay: Pay }
 
+// Says that a new card is the same worker's as one on a locked list, which may have a mark itself.
+// The desk knows a worker by `first_card`, where that chain ends.
+pub data Mark { same_as: Card, first_card: Card }
+
 // The owner of every payslip's row.
 pub const payroll_office = "payroll office"
 
@@ -45,6 +49,7 @@ pub data Step { earlier_number: Int?, times: Integer }
 
 pub type Places = store.Table<(YearMonth, Card), Place>
 pub type Payslips = store.Table<(YearMonth, Card), Private<Payslip>>
+pub type Marks = store.Table<Card, Mark>  // by the new card
 
 // Each auditor's questions are numbered from 1, and the key is the auditor's id and that number.
 pub type Questions = store.Table<(Text, Int), Question>
@@ -54,6 +59,7 @@ pub type State {
   pub payrolls: store.Table<YearMonth, Payroll> = store.Table(),
   pub places: Places = store.Table(),
   pub payslips: Payslips = store.Table(),
+  pub marks: Marks = store.Table(),
   pub questions: Questions = store.Table(),
   pub totals: store.Table<(Text, Int), Private<Taka>> = store.Table(),  // owned by the auditor
 }
@@ -79,7 +85,7 @@ pub State is saved_state.Stored {
   // This runs after every change, whichever mutation made it. If a rule is broken, nothing is
   // saved.
   fn rules(before: State, after: State, edit tx: saved_state.Tx) {
-    State { names, payrolls, places, payslips, questions, totals } = after
+    State { names, payrolls, places, payslips, marks, questions, totals } = after
     is_staff = tx.role >= Role.clerk.rank()
 
     only_own_name = names.all_changes(before.names, (member_id, _, _) => member_id == tx.user_id)
@@ -88,6 +94,7 @@ pub State is saved_state.Stored {
     same_lists = payrolls.all_changes(before.payrolls, (_, _, _) => false)
       and places.all_changes(before.places, (_, _, _) => false)
       and payslips.all_changes(before.payslips, (_, _, _) => false)
+      and marks.all_changes(before.marks, (_, _, _) => false)
     kept_by_staff = tx.keeps_rule("only staff can change a list", is_staff or same_lists)
     proved require kept_by_staff
 
@@ -97,9 +104,26 @@ pub State is saved_state.Stored {
     kept_locked = tx.keeps_rule("a locked list is never changed, unlocked or deleted", stays_locked)
     proved require kept_locked
 
+    is_in_time = marks.all_changes(before.marks, (card, _, _) => not before.is_on_locked_list(card))
+    kept_marks = tx.keeps_rule("a card's mark never changes once it's on a locked list", is_in_time)
+    proved require kept_marks
+
+    follows_on = marks.all_changes(before.marks, (_, _, new_mark) => {
+      mark = new_mark else return true
+      before.is_on_locked_list(mark.same_as)
+        and mark.first_card == worker_with(before.marks, mark.same_as)
+    })
+
+    kept_chain = tx.keeps_rule("a card is marked as a worker who is on a locked list", follows_on)
+    proved require kept_chain
+
     // A clerk's lock is refused if the version isn't the one that they saw.
     is_noticed = places.all_changes(before.places, (key, _, _) => is_revised(before, after, key.0))
       and payslips.all_changes(before.payslips, (key, _, _) => is_revised(before, after, key.0))
+      and marks.all_changes(before.marks, (card, _, _) => {
+        after.months_with(card).all(month => is_revised(before, after, month))
+      })
+
     tx.guard_rule("a list gets a new version when its workers change", is_noticed)
 
     // So no route can save a list already locked, or change one as it locks it.
@@ -139,7 +163,7 @@ pub State is saved_state.Stored {
 
     // Lists that have been asked about are locked, so only a new answer could break this.
     hides_everyone = questions.all_changes(before.questions, (key, _, question) => {
-      question?.verdict != :answered or judging.is_safe(places, questions, key.0)
+      question?.verdict != :answered or judging.is_safe(places, marks, questions, key.0)
     })
 
     kept_hidden =
@@ -149,6 +173,7 @@ pub State is saved_state.Stored {
     // This doesn't rest on the rules above, so loosening one of them can't loosen it.
     if not tx.skips_proof {
       proof promises.outlast_change(before, after)
+      proved require promises.keeps_groups(before, after)
       proved require if promises.are_kept(before) { promises.are_kept(after) }
     }
   }
@@ -165,6 +190,23 @@ pub State is saved_state.Stored {
 
 pub fn State.is_locked(self, month: YearMonth) -> Bool {
   @payrolls.get(month) is some(payroll) and payroll.lock is not none
+}
+
+pub fn State.months_with(self, card: Card) -> List<YearMonth> {
+  @payrolls.all().keys().filter(month => @places.has((month, card)))
+}
+
+pub fn State.is_on_locked_list(self, card: Card) -> Bool {
+  claim result == promises.is_on_locked_list(self, card)
+
+  @payrolls.all().reversed().keys().any(month => @places.has((month, card)) and @is_locked(month))
+}
+
+// Gives the first card of the worker who has this one.
+pub fn worker_with(marks: Marks, card: Card) -> Card {
+  claim result == promises.worker_with(marks, card)
+
+  marks.get(card)?.first_card else card
 }
 
 fn is_revised(before: State, after: State, month: YearMonth) -> Bool {

@@ -11,11 +11,13 @@ import ./workers { worker }
 const march = YearMonth { year: 2027, month: 3 }
 
 // January is locked and March is open. Ann has been given the total of January's grade 4 cutters.
+// S5 used to have the card S0.
 fn example() -> State {
   var db = State {}
   lock = Lock { clerk_id: "rina", at: Moment.epoch() }
   db.payrolls.put(january, Payroll { version: "1", lock })
   for member in small_factory() { db.put_worker(january, member) }
+  db.marks.put("S5", Mark { same_as: "S0", first_card: "S0" })
   put_in_march(edit db, worker("M1", "Cutting", 4, 12_500), "1")
   put_answer(edit db, ("ann", 1), ticks(["Cutting"], [4]), 25_400.25)
   db
@@ -111,6 +113,34 @@ test "a list is only locked as it already stood" {
     == rule
   expect broken("rina", :clerk, db => db.payrolls.put(february, Payroll { version: "1", lock }))
     == rule
+}
+
+// Marks a card as it's done on March's list.
+fn put_mark(edit db: State, card: Card, same_as: Card, first_card: Card, version: Str = "2") {
+  db.payrolls.put(march, Payroll { version })
+  db.marks.put(card, Mark { same_as, first_card })
+}
+
+test "only staff can make a mark, and it's a change to the lists that have its card" {
+  expect broken("rina", :clerk, db => put_mark(edit db, "M1", "C2", "C2")) is none
+  expect broken("ann", :auditor, db => db.marks.put("M2", Mark { same_as: "C2", first_card: "C2" }))
+    == "only staff can change a list"
+  expect broken("rina", :clerk, db => put_mark(edit db, "M1", "C2", "C2", version: "1"))
+    == "a list gets a new version when its workers change"
+}
+
+test "a card's mark never changes once it's on a locked list" {
+  rule = "a card's mark never changes once it's on a locked list"
+  expect broken("root", :admin, db => put_mark(edit db, "C3", "C2", "C2")) == rule
+  expect broken("root", :admin, db => put_mark(edit db, "S5", "C2", "C2")) == rule
+  expect broken("root", :admin, db => db.marks.remove("S5")) == rule
+}
+
+test "a card is marked as a worker who is on a locked list" {
+  rule = "a card is marked as a worker who is on a locked list"
+  expect broken("rina", :clerk, db => put_mark(edit db, "M1", "S5", "S0")) is none
+  expect broken("rina", :clerk, db => put_mark(edit db, "M1", "S5", "S5")) == rule
+  expect broken("rina", :clerk, db => put_mark(edit db, "M2", "M1", "M1")) == rule
 }
 
 test "the history is never changed or removed" {

@@ -18,10 +18,15 @@ spec fn is_roster(places: Places, month: YearMonth, roster: Roster) -> Bool {
   }
 }
 
-spec fn have_groups(places: Places, selections: [Selection], rosters: Rosters) -> Bool {
+spec fn have_groups(
+  places: Places,
+  marks: Marks,
+  selections: [Selection],
+  rosters: Rosters,
+) -> Bool {
   every group in selections {
     every worker: Text {
-      disclosure.is_in(rosters, group, worker) == promises.is_ticked(places, group, worker)
+      disclosure.is_in(rosters, group, worker) == promises.is_counted(places, marks, group, worker)
     }
   }
 }
@@ -29,6 +34,7 @@ spec fn have_groups(places: Places, selections: [Selection], rosters: Rosters) -
 // Terms and weighted groups are two ways to write the same sum.
 proof fn counts_agree(
   places: Places,
+  marks: Marks,
   terms: [Term],
   rosters: Rosters,
   groups: [Selection],
@@ -36,32 +42,39 @@ proof fn counts_agree(
   worker: Text,
 ) {
   require groups.size == terms.size and weights.size == terms.size
-  require have_groups(places, groups, rosters)
+  require have_groups(places, marks, groups, rosters)
   require every i in 0..terms.size { terms[i].group == groups[i] and terms[i].times == weights[i] }
-  claim promises.times_counted(places, terms, worker)
+  claim promises.times_counted(places, marks, terms, worker)
     == disclosure.times_counted(rosters, groups, weights, worker)
 
   last = terms.size - 1
   if last >= 0 {
-    counts_agree(places, terms[..last], rosters, groups[..last], weights[..last], worker)
+    counts_agree(places, marks, terms[..last], rosters, groups[..last], weights[..last], worker)
     disclosure.last_group_counts(rosters, groups, weights, worker)
   }
 }
 
 // A cover of the groups also covers any choice of them, in any order and with repeats.
-proof fn cover_hides(places: Places, selections: [Selection], rosters: Rosters, terms: [Term]) {
-  require have_groups(places, selections, rosters) and disclosure.has_cover(rosters, selections)
+proof fn cover_hides(
+  places: Places,
+  marks: Marks,
+  selections: [Selection],
+  rosters: Rosters,
+  terms: [Term],
+) {
+  require have_groups(places, marks, selections, rosters)
+    and disclosure.has_cover(rosters, selections)
   require every term in terms { selections.has(term.group) }
-  claim every worker: Text { not promises.isolates(places, terms, worker) }
+  claim every worker: Text { not promises.isolates(places, marks, terms, worker) }
 
   chosen = terms.map(term => term.group)
   weights = terms.map(term => term.times)
   prove disclosure.has_cover(rosters, chosen)
   prove every worker: Text {
-    promises.times_counted(places, terms, worker)
+    promises.times_counted(places, marks, terms, worker)
       == disclosure.times_counted(rosters, chosen, weights, worker)
   } by {
-    counts_agree(places, terms, rosters, chosen, weights, worker)
+    counts_agree(places, marks, terms, rosters, chosen, weights, worker)
   }
 
   prove every worker: Text { not disclosure.isolates(rosters, chosen, weights, worker) } by {
@@ -90,6 +103,7 @@ spec fn is_all_known(
 // What the elimination finds in the groups is true of the auditor's saved history.
 proof fn evidence_settles(
   places: Places,
+  marks: Marks,
   questions: Questions,
   auditor_id: Text,
   more: [Selection],
@@ -98,34 +112,34 @@ proof fn evidence_settles(
   leak: Recipe?,
 ) {
   require is_all_known(questions, auditor_id, more, selections)
-  require have_groups(places, selections, rosters)
+  require have_groups(places, marks, selections, rosters)
   require if leak is some(recipe) {
     disclosure.isolates(rosters, selections, recipe.weights, recipe.worker)
   } else {
     disclosure.has_cover(rosters, selections)
   }
 
-  claim (leak is none) == promises.hides_everyone(places, questions, auditor_id, more)
+  claim (leak is none) == promises.hides_everyone(places, marks, questions, auditor_id, more)
 
   if leak is some(recipe) {
     terms = range_list(0, selections.size)
       .map(i => Term { group: selections[i], times: recipe.weights[i] })
     prove every worker: Text {
-      promises.times_counted(places, terms, worker)
+      promises.times_counted(places, marks, terms, worker)
         == disclosure.times_counted(rosters, selections, recipe.weights, worker)
     } by {
-      counts_agree(places, terms, rosters, selections, recipe.weights, worker)
+      counts_agree(places, marks, terms, rosters, selections, recipe.weights, worker)
     }
 
-    prove promises.isolates(places, terms, recipe.worker)
+    prove promises.isolates(places, marks, terms, recipe.worker)
     prove every term in terms { selections.has(term.group) }
   } else {
     prove every terms: List<Term> {
       if every term in terms { selections.has(term.group) } {
-        every worker: Text { not promises.isolates(places, terms, worker) }
+        every worker: Text { not promises.isolates(places, marks, terms, worker) }
       }
     } by {
-      cover_hides(places, selections, rosters, terms)
+      cover_hides(places, marks, selections, rosters, terms)
     }
   }
 }

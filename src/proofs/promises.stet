@@ -6,6 +6,8 @@ spec fn has_same_list(before: State, after: State, month: YearMonth) -> Bool {
   every card: Card {
     after.places.row((month, card)) == before.places.row((month, card))
       and identical(after.payslips.row((month, card)), before.payslips.row((month, card)))
+      and (before.places.row((month, card)) is none
+        or after.marks.row(card) == before.marks.row(card))
   }
 }
 
@@ -27,21 +29,36 @@ spec fn adds_only_good_answers(before: State, after: State) -> Bool {
     every number: Int {
       has_same_answer(before, after, auditor_id, number)
         or (is_answered_truly(after, auditor_id, number)
-          and hides_everyone(after.places, after.questions, auditor_id, []))
+          and hides_everyone(after.places, after.marks, after.questions, auditor_id, []))
+    }
+  }
+}
+
+spec fn adds_only_good_marks(before: State, after: State) -> Bool {
+  every card: Card {
+    if after.marks.row(card) is some(mark) and before.marks.row(card) != mark {
+      is_on_locked_list(before, mark.same_as)
+        and mark.first_card == worker_with(before.marks, mark.same_as)
     }
   }
 }
 
 pub proof fn outlast_change(before: State, after: State) {
+  claim if keeps_locked_lists(before, after) { keeps_groups(before, after) }
   claim if are_kept(before)
       and keeps_locked_lists(before, after)
+      and adds_only_good_marks(before, after)
       and adds_only_good_answers(before, after) {
     are_kept(after)
   }
 
+  prove if keeps_locked_lists(before, after) { keeps_groups(before, after) }
+
   if are_kept(before)
       and keeps_locked_lists(before, after)
+      and adds_only_good_marks(before, after)
       and adds_only_good_answers(before, after) {
+    prove every card: Card { is_marked_truly(after, card) }
     prove every auditor_id: Text {
       every number: Int { is_answered_truly(after, auditor_id, number) }
     } by {
@@ -51,7 +68,7 @@ pub proof fn outlast_change(before: State, after: State) {
     }
 
     prove every auditor_id: Text {
-      hides_everyone(after.places, after.questions, auditor_id, [])
+      hides_everyone(after.places, after.marks, after.questions, auditor_id, [])
     } by {
       if every number: Int { has_same_answer(before, after, auditor_id, number) } {
         stays_hidden(before, after, auditor_id)
@@ -90,9 +107,9 @@ proof fn answer_stays_true(before: State, after: State, auditor_id: Text, number
 }
 
 proof fn stays_hidden(before: State, after: State, auditor_id: Text) {
-  require are_kept(before) and keeps_locked_lists(before, after)
+  require are_kept(before) and keeps_groups(before, after)
   require every number: Int { has_same_answer(before, after, auditor_id, number) }
-  claim hides_everyone(after.places, after.questions, auditor_id, [])
+  claim hides_everyone(after.places, after.marks, after.questions, auditor_id, [])
 
   prove every group: Selection {
     if was_told(after.questions, auditor_id, group) {
@@ -102,20 +119,24 @@ proof fn stays_hidden(before: State, after: State, auditor_id: Text) {
 
   prove every terms: List<Term> {
     if every term in terms { was_told(after.questions, auditor_id, term.group) } {
-      every card: Text {
-        times_counted(after.places, terms, card) == times_counted(before.places, terms, card)
+      every worker: Text {
+        times_counted(after.places, after.marks, terms, worker)
+          == times_counted(before.places, before.marks, terms, worker)
       }
     }
   } by {
-    prove every card: Text {
-      times_counted(after.places, terms, card) == times_counted(before.places, terms, card)
+    prove every worker: Text {
+      times_counted(after.places, after.marks, terms, worker)
+        == times_counted(before.places, before.marks, terms, worker)
     } by {
-      counts_stay(before, after, terms, card)
+      counts_stay(before, after, terms, worker)
     }
   }
 }
 
-proof fn counts_stay(before: State, after: State, terms: [Term], card: Text) {
-  require every term in terms { has_same_list(before, after, term.group.month) }
-  claim times_counted(after.places, terms, card) == times_counted(before.places, terms, card)
+proof fn counts_stay(before: State, after: State, terms: [Term], worker: Text) {
+  require keeps_groups(before, after)
+  require every term in terms { is_locked(before, term.group.month) }
+  claim times_counted(after.places, after.marks, terms, worker)
+    == times_counted(before.places, before.marks, terms, worker)
 }
