@@ -45,8 +45,8 @@ pub fn is_safe(places: Places, marks: Marks, questions: Questions, auditor_id: S
   leak is none
 }
 
-// The auditor's answered questions from every month, by number. A card stands for the same pay in
-// each month, so two months that differ by one newcomer can't be subtracted either.
+// The auditor's answered questions from every month, by number. A worker is taken to have the same
+// pay in each month, so two months that differ by one newcomer can't be subtracted either.
 fn answered(questions: Questions, auditor_id: Str) -> Map<Int, Selection> {
   claim every number: Int {
     result.get(number) == promises.answer(questions, auditor_id, number)
@@ -85,20 +85,26 @@ fn rosters_of(places: Places, marks: Marks, selections: [Selection]) -> Rosters 
 
   var rosters = Rosters()
   for done, asked in selections {
-    invariant every month, roster in rosters { is_roster(places, month, roster) }
+    invariant every month, roster in rosters { is_roster(places, marks, month, roster) }
     invariant every i in 0..done { rosters.has(selections[i].month) }
 
-    if not rosters.has(asked.month) { rosters[asked.month] = roster_of(places, asked.month) }
+    if not rosters.has(asked.month) { rosters[asked.month] = roster_of(places, marks, asked.month) }
   }
 
   rosters
 }
 
-fn roster_of(places: Places, month: YearMonth) -> Roster {
-  claim is_roster(places, month, result)
+// Each worker is under their first card, so they're the same person on every month's roster.
+fn roster_of(places: Places, marks: Marks, month: YearMonth) -> Roster {
+  claim is_roster(places, marks, month, result)
 
   var roster = Roster()
-  for (card, place) in take listed_in(places, month) { roster[card] = place }
+  for (card, place) in take listed_in(places, month) {
+    if roster.put(state.worker_with(marks, card), place) is not none {
+      panic("no list is locked with a worker on it twice")
+    }
+  }
+
   roster
 }
 

@@ -2,8 +2,8 @@ import random
 import tasks
 import ../share/wages { Grade, Line }
 import ./desk { small_factory, ticks }
-import ./months { january }
-import ./state { question, State }
+import ./months { february, january }
+import ./state { Mark, question, State }
 
 test "an answer still counts after two years and 2,100 other questions" {
   long_ago = YearMonth { year: 2025, month: 1 }
@@ -25,6 +25,19 @@ test "an answer still counts after two years and 2,100 other questions" {
 
   db.questions.put(("ann", 2_102), question(narrower))
   expect not is_safe(db.places, db.marks, db.questions, "ann")
+}
+
+test "cards that are marked as one worker's can't be subtracted to leave a newcomer" {
+  var db = State {}
+  place = Place { line: "Cutting", grade: 4 }
+  for card in ["K-41", "K-42"] { db.places.put((january, Card(card)), place) }
+  for card in ["K-41", "K-90", "K-44"] { db.places.put((february, Card(card)), place) }
+  db.questions.put(("ann", 1), question(ticks(["Cutting"], [4])))
+  later = ticks(["Cutting"], [4], february)
+  expect verdict(db.places, db.marks, db.questions, "ann", later) == :answered
+
+  db.marks.put("K-90", Mark { same_as: "K-42", first_card: "K-42" })
+  expect verdict(db.places, db.marks, db.questions, "ann", later) is :refused(_)
 }
 
 // ## Long audits

@@ -73,6 +73,12 @@ export mutation lock(staff: Staff, edit db: State, edit tx: Tx, seen: Seen<Month
     fail calls.invalid("Add at least two workers before you lock it.")
   }
 
+  if db.two_cards_of_one_worker(month) is some((one, other)) {
+    fail calls.invalid(
+      "Cards {one} and {other} are marked as one worker, so a list with both can't be locked."
+    )
+  }
+
   payroll.lock = Lock { clerk_id: staff.id, at: tx.now }
   db.payrolls.put(month, payroll)
 }

@@ -134,6 +134,12 @@ pub State is saved_state.Stored {
     kept_version = tx.keeps_rule("a list is only locked as it already stood", was_there_to_see)
     proved require kept_version
 
+    has_each_once = payrolls.all_changes(before.payrolls, (month, _, new_list) => {
+      new_list?.lock is none or after.two_cards_of_one_worker(month) is none
+    })
+
+    tx.guard_rule("no list is locked with a worker on it twice", has_each_once)
+
     is_fixed = questions.all_old_rows(before.questions, _ => false)
       and totals.all_old_rows(before.totals, _ => false)
     kept_history = tx.keeps_rule("the history is never changed or removed", is_fixed)
@@ -207,6 +213,15 @@ pub fn worker_with(marks: Marks, card: Card) -> Card {
   claim result == promises.worker_with(marks, card)
 
   marks.get(card)?.first_card else card
+}
+
+pub fn State.two_cards_of_one_worker(self, month: YearMonth) -> (Card, Card)? {
+  var by_worker = Map<Card, Card>()
+  for card in @cards_in(month) {
+    if by_worker.put(worker_with(@marks, card), card) is some(other) { return (other, card) }
+  }
+
+  none
 }
 
 fn is_revised(before: State, after: State, month: YearMonth) -> Bool {

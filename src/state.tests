@@ -143,6 +143,17 @@ test "a card is marked as a worker who is on a locked list" {
   expect broken("rina", :clerk, db => put_mark(edit db, "M2", "M1", "M1")) == rule
 }
 
+test "no list is locked with a worker on it twice" {
+  second: Card = each("S0", "S9")
+  var before = example(), tx = saved_state.fake_tx("rina", Moment.epoch(), Role.clerk.rank())
+  for card in [Card("S5"), second] { before.put_worker(march, worker(card, "Sewing", 4, 12_500)) }
+  var after = copy before
+  after.payrolls.put(march, Payroll { version: "1", lock: Lock { clerk_id: "rina", at: tx.now } })
+  saved_state.run_rules(before, after, edit tx)
+  expect tx.broken_rule.map(name => "{name}")
+    == if second == "S0" { some("no list is locked with a worker on it twice") } else { none }
+}
+
 test "the history is never changed or removed" {
   rule = "the history is never changed or removed"
   other = question(ticks(["Sewing"], [4]))

@@ -12,10 +12,17 @@ spec fn is_list(places: Places, month: YearMonth, workers: [(Card, Place)]) -> B
   }
 }
 
-spec fn is_roster(places: Places, month: YearMonth, roster: Roster) -> Bool {
-  every card: Text {
-    roster.get(card) == if Card.of(card) is some(valid) { places.row((month, valid)) } else { none }
-  }
+spec fn is_roster(places: Places, marks: Marks, month: YearMonth, roster: Roster) -> Bool {
+  (every card: Card {
+    if places.row((month, card)) is some(place) {
+      roster.get(promises.worker_with(marks, card)) == place
+    }
+  })
+    and every worker: Text {
+      not roster.has(worker) or any card: Card {
+        places.row((month, card)) is not none and promises.worker_with(marks, card) == worker
+      }
+    }
 }
 
 spec fn have_groups(
