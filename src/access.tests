@@ -7,6 +7,7 @@ import ../share/wages { Worker }
 import ./account { joined, signed_in }
 import ./desk { ticks }
 import ./main { play }
+import ./marks { ShownMark }
 import ./months { MonthSummary, february, january, lock_with, seen_by, two_cutters }
 import ./people { invited }
 import ./sample
@@ -49,6 +50,7 @@ pub fn pry(outsider: TestClient, month: YearMonth, guess: Worker) {
   Worker { card, name, line, grade, pay } = guess
   sheet: Text = "card,name,line,grade,pay\n{card},{name},{line},{grade},{pay}"
   summary = Seen.of(MonthSummary { month, version: "", head_count: 2, total: pay, lock: none })
+  mark = ShownMark { card, name, same_as: "1", earlier_name: name, is_final: false }
   _ = [
     outsider.post_call(Server.desk.headcount(month)),
     outsider.post_call(Server.desk.ask(ticks([line], [grade], month))),
@@ -56,6 +58,9 @@ pub fn pry(outsider: TestClient, month: YearMonth, guess: Worker) {
     outsider.post_call(Server.workers.add(month, guess)),
     outsider.post_call(Server.workers.update(month, card, Edit.of(guess, guess))),
     outsider.post_call(Server.workers.remove(month, Seen.of(guess))),
+    outsider.post_call(Server.marks.turnover(month)),
+    outsider.post_call(Server.marks.make(month, card, "1")),
+    outsider.post_call(Server.marks.take_back(Seen.of(mark))),
     outsider.post_call(Server.months.start(month, none)),
     outsider.post_call(Server.months.lock(summary)),
     outsider.post_call(Server.months.delete(summary)),
@@ -92,7 +97,7 @@ fn set_up_users(name: Str) -> Customer {
     staff: [copy admin, copy clerk],  // They may see every user's data.
     staff_only: [
       "/_calls/people/*", "/_calls/months/*", "/_calls/workers/*", "/_calls/wage_sheet/*",
-      "/_calls/sample/*",
+      "/_calls/marks/*", "/_calls/sample/*",
     ],
     refused: [(signed_out, "/_calls/account/me"), (clerk, only_for_admins)],
     leavers: [(leaver, admin.new_call(Server.people.set_disabled(leaver_id, true)))],
@@ -105,6 +110,9 @@ fn use_the_lists(admin: TestClient, year: time.Year) {
   start_with(admin, month, two_cutters())
   _ = admin.send(Server.workers.update(month, cutter.card, Edit.of(cutter, cutter)))
   admin.send(Server.workers.remove(month, Seen.of(cutter)))
+  admin.send(Server.workers.add(month, Worker { ..cutter, card: "9" }))
+  admin.send(Server.marks.make(month, "9", cutter.card))
+  admin.send(Server.marks.take_back(Seen.of(admin.send(Server.marks.turnover(month)).marks[0])))
   admin.send(Server.months.delete(seen_by(admin, month)))
   lock_with(admin, month, two_cutters())
 }

@@ -1,12 +1,13 @@
+import tasks
 import test_tabs { css }
-import time { YearMonth }
-import server/scenarios { TestClient }
+import server/scenarios { TestClient, anonymous, kill, start }
 import ../share/wages { Card, Pay, Taka, Worker }
 import ./account { joined }
 import ./desk { ticks }
 import ./history { ask }
 import ./main { play, rows }
-import ./months { lock_with, new_clerk }
+import ./months { lock_with, new_clerk, seen_by }
+import ./wage_sheet
 import ./workers { start_with, worker }
 
 with scenarios
@@ -14,6 +15,8 @@ with scenarios
 // These are in 2026, so that a scene can reach April.
 const january = YearMonth { year: 2026, month: 1 }
 const february = YearMonth { year: 2026, month: 2 }
+const march = YearMonth { year: 2026, month: 3 }
+const april = YearMonth { year: 2026, month: 4 }
 
 table pay_of(card: Str) -> Pay {
   "K-41"                      => 12_500
@@ -38,6 +41,184 @@ fn clerk_with_two_months() -> TestClient {
 fn total_for(auditor: TestClient, month: YearMonth) -> Taka? {
   ask(auditor, ticks(["Cutting"], [4], month)).entry.total
 }
+
+// The cards of those who have joined, and of those who have left.
+fn moves(clerk: TestClient, month: YearMonth) -> (Text, Text) {
+  Turnover { joined: joiners, left, .. } = clerk.send(Server.marks.turnover(month))
+  (joiners.map(it => it.card).join(" "), left.map(it => it.card).join(" "))
+}
+
+fn first_mark(clerk: TestClient, month: YearMonth) -> Seen<ShownMark> {
+  Seen.of(clerk.send(Server.marks.turnover(month)).marks[0])
+}
+
+fn lock(clerk: TestClient, month: YearMonth) {
+  clerk.send(Server.months.lock(seen_by(clerk, month)))
+}
+
+fn import_cutters(clerk: TestClient, month: YearMonth, cards: [Card]) {
+  lines = cutters(cards).map(it => "{it.card},{it.name},{it.line},{it.grade},{it.pay}")
+  _ = clerk.send(Server.wage_sheet.add(month, "card,name,line,grade,pay\n{lines.join("\n")}"))
+}
+
+test "a mark holds on later sheets, through a restart, and when the card changes again" {
+  play(() => {
+    (ann, bob, rina) = (joined("ann"), joined("bob"), clerk_with_two_months())
+    rina.send(Server.marks.make(february, "K-90", "K-42"))
+    lock(rina, february)
+    expect total_for(ann, january) == 39_500 and total_for(ann, february) is none
+    expect total_for(bob, february) == 54_700 and total_for(bob, january) is none
+
+    start_with(rina, march, [])
+    import_cutters(rina, march, ["K-41", "K-90", "K-43", "K-45"])
+    expect moves(rina, march) == ("K-45", "K-44")
+    kill()
+    start([])
+    lock(rina, march)
+    expect total_for(ann, march) is none and total_for(bob, march) == 55_500
+
+    start_with(rina, april, cutters(["K-41", "K-42", "K-90"]))
+    expect rina.send(Server.marks.take_back(first_mark(rina, april))) fails e
+      and e.message.starts_with("Card K-90 is on a locked list")
+    expect rina.send(Server.marks.make(february, "K-44", "K-42")) fails e and e.kind is :forbidden
+    expect lock(rina, april) fails e and e.message.starts_with("Cards K-42 and K-90 are")
+
+    for gone in cutters(["K-42", "K-90"]) { rina.send(Server.workers.remove(april, Seen.of(gone))) }
+    import_cutters(rina, april, ["K-130", "K-43", "K-46"])
+    rina.send(Server.marks.make(april, "K-130", "K-90"))
+    expect moves(rina, april) == ("K-46", "K-45")
+    lock(rina, april)
+    expect total_for(ann, april) is none
+  })
+}
+
+test "only a joiner is marked, and only as someone who is on a locked list and not on this one" {
+  play(() => {
+    rina = clerk_with_two_months()
+    start_with(rina, march, cutters(["K-45"]))
+    for (card, earlier, reason) in [
+      ("K-90", "K-41", "That worker is on this list too, with card K-41."),
+      ("K-90", "K-90", "Card K-90 isn't on any locked list."),
+      ("K-90", "K-45", "Card K-45 isn't on any locked list."),
+      ("K-45", "K-42", "That worker has been removed from the list."),
+      ("K-43", "K-42", "Card K-43 is on a locked list, so whose it is can't be changed."),
+    ] {
+      expect rina.send(Server.marks.make(february, Card(card), Card(earlier))) fails e
+        and e.message == reason
+    }
+
+    rina.send(Server.marks.make(february, "K-90", " k-42 "))
+    expect rina.send(Server.marks.make(february, "K-44", "K-42")) fails e
+      and e.message == "That worker is on this list too, with card K-90."
+    expect rina.send(Server.marks.make(february, "K-90", "K-41")) fails e
+      and e.message == "Card K-90 is already marked as K-42."
+  })
+}
+
+test "making a mark or taking it back changes each open list with that card, and no other" {
+  play(() => {
+    (rina, tariq) = (clerk_with_two_months(), new_clerk("tariq"))
+    start_with(rina, march, cutters(["K-41", "K-90"]))
+    start_with(rina, april, cutters(["K-41", "K-43"]))
+    untouched = seen_by(rina, april)
+    for is_made in [true, false] {
+      seen = [february, march].map(month => seen_by(rina, month))
+      if is_made {
+        tariq.send(Server.marks.make(february, "K-90", "K-42"))
+      } else {
+        tariq.send(Server.marks.take_back(first_mark(tariq, march)))
+      }
+
+      for list in seen {
+        expect rina.send(Server.months.lock(list)) fails e and e.message.contains("has changed")
+      }
+    }
+
+    expect moves(rina, february) == ("K-44 K-90", "K-42")
+    rina.send(Server.months.lock(untouched))
+  })
+}
+
+test "a clerk doesn't take back a mark that another has replaced" {
+  play(() => {
+    rina = clerk_with_two_months()
+    start_with(rina, march, cutters(["K-90"]))
+    rina.send(Server.marks.make(march, "K-90", "K-41"))
+    seen = first_mark(rina, march)
+    rina.send(Server.marks.take_back(seen))
+    rina.send(Server.marks.make(march, "K-90", "K-42"))
+    expect rina.send(Server.marks.take_back(seen)) fails e and e.message.contains("K-42")
+    expect moves(rina, february) == ("K-44", "")
+  })
+}
+
+test "if one clerk locks a list as another takes back its mark, just one succeeds" {
+  play(() => {
+    (rina, tariq) = (clerk_with_two_months(), new_clerk("tariq"))
+    rina.send(Server.marks.make(february, "K-90", "K-42"))
+    requests = [
+      rina.new_call(Server.months.lock(seen_by(rina, february))),
+      tariq.new_call(Server.marks.take_back(first_mark(tariq, february))),
+    ]
+
+    order = each([0, 1], [1, 0])
+    replies = tasks.map_index(2, i => requests[order[i]].send())
+    expect replies.count(reply => reply.status() < 300) == 1
+    expect rina.send(Server.marks.turnover(february)).marks.size
+      == if rina.send(Server.months.summary(february)).lock is none { 0 } else { 1 }
+  })
+}
+
+test "someone who returns hasn't joined, and leavers come from the nearest earlier locked list" {
+  play(() => {
+    rina = new_clerk()
+    start_with(rina, march, cutters(["K-41", "K-44", "K-45", "K-46"]))
+    expect moves(rina, march) == ("K-41 K-44 K-45 K-46", "")
+    lock_with(rina, january, cutters(["K-41", "K-42"]))
+    lock_with(rina, april, cutters(["K-44", "K-47"]))
+    start_with(rina, february, cutters(["K-43", "K-45"]))
+    expect moves(rina, march) == ("K-45 K-46", "K-42")
+    lock(rina, february)
+    expect moves(rina, march) == ("K-46", "K-43") and moves(rina, february) == ("", "")
+
+    rina.send(Server.marks.make(march, "K-46", "K-47"))
+    expect moves(rina, march) == ("", "K-43")
+  })
+}
+
+test "a mark outlasts its list, even if the next sheet drops the card's zeros" {
+  play(() => {
+    rina = new_clerk()
+    lock_with(rina, january, cutters(["041", "042"]))
+    start_with(rina, february, cutters(["041", "090"]))
+    rina.send(Server.marks.make(february, "090", "42"))
+    rina.send(Server.months.delete(seen_by(rina, february)))
+    start_with(rina, february, cutters(["41", "90"]))
+    expect moves(rina, february) == ("", "") and first_mark(rina, february).value.same_as == "042"
+  })
+}
+
+test "only staff see joiners, leavers and marks, or change a mark" {
+  play(() => {
+    (ann, rina) = (joined("ann"), clerk_with_two_months())
+    rina.send(Server.marks.make(february, "K-90", "K-42"))
+    seen = first_mark(rina, february)
+    for (outsider, status) in [(ann, 403), (anonymous(), 401)] {
+      replies = [
+        outsider.post_call(Server.marks.turnover(january)),
+        outsider.post_call(Server.marks.turnover(february)),
+        outsider.post_call(Server.marks.make(february, "K-44", "K-42")),
+        outsider.post_call(Server.marks.take_back(seen)),
+      ]
+
+      expect replies.all(reply => reply.status() == status)
+    }
+
+    expect moves(rina, february) == ("K-44", "")
+  })
+}
+
+// ## Through the page
 
 test "a clerk marks a changed card, and a newcomer's pay then stays hidden" with test_tabs {
   play(() => {

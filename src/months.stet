@@ -6,6 +6,7 @@ import ../share/calendar { factory_month }
 import ../share/wages { Taka }
 import ./access
 import ./account
+import ./marks
 import ./promises
 import ./state { Lock, Payroll, State }
 
@@ -17,6 +18,8 @@ pub data MonthSummary {
   head_count: Int,
   total: Taka,
   lock: ShownLock?,
+  joined_count: Int = 0,
+  left_count: Int = 0,
 }
 
 pub data ShownLock { clerk: Text, at: Moment }
@@ -103,5 +106,7 @@ fn summarize(db: State, staff: Staff, month: YearMonth) -> MonthSummary {
     head_count: workers.size,
     total: workers.sum(worker => worker.pay),
     lock: payroll.lock.map(it => ShownLock { clerk: account.name_of(db, it.clerk_id), at: it.at }),
+    joined_count: marks.joiners(db, month).size,
+    left_count: marks.leavers(db, month).size,
   }
 }

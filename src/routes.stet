@@ -5,6 +5,7 @@ import ./account
 import ./account_mail
 import ./desk
 import ./history
+import ./marks
 import ./months
 import ./people
 import ./reset
@@ -25,6 +26,7 @@ pub fn add(edit router: backend.Router) {
   account.add_routes(edit router)
   desk.add_routes(edit router)
   history.add_routes(edit router)
+  marks.add_routes(edit router)
   months.add_routes(edit router)
   people.add_routes(edit router)
   reset.add_routes(edit router)

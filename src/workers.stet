@@ -73,7 +73,7 @@ pub type Spellings { lines: Map<Text, Line>, cards: Map<Text, Card> }
 
 pub fn Spellings.new(db: State, month: YearMonth) -> Spellings {
   lines = db.places.all().under(month).map(row => row.value().line)
-  cards = db.places.all().map(row => row.key().1)
+  cards = db.places.all().map(row => row.key().1) + db.marks.all().keys()
   Spellings {
     lines: Map.of(lines, line => (line_key(line), line)),
     cards: Map.of(cards, card => (card_key(card), card)),
@@ -83,16 +83,20 @@ pub fn Spellings.new(db: State, month: YearMonth) -> Spellings {
 // Trims what was typed, puts the card number in capitals, and writes the card and the line as they
 // were before.
 pub fn Spellings.tidy(edit self, typed: Worker) -> Worker {
-  card = Card.of(typed.card.trim().upper_ascii()) else panic("it's still a card number")
   name =
     WorkerName.of(unicode.trim(typed.name)) else fail calls.invalid("Enter a name.", field: "name")
   line = Line.of(unicode.trim(typed.line)) else fail calls.invalid("Enter a line.", field: "line")
   Worker {
     ..typed,
-    card: @cards.get_or_insert(card_key(card), card),
+    card: @tidy_card(typed.card),
     name,
     line: @lines.get_or_insert(line_key(line), line),
   }
+}
+
+pub fn Spellings.tidy_card(edit self, typed: Card) -> Card {
+  card = Card.of(typed.trim().upper_ascii()) else panic("it's still a card number")
+  @cards.get_or_insert(card_key(card), card)
 }
 
 // A page shows any run of spaces as one, and some characters not at all.
