@@ -1,6 +1,6 @@
 import tasks
 import test_tabs { css }
-import server/scenarios { TestClient, anonymous, kill, start }
+import server/scenarios { TestClient, anonymous, kill, start, wait }
 import ../share/wages { Card, Pay, Taka, Worker }
 import ./account { joined }
 import ./desk { ticks }
@@ -246,5 +246,26 @@ test "a clerk marks a changed card, and a newcomer's pay then stays hidden" with
     expect rows(tab, ".marks") == ["K-90 | Worker K-90 | K-42 | Worker K-42"]
     expect total_for(ann, january) == 39_500 and total_for(ann, february) is none
     expect total_for(bob, february) == 54_700 and total_for(bob, january) is none
+  })
+}
+
+test "a lock is stopped if another clerk takes a mark back while it's being asked about"
+    with test_tabs {
+  play(() => {
+    (rina, tariq) = (clerk_with_two_months(), new_clerk("tariq"))
+    rina.send(Server.marks.make(february, "K-90", "K-42"))
+    (first, second) = (rina.open_tab("/months/2026-02"), tariq.open_tab("/months/2026-02"))
+    first.click("Lock list")
+    expect first.has_text(css("dialog"), "1 has joined and 0 have left.")
+    second.click("Joined and left")
+    second.click("Take back the mark on K-90")
+    expect second.is_visible("No card on this list is marked.")
+    wait(5s)
+    first.click("Lock for good")
+    expect first.has_text(css("body"), "this has changed since you opened it")
+      and first.is_visible("Being entered")
+
+    first.click("Lock list")
+    expect first.has_text(css("dialog"), "2 have joined and 1 has left.")
   })
 }

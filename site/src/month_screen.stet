@@ -14,11 +14,13 @@ import ./group_check { GroupCheck }
 import ./import_dialog { ImportDialog }
 import ./layout { Shell }
 import ./months_screen { LockBadge }
+import ./turnover { TurnoverTables }
 import ./worker_forms { NewWorkerForm }
 import ./worker_table { WorkerTable }
 
 table Section | label: Str {
   workers     | "Workers"
+  turnover    | "Joined and left"
   head_counts | "What auditors see"
 }
 
@@ -56,15 +58,19 @@ view MonthScreen(month: YearMonth) at "/months/{month}" in Shell {
     selected={@section}
     on.select={@section = value}
   >
-    view label(choice) { {choice.label} }
+    view label(choice) {
+      if choice is :turnover and not @is_open { "Marks" } else { {choice.label} }
+    }
   </tabs.Tabs>
   <tabs.Panel id="list" class="stack">
-    // This is only hidden in the other view, so that it keeps what's typed.
+    // This is only hidden in the other views, so that it keeps what's typed.
     if @is_open {
       <div hidden={@section is not :workers}><NewWorkerForm month={month} lines={@lines}/></div>
     }
     if @section is :workers {
       <WorkerTable month={month} everyone={@everyone} is_open={@is_open}/>
+    } else if @section is :turnover {
+      <TurnoverTables month={month} is_open={@is_open}/>
     } else if @everyone.is_empty() {
       <p class="empty">"Nobody is on this list yet."</p>
     } else {
@@ -77,6 +83,7 @@ view ListButtons(summary: MonthSummary) {
   live decision = calls.deciding_on(summary)
   live name = month_name(summary.month)
   live contents = "{summary.head_count.with_noun("worker", "workers")}, paid {taka(summary.total)}"
+  live moves = "{summary.joined_count.with_noun("has", "have")} joined and {summary.left_count.with_noun("has", "have")} left"
   var is_importing = false, sheet = ""
 
   if @is_importing {
@@ -111,7 +118,7 @@ view ListButtons(summary: MonthSummary) {
       on.click={
         if await dialog.confirm(
           "Lock {@name} for good?",
-          detail: "It has {@contents} in all. Nobody can change or unlock it afterward, since totals from before and after a change would give away someone's pay.",
+          detail: "It has {@contents} in all. {@moves}. Mark any changed card first, or it counts as a newcomer for good. Nobody can change or unlock the list afterward, since totals from before and after a change would give away someone's pay.",
           accept: "Lock for good",
         ) {
           await Server.months.lock(@decision.seen)
