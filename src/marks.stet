@@ -6,6 +6,7 @@ import time { YearMonth }
 import server/backend { Staff, Tx }
 import ../share/wages { Card, Grade, Line, WorkerName }
 import ./access
+import ./promises
 import ./state { Mark, State, worker_with }
 import ./workers { Spellings }
 
@@ -83,7 +84,16 @@ fn begin_change(edit db: State, edit tx: Tx, staff: Staff, card: Card) {
     fail calls.forbidden("Card {card} is on a locked list, so whose it is can't be changed.")
   }
 
-  for month in db.months_with(card) { workers.begin_change(edit db, edit tx, staff, month) }
+  for month in db.months_with(card) {
+    // No list is locked or unlocked, and no locked list is touched.
+    invariant every other: YearMonth {
+      promises.is_locked(db, other) == promises.is_locked(old db, other)
+        and (not promises.is_locked(db, other)
+          or db.payrolls.row(other) == (old db).payrolls.row(other))
+    }
+
+    workers.begin_change(edit db, edit tx, staff, month)
+  }
 }
 
 // Those on an open list who are on no locked list. A marked worker always is, with another card.

@@ -114,6 +114,7 @@ view MarkDialog(month: YearMonth, joiner: Listed, leavers: List<Listed>, on.clos
 
   <dialog.Dialog aria-label="Mark a changed card" on.close={on.close()}>
     <h2>"Mark {joiner.card} as an earlier worker"</h2>
+    // allow(unchecked-edit): the field starts empty, and a mark never replaces another.
     <form
       data-never-store=""
       on.submit={
