@@ -10,6 +10,7 @@ import ./disclosure { Group }
 import ./elimination { model_finds_leak }
 import ./history { Details, Term, ask }
 import ./main { play }
+import ./marks
 import ./months { february, january, lock_with, new_clerk, seen_by }
 import ./workers { start_with, worker }
 
@@ -72,10 +73,13 @@ pub fn ticked<T: Copy + Owned>(choices: [T], bits: Int) -> List<T> {
 
 const december = YearMonth { year: 2026, month: 12 }
 
-// By February, C2 has left, C3 has been promoted and S6 has joined.
+// By February, C2 has left, C3 has been promoted, S6 has joined, and S5 has the new card S7.
 fn february_factory() -> List<Worker> {
-  small_factory().filter(it => it.card != "C2" and it.card != "C3")
-    + [worker("C3", "Cutting", 3, 13_900), worker("S6", "Sewing", 4, 12_750)]
+  small_factory().filter(it => not ["C2", "C3", "S5"].has(it.card)) + [
+    worker("C3", "Cutting", 3, 13_900),
+    worker("S6", "Sewing", 4, 12_750),
+    worker("S7", "Sewing", 4, 13_800),
+  ]
 }
 
 test "every verdict, total and explanation agrees with a plain model" (questions: [Ticks; 16]) {
@@ -83,7 +87,9 @@ test "every verdict, total and explanation agrees with a plain model" (questions
   play(() => {
     (ann, rina) = (joined("ann"), new_clerk())
     lock_with(rina, december, small_factory())
-    lock_with(rina, february, february_factory())
+    start_with(rina, february, february_factory())
+    rina.send(Server.marks.make(february, "S7", "S5"))
+    rina.send(Server.months.lock(seen_by(rina, february)))
 
     var answered = Map<Int, Group>()  // by number
     for question in questions {
@@ -98,7 +104,7 @@ test "every verdict, total and explanation agrees with a plain model" (questions
       members = workers.filter(it => lines.has(it.line) and grades.has(it.grade))
       if members.is_empty() { continue }
 
-      group = Set.of(members.map(it => Text(it.card)))
+      group = Set.of(members.map(it => it.card.replace("S7", "S5")))
       Details { entry, terms } = ask(ann, ticks(lines, grades, month))
       expect entry.head_count == members.size
       if model_finds_leak(answered.values() + [group]) {
