@@ -70,5 +70,6 @@ def audit():
     print(f"{WORKER_COUNT} workers: {len(groups) - len(check(auditor, groups))} were refused.")
 
 
-with running_server():
-    audit()
+if __name__ == "__main__":
+    with running_server():
+        audit()

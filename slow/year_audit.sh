@@ -1,6 +1,6 @@
 #!/bin/sh
 # Runs test/large_factory.py on a year's audit, which has over 2,000 different questions. It takes
-# about half an hour, so the gate doesn't run it.
+# a few minutes, so the gate doesn't run it.
 set -e
 cd "$(dirname "$0")/.."
 project=$PWD
