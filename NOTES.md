@@ -1,35 +1,16 @@
 # Notes
 
 ## Open questions
-- **Is a worker's pay in two months one secret, or two?** The brief doesn't say. Pay often stays
-  the same, so if one worker joins a line, February's total less January's is that worker's pay. We
-  took the safer reading: an auditor's totals from all months are tested together, and a card number
-  stands for the same pay in each. That refuses some totals that a test within each month would
-  give, even where everyone's pay did change.
-- **Can a worker's card number change?** The desk knows a worker only by their card. If one is
-  reissued or mistyped, as K42 for K-42, it gives two months' totals that differ by just a
-  newcomer's pay. If that can happen, the lists need a number that lasts, or the clerk needs to be
-  shown who has joined and left before locking.
-- **Should auditors who work together share one history?** The brief protects against one auditor's
-  totals, and so do we. Two auditors who pool their answers can work out a worker's pay, and so can
-  one person with two accounts. So nobody can create their own account.
-- **Should very small groups be refused too?** The brief refuses only what gives one worker's exact
-  pay. So the total of two workers is given, though it's an upper limit on what either earns,
-  and anyone who knows one's pay can work out the other's. And a total that's just the minimum wage
-  times its head count shows what everyone in it earns, though no refusal may depend on that.
-- **What should happen to auditors when a backup is restored?** It forgets their later questions,
-  but leaves them signed in, so they can ask for the other half of a subtraction. For now, whoever
-  restores it has to disable them. The alternative is a desk that stays shut after a restore.
-- **How many questions does one auditor need?** There's no limit, but each takes longer than the
-  last, and other saves wait for it. Some 630 tangled questions about a year of 5,000 workers reach
-  the server's 10 s, and that account's questions then start to fail, for good. The alternatives are
-  a stated limit, or keeping the elimination's work from one question to the next.
+- **Is an old card number ever given to someone else?** The desk takes a card to be one worker's for
+  good. So if K-42 is reissued after K-90 was marked as K-42 and locked, no list with both can be
+  locked, and the clerk has to enter the newcomer under an unused number. The same goes for a wrong
+  mark that's noticed after locking.
 
 ## Rules that always hold
 Who may do what:
 - An **auditor** sees the locked months, how many workers are in each line and grade, and their own
-  questions. They ask for totals. They never see a worker's name, card number or pay, a month that
-  isn't locked, or another auditor's questions.
+  questions. They ask for totals. They never see a worker's name, card number or pay, who has joined
+  or left, a mark, a month that isn't locked, or another auditor's questions or address.
 - A **clerk** enters and locks each month's list, sees all pay and every auditor's questions, and
   invites and disables auditors. Clerks don't ask questions.
 - An **admin** does all that a clerk does, gives out roles, and can load the sample factory.
@@ -37,9 +18,14 @@ Who may do what:
 
 The desk:
 - No combination of one auditor's totals, added, subtracted or scaled, ever gives one worker's pay,
-  even when two questions are sent at once.
-- A total is refused only if it would complete such a combination. A refused question doesn't count
-  against later ones.
+  even when two questions are sent at once. Cards that are marked as one worker count as one.
+- All of an auditor's months are tested together, as if a worker's pay were the same in each. No
+  answer is ever forgotten, and there's no cap on questions.
+- Each account has its own history. Two auditors who pool their answers can work out a worker's pay,
+  and so can one person with two accounts, so nobody can create their own.
+- A total is refused only if it would complete such a combination, so a total of two workers is
+  given. A refused question doesn't count against later ones.
+- If a question is too hard to test, the auditor is told so, and nothing else is told or saved.
 - A refusal depends only on who is in the groups, and never on what anyone is paid.
 - A total is exactly the pay of the workers who are on a ticked line and in a ticked grade.
 - Questions are only asked about a locked list.
@@ -47,8 +33,10 @@ The desk:
   it, and is never changed or removed.
 
 The lists:
-- Only clerks and admins change a list.
-- A month has one list, and a card number is on it once.
+- Only clerks and admins change a list or a mark.
+- A month has one list, and a card number is on it once. A locked list has each worker once.
+- No mark changes who was in a group that has already been asked about. A mark is only made or taken
+  back while its new card is on no locked list, and either is a change to each open list with it.
 - A locked list is never changed, unlocked or deleted, by anyone.
 - Nobody locks a list that has changed since they last saw it.
 
@@ -60,6 +48,13 @@ The lists:
   worker and add them again.
 - A line that differs from one on the list only in its capitals, in how wide its spaces are, or by
   invisible characters, is taken to be that line.
+- An open list shows who has joined, which is anyone on no locked list, and who has left since the
+  nearest earlier locked list. The question before locking gives both counts, and the lock is
+  refused if they've changed since.
+- Staff can mark a joiner as the same worker as any card on a locked list, unless that worker is on
+  this list too. The desk never guesses. A card may change again.
+- A list shows the marks whose new card is on it. A mark stays if its card is removed or its list is
+  deleted, and shows again when the card is next added. To change one, take it back first.
 - A list needs at least two workers to be locked. Until it's locked, it can be deleted.
 - Ticking the same lines and grades again brings back the earlier entry, and adds none.
 - A group with nobody in it is turned away, and isn't recorded.
@@ -71,4 +66,5 @@ The lists:
 - The sample factory can only be loaded while there are no lists. It fills the two months before
   this one and leaves them open. Once locked, they're as permanent as any other.
 - Staff see each auditor's email address with their name, wherever the history shows who asked.
+- A restored backup leaves auditors signed in. Whoever restores it disables them, as README.md says.
 - An auditor's history stays with their account when it's disabled or its role is changed.

@@ -9,11 +9,14 @@ Both need Node 22.15 or later. Sign in as the admin, load the sample factory, an
 
 NOTES.md has the rules, and what the desk doesn't protect against.
 
+## Changed cards
+Before you lock a list, open "Joined and left", and mark each card that was reissued or mistyped as the worker that it belongs to. Later sheets need no marking. **A changed card that nobody marks still counts as a newcomer,** and two months' totals can then give away a real newcomer's pay. It can't be marked once it's on a locked list.
+
 ## Importing
 In a sheet that's separated by commas, pay with a comma in it needs quotes. Without them, 12,500 is two cells, so the import refuses pay of one or two digits if the next cell begins with a digit. That doesn't catch three digits before the comma: if the row also leaves off its last cell, 125,000 is saved as 125. Nor does it catch a decimal comma, as in 12500,50, a comma that splits another column, or a sheet that a spreadsheet has already split and that's pasted with tabs. So sort the list by pay before you lock it.
 
 ## How it decides
-src/elimination.stet runs Gaussian elimination on who is in each group, with integers of any size. It comes back with evidence one way or the other:
+src/elimination.stet writes each group as equations about who joined, moved or left, and src/equations.stet solves them by Gaussian elimination, with integers of any size. It comes back with evidence one way or the other:
 - For a refusal, a weight for each total that leaves just one worker.
 - For an answer, a rise or a cut for every worker that leaves all the totals as they are.
 
@@ -21,14 +24,15 @@ src/disclosure.stet checks that evidence. src/promises.stet says what all this h
 
 ## What's proved, and what's only tested
 Proved, for every change that any route can make:
-- No combination of one auditor's saved totals leaves one worker's pay. That counts every answer that they've had, however old, with exactly the workers who were ticked.
+- No combination of one auditor's saved totals leaves one worker's pay. That counts every answer that they've had, however old, with exactly the workers who were ticked. Cards that are marked as one worker count as one, through any number of changes.
+- No mark changes who is in any group of a locked list. A card's mark is fixed once the card is on one, and always leads to a card that is.
 - Every answered question has a total, which is exactly the pay of those workers. A refused one has none.
-- Only a clerk or an admin changes a list. Nobody changes, unlocks or deletes a locked list, or changes or removes a question or a total.
+- Only a clerk or an admin changes a list or a mark. Nobody changes, unlocks or deletes a locked list, or changes or removes a question or a total.
 - A list is never saved already locked, and keeps its version as it's locked.
 - A question is only saved for an auditor, in their own name, about a locked list.
 
 Proved, of the routes that there are:
-- If an auditor ticks anyone on a locked list, the desk doesn't turn them away, and their history has a question about just those workers. A new one is refused only if its total would complete such a combination.
+- If an auditor ticks anyone on a locked list, their history then has a question about just those workers, unless the elimination gives up. A new one is refused only if its total would complete such a combination.
 - Asking gets the same reply, verdict and explanation, whatever the saved pay and the earlier totals are. Adding up a group's pay can't fail or panic, however large or small it is.
 - The history has all of an auditor's questions and nobody else's, and staff get everyone's. Each answer in it comes with its true total, and no refusal has one.
 - The months, the head counts and the history stay the same whatever the payslips say, so they only show pay through saved totals. Auditors are offered just the locked months.
@@ -39,23 +43,38 @@ Where those proofs stop:
 - They take Stet's word that sign-in finds the right person, and that the store keeps its rows and runs one change at a time.
 - They start from an empty desk, and so don't vouch for rows that another release saved, or for a restored backup.
 - They're about calls that finish. A request can still panic or run out of time, and then nothing is told or saved. They say nothing of how long a reply takes.
-- A card number stands for one worker, with the same pay in every month. So a total may be refused though pay has changed, and someone who is given a new card counts as a newcomer.
+- A card and those marked as the same stand for one worker, with the same pay in every month. So a total may be refused though pay has changed.
+- They're about one worker's exact pay. A small group's total is still an upper limit on each one's, and a total of just the minimum wage times the head count shows everyone's.
 - Code can compare a saved payslip or total with an exact guess, without opening it. That no route does is only proved of payslips, for the auditor's routes above.
 
 Checked on every call:
 - The elimination itself isn't proved, but its evidence has to pass a check that is. If it didn't, the request would fail. That it always finds good evidence is only tested.
-- A list gets a new version whenever its workers change, every worker has both a place and a payslip, and only staff set someone else's name.
+- A list gets a new version whenever its workers or their marks change, no list is locked with a worker on it twice, every worker has both a place and a payslip, and only staff set someone else's name.
 
 Only tested:
 - A question's head count, and that a refusal's explanation does leave one worker. Generated histories go through the real server, and are compared with a plain model.
+- That the elimination doesn't give up on an ordinary audit.
+- Who is shown as having joined or left, that a mark is saved for the card that the clerk chose, and that it's turned away if that worker is on the list.
 - The head counts of each line and grade, and the words that name a group.
 - That a card or a line is saved one way however it's typed, and that no other route locks a list.
 - Questions that are sent at once, lost replies, crashes and screens that are out of date.
-- That an auditor can't use the staff's routes, and learns nothing of open lists, or of other auditors' questions outside the history.
+- That an auditor can't use the staff's routes, and learns nothing of open lists, of marks, or of other auditors' addresses, or of their questions outside the history.
 - Importing, accounts, that nobody can create their own, and all of the page.
 
 ## Speed
-Other saves wait while a question is tested. With 5,000 workers over three months, that took 0.1 s after 90 questions, and 0.3 s after 500. Over twelve months, it took 1.4 s after 2,000. Random ticks of 20 lines at a time are far slower: 0.8 s after 200, and about 3 s near 400. Over twelve months, they reach 10 s near 630. The server stops a request there, with nothing told or saved. With 60 such questions sent at once, staff waited for just one, and could still disable the account. test/large_factory.py measures this, and checks by its own elimination that the totals that were given are safe together. slow/year_audit.sh runs it on the twelve months.
+Other saves wait while a question is tested. In an ordinary audit, 3% of the workers are replaced each month and 2% change line, and one auditor asks for the factory, each grade, each line, and each grade on each line. Random ticks take half of the lines at a time, in any month.
+
+| Questions | Workers | Lines | Months | How far it got | Slowest question |
+|-|-|-|-|-|-|
+| Ordinary | 5,000 | 40 | 36 | All 7,380 | 0.4 s |
+| Ordinary | 1,200 | 20 | 36 | All 3,780 | 0.1 s |
+| Random | 5,000 | 40 | 12 | All 2,600 that were tried | 2.4 s |
+| Random | 1,200 | 20 | 36 | Gave up on the 1,867th | 1.3 s |
+| Random | 5,000 | 120 | 3 | Gave up on the 537th | 2.4 s |
+
+The desk gives up after a fixed amount of arithmetic, which is about three seconds' worth at most. The auditor is then told that it couldn't test the question against their earlier answers, and that nothing was told or saved. The page says the same if the server stops the request first, at 10 s or 256 MiB. A history never shrinks, so that account's later questions may well fail too. In a small factory, the sum that explains a refusal can have over a thousand terms by the third year.
+
+slow/long_audits.sh measures all but the third row. test/large_factory.py checks by its own elimination that the totals that were given are safe together, and slow/year_audit.sh runs that on twelve months.
 
 ## Page parts
 The grid of lines and grades is a plain table, and not extra/data_table. Its columns are ticked as well as its rows, and it's never sorted, searched or paged. Workers are edited in a dialog and not in data_table's grid, so that a clash with another clerk's edit is shown and settled.
