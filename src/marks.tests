@@ -186,6 +186,17 @@ test "someone who returns hasn't joined, and leavers come from the nearest earli
   })
 }
 
+test "a lock is refused if locking an earlier list has changed who has joined or left" {
+  play(() => {
+    rina = clerk_with_two_months()
+    start_with(rina, march, cutters(["K-41", "K-90"]))
+    seen = seen_by(rina, march)
+    expect seen.value.joined_count == 1 and seen.value.left_count == 2
+    lock(rina, february)
+    expect rina.send(Server.months.lock(seen)) fails e and e.message.contains("has changed")
+  })
+}
+
 test "a mark outlasts its list, even if the next sheet drops the card's zeros" {
   play(() => {
     rina = new_clerk()
