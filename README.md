@@ -69,10 +69,10 @@ Other saves wait while a question is tested. In an ordinary audit, 3% of the wor
 | Ordinary | 5,000 | 40 | 36 | All 7,380 | 0.4 s |
 | Ordinary | 1,200 | 20 | 36 | All 3,780 | 0.1 s |
 | Random | 5,000 | 40 | 12 | All 2,600 that were tried | 2.4 s |
-| Random | 1,200 | 20 | 36 | Gave up on the 1,867th | 1.3 s |
-| Random | 5,000 | 120 | 3 | Gave up on the 537th | 2.4 s |
+| Random | 1,200 | 20 | 36 | Gave up on the 1,867th | 1.8 s |
+| Random | 5,000 | 120 | 3 | Gave up on the 537th | 3.9 s |
 
-The desk gives up after a fixed amount of arithmetic, which is about three seconds' worth at most. The auditor is then told that it couldn't test the question against their earlier answers, and that nothing was told or saved. The page says the same if the server stops the request first, at 10 s or 256 MiB. A history never shrinks, so that account's later questions may well fail too. In a small factory, the sum that explains a refusal can have over a thousand terms by the third year.
+The desk gives up after a fixed amount of arithmetic, which took up to four seconds here. The auditor is then told that it couldn't test the question against their earlier answers, and that nothing was told or saved. The page says the same if the server stops the request first, at 10 s or 256 MiB. A history never shrinks, so that account's later questions may well fail too. In a small factory, the sum that explains a refusal can have over a thousand terms by the third year.
 
 slow/long_audits.sh measures all but the third row. test/large_factory.py checks by its own elimination that the totals that were given are safe together, and slow/year_audit.sh runs that on twelve months.
 
