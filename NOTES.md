@@ -1,24 +1,24 @@
 # Notes
 
 ## Open questions
-- **Is an old card number ever given to someone else?** The desk takes a card to be one worker's for
-  good. So if K-42 is reissued after K-90 was marked as K-42 and locked, no list with both can be
-  locked, and the clerk has to enter the newcomer under an unused number. The same goes for a wrong
-  mark that's noticed after locking.
+None.
 
 ## Rules that always hold
 Who may do what:
 - An **auditor** sees the locked months, how many workers are in each line and grade, and their own
-  questions. They ask for totals. They never see a worker's name, card number or pay, who has joined
-  or left, a mark, a month that isn't locked, or another auditor's questions or address.
+  questions. They ask for totals, preview and take reports, and keep their own minimums. They never
+  see a worker's name, card number or pay, who has joined or left, a mark, a month that isn't
+  locked, or another auditor's questions, reports, minimums or address.
 - A **clerk** enters and locks each month's list, sees all pay and every auditor's questions, and
-  invites and disables auditors. Clerks don't ask questions.
+  invites and disables auditors. Clerks don't ask questions, or preview or take reports. They never
+  see a minimum, a due or a shortfall.
 - An **admin** does all that a clerk does, gives out roles, and can load the sample factory.
 - Anyone else sees only the sign-in form.
 
 The desk:
-- No combination of one auditor's totals, added, subtracted or scaled, ever gives one worker's pay,
-  even when two questions are sent at once. Cards that are marked as one worker count as one.
+- No combination of one auditor's totals, from reports and questions, added, subtracted or scaled,
+  ever gives one worker's pay, even when they're sent at once. Cards that are marked as one worker
+  count as one.
 - All of an auditor's months are tested together, as if a worker's pay were the same in each. No
   answer is ever forgotten, and there's no cap on questions.
 - Each account has its own history. Two auditors who pool their answers can work out a worker's pay,
@@ -32,9 +32,22 @@ The desk:
 - Every question that's answered or refused goes in the history, under the name of whoever asked
   it, and is never changed or removed.
 
+Reports:
+- Each part of a report is an ordinary question. Ticks that were asked before bring back their entry.
+- A preview tells no amount, saves nothing and rules out no later question. If the auditor asks
+  nothing else meanwhile, the report matches it.
+- No pay and no minimum changes a preview, what a report asks, or what's refused.
+- Every amount and shortfall that an auditor sees follows from their history's totals, the head
+  counts and their own minimums.
+- A report or a preview that's cut short, or meets a question that's too hard to test, stops and says
+  that it's unfinished. An untested part never looks refused. Taking the report again carries on.
+- With 5,000 workers on 40 lines, after three years of monthly full reports, a preview and a report
+  each take under two minutes and show progress. Nobody's save waits over five seconds.
+
 The lists:
 - Only clerks and admins change a list or a mark.
 - A month has one list, and a card number is on it once. A locked list has each worker once.
+- A card number is one worker's for good, and a wrong mark stays once it's locked.
 - No mark changes who was in a group that has already been asked about. A mark is only made or taken
   back while its new card is on no locked list, and either is a change to each open list with it.
 - A locked list is never changed, unlocked or deleted, by anyone.
@@ -68,3 +81,22 @@ The lists:
 - Staff see each auditor's email address with their name, wherever the history shows who asked.
 - A restored backup leaves auditors signed in. Whoever restores it disables them, as README.md says.
 - An auditor's history stays with their account when it's disabled or its role is changed.
+
+Reports and minimums:
+- A report asks for the factory, each grade from the lowest number, and each line in the grid's order.
+  A summary ends there. A full report goes on to each cell that has workers, by largest head count,
+  then line, then grade. Last, for each line that was given and has both given and refused cells, it
+  asks for its rest, which is the grades of its refused cells.
+- Parts that have the same ticks, as in a factory with one line, share one question.
+- An auditor has one report for a month. A full one includes the summary, and takes its place in
+  their list. Reopening one asks nothing.
+- The page takes a report one question at a time, so leaving it cuts the report short. An unfinished
+  report has no rests until every part before them has been asked.
+- A preview starts over if the auditor's history grows while it runs. Staff aren't told of previews.
+- A minimum has a grade, a first month, which may be in the future, and an amount within pay's limits.
+  It holds until that grade's next one starts. Entering the same grade and month again replaces it.
+- A given total's due is the sum of its workers' current minimums for its month. It's short if it's
+  under that, and isn't judged if any of its workers' grades has no minimum. A ticked grade that has
+  nobody in the group needs none. A refused part has no due.
+- A report lists its short parts first, largest shortfall first, with ties in asking order. Its
+  download is in asking order, and only a short part has a shortfall there.

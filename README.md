@@ -12,6 +12,8 @@ NOTES.md has the rules, and what the desk doesn't protect against.
 ## Changed cards
 Before you lock a list, open "Joined and left", and mark each card that was reissued or mistyped as the worker that it belongs to. Later sheets need no marking. **A changed card that nobody marks still counts as a newcomer,** and two months' totals can then give away a real newcomer's pay. It can't be marked once it's on a locked list.
 
+**Give each newcomer a card number that has never been used.** A number is one worker's for good, and a wrong mark stays once its list is locked.
+
 ## Importing
 In a sheet that's separated by commas, pay with a comma in it needs quotes. Without them, 12,500 is two cells, so the import refuses pay of one or two digits if the next cell begins with a digit. That doesn't catch three digits before the comma: if the row also leaves off its last cell, 125,000 is saved as 125. Nor does it catch a decimal comma, as in 12500,50, a comma that splits another column, or a sheet that a spreadsheet has already split and that's pasted with tabs. So sort the list by pay before you lock it.
 
