@@ -1,5 +1,6 @@
 // What's known about a worker. A form shows the message that follows each `where`.
 import fields
+import time { YearMonth }
 
 pub type Taka = Decimal(2)
 
@@ -22,6 +23,10 @@ pub type Grade = Int where 1 <= it <= last_grade, "Enter a grade from 1 to 7."
 
 pub data Worker { card: Card, name: WorkerName, line: Line, grade: Grade, pay: Pay }
 pub Worker is fields.Fields
+
+// The least that a worker in this grade may be paid, until the grade's next minimum starts.
+pub data Minimum { grade: Grade, first_month: YearMonth, amount: Pay }
+pub Minimum is fields.Fields
 
 fn is_card(text: Str) -> Bool {
   1 <= text.size <= 20 and text.bytes.all(c => c is 'a'..='z' | 'A'..='Z' | '0'..='9' | '-')

@@ -64,6 +64,10 @@ dialog.import { width: 44rem }
 .picker td.picked { background: var(--primary); color: var(--primary-foreground); font-weight: 600 }
 .picker td.alone.picked { box-shadow: inset 0 0 0 3px #f0b429 }
 
+/* Minimums */
+.new-minimum { display: grid; grid-template-columns: repeat(auto-fit, minmax(10rem, 1fr)); align-items: start; max-width: none }
+.new-minimum > button { margin-top: 1.6rem; justify-self: stretch }
+
 /* An answer or a refusal */
 .answer { --tone: light-dark(#17663a, #6fd39b); padding: 1.25rem; border-radius: var(--radius); background: color-mix(in srgb, var(--tone) 8%, var(--card)) }
 .answer.refused { --tone: light-dark(#a3261c, #ff9c91) }

@@ -5,7 +5,7 @@ import time { YearMonth }
 import server/backend { Staff, User }
 import server/private_rows
 import ../share/headcount { Headcount }
-import ../share/wages { Card, Taka, Worker }
+import ../share/wages { Card, Minimum, Taka, Worker }
 import ../share/calendar { month_name }
 import ./judging
 import ./promises
@@ -97,6 +97,15 @@ pub fn add_up(
 
 fn has_no_payslip() -> never {
   panic("every worker has a payslip, which is the payroll office's")
+}
+
+// Gives the user's own, by grade and then by month. Not even staff can open anyone else's.
+pub fn minimums(db: State, user: User) -> List<Minimum> {
+  db.minimums.all().under(user.id).to_list().map(((key, stored)) => Minimum {
+    grade: key.1,
+    first_month: key.2,
+    amount: stored.read(private_rows.read_as(user.id)) else panic("it's under its owner's id"),
+  })
 }
 
 // ## The history

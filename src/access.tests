@@ -3,11 +3,12 @@ import time { YearMonth }
 import server/access_test { Customer }
 import server/scenarios { TestClient, anonymous }
 import server/two_worlds
-import ../share/wages { Worker }
+import ../share/wages { Grade, Minimum, Worker }
 import ./account { joined, signed_in }
 import ./desk { ticks }
 import ./main { play }
 import ./marks { ShownMark }
+import ./minimums
 import ./months { MonthSummary, february, january, lock_with, seen_by, two_cutters }
 import ./people { invited }
 import ./sample
@@ -89,6 +90,12 @@ fn set_up_users(name: Str) -> Customer {
   (user, signed_out, admin) = (joined(name), joined("old-{name}"), signed_in("admin"))
   expect signed_out.post("/_calls/sign_out", "").status() == 204
   _ = user.send(Server.desk.ask(ticks(["Cutting"], [4])))
+  minimum = Minimum { grade: 4, first_month: january, amount: 12_500 }
+  for grade in [Grade(3), 4] {
+    user.send(Server.minimums.enter(Minimum { ..minimum, grade }))
+  }
+
+  user.send(Server.minimums.remove(Seen.of(minimum)))
   ((clerk, _), (leaver, leaver_id)) =
     (invited("clerk-{name}", :clerk), invited("left-{name}", :clerk))
   use_the_lists(admin, year: if name == access_test.names[0] { 2025 } else { 2026 })

@@ -19,8 +19,13 @@ import ./privacy
 import ./routes
 import ./state { database }
 
-// Only these can look inside a payslip or a total.
-claim never uses private_rows.read_as except [access.worker, access.add_up, access.total]
+// Only these can look inside a payslip, a total or a minimum.
+claim never uses private_rows.read_as except [
+  access.worker,
+  access.add_up,
+  access.total,
+  access.minimums,
+]
 
 // Any query can read an index's keys, so an index on pay would be a way around those.
 claim never uses private_rows.Private.read_for_index

@@ -6,6 +6,7 @@ import ./account_mail
 import ./desk
 import ./history
 import ./marks
+import ./minimums
 import ./months
 import ./people
 import ./reset
@@ -27,6 +28,7 @@ pub fn add(edit router: backend.Router) {
   desk.add_routes(edit router)
   history.add_routes(edit router)
   marks.add_routes(edit router)
+  minimums.add_routes(edit router)
   months.add_routes(edit router)
   people.add_routes(edit router)
   reset.add_routes(edit router)

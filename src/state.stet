@@ -54,6 +54,9 @@ pub type Marks = store.Table<Card, Mark>  // by the new card
 // Each auditor's questions are numbered from 1, and the key is the auditor's id and that number.
 pub type Questions = store.Table<(Text, Int), Question>
 
+// By the auditor's id, the grade and the first month. The auditor owns the row.
+pub type Minimums = store.Table<(Text, Grade, YearMonth), Private<Pay>>
+
 pub type State {
   pub names: store.Table<Text, UserName> = store.Table(),  // by account id
   pub payrolls: store.Table<YearMonth, Payroll> = store.Table(),
@@ -62,6 +65,7 @@ pub type State {
   pub marks: Marks = store.Table(),
   pub questions: Questions = store.Table(),
   pub totals: store.Table<(Text, Int), Private<Taka>> = store.Table(),  // owned by the auditor
+  pub minimums: Minimums = store.Table(),
 }
 
 pub State is store.Tables
@@ -85,7 +89,7 @@ pub State is saved_state.Stored {
   // This runs after every change, whichever mutation made it. If a rule is broken, nothing is
   // saved.
   fn rules(before: State, after: State, edit tx: saved_state.Tx) {
-    State { names, payrolls, places, payslips, marks, questions, totals } = after
+    State { names, payrolls, places, payslips, marks, questions, totals, minimums } = after
     is_staff = tx.role >= Role.clerk.rank()
 
     only_own_name = names.all_changes(before.names, (member_id, _, _) => member_id == tx.user_id)
@@ -175,6 +179,13 @@ pub State is saved_state.Stored {
     kept_hidden =
       tx.keeps_rule("no combination of an auditor's totals gives one worker's pay", hides_everyone)
     proved require kept_hidden
+
+    only_own_minimums = minimums.all_changes(before.minimums, (key, _, minimum) => {
+      key.0 == tx.user_id and (minimum is none or minimum?.owner == key.0)
+    })
+
+    kept_minimums = tx.keeps_rule("nobody changes another's minimums", only_own_minimums)
+    proved require kept_minimums
 
     // This doesn't rest on the rules above, so loosening one of them can't loosen it.
     if not tx.skips_proof {

@@ -11,7 +11,7 @@ import ./workers { worker }
 const march = YearMonth { year: 2027, month: 3 }
 
 // January is locked and March is open. Ann has been given the total of January's grade 4 cutters.
-// S5 used to have the card S0.
+// S5 used to have the card S0. Ann has a minimum for grade 4.
 fn example() -> State {
   var db = State {}
   lock = Lock { clerk_id: "rina", at: Moment.epoch() }
@@ -20,6 +20,7 @@ fn example() -> State {
   db.marks.put("S5", Mark { same_as: "S0", first_card: "S0" })
   put_in_march(edit db, worker("M1", "Cutting", 4, 12_500), "1")
   put_answer(edit db, ("ann", 1), ticks(["Cutting"], [4]), 25_400.25)
+  db.minimums.put(("ann", 4, january), Private("ann", 12_500))
   db
 }
 
@@ -201,6 +202,16 @@ test "no combination of an auditor's totals gives one worker's pay" {
 
   refused = question(cutting, :refused([]))
   expect broken("ann", :auditor, db => db.questions.put(("ann", 2), refused)) is none
+}
+
+test "nobody changes another's minimums" {
+  rule = "nobody changes another's minimums"
+  key: (Text, Grade, YearMonth) = ("ann", 4, january)
+  expect broken("ann", :auditor, db => db.minimums.put(key, Private("ann", 13_000))) is none
+  expect broken("ann", :auditor, db => db.minimums.remove(key)) is none
+  expect broken("ann", :auditor, db => db.minimums.put(key, Private("bo", 13_000))) == rule
+  expect broken("bo", :auditor, db => db.minimums.put(key, Private("bo", 13_000))) == rule
+  expect broken("root", :admin, db => db.minimums.remove(key)) == rule
 }
 
 // ## Changes at the same time

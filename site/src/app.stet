@@ -7,6 +7,7 @@ import ./layout { Entrance, Layout, Shell }
 import ./account_screen
 import ./desk_screen
 import ./history_screen
+import ./minimums_screen
 import ./month_screen
 import ./months_screen
 import ./people_screen

@@ -50,6 +50,9 @@ pub view Shell(children: view()) in Layout {
       <nav>
         if @me.role is :auditor {
           <a href="/ask" aria-current={current_if("ask")}><Icon name={icons.sigma}/>"Ask"</a>
+          <a href="/minimums" aria-current={current_if("minimums")}>
+            <Icon name={icons.ruler}/>"Minimums"
+          </a>
         } else {
           <a href="/months" aria-current={current_if("months")}>
             <Icon name={icons.calendar_days}/>"Months"

@@ -1,0 +1,105 @@
+import test_tabs { css }
+import time { YearMonth }
+import server/scenarios { TestClient, anonymous, stored_rows }
+import server/two_worlds
+import ../share/wages { Grade, Pay }
+import ./access { pry }
+import ./account { joined, signed_in }
+import ./desk { small_factory, ticks }
+import ./history { ask }
+import ./main { play, rows }
+import ./months { february, january, lock_with, new_clerk }
+
+with scenarios
+
+pub const december_2023 = YearMonth { year: 2023, month: 12 }
+
+pub fn minimum(grade: Grade, amount: Pay, first_month: YearMonth = december_2023) -> Minimum {
+  Minimum { grade, first_month, amount }
+}
+
+pub fn enter_all(auditor: TestClient, entered: [Minimum]) {
+  for it in entered { auditor.send(Server.minimums.enter(it)) }
+}
+
+test "the same grade and month replaces a minimum, and an out-of-date screen can't remove it" {
+  play(() => {
+    ann = joined("ann")
+    others: List<Minimum> = [minimum(3, 13_550), minimum(4, 12_500)]
+    enter_all(ann, [minimum(4, 13_000, february)] + others + [minimum(4, 13_100, february)])
+    expect ann.send(Server.minimums.list()) == others + [minimum(4, 13_100, february)]
+    expect ann.send(Server.minimums.remove(Seen.of(minimum(4, 13_000, february)))) fails _
+
+    for _ in 0..2 {
+      ann.send(Server.minimums.remove(Seen.of(minimum(4, 13_100, february))))
+    }
+
+    expect ann.send(Server.minimums.list()) == others
+  })
+}
+
+test "a minimum is within pay's limits" {
+  play(() => {
+    ann = joined("ann")
+    statuses = ["0", "0.01", "10000000", "10000000.01"].map(amount => {
+      body = "\{\"minimum\": \{\"grade\": 4, \"first_month\": \"2023-12\", \"amount\": {amount}}}"
+      ann.post("/_calls/minimums/enter", body).status()
+    })
+
+    expect statuses == [400, 200, 200, 400]
+  })
+}
+
+test "only an auditor keeps minimums, and nobody else can remove theirs" {
+  play(() => {
+    (ann, bo, rina) = (joined("ann"), joined("bo"), new_clerk())
+    enter_all(ann, [minimum(4, 12_500)])
+    bo.send(Server.minimums.remove(Seen.of(minimum(4, 12_500))))
+    expect bo.send(Server.minimums.list()).is_empty()
+    expect rina.send(Server.minimums.list()) fails e and e.kind is :forbidden
+    expect rina.send(Server.minimums.enter(minimum(3, 1))) fails e and e.kind is :forbidden
+    expect stored_rows("minimums").size == 1
+  })
+}
+
+test "nobody else can tell that an auditor has a minimum" {
+  set_time_limit(5m)
+  two_worlds.run(play, worlds => {
+    (ann, bo, admin) = (joined("ann"), joined("bo"), signed_in("admin"))
+    lock_with(admin, january, small_factory()[..3])
+    for auditor in [copy ann, copy bo] { _ = ask(auditor, ticks(["Cutting"], [4])) }
+    _ = worlds.secretly(
+      owner: ann,
+      outsiders: [copy bo, copy admin, anonymous()],
+      () => ann.post_call(Server.minimums.enter(minimum(4, 13_000))),
+    )
+
+    for outsider in [bo, admin, anonymous()] { pry(outsider, january, small_factory()[1]) }
+  })
+}
+
+test "an auditor enters, replaces and removes minimums on the page" with test_tabs {
+  play(() => {
+    tab = joined("ann").open_tab("/")
+    tab.click("Minimums")
+    expect tab.is_visible("You haven't entered a minimum yet.")
+    tab.type("First month", "2023-12")
+    for (grade, amount) in [("4", "12000"), ("3", "13,550"), ("4", "12500")] {
+      tab.type(css("input[name=grade]"), grade)
+      tab.type("Minimum pay (Tk)", amount)
+      tab.click("Save minimum")
+    }
+
+    for amount in ["0", "10000000.01"] {
+      tab.type("Minimum pay (Tk)", amount)
+      tab.click("Save minimum")
+      expect tab.is_visible("Enter pay of more than 0, up to 10,000,000 taka.")
+    }
+
+    expect rows(tab)
+      == ["Grade 3 | December 2023 | 13,550.00", "Grade 4 | December 2023 | 12,500.00"]
+    tab.click("Remove grade 3's minimum from December 2023")
+    tab.click("Remove")
+    expect rows(tab) == ["Grade 4 | December 2023 | 12,500.00"]
+  })
+}
