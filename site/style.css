@@ -3,7 +3,7 @@
 /* Indigo, the dye that Bengal was known for, on the gray of unbleached cotton. */
 @palette { color: #34479b; gray: warm }
 
-:root { --indigo: #222f6b }
+:root { --indigo: #222f6b; --short: light-dark(#8a1c13, #ffb4ab); --short-fill: light-dark(#fde0dc, #57201b) }
 .shell > header { --background: var(--indigo); --muted-foreground: #c6cdec; background: var(--indigo) }
 .shell > header :is(nav a[aria-current], nav a:hover, button:hover) { background: #ffffff1f }
 .shell > header nav a[aria-current], .shell > header nav a[aria-current] svg { color: white }
@@ -74,6 +74,7 @@ dialog.import { width: 44rem }
 .answer p { margin: 0 }
 .verdict { display: flex; align-items: center; gap: .5rem; color: var(--tone); font-weight: 600 }
 .answer .total { font-size: 2rem; font-weight: 650; line-height: 1.25; font-variant-numeric: tabular-nums }
+.due.short { padding: .75rem; border-radius: var(--radius); background: var(--short-fill); color: var(--short) }
 .recipe { display: grid; gap: .5rem; max-height: 24rem; margin: 0; padding: 0; overflow-y: auto; list-style: none; overflow-wrap: anywhere }
 .recipe li { display: grid; grid-template-columns: 1rem 1fr auto; gap: .5rem; margin: 0 }
 .recipe small { display: block; color: var(--muted-foreground) }

@@ -110,7 +110,7 @@ pub fn minimums(db: State, user: User) -> List<Minimum> {
 
 // ## The history
 
-fn is_staff(user: User) -> Bool { user.role >= Role.clerk.rank() }
+pub fn is_staff(user: User) -> Bool { user.role >= Role.clerk.rank() }
 
 pub fn question_keys(db: State, user: User) -> List<(Text, Int)> {
   if is_staff(user) { db.questions.all().keys() } else { db.questions.all().under(user.id).keys() }

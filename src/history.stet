@@ -3,6 +3,7 @@ import big { Integer }
 import fields
 import time { YearMonth }
 import server/backend { User }
+import ../share/dues { Standing }
 import ../share/wages { Taka }
 import ./access
 import ./account
@@ -25,8 +26,8 @@ pub data Entry {
 pub Entry is fields.Fields
 
 // If the question was refused, adding up these terms would have left one worker's pay, or a
-// multiple of it.
-pub data Details { entry: Entry, terms: List<Term> }
+// multiple of it. If it was answered, its auditor gets a standing, which staff don't.
+pub data Details { entry: Entry, terms: List<Term>, standing: Standing? }
 pub data Term { times: Integer, entry: Entry }
 
 // Gives the newest first.
@@ -57,7 +58,8 @@ export query details(user: User, db: State, auditor_id: Text, number: Int) -> De
       and every term in result.terms { is_fit_to_show(db, user, term.entry) }
   }
 
-  steps = match access.question(db, user, auditor_id, number).verdict {
+  question = access.question(db, user, auditor_id, number)
+  steps = match question.verdict {
     :answered => []
     :refused(steps) => steps
   }
@@ -67,7 +69,15 @@ export query details(user: User, db: State, auditor_id: Text, number: Int) -> De
     entry: find(db, user, auditor_id, step.earlier_number else number),
   })
 
-  Details { entry: find(db, user, auditor_id, number), terms }
+  entry = find(db, user, auditor_id, number)
+  standing = if entry.total is some(total) and not access.is_staff(user) {
+    counts = access.headcount(db, entry.month)
+    some(Standing.of(total, question.selection, counts, access.minimums(db, user)))
+  } else {
+    none
+  }
+
+  Details { entry, terms, standing }
 }
 
 spec fn may_read(user: User, auditor_id: Text) -> Bool {

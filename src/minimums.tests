@@ -1,11 +1,11 @@
 import test_tabs { css }
 import time { YearMonth }
-import server/scenarios { TestClient, anonymous, stored_rows }
+import server/scenarios { TestClient, anonymous, stored_rows, wait }
 import server/two_worlds
 import ../share/wages { Grade, Pay }
 import ./access { pry }
 import ./account { joined, signed_in }
-import ./desk { small_factory, ticks }
+import ./desk { small_factory, ticks, toggle_and_ask }
 import ./history { ask }
 import ./main { play, rows }
 import ./months { february, january, lock_with, new_clerk }
@@ -101,5 +101,33 @@ test "an auditor enters, replaces and removes minimums on the page" with test_ta
     tab.click("Remove grade 3's minimum from December 2023")
     tab.click("Remove")
     expect rows(tab) == ["Grade 4 | December 2023 | 12,500.00"]
+  })
+}
+
+test "an answer shows its auditor what's due by their current minimums, and staff nothing of it"
+    with test_tabs {
+  play(() => {
+    (ann, rina) = (joined("ann"), new_clerk())
+    lock_with(rina, january, small_factory())
+    enter_all(ann, [minimum(4, 12_950), minimum(3, 14_000, february)])
+    tab = ann.open_tab("/")
+    toggle_and_ask(tab, ["Packing"])
+    expect tab.has_text(css(".due"), "isn't judged, since you have no minimum for grade 3 in that")
+
+    for (amount, words) in [
+      (Pay(14_100), "It reaches the Tk 40,000.00 that's due by your minimums"),
+      (Pay(14_100.01), "Short by Tk 0.01. By your minimums, Tk 40,000.01 is due."),
+    ] {
+      enter_all(ann, [minimum(3, amount, january)])
+      wait(5s)
+      expect tab.has_text(css(".due"), words)
+    }
+
+    office = rina.open_tab("/history")
+    office.click("Open ann (ann@example.com)'s question 1")
+    expect office.is_visible("Tk 40,000.00") and office.count(css(".due")) == 0
+
+    toggle_and_ask(tab, ["Grade 3"])
+    expect tab.is_visible("Question 2 was refused") and tab.count(css(".due")) == 0
   })
 }

@@ -105,7 +105,7 @@ test "every verdict, total and explanation agrees with a plain model" (questions
       if members.is_empty() { continue }
 
       group = Set.of(members.map(it => it.card.replace("S7", "S5")))
-      Details { entry, terms } = ask(ann, ticks(lines, grades, month))
+      Details { entry, terms, .. } = ask(ann, ticks(lines, grades, month))
       expect entry.head_count == members.size
       if model_finds_leak(answered.values() + [group]) {
         expect entry.total is none

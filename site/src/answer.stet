@@ -2,10 +2,23 @@
 import big { Integer }
 import icons { Icon }
 import ../../share/calendar { month_name }
+import ../../share/dues { Standing }
+import ../../share/wages { Grade }
 import ../../src/history { Details, Entry, Term }
 import ./figures { average, taka }
 
-pub view Answer(details: Details) {
+// What's due follows the auditor's minimums as they change.
+pub view LiveAnswer(auditor_id: Text, number: Int) {
+  live details = Server.history.details(auditor_id, number)
+
+  if @details is some(details) {
+    <Answer details={details}/>
+  } else if @details.failure is some(error) {
+    <p class="alert danger">{error.message}</p>
+  }
+}
+
+view Answer(details: Details) {
   live entry = details.entry
 
   <div class="answer stack" class.refused={@entry.total is none}>
@@ -26,12 +39,35 @@ pub view Answer(details: Details) {
           "in all, for {@entry.head_count.with_commas()} workers. That's {taka(average(total, @entry.head_count))} each on average."
         </p>
       </div>
+      if details.standing is some(standing) { <Due standing={standing}/> }
     } else if @entry.head_count == 1 {
       <p>"Only one worker is in this group, so its total is their pay. Try a wider group."</p>
     } else {
       <Reason terms={details.terms}/>
     }
   </div>
+}
+
+view Due(standing: Standing) {
+  <div class="due" class.short={standing is :short(_, _)}>
+    match standing {
+      :unjudged(grades) => <span>
+        "This total isn't judged, since you have no minimum for {grade_names(grades)} in that month. "
+        <a href="/minimums">"Enter minimums"</a>
+      </span>
+      :reached(
+        due
+      ) => "It reaches the {taka(due)} that's due by your minimums, though some of its workers may still be underpaid."
+      :short(due, shortfall) => <span>
+        <b>"Short by {taka(shortfall)}."</b> " By your minimums, {taka(due)} is due."
+      </span>
+    }
+  </div>
+}
+
+// Gives "grade 2" or "grades 2, 3".
+pub fn grade_names(grades: [Grade]) -> Text {
+  "{if grades.size == 1 { "grade" } else { "grades" }} {grades.map(it => "{it}").join(", ")}"
 }
 
 view Reason(terms: List<Term>) {

@@ -9,8 +9,8 @@ import ../../share/too_hard { too_hard }
 import ../../share/wages { Grade, Line }
 import ../../src/account
 import ../../src/desk { Receipt }
-import ../../src/history { Details }
-import ./answer { Answer }
+import ../../src/history
+import ./answer { LiveAnswer }
 import ./group_picker { GroupPicker }
 import ./history_table { HistoryTable }
 import ./layout { Shell }
@@ -63,18 +63,16 @@ view DeskScreen(month: YearMonth) at "/ask/{month}" in Shell {
 view QuestionForm(auditor_id: Text, month: YearMonth, headcount: Headcount) {
   var lines = List<Line>()
   var grades: List<Grade> = headcount.grades
-  var latest: (Receipt, Details)? = none
+  var latest: Receipt? = none
   live ticked = Selection { month, lines: @lines, grades: @grades }
   live head_count = headcount.count(@ticked)
 
   fn ask() {
     @latest = none
-    receipt = await Server.desk.ask(@ticked) catch error {
+    @latest = await Server.desk.ask(@ticked) catch error {
       // These are the server's limits on a request's memory and time.
       fail if error.status is some(413 | 422) { too_hard() } else { error }
     }
-
-    @latest = (receipt, await Server.history.details(auditor_id, receipt.number))
   }
 
   <div class="desk">
@@ -88,9 +86,9 @@ view QuestionForm(auditor_id: Text, month: YearMonth, headcount: Headcount) {
         <button class="primary" disabled={@head_count == 0}>"Ask for their total"</button>
       </form>
       <div class="stack" role="status">
-        if @latest is some((receipt, details)) {
+        if @latest is some(receipt) {
           if receipt.is_repeat { <p class="alert">"You've asked this before."</p> }
-          <Answer details={details}/>
+          <LiveAnswer auditor_id={auditor_id} number={receipt.number}/>
         }
       </div>
     </div>

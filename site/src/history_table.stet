@@ -7,7 +7,7 @@ import extra/data_table { column, DataTable }
 import widgets/dialog
 import ../../share/calendar { month_name }
 import ../../src/history { Entry }
-import ./answer { Answer }
+import ./answer { LiveAnswer }
 import ./figures { amount }
 
 // `auditor` is their name, and then their address if that's shown.
@@ -87,12 +87,10 @@ pub view HistoryTable(entries: List<Entry>, emails: Map<Text, Text>? = none) {
 }
 
 view QuestionDialog(entry: Entry, auditor: Str, on.close) {
-  live details = Server.history.details(entry.auditor_id, entry.number)
-
   <dialog.Dialog aria-label="Question {entry.number}" on.close={on.close()}>
     <div class="stack">
       <p class="muted">"Asked by {auditor}, {locale.date_time(entry.asked_at)}"</p>
-      if @details is some(details) { <Answer details={details}/> }
+      <LiveAnswer auditor_id={entry.auditor_id} number={entry.number}/>
       <button class="end" on.click={on.close()}>"Close"</button>
     </div>
   </dialog.Dialog>
