@@ -11,6 +11,7 @@ import ./marks { ShownMark }
 import ./minimums
 import ./months { MonthSummary, february, january, lock_with, seen_by, two_cutters }
 import ./people { invited }
+import ./reports
 import ./sample
 import ./wage_sheet
 import ./workers { start_with }
@@ -55,6 +56,7 @@ pub fn pry(outsider: TestClient, month: YearMonth, guess: Worker) {
   _ = [
     outsider.post_call(Server.desk.headcount(month)),
     outsider.post_call(Server.desk.ask(ticks([line], [grade], month))),
+    outsider.post_call(Server.reports.read(month, :summary)),
     outsider.post_call(Server.wage_sheet.add(month, sheet)),
     outsider.post_call(Server.workers.add(month, guess)),
     outsider.post_call(Server.workers.update(month, card, Edit.of(guess, guess))),
@@ -90,6 +92,7 @@ fn set_up_users(name: Str) -> Customer {
   (user, signed_out, admin) = (joined(name), joined("old-{name}"), signed_in("admin"))
   expect signed_out.post("/_calls/sign_out", "").status() == 204
   _ = user.send(Server.desk.ask(ticks(["Cutting"], [4])))
+  _ = user.send(Server.reports.ask_next(january, :summary))
   minimum = Minimum { grade: 4, first_month: january, amount: 12_500 }
   for grade in [Grade(3), 4] {
     user.send(Server.minimums.enter(Minimum { ..minimum, grade }))

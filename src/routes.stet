@@ -9,6 +9,7 @@ import ./marks
 import ./minimums
 import ./months
 import ./people
+import ./reports
 import ./reset
 import ./sample
 import ./state { database }
@@ -31,6 +32,7 @@ pub fn add(edit router: backend.Router) {
   minimums.add_routes(edit router)
   months.add_routes(edit router)
   people.add_routes(edit router)
+  reports.add_routes(edit router)
   reset.add_routes(edit router)
   sample.add_routes(edit router)
   wage_sheet.add_routes(edit router)

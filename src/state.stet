@@ -5,6 +5,7 @@ import server/members
 import server/private_rows { Private }
 import server/saved_state
 import server/store
+import ../share/report_plan { Kind }
 import ../share/selection { Selection }
 import ../share/wages { Card, Grade, Line, Pay, Taka, Worker, WorkerName }
 import ./access
@@ -66,6 +67,10 @@ pub type State {
   pub questions: Questions = store.Table(),
   pub totals: store.Table<(Text, Int), Private<Taka>> = store.Table(),  // owned by the auditor
   pub minimums: Minimums = store.Table(),
+
+  // The fullest report that each auditor has begun for a month. Its parts are among their
+  // questions.
+  pub reports: store.Table<(Text, YearMonth), Kind> = store.Table(),
 }
 
 pub State is store.Tables
@@ -89,7 +94,7 @@ pub State is saved_state.Stored {
   // This runs after every change, whichever mutation made it. If a rule is broken, nothing is
   // saved.
   fn rules(before: State, after: State, edit tx: saved_state.Tx) {
-    State { names, payrolls, places, payslips, marks, questions, totals, minimums } = after
+    State { names, payrolls, places, payslips, marks, questions, totals, minimums, reports } = after
     is_staff = tx.role >= Role.clerk.rank()
 
     only_own_name = names.all_changes(before.names, (member_id, _, _) => member_id == tx.user_id)
@@ -186,6 +191,10 @@ pub State is saved_state.Stored {
 
     kept_minimums = tx.keeps_rule("nobody changes another's minimums", only_own_minimums)
     proved require kept_minimums
+
+    only_own_reports = reports.all_changes(before.reports, (key, _, _) => key.0 == tx.user_id)
+    kept_reports = tx.keeps_rule("nobody changes another's reports", only_own_reports)
+    proved require kept_reports
 
     // This doesn't rest on the rules above, so loosening one of them can't loosen it.
     if not tx.skips_proof {

@@ -214,6 +214,12 @@ test "nobody changes another's minimums" {
   expect broken("root", :admin, db => db.minimums.remove(key)) == rule
 }
 
+test "nobody changes another's reports" {
+  rule = "nobody changes another's reports"
+  expect broken("ann", :auditor, db => db.reports.put(("ann", january), :full)) is none
+  expect broken("bo", :auditor, db => db.reports.put(("ann", january), :full)) == rule
+}
+
 // ## Changes at the same time
 
 // This runs the real store with no server around it. That's short enough to try in many orders.
