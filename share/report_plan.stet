@@ -17,7 +17,7 @@ pub type Rulings = Map<Selection, Ruling>
 pub data Part { scope: Scope, ticks: Selection, head_count: Int, ruling: Ruling? = none }
 
 // `fixed` has all the parts but the rests, which depend on what's refused.
-pub type Plan { month: YearMonth, counts: Headcount, fixed: List<Part> = [] }
+pub type Plan { month: YearMonth, pub readonly counts: Headcount, fixed: List<Part> = [] }
 
 pub fn Plan.new(month: YearMonth, counts: Headcount, kind: Kind) -> Plan {
   var plan = Plan { month, counts }

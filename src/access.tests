@@ -11,7 +11,7 @@ import ./marks { ShownMark }
 import ./minimums
 import ./months { MonthSummary, february, january, lock_with, seen_by, two_cutters }
 import ./people { invited }
-import ./reports
+import ./reports { Progress }
 import ./sample
 import ./wage_sheet
 import ./workers { start_with }
@@ -56,6 +56,7 @@ pub fn pry(outsider: TestClient, month: YearMonth, guess: Worker) {
   _ = [
     outsider.post_call(Server.desk.headcount(month)),
     outsider.post_call(Server.desk.ask(ticks([line], [grade], month))),
+    outsider.post_call(Server.reports.preview(month, :summary, Progress {})),
     outsider.post_call(Server.reports.read(month, :summary)),
     outsider.post_call(Server.wage_sheet.add(month, sheet)),
     outsider.post_call(Server.workers.add(month, guess)),

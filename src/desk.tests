@@ -81,8 +81,8 @@ test "the same ticks in any order are the same question" {
   })
 }
 
-test "a question that's too hard to test is turned away, and nothing is saved" {
-  set_time_limit(5m)
+// Ann has asked about so many random halves of the lines that nothing more can be tested.
+pub fn tangled_desk() -> State {
   var db = State {}, rng = random.new(1), lines = List.filled_by(400, i => Line("Line {i}"))
   db.payrolls.put(january, Payroll {
     version: "1",
@@ -95,7 +95,12 @@ test "a question that's too hard to test is turned away, and nothing is saved" {
     db.questions.put(("ann", number), question(ticks(lines[..200], [4])))
   }
 
-  var tx = saved_state.fake_tx("ann", Moment.epoch(), Role.auditor.rank())
+  db
+}
+
+test "a question that's too hard to test is turned away, and nothing is saved" {
+  set_time_limit(5m)
+  var db = tangled_desk(), tx = saved_state.fake_tx("ann", Moment.epoch(), Role.auditor.rank())
   expect ask(edit db, edit tx, ticks(["Line 1"], [4])) fails e and "{e}" == "{too_hard()}"
   expect db.questions.size() == 300 and db.totals.size() == 0
 }

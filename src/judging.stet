@@ -35,13 +35,28 @@ pub fn verdict(
 pub fn is_safe(places: Places, marks: Marks, questions: Questions, auditor_id: Str) -> Bool {
   claim result == promises.hides_everyone(places, marks, questions, auditor_id, [])
 
-  selections = answered(questions, auditor_id).values()
-  rosters = rosters_of(places, marks, selections)
-  leak = elimination.find_leak(rosters, selections) catch _ {
+  would_be_safe(places, marks, questions, auditor_id, []) catch _ {
     panic("`verdict` has just settled the same groups")
   }
+}
 
-  proof evidence_settles(places, marks, questions, auditor_id, [], selections, rosters, leak)
+// Whether the auditor could be told all of `more` as well. This does the work that `verdict` would
+// for the last of them, so a preview gives up just where its report would.
+pub fn would_be_safe(
+  places: Places,
+  marks: Marks,
+  questions: Questions,
+  auditor_id: Str,
+  more: [Selection],
+) -> Bool {
+  claim if succeeds {
+    result == promises.hides_everyone(places, marks, questions, auditor_id, more)
+  }
+
+  selections = answered(questions, auditor_id).values() + more
+  rosters = rosters_of(places, marks, selections)
+  leak = elimination.find_leak(rosters, selections)
+  proof evidence_settles(places, marks, questions, auditor_id, more, selections, rosters, leak)
   leak is none
 }
 

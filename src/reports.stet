@@ -4,10 +4,74 @@ import server/backend { Tx, User }
 import ../share/dues { Standing }
 import ../share/headcount { Headcount }
 import ../share/report_plan { Kind, Part, Plan, Ruling, Rulings }
+import ../share/selection { Selection }
+import ../share/too_hard { too_hard }
 import ../share/wages { Taka }
 import ./access
 import ./desk
-import ./state { Questions, State }
+import ./judging
+import ./state { Marks, Places, Questions, State }
+
+// How far a preview has got. Nothing is saved, so the page passes this back. It has the verdict on
+// each new question so far, which only holds for a history of that size.
+pub data Progress { history_size: Int = 0, verdicts: List<Bool> = [] }
+
+pub data Preview { counts: Headcount, parts: List<Part>, progress: Progress }
+
+// Tests one more of the questions that the report would add. A caller who makes up the verdicts so
+// far only misleads themselves, since the report tests each question again.
+export query preview(
+  user: User,
+  db: State,
+  month: YearMonth,
+  kind: Kind,
+  so_far: Progress,
+) -> Preview {
+  access.check_is_auditor(user.role)
+  counts = access.headcount(db, month)
+  preview_next(
+    db.places,
+    db.marks,
+    db.questions,
+    user.id,
+    Plan(month, counts, kind),
+    so_far,
+  ) catch _ {
+    fail too_hard()
+  }
+}
+
+// None of these tables holds an amount.
+fn preview_next(
+  places: Places,
+  marks: Marks,
+  questions: Questions,
+  auditor_id: Str,
+  plan: Plan,
+  so_far: Progress,
+) -> Preview {
+  history_size = questions.count_under(auditor_id)
+  var progress = if so_far.history_size == history_size {
+    so_far
+  } else {
+    Progress { history_size }
+  }
+
+  var rulings = rulings_of(questions, auditor_id), given = List<Selection>()
+  for is_given in progress.verdicts {
+    ticks = plan.next(rulings) else break
+    rulings[ticks] = Ruling { is_given }
+    if is_given { given.push(ticks) }
+  }
+
+  if plan.next(rulings) is some(ticks) {
+    is_given = judging.would_be_safe(places, marks, questions, auditor_id, given + [ticks])
+    rulings[ticks] = Ruling { is_given }
+    progress.verdicts.push(is_given)
+  }
+
+  Preview { counts: plan.counts, parts: plan.parts(rulings), progress }
+}
 
 // Asks the report's next question, or returns false if none is left. Each is a transaction of its
 // own, so other saves only wait for one, and a report that's cut short carries on where it stopped.

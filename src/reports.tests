@@ -1,14 +1,19 @@
 import calls { Seen }
 import tasks
+import server/backend
+import server/saved_state
 import server/scenarios { TestClient, anonymous, kill, start, stored_rows }
 import ../share/report_plan { Scope }
 import ../share/wages { Card, Grade, Line, Pay, Worker }
 import ./account { joined, signed_in }
-import ./desk { ticks }
+import ./desk { tangled_desk, ticks }
+import ./disclosure { Group }
+import ./elimination { model_finds_leak }
 import ./history { ask }
 import ./main { play }
 import ./minimums { enter_all, minimum }
 import ./months { new_clerk, seen_by }
+import ./roles { Role }
 import ./wage_sheet
 import ./workers { worker }
 
@@ -60,6 +65,15 @@ fn findings_of(auditor: TestClient, month: YearMonth, kind: Kind = :full) -> Lis
 pub fn take_report(auditor: TestClient, month: YearMonth, kind: Kind = :full) -> List<Finding> {
   while auditor.send(Server.reports.ask_next(month, kind)) {}
   findings_of(auditor, month, kind)
+}
+
+fn preview_of(auditor: TestClient, month: YearMonth, kind: Kind = :full) -> List<Part> {
+  var so_far = Progress {}
+  loop {
+    Preview { parts, progress, .. } = auditor.send(Server.reports.preview(month, kind, so_far))
+    if parts.all(part => part.ruling is not none) { return parts }
+    so_far = progress
+  }
 }
 
 fn name_of(part: Part) -> Text {
@@ -168,6 +182,7 @@ test "an earlier question keeps its number in a report, and changes what the rep
   play(() => {
     lock_both_months()
     bob = joined("bob")
+    expect refused(preview_of(bob, january)) == january_refusals
     expect ask(bob, ticks(["Cutting"], [3], january)).entry.total == 27_500
     expect told(take_report(bob, january))[7..] == [
       "9. Sewing 4 (4) 51200.00",
@@ -200,7 +215,7 @@ test "parts that have the same ticks share a question" {
   })
 }
 
-test "only an auditor takes or reads a report, and only of a locked list" {
+test "only an auditor previews, takes or reads a report, and only of a locked list" {
   play(() => {
     (ann, rina) = (joined("ann"), new_clerk())
     lock_list(rina, january, january_workers())
@@ -211,10 +226,38 @@ test "only an auditor takes or reads a report, and only of a locked list" {
       (ann, february, 404),
     ] {
       expect user.post_call(Server.reports.ask_next(month, :full)).status() == status
+      expect user.post_call(Server.reports.preview(month, :full, Progress {})).status() == status
       expect user.post_call(Server.reports.read(month, :full)).status() == status
     }
 
     expect stored_rows("questions").is_empty() and stored_rows("reports").is_empty()
+  })
+}
+
+test "a preview saves nothing, and rules out nothing" {
+  play(() => {
+    lock_both_months()
+    cy = joined("cy")
+    parts = preview_of(cy, january)
+    expect parts.size == 17 and refused(parts) == january_refusals
+    expect ["questions", "totals", "reports"].all(table => stored_rows(table).is_empty())
+
+    summary = take_report(cy, february, :summary)
+    expect summary.size == 7 and summary.all(it => it.total is not none)
+    expect summary[0].total == 253_200
+  })
+}
+
+test "a preview starts over if a question is asked while it runs" {
+  play(() => {
+    lock_both_months()
+    bob = joined("bob")
+    first = bob.send(Server.reports.preview(january, :full, Progress {}))
+    expect first.progress.verdicts == [true]
+
+    _ = take_report(bob, february, :summary)
+    expect bob.send(Server.reports.preview(january, :full, first.progress)).progress.verdicts
+      == [false]
   })
 }
 
@@ -235,6 +278,15 @@ test "a report that's cut short is unfinished, and carries on" {
   })
 }
 
+test "a question that's too hard to test stops a preview and a report, and isn't refused" {
+  set_time_limit(5m)
+  var db = tangled_desk(), tx = saved_state.fake_tx("ann", Moment.epoch(), Role.auditor.rank())
+  (ann, month) = (backend.fake_user("ann"), db.payrolls.all().keys()[0])
+  expect preview(ann, db, month, :summary, Progress {}) fails e and "{e}" == "{too_hard()}"
+  expect ask_next(edit db, edit tx, month, :summary) fails e and "{e}" == "{too_hard()}"
+  expect db.questions.size() == 300 and db.totals.size() == 0
+}
+
 test "whatever fails as a report is taken, taking it again ends with just its 17 questions" {
   set_time_limit(5m)
   play(() => {
@@ -248,5 +300,119 @@ test "whatever fails as a report is taken, taking it again ends with just its 17
     }))
 
     expect told(take_report(ann, january)) == january_report and history_size(ann) == 17
+  })
+}
+
+// Each auditor's verdicts are replayed on the model, in the order of their numbers.
+fn expect_right_verdicts(findings: [Finding], lists: Map<YearMonth, List<Worker>>) {
+  var given = List<Group>()
+  for Finding { part, total, .. } in findings.sorted_by(it => it.part.ruling?.number else 0) {
+    Selection { month, lines, grades } = part.ticks
+    members = lists[month].filter(it => lines.has(it.line) and grades.has(it.grade))
+    group = Set.of(members.map(it => Text(it.card)))
+    expect part.head_count == members.size
+    if model_finds_leak(given + [group]) {
+      expect total is none
+    } else {
+      expect total == members.sum(it => it.pay)
+      given.push(group)
+    }
+  }
+}
+
+test "two months' reports that are taken at once have the right verdicts for their order" {
+  set_time_limit(5m)
+  (lead, is_february_first) = (each(0, 1, 4, 9), each(false, true))
+  play(() => {
+    lock_both_months()
+    (ann, months) =
+      (joined("ann"), if is_february_first { [february, january] } else { [january, february] })
+    for _ in 0..lead { _ = ann.send(Server.reports.ask_next(months[0], :full)) }
+    reports = tasks.map_index(2, i => take_report(ann, months[i]))
+    expect (reports[0][0].total is none) != (reports[1][0].total is none)
+
+    findings = reports[0] + reports[1]
+    numbers = findings.map(it => it.part.ruling?.number else 0)
+    expect numbers.sorted() == List.filled_by(history_size(ann), i => i + 1)
+    expect_right_verdicts(findings, lists_of(january_workers(), february_workers()))
+  })
+}
+
+fn lists_of(first: List<Worker>, second: List<Worker>) -> Map<YearMonth, List<Worker>> {
+  var lists = Map<YearMonth, List<Worker>>()
+  (lists[january], lists[february]) = (first, second)
+  lists
+}
+
+// ## Against a plain model
+
+// The ticket's order, given the parts that were refused. "Line 10" comes after "Line 9" in the
+// grid.
+const model_lines: List<Line> = ["Line 2", "Line 9", "Line 10"]
+const model_grades: List<Grade> = [1, 4, 7]
+
+fn model_order(workers: [Worker], refusals: [Text]) -> List<Text> {
+  lines = model_lines.filter(line => workers.any(it => it.line == line))
+  grades = model_grades.filter(grade => workers.any(it => it.grade == grade))
+  var names: List<Text> = ["factory"]
+  for grade in grades { names.push("grade {grade}") }
+  for line in lines { names.push(line) }
+  for size in reverse 1..=workers.size {
+    for line in lines {
+      for grade in grades {
+        if workers.count(it => it.line == line and it.grade == grade) == size {
+          names.push("{line} {grade}")
+        }
+      }
+    }
+  }
+
+  for line in lines {
+    cells = grades.filter(grade => names.has("{line} {grade}"))
+    left = cells.filter(grade => refusals.has("{line} {grade}"))
+    if not refusals.has(line) and 0 < left.size < cells.size {
+      names.push("rest of {line} {left.map(it => "{it}").join("+")}")
+    }
+  }
+
+  names
+}
+
+// One of the nine cells.
+type Spot = Int where 0 <= it <= 8
+
+fn workers_at(spots: [Spot]) -> List<Worker> {
+  List.filled_by(spots.size, i => {
+    worker(
+      Card("W{i}"),
+      model_lines[spots[i] / 3],
+      model_grades[spots[i] % 3],
+      Pay(Taka(100) * (120 + i)),
+    )
+  })
+}
+
+test "in any factory, a report matches its preview and a plain model" (
+  spots: [Spot; 16],
+  moved_to: Spot,
+  newcomers: [Spot?; 2],
+) {
+  set_time_limit(5m)
+  later = [moved_to] + spots[1..] + newcomers.filter_map(it => it)
+  lists = lists_of(workers_at(spots), workers_at(later))
+  play(() => {
+    (ann, admin) = (joined("ann"), signed_in("admin"))
+    var all = List<Finding>()
+    for month, workers in lists {
+      lock_list(admin, month, workers)
+      previewed = preview_of(ann, month)
+      findings = take_report(ann, month)
+      expect previewed.map(part => (name_of(part), part.head_count, part.ruling?.is_given))
+        == findings.map(it => (name_of(it.part), it.part.head_count, some(it.total is not none)))
+      expect previewed.map(part => name_of(part)) == model_order(workers, refused(previewed))
+      all.append(findings)
+    }
+
+    expect_right_verdicts(all, lists)
   })
 }
