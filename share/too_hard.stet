@@ -6,3 +6,8 @@ pub fn too_hard() -> CallError {
     "The desk couldn't test this question against your earlier answers. Nothing was told or saved."
   )
 }
+
+// The statuses are for the server's limits on a request's memory and time.
+pub fn is_too_hard(error: CallError) -> Bool {
+  error.message == too_hard().message or error.status is some(413 | 422)
+}

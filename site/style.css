@@ -8,6 +8,9 @@
 .shell > header :is(nav a[aria-current], nav a:hover, button:hover) { background: #ffffff1f }
 .shell > header nav a[aria-current], .shell > header nav a[aria-current] svg { color: white }
 .short-form { max-width: 28rem }
+.one-row { display: grid; grid-template-columns: repeat(auto-fit, minmax(10rem, 1fr)); align-items: start; max-width: none }
+@media (min-width: 48rem) { .one-row > button { margin-top: 1.6rem } }
+.one-row > button { justify-self: stretch }
 .stats dd { font-size: clamp(1.05rem, 2.2vw, 1.75rem); white-space: nowrap }
 
 /* Signing in */
@@ -64,10 +67,6 @@ dialog.import { width: 44rem }
 .picker td.picked { background: var(--primary); color: var(--primary-foreground); font-weight: 600 }
 .picker td.alone.picked { box-shadow: inset 0 0 0 3px #f0b429 }
 
-/* Minimums */
-.new-minimum { display: grid; grid-template-columns: repeat(auto-fit, minmax(10rem, 1fr)); align-items: start; max-width: none }
-.new-minimum > button { margin-top: 1.6rem; justify-self: stretch }
-
 /* An answer or a refusal */
 .answer { --tone: light-dark(#17663a, #6fd39b); padding: 1.25rem; border-radius: var(--radius); background: color-mix(in srgb, var(--tone) 8%, var(--card)) }
 .answer.refused { --tone: light-dark(#a3261c, #ff9c91) }
@@ -80,3 +79,37 @@ dialog.import { width: 44rem }
 .recipe small { display: block; color: var(--muted-foreground) }
 .recipe .sign { font-weight: 700 }
 .recipe .result { padding-top: .5rem; border-top: 1px solid var(--foreground); color: var(--tone) }
+
+/* A report or its preview */
+.progress progress { width: 100% }
+b.short { color: var(--short) }
+.shortfalls b { text-align: end }
+.shortfalls :is(div, small) { white-space: normal }
+.report table { width: 100%; border-collapse: separate; border-spacing: 4px; font-variant-numeric: tabular-nums }
+.report :is(th, td) { border: 0; padding: .5rem .625rem; vertical-align: top; text-align: start }
+.report th[scope=row] { color: var(--foreground); font-size: .9375rem; font-weight: 600; white-space: normal; overflow-wrap: anywhere }
+.report .part { border-radius: var(--radius); background: var(--muted); font-weight: 400; white-space: normal }
+.report .part > * { display: block }
+.report .part.edge { background: color-mix(in srgb, var(--primary) 12%, var(--card)) }
+.report .part:has(.short) { background: var(--short-fill); box-shadow: inset 0 0 0 2px var(--short) }
+.report .part:has(.refused) { background: none; outline: 1px dashed var(--muted-foreground); outline-offset: -1px }
+.report :is(small, .unasked, .grades) { color: var(--muted-foreground); font-size: .8125rem }
+.report .given { color: light-dark(#17663a, #6fd39b) }
+.report .refused { font-weight: 600 }
+@media screen and (min-width: 48rem) {
+  .report { max-height: 85dvh; overflow: auto }
+  .report .part { width: 12rem; min-width: 8.5rem }
+  .report .part > .grades:not(.always) { display: none }
+  .report th { position: sticky; top: 0; background: var(--background) }
+  .report th[scope=row] { top: auto; left: 0; width: 8rem; min-width: 6rem }
+  .report thead th { z-index: 1 }
+}
+
+/* On a phone, a line's cells wrap under its name. */
+@media screen and (width < 48rem) {
+  .report :is(table, tbody, tfoot) { display: block }
+  .report :is(thead, .unasked) { display: none }
+  .report tr { display: grid; grid-template-columns: repeat(auto-fill, minmax(9rem, 1fr)); gap: 4px; margin-bottom: .75rem }
+  .report th[scope=row], .report.summary tbody .part { grid-column: 1 / -1 }
+  .report th[scope=row] { padding-inline: 0 }
+}

@@ -1,4 +1,5 @@
 // A month's report. Its parts are ordinary questions, so it's read back from the auditor's history.
+import fields
 import time { YearMonth }
 import server/backend { Tx, User }
 import ../share/dues { Standing }
@@ -107,6 +108,7 @@ export query read(user: User, db: State, month: YearMonth, kind: Kind) -> Report
 }
 
 pub data Taken { key month: YearMonth, kind: Kind, is_finished: Bool }
+pub Taken is fields.Fields
 
 // Gives the reports that the auditor has begun, with the latest month first.
 export query list(user: User, db: State) -> List<Taken> {

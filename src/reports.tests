@@ -1,8 +1,11 @@
 import calls { Seen }
+import csv
 import tasks
+import test_server
+import test_tabs { BrowserTab, css }
 import server/backend
 import server/saved_state
-import server/scenarios { TestClient, anonymous, kill, start, stored_rows }
+import server/scenarios { TestClient, anonymous, becomes_true, kill, start, stored_rows, wait }
 import ../share/report_plan { Scope }
 import ../share/wages { Card, Grade, Line, Pay, Worker }
 import ./account { joined, signed_in }
@@ -10,7 +13,7 @@ import ./desk { tangled_desk, ticks }
 import ./disclosure { Group }
 import ./elimination { model_finds_leak }
 import ./history { ask }
-import ./main { play }
+import ./main { play, rows }
 import ./minimums { enter_all, minimum }
 import ./months { new_clerk, seen_by }
 import ./roles { Role }
@@ -414,5 +417,196 @@ test "in any factory, a report matches its preview and a plain model" (
     }
 
     expect_right_verdicts(all, lists)
+  })
+}
+
+// ## Through the page
+
+fn open_preview(tab: BrowserTab, month: Str, kind: Str) {
+  tab.click("Reports")
+  tab.type(css("select[name=month]"), month)
+  tab.type(css("select[name=kind]"), kind)
+  tab.click("Preview")
+  expect becomes_true(10s, () => tab.has_text(css("main"), "would be given"))
+}
+
+fn go_on(tab: BrowserTab, button: Str = "Take the report") {
+  tab.click(button)
+  expect becomes_true(2m, () => tab.count(css("progress")) == 0)
+}
+
+// What the grid's nth line shows, from left to right. With 0, it's the totals along the bottom.
+fn grid_row(tab: BrowserTab, nth: Int) -> List<Text> {
+  row: Text = if nth == 0 { ".report tfoot tr" } else { ".report tbody tr:nth-child({nth})" }
+  List.filled_by(tab.count(css("{row} td")), i => {
+    tab.texts(css("{row} td:nth-of-type({i + 1}) > :not(.grades)")).join(" / ")
+  })
+}
+
+fn downloaded(tab: BrowserTab) -> List<Text> {
+  tab.click("Download")
+  csv.rows(tab.downloads().last()?.text() else "", ',')[1..].map(row => row.join("|"))
+}
+
+test "an auditor previews a full report with no amounts, and takes a summary instead"
+    with test_tabs {
+  play(() => {
+    lock_both_months()
+    tab = joined("ann").open_tab("/")
+    open_preview(tab, "January 2026", "Full report")
+    expect tab.is_visible("Of this report's 17 parts, 13 would be given and 4 refused.")
+    expect grid_row(tab, 1) == [
+      "1 worker / Would be refused",
+      "2 workers / Would be refused",
+      "3 workers / Would be given",
+      "3 workers / Would be given",
+      "6 workers / Would be given",
+    ]
+    expect ["240400", "240,400", "51200", "43500"].all(sum => not tab.received_text().contains(sum))
+    expect history_size(signed_in("admin")) == 0
+
+    tab.click("Don't go on")
+    expect tab.is_visible("You haven't taken a report yet.")
+    open_preview(tab, "January 2026", "Summary")
+    go_on(tab)
+    expect tab.texts(css(".report .sum")) == [
+      "80,500.00", "51,500.00", "108,400.00", "45,500.00", "81,700.00", "113,200.00", "240,400.00",
+    ]
+    expect tab.texts(css(".report tbody tr:nth-child(2) .unasked"))
+      == ["–", "2 workers", "2 workers"]
+    expect tab.count(css(".unfinished")) == 0 and history_size(signed_in("admin")) == 7
+  })
+}
+
+test "an auditor takes a full report, reads its shortfalls, and reopens and downloads it"
+    with test_tabs {
+  play(() => {
+    lock_both_months()
+    ann = joined("ann")
+    enter_all(ann, [minimum(3, 13_550), minimum(4, 12_500)])
+    tab = ann.open_tab("/")
+    open_preview(tab, "January 2026", "Full report")
+    go_on(tab)
+    expect tab.texts(css(".shortfalls li small")) == [
+      "4 workers, paid Tk 51,500.00 of Tk 52,100.00 due",
+      "2 workers, paid Tk 26,500.00 of Tk 27,100.00 due",
+      "3 workers, paid Tk 37,000.00 of Tk 37,500.00 due",
+    ]
+    expect tab.texts(css(".shortfalls b"))
+      == ["Short by Tk 600.00", "Short by Tk 600.00", "Short by Tk 500.00"]
+    expect tab.has_text(css(".shortfalls li:nth-child(2)"), "Packing, grade 3")
+    expect tab.has_text(
+      css(".unjudged"),
+      "6 totals aren't judged, since you have no minimum for grade 2",
+    )
+    expect tab.is_visible("A group that reaches its due may still have underpaid workers.")
+
+    expect tab.texts(css(".report thead th"))
+      == ["Line", "Grade 2", "Grade 3", "Grade 4", "Rest", "All grades"]
+    expect grid_row(tab, 1) == [
+      "1 worker / Refused",
+      "2 workers / Refused",
+      "3 workers / 37,000.00 / Average 12,333.33 / Due 37,500.00 / Short by 500.00",
+      "3 workers / 43,500.00 / Average 14,500.00 / Not judged: no minimum for grade 2",
+      "6 workers / 80,500.00 / Average 13,416.67 / Not judged: no minimum for grade 2",
+    ]
+    expect grid_row(tab, 2)[2] == "2 workers / 25,000.00 / Average 12,500.00 / Due 25,000.00"
+    expect grid_row(tab, 0)[2] == "9 workers / 113,200.00 / Average 12,577.78 / Due 112,500.00"
+
+    tab.click("Refused: Cutting, grade 3")
+    expect tab.is_visible("Question 10 was refused")
+    expect tab.texts(css(".recipe b")).sorted()
+      == ["Question 10", "Question 5", "Question 9", "one worker's pay"]
+
+    kill()
+    start([])
+    later = ann.open_tab("/reports")
+    expect rows(later) == ["January 2026 | Full report | Finished"]
+    later.click(css("a", text: "January 2026"))
+    sheet = downloaded(later)
+    expect sheet.size == 17 and history_size(ann) == 17
+    expect [0, 5, 9, 11, 15].map(i => sheet[i]) == [
+      "1|January 2026|All lines|All grades|18|Answered|240400.00|13355.56|No minimum for grade 2|",
+      "6|January 2026|Packing|All grades|4|Answered|51500.00|12875.00|52100.00|600.00",
+      "10|January 2026|Cutting|Grade 3|2|Refused||||",
+      "12|January 2026|Packing|Grade 4|2|Answered|25000.00|12500.00|25000.00|",
+      "16|January 2026|Cutting|Grades 2, 3|3|Answered|43500.00|14500.00|No minimum for grade 2|",
+    ]
+  })
+}
+
+test "a report lists its largest shortfall first, and fits a phone" with test_tabs {
+  play(() => {
+    lock_both_months()
+    ann = joined("ann")
+    enter_all(ann, [minimum(3, 13_550), minimum(4, 13_000, february)])
+    for month in [january, february] { _ = take_report(ann, month) }
+    tab = ann.open_tab("/reports/2026-02/full")
+    expect tab.texts(css(".shortfalls b"))
+      == ["Short by Tk 2,000.00", "Short by Tk 800.00", "Short by Tk 600.00"]
+
+    tab.resize(360, 740)
+    expect not tab.overflows_horizontally(css("html"))
+      and not tab.overflows_horizontally(css(".report"))
+  })
+}
+
+test "a preview that's cut short has to be finished before the report is taken" with test_tabs {
+  play(() => {
+    lock_both_months()
+    tab = joined("ann").open_tab("/reports")
+    tab.set_network(:lost_request(test_server.every_time), only: "/_calls/reports/preview")
+    tab.click("Preview")
+    wait(1m)
+    expect tab.has_text(css(".preview"), "This preview is unfinished.")
+    expect tab.is_disabled("Take the report")
+
+    tab.set_network(:ok)
+    tab.click("Finish the preview")
+    expect becomes_true(10s, () => tab.is_enabled("Take the report"))
+  })
+}
+
+test "a report whose reply is lost ends with just its 17 questions" with test_tabs {
+  play(() => {
+    lock_both_months()
+    ann = joined("ann")
+    tab = ann.open_tab("/")
+    open_preview(tab, "January 2026", "Full report")
+    tab.set_network(:lost_reply(2), only: "/_calls/reports/ask_next")
+    go_on(tab)
+    expect tab.count(css(".unfinished")) == 0
+    expect told(findings_of(ann, january)) == january_report and history_size(ann) == 17
+  })
+}
+
+test "an unfinished report says so, shows no untested part as refused, and carries on"
+    with test_tabs {
+  play(() => {
+    lock_both_months()
+    ann = joined("ann")
+    for _ in 0..9 { _ = ann.send(Server.reports.ask_next(january, :full)) }
+    tab = ann.open_tab("/reports")
+    expect rows(tab) == ["January 2026 | Full report | Unfinished"]
+    tab.click(css("a", text: "January 2026"))
+    expect tab.is_visible("This report is unfinished. Whatever you were told is in your history.")
+    expect grid_row(tab, 1)[..2] == ["1 worker / Not asked yet", "2 workers / Not asked yet"]
+    expect downloaded(tab)[9] == "|January 2026|Cutting|Grade 3|2|Not asked||||"
+
+    kill()
+    tab.click("Carry on")
+    expect tab.is_visible("Asking: 9 of 15 parts")
+    wait(2m)
+    start([])
+    wait(1m)
+    expect tab.has_text(css(".unfinished"), "This report is unfinished.")
+    expect tab.count(css(".report .refused")) == 0
+
+    tab.click("Preview what's left")
+    expect becomes_true(10s, () => tab.has_text(css("main"), "13 would be given and 4 refused"))
+    expect grid_row(tab, 1)[2] == "3 workers / Would be given / Asked before, as No. 9"
+    go_on(tab)
+    expect tab.count(css(".unfinished")) == 0 and tab.count(css(".report .refused")) == 4
+    expect told(findings_of(ann, january)) == january_report and history_size(ann) == 17
   })
 }

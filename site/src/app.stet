@@ -11,6 +11,7 @@ import ./minimums_screen
 import ./month_screen
 import ./months_screen
 import ./people_screen
+import ./report_screen
 import ./reset_screens
 import ./sign_in { SignInForm }
 

@@ -5,7 +5,7 @@ import time { YearMonth }
 import ../../share/calendar { month_name }
 import ../../share/headcount { Headcount }
 import ../../share/selection { Selection }
-import ../../share/too_hard { too_hard }
+import ../../share/too_hard { is_too_hard, too_hard }
 import ../../share/wages { Grade, Line }
 import ../../src/account
 import ../../src/desk { Receipt }
@@ -70,8 +70,7 @@ view QuestionForm(auditor_id: Text, month: YearMonth, headcount: Headcount) {
   fn ask() {
     @latest = none
     @latest = await Server.desk.ask(@ticked) catch error {
-      // These are the server's limits on a request's memory and time.
-      fail if error.status is some(413 | 422) { too_hard() } else { error }
+      fail if is_too_hard(error) { too_hard() } else { error }
     }
   }
 

@@ -20,7 +20,7 @@ StoppedServer is Server {
   }
 }
 
-fn json_reply(status: Int, body: Text) -> TestResponse {
+pub fn json_reply(status: Int, body: Text) -> TestResponse {
   TestResponse { status, body, headers: [("content-type", "application/json")] }
 }
 

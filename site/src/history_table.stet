@@ -125,7 +125,10 @@ fn download(rows: [Row], has_emails: Bool) {
     sheet.write_row(cells)
   }
 
-  // Without the mark at the start, Excel would garble Bangla names.
-  text = "\u{feff}{sheet.take_text()}"
-  Files.download(Files.from_bytes("wage-questions.csv", "text/csv", text))
+  save_sheet("wage-questions.csv", sheet.take_text())
+}
+
+// Without the mark at the start, Excel would garble Bangla names.
+pub fn save_sheet(name: Str, text: Str) {
+  Files.download(Files.from_bytes(name, "text/csv", "\u{feff}{text}"))
 }

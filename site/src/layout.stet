@@ -50,6 +50,9 @@ pub view Shell(children: view()) in Layout {
       <nav>
         if @me.role is :auditor {
           <a href="/ask" aria-current={current_if("ask")}><Icon name={icons.sigma}/>"Ask"</a>
+          <a href="/reports" aria-current={current_if("reports")}>
+            <Icon name={icons.sheet}/>"Reports"
+          </a>
           <a href="/minimums" aria-current={current_if("minimums")}>
             <Icon name={icons.ruler}/>"Minimums"
           </a>

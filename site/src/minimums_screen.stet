@@ -37,7 +37,7 @@ view MinimumForm() {
   }
 
   <form
-    class="card new-minimum"
+    class="card one-row"
     aria-label="Enter a minimum"
     data-never-store=""
     on.submit={enter(form)}
@@ -58,7 +58,7 @@ view MinimumForm() {
 
 view MinimumTable(entered: List<Minimum>) {
   live columns = [
-    column("grade", "Grade"),
+    column("grade", "Grade", width: 96),
     column("first_month", "From"),
     column("amount", "Minimum (Tk)"),
     data_table.actions_column("Actions", width: 64),

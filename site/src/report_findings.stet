@@ -1,0 +1,178 @@
+// What a report found, set against the auditor's minimums.
+import csv
+import icons { Icon }
+import time { YearMonth }
+import widgets/dialog
+import ../../share/calendar { month_name }
+import ../../share/report_plan { Kind, Part }
+import ../../share/wages { Grade, Taka }
+import ../../src/account
+import ../../src/reports { Finding, Report }
+import ./answer { LiveAnswer, grade_names }
+import ./figures { amount, average, taka }
+import ./history_table { save_sheet }
+import ./report_grid { ReportGrid, grades_of, lines_of }
+
+pub view ReportFindings(month: YearMonth, kind: Kind, report: Report) {
+  var opened: Int? = none
+
+  <section class="stack">
+    <h2>"Short of your minimums"</h2>
+    <ShortParts findings={report.findings}/>
+  </section>
+  <section class="stack">
+    <header>
+      <hgroup><h2>"Every part"</h2><p>"Amounts are in taka."</p></hgroup>
+      <button on.click={download(month, kind, report.findings)}>
+        <Icon name={icons.download}/>"Download"
+      </button>
+    </header>
+    <ReportGrid counts={report.counts} parts={report.findings.map(it => it.part)}>
+      view outcome(at) {
+        if report.findings.get(at) is some(finding) {
+          <Outcome finding={finding} on.open={@opened = value}/>
+        }
+      }
+    </ReportGrid>
+    if report.findings.any(it => it.part.scope is :rest(_, _)) {
+      <p class="muted">"A line's rest is the grades of its refused cells, together."</p>
+    }
+  </section>
+  if @opened is some(number) {
+    <RefusalDialog number={number} on.close={@opened = none}/>
+  }
+}
+
+view ShortParts(findings: List<Finding>) {
+  // The sort is stable, so ties stay in asking order.
+  live short = findings.filter(it => shortfall(it) > 0).sorted_by(it => -shortfall(it))
+  live judged = findings.count(it => it.standing?.due() is not none)
+  live unjudged = findings.filter(it => it.standing is some(:unjudged(_)))
+
+  if not @short.is_empty() {
+    <ol class="list shortfalls">
+      for finding in @short key name_of(finding.part) {
+        if finding.standing is some(:short(due, missing)) {
+          <li>
+            <div>
+              {name_of(finding.part)}
+              <small>
+                "{finding.part.head_count.with_noun("worker", "workers")}, paid {taka(due - missing)} of {taka(due)} due"
+              </small>
+            </div>
+            <b class="short">"Short by {taka(missing)}"</b>
+          </li>
+        }
+      }
+    </ol>
+  } else if @judged > 0 {
+    <p>"No part that was judged is short."</p>
+  }
+  if not @unjudged.is_empty() {
+    <p class="alert unjudged">
+      <span>
+        "{@unjudged.size.with_noun("total isn't", "totals aren't")} judged, since you have no minimum for {grade_names(without_minimum(findings))} in this month. "
+        <a href="/minimums">"Enter minimums"</a>
+      </span>
+    </p>
+  }
+  <p class="muted">"A group that reaches its due may still have underpaid workers."</p>
+}
+
+fn shortfall(finding: Finding) -> Taka { finding.standing?.shortfall() else 0 }
+
+fn without_minimum(findings: [Finding]) -> List<Grade> {
+  var missing = Set<Grade>()
+  for finding in findings {
+    if finding.standing is some(:unjudged(grades)) {
+      for grade in grades { missing.add(grade) }
+    }
+  }
+
+  missing.keys().sorted()
+}
+
+fn name_of(part: Part) -> Text {
+  match part.scope {
+    :factory => "The factory"
+    :grade(grade) => "Grade {grade}"
+    :line(line) => line
+    :cell(line, grade) => "{line}, grade {grade}"
+    :rest(line, grades) => "The rest of {line} ({grade_names(grades)})"
+  }
+}
+
+view Outcome(finding: Finding, on.open: Int) {
+  if finding.total is some(total) {
+    <b class="sum">{amount(total)}</b>
+    <small>"Average {amount(average(total, finding.part.head_count))}"</small>
+    standing = finding.standing else return
+    match standing {
+      :unjudged(grades) => <small>"Not judged: no minimum for {grade_names(grades)}"</small>
+      :reached(due) => <small>"Due {amount(due)}"</small>
+      :short(due, missing) => {
+        <small>"Due {amount(due)}"</small>
+        <b class="short">"Short by {amount(missing)}"</b>
+      }
+    }
+  } else if finding.part.ruling?.number is some(number) {
+    <button
+      class="link refused"
+      aria-label="Refused: {name_of(finding.part)}"
+      on.click={on.open(number)}
+    >
+      "Refused"
+    </button>
+  } else {
+    <span class="muted">"Not asked yet"</span>
+  }
+}
+
+view RefusalDialog(number: Int, on.close) {
+  live me = Server.account.me()
+
+  <dialog.Dialog aria-label="Question {number}" on.close={on.close()}>
+    <div class="stack">
+      if @me is some(me) { <LiveAnswer auditor_id={me.id} number={number}/> }
+      <button class="end" on.click={on.close()}>"Close"</button>
+    </div>
+  </dialog.Dialog>
+}
+
+fn download(month: YearMonth, kind: Kind, findings: [Finding]) {
+  var sheet = csv.Writer.for_people(',', [:general, :general, :words])
+  sheet.write_row([
+    "Question", "Month", "Lines", "Grades", "Workers", "Verdict", "Total (Tk)", "Average (Tk)",
+    "Due (Tk)", "Shortfall (Tk)",
+  ])
+
+  for Finding { part, total, standing } in findings {
+    cells: List<Text> = [
+      part.ruling?.number.map(number => "{number}") else "",
+      month_name(month),
+      lines_of(part),
+      grades_of(part),
+      "{part.head_count}",
+      if total is not none {
+        "Answered"
+      } else if part.ruling is none {
+        "Not asked"
+      } else {
+        "Refused"
+      },
+      plain(total),
+      plain(total.map(sum => average(sum, part.head_count))),
+      if standing is some(:unjudged(grades)) {
+        "No minimum for {grade_names(grades)}"
+      } else {
+        plain(standing?.due())
+      },
+      plain(standing?.shortfall()),
+    ]
+    sheet.write_row(cells)
+  }
+
+  save_sheet("wage-report-{month}-{kind.name}.csv", sheet.take_text())
+}
+
+fn plain(value: Taka?) -> Text { value.map(it => "{it}") else "" }
