@@ -1,6 +1,6 @@
 #!/bin/sh
-# Measures the limits in README.md: two ordinary audits of three years, and then two tangled ones.
-# It takes about half an hour, so the gate doesn't run it.
+# Measures the limits in README.md: three years of monthly reports, two ordinary audits of three
+# years, and then two tangled ones. It takes about an hour, so the gate doesn't run it.
 set -e
 cd "$(dirname "$0")/.."
 project=$PWD
@@ -13,6 +13,7 @@ export URL="http://127.0.0.1:$PORT"
 # Each gets a new data folder.
 run() { cd "$(mktemp -d "$folder/XXXXXX")" && "$@"; }
 
+run "$project/slow/monthly_reports.py" 5000 40
 run "$project/slow/ordinary_audit.py" 1200 20
 run "$project/slow/ordinary_audit.py" 5000 40
 run "$project/slow/tangled_audit.py" 1200 20 36

@@ -1,9 +1,9 @@
 #!/usr/bin/env python3
 """Runs the built server on a factory of 5,000 workers, over three months that span a new year.
 
-An auditor sends questions four at a time. Each total is compared with the wage sheets, and each
-refusal's explanation is followed, to see that it does leave one worker. Then all the totals that
-were given are put together, to see that they don't.
+An auditor sends questions four at a time, and then previews and takes a full report. Each total is
+compared with the wage sheets, and each refusal's explanation is followed, to see that it does leave
+one worker. Then all the totals that were given are put together, to see that they don't.
 
 To measure it by hand, pass the number of questions. Add "tangled" for random ticks, or "year" for
 twelve months.
@@ -121,6 +121,29 @@ def group_of(sheets, ticked):
     }
 
 
+def preview(auditor, month):
+    """Returns the parts of a full report's preview, calling the server as the page does."""
+    so_far = {"history_size": 0, "verdicts": []}
+    while True:
+        reply = auditor.call("reports/preview", month=month, kind="full", so_far=so_far)
+        if all(part.get("ruling") for part in reply["parts"]):
+            return reply["parts"]
+        so_far = reply["progress"]
+
+
+def take_report(auditor, month):
+    """Returns a full report's findings. Like the page, it reads them again after each question."""
+    while True:
+        has_asked = auditor.call("reports/ask_next", month=month, kind="full")
+        report = auditor.call("reports/read", month=month, kind="full")
+        if not has_asked:
+            return report["findings"]
+
+
+def verdicts(parts):
+    return [(part["ticks"], part["ruling"]["is_given"]) for part in parts]
+
+
 def check(auditor, groups):
     """Returns the groups whose totals were given."""
     auditor_id = auditor.call("account/me")["id"]
@@ -141,6 +164,30 @@ def check(auditor, groups):
         assert sum(times != 0 for times in counted.values()) == 1, details
         assert details["entry"].get("total") is None, details
     return list(answered.values())
+
+
+def check_report(auditor, sheets, month):
+    """Returns each part's group, by its question's number."""
+    minimums = {grade: 17_000 + 100 * grade for grade in GRADES}
+    for grade, amount in minimums.items():
+        minimum = {"grade": grade, "first_month": MONTHS[0], "amount": amount}
+        auditor.call("minimums/enter", minimum=minimum)
+
+    previewed, findings = preview(auditor, month), take_report(auditor, month)
+    assert verdicts(previewed) == verdicts(finding["part"] for finding in findings)
+    groups = {}
+    for finding in findings:
+        ruling, standing = finding["part"]["ruling"], finding.get("standing")
+        group = groups[ruling["number"]] = group_of(sheets, finding["part"]["ticks"])
+        total, due = sum(group.values()), sum(minimums[sheets[month][card].grade] for card in group)
+        if not ruling["is_given"]:
+            assert finding.get("total") is None and standing is None, finding
+        elif total < due:
+            assert finding["total"] == total, finding
+            assert standing == {"short": [due, due - total]}, finding
+        else:
+            assert finding["total"] == total and standing == {"reached": due}, finding
+    return groups
 
 
 def exposed_by(groups):
@@ -209,6 +256,8 @@ def audit(question_count, is_tangled):
         slowest = max(slowest, time.monotonic() - started)
 
     groups = {it["number"]: group_of(sheets, ticked) for it, ticked in zip(receipts, questions)}
+    if not is_tangled:
+        groups |= check_report(auditor, sheets, MONTHS[-1])
     assert sorted(groups) == list(range(1, len(groups) + 1))
     answered = check(auditor, groups)
     exposed = exposed_by(answered)

@@ -1,0 +1,72 @@
+#!/usr/bin/env python3
+"""Takes three years of monthly full reports from the built server, and times the last.
+
+Pass the numbers of workers and lines. The last month's preview and report each have two minutes,
+and have to agree. A clerk edits an open list meanwhile, and each save has five seconds.
+"""
+import concurrent.futures
+import random
+import threading
+import time
+
+from ordinary_audit import MONTHS, WORKER_COUNT, make_sheets
+from large_factory import check, group_of, invite_auditor, lock, preview, take_report
+from large_factory import running_server, sign_in, verdicts, wait_for
+
+
+def keep_editing(clerk, month, is_over):
+    """Returns how long the slowest save took."""
+    worker, slowest = clerk.call("workers/list", month=month)[0], 0
+    while not is_over.wait(0.5):
+        started = time.monotonic()
+        clerk.call("workers/remove", month=month, seen=worker)
+        removed = time.monotonic()
+        clerk.call("workers/add", month=month, typed=worker)
+        slowest = max(slowest, removed - started, time.monotonic() - removed)
+    return slowest
+
+
+def timed(work):
+    started = time.monotonic()
+    return work(), time.monotonic() - started
+
+
+def time_last_report(admin, auditor, month, open_month):
+    admin.call("months/start", month=open_month, copy_of=month)
+    is_over = threading.Event()
+    with concurrent.futures.ThreadPoolExecutor(1) as pool:
+        editing = pool.submit(keep_editing, admin, open_month, is_over)
+        try:
+            previewed, preview_time = timed(lambda: preview(auditor, month))
+            findings, report_time = timed(lambda: take_report(auditor, month))
+        finally:
+            is_over.set()
+
+    print(f"The preview took {preview_time:.0f} s, and the report {report_time:.0f} s.")
+    print(f"The clerk's slowest save took {editing.result():.2f} s.")
+    assert verdicts(previewed) == verdicts(finding["part"] for finding in findings)
+    assert preview_time < 120 and report_time < 120 and editing.result() < 5
+    return findings
+
+
+def audit():
+    sheets = make_sheets(random.Random(1))
+    admin = wait_for(lambda: sign_in("admin@example.com"))
+    auditor = invite_auditor(admin)
+    parts = []
+    for month in MONTHS[:36]:
+        lock(admin, month, sheets[month])
+        if month == MONTHS[35]:
+            findings = time_last_report(admin, auditor, month, open_month=MONTHS[36])
+        else:
+            findings = take_report(auditor, month)
+        parts += [finding["part"] for finding in findings]
+        print(f"{WORKER_COUNT} workers, {month}: {len(findings)} parts.")
+
+    groups = {part["ruling"]["number"]: group_of(sheets, part["ticks"]) for part in parts}
+    print(f"Of {len(groups)} questions, {len(groups) - len(check(auditor, groups))} were refused.")
+
+
+if __name__ == "__main__":
+    with running_server():
+        audit()
