@@ -43,6 +43,8 @@ pub fn Plan.next(self, rulings: Rulings) -> Selection? {
 
 // Gives them in asking order. There are no rests until all the others have a ruling.
 pub fn Plan.parts(self, rulings: Rulings) -> List<Part> {
+  claim every part in result { part.ruling == rulings.get(part.ticks) }
+
   rests = if @fixed.all(part => rulings.has(part.ticks)) { @rests(rulings) } else { [] }
   (@fixed + rests).map(part => Part { ..part, ruling: rulings.get(part.ticks) })
 }

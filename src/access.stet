@@ -101,6 +101,8 @@ fn has_no_payslip() -> never {
 
 // Gives the user's own, by grade and then by month. Not even staff can open anyone else's.
 pub fn minimums(db: State, user: User) -> List<Minimum> {
+  claim promises.are_minimums_of(db, user.id, result)
+
   db.minimums.all().under(user.id).to_list().map(((key, stored)) => Minimum {
     grade: key.1,
     first_month: key.2,

@@ -6,7 +6,7 @@ import big { Integer }
 import time { YearMonth }
 import server/private_rows
 import ../share/selection { Selection }
-import ../share/wages { Card, Taka }
+import ../share/wages { Card, Grade, Minimum, Pay, Taka }
 import ./state { Marks, Payslips, Places, Questions, State }
 
 // ## Who is in a group
@@ -124,6 +124,26 @@ pub spec fn is_total(places: Places, payslips: Payslips, asked: Selection, total
     is_group(places, asked, group)
       and total.units == group.keys().sum(card => paisa_paid(payslips, asked.month, card))
   }
+}
+
+// ## What's due
+
+// These are all of the auditor's minimums, and nobody else's.
+pub spec fn are_minimums_of(db: State, auditor_id: Text, minimums: [Minimum]) -> Bool {
+  (every it in minimums {
+    minimum_saved(db, auditor_id, it.grade, it.first_month) == it.amount
+  })
+    and every grade: Grade {
+      every month: YearMonth {
+        db.minimums.row((auditor_id, grade, month)) is none
+          or any it in minimums { it.grade == grade and it.first_month == month }
+      }
+    }
+}
+
+spec fn minimum_saved(db: State, auditor_id: Text, grade: Grade, month: YearMonth) -> Pay? {
+  stored = try db.minimums.row((auditor_id, grade, month))
+  stored.read(private_rows.read_as(auditor_id))
 }
 
 // ## All that's saved

@@ -2,6 +2,7 @@
 import fields
 import time { YearMonth }
 import server/backend { Tx, User }
+import server/private_rows
 import ../share/dues { Standing }
 import ../share/headcount { Headcount }
 import ../share/report_plan { Kind, Part, Plan, Ruling, Rulings }
@@ -11,6 +12,7 @@ import ../share/wages { Taka }
 import ./access
 import ./desk
 import ./judging
+import ./promises
 import ./state { Marks, Places, Questions, State }
 
 // How far a preview has got. Nothing is saved, so the page passes this back. It has the verdict on
@@ -77,12 +79,27 @@ fn preview_next(
 // Asks the report's next question, or returns false if none is left. Each is a transaction of its
 // own, so other saves only wait for one, and a report that's cut short carries on where it stopped.
 export mutation ask_next(edit db: State, edit tx: Tx, month: YearMonth, kind: Kind) -> Bool {
+  // It asks just what `next_ticks` gives, which privacy.stet proves that no amount changes.
+  claim before desk.ask(ticked: asked) {
+    last next_ticks(_, (old tx).user_id, month, kind) returned some(asked)
+  }
+
+  claim after next_ticks returned some(chosen) { desk.ask(ticked: chosen) called }
+  claim desk.ask.calls.size <= 1
+  claim never uses private_rows.read_as except [desk.ask]
+
   access.check_is_auditor(tx.role)
-  plan = Plan(month, access.headcount(db, month), kind)
+  next = next_ticks(db, tx.user_id, month, kind)
+  if next is some(ticks) and desk.ask(edit db, edit tx, ticks).is_repeat {
+    panic("those ticks weren't in the history")
+  }
+
   if not has_begun(db, tx.user_id, month, kind) { db.reports.put((tx.user_id, month), kind) }
-  ticks = plan.next(rulings_of(db.questions, tx.user_id)) else return false
-  if desk.ask(edit db, edit tx, ticks).is_repeat { panic("those ticks weren't in the history") }
-  true
+  next is not none
+}
+
+pub fn next_ticks(db: State, auditor_id: Str, month: YearMonth, kind: Kind) -> Selection? {
+  Plan(month, access.headcount(db, month), kind).next(rulings_of(db.questions, auditor_id))
 }
 
 pub data Report { counts: Headcount, findings: List<Finding> }
@@ -92,6 +109,10 @@ pub data Finding { part: Part, total: Taka? = none, standing: Standing? = none }
 
 // Gives the auditor's own report as far as it has got, or none if they haven't begun it.
 export query read(user: User, db: State, month: YearMonth, kind: Kind) -> Report? {
+  claim if succeeds and result is some(report) and promises.are_kept(db) {
+    every finding in report.findings { is_true_finding(db, user.id, finding) }
+  }
+
   access.check_is_auditor(user.role)
   counts = access.headcount(db, month)
   if not has_begun(db, user.id, month, kind) { return none }
@@ -105,6 +126,13 @@ export query read(user: User, db: State, month: YearMonth, kind: Kind) -> Report
   })
 
   Report { counts, findings }
+}
+
+// A total is one from the auditor's own history, and is the pay of that part's workers.
+spec fn is_true_finding(db: State, auditor_id: Text, finding: Finding) -> Bool {
+  total = finding.total else return finding.standing is none
+  promises.was_told(db.questions, auditor_id, finding.part.ticks)
+    and promises.is_total(db.places, db.payslips, finding.part.ticks, total)
 }
 
 pub data Taken { key month: YearMonth, kind: Kind, is_finished: Bool }
@@ -127,8 +155,12 @@ fn has_begun(db: State, auditor_id: Str, month: YearMonth, kind: Kind) -> Bool {
 }
 
 fn rulings_of(questions: Questions, auditor_id: Str) -> Rulings {
+  claim every ticks, ruling in result { is_saved_as(questions, auditor_id, ticks, ruling) }
+
   var rulings = Rulings()
   for row in questions.all().under(auditor_id) {
+    invariant every ticks, ruling in rulings { is_saved_as(questions, auditor_id, ticks, ruling) }
+
     question = row.value()
     rulings[question.selection] = Ruling {
       is_given: question.verdict is :answered,
@@ -137,4 +169,16 @@ fn rulings_of(questions: Questions, auditor_id: Str) -> Rulings {
   }
 
   rulings
+}
+
+spec fn is_saved_as(
+  questions: Questions,
+  auditor_id: Text,
+  ticks: Selection,
+  ruling: Ruling,
+) -> Bool {
+  ruling.number is some(number)
+    and questions.row((auditor_id, number)) is some(question)
+    and question.selection == ticks
+    and ruling.is_given == (question.verdict is :answered)
 }
