@@ -93,10 +93,12 @@ Reports and minimums:
 - The page takes a report one question at a time, so leaving it cuts the report short. An unfinished
   report has no rests until every part before them has been asked.
 - A preview starts over if the auditor's history grows while it runs. Staff aren't told of previews.
+  The page only offers to go on once one has finished, or has met a question that's too hard.
 - A minimum has a grade, a first month, which may be in the future, and an amount within pay's limits.
   It holds until that grade's next one starts. Entering the same grade and month again replaces it.
 - A given total's due is the sum of its workers' current minimums for its month. It's short if it's
   under that, and isn't judged if any of its workers' grades has no minimum. A ticked grade that has
   nobody in the group needs none. A refused part has no due.
 - A report lists its short parts first, largest shortfall first, with ties in asking order. Its
-  download is in asking order, and only a short part has a shortfall there.
+  download is in asking order. Only a short part has a shortfall there, and one that isn't judged
+  names the grades that lack a minimum in place of its due.

@@ -1,6 +1,6 @@
 # Wage Totals for Auditors
 
-A payroll question desk for a garment factory. A clerk enters or imports a month's workers, and locks the list. Outside auditors tick lines and grades to ask for a group's total pay. The desk refuses any total that, with that auditor's earlier answers from any month, would give away one worker's pay, and shows them the sum that it stopped. Both sides see the history.
+A payroll question desk for a garment factory. A clerk enters or imports a month's workers, and locks the list. Outside auditors tick lines and grades to ask for a group's total pay. The desk refuses any total that, with that auditor's earlier answers from any month, would give away one worker's pay, and shows them the sum that it stopped. Both sides see the history. An auditor can also take a month's report, which asks for every line and grade and sets each total against their own figures for the minimum wage.
 
     ADMIN_EMAIL=you@example.com ADMIN_PASSWORD=… stet run --watch    # http://127.0.0.1:8081
     stet test
@@ -8,6 +8,11 @@ A payroll question desk for a garment factory. A clerk enters or imports a month
 Both need Node 22.15 or later. Sign in as the admin, load the sample factory, and lock a month. Then invite an auditor from People. Until mail is set up, their link is printed in the terminal. As the auditor, ask for Cutting, and then for Cutting without grade 1.
 
 NOTES.md has the rules, and what the desk doesn't protect against.
+
+## Reports and minimums
+Under Minimums, an auditor enters each grade's minimum and the month that it starts. Under Reports, they choose a locked month, see which parts would be given or refused, and then take the report. Its parts are ordinary questions, so a report can rule out later ones, including another month's. Keep the page open while it runs. If it's cut short, open it again and carry on.
+
+share/report_plan.stet says what a report asks, src/reports.stet previews, takes and reads it, and share/dues.stet works out what's due.
 
 ## Changed cards
 Before you lock a list, open "Joined and left", and mark each card that was reissued or mistyped as the worker that it belongs to. Later sheets need no marking. **A changed card that nobody marks still counts as a newcomer,** and two months' totals can then give away a real newcomer's pay. It can't be marked once it's on a locked list.
@@ -32,14 +37,19 @@ Proved, for every change that any route can make:
 - Only a clerk or an admin changes a list or a mark. Nobody changes, unlocks or deletes a locked list, or changes or removes a question or a total.
 - A list is never saved already locked, and keeps its version as it's locked.
 - A question is only saved for an auditor, in their own name, about a locked list.
+- Nobody changes another's minimums, or their list of reports.
 
 Proved, of the routes that there are:
 - If an auditor ticks anyone on a locked list, their history then has a question about just those workers, unless the elimination gives up. A new one is refused only if its total would complete such a combination.
-- Asking gets the same reply, verdict and explanation, whatever the saved pay and the earlier totals are. Adding up a group's pay can't fail or panic, however large or small it is.
+- Asking gets the same reply, verdict and explanation, whatever the saved pay, the earlier totals and the minimums are. Adding up a group's pay can't fail or panic, however large or small it is.
+- Whatever the pay, the totals and the minimums are, a preview is the same, and a report chooses the same next question, which it asks in the ordinary way.
+- Each total in a report is one from that auditor's history, and is the pay of the workers that its part ticks. A part with no total has no due, and isn't called short.
+- The minimums that are looked up for an auditor are all of theirs, and nobody else's.
+- Given a total, head counts and minimums, the due is the sum of each grade's head count times its latest minimum that has started. The total is short just if it's under that, by the difference, and goes unjudged just if a grade that has workers in it has no minimum. That each report and answer passes in the right figures is only tested.
 - The history has all of an auditor's questions and nobody else's, and staff get everyone's. Each answer in it comes with its true total, and no refusal has one.
-- The months, the head counts and the history stay the same whatever the payslips say, so they only show pay through saved totals. Auditors are offered just the locked months.
+- The months, the head counts, the history, the minimums and the reports, with their dues and shortfalls, stay the same whatever the payslips say, so they only show pay through saved totals. Auditors are offered just the locked months.
 - Locking locks just the list that the clerk chose, and only at the version that they saw.
-- Only three functions, in src/access.stet, can open a saved payslip or total. The one that adds up pay is only used to save an answer, and to check it.
+- Only four functions, in src/access.stet, can open a saved payslip, total or minimum. The one that adds up pay is only used to save an answer, and to check it.
 
 Where those proofs stop:
 - They take Stet's word that sign-in finds the right person, and that the store keeps its rows and runs one change at a time.
@@ -47,7 +57,7 @@ Where those proofs stop:
 - They're about calls that finish. A request can still panic or run out of time, and then nothing is told or saved. They say nothing of how long a reply takes.
 - A card and those marked as the same stand for one worker, with the same pay in every month. So a total may be refused though pay has changed.
 - They're about one worker's exact pay. A small group's total is still an upper limit on each one's, and a total of just the minimum wage times the head count shows everyone's.
-- Code can compare a saved payslip or total with an exact guess, without opening it. That no route does is only proved of payslips, for the auditor's routes above.
+- Code can compare a saved payslip, total or minimum with an exact guess, without opening it. That no route does is only proved of payslips, for the auditor's routes above. Any code can also see a minimum's grade and month.
 
 Checked on every call:
 - The elimination itself isn't proved, but its evidence has to pass a check that is. If it didn't, the request would fail. That it always finds good evidence is only tested.
@@ -56,10 +66,12 @@ Checked on every call:
 Only tested:
 - A question's head count, and that a refusal's explanation does leave one worker. Generated histories go through the real server, and are compared with a plain model.
 - That the elimination doesn't give up on an ordinary audit.
+- Which parts a report has, their order, that it shows every total that was given, and that it matches its preview. Generated factories go through the real server, and are compared with a plain model.
+- That nobody else can tell what an auditor's minimums are, or open their report.
 - Who is shown as having joined or left, that a mark is saved for the card that the clerk chose, and that it's turned away if that worker is on the list.
 - The head counts of each line and grade, and the words that name a group.
 - That a card or a line is saved one way however it's typed, and that no other route locks a list.
-- Questions that are sent at once, lost replies, crashes and screens that are out of date.
+- Questions and reports that are sent at once, lost replies, crashes and screens that are out of date.
 - That an auditor can't use the staff's routes, and learns nothing of open lists, of marks, or of other auditors' addresses, or of their questions outside the history.
 - Importing, accounts, that nobody can create their own, and all of the page.
 
@@ -76,10 +88,12 @@ Other saves wait while a question is tested. In an ordinary audit, 3% of the wor
 
 The desk gives up after a fixed amount of arithmetic, which took up to four seconds here. The auditor is then told that it couldn't test the question against their earlier answers, and that nothing was told or saved. The page says the same if the server stops the request first, at 10 s or 256 MiB. A history never shrinks, so that account's later questions may well fail too. In a small factory, the sum that explains a refusal can have over a thousand terms by the third year.
 
-slow/long_audits.sh measures all but the third row. test/large_factory.py checks by its own elimination that the totals that were given are safe together, and slow/year_audit.sh runs that on twelve months.
+A preview or a report makes one call for each part, so other saves only wait for one question at a time. In the first row's factory, after 35 full reports, the next preview took 22 s and its report 46 s, and a clerk's saves took up to 0.3 s meanwhile. That was on a machine about twice as fast as the table's, with no network between, so add a round trip for each of about 220 parts.
+
+slow/long_audits.sh measures that, and all but the third row. test/large_factory.py checks by its own elimination that the totals that were given are safe together, and slow/year_audit.sh runs that on twelve months.
 
 ## Page parts
-The grid of lines and grades is a plain table, and not extra/data_table. Its columns are ticked as well as its rows, and it's never sorted, searched or paged. Workers are edited in a dialog and not in data_table's grid, so that a clash with another clerk's edit is shown and settled.
+The grid of lines and grades is a plain table, and not extra/data_table. Its columns are ticked as well as its rows, and it's never sorted, searched or paged. A report's grid is plain too, since each cell is a part with figures of its own, and it has totals along two edges. Its short parts are a list, whose order is fixed. Workers are edited in a dialog and not in data_table's grid, so that a clash with another clerk's edit is shown and settled.
 
 ## Putting it online
 Stet's pages are experimental, and `stet doc KNOWN.pages` lists their known bugs.
@@ -90,5 +104,5 @@ For a hosting service, run `stet release --verify --target x86_64-linux-gnu` and
 - DATA is the folder that it saves in, which has to be on a disk that lasts. After the first start, set DATA_THERE=1, so that it won't start empty if that disk is missing. Back it up with `out/backup --from FOLDER --to NEW_FOLDER`, and never with cp.
 - ADMIN_EMAIL and ADMIN_PASSWORD add an admin. Use an address that's yours, since its mail can reset the password. If no admin can sign in, a new address adds another.
 - SMTP is the mail relay's HOST:PORT, and SMTP_LOGIN is user:password@HOST if it needs a login. MAIL_FROM is the sender's address, and SITE_URL is where a mail's links lead.
-- A restored backup forgets the questions since it was made, but their auditors don't. It can't tell you who they were, and they're still signed in. So start it where only you can reach it, with no HOST or proxy, and disable every auditor who may have asked one. The data folder and its backups hold everyone's pay unencrypted.
+- A restored backup forgets the questions since it was made, but their auditors don't. It can't tell you who they were, and they're still signed in. So start it where only you can reach it, with no HOST or proxy, and disable every auditor who may have asked one. The data folder and its backups hold everyone's pay, and each auditor's minimums, unencrypted.
 - Any admin can demote or disable another.
