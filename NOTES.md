@@ -1,24 +1,27 @@
 # Notes
 
 ## Open questions
-None.
+- **Should an auditor be able to try a comparison without using up a question?** The ticket doesn't
+  say what happens if the earlier total would give away a worker's pay, as it does when the group
+  has gained just one newcomer. The desk's rule comes first, so a comparison is an ordinary
+  question: it can be refused, and it can rule out later ones. The button says so, and has no preview.
 
 ## Rules that always hold
 Who may do what:
 - An **auditor** sees the locked months, how many workers are in each line and grade, and their own
-  questions. They ask for totals, preview and take reports, and keep their own minimums. They never
-  see a worker's name, card number or pay, who has joined or left, a mark, a month that isn't
-  locked, or another auditor's questions, reports, minimums or address.
+  questions. They ask for totals, compare their own answers, preview and take reports, and keep
+  their own minimums. They never see a worker's name, card number or pay, who has joined or left, a
+  mark, a month that isn't locked, or another auditor's questions, reports, minimums or address.
 - A **clerk** enters and locks each month's list, sees all pay and every auditor's questions, and
-  invites and disables auditors. Clerks don't ask questions, or preview or take reports. They never
-  see a minimum, a due or a shortfall.
+  invites and disables auditors. Clerks don't ask questions, compare answers, or preview or take
+  reports. They never see a minimum, a due or a shortfall.
 - An **admin** does all that a clerk does, gives out roles, and can load the sample factory.
 - Anyone else sees only the sign-in form.
 
 The desk:
-- No combination of one auditor's totals, from reports and questions, added, subtracted or scaled,
-  ever gives one worker's pay, even when they're sent at once. Cards that are marked as one worker
-  count as one.
+- No combination of one auditor's totals, from reports, comparisons and questions, added, subtracted
+  or scaled, ever gives one worker's pay, even when they're sent at once. Cards that are marked as
+  one worker count as one.
 - All of an auditor's months are tested together, as if a worker's pay were the same in each. No
   answer is ever forgotten, and there's no cap on questions.
 - Each account has its own history. Two auditors who pool their answers can work out a worker's pay,
@@ -43,6 +46,13 @@ Reports:
   that it's unfinished. An untested part never looks refused. Taking the report again carries on.
 - With 5,000 workers on 40 lines, after three years of monthly full reports, a preview and a report
   each take under two minutes and show progress. Nobody's save waits over five seconds.
+
+Comparisons:
+- Comparing an answer asks an ordinary question about the month before, which goes in the history.
+  Ticks that were asked before bring back their entry. Opening an answer asks nothing.
+- An earlier total that's shown is exactly what that group was paid in that month.
+- The changes follow from the two totals and head counts that are shown beside them.
+- If the earlier total is refused, the auditor sees why, and no earlier amount and no changes.
 
 The lists:
 - Only clerks and admins change a list or a mark.
@@ -102,3 +112,16 @@ Reports and minimums:
 - A report lists its short parts first, largest shortfall first, with ties in asking order. Its
   download is in asking order. Only a short part has a shortfall there, and one that isn't judged
   names the grades that lack a minimum in place of its due.
+
+Comparisons:
+- The month before is the latest locked month that's earlier than the question's, as the button is
+  pressed. If there's none, there's no button. Nor is there for a refused question, or for staff.
+- The same group is whoever was on those lines and in those grades then. Lines match as they do
+  within a list, and lines and grades that the earlier month lacks are passed over.
+- An answer that says "All lines" is compared with every line that the earlier month had, and "All
+  grades" likewise. It says so whenever all of its month's were ticked, even if that's just one.
+- If nobody was in the group then, the auditor is told so, sees no changes, and nothing is recorded.
+- The head count, the total and the average are each up, down or have no change. The average's is a
+  percentage of the earlier one, from unrounded averages, to one decimal place, with halves away
+  from zero. 0.0% is no change.
+- A report's given and refused parts open their answers, and so do those in its list of short parts.
