@@ -127,6 +127,17 @@ pub fn question(db: State, user: User, auditor_id: Str, number: Int) -> Question
   fail calls.not_found("There's no such question.")
 }
 
+// Only the auditor who was given an answer can compare it.
+pub fn own_answer(db: State, user_id: Str, auditor_id: Str, number: Int) -> Question {
+  if auditor_id == user_id
+      and db.questions.get((auditor_id, number)) is some(found)
+      and found.verdict is :answered {
+    return found
+  }
+
+  fail calls.not_found("You have no such answer.")
+}
+
 pub fn total(db: State, user: User, auditor_id: Str, number: Int) -> Taka? {
   claim if result is not none and user.role < Role.clerk.rank() {
     db.totals.row((auditor_id, number))?.owner == user.id

@@ -5,6 +5,7 @@ import server/scenarios { TestClient, anonymous }
 import server/two_worlds
 import ../share/wages { Grade, Minimum, Worker }
 import ./account { joined, signed_in }
+import ./comparisons
 import ./desk { ticks }
 import ./main { play }
 import ./marks { ShownMark }
@@ -15,6 +16,9 @@ import ./reports { Progress }
 import ./sample
 import ./wage_sheet
 import ./workers { start_with }
+
+// With this month locked, a later one's answer can be compared.
+pub const long_ago = YearMonth { year: 2024, month: 12 }
 
 // This fails if an auditor can see or change what's another's, or use what's only for staff. It
 // finds each export by itself.
@@ -35,7 +39,7 @@ test "only staff can tell what a member's email address is" with scenarios {
   set_time_limit(5m)
   two_worlds.run(play, worlds => {
     (admin, (bo, _)) = (signed_in("admin"), invited("bo"))
-    lock_with(admin, january, two_cutters())
+    for month in [long_ago, january] { lock_with(admin, month, two_cutters()) }
     _ = worlds.secretly_either(
       owner: admin,
       outsiders: [bo, anonymous()],
@@ -53,9 +57,11 @@ pub fn pry(outsider: TestClient, month: YearMonth, guess: Worker) {
   sheet: Text = "card,name,line,grade,pay\n{card},{name},{line},{grade},{pay}"
   summary = Seen.of(MonthSummary { month, version: "", head_count: 2, total: pay, lock: none })
   mark = ShownMark { card, name, same_as: "1", earlier_name: name, is_final: false }
+  own_id = outsider.send(Server.account.me()).id catch _ { "" }
   _ = [
     outsider.post_call(Server.desk.headcount(month)),
     outsider.post_call(Server.desk.ask(ticks([line], [grade], month))),
+    outsider.post_call(Server.comparisons.ask(own_id, 1)),
     outsider.post_call(Server.reports.preview(month, :summary, Progress {})),
     outsider.post_call(Server.reports.read(month, :summary)),
     outsider.post_call(Server.wage_sheet.add(month, sheet)),
@@ -81,7 +87,7 @@ const only_for_admins = """
 fn play_with_lists(scene: fn()) {
   play(() => {
     admin = signed_in("admin")
-    lock_with(admin, january, two_cutters())
+    for month in [long_ago, january] { lock_with(admin, month, two_cutters()) }
     start_with(admin, february, two_cutters())
     scene()
   })
@@ -93,6 +99,7 @@ fn set_up_users(name: Str) -> Customer {
   (user, signed_out, admin) = (joined(name), joined("old-{name}"), signed_in("admin"))
   expect signed_out.post("/_calls/sign_out", "").status() == 204
   _ = user.send(Server.desk.ask(ticks(["Cutting"], [4])))
+  _ = user.send(Server.comparisons.ask(user.send(Server.account.me()).id, 1))
   _ = user.send(Server.reports.ask_next(january, :summary))
   minimum = Minimum { grade: 4, first_month: january, amount: 12_500 }
   for grade in [Grade(3), 4] {
@@ -122,6 +129,7 @@ fn use_the_lists(admin: TestClient, year: time.Year) {
   _ = admin.send(Server.workers.update(month, cutter.card, Edit.of(cutter, cutter)))
   admin.send(Server.workers.remove(month, Seen.of(cutter)))
   admin.send(Server.workers.add(month, Worker { ..cutter, card: "9" }))
+  _ = admin.send(Server.wage_sheet.add(month, "card,name,line,grade,pay\n8,Rumi,Cutting,4,12500"))
   admin.send(Server.marks.make(month, "9", cutter.card))
   admin.send(Server.marks.take_back(Seen.of(admin.send(Server.marks.turnover(month)).marks[0])))
   admin.send(Server.months.delete(seen_by(admin, month)))

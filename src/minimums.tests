@@ -3,7 +3,7 @@ import time { YearMonth }
 import server/scenarios { TestClient, anonymous, stored_rows, wait }
 import server/two_worlds
 import ../share/wages { Grade, Pay }
-import ./access { pry }
+import ./access { long_ago, pry }
 import ./account { joined, signed_in }
 import ./desk { small_factory, ticks, toggle_and_ask }
 import ./history { ask }
@@ -66,7 +66,7 @@ test "nobody else can tell that an auditor has a minimum" {
   set_time_limit(5m)
   two_worlds.run(play, worlds => {
     (ann, bo, admin) = (joined("ann"), joined("bo"), signed_in("admin"))
-    lock_with(admin, january, small_factory()[..3])
+    for month in [long_ago, january] { lock_with(admin, month, small_factory()[..3]) }
     for auditor in [copy ann, copy bo] { _ = ask(auditor, ticks(["Cutting"], [4])) }
     _ = worlds.secretly(
       owner: ann,

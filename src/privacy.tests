@@ -5,6 +5,7 @@ import server/two_worlds
 import ../share/wages { Grade, Line, Pay, Taka, Worker, WorkerName }
 import ./access { pry }
 import ./account { joined }
+import ./comparisons
 import ./desk { small_factory, ticks }
 import ./disclosure { Group }
 import ./elimination { model_finds_leak }
@@ -36,6 +37,11 @@ test "an auditor can't tell how a total is shared out, or who its workers are" {
     for outsider in [copy ann, anonymous()] { pry(outsider, january, guess) }
     expect ask(ann, ticks(["Cutting"], [4])).entry.total == 25_400
     expect ask(ann, ticks(["Cutting"], [1, 4])).entry.total is none
+
+    rina.send(Server.months.start(february, january))
+    rina.send(Server.months.lock(seen_by(rina, february)))
+    later = ask(ann, ticks(["Cutting"], [4], february)).entry
+    expect ann.send(Server.comparisons.ask(later.auditor_id, later.number)).month == january
   })
 }
 

@@ -36,7 +36,7 @@ const january_pay: List<(Line, Grade, List<Pay>)> = [
   ("Sewing", 4, [12_500, 12_700, 12_900, 13_100]),
 ]
 
-fn january_workers() -> List<Worker> {
+pub fn january_workers() -> List<Worker> {
   january_pay.flat_map(((line, grade, pays)) => {
     List.filled_by(pays.size, i => worker(Card("{line}-{grade}-{i}"), line, grade, pays[i]))
   })
@@ -44,13 +44,13 @@ fn january_workers() -> List<Worker> {
 
 fn february_workers() -> List<Worker> { january_workers() + [worker("NEW", "Packing", 4, 12_800)] }
 
-fn import_list(clerk: TestClient, month: YearMonth, workers: [Worker]) {
+pub fn import_list(clerk: TestClient, month: YearMonth, workers: [Worker]) {
   lines = workers.map(it => "{it.card},{it.name},{it.line},{it.grade},{it.pay}")
   clerk.send(Server.months.start(month, none))
   _ = clerk.send(Server.wage_sheet.add(month, "card,name,line,grade,pay\n{lines.join("\n")}"))
 }
 
-fn lock_list(clerk: TestClient, month: YearMonth, workers: [Worker]) {
+pub fn lock_list(clerk: TestClient, month: YearMonth, workers: [Worker]) {
   import_list(clerk, month, workers)
   clerk.send(Server.months.lock(seen_by(clerk, month)))
 }
@@ -105,7 +105,7 @@ fn shortfalls(findings: [Finding]) -> List<Text> {
   findings.filter_map(it => it.standing?.shortfall().map(short => "{name_of(it.part)} by {short}"))
 }
 
-fn history_size(user: TestClient) -> Int { user.send(Server.history.list()).size }
+pub fn history_size(user: TestClient) -> Int { user.send(Server.history.list()).size }
 
 const january_report: List<Text> = [
   "1. factory (18) 240400.00",

@@ -218,6 +218,10 @@ pub fn State.is_locked(self, month: YearMonth) -> Bool {
   @payrolls.get(month) is some(payroll) and payroll.lock is not none
 }
 
+pub fn State.locked_month_before(self, month: YearMonth) -> YearMonth? {
+  @payrolls.all().keys().filter(other => other < month and @is_locked(other)).max()
+}
+
 pub fn State.months_with(self, card: Card) -> List<YearMonth> {
   @payrolls.all().keys().filter(month => @places.has((month, card)))
 }

@@ -100,7 +100,7 @@ pub fn Spellings.tidy_card(edit self, typed: Card) -> Card {
 }
 
 // A page shows any run of spaces as one, and some characters not at all.
-fn line_key(line: Line) -> Text {
+pub fn line_key(line: Line) -> Text {
   visible = unicode.split_where(line, unicode.is_default_ignorable).join("")
   unicode.name_key(unicode.words(visible).join(" "))
 }

@@ -1,0 +1,257 @@
+import tasks
+import server/saved_state
+import server/scenarios { TestClient, anonymous, stored_rows }
+import ../share/too_hard { too_hard }
+import ../share/wages { Card, Grade, Line, Pay, Taka, Worker }
+import ./account { joined, signed_in }
+import ./desk { tangled_desk, ticks }
+import ./disclosure { Group }
+import ./elimination { model_finds_leak }
+import ./history { Entry }
+import ./main { play }
+import ./months { seen_by }
+import ./privacy { ticked }
+import ./reports { february, history_size, import_list, january, january_workers, lock_list }
+import ./roles { Role }
+import ./state { Lock, Payroll }
+import ./workers { worker }
+
+with scenarios
+
+const march = YearMonth { year: 2026, month: 3 }
+const april = YearMonth { year: 2026, month: 4 }
+
+// Since January, Packing has closed, Sewing has had a rise, and four workers have joined.
+fn later_workers(first_ironer: Pay, second_ironer: Pay) -> List<Worker> {
+  cutters = january_workers().filter(it => it.line == "Cutting")
+  sewers = january_workers().filter(it => it.line == "Sewing")
+  cutters + sewers.map(it => Worker { ..it, line: "SEWING", pay: Pay(Taka(it.pay) + 500) }) + [
+    worker("N1", "Cutting", 4, 11_000),
+    worker("N2", "Cutting", 4, 11_500),
+    worker("N3", "Ironing", 4, first_ironer),
+    worker("N4", "Ironing", 4, second_ironer),
+  ]
+}
+
+// February's list is left open.
+fn enter_four_months() {
+  admin = signed_in("admin")
+  lock_list(admin, january, january_workers())
+  import_list(admin, february, january_workers())
+  lock_list(admin, march, later_workers(12_500, 12_700))
+  lock_list(admin, april, later_workers(12_470, 12_667))
+}
+
+fn id_of(user: TestClient) -> Text { user.send(Server.account.me()).id }
+
+// Gives the question about the month before, or none if nobody was in the group then.
+fn compared(auditor: TestClient, answer: Entry) -> Entry? {
+  earlier = auditor.send(Server.comparisons.ask(answer.auditor_id, answer.number))
+  entry = auditor.send(Server.history.details(answer.auditor_id, try earlier.number)).entry
+  expect entry.month == earlier.month
+  entry
+}
+
+fn told(entry: Entry) -> Text {
+  total = entry.total.map(sum => "{sum}") else "refused"
+  "{entry.number}. {entry.month} {entry.lines} / {entry.grades} ({entry.head_count}) {total}"
+}
+
+// Asks, compares, and gives what was told of the month before.
+fn told_before(auditor: TestClient, asked: Selection) -> Text {
+  compared(auditor, history.ask(auditor, asked).entry).map(it => told(it)) else "nobody"
+}
+
+test "an answer is compared with the same group in the latest earlier month that's locked" {
+  play(() => {
+    enter_four_months()
+    (ann, bob, cy) = (joined("ann"), joined("bob"), joined("cy"))
+    expect told_before(ann, ticks(["SEWING"], [2, 3, 4], march))
+      == "2. 2026-01 Sewing / All grades (8) 108400.00"
+    expect told_before(ann, ticks(["Cutting"], [4], march))
+      == "4. 2026-01 Cutting / Grade 4 (3) 37000.00"
+
+    expect told_before(bob, ticks(["Cutting", "Ironing", "SEWING"], [2, 3, 4], march))
+      == "2. 2026-01 All lines / All grades (18) 240400.00"
+    expect told_before(bob, ticks(["Cutting"], [3], march))
+      == "4. 2026-01 Cutting / Grade 3 (2) 27500.00"
+
+    expect told_before(cy, ticks(["Ironing"], [2, 3, 4], march)) == "nobody"
+    expect told_before(cy, ticks(["Cutting", "Ironing"], [2, 3, 4], march))
+      == "3. 2026-01 Cutting / All grades (6) 80500.00"
+    expect told_before(cy, ticks(["Ironing"], [2, 3, 4], april))
+      == "1. 2026-03 Ironing / All grades (2) 25200.00"
+    expect history_size(cy) == 4 and history_size(signed_in("admin")) == 12
+  })
+}
+
+test "a grade that has gone is only in all grades, and one that's new is passed over" {
+  play(() => {
+    (ann, admin) = (joined("ann"), signed_in("admin"))
+    lock_list(admin, january, january_workers())
+    lock_list(admin, march, january_workers().map(it => {
+      Worker { ..it, grade: if it.grade == 2 { 1 } else { it.grade } }
+    }))
+
+    expect told_before(ann, ticks(["Sewing"], [1, 3, 4], march))
+      == "2. 2026-01 Sewing / All grades (8) 108400.00"
+    expect told_before(ann, ticks(["Sewing"], [1, 4], march))
+      == "4. 2026-01 Sewing / Grade 4 (4) 51200.00"
+    expect told_before(ann, ticks(["Sewing"], [1], march)) == "nobody"
+  })
+}
+
+test "comparing again adds nothing, until a month in between is locked" {
+  play(() => {
+    enter_four_months()
+    (ann, admin, sewing) = (joined("ann"), signed_in("admin"), ticks(["SEWING"], [4], march))
+    for _ in 0..2 {
+      expect told_before(ann, sewing) == "2. 2026-01 Sewing / Grade 4 (4) 51200.00"
+    }
+
+    admin.send(Server.months.lock(seen_by(admin, february)))
+    expect told_before(ann, sewing) == "3. 2026-02 Sewing / Grade 4 (4) 51200.00"
+  })
+}
+
+test "only an auditor compares, and only their own answer, with a month that's locked" {
+  play(() => {
+    enter_four_months()
+    (ann, eve, admin) = (joined("ann"), joined("eve"), signed_in("admin"))
+    _ = ann.send(Server.desk.ask(ticks(["SEWING"], [2, 3, 4], march)))
+    _ = ann.send(Server.desk.ask(ticks(["Cutting"], [2], march)))
+    _ = eve.send(Server.desk.ask(ticks(["SEWING"], [4], march)))
+    _ = eve.send(Server.desk.ask(ticks(["Sewing"], [2, 3, 4], january)))
+    for (sender, auditor_id, number, status) in [
+      (months.new_clerk(), id_of(ann), 1, 403),
+      (admin, id_of(ann), 1, 403),
+      (anonymous(), id_of(ann), 1, 401),
+      (eve, id_of(ann), 1, 404),
+      (ann, id_of(ann), 2, 404),  // It was refused.
+      (ann, id_of(ann), 3, 404),
+      (eve, id_of(eve), 2, 400),
+    ] {
+      expect sender.post_call(Server.comparisons.ask(auditor_id, number)).status() == status
+    }
+
+    expect stored_rows("questions").size == 4
+  })
+}
+
+// ## A comparison is a question like any other
+
+test "an earlier total is refused if the two months differ by one newcomer" {
+  play(() => {
+    reports.lock_both_months()
+    ann = joined("ann")
+    expect told_before(ann, ticks(["Packing"], [3, 4], february))
+      == "2. 2026-01 Packing / Grades 3, 4 (4) refused"
+    expect stored_rows("totals").size == 1
+  })
+}
+
+test "an earlier total counts against later questions" {
+  play(() => {
+    enter_four_months()
+    ann = joined("ann")
+    expect told_before(ann, ticks(["Cutting", "Ironing"], [2, 3, 4], march)).ends_with("80500.00")
+    expect history.ask(ann, ticks(["Cutting"], [3, 4], january)).entry.total is none
+  })
+}
+
+test "of a comparison and a question that overlap and together leak, just one is answered" {
+  set_time_limit(5m)
+  play(() => {
+    enter_four_months()
+    ann = joined("ann")
+    answer = history.ask(ann, ticks(["Cutting", "Ironing"], [2, 3, 4], march)).entry
+    narrower = ticks(["Cutting"], [3, 4], january)
+    _ = simulate(() => tasks.map_index(2, i => if i == 0 {
+      ann.post_call(Server.comparisons.ask(answer.auditor_id, 1))
+    } else {
+      ann.post_call(Server.desk.ask(narrower))
+    }))
+
+    expect (compared(ann, answer)?.total is none)
+      != (history.ask(ann, narrower).entry.total is none)
+    expect history_size(ann) == 3 and stored_rows("totals").size == 2
+  })
+}
+
+test "a comparison that's too hard to test is turned away, and nothing is saved" {
+  set_time_limit(5m)
+  var db = tangled_desk(), tx = saved_state.fake_tx("ann", Moment.epoch(), Role.auditor.rank())
+  db.payrolls.put(april, Payroll { version: "2", lock: Lock { clerk_id: "", at: Moment.epoch() } })
+  db.put_workers(april, List.filled_by(400, i => worker(Card("{i}"), Line("Line {i}"), 4, 12_500)))
+  expect ask(edit db, edit tx, "ann", 1) fails e and "{e}" == "{too_hard()}"
+  expect db.questions.size() == 300 and db.totals.size() == 0
+}
+
+// ## Against a plain model
+
+type Three = Int where 0 <= it <= 2
+type Bits = Int where 1 <= it <= 7
+data Spot { line: Three, grade: Three }
+
+// The same three lines, as each month writes them.
+const earlier_lines: List<Line> = ["Line 1", "line  2", "Li\u{200b}ne 10"]
+const later_lines: List<Line> = ["LINE 1", "Line 2", "Line 10"]
+const model_grades: List<Grade> = [1, 4, 7]
+
+fn workers_at(spots: [Spot?], lines: [Line], least_pay: Int) -> List<Worker> {
+  var workers = List<Worker>()
+  for i, found in spots {
+    spot = found else continue
+    pay = Pay(Taka(1) * (least_pay + (1 << i)))
+    workers.push(worker(Card("W{i}"), lines[spot.line], model_grades[spot.grade], pay))
+  }
+
+  workers
+}
+
+fn cards_of(workers: [Worker]) -> Group { Set.of(workers.map(it => Text(it.card))) }
+
+test "in any two months, a comparison agrees with a plain model" (
+  stayers: [Spot; 4],
+  earlier_others: [Spot?; 5],
+  later_others: [Spot?; 5],
+  questions: [(Bits, Bits); 5],
+) {
+  set_time_limit(5m)
+  earlier = workers_at(stayers.map(it => some(it)) + earlier_others, earlier_lines, 12_000)
+  later = workers_at(stayers.map(it => some(it)) + later_others, later_lines, 13_000)
+  play(() => {
+    (ann, admin) = (joined("ann"), signed_in("admin"))
+    lock_list(admin, january, later)
+    lock_list(admin, february, earlier)
+    lock_list(admin, april, later)
+    var given = List<Group>()
+    for (line_bits, grade_bits) in questions {
+      (lines, grades) = (ticked(later_lines, line_bits), ticked(model_grades, grade_bits))
+      now = later.filter(it => lines.has(it.line) and grades.has(it.grade))
+      if now.is_empty() { continue }
+      answer = history.ask(ann, ticks(lines, grades, april)).entry
+      if answer.total is none { continue }
+      given.push(cards_of(now))
+
+      is_all_lines = later.all(it => lines.has(it.line))
+      is_all_grades = later.all(it => grades.has(it.grade))
+      then = earlier.filter(it => {
+        (is_all_lines or ticked(earlier_lines, line_bits).has(it.line))
+          and (is_all_grades
+            or (grades.has(it.grade) and later.any(other => other.grade == it.grade)))
+      })
+
+      found = compared(ann, answer)
+      expect (found is none) == then.is_empty()
+      entry = found else continue
+      expect entry.month == february and entry.head_count == then.size
+      if model_finds_leak(given + [cards_of(then)]) {
+        expect entry.total is none
+      } else {
+        expect entry.total == then.sum(it => it.pay)
+        given.push(cards_of(then))
+      }
+    }
+  })
+}
