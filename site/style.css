@@ -80,6 +80,26 @@ dialog.import { width: 44rem }
 .recipe .sign { font-weight: 700 }
 .recipe .result { padding-top: .5rem; border-top: 1px solid var(--foreground); color: var(--tone) }
 
+/* An answer and the month before. The months stack if their figures don't fit side by side. */
+.comparison :is(p, h3, dl, dd) { margin: 0 }
+.comparison form { gap: .5rem }
+.comparison button { white-space: normal }
+.comparison [role=status]:has(*) { margin-top: 1rem }
+.comparison dd { font-weight: 600; font-variant-numeric: tabular-nums }
+.comparison dt { color: var(--muted-foreground); font-weight: 400 }
+.comparison .months { display: flex; flex-wrap: wrap; gap: .5rem }
+.comparison .months > div { flex: 1; padding: .625rem; border-radius: var(--radius); background: var(--muted) }
+.comparison .months h3 { font-size: .9375rem }
+.comparison .months dl { display: block }
+.comparison .months dt { margin-top: .5rem; font-size: .8125rem }
+.comparison .changes { display: grid; grid-template-columns: 1fr; gap: .25rem }
+.comparison .changes > div { display: flex; flex-wrap: wrap; justify-content: space-between; align-items: baseline; column-gap: 1rem }
+
+/* Beside a long grid, the end of a comparison would otherwise stay stuck below the window. */
+@media screen and (min-width: 56rem) {
+  .desk > :has(.comparison [role=status] > *) { max-height: calc(100dvh - 5.5rem); margin: -4px; padding: 4px; overflow-y: auto }
+}
+
 /* A report or its preview */
 .progress progress { width: 100% }
 b.short { color: var(--short) }

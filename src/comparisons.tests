@@ -1,10 +1,11 @@
 import tasks
+import test_tabs { BrowserTab, css }
 import server/saved_state
-import server/scenarios { TestClient, anonymous, stored_rows }
+import server/scenarios { TestClient, anonymous, kill, start, stored_rows, wait }
 import ../share/too_hard { too_hard }
 import ../share/wages { Card, Grade, Line, Pay, Taka, Worker }
 import ./account { joined, signed_in }
-import ./desk { tangled_desk, ticks }
+import ./desk { tangled_desk, ticks, toggle_and_ask }
 import ./disclosure { Group }
 import ./elimination { model_finds_leak }
 import ./history { Entry }
@@ -254,4 +255,159 @@ test "in any two months, a comparison agrees with a plain model" (
       }
     }
   })
+}
+
+// ## Through the page
+
+const compare = "Compare with the month before"
+
+// Presses the button, and gives each month's figures and then the changes.
+fn compare_in(tab: BrowserTab) -> List<Text> {
+  tab.click(compare)
+  tab.texts(css(".comparison :is(h3, dd)")).chunks(4).map(texts => texts.join(" | "))
+}
+
+const sewing_compared: List<Text> = [
+  "January 2026 | 8 | Tk 108,400.00 | Tk 13,550.00",
+  "March 2026 | 8 | Tk 112,400.00 | Tk 14,050.00",
+  "No change | Up Tk 4,000.00 | Up 3.7%",
+]
+
+test "an auditor compares two answers, and the first again after a restart" with test_tabs {
+  play(() => {
+    enter_four_months()
+    ann = joined("ann")
+    tab = ann.open_tab("/ask/2026-03")
+    toggle_and_ask(tab, ["SEWING"])
+    expect tab.has_text(css(".comparison"), "it can be refused") and history_size(ann) == 1
+    expect compare_in(tab) == sewing_compared
+    expect tab.texts(css(".changes dt")) == ["Head count", "Total", "Average"]
+    expect tab.is_visible("January 2026 is your question 2: Sewing · All grades")
+
+    toggle_and_ask(tab, ["SEWING", "Cutting", "Grade 2", "Grade 3"])
+    expect tab.count(css(".months")) == 0
+    expect compare_in(tab) == [
+      "January 2026 | 3 | Tk 37,000.00 | Tk 12,333.33",
+      "March 2026 | 5 | Tk 59,500.00 | Tk 11,900.00",
+      "Up 2 | Up Tk 22,500.00 | Down 3.5%",
+    ]
+
+    kill()
+    start([])
+    later = ann.open_tab("/history")
+    later.click("Open ann's question 1")
+    expect compare_in(later) == sewing_compared and history_size(ann) == 4
+  })
+}
+
+test "all lines includes one that has closed, and a steady group has no change" with test_tabs {
+  play(() => {
+    enter_four_months()
+    tab = joined("bob").open_tab("/ask/2026-03")
+    toggle_and_ask(tab, ["Tick all lines"])
+    expect compare_in(tab) == [
+      "January 2026 | 18 | Tk 240,400.00 | Tk 13,355.56",
+      "March 2026 | 18 | Tk 240,600.00 | Tk 13,366.67",
+      "No change | Up Tk 200.00 | Up 0.1%",
+    ]
+
+    toggle_and_ask(tab, ["Ironing", "SEWING", "Grade 2", "Grade 4"])
+    expect compare_in(tab) == [
+      "January 2026 | 2 | Tk 27,500.00 | Tk 13,750.00",
+      "March 2026 | 2 | Tk 27,500.00 | Tk 13,750.00",
+      "No change | No change | No change",
+    ]
+  })
+}
+
+test "a new line had nobody, is passed over beside another, and is compared a month on"
+    with test_tabs {
+  play(() => {
+    enter_four_months()
+    tab = joined("cy").open_tab("/ask/2026-03")
+    toggle_and_ask(tab, ["Ironing"])
+    expect compare_in(tab).is_empty()
+    expect tab.is_visible("Nobody was in that group in January 2026.")
+
+    toggle_and_ask(tab, ["Cutting"])
+    expect compare_in(tab) == [
+      "January 2026 | 6 | Tk 80,500.00 | Tk 13,416.67",
+      "March 2026 | 10 | Tk 128,200.00 | Tk 12,820.00",
+      "Up 4 | Up Tk 47,700.00 | Down 4.4%",
+    ]
+
+    tab.type("Month", "April 2026")
+    toggle_and_ask(tab, ["Ironing"])
+    expect compare_in(tab) == [
+      "March 2026 | 2 | Tk 25,200.00 | Tk 12,600.00",
+      "April 2026 | 2 | Tk 25,137.00 | Tk 12,568.50",
+      "No change | Down Tk 63.00 | Down 0.3%",
+    ]
+  })
+}
+
+test "there's no button in the first month, on a refusal, or for staff" with test_tabs {
+  play(() => {
+    enter_four_months()
+    tab = joined("eve").open_tab("/ask/2026-01")
+    toggle_and_ask(tab, ["Sewing"])
+    expect tab.is_visible("Question 1 was answered") and not tab.is_visible(compare)
+
+    tab.type("Month", "March 2026")
+    toggle_and_ask(tab, ["Cutting", "Grade 3", "Grade 4"])
+    expect tab.is_visible("Question 2 was refused") and not tab.is_visible(compare)
+
+    _ = joined("ann").send(Server.desk.ask(ticks(["SEWING"], [2, 3, 4], march)))
+    staff = months.new_clerk().open_tab("/history")
+    staff.click("Open ann (ann@example.com)'s question 1")
+    expect staff.is_visible("Tk 112,400.00") and not staff.is_visible(compare)
+  })
+}
+
+test "a refused comparison says why, and sends no earlier amount" with test_tabs {
+  play(() => {
+    reports.lock_both_months()
+    tab = joined("ann").open_tab("/ask/2026-02")
+    toggle_and_ask(tab, ["Packing"])
+    expect compare_in(tab).is_empty()
+    expect tab.is_visible(
+      "The total for January 2026 can't be given, so there's nothing to compare."
+    )
+    expect tab.texts(css(".comparison .recipe b"))
+      == ["Question 1", "Question 2", "one worker's pay"]
+    expect tab.received_text().contains("64300") and not tab.received_text().contains("51500")
+  })
+}
+
+test "a comparison whose reply is lost is shown, and recorded once" with test_tabs {
+  play(() => {
+    enter_four_months()
+    ann = joined("ann")
+    tab = ann.open_tab("/ask/2026-03")
+    toggle_and_ask(tab, ["SEWING"])
+    tab.set_network(:lost_reply(1), only: "/_calls/comparisons/ask")
+    tab.click(compare)
+    wait(30s)
+    expect tab.is_visible("Up 3.7%") and history_size(ann) == 2
+  })
+}
+
+test "a comparison of a large payroll fits a phone" with test_tabs {
+  play(() => {
+    (ann, admin) = (joined("ann"), signed_in("admin"))
+    for (month, pay) in [(january, Pay(4_000_000)), (march, Pay(5_000_000))] {
+      lock_list(admin, month, january_workers().map(it => Worker { ..it, pay }))
+    }
+
+    _ = ann.send(Server.desk.ask(ticks(["Cutting", "Packing", "Sewing"], [2, 3, 4], march)))
+    tab = ann.open_tab("/history")
+    tab.resize(360, 740)
+    tab.click("Open ann's question 1")
+    expect compare_in(tab)[2] == "No change | Up Tk 18,000,000.00 | Up 25.0%"
+    expect not scrolls_sideways(tab)
+  })
+}
+
+fn scrolls_sideways(tab: BrowserTab) -> Bool {
+  tab.overflows_horizontally(css("html")) or tab.overflows_horizontally(css("dialog[open]"))
 }

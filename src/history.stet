@@ -26,8 +26,9 @@ pub data Entry {
 pub Entry is fields.Fields
 
 // If the question was refused, adding up these terms would have left one worker's pay, or a
-// multiple of it. If it was answered, its auditor gets a standing, which staff don't.
-pub data Details { entry: Entry, terms: List<Term>, standing: Standing? }
+// multiple of it. If it was answered, its auditor gets a standing, and can compare it if an earlier
+// month is locked. Staff get neither.
+pub data Details { entry: Entry, terms: List<Term>, standing: Standing?, can_compare: Bool }
 pub data Term { times: Integer, entry: Entry }
 
 // Gives the newest first.
@@ -70,14 +71,16 @@ export query details(user: User, db: State, auditor_id: Text, number: Int) -> De
   })
 
   entry = find(db, user, auditor_id, number)
-  standing = if entry.total is some(total) and not access.is_staff(user) {
+  own_total = if access.is_staff(user) { none } else { entry.total }
+  standing = if own_total is some(total) {
     counts = access.headcount(db, entry.month)
     some(Standing.of(total, question.selection, counts, access.minimums(db, user)))
   } else {
     none
   }
 
-  Details { entry, terms, standing }
+  can_compare = own_total is not none and db.locked_month_before(entry.month) is not none
+  Details { entry, terms, standing, can_compare }
 }
 
 spec fn may_read(user: User, auditor_id: Text) -> Bool {

@@ -5,6 +5,7 @@ import ../../share/calendar { month_name }
 import ../../share/dues { Standing }
 import ../../share/wages { Grade }
 import ../../src/history { Details, Entry, Term }
+import ./comparison { Comparison }
 import ./figures { average, taka }
 
 // What's due follows the auditor's minimums as they change.
@@ -13,12 +14,13 @@ pub view LiveAnswer(auditor_id: Text, number: Int) {
 
   if @details is some(details) {
     <Answer details={details}/>
+    if details.can_compare { <Comparison entry={details.entry} key={number}/> }
   } else if @details.failure is some(error) {
     <p class="alert danger">{error.message}</p>
   }
 }
 
-view Answer(details: Details) {
+pub view Answer(details: Details) {
   live entry = details.entry
 
   <div class="answer stack" class.refused={@entry.total is none}>
