@@ -104,7 +104,8 @@ dialog.import { width: 44rem }
 .progress progress { width: 100% }
 b.short { color: var(--short) }
 .shortfalls b { text-align: end }
-.shortfalls :is(div, small) { white-space: normal }
+.shortfalls :is(div, small, button) { white-space: normal }
+.shortfalls button { text-align: start }
 .report table { width: 100%; border-collapse: separate; border-spacing: 4px; font-variant-numeric: tabular-nums }
 .report :is(th, td) { border: 0; padding: .5rem .625rem; vertical-align: top; text-align: start }
 .report th[scope=row] { color: var(--foreground); font-size: .9375rem; font-weight: 600; white-space: normal; overflow-wrap: anywhere }
@@ -115,7 +116,7 @@ b.short { color: var(--short) }
 .report .part:has(.refused) { background: none; outline: 1px dashed var(--muted-foreground); outline-offset: -1px }
 .report :is(small, .unasked, .grades) { color: var(--muted-foreground); font-size: .8125rem }
 .report .given { color: light-dark(#17663a, #6fd39b) }
-.report .refused { font-weight: 600 }
+.report :is(.refused, .sum) { font-weight: 600 }
 @media screen and (min-width: 48rem) {
   .report { max-height: 85dvh; overflow: auto }
   .report .part { width: 12rem; min-width: 8.5rem }

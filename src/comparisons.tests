@@ -10,6 +10,7 @@ import ./disclosure { Group }
 import ./elimination { model_finds_leak }
 import ./history { Entry }
 import ./main { play }
+import ./minimums { enter_all, minimum }
 import ./months { seen_by }
 import ./privacy { ticked }
 import ./reports { february, history_size, import_list, january, january_workers, lock_list }
@@ -389,6 +390,28 @@ test "a comparison whose reply is lost is shown, and recorded once" with test_ta
     tab.click(compare)
     wait(30s)
     expect tab.is_visible("Up 3.7%") and history_size(ann) == 2
+  })
+}
+
+test "a report's given parts open their answers, which can be compared on a phone" with test_tabs {
+  play(() => {
+    enter_four_months()
+    di = joined("di")
+    enter_all(di, [minimum(4, 12_700)])
+    _ = reports.take_report(di, march, :summary)
+    tab = di.open_tab("/reports/2026-03/summary")
+    tab.resize(360, 740)
+    tab.click("112,400.00: SEWING")
+    expect tab.is_visible("Question 7 was answered") and history_size(di) == 7
+    expect compare_in(tab) == sewing_compared and not scrolls_sideways(tab)
+
+    tab.click("Close")
+    tab.click(css(".shortfalls button", text: "Grade 4"))
+    expect compare_in(tab) == [
+      "January 2026 | 9 | Tk 113,200.00 | Tk 12,577.78",
+      "March 2026 | 11 | Tk 137,900.00 | Tk 12,536.36",
+      "Up 2 | Up Tk 24,700.00 | Down 0.3%",
+    ]
   })
 }
 

@@ -18,7 +18,7 @@ pub view ReportFindings(month: YearMonth, kind: Kind, report: Report) {
 
   <section class="stack">
     <h2>"Short of your minimums"</h2>
-    <ShortParts findings={report.findings}/>
+    <ShortParts findings={report.findings} on.open={@opened = value}/>
   </section>
   <section class="stack">
     <header>
@@ -39,11 +39,11 @@ pub view ReportFindings(month: YearMonth, kind: Kind, report: Report) {
     }
   </section>
   if @opened is some(number) {
-    <RefusalDialog number={number} on.close={@opened = none}/>
+    <AnswerDialog number={number} on.close={@opened = none}/>
   }
 }
 
-view ShortParts(findings: List<Finding>) {
+view ShortParts(findings: List<Finding>, on.open: Int) {
   // The sort is stable, so ties stay in asking order.
   live short = findings.filter(it => shortfall(it) > 0).sorted_by(it => -shortfall(it))
   live judged = findings.count(it => it.standing?.due() is not none)
@@ -52,10 +52,11 @@ view ShortParts(findings: List<Finding>) {
   if not @short.is_empty() {
     <ol class="list shortfalls">
       for finding in @short key name_of(finding.part) {
-        if finding.standing is some(:short(due, missing)) {
+        if finding.standing is some(:short(due, missing))
+            and finding.part.ruling?.number is some(number) {
           <li>
             <div>
-              {name_of(finding.part)}
+              <button class="link" on.click={on.open(number)}>{name_of(finding.part)}</button>
               <small>
                 "{finding.part.head_count.with_noun("worker", "workers")}, paid {taka(due - missing)} of {taka(due)} due"
               </small>
@@ -103,8 +104,16 @@ fn name_of(part: Part) -> Text {
 }
 
 view Outcome(finding: Finding, on.open: Int) {
-  if finding.total is some(total) {
-    <b class="sum">{amount(total)}</b>
+  live asked_as = finding.part.ruling?.number
+
+  if @asked_as is some(number) and finding.total is some(total) {
+    <button
+      class="link sum"
+      aria-label="{amount(total)}: {name_of(finding.part)}"
+      on.click={on.open(number)}
+    >
+      {amount(total)}
+    </button>
     <small>"Average {amount(average(total, finding.part.head_count))}"</small>
     standing = finding.standing else return
     match standing {
@@ -115,7 +124,7 @@ view Outcome(finding: Finding, on.open: Int) {
         <b class="short">"Short by {amount(missing)}"</b>
       }
     }
-  } else if finding.part.ruling?.number is some(number) {
+  } else if @asked_as is some(number) {
     <button
       class="link refused"
       aria-label="Refused: {name_of(finding.part)}"
@@ -128,7 +137,7 @@ view Outcome(finding: Finding, on.open: Int) {
   }
 }
 
-view RefusalDialog(number: Int, on.close) {
+view AnswerDialog(number: Int, on.close) {
   live me = Server.account.me()
 
   <dialog.Dialog aria-label="Question {number}" on.close={on.close()}>
