@@ -3,11 +3,14 @@
 import calls
 import time { YearMonth }
 import server/backend { Tx }
-import ../share/headcount { Headcount }
+import server/private_rows
 import ../share/selection { Selection }
+import ../share/wages { Card }
 import ./access
 import ./desk
-import ./state { Question, State }
+import ./promises
+import ./roles { Role }
+import ./state { Place, Question, State }
 import ./workers { line_key }
 
 // The month before, and the number of the auditor's question about the group then. There's no
@@ -15,22 +18,84 @@ import ./workers { line_key }
 pub data Earlier { month: YearMonth, number: Int? }
 
 export mutation ask(edit db: State, edit tx: Tx, auditor_id: Text, number: Int) -> Earlier {
+  // Only the auditor who was given the answer compares it.
+  claim if succeeds { auditor_id == tx.user_id and tx.role < Role.clerk.rank() }
+
+  claim if succeeds {
+    (old db).questions.row((auditor_id, number)) is some(later)
+      and later.verdict is :answered
+      and promises.is_month_before(db, result.month, later.selection.month)
+      and is_about_same_group(db, auditor_id, later, result)
+  }
+
+  // If there's a month before, only the desk can turn them away.
+  claim if fails and desk.ask never failed {
+    tx.role >= Role.clerk.rank()
+      or auditor_id != tx.user_id
+      or promises.answer((old db).questions, auditor_id, number) is none
+      or promises.answer((old db).questions, auditor_id, number) is some(later)
+        and not promises.has_month_before(old db, later.month)
+  }
+
+  // It asks just what `earlier_ticks` gives, which privacy.stet proves that no amount changes.
+  claim before desk.ask(ticked: asked) {
+    last earlier_ticks(_, (old tx).user_id, auditor_id, number) returned (_, some(asked))
+  }
+
+  claim after earlier_ticks returned (_, some(chosen)) { desk.ask(ticked: chosen) called }
+  claim desk.ask.calls.size <= 1
+  claim never uses private_rows.read_as except [desk.ask]
+
   access.check_is_auditor(tx.role)
-  question = access.own_answer(db, tx.user_id, auditor_id, number)
-  month = db.locked_month_before(question.selection.month)
-    else fail calls.invalid("No earlier month is locked.")
-  counts = access.headcount(db, month)
-  ticks = same_group(question, month, counts)
-  if counts.count(ticks) == 0 { return Earlier { month, number: none } }
+  (month, found) = earlier_ticks(db, tx.user_id, auditor_id, number)
+  ticks = found else return Earlier { month, number: none }
   Earlier { month, number: desk.ask(edit db, edit tx, ticks).number }
 }
 
-// Gives the ticks for the question's group in another month, which has these head counts.
-fn same_group(question: Question, month: YearMonth, counts: Headcount) -> Selection {
-  keys = question.selection.lines.map(line => line_key(line))
-  Selection {
+// Gives the month before, and the ticks for the same group then, unless nobody was in it.
+pub fn earlier_ticks(
+  db: State,
+  user_id: Str,
+  auditor_id: Str,
+  number: Int,
+) -> (YearMonth, Selection?) {
+  later = access.own_answer(db, user_id, auditor_id, number)
+  month = db.locked_month_before(later.selection.month)
+    else fail calls.invalid("No earlier month is locked.")
+  counts = access.headcount(db, month)
+  keys = later.selection.lines.map(line => line_key(line))
+  ticks = Selection {
     month,
-    lines: counts.lines().filter(line => question.has_every_line or keys.has(line_key(line))),
-    grades: if question.has_every_grade { counts.grades } else { question.selection.grades },
+    lines: counts.lines().filter(line => later.has_every_line or keys.has(line_key(line))),
+    grades: if later.has_every_grade { counts.grades } else { later.selection.grades },
   }
+
+  (month, if counts.count(ticks) == 0 { none } else { ticks })
+}
+
+// The earlier question is about just those who were then on the later one's lines and in its
+// grades. If there's no earlier question, nobody was.
+spec fn is_about_same_group(
+  db: State,
+  auditor_id: Text,
+  later: Question,
+  earlier: Earlier,
+) -> Bool {
+  number = earlier.number else return every card: Card {
+    if db.places.row((earlier.month, card)) is some(place) { not is_covered(later, place) }
+  }
+
+  db.questions.row((auditor_id, number)) is some(saved)
+    and saved.selection.month == earlier.month
+    and every card: Card {
+      if db.places.row((earlier.month, card)) is some(place) {
+        promises.is_ticked(db.places, saved.selection, card) == is_covered(later, place)
+      }
+    }
+}
+
+spec fn is_covered(question: Question, place: Place) -> Bool {
+  (question.has_every_grade or question.selection.grades.has(place.grade))
+    and (question.has_every_line
+      or any line in question.selection.lines { line_key(line) == line_key(place.line) })
 }

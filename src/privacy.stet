@@ -7,6 +7,7 @@ import ../share/headcount { Headcount }
 import ../share/report_plan { Kind }
 import ../share/selection { Selection }
 import ../share/wages { Minimum, Taka }
+import ./comparisons
 import ./desk
 import ./history { Details, Entry }
 import ./minimums
@@ -69,6 +70,22 @@ pub fn amounts_change_no_report(
   other = with_amounts(db, others)
   ticks = outcome(() => reports.next_ticks(db, auditor_id, month, kind))
   other_ticks = outcome(() => reports.next_ticks(other, auditor_id, month, kind))
+  proof_only(identical(ticks, other_ticks))
+}
+
+// A comparison chooses the same month and question too.
+pub fn amounts_change_no_comparison(
+  db: State,
+  user_id: Str,
+  auditor_id: Str,
+  number: Int,
+  take others: Amounts,
+) -> ProofOnly<Bool> fails nothing {
+  claim result
+
+  other = with_amounts(db, others)
+  ticks = outcome(() => comparisons.earlier_ticks(db, user_id, auditor_id, number))
+  other_ticks = outcome(() => comparisons.earlier_ticks(other, user_id, auditor_id, number))
   proof_only(identical(ticks, other_ticks))
 }
 

@@ -170,6 +170,17 @@ pub spec fn is_locked(db: State, month: YearMonth) -> Bool {
   db.payrolls.row(month) is some(payroll) and payroll.lock is not none
 }
 
+// It's the latest locked month that's earlier than `later`.
+pub spec fn is_month_before(db: State, month: YearMonth, later: YearMonth) -> Bool {
+  is_locked(db, month) and month < later and every other: YearMonth {
+    not (is_locked(db, other) and month < other and other < later)
+  }
+}
+
+pub spec fn has_month_before(db: State, later: YearMonth) -> Bool {
+  any month: YearMonth { is_locked(db, month) and month < later }
+}
+
 pub spec fn is_on_locked_list(db: State, card: Card) -> Bool {
   any month: YearMonth {
     is_locked(db, month) and db.places.row((month, card)) is not none

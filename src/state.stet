@@ -219,6 +219,9 @@ pub fn State.is_locked(self, month: YearMonth) -> Bool {
 }
 
 pub fn State.locked_month_before(self, month: YearMonth) -> YearMonth? {
+  claim (result is not none) == promises.has_month_before(self, month)
+  claim if result is some(found) { promises.is_month_before(self, found, month) }
+
   @payrolls.all().keys().filter(other => other < month and @is_locked(other)).max()
 }
 

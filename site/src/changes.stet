@@ -11,6 +11,19 @@ pub data Changes { head_count: Int, total: Taka, average: Percent }
 
 pub fn Changes.between(earlier: Figures, later: Figures) -> Changes {
   require earlier.head_count > 0 and later.head_count > 0 and earlier.total > 0
+  claim earlier.head_count + result.head_count == later.head_count
+  claim earlier.total.units + result.total.units == later.total.units
+
+  // The average has changed by `rise / base` of the earlier one. That's within half a tenth of a
+  // percent of the result, and a half goes away from zero.
+  spec base = earlier.total.units * later.head_count
+  spec rise = later.total.units * earlier.head_count - base
+  spec excess = 2000 * rise - 2 * result.average.units * base
+  claim if rise < 0 { -base < excess <= base } else { -base <= excess < base }
+
+  // A cut never looks like a rise, nor a rise like a cut.
+  claim if result.average > 0 { rise > 0 }
+  claim if result.average < 0 { rise < 0 }
 
   // These are the averages times both head counts, so nothing is rounded until the end. In a large
   // factory, the sums below don't fit an Int.
