@@ -2,7 +2,8 @@
 """Takes three years of monthly full reports from the built server, and times the last.
 
 Pass the numbers of workers and lines. The last month's preview and report each have two minutes,
-and have to agree. A clerk edits an open list meanwhile, and each save has five seconds.
+and have to agree. A clerk edits an open list meanwhile, and each save has five seconds. Then
+each given part of that report is compared with the month before.
 """
 import concurrent.futures
 import random
@@ -10,8 +11,8 @@ import threading
 import time
 
 from ordinary_audit import MONTHS, WORKER_COUNT, make_sheets
-from large_factory import check, group_of, invite_auditor, lock, preview, take_report
-from large_factory import running_server, sign_in, verdicts, wait_for
+from large_factory import check, compare_all, group_of, invite_auditor, lock, preview
+from large_factory import running_server, sign_in, take_report, verdicts, wait_for
 
 
 def keep_editing(clerk, month, is_over):
@@ -64,6 +65,8 @@ def audit():
         print(f"{WORKER_COUNT} workers, {month}: {len(findings)} parts.")
 
     groups = {part["ruling"]["number"]: group_of(sheets, part["ticks"]) for part in parts}
+    last_ticks = {it["part"]["ruling"]["number"]: it["part"]["ticks"] for it in findings}
+    groups |= compare_all(auditor, sheets, last_ticks)
     print(f"Of {len(groups)} questions, {len(groups) - len(check(auditor, groups))} were refused.")
 
 

@@ -1,9 +1,10 @@
 #!/usr/bin/env python3
 """Runs the built server on a factory of 5,000 workers, over three months that span a new year.
 
-An auditor sends questions four at a time, and then previews and takes a full report. Each total is
-compared with the wage sheets, and each refusal's explanation is followed, to see that it does leave
-one worker. Then all the totals that were given are put together, to see that they don't.
+An auditor sends questions four at a time, previews and takes a full report, and compares some of
+their answers with the month before. Each total is checked against the wage sheets, and each
+refusal's explanation is followed, to see that it does leave one worker. Then all the totals that
+were given are put together, to see that they don't.
 
 To measure it by hand, pass the number of questions. Add "tangled" for random ticks, or "year" for
 twelve months.
@@ -190,6 +191,23 @@ def check_report(auditor, sheets, month):
     return groups
 
 
+def compare_all(auditor, sheets, ticks_by_number):
+    """Compares each of these questions that can be. Returns the earlier groups, by number."""
+    auditor_id, months = auditor.call("account/me")["id"], sorted(sheets)
+    groups, slowest = {}, 0
+    for number, ticked in ticks_by_number.items():
+        if auditor.call("history/details", auditor_id=auditor_id, number=number)["can_compare"]:
+            started = time.monotonic()
+            earlier = auditor.call("comparisons/ask", auditor_id=auditor_id, number=number)
+            slowest = max(slowest, time.monotonic() - started)
+            assert earlier["month"] == months[months.index(ticked["month"]) - 1], earlier
+            groups[earlier["number"]] = group_of(sheets, ticked | {"month": earlier["month"]})
+
+    assert groups
+    print(f"{len(groups)} comparisons took up to {slowest:.2f} s each.")
+    return groups
+
+
 def exposed_by(groups):
     """Returns the cards whose pay follows from these groups' totals.
 
@@ -258,6 +276,8 @@ def audit(question_count, is_tangled):
     groups = {it["number"]: group_of(sheets, ticked) for it, ticked in zip(receipts, questions)}
     if not is_tangled:
         groups |= check_report(auditor, sheets, MONTHS[-1])
+        asked = {it["number"]: ticked for it, ticked in zip(receipts[:60], questions)}
+        groups |= compare_all(auditor, sheets, asked)
     assert sorted(groups) == list(range(1, len(groups) + 1))
     answered = check(auditor, groups)
     exposed = exposed_by(answered)
