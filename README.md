@@ -1,6 +1,6 @@
 # Wage Totals for Auditors
 
-A payroll question desk for a garment factory. A clerk enters or imports a month's workers, and locks the list. Outside auditors tick lines and grades to ask for a group's total pay. The desk refuses any total that, with that auditor's earlier answers from any month, would give away one worker's pay, and shows them the sum that it stopped. Both sides see the history. An auditor can also take a month's report, which asks for every line and grade and sets each total against their own figures for the minimum wage.
+A payroll question desk for a garment factory. A clerk enters or imports a month's workers, and locks the list. Outside auditors tick lines and grades to ask for a group's total pay. The desk refuses any total that, with that auditor's earlier answers from any month, would give away one worker's pay, and shows them the sum that it stopped. Both sides see the history. An auditor can also take a month's report, which asks for every line and grade and sets each total against their own figures for the minimum wage, and compare any answer with the month before.
 
     ADMIN_EMAIL=you@example.com ADMIN_PASSWORD=… stet run --watch    # http://127.0.0.1:8081
     stet test
@@ -13,6 +13,11 @@ NOTES.md has the rules, and what the desk doesn't protect against.
 Under Minimums, an auditor enters each grade's minimum and the month that it starts. Under Reports, they choose a locked month, see which parts would be given or refused, and then take the report. Its parts are ordinary questions, so a report can rule out later ones, including another month's. Keep the page open while it runs. If it's cut short, open it again and carry on.
 
 share/report_plan.stet says what a report asks, src/reports.stet previews, takes and reads it, and share/dues.stet works out what's due.
+
+## Comparing with the month before
+An auditor's answer has a button for this at the desk, in their history and in a report, where a part's total opens it. **A comparison asks an ordinary question about the earlier month.** So it goes in the history, can rule out later questions, and is refused if it would give away a worker's pay, as when the group has gained just one newcomer. The auditor then sees why, and no changes.
+
+src/comparisons.stet finds the same group, and site/src/changes.stet works out the changes.
 
 ## Changed cards
 Before you lock a list, open "Joined and left", and mark each card that was reissued or mistyped as the worker that it belongs to. Later sheets need no marking. **A changed card that nobody marks still counts as a newcomer,** and two months' totals can then give away a real newcomer's pay. It can't be marked once it's on a locked list.
@@ -46,6 +51,9 @@ Proved, of the routes that there are:
 - Each total in a report is one from that auditor's history, and is the pay of the workers that its part ticks. A part with no total has no due, and isn't called short.
 - The minimums that are looked up for an auditor are all of theirs, and nobody else's.
 - Given a total, head counts and minimums, the due is the sum of each grade's head count times its latest minimum that has started. The total is short just if it's under that, by the difference, and goes unjudged just if a grade that has workers in it has no minimum. That each report and answer passes in the right figures is only tested.
+- Only the auditor who was given an answer can compare it. That finds or adds a question in their history, about the latest earlier month that's locked, and about just those who were then on the answer's lines and in its grades. If there's no such question, nobody was. Which lines count as the same, and whether an answer is for all lines or all grades, are only tested.
+- Whatever the pay, the totals and the minimums are, a comparison chooses the same month and question, which it asks in the ordinary way.
+- Given two totals and head counts, the changes are their differences, and the average's is the exact percentage, to the nearest tenth, with halves away from zero. That the page passes in the figures that it shows, and words the changes rightly, is only tested.
 - The history has all of an auditor's questions and nobody else's, and staff get everyone's. Each answer in it comes with its true total, and no refusal has one.
 - The months, the head counts, the history, the minimums and the reports, with their dues and shortfalls, stay the same whatever the payslips say, so they only show pay through saved totals. Auditors are offered just the locked months.
 - Locking locks just the list that the clerk chose, and only at the version that they saw.
@@ -67,11 +75,12 @@ Only tested:
 - A question's head count, and that a refusal's explanation does leave one worker. Generated histories go through the real server, and are compared with a plain model.
 - That the elimination doesn't give up on an ordinary audit.
 - Which parts a report has, their order, that it shows every total that was given, and that it matches its preview. Generated factories go through the real server, and are compared with a plain model.
+- Which answers have the button to compare, and that a group with nobody in it the month before is reported as such, and not recorded. Generated pairs of months go through the real server, and are compared with a plain model.
 - That nobody else can tell what an auditor's minimums are, or open their report.
 - Who is shown as having joined or left, that a mark is saved for the card that the clerk chose, and that it's turned away if that worker is on the list.
 - The head counts of each line and grade, and the words that name a group.
 - That a card or a line is saved one way however it's typed, and that no other route locks a list.
-- Questions and reports that are sent at once, lost replies, crashes and screens that are out of date.
+- Questions, comparisons and reports that are sent at once, lost replies, crashes and screens that are out of date.
 - That an auditor can't use the staff's routes, and learns nothing of open lists, of marks, or of other auditors' addresses, or of their questions outside the history.
 - Importing, accounts, that nobody can create their own, and all of the page.
 
@@ -88,12 +97,12 @@ Other saves wait while a question is tested. In an ordinary audit, 3% of the wor
 
 The desk gives up after a fixed amount of arithmetic, which took up to four seconds here. The auditor is then told that it couldn't test the question against their earlier answers, and that nothing was told or saved. The page says the same if the server stops the request first, at 10 s or 256 MiB. A history never shrinks, so that account's later questions may well fail too. In a small factory, the sum that explains a refusal can have over a thousand terms by the third year.
 
-A preview or a report makes one call for each part, so other saves only wait for one question at a time. In the first row's factory, after 35 full reports, the next preview took 22 s and its report 46 s, and a clerk's saves took up to 0.3 s meanwhile. That was on a machine about twice as fast as the table's, with no network between, so add a round trip for each of about 220 parts.
+A preview or a report makes one call for each part, so other saves only wait for one question at a time. In the first row's factory, after 35 full reports, the next preview took 22 s and its report 46 s, and a clerk's saves took up to 0.3 s meanwhile. That was on a machine about twice as fast as the table's, with no network between, so add a round trip for each of about 220 parts. A comparison is at most one question, and comparing each given part of that report took up to 0.2 s.
 
 slow/long_audits.sh measures that, and all but the third row. test/large_factory.py checks by its own elimination that the totals that were given are safe together, and slow/year_audit.sh runs that on twelve months.
 
 ## Page parts
-The grid of lines and grades is a plain table, and not extra/data_table. Its columns are ticked as well as its rows, and it's never sorted, searched or paged. A report's grid is plain too, since each cell is a part with figures of its own, and it has totals along two edges. Its short parts are a list, whose order is fixed. Workers are edited in a dialog and not in data_table's grid, so that a clash with another clerk's edit is shown and settled.
+The grid of lines and grades is a plain table, and not extra/data_table. Its columns are ticked as well as its rows, and it's never sorted, searched or paged. A report's grid is plain too, since each cell is a part with figures of its own, and it has totals along two edges. Its short parts are a list, whose order is fixed. A comparison is two cards, which stack if a phone has no room for both. Workers are edited in a dialog and not in data_table's grid, so that a clash with another clerk's edit is shown and settled.
 
 ## Putting it online
 Stet's pages are experimental, and `stet doc KNOWN.pages` lists their known bugs.
