@@ -103,6 +103,14 @@ test "a grade that has gone is only in all grades, and one that's new is passed 
   })
 }
 
+test "a tick for a line that had closed is no part of the answer, or of its comparison" {
+  play(() => {
+    enter_four_months()
+    expect told_before(joined("ann"), ticks(["Packing", "SEWING"], [2, 3, 4], march))
+      == "2. 2026-01 Sewing / All grades (8) 108400.00"
+  })
+}
+
 test "comparing again adds nothing, until a month in between is locked" {
   play(() => {
     enter_four_months()
@@ -238,10 +246,14 @@ test "in any two months, a comparison agrees with a plain model" (
 
       is_all_lines = later.all(it => lines.has(it.line))
       is_all_grades = later.all(it => grades.has(it.grade))
+
+      // A question only keeps the ticks that its own month has.
+      kept_lines =
+        ticked([0, 1, 2], line_bits).filter(i => later.any(it => it.line == later_lines[i]))
+      kept_grades = grades.filter(grade => later.any(it => it.grade == grade))
       then = earlier.filter(it => {
-        (is_all_lines or ticked(earlier_lines, line_bits).has(it.line))
-          and (is_all_grades
-            or (grades.has(it.grade) and later.any(other => other.grade == it.grade)))
+        (is_all_lines or kept_lines.any(i => earlier_lines[i] == it.line))
+          and (is_all_grades or kept_grades.has(it.grade))
       })
 
       found = compared(ann, answer)
