@@ -35,54 +35,57 @@ src/elimination.stet writes each group as equations about who joined, moved or l
 src/disclosure.stet checks that evidence. src/promises.stet says what all this has to achieve, in terms of the saved rows, and is the place to start reading. src/state.stet has the saved data and its rules, and src/access.stet says who may see it. The page is in site/.
 
 ## What's proved, and what's only tested
-Proved, for every change that any route can make:
-- No combination of one auditor's saved totals leaves one worker's pay. That counts every answer that they've had, however old, with exactly the workers who were ticked. Cards that are marked as one worker count as one, through any number of changes.
-- No mark changes who is in any group of a locked list. A card's mark is fixed once the card is on one, and always leads to a card that is.
-- Every answered question has a total, which is exactly the pay of those workers. A refused one has none.
-- Only a clerk or an admin changes a list or a mark. Nobody changes, unlocks or deletes a locked list, or changes or removes a question or a total.
-- A list is never saved already locked, and keeps its version as it's locked.
-- A question is only saved for an auditor, in their own name, about a locked list.
+The proofs are about the server, apart from the sums behind a comparison's changes. **What the page shows, and which figures it passes to those sums, is only tested.** So are all head counts.
+
+Proved of what's saved, whatever request changes it:
+- No combination of one auditor's totals leaves one worker's pay. That counts every answer that they've had, however old. Cards that are marked as one worker count as one, however often the card has changed.
+- An answered question's total is exactly what the list says that the ticked workers were paid. A refused question has no total.
+- Only an auditor asks a question, in their own name, about a locked list. Nobody changes or removes a question or a total.
+- Only a clerk or an admin changes a list or a mark.
+- Nobody changes, unlocks or deletes a locked list. A list has to be saved before it can be locked, and is locked at the version that was saved.
+- No mark changes who is in any group of a locked list. A mark always leads to a card on a locked list, and is final once its own card is on one.
 - Nobody changes another's minimums, or their list of reports.
 
-Proved, of the routes that there are:
-- If an auditor ticks anyone on a locked list, their history then has a question about just those workers, unless the elimination gives up. A new one is refused only if its total would complete such a combination.
-- Asking gets the same reply, verdict and explanation, whatever the saved pay, the earlier totals and the minimums are. Adding up a group's pay can't fail or panic, however large or small it is.
-- Whatever the pay, the totals and the minimums are, a preview is the same, and a report chooses the same next question, which it asks in the ordinary way.
-- Each total in a report is one from that auditor's history, and is the pay of the workers that its part ticks. A part with no total has no due, and isn't called short.
-- The minimums that are looked up for an auditor are all of theirs, and nobody else's.
-- Given a total, head counts and minimums, the due is the sum of each grade's head count times its latest minimum that has started. The total is short just if it's under that, by the difference, and goes unjudged just if a grade that has workers in it has no minimum. That each report and answer passes in the right figures is only tested.
-- Only the auditor who was given an answer can compare it. That finds or adds a question in their history, about the latest earlier month that's locked, and about just those who were then on the answer's lines and in its grades. If there's no such question, nobody was. Which lines count as the same, and whether an answer is for all lines or all grades, are only tested.
-- Whatever the pay, the totals and the minimums are, a comparison chooses the same month and question, which it asks in the ordinary way.
-- Given two totals and head counts, the changes are their differences, and the average's is the exact percentage, to the nearest tenth, with halves away from zero. That the page passes in the figures that it shows, and words the changes rightly, is only tested.
-- The history has all of an auditor's questions and nobody else's, and staff get everyone's. Each answer in it comes with its true total, and no refusal has one.
-- The months, the head counts, the history, the minimums and the reports, with their dues and shortfalls, stay the same whatever the payslips say, so they only show pay through saved totals. Auditors are offered just the locked months.
-- Locking locks just the list that the clerk chose, and only at the version that they saw.
-- Only four functions, in src/access.stet, can open a saved payslip, total or minimum. The one that adds up pay is only used to save an answer, and to check it.
+Proved of what each request does today:
+- **Asking.** If an auditor ticks anyone on a locked list, their history then has a question about just those workers, unless it's too hard to test. A new question is refused only if its total would complete a combination that leaves one worker's pay. No group's pay is too large or too small to add up.
+- **Refusals.** No pay, earlier total or minimum changes whether a question is refused, or the reason that's given. Nor does one change a preview, or which question a report or a comparison asks.
+- **Who sees pay.** An auditor's months, head counts, history, minimums and reports stay the same whatever the payslips say, so they only show pay through saved totals. Auditors are offered just the locked months. Only four functions, in src/access.stet, can open a saved payslip, total or minimum, and the one that adds up pay is only used to save an answer and to check it.
+- **The history.** An auditor's has all of their questions and nobody else's, and staff get everyone's. Each answer comes with its true total, and no refusal has one.
+- **Reports.** Each total is an answer from that auditor's history, and is the pay of the workers that its part asked about. A part with no total has no due, and isn't called short.
+- **Dues.** The minimums that are looked up for an auditor are all of theirs, and nobody else's. A group's due is the sum, over its grades, of the head count times the latest minimum that has started. A total is short just if it's under that, and by the difference. It goes unjudged just if one of its workers' grades has no minimum. Counting the group's workers in each grade is only tested, and so is giving that sum the right total, group and minimums.
+- **Comparisons.** Only the auditor who was given an answer can compare it. That finds or adds a question in their history about the latest earlier month that's locked, and about just those who were then on the answer's lines and in its grades. If there's no such question, nobody was. Which spellings are one line, and whether an answer is for all lines or all grades, are only tested.
+- **A comparison's changes.** The changes in head count and total are the two months' differences. The average's is the exact percentage, to the nearest tenth, with halves away from zero.
+- **Locking.** Just the list that the clerk chose is locked, and only if it's still at the version that they saw.
 
 Where those proofs stop:
-- They take Stet's word that sign-in finds the right person, and that the store keeps its rows and runs one change at a time.
-- They start from an empty desk, and so don't vouch for rows that another release saved, or for a restored backup.
-- They're about calls that finish. A request can still panic or run out of time, and then nothing is told or saved. They say nothing of how long a reply takes.
-- A card and those marked as the same stand for one worker, with the same pay in every month. So a total may be refused though pay has changed.
+- They're about one account's totals, and know workers only by their cards and marks. Two accounts' totals, or a changed card that nobody marked, can give away a worker's pay.
 - They're about one worker's exact pay. A small group's total is still an upper limit on each one's, and a total of just the minimum wage times the head count shows everyone's.
-- Code can compare a saved payslip, total or minimum with an exact guess, without opening it. That no route does is only proved of payslips, for the auditor's routes above. Any code can also see a minimum's grade and month.
+- They treat each worker as having the same pay in every month. So a total may be refused though pay has changed.
+- They take Stet's word that sign-in finds the right person, and that the store keeps its rows and makes one change at a time.
+- They start from an empty desk, and so don't vouch for rows that another release saved, or for a restored backup.
+- They're about requests that finish. One can still hit an internal error or run out of time, and then nothing is told or saved. They say nothing of how long a reply takes.
+- Code could test an exact guess at a saved payslip, total or minimum without opening it. That's only ruled out as far as "Refusals" and "Who sees pay" say. Any code can also see a minimum's grade and month.
 
-Checked on every call:
-- The elimination itself isn't proved, but its evidence has to pass a check that is. If it didn't, the request would fail. That it always finds good evidence is only tested.
-- A list gets a new version whenever its workers or their marks change, no list is locked with a worker on it twice, every worker has both a place and a payslip, and only staff set someone else's name.
+Checked on every call, which fails if the check does:
+- The elimination isn't proved, but its evidence for each answer or refusal has to pass a check that is. That it always finds good evidence is only tested.
+- A list gets a new version whenever its workers or their marks change.
+- No list is locked with a worker on it twice, and every worker has a line, a grade and a payslip.
+- Only staff set someone else's name.
 
-Only tested:
-- A question's head count, and that a refusal's explanation does leave one worker. Generated histories go through the real server, and are compared with a plain model.
-- That the elimination doesn't give up on an ordinary audit.
-- Which parts a report has, their order, that it shows every total that was given, and that it matches its preview. Generated factories go through the real server, and are compared with a plain model.
-- Which answers have the button to compare, and that a group with nobody in it the month before is reported as such, and not recorded. Generated pairs of months go through the real server, and are compared with a plain model.
-- That nobody else can tell what an auditor's minimums are, or open their report.
+Only tested, besides what's named above:
+- That a list holds what the clerk typed, copied or imported, with each card and line saved one way however it's written, and that no other request locks a list.
 - Who is shown as having joined or left, that a mark is saved for the card that the clerk chose, and that it's turned away if that worker is on the list.
-- The head counts of each line and grade, and the words that name a group.
-- That a card or a line is saved one way however it's typed, and that no other route locks a list.
+- The month, lines, grades and auditor's name that are shown with a question, and that a refusal's explanation does leave one worker.
+- That no question in an ordinary audit is too hard to test.
+- Which parts a report has, their names and order, that it shows every total that was given, and that it matches its preview.
+- Which answers have the button to compare, and that a group with nobody in it the month before is reported as such, and not recorded.
+- That nobody else can tell what an auditor's minimums are, or open their report.
+- That an auditor can't make the staff's requests, and learns nothing of open lists, marks or other auditors' addresses.
+- That no other request shows an auditor someone else's questions.
 - Questions, comparisons and reports that are sent at once, lost replies, crashes and screens that are out of date.
-- That an auditor can't use the staff's routes, and learns nothing of open lists, of marks, or of other auditors' addresses, or of their questions outside the history.
-- Importing, accounts, that nobody can create their own, and all of the page.
+- Accounts and roles, and that nobody can create their own account.
+
+The tests of questions, reports and comparisons send generated factories through the real server, and compare its answers with a plain model's.
 
 ## Speed
 Other saves wait while a question is tested. In an ordinary audit, 3% of the workers are replaced each month and 2% change line, and one auditor asks for the factory, each grade, each line, and each grade on each line. Random ticks take half of the lines at a time, in any month.
