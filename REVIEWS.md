@@ -27,3 +27,52 @@ Each sentence was read against its claims. The section is now grouped by subject
 - **Totals** are of what the list says. That it holds what the clerk typed or copied is only tested.
 - **Exact guesses at a payslip** were said to be ruled out for all the auditor's routes named. For taking a report and comparing, that's only proved of the question that's chosen.
 - **The limits** didn't say that the proofs are about one account, and know workers only by their cards and marks.
+
+## 2027-01-09, a second review, of cbd3f53
+**Two bugs found.** Both were seen in Chromium, against the built server.
+
+### 1. Ditto marks can still lose a worker, or give them another's pay
+NOTES.md says that a sheet is refused if a row's quoted cells could hold a whole other row, as happens with ditto marks, and that nobody is added if any row is wrong. So each of these should be refused, with its row named. Each was pasted into Import and accepted with no warning. They take a sheet that was typed or edited by hand, so they'll be rare, but a lock makes them permanent.
+
+**A row that leaves off its last cell.** Lipi isn't added, and Mina is saved with Lipi's pay of 19,700, on a line called `,4,12600⏎A3,Lipi,`. Auditors would see that line's name once the list is locked, and it has Mina's pay and Lipi's card and name in it.
+
+    card,name,line,grade,pay,note
+    A1,Rina,Cutting,4,12500,late
+    A2,Mina,",4,12600
+    A3,Lipi,",4,19700,new
+
+**The same, in a column that's ignored.** Lipi isn't added, and nothing on the list looks odd.
+
+    card,name,line,grade,pay,note,bank
+    K1,Rina,Cutting,4,12500,late,DBBL
+    K2,Mina,Cutting,4,12600,"
+    K3,Lipi,Cutting,4,12700,",DBBL
+
+**A stray quote among the headings.** The page says "Added 2 workers.", and Rina, Mina and Lipi are left out. A heading that's just a ditto mark does the same, in a sheet with tabs.
+
+    card,name,line,grade,pay,"Remarks
+    K1,Rina,Cutting,4,12500,
+    K2,Mina,Cutting,4,12600,late
+    K3,Lipi,Cutting,4,12700,"
+    K4,Sumi,Cutting,4,12800,
+    K5,Jesmin,Cutting,4,12900,
+
+### 2. A report on 5,000 workers and 40 lines can take nearly four minutes
+NOTES.md says that with 5,000 workers on 40 lines, after three years of monthly full reports, a preview and a report each take under two minutes. It sets no limit on grades or turnover, and nor did that ticket's rule.
+
+The factory has 5,000 workers, each on a random one of 40 lines. Grades 1 to 7 have 1, 3, 12, 20, 16, 18 and 30% of them. Each month, 6% are replaced and 10% move to another line. One auditor takes 35 monthly full reports, and then the 36th on the page. **Its preview took 119 s, and the report 221 s,** with the machine otherwise idle and no network between. It did finish. Reports had been over two minutes since the 24th month.
+
+The machine isn't the cause: with four grades, 3% replaced and 2% moving, as in slow/monthly_reports.py, the same two took 30 s and 53 s, and README.md gives 22 s and 46 s. If the rule is only meant for that factory, NOTES.md should say so.
+
+### What else was tried, and held
+- **Clerks in Chromium:** typing the next worker on a slow network, double clicks, Back with a dialog open, two clerks editing one worker, a change during the question before locking, sorting by pay, and a phone's width. Plain http on a local network.
+- **Accounts:** being demoted, disabled or signed out with pay on the screen, and an auditor then signing in on that browser. Two admins demoting each other at once, ADMIN_EMAIL set to an auditor's address, and inviting an address that's taken, disabled or already invited. A mail relay that's down across a restart, or refuses one address.
+- **The data folder:** files cut short, changed or missing, a link, a folder that's replaced while in use, and a second server on it. The server either kept every question or refused to go on.
+- **Size:** 60 months of 20,000 workers. A staff history of 78,720 questions on the page, which loaded, sorted, searched and downloaded in under 2 s each. A report while staff watch the history. With the slow scripts' factory, but uneven grades and all the lines reshuffled twice a year, the 36th report took 101 s.
+- **Text:** about 25 more wage sheets, Bangla lines in composed and decomposed letters, and lines named like a report's parts.
+
+### For the owner to decide
+The first review's seven gaps stand. These are new:
+
+1. **Lists that the first release locked can still give away a newcomer's pay.** README.md says that the proofs don't vouch for another release's rows. With c3aa8d3, January was locked with cards 041, 042 and 043, and February with 41, 42, 43 and a newcomer. After an upgrade to today's program, one auditor was given both 39,500 and 54,700, which leaves the newcomer's 15,200. This only matters if that release was used.
+2. **Some fair sheets are refused,** though nothing is lost. Pasted cells with a name like `Md. "Babu" Mia` get "an unquoted cell contains a quote". A sheet over 2 MB only gets "the request is too large". A one-worker sheet with tabs, whose headings had more commas than tabs, was said to have no column headed "card".
