@@ -196,6 +196,56 @@ test "ditto marks that spread a row over two cells, or make it look blank, are r
   expect read("Card,Name,Line,Grade,Pay\nK1,\",A,4,12500\n\",\",\",4,14000") fails _
 }
 
+const open_heading = """
+  card,name,line,grade,pay,"Remarks
+  K1,Rina,Cutting,4,12500,
+  K2,Mina,Cutting,4,12600,late
+  K3,Lipi,Cutting,4,12700,"
+  K4,Sumi,Cutting,4,12800,
+  K5,Jesmin,Cutting,4,12900,
+  """
+
+const dittoed_line = """
+  card,name,line,grade,pay,note
+  A1,Rina,Cutting,4,12500,late
+  A2,Mina,",4,12600
+  A3,Lipi,",4,19700,new
+  """
+
+const dittoed_note = """
+  card,name,line,grade,pay,note,bank
+  K1,Rina,Cutting,4,12500,late,DBBL
+  K2,Mina,Cutting,4,12600,"
+  K3,Lipi,Cutting,4,12700,",DBBL
+  """
+
+fn open_quote_in(row: Int) -> Text {
+  "Nobody was added, because of row {row}: a quotation mark isn't closed on that line. Remove the ditto mark or line break."
+}
+
+test "a quote that runs past its line keeps the sheet out, and its row is named" with scenarios {
+  (sheet, row): (Text, Int) = each(
+    (dittoed_line, 3),
+    (dittoed_note, 3),
+    (open_heading, 1),
+    (open_heading.replace(",", "\t").replace("Remarks", ""), 1),
+    ("card,name,line,grade,pay,note\nK1,Rina,Cutting,4,12500,\"late\ntwice\"", 2),
+  )
+  play(() => {
+    rina = new_clerk()
+    start_with(rina, january, [])
+    expect rina.send(Server.wage_sheet.add(january, sheet)) fails e
+      and e.message == open_quote_in(row)
+    expect rina.send(Server.workers.list(january)).is_empty()
+  })
+}
+
+test "a quoted cell may hold commas and quotes" {
+  row = `K1,"Akter, Shirin",Cutting,4,"12,500","said ""late"""`
+  expect read("card,name,line,grade,pay,note\n{row}").map(it => it.worker)
+    == [Worker { card: "K1", name: "Akter, Shirin", line: "Cutting", grade: 4, pay: 12_500 }]
+}
+
 test "another column may have a cell of several lines" {
   sheet = "Card,Name,Line,Grade,Pay,Address\nK1,Mina,A,4,12500,\"House 4, Road 2,\nSavar, Dhaka\""
   expect read(sheet).map(row => row.worker.pay) == [12_500]
