@@ -189,6 +189,48 @@ test "wherever stray quotes are, a sheet is refused or has every worker's own pa
     == [("K0", 12_500), ("K1", 12_501), ("K2", 12_502)]
 }
 
+// A quote may take a cell's place, or come before or after it.
+type Stray = ditto | spaced | opening | closing
+
+table with_stray(stray: Stray, cell: Str) -> Text {
+  :ditto   | _ => "\""
+  :spaced  | _ => " \" "
+  :opening | _ => "\"{cell}"
+  :closing | _ => "{cell}\""
+}
+
+fn cells_of(row: Int) -> List<Text> {
+  if row == 0 {
+    return ["card", "name", "line", "grade", "pay", "note", "bank"]
+  }
+
+  ["K{row}", "Name {row}", "Line {row}", "{row}", "1250{row}", "Note {row}", "Bank {row}"]
+}
+
+// This puts two quotes in every pair of cells, among the headings too. The first one's row may
+// leave off its last cell.
+test "an import has every worker, each from their own row, or nobody" {
+  (separator, ending, left_off) = (each("\t", ","), each("\n", "\r\n", "\r"), each(0, 1))
+  (first, second) = each((Stray.ditto, Stray.ditto), (:spaced, :ditto), (:opening, :closing))
+  for at in 0..28 {
+    for later in at + 1..28 {
+      var cells = List.filled_by(4, cells_of)
+      cells[at / 7][at % 7] = with_stray(first, cells[at / 7][at % 7])
+      cells[later / 7][later % 7] = with_stray(second, cells[later / 7][later % 7])
+      cells[at / 7].truncate(7 - left_off)
+      lines = cells.map(row => row.join(separator))
+      sheet = List.filled_by(4, i => lines[i] + if i == at / 7 { ending } else { "\n" }).join("")
+      found = read(sheet) catch _ { continue }
+      expect found.size == 3
+      for i, Row { worker, .. } in found {
+        expect worker.card == "K{i + 1}" and worker.grade == i + 1
+        expect worker.pay.units == (12_501 + i) * 100
+        expect lines[i + 1].contains(worker.name) and lines[i + 1].contains(worker.line)
+      }
+    }
+  }
+}
+
 test "ditto marks that spread a row over two cells, or make it look blank, are refused too" {
   expect read(
     "Card\tName\tLine\tGrade\tPay\tShift\n\"\t\"\t\"\t\"\t\"\t\"\nK2\tLipi\tA\t4\t14000\tday"
