@@ -62,6 +62,7 @@ The lists:
   back while its new card is on no locked list, and either is a change to each open list with it.
 - A locked list is never changed, unlocked or deleted, by anyone.
 - Nobody locks a list that has changed since they last saw it.
+- An import adds every worker in the sheet, each from their own row, or adds nobody.
 
 ## Other rules
 - A month can't be started before it has begun in Dhaka.
@@ -82,8 +83,7 @@ The lists:
 - Ticking the same lines and grades again brings back the earlier entry, and adds none.
 - A group with nobody in it is turned away, and isn't recorded.
 - An imported wage sheet only adds workers, and adds none if any row is wrong or repeats a card.
-  Its pay is in plain digits, with commas only for thousands or lakhs, so 1E+04 is refused. So
-  is a row whose quoted cells could hold a whole other row, as happens with ditto marks.
+  Its pay is in plain digits, with commas only for thousands or lakhs, so 1E+04 is refused.
 - In a sheet that's separated by commas, a row is refused if its pay is just one or two digits and
   its next cell begins with a digit, since that may be 12,500. A pay of 12 is then written 12.00.
 - The sample factory can only be loaded while there are no lists. It fills the two months before

@@ -17,10 +17,7 @@ export mutation add(
   sheet: Text,
 ) -> Int {
   workers.begin_change(edit db, edit tx, staff, month)
-  rows = read(sheet) catch csv.ParseError(error) {
-    fail problem(error.line, error.kind.message().text())
-  }
-
+  rows = read(sheet)
   db.put_workers(month, newcomers(db, month, rows))
   rows.size
 }
@@ -43,11 +40,11 @@ data Row { number: Int, worker: Worker }
 
 const headings: List<Text> = ["card", "name", "line", "grade", "pay"]
 
-// csv.named_reader would refuse a repeated heading even among the columns that are ignored.
 fn read(sheet: Str) -> List<Row> {
+  lines = lines_in(sheet)
+  top = lines.first() else fail problem(1, "there's no column headed “card”")
   separator = csv.guess_separator(sheet)
-  var reader = csv.reader(sheet, separator)
-  names = if reader.next() { reader.row.map(name => name.trim().lower_ascii()) } else { [] }
+  names = top.cells(separator).map(name => name.trim().lower_ascii())
   for heading in headings {
     count = names.count(name => name == heading)
     if count == 0 { fail problem(1, "there's no column headed “{heading}”") }
@@ -57,28 +54,55 @@ fn read(sheet: Str) -> List<Row> {
   }
 
   var rows = List<Row>()
-  while reader.next() {
-    if separator == ',' and may_have_split_pay(names, reader.row) {
+  for line in lines[1..] {
+    cells = line.cells(separator)
+    if separator == ',' and may_have_split_pay(names, cells) {
       fail problem(
-        reader.line,
+        line.number,
         "a comma may have split a cell. Write pay as 12500, or as 12.00 if that's meant",
       )
     }
 
-    if reader.row.size != names.size {
-      fail problem(reader.line, "it has a different number of cells than the headings")
+    if cells.size != names.size {
+      fail problem(line.number, "it has a different number of cells than the headings")
     }
 
-    if holds_another_row(reader.row, separator) {
-      fail problem(reader.line, "it has a quotation mark that takes in the next row")
-    }
-
-    if reader.row.all(cell => cell.is_blank()) { continue }
-    rows.push(Row { number: reader.line, worker: read_worker(reader.line, names, reader.row) })
+    if cells.all(cell => cell.is_blank()) { continue }
+    rows.push(Row { number: line.number, worker: read_worker(line.number, names, cells) })
   }
 
   if rows.is_empty() { fail problem(2, "there are no workers under the headings") }
   rows
+}
+
+// A row is one line of text, and is read by itself. So no quote can join it to the next.
+type TextLine { number: Int, text: Str }
+
+// Empty lines are counted, but left out.
+fn lines_in(sheet: Str) -> List<TextLine> {
+  var lines = List<TextLine>()
+  for i, line in sheet.lines() {
+    text = line.trim_end_chars(carriage_return)
+    if not text.is_empty() { lines.push(TextLine { number: i + 1, text }) }
+  }
+
+  lines
+}
+
+const carriage_return = ascii_set("\r")
+
+fn TextLine.cells(self, separator: csv.Separator) -> List<Text> {
+  // A CR by itself also shows as a line's end, so no quote may run past one.
+  (text, more) = @text.cut('\r')
+  var reader = csv.reader(text, separator)
+  _ = reader.next() catch error { fail problem(@number, reason_for(error.kind)) }
+  if more is not none { fail problem(@number, reason_for(:bare_cr)) }
+  reader.row
+}
+
+fn reason_for(kind: csv.ErrorKind) -> Text {
+  if kind is not :unclosed_quote { return kind.message().text() }
+  "a quotation mark isn't closed on that line. Remove the ditto mark or line break"
 }
 
 // Without quotes, 12,500 is two cells. A row that leaves off its last cell has room for both.
@@ -87,13 +111,6 @@ fn may_have_split_pay(names: [Text], cells: [Text]) -> Bool {
   if column + 1 >= cells.size { return false }
   (pay, next) = (unicode.trim(cells[column]), unicode.trim(cells[column + 1]))
   pay.size is 1..=2 and pay.bytes.all(c => c.is_digit()) and next.bytes.first() is some('0'..='9')
-}
-
-// Ditto marks in two rows are read as quotes, and join the rows. The cells then have a line break
-// in them, and a row's worth of separators.
-fn holds_another_row(cells: [Text], separator: csv.Separator) -> Bool {
-  text = cells.join("")
-  text.has('\n') and text.split(separator).list().size >= cells.size
 }
 
 fn read_worker(row: Int, names: [Text], cells: [Text]) -> Worker {

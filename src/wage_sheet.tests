@@ -207,20 +207,25 @@ fn cells_of(row: Int) -> List<Text> {
   ["K{row}", "Name {row}", "Line {row}", "{row}", "1250{row}", "Note {row}", "Bank {row}"]
 }
 
-// This puts two quotes in every pair of cells, among the headings too. The first one's row may
-// leave off its last cell.
+// This puts two quotes in every pair of cells, among the headings too, and both in each cell. The
+// first one's row may leave off its last cell.
 test "an import has every worker, each from their own row, or nobody" {
   (separator, ending, left_off) = (each("\t", ","), each("\n", "\r\n", "\r"), each(0, 1))
   (first, second) = each((Stray.ditto, Stray.ditto), (:spaced, :ditto), (:opening, :closing))
   for at in 0..28 {
-    for later in at + 1..28 {
+    for later in at..28 {
       var cells = List.filled_by(4, cells_of)
       cells[at / 7][at % 7] = with_stray(first, cells[at / 7][at % 7])
       cells[later / 7][later % 7] = with_stray(second, cells[later / 7][later % 7])
       cells[at / 7].truncate(7 - left_off)
       lines = cells.map(row => row.join(separator))
       sheet = List.filled_by(4, i => lines[i] + if i == at / 7 { ending } else { "\n" }).join("")
-      found = read(sheet) catch _ { continue }
+      found = read(sheet) catch _ {
+        is_fair = at == later and first is :opening and left_off == 0 and ending != "\r"
+        expect not is_fair
+        continue
+      }
+
       expect found.size == 3
       for i, Row { worker, .. } in found {
         expect worker.card == "K{i + 1}" and worker.grade == i + 1
@@ -288,9 +293,13 @@ test "a quoted cell may hold commas and quotes" {
     == [Worker { card: "K1", name: "Akter, Shirin", line: "Cutting", grade: 4, pay: 12_500 }]
 }
 
-test "another column may have a cell of several lines" {
-  sheet = "Card,Name,Line,Grade,Pay,Address\nK1,Mina,A,4,12500,\"House 4, Road 2,\nSavar, Dhaka\""
-  expect read(sheet).map(row => row.worker.pay) == [12_500]
+test "a row's number counts empty lines, however lines end" {
+  sheet = "\u{feff}\ncard,name,line,grade,pay\n\nK1,Mina,A,4,12500\n".replace(
+    "\n",
+    each("\n", "\r\n", "\r\r\n"),
+  )
+  expect read(sheet).map(row => row.number) == [4]
+  expect read("{sheet}K2,Lipi,\",4,12600") fails e and "{e}".contains(open_quote_in(5))
 }
 
 test "a sheet needs its headings, a worker, an open list and a clerk" with scenarios {
