@@ -302,6 +302,22 @@ test "a row's number counts empty lines, however lines end" {
   expect read("{sheet}K2,Lipi,\",4,12600") fails e and "{e}".contains(open_quote_in(5))
 }
 
+const babu = Worker { card: "K1", name: `Md. "Babu" Mia`, line: "Cutting", grade: 4, pay: 12_500 }
+
+test "in pasted cells, a quote is ordinary text unless its cell begins with one" {
+  start = "card\tname\tline\tgrade\tpay\tnote\nK1\t{babu.name}\tCutting\t4\t12,500\t"
+  expect read("{start}x").map(row => row.worker) == [babu]
+  expect read(start + each("\"", " \"", "\u{a0}\"")) fails e and "{e}".contains(open_quote_in(2))
+}
+
+test "a heading with many commas doesn't hide that a sheet has tabs" {
+  top = "card\tname\tline\tgrade\tpay\ta, b, c, d, e, f, g"
+  row = "K1\t{babu.name}\tCutting\t4\t12,500\t"
+  expect read("{top}\n{row.replace("\"", "")}x").map(it => it.worker.pay) == [12_500]
+  expect read("{top}\n{row}x").map(it => it.worker) == [babu]
+  expect read("{top}\n{row}\"") fails e and "{e}".contains(open_quote_in(2))
+}
+
 test "a sheet needs its headings, a worker, an open list and a clerk" with scenarios {
   play(() => {
     rina = new_clerk()
