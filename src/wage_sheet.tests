@@ -318,6 +318,48 @@ test "a heading with many commas doesn't hide that a sheet has tabs" {
   expect read("{top}\n{row}\"") fails e and "{e}".contains(open_quote_in(2))
 }
 
+type Piece = Int where 0 <= it <= 6
+
+fn text_of(pieces: [Piece]) -> Text {
+  pieces.map(piece => ["a", " ", "\"", ", ", ";", "|", "\t"][piece]).join("")
+}
+
+// A spreadsheet only puts quotes around a cell that needs them.
+fn written(cells: [Text], separator: Str) -> Text {
+  cells
+    .map(cell => {
+      has_quote = if separator == "\t" { cell.trim().starts_with("\"") } else { cell.has('"') }
+      if has_quote or cell.contains(separator) { "\"{cell.replace("\"", "\"\"")}\"" } else { cell }
+    })
+    .join(separator)
+}
+
+test "whatever is in a fair sheet's cells it's read, or else told which heading it lacks" (
+  name_pieces: [Piece; 4],
+  heading_pieces: [Piece; 6],
+  note_pieces: [Piece; 4],
+  column: Position,
+) {
+  separator = each("\t", ",", ";", "|")
+  name = "{text_of(name_pieces[..2])}Mia{text_of(name_pieces[2..])}"
+  var names = copy headings, cells: List<Text> = ["K1", name, "Cutting", "4", "12,500"]
+  names.insert(column, text_of(heading_pieces).repeat(each(1, 9)))
+  cells.insert(column, text_of(note_pieces))
+  sheet = "{written(names, separator)}\n{written(cells, separator)}"
+  expect read(sheet).map(row => row.worker) == [Worker { ..babu, name: WorkerName(name.trim()) }]
+  for heading in headings {
+    expect read(sheet.replace(heading, "other")) fails e
+      and "{e}".contains("there's no column headed “{heading}”")
+  }
+}
+
+test "if two separators give the five headings, it's tabs" {
+  other = each(",", ";", "|")
+  top = "{headings.join(other)}{other}x\t{headings.join("\t")}"
+  row = "{"K2 Lipi Sewing 3 14000 ".replace(" ", other)}\tK1\tMina\tCutting\t4\t12500"
+  expect read("{top}\n{row}").map(it => it.worker.card) == ["K1"]
+}
+
 test "a sheet needs its headings, a worker, an open list and a clerk" with scenarios {
   play(() => {
     rina = new_clerk()
