@@ -84,6 +84,9 @@ The lists:
 - A group with nobody in it is turned away, and isn't recorded.
 - An imported wage sheet only adds workers, and adds none if any row is wrong or repeats a card.
   Its pay is in plain digits, with commas only for thousands or lakhs, so 1E+04 is refused.
+- A sheet's separator is whichever of tabs, commas, semicolons and bars gives the five headings, and
+  the first of those if two do. With tabs, a quotation mark is ordinary text unless its cell begins
+  with one, spaces aside.
 - In a sheet that's separated by commas, a row is refused if its pay is just one or two digits and
   its next cell begins with a digit, since that may be 12,500. A pay of 12 is then written 12.00.
 - The sample factory can only be loaded while there are no lists. It fills the two months before

@@ -43,8 +43,8 @@ const headings: List<Text> = ["card", "name", "line", "grade", "pay"]
 fn read(sheet: Str) -> List<Row> {
   lines = lines_in(sheet)
   top = lines.first() else fail problem(1, "there's no column headed “card”")
-  separator = csv.guess_separator(sheet)
-  names = top.cells(separator).map(name => name.trim().lower_ascii())
+  separator = separator_in(top)
+  names = top.cells(separator).map(cell => as_heading(cell))
   for heading in headings {
     count = names.count(name => name == heading)
     if count == 0 { fail problem(1, "there's no column headed “{heading}”") }
@@ -75,6 +75,28 @@ fn read(sheet: Str) -> List<Row> {
   rows
 }
 
+fn as_heading(cell: Str) -> Text { cell.trim().lower_ascii() }
+
+const separators: List<csv.Separator> = ['\t', ',', ';', '|']
+
+// Gives the first one that gives the five headings.
+fn separator_in(top: TextLine) -> csv.Separator {
+  for separator in separators {
+    cells = top.cells(separator) catch _ { continue }
+    if count_headings(cells) == headings.size { return separator }
+  }
+
+  // The sheet will be refused, and the one that comes nearest gives the right reason.
+  unquoted = top.text.replace("\"", "")
+  ([csv.guess_separator(top.text)] + separators).max_by(
+    separator => count_headings(unquoted.split(separator).list().map(cell => Text(cell)))
+  ) else panic("there are separators")
+}
+
+fn count_headings(cells: [Text]) -> Int {
+  headings.count(heading => cells.any(cell => as_heading(cell) == heading))
+}
+
 // A row is one line of text, and is read by itself. So no quote can join it to the next.
 type TextLine { number: Int, text: Str }
 
@@ -94,10 +116,25 @@ const carriage_return = ascii_set("\r")
 fn TextLine.cells(self, separator: csv.Separator) -> List<Text> {
   // A CR by itself also shows as a line's end, so no quote may run past one.
   (text, more) = @text.cut('\r')
-  var reader = csv.reader(text, separator)
+  strict = if separator == '\t' { with_strict_quotes(text) } else { Text(text) }
+  var reader = csv.reader(strict, separator)
   _ = reader.next() catch error { fail problem(@number, reason_for(error.kind)) }
   if more is not none { fail problem(@number, reason_for(:bare_cr)) }
   reader.row
+}
+
+// Between tabs, a quote is ordinary text unless its cell begins with one. Spaces of any kind may
+// come first, but csv only passes over plain ones.
+fn with_strict_quotes(line: Str) -> Text {
+  pieces = line.split('\t').list().map(piece => {
+    (before, after) = piece.cut('"')
+    if after is not none and unicode.trim(before).is_empty() { piece[before.size..] } else { piece }
+  })
+
+  csv.repair(pieces.join("\t"), '\t', csv.Leniency {
+    quotes: :allow_bare,
+    trim_around_quotes: true,
+  })
 }
 
 fn reason_for(kind: csv.ErrorKind) -> Text {
