@@ -78,6 +78,12 @@ test "one bad row keeps the whole sheet out, and is named" with scenarios {
   })
 }
 
+test "pay that's out of range is told both limits" {
+  sheet = "card,name,line,grade,pay\nK1,Mina,Cutting,4,{each("10000000.01", "0", "9".repeat(30))}"
+  expect read(sheet) fails e
+    and "{e}".contains("row 2: the pay has to be more than 0 and at most 10,000,000")
+}
+
 test "pay that a comma has split is refused, and isn't saved as 12" with scenarios {
   play(() => {
     rina = new_clerk()
@@ -413,5 +419,24 @@ test "a pasted sheet is still there after its dialog is closed by mistake"
     tab.press("escape")
     tab.click("Import")
     expect tab.value("Wage sheet") == sheet
+  })
+}
+
+test "a sheet that's too large stays in its box, and the clerk is told what to do"
+    with scenarios, test_tabs {
+  set_time_limit(2m)
+  play(() => {
+    rina = new_clerk()
+    start_with(rina, january, [])
+    lines = List.filled_by(5_000, i => "K{i},Mina,Cutting,4,12500,{"x".repeat(432)}")
+    (tab, sheet) =
+      (rina.open_tab("/months/2027-01"), "card,name,line,grade,pay,note\n{lines.join("\n")}")
+    tab.click("Import")
+    tab.paste("Wage sheet", sheet)
+    tab.click("Add these workers")
+    expect tab.is_visible(
+      "Nobody was added, because the sheet is too large. Import it in parts, each under the same headings, or drop the columns that aren't used."
+    )
+    expect tab.value("Wage sheet") == sheet and rina.send(Server.workers.list(january)).is_empty()
   })
 }
