@@ -27,6 +27,8 @@ Before you lock a list, open "Joined and left", and mark each card that was reis
 ## Importing
 **A row is one line of text.** A sheet is refused if a quoted cell or heading runs past the end of its line, even a fair note of two lines in a column that's ignored, since a ditto mark looks just the same. The clerk is told the row where the quote opens, and has to remove the ditto mark or line break.
 
+A sheet can be up to about 2 MB. Import a larger one in parts, or drop its unused columns.
+
 In a sheet that's separated by commas, pay with a comma in it needs quotes. Without them, 12,500 is two cells, so the import refuses pay of one or two digits if the next cell begins with a digit. That doesn't catch three digits before the comma: if the row also leaves off its last cell, 125,000 is saved as 125. Nor does it catch a decimal comma, as in 12500,50, a comma that splits another column, or a sheet that a spreadsheet has already split and that's pasted with tabs. So sort the list by pay before you lock it.
 
 ## How it decides

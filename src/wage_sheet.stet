@@ -160,8 +160,10 @@ fn read_worker(row: Int, names: [Text], cells: [Text]) -> Worker {
       else fail problem(row, "the line needs 1 to 30 characters"),
     grade: read_grade(cell(names, cells, "grade"))
       else fail problem(row, "the grade has to be 1 to 7"),
-    pay: read_pay(cell(names, cells, "pay"))
-      else fail problem(row, "the pay has to be an amount above 0, such as 12,500 or 13550.75"),
+    pay: read_pay(cell(names, cells, "pay")) else fail problem(
+      row,
+      "the pay has to be more than 0 and at most 10,000,000, written like 12,500 or 13550.75",
+    ),
   }
 }
 

@@ -9,6 +9,10 @@ import ../../src/wage_sheet
 
 const example = "Card,Name,Line,Grade,Pay\nK-0101,Shirin Akter,Sewing A,3,15420"
 
+// The server turns away a request of over 2 MB, with a 413, before the import sees it.
+const too_large =
+  "Nobody was added, because the sheet is too large. Import it in parts, each under the same headings, or drop the columns that aren't used."
+
 // The caller holds the sheet, so that Escape or a click outside doesn't lose it. Those send
 // `on.close`. Once the sheet has been added or canceled, this sends `on.finish`.
 pub view ImportDialog(month: YearMonth, edit sheet: Text, on.close, on.finish) {
@@ -25,7 +29,10 @@ pub view ImportDialog(month: YearMonth, edit sheet: Text, on.close, on.finish) {
     <form
       data-never-store=""
       on.submit={
-        count = await Server.wage_sheet.add(month, form)
+        count = await Server.wage_sheet.add(month, form) catch error {
+          fail if error.status == 413 { calls.invalid(too_large, field: "sheet") } else { error }
+        }
+
         toasts.show("Added {count.with_noun("worker", "workers")}.", kind: :success)
         await on.finish()
       }
