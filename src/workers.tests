@@ -114,6 +114,28 @@ test "lines that read the same are one line, and no others are" (typings: [Typin
   })
 }
 
+const means_every_line = "a line can't be called “All lines”, which auditors read as every line"
+const has_line_break = "a line's name can't have a line break in it"
+
+test "no worker is added to or moved to a line called All lines, or one with a line break" {
+  (line, reason): (Line, Str) =
+    each(("all  LINES", means_every_line), ("Cut\nting", has_line_break))
+  play(() => {
+    (rina, saved) = (new_clerk(), worker("1", "All lines 2", 4, 12_500))
+    start_with(rina, january, [saved])
+    expect rina.send(Server.workers.add(january, worker("2", line, 4, 12_500))) fails e
+      and e.message == "That can't be saved, because {reason}."
+    moved = Edit.of(saved, Worker { ..saved, line })
+    expect rina.send(Server.workers.update(january, "1", moved)) fails e
+      and e.message == "That can't be saved, because {reason}."
+
+    sheet: Text = "card,name,line,grade,pay\nK1,Rina,Cutting,4,12500\nK2,Mina,All lines,4,12600"
+    expect rina.send(Server.wage_sheet.add(january, sheet)) fails e
+      and e.message == "Nobody was added, because of row 3: {means_every_line}."
+    expect rina.send(Server.workers.list(january)) == [saved]
+  })
+}
+
 test "a clerk can't overwrite or remove a worker whom another has just changed" {
   play(() => {
     (rina, tariq, seen) = (new_clerk(), new_clerk("tariq"), worker("1", "Cutting", 4, 12_500))
