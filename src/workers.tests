@@ -85,7 +85,6 @@ table Gap    | text: Str {
   space      | " "
   two_spaces | "  "
   tab        | "\t"
-  line_break | "\n"
   no_break   | "\u{a0}"
   zero_width | "\u{200b} "
   direction  | " \u{200e}"
@@ -133,6 +132,40 @@ test "no worker is added to or moved to a line called All lines, or one with a l
     expect rina.send(Server.wage_sheet.add(january, sheet)) fails e
       and e.message == "Nobody was added, because of row 3: {means_every_line}."
     expect rina.send(Server.workers.list(january)) == [saved]
+  })
+}
+
+type Route = added | edited | imported
+
+// Returns whether the list then has a worker on that line.
+fn is_taken(clerk: TestClient, route: Route, card: Card, line: Line) -> Bool {
+  (typed, other) = (worker(card, line, 4, 12_500), worker(card, "Other", 4, 12_500))
+  sheet: Text = "card,name,line,grade,pay\n{card},Mina,\"{line}\",4,12500"
+  if route is :edited { clerk.send(Server.workers.add(january, other)) }
+  _ = match route {
+    :added => clerk.post_call(Server.workers.add(january, typed))
+    :edited => clerk.post_call(Server.workers.update(january, card, Edit.of(other, typed)))
+    :imported => clerk.post_call(Server.wage_sheet.add(january, sheet))
+  }
+
+  clerk.send(Server.workers.list(january)).any(it => it.card == card and it.line != "Other")
+}
+
+test "however a line is typed and entered, it never reads as All lines, or has a line break" (
+  typing: Typing,
+) {
+  set_time_limit(2m)
+  route = each(Route.added, :edited, :imported)
+  play(() => {
+    rina = new_clerk()
+    start_with(rina, january, [])
+    expect not is_taken(rina, route, "A", typed_line("All", "lines", typing))
+    expect is_taken(rina, route, "B", typed_line("All", "lines 2", typing))
+    expect is_taken(rina, route, "C", typed_line("Cut", "ting", typing))
+    for i, line_break in ["\n", "\r", "\r\n", "\u{b}", "\u{c}", "\u{85}", "\u{2028}", "\u{2029}"] {
+      expect not is_taken(rina, route, Card("D{i}"), Line("Cut{line_break}ting"))
+      expect not is_taken(rina, route, Card("E{i}"), Line("Sew{line_break}ing"))
+    }
   })
 }
 
