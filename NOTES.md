@@ -72,6 +72,9 @@ The lists:
   worker and add them again.
 - A line that differs from one on the list only in its capitals, in how wide its spaces are, or by
   invisible characters, is taken to be that line.
+- No worker is added, edited or imported on a line that's called "All lines", matched in that way,
+  or that has a line break in its name. A list that already has such a line still opens, and can be
+  copied, locked and asked about. To edit one of that line's workers, give them another line.
 - An open list shows who has joined, which is anyone on no locked list, and who has left since the
   nearest earlier locked list. The question before locking gives both counts, and the lock is
   refused if they've changed since.

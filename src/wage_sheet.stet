@@ -25,6 +25,7 @@ export mutation add(
 fn newcomers(db: State, month: YearMonth, rows: [Row]) -> List<Worker> {
   var spellings = Spellings(db, month), by_card = Map<Card, Worker>()
   for row in rows {
+    if spellings.objection_to(row.worker.line) is some(reason) { fail problem(row.number, reason) }
     worker = spellings.tidy(row.worker)
     if db.places.has((month, worker.card)) or by_card.has(worker.card) {
       fail problem(row.number, "card {worker.card} is already on the list, or on an earlier row")

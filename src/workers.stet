@@ -86,12 +86,36 @@ pub fn Spellings.tidy(edit self, typed: Worker) -> Worker {
   name =
     WorkerName.of(unicode.trim(typed.name)) else fail calls.invalid("Enter a name.", field: "name")
   line = Line.of(unicode.trim(typed.line)) else fail calls.invalid("Enter a line.", field: "line")
+  if @objection_to(line) is some(reason) {
+    fail calls.invalid("That can't be saved, because {reason}.", field: "line")
+  }
+
   Worker {
     ..typed,
     card: @tidy_card(typed.card),
     name,
     line: @lines.get_or_insert(line_key(line), line),
   }
+}
+
+// Says why nobody may be put on this line. That's no part of `Line`, since lists that were saved
+// with such a line still have to open.
+pub fn Spellings.objection_to(self, line: Line) -> Text? {
+  key = line_key(line)
+  if key == line_key("All lines") {
+    return "a line can't be called “All lines”, which auditors read as every line"
+  }
+
+  if has_line_break(line) { return "a line's name can't have a line break in it" }
+  if @lines.get(key) is some(saved) and has_line_break(saved) {
+    return "this list writes that line with a line break, so it needs another name"
+  }
+
+  none
+}
+
+fn has_line_break(line: Line) -> Bool {
+  ["\n", "\u{b}", "\u{c}", "\r", "\u{85}", "\u{2028}", "\u{2029}"].any(it => line.contains(it))
 }
 
 pub fn Spellings.tidy_card(edit self, typed: Card) -> Card {

@@ -1,9 +1,15 @@
 import test_tabs { BrowserTab, css }
+import server/backend
+import server/saved_state
 import server/scenarios { TestClient, wait }
 import ../share/wages { Grade, Pay }
 import ./account { joined }
+import ./desk
+import ./history
 import ./main { play, rows }
 import ./months { february, january, new_clerk, seen_by }
+import ./roles { Role }
+import ./state { Lock, Payroll }
 import ./wage_sheet
 
 with scenarios
@@ -114,11 +120,10 @@ test "lines that read the same are one line, and no others are" (typings: [Typin
 }
 
 const means_every_line = "a line can't be called “All lines”, which auditors read as every line"
-const has_line_break = "a line's name can't have a line break in it"
+const is_broken = "a line's name can't have a line break in it"
 
 test "no worker is added to or moved to a line called All lines, or one with a line break" {
-  (line, reason): (Line, Str) =
-    each(("all  LINES", means_every_line), ("Cut\nting", has_line_break))
+  (line, reason): (Line, Str) = each(("all  LINES", means_every_line), ("Cut\nting", is_broken))
   play(() => {
     (rina, saved) = (new_clerk(), worker("1", "All lines 2", 4, 12_500))
     start_with(rina, january, [saved])
@@ -167,6 +172,23 @@ test "however a line is typed and entered, it never reads as All lines, or has a
       expect not is_taken(rina, route, Card("E{i}"), Line("Sew{line_break}ing"))
     }
   })
+}
+
+test "a list that already has such a line still answers, but nobody is put on it" {
+  (saved, typed): (Line, Line) = each(("All lines", "all lines"), ("Cut\nting", "Cut ting"))
+  var db = State {}, tx = saved_state.fake_tx("ann", Moment.epoch(), Role.auditor.rank())
+  workers = [worker("1", saved, 4, 12_500), worker("2", saved, 4, 12_600)]
+  db.put_workers(january, workers)
+  db.payrolls.put(january, Payroll {
+    version: "1",
+    lock: Lock { clerk_id: "", at: Moment.epoch() },
+  })
+
+  _ = desk.ask(edit db, edit tx, desk.ticks([saved], [4]))
+  expect history.list(backend.fake_user("ann"), db).map(it => it.total) == [some(25_100)]
+
+  var spellings = Spellings(db, january)
+  expect spellings.tidy(worker("3", typed, 4, 12_500)) fails _
 }
 
 test "a clerk can't overwrite or remove a worker whom another has just changed" {
@@ -251,6 +273,23 @@ test "a mistake is explained, and what was typed stays" with test_tabs {
     add_by_form(tab, "k1", "Shirin Akter", "12500")
     expect tab.is_visible("Card K1 is already on this list.")
     expect tab.value(css("[name=name]")) == "Shirin Akter"
+  })
+}
+
+test "both forms say why a line can't be called All lines" with test_tabs {
+  play(() => {
+    rina = new_clerk()
+    start_with(rina, january, [worker("K1", "Cutting", 4, 12_500)])
+    tab = rina.open_tab("/months/2027-01")
+    tab.type(css("[name=line]"), "all  LINES")
+    tab.type(css("[name=grade]"), "4")
+    add_by_form(tab, "K2", "Shirin Akter", "12500")
+    expect tab.has_text(css(".new-worker"), means_every_line)
+
+    tab.click("Edit K1")
+    tab.type(css("dialog form > div:nth-of-type(2) input"), "all  LINES")
+    tab.click("Save")
+    expect tab.has_text(css("dialog"), means_every_line)
   })
 }
 
