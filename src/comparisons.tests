@@ -427,6 +427,52 @@ test "a report's given parts open their answers, which can be compared on a phon
   })
 }
 
+test "parts that share a question are each compared as the group that they name" with test_tabs {
+  play(() => {
+    (ann, admin) = (joined("ann"), signed_in("admin"))
+    packers = [worker("P1", "Packing", 4, 12_400), worker("P2", "Packing", 4, 12_600)]
+    lock_list(
+      admin,
+      january,
+      packers + [
+        worker("P3", "Packing", 3, 13_000),
+        worker("P4", "Packing", 3, 13_500),
+        worker("C1", "Cutting", 3, 13_600),
+        worker("C2", "Cutting", 3, 13_900),
+        worker("C3", "Cutting", 4, 12_500),
+        worker("C4", "Cutting", 4, 13_000),
+      ],
+    )
+    lock_list(admin, march, packers)
+    expect reports.take_report(ann, march).size == 4 and history_size(ann) == 1
+
+    tab = ann.open_tab("/reports/2026-03/full")
+    factory = ("8 | Tk 104,500.00 | Tk 13,062.50", "Down 6 | Down Tk 79,500.00 | Down 4.3%")
+    for (part, (before, changes)) in [
+      ("Packing", ("4 | Tk 51,500.00 | Tk 12,875.00", "Down 2 | Down Tk 26,500.00 | Down 2.9%")),
+      ("Grade 4", ("4 | Tk 50,500.00 | Tk 12,625.00", "Down 2 | Down Tk 25,500.00 | Down 1.0%")),
+      (
+        "Packing, grade 4",
+        ("2 | Tk 25,000.00 | Tk 12,500.00", "No change | No change | No change"),
+      ),
+      ("The factory", factory),
+    ] {
+      tab.click("25,000.00: {part}")
+      expect compare_in(tab)
+        == ["January 2026 | {before}", "March 2026 | 2 | Tk 25,000.00 | Tk 12,500.00", changes]
+      tab.click("Close")
+    }
+
+    expect history_size(ann) == 5
+    tab.click("History")
+    tab.click("Open ann's question 1")
+    expect tab.is_visible("All lines · All grades · March 2026")
+    shown = compare_in(tab)
+    expect shown[0] == "January 2026 | {factory.0}" and shown[2] == factory.1
+    expect history_size(ann) == 5
+  })
+}
+
 test "a comparison of a large payroll fits a phone" with test_tabs {
   play(() => {
     (ann, admin) = (joined("ann"), signed_in("admin"))
