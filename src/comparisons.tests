@@ -2,6 +2,7 @@ import tasks
 import test_tabs { BrowserTab, css }
 import server/saved_state
 import server/scenarios { TestClient, anonymous, kill, start, stored_rows, wait }
+import ../share/report_plan { Scope }
 import ../share/too_hard { too_hard }
 import ../share/wages { Card, Grade, Line, Pay, Taka, Worker }
 import ./account { joined, signed_in }
@@ -472,6 +473,69 @@ test "parts that share a question are each compared as the group that they name"
     expect history_size(ann) == 5
   })
 }
+
+// Gives a part's name on the page, and who it names among these workers.
+fn named_by(scope: Scope, workers: [Worker]) -> (Text, List<Worker>) {
+  match scope {
+    :factory => ("The factory", workers)
+    :grade(grade) => ("Grade {grade}", workers.filter(it => it.grade == grade))
+    :line(line) => (line, workers.filter(it => it.line == line))
+    :cell(line, grade) =>
+      ("{line}, grade {grade}", workers.filter(it => it.line == line and it.grade == grade))
+    :rest(line, grades) => (
+      "The rest of {line} (grades {grades.map(it => "{it}").join(", ")})",
+      workers.filter(it => it.line == line and grades.has(it.grade)),
+    )
+  }
+}
+
+// The earlier month has two other workers in each of the nine cells, so none of it is refused.
+test "whichever lines and grades are left, each part's earlier total is its own group's" (
+  spots: [Spot; 6],
+) with test_tabs {
+  set_time_limit(5m)
+  (has_one_line, has_one_grade) = each((true, false), (false, true), (true, true), (false, false))
+  later = workers_at(
+    spots.map(it => some(Spot {
+      line: if has_one_line { spots[0].line } else { it.line },
+      grade: if has_one_grade { spots[0].grade } else { it.grade },
+    })),
+    later_lines,
+    13_000,
+  )
+  everywhere = List.filled_by(18, i => some(Spot { line: Three(i / 6), grade: Three(i % 3) }))
+  earlier =
+    workers_at(everywhere, later_lines, 12_000).map(it => Worker { ..it, card: Card("E{it.card}") })
+  expect_parts_compared(earlier, later)
+}
+
+test "the rest of a month's only line is compared with just that line's grades" with test_tabs {
+  sewers = [(2, 14_000), (3, 13_000), (4, 12_000), (4, 12_500)].map(((grade, pay)) => {
+    worker(Card("N{pay}"), "Sewing", Grade(grade), Pay(Taka(1) * pay))
+  })
+
+  expect_parts_compared(january_workers().filter(it => it.line != "Packing"), sewers)
+}
+
+fn expect_parts_compared(earlier: [Worker], later: [Worker]) {
+  play(() => {
+    (ann, admin) = (joined("ann"), signed_in("admin"))
+    lock_list(admin, january, earlier)
+    lock_list(admin, march, later)
+    findings = reports.take_report(ann, march)
+    tab = ann.open_tab("/reports/2026-03/full")
+    for finding in findings {
+      total = finding.total else continue
+      (name, then) = named_by(finding.part.scope, earlier)
+      tab.click("{shown_amount(total)}: {name}")
+      expect compare_in(tab)[0]
+        .starts_with("January 2026 | {then.size} | Tk {shown_amount(then.sum(it => it.pay))} | ")
+      tab.click("Close")
+    }
+  })
+}
+
+fn shown_amount(whole: Taka) -> Text { "{(whole.units / 100).with_commas()}.00" }
 
 test "a comparison of a large payroll fits a phone" with test_tabs {
   play(() => {
