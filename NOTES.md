@@ -1,10 +1,7 @@
 # Notes
 
 ## Open questions
-- **Should an auditor be able to try a comparison without using up a question?** The ticket doesn't
-  say what happens if the earlier total would give away a worker's pay, as it does when the group
-  has gained just one newcomer. The desk's rule comes first, so a comparison is an ordinary
-  question: it can be refused, and it can rule out later ones. The button says so, and has no preview.
+None.
 
 ## Rules that always hold
 Who may do what:
@@ -49,8 +46,10 @@ Reports:
 
 Comparisons:
 - Comparing an answer asks an ordinary question about the month before, which goes in the history.
-  Ticks that were asked before bring back their entry. Opening an answer asks nothing.
-- An earlier total that's shown is exactly what that group was paid in that month.
+  It has no preview. Ticks that were asked before bring back their entry. Opening an answer asks
+  nothing.
+- An earlier total that's shown is exactly what that group was paid in that month. For a report's
+  part, that's the group that it names, even if it shares its question with other parts.
 - The changes follow from the two totals and head counts that are shown beside them.
 - If the earlier total is refused, the auditor sees why, and no earlier amount and no changes.
 
@@ -124,10 +123,14 @@ Comparisons:
   pressed. If there's none, there's no button. Nor is there for a refused question, or for staff.
 - The same group is whoever was on those lines and in those grades then. Lines match as they do
   within a list, and lines and grades that the earlier month lacks are passed over.
-- An answer that says "All lines" is compared with every line that the earlier month had, and "All
-  grades" likewise. It says so whenever all of its month's were ticked, even if that's just one.
+- At the desk and in the history, an answer that says "All lines" is compared with every line that
+  the earlier month had, and "All grades" likewise. It says so whenever all of its month's were
+  ticked, even if that's just one.
+- A part that's opened from a report is compared as a line in every grade, a grade on every line,
+  or just a cell's or a rest's own line and grades. Only the factory's part means everyone.
 - If nobody was in the group then, the auditor is told so, sees no changes, and nothing is recorded.
 - The head count, the total and the average are each up, down or have no change. The average's is a
   percentage of the earlier one, from unrounded averages, to one decimal place, with halves away
   from zero. 0.0% is no change.
-- A report's given and refused parts open their answers, and so do those in its list of short parts.
+- A report's given and refused parts open their answers, under the part's name, and so do those in
+  its list of short parts.

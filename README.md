@@ -17,6 +17,8 @@ share/report_plan.stet says what a report asks, src/reports.stet previews, takes
 ## Comparing with the month before
 An auditor's answer has a button for this at the desk, in their history and in a report, where a part's total opens it. **A comparison asks an ordinary question about the earlier month.** So it goes in the history, can rule out later questions, and is refused if it would give away a worker's pay, as when the group has gained just one newcomer. The auditor then sees why, and no changes.
 
+A report's part is compared as the group that it names. So in a month whose only line is Packing, the Packing part is compared with Packing, and the factory's with everyone, though they share one question. In the history that question says "All lines", and is compared with everyone.
+
 src/comparisons.stet finds the same group, and site/src/changes.stet works out the changes.
 
 ## Changed cards

@@ -149,6 +149,26 @@ test "only an auditor compares, and only their own answer, with a month that's l
   })
 }
 
+test "an answer isn't compared as a part that it's not the answer to" {
+  play(() => {
+    enter_four_months()
+    ann = joined("ann")
+    answer = history.ask(ann, ticks(["Cutting"], [4], march)).entry
+    for part in [
+      Scope.factory,
+      :grade(4),
+      :line("Cutting"),
+      :cell("Cutting", 3),
+      :cell("SEWING", 4),
+      :rest("Cutting", [3, 4]),
+    ] {
+      expect ann.post_call(Server.comparisons.ask(answer.auditor_id, 1, part)).status() == 400
+    }
+
+    expect history_size(ann) == 1
+  })
+}
+
 // ## A comparison is a question like any other
 
 test "an earlier total is refused if the two months differ by one newcomer" {
@@ -459,6 +479,7 @@ test "parts that share a question are each compared as the group that they name"
       ("The factory", factory),
     ] {
       tab.click("25,000.00: {part}")
+      expect tab.texts(css("dialog h2")) == [part]
       expect compare_in(tab)
         == ["January 2026 | {before}", "March 2026 | 2 | Tk 25,000.00 | Tk 12,500.00", changes]
       tab.click("Close")

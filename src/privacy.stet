@@ -4,7 +4,7 @@ import server/backend { Tx, User }
 import server/private_rows { Private }
 import server/store
 import ../share/headcount { Headcount }
-import ../share/report_plan { Kind }
+import ../share/report_plan { Kind, Scope }
 import ../share/selection { Selection }
 import ../share/wages { Minimum, Taka }
 import ./comparisons
@@ -79,13 +79,14 @@ pub fn amounts_change_no_comparison(
   user_id: Str,
   auditor_id: Str,
   number: Int,
+  part: Scope?,
   take others: Amounts,
 ) -> ProofOnly<Bool> fails nothing {
   claim result
 
   other = with_amounts(db, others)
-  ticks = outcome(() => comparisons.earlier_ticks(db, user_id, auditor_id, number))
-  other_ticks = outcome(() => comparisons.earlier_ticks(other, user_id, auditor_id, number))
+  ticks = outcome(() => comparisons.earlier_ticks(db, user_id, auditor_id, number, part))
+  other_ticks = outcome(() => comparisons.earlier_ticks(other, user_id, auditor_id, number, part))
   proof_only(identical(ticks, other_ticks))
 }
 

@@ -3,18 +3,20 @@ import big { Integer }
 import icons { Icon }
 import ../../share/calendar { month_name }
 import ../../share/dues { Standing }
+import ../../share/report_plan { Scope }
 import ../../share/wages { Grade }
 import ../../src/history { Details, Entry, Term }
 import ./comparison { Comparison }
 import ./figures { average, taka }
 
-// What's due follows the auditor's minimums as they change.
-pub view LiveAnswer(auditor_id: Text, number: Int) {
+// What's due follows the auditor's minimums as they change. If it was opened from a report, `part`
+// is the group to compare.
+pub view LiveAnswer(auditor_id: Text, number: Int, part: Scope? = none) {
   live details = Server.history.details(auditor_id, number)
 
   if @details is some(details) {
     <Answer details={details}/>
-    if details.can_compare { <Comparison entry={details.entry} key={number}/> }
+    if details.can_compare { <Comparison entry={details.entry} part={part} key={number}/> }
   } else if @details.failure is some(error) {
     <p class="alert danger">{error.message}</p>
   }

@@ -1,6 +1,7 @@
 // An answer beside the same group's in the month before.
 import time { YearMonth }
 import ../../share/calendar { month_name }
+import ../../share/report_plan { Scope }
 import ../../share/too_hard { is_too_hard, too_hard }
 import ../../src/comparisons { Earlier }
 import ../../src/history { Entry }
@@ -8,12 +9,12 @@ import ./answer { Answer }
 import ./changes { Changes, Figures }
 import ./figures { average, taka }
 
-pub view Comparison(entry: Entry) {
+pub view Comparison(entry: Entry, part: Scope?) {
   var earlier: Earlier? = none
 
   fn compare() {
     @earlier = none
-    @earlier = await Server.comparisons.ask(entry.auditor_id, entry.number) catch error {
+    @earlier = await Server.comparisons.ask(entry.auditor_id, entry.number, part) catch error {
       fail if is_too_hard(error) { too_hard() } else { error }
     }
   }

@@ -14,7 +14,7 @@ import ./history_table { save_sheet }
 import ./report_grid { ReportGrid, grades_of, lines_of }
 
 pub view ReportFindings(month: YearMonth, kind: Kind, report: Report) {
-  var opened: Int? = none
+  var opened: Part? = none
 
   <section class="stack">
     <h2>"Short of your minimums"</h2>
@@ -38,12 +38,12 @@ pub view ReportFindings(month: YearMonth, kind: Kind, report: Report) {
       <p class="muted">"A line's rest is the grades of its refused cells, together."</p>
     }
   </section>
-  if @opened is some(number) {
-    <AnswerDialog number={number} on.close={@opened = none}/>
+  if @opened is some(part) and part.ruling?.number is some(number) {
+    <AnswerDialog part={part} number={number} on.close={@opened = none}/>
   }
 }
 
-view ShortParts(findings: List<Finding>, on.open: Int) {
+view ShortParts(findings: List<Finding>, on.open: Part) {
   // The sort is stable, so ties stay in asking order.
   live short = findings.filter(it => shortfall(it) > 0).sorted_by(it => -shortfall(it))
   live judged = findings.count(it => it.standing?.due() is not none)
@@ -52,11 +52,10 @@ view ShortParts(findings: List<Finding>, on.open: Int) {
   if not @short.is_empty() {
     <ol class="list shortfalls">
       for finding in @short key name_of(finding.part) {
-        if finding.standing is some(:short(due, missing))
-            and finding.part.ruling?.number is some(number) {
+        if finding.standing is some(:short(due, missing)) {
           <li>
             <div>
-              <button class="link" on.click={on.open(number)}>{name_of(finding.part)}</button>
+              <button class="link" on.click={on.open(finding.part)}>{name_of(finding.part)}</button>
               <small>
                 "{finding.part.head_count.with_noun("worker", "workers")}, paid {taka(due - missing)} of {taka(due)} due"
               </small>
@@ -103,14 +102,12 @@ fn name_of(part: Part) -> Text {
   }
 }
 
-view Outcome(finding: Finding, on.open: Int) {
-  live asked_as = finding.part.ruling?.number
-
-  if @asked_as is some(number) and finding.total is some(total) {
+view Outcome(finding: Finding, on.open: Part) {
+  if finding.total is some(total) {
     <button
       class="link sum"
       aria-label="{amount(total)}: {name_of(finding.part)}"
-      on.click={on.open(number)}
+      on.click={on.open(finding.part)}
     >
       {amount(total)}
     </button>
@@ -124,11 +121,11 @@ view Outcome(finding: Finding, on.open: Int) {
         <b class="short">"Short by {amount(missing)}"</b>
       }
     }
-  } else if @asked_as is some(number) {
+  } else if finding.part.ruling is not none {
     <button
       class="link refused"
       aria-label="Refused: {name_of(finding.part)}"
-      on.click={on.open(number)}
+      on.click={on.open(finding.part)}
     >
       "Refused"
     </button>
@@ -137,12 +134,14 @@ view Outcome(finding: Finding, on.open: Int) {
   }
 }
 
-view AnswerDialog(number: Int, on.close) {
+// Parts may share an answer, so this says which one was opened.
+view AnswerDialog(part: Part, number: Int, on.close) {
   live me = Server.account.me()
 
   <dialog.Dialog aria-label="Question {number}" on.close={on.close()}>
     <div class="stack">
-      if @me is some(me) { <LiveAnswer auditor_id={me.id} number={number}/> }
+      <h2>{name_of(part)}</h2>
+      if @me is some(me) { <LiveAnswer auditor_id={me.id} number={number} part={part.scope}/> }
       <button class="end" on.click={on.close()}>"Close"</button>
     </div>
   </dialog.Dialog>
