@@ -14,6 +14,7 @@ export URL="http://127.0.0.1:$PORT"
 run() { cd "$(mktemp -d "$folder/XXXXXX")" && "$@"; }
 
 run "$project/slow/monthly_reports.py" 5000 40
+run "$project/slow/monthly_reports.py" 5000 40 busy
 run "$project/slow/ordinary_audit.py" 1200 20
 run "$project/slow/ordinary_audit.py" 5000 40
 run "$project/slow/tangled_audit.py" 1200 20 36

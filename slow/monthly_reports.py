@@ -4,15 +4,37 @@
 Pass the numbers of workers and lines. The last month's preview and report each have two minutes,
 and have to agree. A clerk edits an open list meanwhile, and each save has five seconds. Then
 each given part of that report is compared with the month before.
+
+Add "busy" for the most turnover that NOTES.md's promise covers, in seven uneven grades.
 """
 import concurrent.futures
 import random
+import sys
 import threading
 import time
 
-from ordinary_audit import MONTHS, WORKER_COUNT, make_sheets
-from large_factory import check, compare_all, group_of, invite_auditor, lock, preview
+from ordinary_audit import LINES, MONTHS, WORKER_COUNT, make_sheets
+from large_factory import Worker, check, compare_all, group_of, invite_auditor, lock, preview
 from large_factory import running_server, sign_in, take_report, verdicts, wait_for
+
+
+def make_busy_sheets(rng):
+    """Each month, 6% of the workers are replaced, and 10% move to a random line."""
+
+    def hire():
+        [grade] = rng.choices(range(1, 8), weights=[1, 3, 12, 20, 16, 18, 30])
+        return Worker(rng.choice(LINES), grade, rng.randint(12_500, 22_000))
+
+    sheets = {MONTHS[0]: {f"K-{number}": hire() for number in range(WORKER_COUNT)}}
+    for earlier, month in zip(MONTHS, MONTHS[1:36]):
+        workers = sheets[month] = dict(sheets[earlier])
+        for i, card in enumerate(rng.sample(list(workers), WORKER_COUNT * 16 // 100)):
+            worker = workers.pop(card)
+            if i < WORKER_COUNT * 6 // 100:
+                workers[f"{month}-{i}"] = hire()
+            else:
+                workers[card] = worker._replace(line=rng.choice(LINES))
+    return sheets
 
 
 def keep_editing(clerk, month, is_over):
@@ -51,7 +73,7 @@ def time_last_report(admin, auditor, month, open_month):
 
 
 def audit():
-    sheets = make_sheets(random.Random(1))
+    sheets = (make_busy_sheets if "busy" in sys.argv else make_sheets)(random.Random(1))
     admin = wait_for(lambda: sign_in("admin@example.com"))
     auditor = invite_auditor(admin)
     parts = []
