@@ -1,9 +1,15 @@
+import big
 import random
+import sim
 import tasks
+import server/backend
+import server/saved_state
 import ../share/wages { Grade, Line }
 import ./desk { small_factory, ticks }
 import ./months { february, january }
-import ./state { Mark, question, State }
+import ./reports { Progress }
+import ./roles { Role }
+import ./state { Lock, Mark, Payroll, question, State }
 
 test "an answer still counts after two years and 2,100 other questions" {
   long_ago = YearMonth { year: 2025, month: 1 }
@@ -105,4 +111,28 @@ test "after three years of any ordinary audit, a question is judged and the firs
   db = long_audit(workers, lines, replaced, moved)
   expect verdict_in_request(db, ticks(["Line 1", "Line 2"], [1], audit_month(35))) == :answered
   expect verdict_in_request(db, ticks(["Stores"], [4], audit_month(35))) == after_first_answer
+}
+
+// A report's time goes mostly on memory, which a test can count the same on any machine. These
+// limits, in MiB, keep slow/monthly_reports.py well within its two minutes.
+test "after three busy years, a part of a report takes little memory, whatever was refused" {
+  set_time_limit(5m)
+  var db = long_audit(5_000, 40, 6, 10)
+  var tx = saved_state.fake_tx("ann", Moment.epoch(), Role.auditor.rank())
+  (ann, month) = (backend.fake_user("ann"), audit_month(36))
+  db.put_workers(month, small_factory())
+  db.payrolls.put(month, Payroll { version: "1", lock: Lock { clerk_id: "", at: Moment.epoch() } })
+
+  // These are a tenth of such an audit's refusals, with as many steps as its later ones have.
+  steps = List.filled(2_500, Step { earlier_number: 1, times: big.Integer.from_int(1) })
+  for _ in 0..300 {
+    refusal = question(ticks(["Line 1"], [1], audit_month(35)), :refused(steps))
+    db.questions.put(("ann", db.questions.size() + 1), refusal)
+  }
+
+  previewing =
+    sim.bytes_allocated(() => { _ = reports.preview(ann, db, month, :full, Progress {}) })
+  asking = sim.bytes_allocated(() => { _ = reports.ask_next(edit db, edit tx, month, :full) })
+  reading = sim.bytes_allocated(() => { _ = reports.read(ann, db, month, :full) })
+  expect previewing >> 20 < 50 and asking >> 20 < 50 and reading >> 20 < 5
 }
