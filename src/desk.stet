@@ -111,7 +111,7 @@ fn number_of(db: State, auditor_id: Str, asked: Selection) -> Int? {
   claim if result is some(number) { db.questions.row((auditor_id, number))?.selection == asked }
 
   for row in db.questions.all().under(auditor_id) {
-    if row.value().selection == asked { return row.key().1 }
+    if row.read(it => it.selection == asked) { return row.key().1 }
   }
 
   none

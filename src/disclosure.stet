@@ -5,18 +5,11 @@ part proofs/disclosure
 import big { Integer }
 import time { YearMonth }
 import ../share/selection { Selection }
+import ./rosters { Roster, Rosters }
 import ./state { Place }
 
-// Each worker's line and grade in one month.
-pub type Roster = Map<Text, Place>
-pub type Rosters = Map<YearMonth, Roster>
-
-spec fn is_on(roster: Roster, group: Selection, worker: Text) -> Bool {
-  roster.get(worker) is some(place) and group.includes(place.line, place.grade)
-}
-
 pub spec fn is_in(rosters: Rosters, group: Selection, worker: Text) -> Bool {
-  rosters.get(group.month) is some(roster) and is_on(roster, group, worker)
+  rosters.place_of(group.month, worker) is some(place) and group.includes(place.line, place.grade)
 }
 
 // Multiply each group's total by its weight, and add them up. This is how many times one worker's
@@ -56,56 +49,112 @@ pub fn is_recipe(rosters: Rosters, groups: [Selection], recipe: Recipe) -> Bool 
   claim if result { isolates(rosters, groups, recipe.weights, recipe.worker) }
 
   if recipe.weights.size != groups.size { return false }
-  var counts = Map<Text, Integer>()
-  for i, group in groups {
-    invariant every worker: Text {
-      value_for(counts, worker) == times_counted(rosters, groups[..i], recipe.weights[..i], worker)
-    }
-
-    if not recipe.weights[i].is_zero() and rosters.get(group.month) is some(roster) {
-      add_to_members(edit counts, roster, group, recipe.weights[i])
-    }
+  left = rosters.workers.position(recipe.worker) else return false
+  for number, count in counts_of(rosters, groups, recipe.weights) {
+    if count.is_zero() == (number == left) { return false }
   }
 
-  counts.has(recipe.worker)
-    and counts.all((worker, count) => count.is_zero() != (worker == recipe.worker))
+  true
 }
 
-fn add_to_members(
-  edit counts: Map<Text, Integer>,
-  roster: Roster,
-  group: Selection,
-  weight: Integer,
-) {
+// How many times each worker is counted, by their number.
+fn counts_of(rosters: Rosters, groups: [Selection], weights: [Integer]) -> List<Integer> {
+  require weights.size == groups.size
+  claim result.size == rosters.workers.size
   claim every worker: Text {
-    value_for(counts, worker)
-      == value_for(old counts, worker)
-        + if is_on(roster, group, worker) { weight.value() } else { 0 }
+    value_for(rosters, result, worker) == times_counted(rosters, groups, weights, worker)
+  } by {
+    all_months_count(rosters, groups, weights, worker)
   }
 
-  for worker, place in roster {
-    if group.includes(place.line, place.grade) {
-      edit count = counts.get_or_insert(worker, Integer.from_int(0))
-      count = count.add(weight)
+  var counts = List.filled(rosters.workers.size, Integer.from_int(0))
+  months = rosters.by_month.keys()
+  for done, month in months {
+    invariant counts.size == rosters.workers.size
+    invariant every worker: Text {
+      value_for(rosters, counts, worker)
+        == times_in(rosters, groups, weights, worker, months[..done])
+    }
+
+    roster = rosters.by_month[month]
+    add_to_members(edit counts, roster, weights_by_spot(roster, month, groups, weights))
+    prove every worker: Text {
+      value_for(rosters, counts, worker)
+        == times_in(rosters, groups, weights, worker, months[..done + 1])
+    } by {
+      month_adds(rosters, groups, weights, worker, months, done)
     }
   }
+
+  counts
+}
+
+fn add_to_members(edit counts: List<Integer>, roster: Roster, by_spot: [Integer]) {
+  proved require roster.fits(counts.size) and by_spot.size == roster.places.size
+  claim counts.size == old counts.size
+  claim every number, count in counts {
+    count.value()
+      == (old counts)[number].value()
+        + if roster.spot_of(number) is some(spot) { by_spot[spot].value() } else { 0 }
+  }
+
+  for number in 0..counts.size {
+    invariant counts.size == old counts.size
+    invariant every i, count in counts {
+      count.value()
+        == (old counts)[i].value()
+          + if i < number and roster.spot_of(i) is some(spot) { by_spot[spot].value() } else { 0 }
+    }
+
+    if roster.spot_of(number) is some(spot) { counts[number] = counts[number].add(by_spot[spot]) }
+  }
+}
+
+// How many times the month's groups count a worker in each of its places.
+fn weights_by_spot(
+  roster: Roster,
+  month: YearMonth,
+  groups: [Selection],
+  weights: [Integer],
+) -> List<Integer> {
+  require weights.size == groups.size
+  claim result.size == roster.places.size
+  claim every spot, sum in result {
+    sum.value() == times_at(groups, weights, month, roster.places.key_at(spot))
+  }
+
+  var sums = List.filled(roster.places.size, Integer.from_int(0))
+  for i, group in groups {
+    invariant sums.size == roster.places.size
+    invariant every spot, sum in sums {
+      sum.value() == times_at(groups[..i], weights[..i], month, roster.places.key_at(spot))
+    }
+
+    if group.month != month or weights[i].is_zero() { continue }
+    for spot, edit sum in sums {
+      place = roster.places.key_at(spot)
+      if group.includes(place.line, place.grade) { sum = sum.add(weights[i]) }
+    }
+  }
+
+  sums
 }
 
 // ## The evidence for an answer
 
-// A rise or a cut in each worker's pay.
-pub type Shifts = Map<Text, Integer>
+// A rise or a cut in each worker's pay, by their number.
+pub type Shifts = List<Integer>
 
 // Returns true if the shifts change everyone's pay, and yet no group's total. The totals then fit
 // two payrolls that differ for every worker, so they can't settle what any of them was paid.
 pub fn is_cover(rosters: Rosters, groups: [Selection], shifts: Shifts) -> Bool {
   claim if result { covers(rosters, groups, shifts) }
 
-  for month, roster in rosters {
+  if shifts.size != rosters.workers.size or shifts.any(shift => shift.is_zero()) { return false }
+  for month, _ in rosters.by_month {
     invariant every group in groups { _rest.has(group.month) or is_covered(rosters, group, shifts) }
 
-    if not roster.all((worker, _) => shifts.get(worker)?.is_zero() == false) { return false }
-    changes = changes_by_place(roster, shifts)
+    changes = changes_by_spot(rosters, month, shifts)
     for group in groups {
       if group.month == month and not change_in_total(changes, group).is_zero() { return false }
     }
@@ -114,33 +163,43 @@ pub fn is_cover(rosters: Rosters, groups: [Selection], shifts: Shifts) -> Bool {
   true
 }
 
-fn changes_by_place(roster: Roster, shifts: Shifts) -> Map<Place, Integer> {
+// What the shifts of one place's workers add up to.
+data Change { place: Place, sum: Integer }
+
+fn changes_by_spot(rosters: Rosters, month: YearMonth, shifts: Shifts) -> List<Change> {
+  require rosters.by_month.has(month) and shifts.size == rosters.workers.size
   claim every group: Selection {
-    change_within(result, group) == shift_on(roster, group, shifts, shifts.keys())
+    group.month != month
+      or change_within(result, group)
+        == shift_within(rosters, group, shifts, rosters.workers.keys())
   }
 
-  var changes = Map<Place, Integer>()
-  workers = shifts.keys()
-  for done, worker in workers {
+  roster = rosters.by_month[month]
+  var changes = roster.places.map(place => Change { place, sum: Integer.from_int(0) })
+  for number, shift in shifts {
+    invariant changes.size == roster.places.size
+    invariant every i, it in changes { it.place == roster.places.key_at(i) }
     invariant every group: Selection {
-      change_within(changes, group) == shift_on(roster, group, shifts, workers[..done])
+      group.month != month
+        or change_within(changes, group)
+          == shift_within(rosters, group, shifts, rosters.workers.keys()[..number])
     }
 
-    place = roster.get(worker) else continue
-    edit change = changes.get_or_insert(place, Integer.from_int(0))
-    change = change.add(shifts[worker])
+    spot = roster.spot_of(number) else continue
+    edit change = changes[spot]
+    change.sum = change.sum.add(shift)
   }
 
   changes
 }
 
-fn change_in_total(changes: Map<Place, Integer>, group: Selection) -> Integer {
+fn change_in_total(changes: [Change], group: Selection) -> Integer {
   claim result.value() == change_within(changes, group)
 
-  var sum = Integer.from_int(0)
-  for place, change in changes {
-    if group.includes(place.line, place.grade) { sum = sum.add(change) }
+  var total = Integer.from_int(0)
+  for Change { place, sum } in changes {
+    if group.includes(place.line, place.grade) { total = total.add(sum) }
   }
 
-  sum
+  total
 }

@@ -20,7 +20,7 @@ pub fn lay_out(groups: [Group], layout: Layout) -> (Rosters, List<Selection>) {
     var lines = Set<Line>()
     for worker in group {
       line = Line(if layout is :by_line { worker } else { "Sewing" })
-      rosters.get_or_insert(month, Roster())[worker] = Place { line, grade: 4 }
+      _ = rosters.put(month, worker, Place { line, grade: 4 })
       lines.add(line)
     }
 
@@ -32,14 +32,11 @@ pub fn lay_out(groups: [Group], layout: Layout) -> (Rosters, List<Selection>) {
 
 pub fn whole(numbers: [Int]) -> List<Integer> { numbers.map(n => Integer.from_int(n)) }
 
-fn shifts_of(pairs: [(Str, Int)]) -> Shifts {
-  Map.of(pairs, ((card, shift)) => (Text(card), Integer.from_int(shift)))
-}
-
 test "a recipe has to leave exactly one worker" {
   (rosters, pairs) = lay_out(groups_of(["ab", "bc", "ac"]), each(Layout.by_line, :by_month))
   expect is_recipe(rosters, pairs, Recipe { worker: "a", weights: whole([1, -1, 1]) })
   expect not is_recipe(rosters, pairs, Recipe { worker: "b", weights: whole([1, -1, 1]) })
+  expect not is_recipe(rosters, pairs, Recipe { worker: "z", weights: whole([1, -1, 1]) })
   expect not is_recipe(rosters, pairs, Recipe { worker: "a", weights: whole([1, -1, 0]) })
   expect not is_recipe(rosters, pairs, Recipe { worker: "a", weights: whole([0, 0, 0]) })
 }
@@ -47,10 +44,10 @@ test "a recipe has to leave exactly one worker" {
 test "a cover has to change everyone's pay, and no total" {
   layout = each(Layout.by_line, :by_month)
   (rosters, chain) = lay_out(groups_of(["ab", "bc"]), layout)
-  expect is_cover(rosters, chain, shifts_of([("a", 5), ("b", -5), ("c", 5)]))
-  expect not is_cover(rosters, chain, shifts_of([("a", 5), ("b", -5), ("c", 4)]))
+  expect is_cover(rosters, chain, whole([5, -5, 5]))
+  expect not is_cover(rosters, chain, whole([5, -5, 4]))
 
   (others, nested) = lay_out(groups_of(["ab", "abc"]), layout)
-  expect not is_cover(others, nested, shifts_of([("a", 5), ("b", -5), ("c", 0)]))
-  expect not is_cover(others, nested, shifts_of([("a", 5), ("b", -5)]))
+  expect not is_cover(others, nested, whole([5, -5, 0]))
+  expect not is_cover(others, nested, whole([5, -5]))
 }

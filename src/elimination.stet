@@ -4,10 +4,10 @@
 // The elimination only proposes evidence. The proved checks in disclosure.stet have the last word.
 import big { Integer }
 import random
-import time { YearMonth }
 import ../share/selection { Selection }
-import ./disclosure { Recipe, Roster, Rosters, Shifts }
-import ./equations { Equation }
+import ./disclosure { Recipe, Shifts }
+import ./peeling { Sum, Term }
+import ./rosters { Roster, Rosters }
 import ./state { Place }
 
 // Returns a way to work out one worker's pay from these groups' totals, or none if there isn't any.
@@ -31,18 +31,15 @@ type Evidence = cover(Shifts) | leak(Recipe)
 // leave anyone else without one by chance. Their seed is fixed, so the evidence never varies.
 fn find_evidence(rosters: Rosters, groups: [Selection]) -> Evidence {
   system = System(rosters, groups)
-  var rng = random.new(1), shifts = Shifts()
+  var rng = random.new(1)
   guesses = List.filled_by(system.unknown_count, _ => Integer.from_int(1 + rng.below(1 << 56)))
-  solution = equations.solve(copy system.equations, guesses)
-  for worker, unknown in system.workers {
-    if solution[unknown].is_zero() {
-      return :leak(Recipe { worker, weights: system.weights_leaving(unknown)[..groups.size] })
-    }
-
-    shifts[worker] = solution[unknown]
-  }
-
-  :cover(shifts)
+  var shifts = peeling.solve(system.equations, guesses)
+  shifts.truncate(rosters.workers.size)
+  left = shifts.find_where(shift => shift.is_zero()) else return :cover(shifts)
+  :leak(Recipe {
+    worker: rosters.workers.key_at(left),
+    weights: system.weights_leaving(left)[..groups.size],
+  })
 }
 
 // The first equations say that each group's total doesn't shift. They would be long if they listed
@@ -50,22 +47,25 @@ fn find_evidence(rosters: Rosters, groups: [Selection]) -> Evidence {
 // a subtotal is what it was before, with those who came and without those who went. So a worker is
 // only counted in the months when they join, move or leave.
 type System {
-  equations: List<Equation>,
-  unknown_count: Int = 0,
-  workers: Map<Text, Int> = Map(),     // each one's unknown
+  equations: List<Sum>,
+  unknown_count: Int,  // Each worker's unknown is their number, and the subtotals' come after.
   subtotals: Map<Place, Int> = Map(),  // each one's latest unknown
 }
 
 fn System.new(rosters: Rosters, groups: [Selection]) -> System {
-  var system = System { equations: List.filled(groups.size, Equation()) }
-  var previous: YearMonth? = none
-  for month in rosters.keys().sorted() {
-    match previous {
-      some(earlier) => system.add_subtotals(rosters[earlier], rosters[month])
-      none => system.add_subtotals(Roster(), rosters[month])
+  var system = System {
+    equations: List.filled(groups.size, Sum()),
+    unknown_count: rosters.workers.size,
+  }
+
+  months = rosters.by_month.keys().sorted()
+  for i, month in months {
+    if i == 0 {
+      system.add_subtotals(Roster {}, rosters.by_month[month])
+    } else {
+      system.add_subtotals(rosters.by_month[months[i - 1]], rosters.by_month[month])
     }
 
-    previous = month
     for position, group in groups {
       if group.month == month { system.equations[position] = system.total_of(group) }
     }
@@ -75,42 +75,40 @@ fn System.new(rosters: Rosters, groups: [Selection]) -> System {
 }
 
 fn System.add_subtotals(edit self, before: Roster, after: Roster) {
-  var changes = Map<Place, Equation>()
-  @note_moves(edit changes, after, before, 1)
-  @note_moves(edit changes, before, after, -1)
+  var changes = Map<Place, Sum>()
+  note_moves(edit changes, after, before, true)
+  note_moves(edit changes, before, after, false)
   for (place, change) in take changes.into_list() {
     var equation = change
-    subtotal = @new_unknown()
-    equation[subtotal] = Integer.from_int(-1)
-    if @subtotals.put(place, subtotal) is some(earlier) { equation[earlier] = Integer.from_int(1) }
+    subtotal = @unknown_count
+    @unknown_count += 1
+    equation.push(Term { unknown: subtotal, is_added: false })
+    if @subtotals.put(place, subtotal) is some(earlier) {
+      equation.push(Term { unknown: earlier, is_added: true })
+    }
+
     @equations.push(equation)
   }
 }
 
 // Counts each worker who has a place on one roster that they don't have on the other.
-fn System.note_moves(
-  edit self,
-  edit changes: Map<Place, Equation>,
-  roster: Roster,
-  other: Roster,
-  times: Int,
-) {
-  for worker, place in roster {
-    if other.get(worker) == place { continue }
-    if not @workers.has(worker) { @workers[worker] = @new_unknown() }
-    changes.get_or_insert(place, Equation())[@workers[worker]] = Integer.from_int(times)
+fn note_moves(edit changes: Map<Place, Sum>, roster: Roster, other: Roster, is_added: Bool) {
+  other_spots = roster.places.map(place => other.places.position(place))
+  for worker, found in roster.spots {
+    spot = found else continue
+    if other.spot_of(worker) is some(other_spot) and other_spots[spot] == other_spot { continue }
+    place = roster.places.key_at(spot)
+    changes.get_or_insert(place, Sum()).push(Term { unknown: worker, is_added })
   }
 }
 
-fn System.new_unknown(edit self) -> Int {
-  @unknown_count += 1
-  @unknown_count - 1
-}
-
-fn System.total_of(self, group: Selection) -> Equation {
-  var total = Equation()
-  for place, subtotal in @subtotals {
-    if group.includes(place.line, place.grade) { total[subtotal] = Integer.from_int(1) }
+fn System.total_of(self, group: Selection) -> Sum {
+  var total = Sum()
+  for line in Set.of(group.lines) {
+    for grade in Set.of(group.grades) {
+      subtotal = @subtotals.get(Place { line, grade }) else continue
+      total.push(Term { unknown: subtotal, is_added: true })
+    }
   }
 
   total
@@ -119,13 +117,9 @@ fn System.total_of(self, group: Selection) -> Equation {
 // Gives a weight for each equation, so that their sum counts this unknown a positive number of
 // times, and no other. That's the same matrix turned on its side. Most weights stay 0.
 fn System.weights_leaving(self, left: Int) -> List<Integer> {
-  var columns = List.filled(@unknown_count, Equation())
-  for position, equation in @equations {
-    for unknown, times in equation { columns[unknown][position] = times }
-  }
-
+  var columns = peeling.columns_of(@equations, @unknown_count)
   times_left = @equations.size
-  columns[left][times_left] = Integer.from_int(-1)
+  columns[left].push(Term { unknown: times_left, is_added: false })
   guesses = List.filled(times_left, Integer.from_int(0)) + [Integer.from_int(1)]
-  equations.solve(columns, guesses, kept: times_left)
+  peeling.solve(columns, guesses, kept: times_left)
 }

@@ -1,3 +1,4 @@
+import time { YearMonth }
 import ../share/wages { Grade, Line }
 import ./disclosure { Group, Layout, groups_of, lay_out }
 import ./privacy { ticked }
@@ -31,6 +32,12 @@ test "totals that give someone away" {
   // These need halves and thirds, so adding and subtracting whole totals wouldn't find them.
   expect exposed(["ab", "bc", "ac"]) is not none
   expect exposed(["abc", "abd", "acd", "bcd"]) is not none
+}
+
+test "a line or a grade that's ticked twice counts once" {
+  (rosters, asked) = lay_out(groups_of(["abc", "ab"]), :by_line)
+  doubled = asked.map(it => Selection { ..it, lines: it.lines + it.lines[..1], grades: [4, 4] })
+  expect find_leak(rosters, doubled)?.worker == "c"
 }
 
 // ## Against a plain model
@@ -89,10 +96,9 @@ test "it agrees with the model as workers join, move, leave and return" (
   (lines, grades): (List<Line>, List<Grade>) = (["A", "B"], [1, 2])
   var rosters = Rosters(), asked = List<Selection>(), groups = List<Group>()
   for i, month in reverse months {
-    rosters[month] = Roster()
     for worker, spot in spots[i] {
       at = spot else continue
-      rosters[month]["{worker}"] = Place { line: lines[at / 2], grade: grades[at % 2] }
+      expect rosters.put(month, "{worker}", Place { line: lines[at / 2], grade: grades[at % 2] })
     }
   }
 
@@ -103,8 +109,11 @@ test "it agrees with the model as workers join, move, leave and return" (
       grades: ticked(grades, ticks.grades),
     }
 
-    members = rosters[selection.month].filter((_, it) => selection.includes(it.line, it.grade))
-    groups.push(Set.of(members.keys()))
+    members = [0, 1, 2, 3, 4, 5].filter(worker => {
+      spots[ticks.month][worker] is some(at) and selection.includes(lines[at / 2], grades[at % 2])
+    })
+
+    groups.push(Set.of(members.map(worker => "{worker}")))
     asked.push(selection)
     leaks = find_leak(rosters, asked) is not none
     expect leaks == model_finds_leak(groups)

@@ -5,9 +5,10 @@ part proofs/judging
 import time { YearMonth }
 import ../share/selection { Selection }
 import ../share/wages { Card }
-import ./disclosure { Recipe, Roster, Rosters }
+import ./disclosure { Recipe }
 import ./elimination
 import ./promises
+import ./rosters { Rosters }
 import ./state { Marks, Place, Places, Questions, Step, Verdict }
 
 // Fails with `equations.TooHard` if it gives up.
@@ -75,8 +76,9 @@ fn answered(questions: Questions, auditor_id: Str) -> Map<Int, Selection> {
         == if is_to_come { none } else { promises.answer(questions, auditor_id, number) }
     }
 
-    question = row.value()
-    if question.verdict is :answered { found[row.key().1] = question.selection }
+    // A refusal's steps may be many, so they aren't copied.
+    asked = row.read(it => if it.verdict is :answered { some(copy it.selection) } else { none })
+    if asked is some(selection) { found[row.key().1] = selection }
   }
 
   found
@@ -99,28 +101,35 @@ fn rosters_of(places: Places, marks: Marks, selections: [Selection]) -> Rosters 
   claim have_groups(places, marks, selections, result)
 
   var rosters = Rosters()
-  for done, asked in selections {
-    invariant every month, roster in rosters { is_roster(places, marks, month, roster) }
-    invariant every i in 0..done { rosters.has(selections[i].month) }
+  months = Set.of(selections.map(asked => asked.month)).keys()
+  for done, month in months {
+    invariant has_only_listed(places, marks, rosters)
+    invariant every i in 0..done { has_whole_list(places, marks, rosters, months[i]) }
 
-    if not rosters.has(asked.month) { rosters[asked.month] = roster_of(places, marks, asked.month) }
+    add_roster(edit rosters, places, marks, month)
   }
 
   rosters
 }
 
 // Each worker is under their first card, so they're the same person on every month's roster.
-fn roster_of(places: Places, marks: Marks, month: YearMonth) -> Roster {
-  claim is_roster(places, marks, month, result)
+fn add_roster(edit rosters: Rosters, places: Places, marks: Marks, month: YearMonth) {
+  proved require has_only_listed(places, marks, rosters)
+  claim has_only_listed(places, marks, rosters) and has_whole_list(places, marks, rosters, month)
+  claim keeps_places(old rosters, rosters)
 
-  var roster = Roster()
-  for (card, place) in take listed_in(places, month) {
-    if roster.put(state.worker_with(marks, card), place) is not none {
+  for row in places.all().under(month) {
+    invariant has_only_listed(places, marks, rosters) and keeps_places(old rosters, rosters)
+    invariant every card: Card {
+      _rest.rows_left().get((month, card)) is not none
+        or has_card(places, marks, rosters, month, card)
+    }
+
+    worker = state.worker_with(marks, row.key().1)
+    if not row.read(place => rosters.put(month, worker, place)) {
       panic("no list is locked with a worker on it twice")
     }
   }
-
-  roster
 }
 
 fn listed_in(places: Places, month: YearMonth) -> List<(Card, Place)> {

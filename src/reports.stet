@@ -161,11 +161,8 @@ fn rulings_of(questions: Questions, auditor_id: Str) -> Rulings {
   for row in questions.all().under(auditor_id) {
     invariant every ticks, ruling in rulings { is_saved_as(questions, auditor_id, ticks, ruling) }
 
-    question = row.value()
-    rulings[question.selection] = Ruling {
-      is_given: question.verdict is :answered,
-      number: row.key().1,
-    }
+    (ticks, is_given) = row.read(it => (copy it.selection, it.verdict is :answered))
+    rulings[ticks] = Ruling { is_given, number: row.key().1 }
   }
 
   rulings

@@ -2,30 +2,26 @@
 // totals. But they would change one that had only a single worker's pay in it.
 part of disclosure
 
-spec fn value_for(numbers: Map<Text, Integer>, worker: Text) -> Int {
-  if numbers.get(worker) is some(number) { number.value() } else { 0 }
+spec fn value_for(rosters: Rosters, numbers: [Integer], worker: Text) -> Int {
+  number = rosters.workers.position(worker) else return 0
+  if numbers.get(number) is some(found) { found.value() } else { 0 }
 }
 
-spec fn change_within(changes: Map<Place, Integer>, group: Selection) -> Int {
-  changes.entry_list()
-    .sum(it => if group.includes(it.key.line, it.key.grade) { it.value.value() } else { 0 })
-}
-
-spec fn shift_on(roster: Roster, group: Selection, shifts: Shifts, workers: [Text]) -> Int {
-  workers.sum(worker => if is_on(roster, group, worker) { value_for(shifts, worker) } else { 0 })
+spec fn change_within(changes: [Change], group: Selection) -> Int {
+  changes.sum(it => if group.includes(it.place.line, it.place.grade) { it.sum.value() } else { 0 })
 }
 
 spec fn shift_within(rosters: Rosters, group: Selection, shifts: Shifts, workers: [Text]) -> Int {
-  if rosters.get(group.month) is some(roster) {
-    shift_on(roster, group, shifts, workers)
+  workers.sum(worker => if is_in(rosters, group, worker) {
+    value_for(rosters, shifts, worker)
   } else {
     0
-  }
+  })
 }
 
 spec fn is_covered(rosters: Rosters, group: Selection, shifts: Shifts) -> Bool {
-  shift_within(rosters, group, shifts, shifts.keys()) == 0 and every worker: Text {
-    not is_in(rosters, group, worker) or value_for(shifts, worker) != 0
+  shift_within(rosters, group, shifts, rosters.workers.keys()) == 0 and every worker: Text {
+    not is_in(rosters, group, worker) or value_for(rosters, shifts, worker) != 0
   }
 }
 
@@ -50,8 +46,8 @@ pub proof fn cover_hides(
   if isolates(rosters, groups, weights, worker) {
     combination_is_unchanged(rosters, groups, shifts, weights)
     prove any group in groups { is_in(rosters, group, worker) }
-    prove value_for(shifts, worker) != 0
-    workers = shifts.keys()
+    prove value_for(rosters, shifts, worker) != 0
+    workers = rosters.workers.keys()
     if workers.find(worker) is some(at) {
       sum_differs_at(workers, at, other => effect(rosters, groups, shifts, weights, other), _ => 0)
     }
@@ -68,7 +64,7 @@ spec fn effect(
 ) -> Int {
   require weights.size == groups.size
 
-  value_for(shifts, worker) * times_counted(rosters, groups, weights, worker)
+  value_for(rosters, shifts, worker) * times_counted(rosters, groups, weights, worker)
 }
 
 // No combination of the totals is changed. This goes by induction on the number of groups.
@@ -79,12 +75,12 @@ proof fn combination_is_unchanged(
   weights: [Integer],
 ) {
   require covers(rosters, groups, shifts) and weights.size == groups.size
-  claim shifts.keys().sum(worker => effect(rosters, groups, shifts, weights, worker)) == 0
+  claim rosters.workers.keys().sum(worker => effect(rosters, groups, shifts, weights, worker)) == 0
 
   last = groups.size - 1
   if last >= 0 {
     combination_is_unchanged(rosters, groups[..last], shifts, weights[..last])
-    last_group_adds(rosters, groups, shifts, weights, shifts.keys())
+    last_group_adds(rosters, groups, shifts, weights, rosters.workers.keys())
   }
 }
 
@@ -120,4 +116,68 @@ pub proof fn last_group_counts(
   claim times_counted(rosters, groups, weights, worker)
     == times_counted(rosters, groups[..last], weights[..last], worker)
       + if is_in(rosters, groups[last], worker) { weights[last].value() } else { 0 }
+}
+
+// ## Counting a month at a time
+
+// How many times the month's groups count someone who is in this place.
+spec fn times_at(groups: [Selection], weights: [Integer], month: YearMonth, place: Place) -> Int {
+  require weights.size == groups.size
+
+  range_list(0, groups.size).sum(i => {
+    if groups[i].month == month and groups[i].includes(place.line, place.grade) {
+      weights[i].value()
+    } else {
+      0
+    }
+  })
+}
+
+// How many times these months' groups count the worker.
+spec fn times_in(
+  rosters: Rosters,
+  groups: [Selection],
+  weights: [Integer],
+  worker: Text,
+  months: [YearMonth],
+) -> Int {
+  require weights.size == groups.size
+
+  range_list(0, groups.size).sum(i => {
+    if months.has(groups[i].month) and is_in(rosters, groups[i], worker) {
+      weights[i].value()
+    } else {
+      0
+    }
+  })
+}
+
+proof fn month_adds(
+  rosters: Rosters,
+  groups: [Selection],
+  weights: [Integer],
+  worker: Text,
+  months: [YearMonth],
+  done: Int,
+) {
+  require weights.size == groups.size and 0 <= done < months.size
+  require not months[..done].has(months[done])
+  claim times_in(rosters, groups, weights, worker, months[..done + 1])
+    == times_in(rosters, groups, weights, worker, months[..done])
+      + if rosters.place_of(months[done], worker) is some(place) {
+        times_at(groups, weights, months[done], place)
+      } else {
+        0
+      }
+
+  last = groups.size - 1
+  if last >= 0 {
+    month_adds(rosters, groups[..last], weights[..last], worker, months, done)
+  }
+}
+
+proof fn all_months_count(rosters: Rosters, groups: [Selection], weights: [Integer], worker: Text) {
+  require weights.size == groups.size
+  claim times_in(rosters, groups, weights, worker, rosters.by_month.keys())
+    == times_counted(rosters, groups, weights, worker)
 }

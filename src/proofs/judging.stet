@@ -12,17 +12,37 @@ spec fn is_list(places: Places, month: YearMonth, workers: [(Card, Place)]) -> B
   }
 }
 
-spec fn is_roster(places: Places, marks: Marks, month: YearMonth, roster: Roster) -> Bool {
-  (every card: Card {
-    if places.row((month, card)) is some(place) {
-      roster.get(promises.worker_with(marks, card)) == place
-    }
-  })
-    and every worker: Text {
-      not roster.has(worker) or any card: Card {
+spec fn has_card(
+  places: Places,
+  marks: Marks,
+  rosters: Rosters,
+  month: YearMonth,
+  card: Card,
+) -> Bool {
+  place = places.row((month, card)) else return true
+  rosters.place_of(month, promises.worker_with(marks, card)) == place
+}
+
+spec fn has_whole_list(places: Places, marks: Marks, rosters: Rosters, month: YearMonth) -> Bool {
+  every card: Card { has_card(places, marks, rosters, month, card) }
+}
+
+spec fn has_only_listed(places: Places, marks: Marks, rosters: Rosters) -> Bool {
+  every month: YearMonth {
+    every worker: Text {
+      rosters.place_of(month, worker) is none or any card: Card {
         places.row((month, card)) is not none and promises.worker_with(marks, card) == worker
       }
     }
+  }
+}
+
+spec fn keeps_places(before: Rosters, after: Rosters) -> Bool {
+  every month: YearMonth {
+    every worker: Text {
+      if before.place_of(month, worker) is some(place) { after.place_of(month, worker) == place }
+    }
+  }
 }
 
 spec fn have_groups(

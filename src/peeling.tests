@@ -1,0 +1,34 @@
+import ./disclosure { whole }
+import ./elimination { rank }
+
+type Unknown = Int where 0 <= it <= 6
+
+// The sums are short, so that some are peeled and others are left in the core.
+test "every sum comes to 0, and the kept unknown is only 0 if it has to be" (
+  drawn: [[(Unknown, Bool); 3]?; 8],
+  kept: Unknown,
+) {
+  sums = drawn.filter_map(it => it).map(terms => {
+    Map.of(terms, term => term).map((unknown, is_added) => Term { unknown, is_added })
+  })
+
+  matrix = sums.map(sum => {
+    var row = List.filled(7, 0)
+    for term in sum {
+      row[term.unknown] = if term.is_added { 1 } else { -1 }
+    }
+
+    row
+  })
+
+  values = solve(sums, whole([1, 2, 3, 4, 5, 6, 7]), kept: kept)
+  for row in matrix {
+    var total = Integer.from_int(0)
+    for i, times in row { total = total.add(values[i].mul_int(times)) }
+    expect total.is_zero()
+  }
+
+  only_kept = List.filled_by(7, i => if i == kept { 1 } else { 0 })
+  is_settled = rank(matrix + [only_kept]) == rank(copy matrix)
+  expect values[kept].sign() == if is_settled { 0 } else { 1 }
+}
