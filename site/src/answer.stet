@@ -16,7 +16,9 @@ pub view LiveAnswer(auditor_id: Text, number: Int, part: Scope? = none) {
 
   if @details is some(details) {
     <Answer details={details}/>
-    if details.can_compare { <Comparison entry={details.entry} part={part} key={number}/> }
+    if details.can_compare {
+      <Comparison entry={details.entry} part={part} key={number}/>
+    }
   } else if @details.failure is some(error) {
     <p class="alert danger">{error.message}</p>
   }

@@ -10,8 +10,7 @@ import ../../src/wage_sheet
 const example = "Card,Name,Line,Grade,Pay\nK-0101,Shirin Akter,Sewing A,3,15420"
 
 // The server turns away a request of over 2 MB, with a 413, before the import sees it.
-const too_large =
-  "Nobody was added, because the sheet is too large. Import it in parts, each under the same headings, or drop the columns that aren't used."
+const too_large = "Nobody was added, because the sheet is too large. Import it in parts, each under the same headings, or drop the columns that aren't used."
 
 // The caller holds the sheet, so that Escape or a click outside doesn't lose it. Those send
 // `on.close`. Once the sheet has been added or canceled, this sends `on.finish`.

@@ -141,7 +141,9 @@ view AnswerDialog(part: Part, number: Int, on.close) {
   <dialog.Dialog aria-label="Question {number}" on.close={on.close()}>
     <div class="stack">
       <h2>{name_of(part)}</h2>
-      if @me is some(me) { <LiveAnswer auditor_id={me.id} number={number} part={part.scope}/> }
+      if @me is some(me) {
+        <LiveAnswer auditor_id={me.id} number={number} part={copy part.scope}/>
+      }
       <button class="end" on.click={on.close()}>"Close"</button>
     </div>
   </dialog.Dialog>
