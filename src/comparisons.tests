@@ -142,7 +142,9 @@ test "only an auditor compares, and only their own answer, with a month that's l
       (ann, id_of(ann), 3, 404),
       (eve, id_of(eve), 2, 400),
     ] {
-      expect sender.post_call(Server.comparisons.ask(auditor_id, number)).status() == status
+      for part in [none, some(Scope.line("SEWING")), some(Scope.rest("SEWING", [2, 3]))] {
+        expect sender.post_call(Server.comparisons.ask(auditor_id, number, part)).status() == status
+      }
     }
 
     expect stored_rows("questions").size == 4
