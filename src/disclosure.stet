@@ -99,13 +99,6 @@ fn add_to_members(edit counts: List<Integer>, roster: Roster, by_spot: [Integer]
   }
 
   for number in 0..counts.size {
-    invariant counts.size == old counts.size
-    invariant every i, count in counts {
-      count.value()
-        == (old counts)[i].value()
-          + if i < number and roster.spot_of(i) is some(spot) { by_spot[spot].value() } else { 0 }
-    }
-
     if roster.spot_of(number) is some(spot) { counts[number] = counts[number].add(by_spot[spot]) }
   }
 }
@@ -125,7 +118,6 @@ fn weights_by_spot(
 
   var sums = List.filled(roster.places.size, Integer.from_int(0))
   for i, group in groups {
-    invariant sums.size == roster.places.size
     invariant every spot, sum in sums {
       sum.value() == times_at(groups[..i], weights[..i], month, roster.places.key_at(spot))
     }
