@@ -42,7 +42,8 @@ Reports:
 - A report or a preview that's cut short, or meets a question that's too hard to test, stops and says
   that it's unfinished. An untested part never looks refused. Taking the report again carries on.
 - With 5,000 workers on 40 lines, after three years of monthly full reports, a preview and a report
-  each take under two minutes and show progress. Nobody's save waits over five seconds.
+  each take under two minutes and show progress. Nobody's save waits over five seconds. That covers
+  all seven grades, with up to 6% of the workers replaced and 10% changing line each month.
 
 Comparisons:
 - Comparing an answer asks an ordinary question about the month before, which goes in the history.

@@ -34,7 +34,7 @@ A sheet can be up to about 2 MB. Import a larger one in parts, or drop its unuse
 In a sheet that's separated by commas, pay with a comma in it needs quotes. Without them, 12,500 is two cells, so the import refuses pay of one or two digits if the next cell begins with a digit. That doesn't catch three digits before the comma: if the row also leaves off its last cell, 125,000 is saved as 125. Nor does it catch a decimal comma, as in 12500,50, a comma that splits another column, or a sheet that a spreadsheet has already split and that's pasted with tabs. So sort the list by pay before you lock it.
 
 ## How it decides
-src/elimination.stet writes each group as equations about who joined, moved or left, and src/equations.stet solves them by Gaussian elimination, with integers of any size. It comes back with evidence one way or the other:
+src/elimination.stet writes each group as equations about who joined, moved or left. src/peeling.stet settles most of them by counting, and src/equations.stet solves the rest by Gaussian elimination, with integers of any size. It comes back with evidence one way or the other:
 - For a refusal, a weight for each total that leaves just one worker.
 - For an answer, a rise or a cut for every worker that leaves all the totals as they are.
 
@@ -59,7 +59,7 @@ Proved of what each request does today:
 - **The history.** An auditor's has all of their questions and nobody else's, and staff get everyone's. Each answer comes with its true total, and no refusal has one.
 - **Reports.** Each total is an answer from that auditor's history, and is the pay of the workers that its part asked about. A part with no total has no due, and isn't called short.
 - **Dues.** The minimums that are looked up for an auditor are all of theirs, and nobody else's. A group's due is the sum, over its grades, of the head count times the latest minimum that has started. A total is short just if it's under that, and by the difference. It goes unjudged just if one of its workers' grades has no minimum. Counting the group's workers in each grade is only tested, and so is giving that sum the right total, group and minimums.
-- **Comparisons.** Only the auditor who was given an answer can compare it. That finds or adds a question in their history about the latest earlier month that's locked, and about just those who were then on the answer's lines and in its grades. If there's no such question, nobody was. Which spellings are one line, and whether an answer is for all lines or all grades, are only tested.
+- **Comparisons.** Only the auditor who was given an answer can compare it. That finds or adds a question in their history about the latest earlier month that's locked, and about just those who were then on the answer's lines and in its grades, or in the group that a report's part names if one is passed. If there's no such question, nobody was. Which spellings are one line, whether an answer is for all lines or all grades, that it's that part's answer, and that the page passes the part that was opened, are only tested.
 - **A comparison's changes.** The changes in head count and total are the two months' differences. The average's is the exact percentage, to the nearest tenth, with halves away from zero.
 - **Locking.** Just the list that the clerk chose is locked, and only if it's still at the version that they saw.
 
@@ -80,6 +80,7 @@ Checked on every call, which fails if the check does:
 
 Only tested, besides what's named above:
 - That a list holds what the clerk typed, copied or imported, with each card and line saved one way however it's written, and that no other request locks a list.
+- That an import adds every worker from their own row or adds nobody, and that nobody is put on a line that's called "All lines" or has a line break.
 - Who is shown as having joined or left, that a mark is saved for the card that the clerk chose, and that it's turned away if that worker is on the list.
 - The month, lines, grades and auditor's name that are shown with a question, and that a refusal's explanation does leave one worker.
 - That no question in an ordinary audit is too hard to test.
@@ -98,17 +99,24 @@ Other saves wait while a question is tested. In an ordinary audit, 3% of the wor
 
 | Questions | Workers | Lines | Months | How far it got | Slowest question |
 |-|-|-|-|-|-|
-| Ordinary | 5,000 | 40 | 36 | All 7,380 | 0.4 s |
+| Ordinary | 5,000 | 40 | 36 | All 7,380 | 0.2 s |
 | Ordinary | 1,200 | 20 | 36 | All 3,780 | 0.1 s |
 | Random | 5,000 | 40 | 12 | All 2,600 that were tried | 2.4 s |
-| Random | 1,200 | 20 | 36 | Gave up on the 1,867th | 1.8 s |
-| Random | 5,000 | 120 | 3 | Gave up on the 537th | 3.9 s |
+| Random | 1,200 | 20 | 36 | Gave up on the 1,859th | 2.7 s |
+| Random | 5,000 | 120 | 3 | Gave up on the 537th | 5.2 s |
 
-The desk gives up after a fixed amount of arithmetic, which took up to four seconds here. The auditor is then told that it couldn't test the question against their earlier answers, and that nothing was told or saved. The page says the same if the server stops the request first, at 10 s or 256 MiB. A history never shrinks, so that account's later questions may well fail too. In a small factory, the sum that explains a refusal can have over a thousand terms by the third year.
+The desk gives up after a fixed amount of arithmetic, which took up to about five seconds here. The auditor is then told that it couldn't test the question against their earlier answers, and that nothing was told or saved. The page says the same if the server stops the request first, at 10 s or 256 MiB. A history never shrinks, so that account's later questions may well fail too. In a small factory, the sum that explains a refusal can have over a thousand terms by the third year.
 
-A preview or a report makes one call for each part, so other saves only wait for one question at a time. In the first row's factory, after 35 full reports, the next preview took 22 s and its report 46 s, and a clerk's saves took up to 0.3 s meanwhile. That was on a machine about twice as fast as the table's, with no network between, so add a round trip for each of about 220 parts. A comparison is at most one question, and comparing each given part of that report took up to 0.2 s.
+A preview or a report makes one call for each part, so other saves only wait for one question at a time. These are for 5,000 workers on 40 lines, after 35 full reports. There was no network between, so add a round trip for each part.
 
-slow/long_audits.sh measures that, and all but the third row. test/large_factory.py checks by its own elimination that the totals that were given are safe together, and slow/year_audit.sh runs that on twelve months.
+| Grades | Replaced each month | Changing line | Parts | Next preview | Its report |
+|-|-|-|-|-|-|
+| 4 | 3% | 2% | 220 | 15 s | 29 s |
+| 7 | 6% | 10% | 354 | 41 s | 83 s |
+
+In Chromium, the second row's took 41 s and 76 s. That's as much turnover as NOTES.md's two minutes cover, and **more turnover takes longer.** A clerk's saves took up to 0.3 s meanwhile. A comparison is at most one question, and comparing each given part of those reports took up to 0.3 s.
+
+slow/long_audits.sh measures both tables, apart from the first one's third row, which is from an earlier release. test/large_factory.py checks by its own elimination that the totals that were given are safe together, and slow/year_audit.sh runs that on twelve months.
 
 ## Page parts
 The grid of lines and grades is a plain table, and not extra/data_table. Its columns are ticked as well as its rows, and it's never sorted, searched or paged. A report's grid is plain too, since each cell is a part with figures of its own, and it has totals along two edges. Its short parts are a list, whose order is fixed. A comparison is two cards, which stack if a phone has no room for both. Workers are edited in a dialog and not in data_table's grid, so that a clash with another clerk's edit is shown and settled.

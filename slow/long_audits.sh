@@ -1,6 +1,7 @@
 #!/bin/sh
-# Measures the limits in README.md: three years of monthly reports, two ordinary audits of three
-# years, and then two tangled ones. It takes about an hour, so the gate doesn't run it.
+# Measures the limits in README.md: three years of monthly reports in two factories, two ordinary
+# audits of three years, and then two tangled ones. It takes about an hour, so the gate doesn't
+# run it.
 set -e
 cd "$(dirname "$0")/.."
 project=$PWD
