@@ -515,9 +515,10 @@ fn named_by(scope: Scope, workers: [Worker]) -> (Text, List<Worker>) {
 // The earlier month has two other workers in each of the nine cells, so none of it is refused.
 test "whichever lines and grades are left, each part's earlier total is its own group's" (
   spots: [Spot; 6],
+  has_one_line: Bool,
+  has_one_grade: Bool,
 ) with test_tabs {
   set_time_limit(5m)
-  (has_one_line, has_one_grade) = each((true, false), (false, true), (true, true), (false, false))
   later = workers_at(
     spots.map(it => some(Spot {
       line: if has_one_line { spots[0].line } else { it.line },
