@@ -107,14 +107,14 @@ Other saves wait while a question is tested. In an ordinary audit, 3% of the wor
 
 The desk gives up after a fixed amount of arithmetic, which took up to about five seconds here. The auditor is then told that it couldn't test the question against their earlier answers, and that nothing was told or saved. The page says the same if the server stops the request first, at 10 s or 256 MiB. A history never shrinks, so that account's later questions may well fail too. In a small factory, the sum that explains a refusal can have over a thousand terms by the third year.
 
-A preview or a report makes one call for each part, so other saves only wait for one question at a time. These are for 5,000 workers on 40 lines, after 35 full reports. There was no network between, so add a round trip for each part.
+A preview or a report makes one call for each part, so other saves only wait for one question at a time. These are for 5,000 workers on 40 lines, after 35 full reports. Other audits shared the machine. There was no network between, so add a round trip for each part.
 
 | Grades | Replaced each month | Changing line | Parts | Next preview | Its report |
 |-|-|-|-|-|-|
 | 4 | 3% | 2% | 220 | 15 s | 29 s |
 | 7 | 6% | 10% | 354 | 41 s | 83 s |
 
-In Chromium, the second row's took 41 s and 76 s. That's as much turnover as NOTES.md's two minutes cover, and **more turnover takes longer.** A clerk's saves took up to 0.3 s meanwhile. A comparison is at most one question, and comparing each given part of those reports took up to 0.3 s.
+In Chromium, on a quieter machine, the second row's took 41 s and 76 s. That's as much turnover as NOTES.md's two minutes cover, and **more turnover takes longer.** A clerk's saves took up to 0.3 s meanwhile. A comparison is at most one question, and comparing each given part of those reports took up to 0.3 s.
 
 slow/long_audits.sh measures both tables, apart from the first one's third row, which is from an earlier release. test/large_factory.py checks by its own elimination that the totals that were given are safe together, and slow/year_audit.sh runs that on twelve months.
 
