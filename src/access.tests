@@ -6,19 +6,17 @@ import server/two_worlds
 import ../share/wages { Grade, Minimum, Worker }
 import ./account { joined, signed_in }
 import ./comparisons
-import ./desk { ticks }
+import ./desk
 import ./main { play }
 import ./marks { ShownMark }
 import ./minimums
-import ./months { MonthSummary, february, january, lock_with, seen_by, two_cutters }
+import ./months { MonthSummary, lock_with, seen_by }
 import ./people { invited }
 import ./reports { Progress }
 import ./sample
 import ./wage_sheet
 import ./workers { start_with }
-
-// With this month locked, a later one's answer can be compared.
-pub const long_ago = YearMonth { year: 2024, month: 12 }
+import ./testing/factories { february, january, long_ago, ticks, two_cutters }
 
 // This fails if an auditor can see or change what's another's, or use what's only for staff. It
 // finds each export by itself.
@@ -86,6 +84,7 @@ const only_for_admins = """
 
 fn play_with_lists(scene: fn()) {
   play(() => {
+    // With an earlier month locked, January's answers can be compared.
     admin = signed_in("admin")
     for month in [long_ago, january] { lock_with(admin, month, two_cutters()) }
     start_with(admin, february, two_cutters())
@@ -109,7 +108,7 @@ fn set_up_users(name: Str) -> Customer {
   user.send(Server.minimums.remove(Seen.of(minimum)))
   ((clerk, _), (leaver, leaver_id)) =
     (invited("clerk-{name}", :clerk), invited("left-{name}", :clerk))
-  use_the_lists(admin, year: if name == access_test.names[0] { 2025 } else { 2026 })
+  use_the_lists(admin, year: if name == access_test.names[0] { 2024 } else { 2025 })
   Customer {
     people: [user],
     staff: [copy admin, copy clerk],  // They may see every user's data.

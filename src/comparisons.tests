@@ -6,23 +6,22 @@ import ../share/report_plan { Scope }
 import ../share/too_hard { too_hard }
 import ../share/wages { Card, Grade, Line, Pay, Taka, Worker }
 import ./account { joined, signed_in }
-import ./desk { tangled_desk, ticks, toggle_and_ask }
+import ./desk { tangled_desk, toggle_and_ask }
 import ./disclosure { Group }
 import ./elimination { model_finds_leak }
 import ./history { Entry }
 import ./main { play }
-import ./minimums { enter_all, minimum }
+import ./minimums { enter_all }
 import ./months { seen_by }
 import ./privacy { ticked }
-import ./reports { february, history_size, import_list, january, january_workers, lock_list }
+import ./reports { history_size, import_list, lock_list }
 import ./roles { Role }
 import ./state { Lock, Payroll }
-import ./workers { worker }
+import ./testing/factories {
+  april, december, february, january, january_workers, march, minimum, ticks, worker,
+}
 
 with scenarios
-
-const march = YearMonth { year: 2026, month: 3 }
-const april = YearMonth { year: 2026, month: 4 }
 
 // Since January, Packing has closed, Sewing has had a rise, and four workers have joined.
 fn later_workers(first_ironer: Pay, second_ironer: Pay) -> List<Worker> {
@@ -214,8 +213,15 @@ test "of a comparison and a question that overlap and together leak, just one is
 test "a comparison that's too hard to test is turned away, and nothing is saved" {
   set_time_limit(5m)
   var db = tangled_desk(), tx = saved_state.fake_tx("ann", Moment.epoch(), Role.auditor.rank())
-  db.payrolls.put(april, Payroll { version: "2", lock: Lock { clerk_id: "", at: Moment.epoch() } })
-  db.put_workers(april, List.filled_by(400, i => worker(Card("{i}"), Line("Line {i}"), 4, 12_500)))
+  db.payrolls.put(december, Payroll {
+    version: "2",
+    lock: Lock { clerk_id: "", at: Moment.epoch() },
+  })
+
+  db.put_workers(
+    december,
+    List.filled_by(400, i => worker(Card("{i}"), Line("Line {i}"), 4, 12_500)),
+  )
   expect ask(edit db, edit tx, "ann", 1) fails e and "{e}" == "{too_hard()}"
   expect db.questions.size() == 300 and db.totals.size() == 0
 }

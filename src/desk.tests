@@ -7,38 +7,15 @@ import ../share/wages { Card, Grade, Line, Worker }
 import ./account { joined, mailed_code, signed_in }
 import ./history
 import ./main { play, rows }
-import ./months { february, january, lock_with, new_clerk, seen_by }
+import ./months { lock_with, new_clerk, seen_by }
 import ./people
 import ./reset
 import ./state { Lock, Payroll, question }
 import ./wage_sheet
-import ./workers { start_with, worker }
+import ./workers { start_with }
+import ./testing/factories { february, four_that_leak, january, small_factory, ticks, worker }
 
 with scenarios
-
-//            Grade 1   Grade 3   Grade 4
-// Cutting          1         -         2
-// Packing          -         1         2
-// Sewing           1         2         2
-pub fn small_factory() -> List<Worker> {
-  [
-    worker("C1", "Cutting", 1, 21_000),
-    worker("C2", "Cutting", 4, 12_500),
-    worker("C3", "Cutting", 4, 12_900.25),
-    worker("P1", "Packing", 3, 14_100),
-    worker("P2", "Packing", 4, 12_600),
-    worker("P3", "Packing", 4, 13_300),
-    worker("S1", "Sewing", 1, 19_500),
-    worker("S2", "Sewing", 3, 15_200),
-    worker("S3", "Sewing", 3, 14_750.50),
-    worker("S4", "Sewing", 4, 13_000),
-    worker("S5", "Sewing", 4, 13_800),
-  ]
-}
-
-pub fn ticks(lines: List<Line>, grades: List<Grade>, month: YearMonth = january) -> Selection {
-  Selection { month, lines, grades }
-}
 
 test "only an auditor can ask, and only about a locked list" {
   play(() => {
@@ -106,16 +83,6 @@ test "a question that's too hard to test is turned away, and nothing is saved" {
 }
 
 // ## At the same time
-
-// Any three of these are safe, and all four would give away the grade 1 cutter.
-pub fn four_that_leak() -> List<Selection> {
-  [
-    ticks(["Cutting", "Sewing"], [1, 3, 4]),
-    ticks(["Sewing"], [1, 3]),
-    ticks(["Sewing"], [4]),
-    ticks(["Cutting"], [4]),
-  ]
-}
 
 // A simulation repeats its setup for each order, so this takes as few calls as it can.
 fn auditor_of_small_factory() -> TestClient {
@@ -195,7 +162,7 @@ test "an auditor waits for a locked list, and then sees only its head counts" wi
 
     lock_with(rina, january, small_factory())
     wait(5s)
-    expect tab.address() == "/ask/2027-01" and tab.texts(css("option")) == ["January 2027"]
+    expect tab.address() == "/ask/2026-01" and tab.texts(css("option")) == ["January 2026"]
     expect tab.texts(css(".picker thead label")) == ["Grade 1", "Grade 3", "Grade 4"]
     expect rows(tab, ".picker")
       == ["Cutting | 1 | – | 2", "Packing | – | 1 | 2", "Sewing | 1 | 2 | 2"]
@@ -212,7 +179,7 @@ test "an auditor gets a total, and then the reason why a narrower one is refused
     expect tab.is_visible("5 workers ticked") and tab.texts(css("td.picked")) == ["1", "2", "2"]
     expect tab.texts(css(".answer p")) == [
       "Question 1 was answered",
-      "Cutting, Packing · Grades 1, 4 · January 2027",
+      "Cutting, Packing · Grades 1, 4 · January 2026",
       "Tk 72,300.25",
       "in all, for 5 workers. That's Tk 14,460.05 each on average.",
     ]
@@ -250,10 +217,10 @@ test "a refusal says when it comes from another month" with test_tabs {
     lock_with(rina, february, small_factory() + [worker("S6", "Sewing", 4, 12_750)])
     tab = joined("ann").open_tab("/")
     toggle_and_ask(tab, ["Tick all lines"])
-    expect tab.is_visible("All lines · All grades · February 2027")
+    expect tab.is_visible("All lines · All grades · February 2026")
     expect tab.is_visible("Tk 175,400.75")
 
-    tab.type("Month", "January 2027")
+    tab.type("Month", "January 2026")
     toggle_and_ask(tab, ["Tick all lines"])
     expect tab.has_text(css(".answer"), "totals from different months are tested together")
   })
@@ -273,9 +240,9 @@ test "a question whose reply is lost is answered and recorded once" with test_ta
 test "an auditor who opens a clerk's address is turned away, and can get back" with test_tabs {
   play(() => {
     lock_with(new_clerk(), january, small_factory())
-    tab = joined("ann").open_tab("/months/2027-01")
+    tab = joined("ann").open_tab("/months/2026-01")
     expect tab.is_visible("You don't have permission to do that.")
     tab.click("Go to your desk")
-    expect tab.address() == "/ask/2027-01"
+    expect tab.address() == "/ask/2026-01"
   })
 }

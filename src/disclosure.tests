@@ -1,6 +1,6 @@
 // The claims only say that bad evidence is turned down, so these show that good evidence isn't.
 import ../share/wages { Line }
-import ./months { january }
+import ./testing/factories { january }
 
 pub type Group = Set<Text>
 

@@ -1,7 +1,7 @@
-import time { YearMonth }
 import ../share/wages { Grade, Line }
 import ./disclosure { Group, Layout, groups_of, lay_out }
 import ./privacy { ticked }
+import ./testing/factories { april, february, january, march }
 
 // It has to come to the same verdict whichever way the groups are laid out.
 fn leak_in(groups: [Group]) -> Recipe? {
@@ -92,7 +92,7 @@ test "it agrees with the model as workers join, move, leave and return" (
   spots: [[Spot?; 6]; 4],
   questions: [Ticks; 16],
 ) {
-  months = List.filled_by(4, i => YearMonth { year: 2027, month: time.Month(i + 1) })
+  months = [january, february, march, april]
   (lines, grades): (List<Line>, List<Grade>) = (["A", "B"], [1, 2])
   var rosters = Rosters(), asked = List<Selection>(), groups = List<Group>()
   for i, month in reverse months {

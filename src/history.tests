@@ -4,13 +4,13 @@ import server/scenarios { TestClient, anonymous, as_user, checkpoint, kill, star
 import ../share/selection { Selection }
 import ../share/wages { Line }
 import ./account { UserName, code_mailed_to, joined, signed_in }
-import ./desk { small_factory, ticks }
+import ./desk
 import ./main { play, rows }
-import ./months { february, january, lock_with, new_clerk, seen_by }
+import ./months { lock_with, new_clerk, seen_by }
 import ./people { invited }
 import ./reset
 import ./wage_sheet
-import ./workers { worker }
+import ./testing/factories { february, january, small_factory, ticks, worker }
 
 with scenarios
 
@@ -161,9 +161,9 @@ test "each side reads the history, opens a refusal and downloads the rows" with 
 
     expect office.texts(css(".stats dd")) == ["3", "2", "1"]
     expect rows(office) == [
-      "No. 1 | bo bo@example.com | January 2027 | All lines Grade 3 | 3 | Answered | 44,050.50 | Mar 1, 2027, 10:00 AM",
-      "No. 2 | ann ann@example.com | January 2027 | Cutting Grade 4 | 2 | Refused | – | Mar 1, 2027, 9:00 AM",
-      "No. 1 | ann ann@example.com | January 2027 | Cutting All grades | 3 | Answered | 46,400.25 | Mar 1, 2027, 9:00 AM",
+      "No. 1 | bo bo@example.com | January 2026 | All lines Grade 3 | 3 | Answered | 44,050.50 | Mar 1, 2027, 10:00 AM",
+      "No. 2 | ann ann@example.com | January 2026 | Cutting Grade 4 | 2 | Refused | – | Mar 1, 2027, 9:00 AM",
+      "No. 1 | ann ann@example.com | January 2026 | Cutting All grades | 3 | Answered | 46,400.25 | Mar 1, 2027, 9:00 AM",
     ]
     office.click("Open ann (ann@example.com)'s question 2")
     expect office.texts(css(".recipe b")) == ["Question 1", "Question 2", "one worker's pay"]
@@ -173,8 +173,8 @@ test "each side reads the history, opens a refusal and downloads the rows" with 
     own.click("Download")
     lines = own.downloads()[0].text().lines()
     expect lines.size == 3 and lines[1].starts_with("ann,2,2027-03-01T09:00")
-    expect lines[1].ends_with(",January 2027,Cutting,Grade 4,2,Refused,")
-    expect lines[2].ends_with(",January 2027,Cutting,All grades,3,Answered,46400.25")
+    expect lines[1].ends_with(",January 2026,Cutting,Grade 4,2,Refused,")
+    expect lines[2].ends_with(",January 2026,Cutting,All grades,3,Answered,46400.25")
   })
 }
 
@@ -215,8 +215,8 @@ test "staff can tell which Md. Rahman was told what, and neither sees the other'
 
     office = rina.open_tab("/history")
     expect rows(office) == [
-      "No. 1 | Md. Rahman rahman@b.example | January 2027 | Sewing Grade 4 | 2 | Answered | 26,800.00 | Mar 1, 2027, 9:01 AM",
-      "No. 1 | Md. Rahman rahman@a.example | January 2027 | Cutting Grade 4 | 2 | Answered | 25,400.25 | Mar 1, 2027, 9:00 AM",
+      "No. 1 | Md. Rahman rahman@b.example | January 2026 | Sewing Grade 4 | 2 | Answered | 26,800.00 | Mar 1, 2027, 9:01 AM",
+      "No. 1 | Md. Rahman rahman@a.example | January 2026 | Cutting Grade 4 | 2 | Answered | 25,400.25 | Mar 1, 2027, 9:00 AM",
     ]
 
     for (auditor, other) in [(a, "rahman@b.example"), (b, "rahman@a.example")] {
@@ -257,7 +257,7 @@ test "whatever auditors are called, each place that shows staff a question says 
       tab.click(who)
       tab.press("escape")
       expect rows(tab).size == 1
-      expect rows(tab)[0].starts_with("No. 1 | {names[i]} {email} | January 2027 | {line} ")
+      expect rows(tab)[0].starts_with("No. 1 | {names[i]} {email} | January 2026 | {line} ")
 
       tab.click("Open {who}'s question 1")
       expect tab.has_text(css("dialog"), "Asked by {who},") and tab.has_text(css("dialog"), line)

@@ -5,14 +5,12 @@ import tasks
 import server/backend
 import server/saved_state
 import ../share/wages { Grade, Line }
-import ./desk { small_factory, ticks }
-import ./months { february, january }
 import ./reports { Progress }
 import ./roles { Role }
 import ./state { Lock, Mark, Payroll, question, State }
+import ./testing/factories { february, january, long_ago, small_factory, ticks }
 
 test "an answer still counts after two years and 2,100 other questions" {
-  long_ago = YearMonth { year: 2025, month: 1 }
   var db = State {}
   for month in [long_ago, january] { db.put_workers(month, small_factory()) }
   db.questions.put(("ann", 1), question(ticks(["Cutting"], [1, 4], long_ago)))

@@ -3,20 +3,14 @@ import test_tabs { css }
 import server/scenarios { TestClient, anonymous, kill, start, wait }
 import ../share/wages { Card, Pay, Taka, Worker }
 import ./account { joined }
-import ./desk { ticks }
 import ./history { ask }
 import ./main { play, rows }
 import ./months { lock_with, new_clerk, seen_by }
 import ./wage_sheet
-import ./workers { start_with, worker }
+import ./workers { start_with }
+import ./testing/factories { april, february, january, march, ticks, worker }
 
 with scenarios
-
-// These are in 2026, so that a scene can reach April.
-const january = YearMonth { year: 2026, month: 1 }
-const february = YearMonth { year: 2026, month: 2 }
-const march = YearMonth { year: 2026, month: 3 }
-const april = YearMonth { year: 2026, month: 4 }
 
 table pay_of(card: Str) -> Pay {
   "K-41"                      => 12_500

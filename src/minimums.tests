@@ -1,22 +1,16 @@
 import test_tabs { css }
-import time { YearMonth }
 import server/scenarios { TestClient, anonymous, stored_rows, wait }
 import server/two_worlds
 import ../share/wages { Grade, Pay }
-import ./access { long_ago, pry }
+import ./access { pry }
 import ./account { joined, signed_in }
-import ./desk { small_factory, ticks, toggle_and_ask }
+import ./desk { toggle_and_ask }
 import ./history { ask }
 import ./main { play, rows }
-import ./months { february, january, lock_with, new_clerk }
+import ./months { lock_with, new_clerk }
+import ./testing/factories { february, january, long_ago, minimum, small_factory, ticks }
 
 with scenarios
-
-pub const december_2023 = YearMonth { year: 2023, month: 12 }
-
-pub fn minimum(grade: Grade, amount: Pay, first_month: YearMonth = december_2023) -> Minimum {
-  Minimum { grade, first_month, amount }
-}
 
 pub fn enter_all(auditor: TestClient, entered: [Minimum]) {
   for it in entered { auditor.send(Server.minimums.enter(it)) }

@@ -4,14 +4,10 @@ import test_tabs { css }
 import server/scenarios { TestClient, anonymous, wait }
 import ../share/wages { Worker }
 import ./account { joined, signed_in }
-import ./desk { small_factory }
 import ./main { play, rows }
 import ./people { invited }
-import ./workers { start_with, worker }
-
-// A scene starts on 1 March 2027.
-pub const january = YearMonth { year: 2027, month: 1 }
-pub const february = YearMonth { year: 2027, month: 2 }
+import ./workers { start_with }
+import ./testing/factories { february, january, small_factory, two_cutters, worker }
 
 pub fn new_clerk(name: Str = "rina") -> TestClient { invited(name, :clerk).0 }
 
@@ -22,10 +18,6 @@ pub fn lock_with(clerk: TestClient, month: YearMonth, workers: [Worker]) {
 
 pub fn seen_by(clerk: TestClient, month: YearMonth) -> Seen<MonthSummary> {
   Seen.of(clerk.send(Server.months.summary(month)))
-}
-
-pub fn two_cutters() -> List<Worker> {
-  [worker("1", "Cutting", 4, 12_500), worker("2", "Cutting", 4, 13_100.50)]
 }
 
 test "only staff can see, start, lock or delete a month" with scenarios {
@@ -55,7 +47,7 @@ test "nobody can change a locked list, not even an admin" with scenarios {
       admin.post_call(Server.months.delete(seen_by(admin, january))),
     ]
 
-    expect replies.all(reply => reply.contains("The list for January 2027 is locked"))
+    expect replies.all(reply => reply.contains("The list for January 2026 is locked"))
     expect admin.send(Server.workers.list(january)) == two_cutters()
   })
 }
@@ -134,19 +126,20 @@ test "the months are listed with their figures, and a new one can be a copy"
     tab.reload()
 
     tab.click("Start a month")
-    expect tab.texts(css("select[name=month] option"))[..3]
-      == ["March 2027", "February 2027", "December 2026"]
-    tab.type(css("[name=month]"), "February 2027")
-    tab.type("Begin with", "A copy of January 2027, with its pay")
+    offered = tab.texts(css("select[name=month] option"))
+    expect offered[..2] == ["March 2027", "February 2027"]
+    expect offered[12..15] == ["March 2026", "February 2026", "December 2025"]
+    tab.type(css("[name=month]"), "February 2026")
+    tab.type("Begin with", "A copy of January 2026, with its pay")
     tab.click("Start the list")
-    expect tab.address() == "/months/2027-02"
+    expect tab.address() == "/months/2026-02"
     tab.click("Remove C1")
     tab.click("Remove")
 
     tab.click("Months")
     expect rows(tab) == [
-      "February 2027 | Being entered | 10 | 141,650.75 | 14,165.08",
-      "January 2027 | Locked | 11 | 162,650.75 | 14,786.43",
+      "February 2026 | Being entered | 10 | 141,650.75 | 14,165.08",
+      "January 2026 | Locked | 11 | 162,650.75 | 14,786.43",
     ]
   })
 }
@@ -156,7 +149,7 @@ test "locking takes the buttons away, and is stopped if the list changes first"
   play(() => {
     (rina, tariq) = (new_clerk(), new_clerk("tariq"))
     start_with(rina, january, two_cutters())
-    tab = rina.open_tab("/months/2027-01")
+    tab = rina.open_tab("/months/2026-01")
     tab.click("Lock list")
     expect tab.has_text(css("dialog"), "It has 2 workers, paid Tk 25,600.50 in all.")
     tariq.send(Server.workers.add(january, worker("3", "Sewing", 3, 14_000)))
@@ -178,7 +171,7 @@ test "a clerk deletes a list that they started by mistake" with scenarios, test_
   play(() => {
     rina = new_clerk()
     start_with(rina, january, two_cutters())
-    tab = rina.open_tab("/months/2027-01")
+    tab = rina.open_tab("/months/2026-01")
     tab.click("Delete list")
     tab.click("Delete")
     expect tab.address() == "/months" and tab.has_text(css("main"), "There are no lists yet.")
@@ -190,7 +183,7 @@ test "a clerk sees the head counts that auditors will, and any group's pay"
   play(() => {
     rina = new_clerk()
     start_with(rina, january, small_factory())
-    tab = rina.open_tab("/months/2027-01")
+    tab = rina.open_tab("/months/2026-01")
     for target in ["What auditors see", "Sewing", "Grade 1"] { tab.click(target) }
     expect rows(tab) == ["Cutting | 1 | – | 2", "Packing | – | 1 | 2", "Sewing | 1 | 2 | 2"]
     expect tab.is_visible("4 workers, paid Tk 56,750.50")
@@ -206,7 +199,7 @@ test "what's typed on a month's screen lasts until it's saved or canceled"
   play(() => {
     (rina, tariq) = (new_clerk(), new_clerk("tariq"))
     start_with(rina, january, two_cutters())
-    (tab, sheet) = (rina.open_tab("/months/2027-01"), "card,name,line,grade,pay\nK1,Mina,A,4,12500")
+    (tab, sheet) = (rina.open_tab("/months/2026-01"), "card,name,line,grade,pay\nK1,Mina,A,4,12500")
     typed = [("card", "K2"), ("name", "Lipi"), ("grade", "3"), ("line", "A"), ("pay", "13000")]
     for (field, text) in typed { tab.type(css("[name={field}]"), text) }
     tab.click("Import")

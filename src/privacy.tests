@@ -1,19 +1,18 @@
 // These go through the real server, and so cover what the proofs leave out, such as signing in.
-import time { YearMonth }
 import server/scenarios { Reply, TestClient, anonymous }
 import server/two_worlds
 import ../share/wages { Grade, Line, Pay, Taka, Worker, WorkerName }
 import ./access { pry }
 import ./account { joined }
 import ./comparisons
-import ./desk { small_factory, ticks }
 import ./disclosure { Group }
 import ./elimination { model_finds_leak }
 import ./history { Details, Term, ask }
 import ./main { play }
 import ./marks
-import ./months { february, january, lock_with, new_clerk, seen_by }
-import ./workers { start_with, worker }
+import ./months { lock_with, new_clerk, seen_by }
+import ./workers { start_with }
+import ./testing/factories { december, february, january, small_factory, ticks, worker }
 
 with scenarios
 
@@ -76,8 +75,6 @@ data Ticks { lines: Bits, grades: Bits, is_february: Bool }
 pub fn ticked<T: Copy + Owned>(choices: [T], bits: Int) -> List<T> {
   [0, 1, 2].filter(i => (bits >> i) & 1 == 1).map(i => choices[i])
 }
-
-const december = YearMonth { year: 2026, month: 12 }
 
 // By February, C2 has left, C3 has been promoted, S6 has joined, and S5 has the new card S7.
 fn february_factory() -> List<Worker> {

@@ -9,40 +9,20 @@ import server/scenarios { TestClient, anonymous, becomes_true, kill, start, stor
 import ../share/report_plan { Scope }
 import ../share/wages { Card, Grade, Line, Pay, Worker }
 import ./account { joined, signed_in }
-import ./desk { tangled_desk, ticks }
+import ./desk { tangled_desk }
 import ./disclosure { Group }
 import ./elimination { model_finds_leak }
 import ./history { ask }
 import ./main { play, rows }
-import ./minimums { enter_all, minimum }
+import ./minimums { enter_all }
 import ./months { new_clerk, seen_by }
 import ./roles { Role }
 import ./wage_sheet
-import ./workers { worker }
-
-with scenarios
-
-pub const january = YearMonth { year: 2026, month: 1 }
-pub const february = YearMonth { year: 2026, month: 2 }
-
-const january_pay: List<(Line, Grade, List<Pay>)> = [
-  ("Cutting", 2, [16_000]),
-  ("Cutting", 3, [13_600, 13_900]),
-  ("Cutting", 4, [12_000, 12_400, 12_600]),
-  ("Packing", 3, [13_000, 13_500]),
-  ("Packing", 4, [12_400, 12_600]),
-  ("Sewing", 2, [14_500, 15_000]),
-  ("Sewing", 3, [13_700, 14_000]),
-  ("Sewing", 4, [12_500, 12_700, 12_900, 13_100]),
-]
-
-pub fn january_workers() -> List<Worker> {
-  january_pay.flat_map(((line, grade, pays)) => {
-    List.filled_by(pays.size, i => worker(Card("{line}-{grade}-{i}"), line, grade, pays[i]))
-  })
+import ./testing/factories {
+  february, february_workers, january, january_workers, minimum, ticks, worker,
 }
 
-fn february_workers() -> List<Worker> { january_workers() + [worker("NEW", "Packing", 4, 12_800)] }
+with scenarios
 
 pub fn import_list(clerk: TestClient, month: YearMonth, workers: [Worker]) {
   lines = workers.map(it => "{it.card},{it.name},{it.line},{it.grade},{it.pay}")
@@ -284,9 +264,9 @@ test "a report that's cut short is unfinished, and carries on" {
 test "a question that's too hard to test stops a preview and a report, and isn't refused" {
   set_time_limit(5m)
   var db = tangled_desk(), tx = saved_state.fake_tx("ann", Moment.epoch(), Role.auditor.rank())
-  (ann, month) = (backend.fake_user("ann"), db.payrolls.all().keys()[0])
-  expect preview(ann, db, month, :summary, Progress {}) fails e and "{e}" == "{too_hard()}"
-  expect ask_next(edit db, edit tx, month, :summary) fails e and "{e}" == "{too_hard()}"
+  ann = backend.fake_user("ann")
+  expect preview(ann, db, january, :summary, Progress {}) fails e and "{e}" == "{too_hard()}"
+  expect ask_next(edit db, edit tx, january, :summary) fails e and "{e}" == "{too_hard()}"
   expect db.questions.size() == 300 and db.totals.size() == 0
 }
 

@@ -4,11 +4,10 @@ import sim
 import system { FakeDisk, FakeEnv, FakeLog }
 import tasks
 import server/rules
-import ./desk { Receipt, four_that_leak, small_factory, ticks }
-import ./months { february, january }
-import ./workers { worker }
-
-const march = YearMonth { year: 2027, month: 3 }
+import ./desk { Receipt }
+import ./testing/factories {
+  february, four_that_leak, january, march, small_factory, ticks, worker,
+}
 
 // January is locked and March is open. Ann has been given the total of January's grade 4 cutters.
 // S5 used to have the card S0. Ann has a minimum for grade 4.

@@ -2,8 +2,9 @@ import test_tabs { css }
 import server/scenarios
 import ./account { joined }
 import ./main { play, rows }
-import ./months { february, january, lock_with, new_clerk, two_cutters }
+import ./months { lock_with, new_clerk }
 import ./workers { start_with }
+import ./testing/factories { february, january, two_cutters }
 
 test "pay is read as people write it, unless it's ambiguous" {
   expect read_pay("13550.75") == 13_550.75
@@ -386,7 +387,7 @@ test "a clerk pastes some cells, and then drops a file" with scenarios, test_tab
   play(() => {
     rina = new_clerk()
     start_with(rina, january, [])
-    tab = rina.open_tab("/months/2027-01")
+    tab = rina.open_tab("/months/2026-01")
     tab.click("Import")
     tab.type(
       "Wage sheet",
@@ -413,7 +414,7 @@ test "a pasted sheet is still there after its dialog is closed by mistake"
   play(() => {
     rina = new_clerk()
     start_with(rina, january, [])
-    (tab, sheet) = (rina.open_tab("/months/2027-01"), "card,name,line,grade,pay\nK1,Mina,A,4,12500")
+    (tab, sheet) = (rina.open_tab("/months/2026-01"), "card,name,line,grade,pay\nK1,Mina,A,4,12500")
     tab.click("Import")
     tab.type("Wage sheet", sheet)
     tab.press("escape")
@@ -430,7 +431,7 @@ test "a sheet that's too large stays in its box, and the clerk is told what to d
     start_with(rina, january, [])
     lines = List.filled_by(5_000, i => "K{i},Mina,Cutting,4,12500,{"x".repeat(432)}")
     (tab, sheet) =
-      (rina.open_tab("/months/2027-01"), "card,name,line,grade,pay,note\n{lines.join("\n")}")
+      (rina.open_tab("/months/2026-01"), "card,name,line,grade,pay,note\n{lines.join("\n")}")
     tab.click("Import")
     tab.paste("Wage sheet", sheet)
     tab.click("Add these workers")

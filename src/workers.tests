@@ -7,17 +7,13 @@ import ./account { joined }
 import ./desk
 import ./history
 import ./main { play, rows }
-import ./months { february, january, new_clerk, seen_by }
+import ./months { new_clerk, seen_by }
 import ./roles { Role }
 import ./state { Lock, Payroll }
 import ./wage_sheet
+import ./testing/factories { february, january, ticks, worker }
 
 with scenarios
-
-pub fn worker(card: Card, line: Line, grade: Grade, pay: Pay) -> Worker {
-  name = WorkerName.of("Worker {card.trim()}") else panic("that's short")
-  Worker { card, name, line, grade, pay }
-}
 
 pub fn start_with(clerk: TestClient, month: YearMonth, workers: [Worker]) {
   clerk.send(Server.months.start(month, none))
@@ -184,7 +180,7 @@ test "a list that already has such a line still answers, but nobody is put on it
     lock: Lock { clerk_id: "", at: Moment.epoch() },
   })
 
-  _ = desk.ask(edit db, edit tx, desk.ticks([saved], [4]))
+  _ = desk.ask(edit db, edit tx, ticks([saved], [4]))
   expect history.list(backend.fake_user("ann"), db).map(it => it.total) == [some(25_100)]
 
   var spellings = Spellings(db, january)
@@ -241,7 +237,7 @@ test "a clerk adds two workers to a line, and corrects one" with test_tabs {
   play(() => {
     rina = new_clerk()
     start_with(rina, january, [])
-    tab = rina.open_tab("/months/2027-01")
+    tab = rina.open_tab("/months/2026-01")
     expect tab.is_visible("Nobody is on this list yet.") and tab.is_disabled("Lock list")
     tab.type(css("[name=line]"), "Sewing A")
     tab.type(css("[name=grade]"), "3")
@@ -263,7 +259,7 @@ test "a mistake is explained, and what was typed stays" with test_tabs {
   play(() => {
     rina = new_clerk()
     start_with(rina, january, [worker("K1", "Cutting", 4, 12_500)])
-    tab = rina.open_tab("/months/2027-01")
+    tab = rina.open_tab("/months/2026-01")
     tab.type(css("[name=line]"), "cut")
     tab.click(css("[role=option]", text: "Cutting"))
     expect tab.value(css("[name=line]")) == "Cutting"
@@ -280,7 +276,7 @@ test "both forms say why a line can't be called All lines" with test_tabs {
   play(() => {
     rina = new_clerk()
     start_with(rina, january, [worker("K1", "Cutting", 4, 12_500)])
-    tab = rina.open_tab("/months/2027-01")
+    tab = rina.open_tab("/months/2026-01")
     tab.type(css("[name=line]"), "all  LINES")
     tab.type(css("[name=grade]"), "4")
     add_by_form(tab, "K2", "Shirin Akter", "12500")
@@ -298,7 +294,7 @@ test "an editor doesn't open by itself when a worker who was removed is added ag
   play(() => {
     (rina, tariq, saved) = (new_clerk(), new_clerk("tariq"), worker("K1", "Cutting", 4, 12_500))
     start_with(rina, january, [saved])
-    tab = rina.open_tab("/months/2027-01")
+    tab = rina.open_tab("/months/2026-01")
     tab.click("Edit K1")
     tariq.send(Server.workers.remove(january, Seen.of(saved)))
     wait(5s)
@@ -317,7 +313,7 @@ test "whatever another clerk does to the list, an edit is kept until it's saved 
   play(() => {
     (rina, tariq, saved) = (new_clerk(), new_clerk("tariq"), worker("K1", "Cutting", 4, 12_500))
     start_with(rina, january, [saved, worker("K2", "Cutting", 4, 13_000)])
-    (tab, pay) = (rina.open_tab("/months/2027-01"), css("dialog [inputmode=decimal]"))
+    (tab, pay) = (rina.open_tab("/months/2026-01"), css("dialog [inputmode=decimal]"))
     tab.click("Edit K1")
     tab.type(pay, "13800")
     match interruption {
@@ -335,7 +331,7 @@ test "whatever another clerk does to the list, an edit is kept until it's saved 
     expect match interruption {
       :adds | :replaces => rows(tab).has("Worker K1 | K1 | Cutting | 4 | 13,800.00")
       :removes => tab.has_text(css("dialog"), "That worker has been removed from the list.")
-      :locks => tab.has_text(css("dialog"), "The list for January 2027 is locked")
+      :locks => tab.has_text(css("dialog"), "The list for January 2026 is locked")
     }
   })
 }
