@@ -105,8 +105,7 @@ pub fn joiners(db: State, month: YearMonth) -> List<Card> {
 // Those on the nearest earlier locked list, who aren't on this open one with any card.
 pub fn leavers(db: State, month: YearMonth) -> List<(YearMonth, Card)> {
   if db.is_locked(month) { return [] }
-  earlier =
-    db.payrolls.all().keys().last_where(it => it < month and db.is_locked(it)) else return []
+  earlier = db.locked_month_before(month) else return []
   present = Set.of(db.cards_in(month).map(card => worker_with(db.marks, card)))
   db.places.all().under(earlier).keys().filter(key => not present.has(worker_with(db.marks, key.1)))
 }
