@@ -32,7 +32,6 @@
 .sign-in-again[open] { display: grid; gap: 1rem }
 .sign-in-again > .row { order: -1 }
 .sign-in-again::backdrop { background: var(--background) }
-fieldset[name=code] { display: contents }
 
 /* A month's list */
 .new-worker { display: grid; grid-template-columns: repeat(auto-fit, minmax(8rem, 1fr)); align-items: start; max-width: none }

@@ -4,7 +4,7 @@ import server/access_test { Customer }
 import server/scenarios { TestClient, anonymous }
 import server/two_worlds
 import ../share/wages { Grade, Minimum, Worker }
-import ./account { joined, signed_in }
+import ./account { new_auditor, signed_in }
 import ./comparisons
 import ./desk
 import ./main { play }
@@ -95,7 +95,7 @@ fn play_with_lists(scene: fn()) {
 // This is called for each of two users, on one server. If the test can't make an export work, it
 // prints a line to add here, and a release waits for that.
 fn set_up_users(name: Str) -> Customer {
-  (user, signed_out, admin) = (joined(name), joined("old-{name}"), signed_in("admin"))
+  (user, signed_out, admin) = (new_auditor(name), new_auditor("old-{name}"), signed_in("admin"))
   expect signed_out.post("/_calls/sign_out", "").status() == 204
   _ = user.send(Server.desk.ask(ticks(["Cutting"], [4])))
   _ = user.send(Server.comparisons.ask(user.send(Server.account.me()).id, 1))

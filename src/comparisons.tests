@@ -5,7 +5,7 @@ import server/scenarios { TestClient, anonymous, kill, start, stored_rows, wait 
 import ../share/report_plan { Scope }
 import ../share/too_hard { too_hard }
 import ../share/wages { Card, Grade, Line, Pay, Taka, Worker }
-import ./account { joined, signed_in }
+import ./account { new_auditor, signed_in }
 import ./desk { tangled_desk, toggle_and_ask }
 import ./disclosure { Group }
 import ./elimination { model_finds_leak }
@@ -67,7 +67,7 @@ fn told_before(auditor: TestClient, asked: Selection) -> Text {
 test "an answer is compared with the same group in the latest earlier month that's locked" {
   play(() => {
     enter_four_months()
-    (ann, bob, cy) = (joined("ann"), joined("bob"), joined("cy"))
+    (ann, bob, cy) = (new_auditor("ann"), new_auditor("bob"), new_auditor("cy"))
     expect told_before(ann, ticks(["SEWING"], [2, 3, 4], march))
       == "2. 2026-01 Sewing / All grades (8) 108400.00"
     expect told_before(ann, ticks(["Cutting"], [4], march))
@@ -89,7 +89,7 @@ test "an answer is compared with the same group in the latest earlier month that
 
 test "a grade that has gone is only in all grades, and one that's new is passed over" {
   play(() => {
-    (ann, admin) = (joined("ann"), signed_in("admin"))
+    (ann, admin) = (new_auditor("ann"), signed_in("admin"))
     lock_list(admin, january, january_workers())
     lock_list(admin, march, january_workers().map(it => {
       Worker { ..it, grade: if it.grade == 2 { 1 } else { it.grade } }
@@ -106,7 +106,7 @@ test "a grade that has gone is only in all grades, and one that's new is passed 
 test "a tick for a line that had closed is no part of the answer, or of its comparison" {
   play(() => {
     enter_four_months()
-    expect told_before(joined("ann"), ticks(["Packing", "SEWING"], [2, 3, 4], march))
+    expect told_before(new_auditor("ann"), ticks(["Packing", "SEWING"], [2, 3, 4], march))
       == "2. 2026-01 Sewing / All grades (8) 108400.00"
   })
 }
@@ -114,7 +114,7 @@ test "a tick for a line that had closed is no part of the answer, or of its comp
 test "comparing again adds nothing, until a month in between is locked" {
   play(() => {
     enter_four_months()
-    (ann, admin, sewing) = (joined("ann"), signed_in("admin"), ticks(["SEWING"], [4], march))
+    (ann, admin, sewing) = (new_auditor("ann"), signed_in("admin"), ticks(["SEWING"], [4], march))
     for _ in 0..2 {
       expect told_before(ann, sewing) == "2. 2026-01 Sewing / Grade 4 (4) 51200.00"
     }
@@ -127,7 +127,7 @@ test "comparing again adds nothing, until a month in between is locked" {
 test "only an auditor compares, and only their own answer, with a month that's locked" {
   play(() => {
     enter_four_months()
-    (ann, eve, admin) = (joined("ann"), joined("eve"), signed_in("admin"))
+    (ann, eve, admin) = (new_auditor("ann"), new_auditor("eve"), signed_in("admin"))
     _ = ann.send(Server.desk.ask(ticks(["SEWING"], [2, 3, 4], march)))
     _ = ann.send(Server.desk.ask(ticks(["Cutting"], [2], march)))
     _ = eve.send(Server.desk.ask(ticks(["SEWING"], [4], march)))
@@ -153,7 +153,7 @@ test "only an auditor compares, and only their own answer, with a month that's l
 test "an answer isn't compared as a part that it's not the answer to" {
   play(() => {
     enter_four_months()
-    ann = joined("ann")
+    ann = new_auditor("ann")
     answer = history.ask(ann, ticks(["Cutting"], [4], march)).entry
     for part in [
       Scope.factory,
@@ -175,7 +175,7 @@ test "an answer isn't compared as a part that it's not the answer to" {
 test "an earlier total is refused if the two months differ by one newcomer" {
   play(() => {
     reports.lock_both_months()
-    ann = joined("ann")
+    ann = new_auditor("ann")
     expect told_before(ann, ticks(["Packing"], [3, 4], february))
       == "2. 2026-01 Packing / Grades 3, 4 (4) refused"
     expect stored_rows("totals").size == 1
@@ -185,7 +185,7 @@ test "an earlier total is refused if the two months differ by one newcomer" {
 test "an earlier total counts against later questions" {
   play(() => {
     enter_four_months()
-    ann = joined("ann")
+    ann = new_auditor("ann")
     expect told_before(ann, ticks(["Cutting", "Ironing"], [2, 3, 4], march)).ends_with("80500.00")
     expect history.ask(ann, ticks(["Cutting"], [3, 4], january)).entry.total is none
   })
@@ -195,7 +195,7 @@ test "of a comparison and a question that overlap and together leak, just one is
   set_time_limit(5m)
   play(() => {
     enter_four_months()
-    ann = joined("ann")
+    ann = new_auditor("ann")
     answer = history.ask(ann, ticks(["Cutting", "Ironing"], [2, 3, 4], march)).entry
     narrower = ticks(["Cutting"], [3, 4], january)
     _ = simulate(() => tasks.map_index(2, i => if i == 0 {
@@ -260,7 +260,7 @@ test "in any two months, a comparison agrees with a plain model" (
   earlier = workers_at(stayers.map(it => some(it)) + earlier_others, earlier_lines, 12_000)
   later = workers_at(stayers.map(it => some(it)) + later_others, later_lines, 13_000)
   play(() => {
-    (ann, admin) = (joined("ann"), signed_in("admin"))
+    (ann, admin) = (new_auditor("ann"), signed_in("admin"))
     lock_list(admin, january, later)
     lock_list(admin, february, earlier)
     lock_list(admin, april, later)
@@ -318,7 +318,7 @@ const sewing_compared: List<Text> = [
 test "an auditor compares two answers, and the first again after a restart" with test_tabs {
   play(() => {
     enter_four_months()
-    ann = joined("ann")
+    ann = new_auditor("ann")
     tab = ann.open_tab("/ask/2026-03")
     toggle_and_ask(tab, ["SEWING"])
     expect tab.has_text(css(".comparison"), "it can be refused") and history_size(ann) == 1
@@ -345,7 +345,7 @@ test "an auditor compares two answers, and the first again after a restart" with
 test "all lines includes one that has closed, and a steady group has no change" with test_tabs {
   play(() => {
     enter_four_months()
-    tab = joined("bob").open_tab("/ask/2026-03")
+    tab = new_auditor("bob").open_tab("/ask/2026-03")
     toggle_and_ask(tab, ["Tick all lines"])
     expect compare_in(tab) == [
       "January 2026 | 18 | Tk 240,400.00 | Tk 13,355.56",
@@ -366,7 +366,7 @@ test "a new line had nobody, is passed over beside another, and is compared a mo
     with test_tabs {
   play(() => {
     enter_four_months()
-    tab = joined("cy").open_tab("/ask/2026-03")
+    tab = new_auditor("cy").open_tab("/ask/2026-03")
     toggle_and_ask(tab, ["Ironing"])
     expect compare_in(tab).is_empty()
     expect tab.is_visible("Nobody was in that group in January 2026.")
@@ -391,7 +391,7 @@ test "a new line had nobody, is passed over beside another, and is compared a mo
 test "there's no button in the first month, on a refusal, or for staff" with test_tabs {
   play(() => {
     enter_four_months()
-    tab = joined("eve").open_tab("/ask/2026-01")
+    tab = new_auditor("eve").open_tab("/ask/2026-01")
     toggle_and_ask(tab, ["Sewing"])
     expect tab.is_visible("Question 1 was answered") and not tab.is_visible(compare)
 
@@ -399,7 +399,7 @@ test "there's no button in the first month, on a refusal, or for staff" with tes
     toggle_and_ask(tab, ["Cutting", "Grade 3", "Grade 4"])
     expect tab.is_visible("Question 2 was refused") and not tab.is_visible(compare)
 
-    _ = joined("ann").send(Server.desk.ask(ticks(["SEWING"], [2, 3, 4], march)))
+    _ = new_auditor("ann").send(Server.desk.ask(ticks(["SEWING"], [2, 3, 4], march)))
     staff = months.new_clerk().open_tab("/history")
     staff.click("Open ann (ann@example.com)'s question 1")
     expect staff.is_visible("Tk 112,400.00") and not staff.is_visible(compare)
@@ -409,7 +409,7 @@ test "there's no button in the first month, on a refusal, or for staff" with tes
 test "a refused comparison says why, and sends no earlier amount" with test_tabs {
   play(() => {
     reports.lock_both_months()
-    tab = joined("ann").open_tab("/ask/2026-02")
+    tab = new_auditor("ann").open_tab("/ask/2026-02")
     toggle_and_ask(tab, ["Packing"])
     expect compare_in(tab).is_empty()
     expect tab.is_visible(
@@ -424,7 +424,7 @@ test "a refused comparison says why, and sends no earlier amount" with test_tabs
 test "a comparison whose reply is lost is shown, and recorded once" with test_tabs {
   play(() => {
     enter_four_months()
-    ann = joined("ann")
+    ann = new_auditor("ann")
     tab = ann.open_tab("/ask/2026-03")
     toggle_and_ask(tab, ["SEWING"])
     tab.set_network(:lost_reply(1), only: "/_calls/comparisons/ask")
@@ -437,7 +437,7 @@ test "a comparison whose reply is lost is shown, and recorded once" with test_ta
 test "a report's given parts open their answers, which can be compared on a phone" with test_tabs {
   play(() => {
     enter_four_months()
-    di = joined("di")
+    di = new_auditor("di")
     enter_all(di, [minimum(4, 12_700)])
     _ = reports.take_report(di, march, :summary)
     tab = di.open_tab("/reports/2026-03/summary")
@@ -458,7 +458,7 @@ test "a report's given parts open their answers, which can be compared on a phon
 
 test "parts that share a question are each compared as the group that they name" with test_tabs {
   play(() => {
-    (ann, admin) = (joined("ann"), signed_in("admin"))
+    (ann, admin) = (new_auditor("ann"), signed_in("admin"))
     packers = [worker("P1", "Packing", 4, 12_400), worker("P2", "Packing", 4, 12_600)]
     lock_list(
       admin,
@@ -549,7 +549,7 @@ test "the rest of a month's only line is compared with just that line's grades" 
 
 fn expect_parts_compared(earlier: [Worker], later: [Worker]) {
   play(() => {
-    (ann, admin) = (joined("ann"), signed_in("admin"))
+    (ann, admin) = (new_auditor("ann"), signed_in("admin"))
     lock_list(admin, january, earlier)
     lock_list(admin, march, later)
     findings = reports.take_report(ann, march)
@@ -569,7 +569,7 @@ fn shown_amount(whole: Taka) -> Text { "{(whole.units / 100).with_commas()}.00" 
 
 test "a comparison of a large payroll fits a phone" with test_tabs {
   play(() => {
-    (ann, admin) = (joined("ann"), signed_in("admin"))
+    (ann, admin) = (new_auditor("ann"), signed_in("admin"))
     for (month, pay) in [(january, Pay(4_000_000)), (march, Pay(5_000_000))] {
       lock_list(admin, month, january_workers().map(it => Worker { ..it, pay }))
     }

@@ -4,7 +4,7 @@ import test_tabs { BrowserTab, css }
 import server/saved_state
 import server/scenarios { TestClient, anonymous, checkpoint, stored_rows, wait }
 import ../share/wages { Card, Grade, Line, Worker }
-import ./account { joined, mailed_code, signed_in }
+import ./account { new_auditor, mailed_code, signed_in }
 import ./history
 import ./main { play, rows }
 import ./months { lock_with, new_clerk, seen_by }
@@ -19,7 +19,7 @@ with scenarios
 
 test "only an auditor can ask, and only about a locked list" {
   play(() => {
-    (ann, rina) = (joined("ann"), new_clerk())
+    (ann, rina) = (new_auditor("ann"), new_clerk())
     lock_with(rina, january, small_factory())
     sewing = Server.desk.ask(ticks(["Sewing"], [4]))
     expect rina.send(sewing) fails e and e.kind is :forbidden
@@ -36,7 +36,7 @@ test "only an auditor can ask, and only about a locked list" {
 
 test "a group with nobody in it isn't recorded" {
   play(() => {
-    ann = joined("ann")
+    ann = new_auditor("ann")
     lock_with(new_clerk(), january, small_factory())
     for empty in [ticks([], [4]), ticks(["Cutting"], [3]), ticks(["Dyeing"], [4])] {
       expect ann.send(Server.desk.ask(empty)) fails e and e.message.starts_with("Nobody is in")
@@ -48,7 +48,7 @@ test "a group with nobody in it isn't recorded" {
 
 test "the same ticks in any order are the same question" {
   play(() => {
-    ann = joined("ann")
+    ann = new_auditor("ann")
     lock_with(new_clerk(), january, small_factory())
     expect ann.send(Server.desk.ask(ticks(["Sewing", "Cutting"], [4, 1])))
       == Receipt { number: 1, is_repeat: false }
@@ -155,7 +155,7 @@ pub fn toggle_and_ask(tab: BrowserTab, boxes: [Str]) {
 
 test "an auditor waits for a locked list, and then sees only its head counts" with test_tabs {
   play(() => {
-    (rina, tab) = (new_clerk(), joined("ann").open_tab("/"))
+    (rina, tab) = (new_clerk(), new_auditor("ann").open_tab("/"))
     start_with(rina, february, small_factory())
     wait(5s)
     expect tab.has_text(css("main"), "hasn't locked a month yet")
@@ -174,7 +174,7 @@ test "an auditor waits for a locked list, and then sees only its head counts" wi
 test "an auditor gets a total, and then the reason why a narrower one is refused" with test_tabs {
   play(() => {
     lock_with(new_clerk(), january, small_factory())
-    tab = joined("ann").open_tab("/")
+    tab = new_auditor("ann").open_tab("/")
     toggle_and_ask(tab, ["Cutting", "Packing", "Grade 3"])
     expect tab.is_visible("5 workers ticked") and tab.texts(css("td.picked")) == ["1", "2", "2"]
     expect tab.texts(css(".answer p")) == [
@@ -202,7 +202,7 @@ test "a refusal shows when the totals would have to be halved" with test_tabs {
       worker("1", "A", 4, 12_500), worker("2", "B", 4, 12_600), worker("3", "C", 4, 12_700),
     ]
     lock_with(new_clerk(), january, workers)
-    tab = joined("ann").open_tab("/")
+    tab = new_auditor("ann").open_tab("/")
     for boxes in [["A", "B"], ["A", "C"], ["A", "B"]] { toggle_and_ask(tab, boxes) }
     expect tab.texts(css(".recipe b"))
       == ["Question 3", "Question 1", "Question 2", "2 × one worker's pay"]
@@ -215,7 +215,7 @@ test "a refusal says when it comes from another month" with test_tabs {
     rina = new_clerk()
     lock_with(rina, january, small_factory())
     lock_with(rina, february, small_factory() + [worker("S6", "Sewing", 4, 12_750)])
-    tab = joined("ann").open_tab("/")
+    tab = new_auditor("ann").open_tab("/")
     toggle_and_ask(tab, ["Tick all lines"])
     expect tab.is_visible("All lines · All grades · February 2026")
     expect tab.is_visible("Tk 175,400.75")
@@ -229,7 +229,7 @@ test "a refusal says when it comes from another month" with test_tabs {
 test "a question whose reply is lost is answered and recorded once" with test_tabs {
   play(() => {
     lock_with(new_clerk(), january, small_factory())
-    tab = joined("ann").open_tab("/")
+    tab = new_auditor("ann").open_tab("/")
     tab.set_network(:lost_reply(1), only: "/_calls/desk/ask")
     toggle_and_ask(tab, ["Packing"])
     wait(30s)
@@ -240,7 +240,7 @@ test "a question whose reply is lost is answered and recorded once" with test_ta
 test "an auditor who opens a clerk's address is turned away, and can get back" with test_tabs {
   play(() => {
     lock_with(new_clerk(), january, small_factory())
-    tab = joined("ann").open_tab("/months/2026-01")
+    tab = new_auditor("ann").open_tab("/months/2026-01")
     expect tab.is_visible("You don't have permission to do that.")
     tab.click("Go to your desk")
     expect tab.address() == "/ask/2026-01"

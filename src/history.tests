@@ -3,7 +3,7 @@ import test_tabs { css }
 import server/scenarios { TestClient, anonymous, as_user, checkpoint, kill, start, wait }
 import ../share/selection { Selection }
 import ../share/wages { Line }
-import ./account { UserName, code_mailed_to, joined, signed_in }
+import ./account { UserName, code_mailed_to, new_auditor, signed_in }
 import ./desk
 import ./main { play, rows }
 import ./months { lock_with, new_clerk, seen_by }
@@ -26,7 +26,7 @@ fn recipe(refusal: Details) -> List<(Text, Int)> {
 
 test "a total has just the workers whose line and grade are both ticked" {
   play(() => {
-    ann = joined("ann")
+    ann = new_auditor("ann")
     lock_with(new_clerk(), january, small_factory())
     entry = ask(ann, ticks(["Sewing", "Cutting"], [3, 4])).entry
     expect entry.total == 82_150.75 and entry.head_count == 6
@@ -36,7 +36,7 @@ test "a total has just the workers whose line and grade are both ticked" {
 
 test "a line's total has a worker whose line was typed with a second space" {
   play(() => {
-    ann = joined("ann")
+    ann = new_auditor("ann")
     lock_with(new_clerk(), january, [
       worker("1", "Sewing A", 4, 12_500),
       worker("2", "Sewing A", 4, 13_100),
@@ -48,7 +48,7 @@ test "a line's total has a worker whose line was typed with a second space" {
 
 test "an entry names every line and grade that was ticked, unless all of them were" {
   play(() => {
-    ann = joined("ann")
+    ann = new_auditor("ann")
     dyers = [worker("D1", "Dyeing", 2, 14_000), worker("D2", "Dyeing", 2, 14_400)]
     lock_with(new_clerk(), january, small_factory() + dyers)
     most = ask(ann, ticks(["Cutting", "Packing", "Sewing"], [1, 3, 4])).entry
@@ -60,7 +60,7 @@ test "an entry names every line and grade that was ticked, unless all of them we
 
 test "a refusal shows the combination that it stopped, and doesn't count against later questions" {
   play(() => {
-    ann = joined("ann")
+    ann = new_auditor("ann")
     lock_with(new_clerk(), january, small_factory())
     expect recipe(ask(ann, ticks(["Cutting"], [1]))) == [("1", 1)]
     expect ask(ann, ticks(["Cutting"], [1, 3, 4])).entry.total == 46_400.25
@@ -75,7 +75,7 @@ test "a refusal shows the combination that it stopped, and doesn't count against
 
 test "one auditor's totals don't count against another, who can't read them" {
   play(() => {
-    ((ann, ann_id), bo, rina) = (invited("ann"), joined("bo"), new_clerk())
+    ((ann, ann_id), bo, rina) = (invited("ann"), new_auditor("bo"), new_clerk())
     lock_with(rina, january, small_factory())
     _ = ask(ann, ticks(["Cutting"], [1, 4]))
     expect ask(bo, ticks(["Cutting"], [4])).entry.total == 25_400.25
@@ -89,7 +89,7 @@ test "one auditor's totals don't count against another, who can't read them" {
 
 test "two months that differ by one newcomer can't be subtracted" {
   play(() => {
-    (ann, rina) = (joined("ann"), new_clerk())
+    (ann, rina) = (new_auditor("ann"), new_clerk())
     lock_with(rina, january, small_factory())
     lock_with(rina, february, small_factory() + [worker("S6", "Sewing", 4, 12_750)])
     expect ask(ann, ticks(["Sewing"], [4])).entry.total == 26_800
@@ -100,7 +100,7 @@ test "two months that differ by one newcomer can't be subtracted" {
 
 test "a newcomer stays hidden when a spreadsheet has dropped the zeros from the others' cards" {
   play(() => {
-    (ann, rina) = (joined("ann"), new_clerk())
+    (ann, rina) = (new_auditor("ann"), new_clerk())
     sewers = [worker("0041", "Sewing", 4, 12_500), worker("0042", "Sewing", 4, 13_100)]
     lock_with(rina, january, sewers)
     rina.send(Server.months.start(february, none))
@@ -149,7 +149,7 @@ test "an answer still counts after its auditor is disabled, and can't be shed by
 
 test "each side reads the history, opens a refusal and downloads the rows" with test_tabs {
   play(() => {
-    (ann, bo, rina) = (joined("ann"), joined("bo"), new_clerk())
+    (ann, bo, rina) = (new_auditor("ann"), new_auditor("bo"), new_clerk())
     lock_with(rina, january, small_factory())
     office = rina.open_tab("/history")
     expect office.is_visible("No questions have been asked yet.")
@@ -180,7 +180,7 @@ test "each side reads the history, opens a refusal and downloads the rows" with 
 
 test "a download has just the rows that match the search" with test_tabs {
   play(() => {
-    ann = joined("ann")
+    ann = new_auditor("ann")
     lock_with(new_clerk(), january, small_factory())
     _ = ask(ann, ticks(["Cutting"], [4]))
     _ = ask(ann, ticks(["Sewing"], [4]))

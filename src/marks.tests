@@ -2,7 +2,7 @@ import tasks
 import test_tabs { css }
 import server/scenarios { TestClient, anonymous, kill, start, wait }
 import ../share/wages { Card, Pay, Taka, Worker }
-import ./account { joined }
+import ./account { new_auditor }
 import ./history { ask }
 import ./main { play, rows }
 import ./months { lock_with, new_clerk, seen_by }
@@ -57,7 +57,7 @@ fn import_cutters(clerk: TestClient, month: YearMonth, cards: [Card]) {
 
 test "a mark holds on later sheets, through a restart, and when the card changes again" {
   play(() => {
-    (ann, bob, rina) = (joined("ann"), joined("bob"), clerk_with_two_months())
+    (ann, bob, rina) = (new_auditor("ann"), new_auditor("bob"), clerk_with_two_months())
     rina.send(Server.marks.make(february, "K-90", "K-42"))
     lock(rina, february)
     expect total_for(ann, january) == 39_500 and total_for(ann, february) is none
@@ -205,7 +205,7 @@ test "a mark outlasts its list, even if the next sheet drops the card's zeros" {
 
 test "only staff see joiners, leavers and marks, or change a mark" {
   play(() => {
-    (ann, rina) = (joined("ann"), clerk_with_two_months())
+    (ann, rina) = (new_auditor("ann"), clerk_with_two_months())
     rina.send(Server.marks.make(february, "K-90", "K-42"))
     seen = first_mark(rina, february)
     for (outsider, status) in [(ann, 403), (anonymous(), 401)] {
@@ -227,7 +227,7 @@ test "only staff see joiners, leavers and marks, or change a mark" {
 
 test "a clerk marks a changed card, and a newcomer's pay then stays hidden" with test_tabs {
   play(() => {
-    (ann, bob) = (joined("ann"), joined("bob"))
+    (ann, bob) = (new_auditor("ann"), new_auditor("bob"))
     tab = clerk_with_two_months().open_tab("/months/2026-02")
     tab.click("Joined and left")
     expect rows(tab, ".joined")

@@ -3,7 +3,7 @@ import server/scenarios { TestClient, anonymous, stored_rows, wait }
 import server/two_worlds
 import ../share/wages { Grade, Pay }
 import ./access { pry }
-import ./account { joined, signed_in }
+import ./account { new_auditor, signed_in }
 import ./desk { toggle_and_ask }
 import ./history { ask }
 import ./main { play, rows }
@@ -18,7 +18,7 @@ pub fn enter_all(auditor: TestClient, entered: [Minimum]) {
 
 test "the same grade and month replaces a minimum, and an out-of-date screen can't remove it" {
   play(() => {
-    ann = joined("ann")
+    ann = new_auditor("ann")
     others: List<Minimum> = [minimum(3, 13_550), minimum(4, 12_500)]
     enter_all(ann, [minimum(4, 13_000, february)] + others + [minimum(4, 13_100, february)])
     expect ann.send(Server.minimums.list()) == others + [minimum(4, 13_100, february)]
@@ -34,7 +34,7 @@ test "the same grade and month replaces a minimum, and an out-of-date screen can
 
 test "a minimum is within pay's limits" {
   play(() => {
-    ann = joined("ann")
+    ann = new_auditor("ann")
     statuses = ["0", "0.01", "10000000", "10000000.01"].map(amount => {
       body = "\{\"minimum\": \{\"grade\": 4, \"first_month\": \"2023-12\", \"amount\": {amount}}}"
       ann.post("/_calls/minimums/enter", body).status()
@@ -46,7 +46,7 @@ test "a minimum is within pay's limits" {
 
 test "only an auditor keeps minimums, and nobody else can remove theirs" {
   play(() => {
-    (ann, bo, rina) = (joined("ann"), joined("bo"), new_clerk())
+    (ann, bo, rina) = (new_auditor("ann"), new_auditor("bo"), new_clerk())
     enter_all(ann, [minimum(4, 12_500)])
     bo.send(Server.minimums.remove(Seen.of(minimum(4, 12_500))))
     expect bo.send(Server.minimums.list()).is_empty()
@@ -59,7 +59,7 @@ test "only an auditor keeps minimums, and nobody else can remove theirs" {
 test "nobody else can tell that an auditor has a minimum" {
   set_time_limit(5m)
   two_worlds.run(play, worlds => {
-    (ann, bo, admin) = (joined("ann"), joined("bo"), signed_in("admin"))
+    (ann, bo, admin) = (new_auditor("ann"), new_auditor("bo"), signed_in("admin"))
     for month in [long_ago, january] { lock_with(admin, month, small_factory()[..3]) }
     for auditor in [copy ann, copy bo] { _ = ask(auditor, ticks(["Cutting"], [4])) }
     _ = worlds.secretly(
@@ -74,7 +74,7 @@ test "nobody else can tell that an auditor has a minimum" {
 
 test "an auditor enters, replaces and removes minimums on the page" with test_tabs {
   play(() => {
-    tab = joined("ann").open_tab("/")
+    tab = new_auditor("ann").open_tab("/")
     tab.click("Minimums")
     expect tab.is_visible("You haven't entered a minimum yet.")
     tab.type("First month", "2023-12")
@@ -101,7 +101,7 @@ test "an auditor enters, replaces and removes minimums on the page" with test_ta
 test "an answer shows its auditor what's due by their current minimums, and staff nothing of it"
     with test_tabs {
   play(() => {
-    (ann, rina) = (joined("ann"), new_clerk())
+    (ann, rina) = (new_auditor("ann"), new_clerk())
     lock_with(rina, january, small_factory())
     enter_all(ann, [minimum(4, 12_950), minimum(3, 14_000, february)])
     tab = ann.open_tab("/")

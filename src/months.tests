@@ -3,7 +3,7 @@ import tasks
 import test_tabs { css }
 import server/scenarios { TestClient, anonymous, wait }
 import ../share/wages { Worker }
-import ./account { joined, signed_in }
+import ./account { new_auditor, signed_in }
 import ./main { play, rows }
 import ./people { invited }
 import ./workers { start_with }
@@ -22,7 +22,7 @@ pub fn seen_by(clerk: TestClient, month: YearMonth) -> Seen<MonthSummary> {
 
 test "only staff can see, start, lock or delete a month" with scenarios {
   play(() => {
-    (auditor, rina) = (joined("ann"), new_clerk())
+    (auditor, rina) = (new_auditor("ann"), new_clerk())
     start_with(rina, february, two_cutters())
     seen = seen_by(rina, february)
     expect auditor.send(Server.months.lock(seen)) fails e and e.kind is :forbidden

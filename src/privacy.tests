@@ -3,7 +3,7 @@ import server/scenarios { Reply, TestClient, anonymous }
 import server/two_worlds
 import ../share/wages { Grade, Line, Pay, Taka, Worker, WorkerName }
 import ./access { pry }
-import ./account { joined }
+import ./account { new_auditor }
 import ./comparisons
 import ./disclosure { Group }
 import ./elimination { model_finds_leak }
@@ -20,7 +20,7 @@ with scenarios
 test "an auditor can't tell how a total is shared out, or who its workers are" {
   set_time_limit(5m)
   two_worlds.run(play, worlds => {
-    (ann, rina) = (joined("ann"), new_clerk())
+    (ann, rina) = (new_auditor("ann"), new_clerk())
     start_with(rina, january, [])
     _ = worlds.secretly_either(
       owner: rina,
@@ -56,7 +56,7 @@ fn add_cutters(clerk: TestClient, name: WorkerName, head: Pay, first: Pay, secon
 test "an auditor can't tell that a list has been started, or what another auditor has asked" {
   set_time_limit(5m)
   two_worlds.run(play, worlds => {
-    (ann, bo, rina) = (joined("ann"), joined("bo"), new_clerk())
+    (ann, bo, rina) = (new_auditor("ann"), new_auditor("bo"), new_clerk())
     lock_with(rina, january, small_factory()[..3])
     _ = worlds.secretly(owner: rina, outsiders: [copy ann, anonymous()], () => {
       _ = ask(bo, ticks(["Cutting"], [1, 4]))
@@ -88,7 +88,7 @@ fn february_factory() -> List<Worker> {
 test "every verdict, total and explanation agrees with a plain model" (questions: [Ticks; 16]) {
   set_time_limit(2m)
   play(() => {
-    (ann, rina) = (joined("ann"), new_clerk())
+    (ann, rina) = (new_auditor("ann"), new_clerk())
     lock_with(rina, december, small_factory())
     start_with(rina, february, february_factory())
     rina.send(Server.marks.make(february, "S7", "S5"))
@@ -138,7 +138,7 @@ fn workers_left(terms: [Term], groups: Map<Int, Group>) -> Int {
 test "the least and the most that can be paid get the same verdicts" {
   pay: Pay = each(0.01, 10_000_000)
   play(() => {
-    ann = joined("ann")
+    ann = new_auditor("ann")
     lock_with(new_clerk(), january, small_factory().map(it => Worker { ..it, pay }))
     expect ask(ann, ticks(["Cutting"], [4])).entry.total == Taka(pay) * 2
     expect ask(ann, ticks(["Cutting"], [1, 4])).entry.total is none

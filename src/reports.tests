@@ -8,7 +8,7 @@ import server/saved_state
 import server/scenarios { TestClient, anonymous, becomes_true, kill, start, stored_rows, wait }
 import ../share/report_plan { Scope }
 import ../share/wages { Card, Grade, Line, Pay, Worker }
-import ./account { joined, signed_in }
+import ./account { new_auditor, signed_in }
 import ./desk { tangled_desk }
 import ./disclosure { Group }
 import ./elimination { model_finds_leak }
@@ -112,7 +112,7 @@ const january_refusals: List<Text> = ["Cutting 3", "Sewing 2", "Sewing 3", "Cutt
 test "a full report adds to a summary, adds nothing the second time, and outlasts a restart" {
   play(() => {
     lock_both_months()
-    ann = joined("ann")
+    ann = new_auditor("ann")
     expect told(take_report(ann, january, :summary)) == january_report[..7]
     expect ann.send(Server.reports.read(january, :full)) is none and history_size(ann) == 7
     for _ in 0..2 { expect told(take_report(ann, january)) == january_report }
@@ -125,7 +125,7 @@ test "a full report adds to a summary, adds nothing the second time, and outlast
     expect ann.send(Server.reports.list())
       == [Taken { month: january, kind: :full, is_finished: true }]
 
-    bob = joined("bob")
+    bob = new_auditor("bob")
     expect bob.send(Server.reports.read(january, :full)) is none
     expect bob.send(Server.reports.list()).is_empty()
   })
@@ -134,7 +134,7 @@ test "a full report adds to a summary, adds nothing the second time, and outlast
 test "a report is set against the current minimums for its month" {
   play(() => {
     lock_both_months()
-    ann = joined("ann")
+    ann = new_auditor("ann")
     _ = take_report(ann, january)
     enter_all(ann, [minimum(3, 13_550), minimum(4, 12_500)])
     first = findings_of(ann, january)
@@ -164,7 +164,7 @@ test "a report is set against the current minimums for its month" {
 test "an earlier question keeps its number in a report, and changes what the report gives" {
   play(() => {
     lock_both_months()
-    bob = joined("bob")
+    bob = new_auditor("bob")
     expect refused(preview_of(bob, january)) == january_refusals
     expect ask(bob, ticks(["Cutting"], [3], january)).entry.total == 27_500
     expect told(take_report(bob, january))[7..] == [
@@ -185,7 +185,7 @@ test "an earlier question keeps its number in a report, and changes what the rep
 
 test "parts that have the same ticks share a question" {
   play(() => {
-    ann = joined("ann")
+    ann = new_auditor("ann")
     lock_list(new_clerk(), january, january_workers().filter(it => it.line == "Packing"))
     expect told(take_report(ann, january)) == [
       "1. factory (4) 51500.00",
@@ -200,7 +200,7 @@ test "parts that have the same ticks share a question" {
 
 test "only an auditor previews, takes or reads a report, and only of a locked list" {
   play(() => {
-    (ann, rina) = (joined("ann"), new_clerk())
+    (ann, rina) = (new_auditor("ann"), new_clerk())
     lock_list(rina, january, january_workers())
     import_list(rina, february, february_workers())
     for (user, month, status) in [
@@ -220,7 +220,7 @@ test "only an auditor previews, takes or reads a report, and only of a locked li
 test "a preview saves nothing, and rules out nothing" {
   play(() => {
     lock_both_months()
-    cy = joined("cy")
+    cy = new_auditor("cy")
     parts = preview_of(cy, january)
     expect parts.size == 17 and refused(parts) == january_refusals
     expect ["questions", "totals", "reports"].all(table => stored_rows(table).is_empty())
@@ -234,7 +234,7 @@ test "a preview saves nothing, and rules out nothing" {
 test "a preview starts over if a question is asked while it runs" {
   play(() => {
     lock_both_months()
-    bob = joined("bob")
+    bob = new_auditor("bob")
     first = bob.send(Server.reports.preview(january, :full, Progress {}))
     expect first.progress.verdicts == [true]
 
@@ -248,7 +248,7 @@ test "a report that's cut short is unfinished, and carries on" {
   asked = each(1, 7, 14, 15, 16)
   play(() => {
     lock_both_months()
-    ann = joined("ann")
+    ann = new_auditor("ann")
     for _ in 0..asked { _ = ann.send(Server.reports.ask_next(january, :full)) }
     kill()
     start([])
@@ -274,7 +274,7 @@ test "whatever fails as a report is taken, taking it again ends with just its 17
   set_time_limit(5m)
   play(() => {
     lock_list(signed_in("admin"), january, january_workers())
-    ann = joined("ann")
+    ann = new_auditor("ann")
     for _ in 0..13 { _ = ann.send(Server.reports.ask_next(january, :full)) }
 
     // These are the last two cells and a rest, from two tabs at once.
@@ -308,8 +308,10 @@ test "two months' reports that are taken at once have the right verdicts for the
   (lead, is_february_first) = (each(0, 1, 4, 9), each(false, true))
   play(() => {
     lock_both_months()
-    (ann, months) =
-      (joined("ann"), if is_february_first { [february, january] } else { [january, february] })
+    (ann, months) = (
+      new_auditor("ann"),
+      if is_february_first { [february, january] } else { [january, february] },
+    )
     for _ in 0..lead { _ = ann.send(Server.reports.ask_next(months[0], :full)) }
     reports = tasks.map_index(2, i => take_report(ann, months[i]))
     expect (reports[0][0].total is none) != (reports[1][0].total is none)
@@ -384,7 +386,7 @@ test "in any factory, a report matches its preview and a plain model" (
   later = [moved_to] + spots[1..] + newcomers.filter_map(it => it)
   lists = lists_of(workers_at(spots), workers_at(later))
   play(() => {
-    (ann, admin) = (joined("ann"), signed_in("admin"))
+    (ann, admin) = (new_auditor("ann"), signed_in("admin"))
     var all = List<Finding>()
     for month, workers in lists {
       lock_list(admin, month, workers)
@@ -432,7 +434,7 @@ test "an auditor previews a full report with no amounts, and takes a summary ins
     with test_tabs {
   play(() => {
     lock_both_months()
-    tab = joined("ann").open_tab("/")
+    tab = new_auditor("ann").open_tab("/")
     open_preview(tab, "January 2026", "Full report")
     expect tab.is_visible("Of this report's 17 parts, 13 would be given and 4 refused.")
     expect grid_row(tab, 1) == [
@@ -462,7 +464,7 @@ test "an auditor takes a full report, reads its shortfalls, and reopens and down
     with test_tabs {
   play(() => {
     lock_both_months()
-    ann = joined("ann")
+    ann = new_auditor("ann")
     enter_all(ann, [minimum(3, 13_550), minimum(4, 12_500)])
     tab = ann.open_tab("/")
     open_preview(tab, "January 2026", "Full report")
@@ -518,7 +520,7 @@ test "an auditor takes a full report, reads its shortfalls, and reopens and down
 test "a report lists its largest shortfall first, and fits a phone" with test_tabs {
   play(() => {
     lock_both_months()
-    ann = joined("ann")
+    ann = new_auditor("ann")
     enter_all(ann, [minimum(3, 13_550), minimum(4, 13_000, february)])
     for month in [january, february] { _ = take_report(ann, month) }
     tab = ann.open_tab("/reports/2026-02/full")
@@ -534,7 +536,7 @@ test "a report lists its largest shortfall first, and fits a phone" with test_ta
 test "a preview that's cut short has to be finished before the report is taken" with test_tabs {
   play(() => {
     lock_both_months()
-    tab = joined("ann").open_tab("/reports")
+    tab = new_auditor("ann").open_tab("/reports")
     tab.set_network(:lost_request(test_server.every_time), only: "/_calls/reports/preview")
     tab.click("Preview")
     wait(1m)
@@ -550,7 +552,7 @@ test "a preview that's cut short has to be finished before the report is taken" 
 test "a report whose reply is lost ends with just its 17 questions" with test_tabs {
   play(() => {
     lock_both_months()
-    ann = joined("ann")
+    ann = new_auditor("ann")
     tab = ann.open_tab("/")
     open_preview(tab, "January 2026", "Full report")
     tab.set_network(:lost_reply(2), only: "/_calls/reports/ask_next")
@@ -564,7 +566,7 @@ test "an unfinished report says so, shows no untested part as refused, and carri
     with test_tabs {
   play(() => {
     lock_both_months()
-    ann = joined("ann")
+    ann = new_auditor("ann")
     for _ in 0..9 { _ = ann.send(Server.reports.ask_next(january, :full)) }
     tab = ann.open_tab("/reports")
     expect rows(tab) == ["January 2026 | Full report | Unfinished"]

@@ -1,6 +1,6 @@
 import test_tabs { css }
 import server/scenarios
-import ./account { joined }
+import ./account { new_auditor }
 import ./main { play, rows }
 import ./months { lock_with, new_clerk }
 import ./workers { start_with }
@@ -378,7 +378,7 @@ test "a sheet needs its headings, a worker, an open list and a clerk" with scena
 
     good = "card,name,line,grade,pay\nK7,Shirin,Sewing,4,12500"
     expect rina.send(Server.wage_sheet.add(january, good)) fails e and e.message.contains("locked")
-    expect joined("ann").send(Server.wage_sheet.add(february, good)) fails e
+    expect new_auditor("ann").send(Server.wage_sheet.add(february, good)) fails e
       and e.kind is :forbidden
   })
 }

@@ -3,7 +3,7 @@ import server/backend
 import server/saved_state
 import server/scenarios { TestClient, wait }
 import ../share/wages { Grade, Pay }
-import ./account { joined }
+import ./account { new_auditor }
 import ./desk
 import ./history
 import ./main { play, rows }
@@ -221,7 +221,7 @@ test "an edit can't take over another worker's card" {
 
 test "an auditor can't read or change a list" {
   play(() => {
-    (ann, saved) = (joined("ann"), worker("1", "Cutting", 4, 12_500))
+    (ann, saved) = (new_auditor("ann"), worker("1", "Cutting", 4, 12_500))
     start_with(new_clerk(), january, [saved])
     expect ann.send(Server.workers.list(january)) fails e and e.kind is :forbidden
     expect ann.send(Server.workers.add(january, saved)) fails e and e.kind is :forbidden
