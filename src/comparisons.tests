@@ -5,20 +5,20 @@ import server/scenarios { TestClient, anonymous, kill, start, stored_rows, wait 
 import ../share/report_plan { Scope }
 import ../share/too_hard { too_hard }
 import ../share/wages { Card, Grade, Line, Pay, Taka, Worker }
-import ./account { new_auditor, signed_in }
-import ./desk { tangled_desk, toggle_and_ask }
+import ./desk { tangled_desk }
 import ./disclosure { Group }
 import ./elimination { model_finds_leak }
 import ./history { Entry }
 import ./main { play }
-import ./minimums { enter_all }
-import ./months { seen_by }
 import ./privacy { ticked }
-import ./reports { history_size, import_list, lock_list }
 import ./roles { Role }
 import ./state { Lock, Payroll }
 import ./testing/factories {
   april, december, february, january, january_workers, march, minimum, ticks, worker,
+}
+import ./testing/scenes {
+  ask_for, enter_all, history_size, id_of, lock_both_months, lock_list, lock_with, new_auditor,
+  new_clerk, signed_in, start_with, take_report, toggle_and_ask,
 }
 
 with scenarios
@@ -38,13 +38,11 @@ fn later_workers(first_ironer: Pay, second_ironer: Pay) -> List<Worker> {
 // February's list is left open.
 fn enter_four_months() {
   admin = signed_in("admin")
-  lock_list(admin, january, january_workers())
-  import_list(admin, february, january_workers())
-  lock_list(admin, march, later_workers(12_500, 12_700))
-  lock_list(admin, april, later_workers(12_470, 12_667))
+  lock_with(admin, january, january_workers())
+  start_with(admin, february, january_workers())
+  lock_with(admin, march, later_workers(12_500, 12_700))
+  lock_with(admin, april, later_workers(12_470, 12_667))
 }
-
-fn id_of(user: TestClient) -> Text { user.send(Server.account.me()).id }
 
 // Gives the question about the month before, or none if nobody was in the group then.
 fn compared(auditor: TestClient, answer: Entry) -> Entry? {
@@ -61,7 +59,7 @@ fn told(entry: Entry) -> Text {
 
 // Asks, compares, and gives what was told of the month before.
 fn told_before(auditor: TestClient, asked: Selection) -> Text {
-  compared(auditor, history.ask(auditor, asked).entry).map(it => told(it)) else "nobody"
+  compared(auditor, ask_for(auditor, asked).entry).map(it => told(it)) else "nobody"
 }
 
 test "an answer is compared with the same group in the latest earlier month that's locked" {
@@ -90,8 +88,8 @@ test "an answer is compared with the same group in the latest earlier month that
 test "a grade that has gone is only in all grades, and one that's new is passed over" {
   play(() => {
     (ann, admin) = (new_auditor("ann"), signed_in("admin"))
-    lock_list(admin, january, january_workers())
-    lock_list(admin, march, january_workers().map(it => {
+    lock_with(admin, january, january_workers())
+    lock_with(admin, march, january_workers().map(it => {
       Worker { ..it, grade: if it.grade == 2 { 1 } else { it.grade } }
     }))
 
@@ -119,7 +117,7 @@ test "comparing again adds nothing, until a month in between is locked" {
       expect told_before(ann, sewing) == "2. 2026-01 Sewing / Grade 4 (4) 51200.00"
     }
 
-    admin.send(Server.months.lock(seen_by(admin, february)))
+    lock_list(admin, february)
     expect told_before(ann, sewing) == "3. 2026-02 Sewing / Grade 4 (4) 51200.00"
   })
 }
@@ -133,7 +131,7 @@ test "only an auditor compares, and only their own answer, with a month that's l
     _ = eve.send(Server.desk.ask(ticks(["SEWING"], [4], march)))
     _ = eve.send(Server.desk.ask(ticks(["Sewing"], [2, 3, 4], january)))
     for (sender, auditor_id, number, status) in [
-      (months.new_clerk(), id_of(ann), 1, 403),
+      (new_clerk(), id_of(ann), 1, 403),
       (admin, id_of(ann), 1, 403),
       (anonymous(), id_of(ann), 1, 401),
       (eve, id_of(ann), 1, 404),
@@ -154,7 +152,7 @@ test "an answer isn't compared as a part that it's not the answer to" {
   play(() => {
     enter_four_months()
     ann = new_auditor("ann")
-    answer = history.ask(ann, ticks(["Cutting"], [4], march)).entry
+    answer = ask_for(ann, ticks(["Cutting"], [4], march)).entry
     for part in [
       Scope.factory,
       :grade(4),
@@ -174,7 +172,7 @@ test "an answer isn't compared as a part that it's not the answer to" {
 
 test "an earlier total is refused if the two months differ by one newcomer" {
   play(() => {
-    reports.lock_both_months()
+    lock_both_months()
     ann = new_auditor("ann")
     expect told_before(ann, ticks(["Packing"], [3, 4], february))
       == "2. 2026-01 Packing / Grades 3, 4 (4) refused"
@@ -187,7 +185,7 @@ test "an earlier total counts against later questions" {
     enter_four_months()
     ann = new_auditor("ann")
     expect told_before(ann, ticks(["Cutting", "Ironing"], [2, 3, 4], march)).ends_with("80500.00")
-    expect history.ask(ann, ticks(["Cutting"], [3, 4], january)).entry.total is none
+    expect ask_for(ann, ticks(["Cutting"], [3, 4], january)).entry.total is none
   })
 }
 
@@ -196,7 +194,7 @@ test "of a comparison and a question that overlap and together leak, just one is
   play(() => {
     enter_four_months()
     ann = new_auditor("ann")
-    answer = history.ask(ann, ticks(["Cutting", "Ironing"], [2, 3, 4], march)).entry
+    answer = ask_for(ann, ticks(["Cutting", "Ironing"], [2, 3, 4], march)).entry
     narrower = ticks(["Cutting"], [3, 4], january)
     _ = simulate(() => tasks.map_index(2, i => if i == 0 {
       ann.post_call(Server.comparisons.ask(answer.auditor_id, 1))
@@ -204,8 +202,7 @@ test "of a comparison and a question that overlap and together leak, just one is
       ann.post_call(Server.desk.ask(narrower))
     }))
 
-    expect (compared(ann, answer)?.total is none)
-      != (history.ask(ann, narrower).entry.total is none)
+    expect (compared(ann, answer)?.total is none) != (ask_for(ann, narrower).entry.total is none)
     expect history_size(ann) == 3 and stored_rows("totals").size == 2
   })
 }
@@ -261,15 +258,15 @@ test "in any two months, a comparison agrees with a plain model" (
   later = workers_at(stayers.map(it => some(it)) + later_others, later_lines, 13_000)
   play(() => {
     (ann, admin) = (new_auditor("ann"), signed_in("admin"))
-    lock_list(admin, january, later)
-    lock_list(admin, february, earlier)
-    lock_list(admin, april, later)
+    lock_with(admin, january, later)
+    lock_with(admin, february, earlier)
+    lock_with(admin, april, later)
     var given = List<Group>()
     for (line_bits, grade_bits) in questions {
       (lines, grades) = (ticked(later_lines, line_bits), ticked(model_grades, grade_bits))
       now = later.filter(it => lines.has(it.line) and grades.has(it.grade))
       if now.is_empty() { continue }
-      answer = history.ask(ann, ticks(lines, grades, april)).entry
+      answer = ask_for(ann, ticks(lines, grades, april)).entry
       if answer.total is none { continue }
       given.push(cards_of(now))
 
@@ -400,7 +397,7 @@ test "there's no button in the first month, on a refusal, or for staff" with tes
     expect tab.is_visible("Question 2 was refused") and not tab.is_visible(compare)
 
     _ = new_auditor("ann").send(Server.desk.ask(ticks(["SEWING"], [2, 3, 4], march)))
-    staff = months.new_clerk().open_tab("/history")
+    staff = new_clerk().open_tab("/history")
     staff.click("Open ann (ann@example.com)'s question 1")
     expect staff.is_visible("Tk 112,400.00") and not staff.is_visible(compare)
   })
@@ -408,7 +405,7 @@ test "there's no button in the first month, on a refusal, or for staff" with tes
 
 test "a refused comparison says why, and sends no earlier amount" with test_tabs {
   play(() => {
-    reports.lock_both_months()
+    lock_both_months()
     tab = new_auditor("ann").open_tab("/ask/2026-02")
     toggle_and_ask(tab, ["Packing"])
     expect compare_in(tab).is_empty()
@@ -439,7 +436,7 @@ test "a report's given parts open their answers, which can be compared on a phon
     enter_four_months()
     di = new_auditor("di")
     enter_all(di, [minimum(4, 12_700)])
-    _ = reports.take_report(di, march, :summary)
+    _ = take_report(di, march, :summary)
     tab = di.open_tab("/reports/2026-03/summary")
     tab.resize(360, 740)
     tab.click("112,400.00: SEWING")
@@ -460,7 +457,7 @@ test "parts that share a question are each compared as the group that they name"
   play(() => {
     (ann, admin) = (new_auditor("ann"), signed_in("admin"))
     packers = [worker("P1", "Packing", 4, 12_400), worker("P2", "Packing", 4, 12_600)]
-    lock_list(
+    lock_with(
       admin,
       january,
       packers + [
@@ -472,8 +469,8 @@ test "parts that share a question are each compared as the group that they name"
         worker("C4", "Cutting", 4, 13_000),
       ],
     )
-    lock_list(admin, march, packers)
-    expect reports.take_report(ann, march).size == 4 and history_size(ann) == 1
+    lock_with(admin, march, packers)
+    expect take_report(ann, march).size == 4 and history_size(ann) == 1
 
     tab = ann.open_tab("/reports/2026-03/full")
     factory = ("8 | Tk 104,500.00 | Tk 13,062.50", "Down 6 | Down Tk 79,500.00 | Down 4.3%")
@@ -550,9 +547,9 @@ test "the rest of a month's only line is compared with just that line's grades" 
 fn expect_parts_compared(earlier: [Worker], later: [Worker]) {
   play(() => {
     (ann, admin) = (new_auditor("ann"), signed_in("admin"))
-    lock_list(admin, january, earlier)
-    lock_list(admin, march, later)
-    findings = reports.take_report(ann, march)
+    lock_with(admin, january, earlier)
+    lock_with(admin, march, later)
+    findings = take_report(ann, march)
     tab = ann.open_tab("/reports/2026-03/full")
     for finding in findings {
       total = finding.total else continue
@@ -571,7 +568,7 @@ test "a comparison of a large payroll fits a phone" with test_tabs {
   play(() => {
     (ann, admin) = (new_auditor("ann"), signed_in("admin"))
     for (month, pay) in [(january, Pay(4_000_000)), (march, Pay(5_000_000))] {
-      lock_list(admin, month, january_workers().map(it => Worker { ..it, pay }))
+      lock_with(admin, month, january_workers().map(it => Worker { ..it, pay }))
     }
 
     _ = ann.send(Server.desk.ask(ticks(["Cutting", "Packing", "Sewing"], [2, 3, 4], march)))

@@ -1,19 +1,16 @@
 import random
 import tasks
-import test_tabs { BrowserTab, css }
+import test_tabs { css }
 import server/saved_state
-import server/scenarios { TestClient, anonymous, checkpoint, stored_rows, wait }
+import server/scenarios { TestClient, anonymous, stored_rows, wait }
 import ../share/wages { Card, Grade, Line, Worker }
-import ./account { new_auditor, mailed_code, signed_in }
 import ./history
-import ./main { play, rows }
-import ./months { lock_with, new_clerk, seen_by }
-import ./people
-import ./reset
+import ./main { play }
 import ./state { Lock, Payroll, question }
-import ./wage_sheet
-import ./workers { start_with }
 import ./testing/factories { february, four_that_leak, january, small_factory, ticks, worker }
+import ./testing/scenes {
+  invite, lock_with, new_auditor, new_clerk, rows, signed_in, start_with, toggle_and_ask,
+}
 
 with scenarios
 
@@ -84,16 +81,11 @@ test "a question that's too hard to test is turned away, and nothing is saved" {
 
 // ## At the same time
 
-// A simulation repeats its setup for each order, so this takes as few calls as it can.
+// A simulation repeats its setup for each order, so the admin only signs in once.
 fn auditor_of_small_factory() -> TestClient {
-  (admin, since) = (signed_in("admin"), checkpoint())
-  admin.send(Server.people.invite("ann", "ann@example.com", :auditor))
-  lines = small_factory().map(it => "{it.card},{it.name},{it.line},{it.grade},{it.pay}")
-  admin.send(Server.months.start(january, none))
-  _ = admin.send(Server.wage_sheet.add(january, "card,name,line,grade,pay\n{lines.join("\n")}"))
-  admin.send(Server.months.lock(seen_by(admin, january)))
-  anonymous().send(Server.reset.set_password(mailed_code("ann", since), "a-password"))
-  signed_in("ann")
+  admin = signed_in("admin")
+  lock_with(admin, january, small_factory())
+  invite(admin, "ann", "ann@example.com", :auditor)
 }
 
 // Whether each of their questions has a total, from the first on.
@@ -146,12 +138,6 @@ fn receipt_if_any(auditor: TestClient, ticked: Selection) -> Receipt? {
 }
 
 // ## Through the page
-
-// Clicks each of these boxes, and then asks.
-pub fn toggle_and_ask(tab: BrowserTab, boxes: [Str]) {
-  for box in boxes { tab.click(box) }
-  tab.click("Ask for their total")
-}
 
 test "an auditor waits for a locked list, and then sees only its head counts" with test_tabs {
   play(() => {

@@ -1,23 +1,17 @@
 import csv
 import test_tabs { css }
-import server/scenarios { TestClient, anonymous, as_user, checkpoint, kill, start, wait }
-import ../share/selection { Selection }
+import server/scenarios { kill, start, wait }
 import ../share/wages { Line }
-import ./account { UserName, code_mailed_to, new_auditor, signed_in }
-import ./desk
-import ./main { play, rows }
-import ./months { lock_with, new_clerk, seen_by }
-import ./people { invited }
-import ./reset
-import ./wage_sheet
+import ./account { UserName }
+import ./main { play }
+import ./people
 import ./testing/factories { february, january, small_factory, ticks, worker }
+import ./testing/scenes {
+  ask_for, id_of, invite, lock_list, lock_with, new_auditor, new_clerk, rows, signed_in, start_with,
+  type_into,
+}
 
 with scenarios
-
-pub fn ask(auditor: TestClient, ticked: Selection) -> Details {
-  number = auditor.send(Server.desk.ask(ticked)).number
-  auditor.send(Server.history.details(auditor.send(Server.account.me()).id, number))
-}
 
 // Each term's weight and question number.
 fn recipe(refusal: Details) -> List<(Text, Int)> {
@@ -28,7 +22,7 @@ test "a total has just the workers whose line and grade are both ticked" {
   play(() => {
     ann = new_auditor("ann")
     lock_with(new_clerk(), january, small_factory())
-    entry = ask(ann, ticks(["Sewing", "Cutting"], [3, 4])).entry
+    entry = ask_for(ann, ticks(["Sewing", "Cutting"], [3, 4])).entry
     expect entry.total == 82_150.75 and entry.head_count == 6
     expect entry.lines == "Cutting, Sewing" and entry.grades == "Grades 3, 4"
   })
@@ -36,13 +30,13 @@ test "a total has just the workers whose line and grade are both ticked" {
 
 test "a line's total has a worker whose line was typed with a second space" {
   play(() => {
-    ann = new_auditor("ann")
-    lock_with(new_clerk(), january, [
-      worker("1", "Sewing A", 4, 12_500),
-      worker("2", "Sewing A", 4, 13_100),
-      worker("3", "Sewing  A", 4, 14_000),
+    (ann, rina) = (new_auditor("ann"), new_clerk())
+    start_with(rina, january, [
+      worker("1", "Sewing A", 4, 12_500), worker("2", "Sewing A", 4, 13_100),
     ])
-    expect ask(ann, ticks(["Sewing A"], [4])).entry.total == 39_600
+    type_into(rina, january, [worker("3", "Sewing  A", 4, 14_000)])
+    lock_list(rina, january)
+    expect ask_for(ann, ticks(["Sewing A"], [4])).entry.total == 39_600
   })
 }
 
@@ -51,9 +45,9 @@ test "an entry names every line and grade that was ticked, unless all of them we
     ann = new_auditor("ann")
     dyers = [worker("D1", "Dyeing", 2, 14_000), worker("D2", "Dyeing", 2, 14_400)]
     lock_with(new_clerk(), january, small_factory() + dyers)
-    most = ask(ann, ticks(["Cutting", "Packing", "Sewing"], [1, 3, 4])).entry
+    most = ask_for(ann, ticks(["Cutting", "Packing", "Sewing"], [1, 3, 4])).entry
     expect most.lines == "Cutting, Packing, Sewing" and most.grades == "Grades 1, 3, 4"
-    all = ask(ann, ticks(["Cutting", "Dyeing", "Packing", "Sewing"], [1, 2, 3, 4])).entry
+    all = ask_for(ann, ticks(["Cutting", "Dyeing", "Packing", "Sewing"], [1, 2, 3, 4])).entry
     expect all.lines == "All lines" and all.grades == "All grades"
   })
 }
@@ -62,25 +56,25 @@ test "a refusal shows the combination that it stopped, and doesn't count against
   play(() => {
     ann = new_auditor("ann")
     lock_with(new_clerk(), january, small_factory())
-    expect recipe(ask(ann, ticks(["Cutting"], [1]))) == [("1", 1)]
-    expect ask(ann, ticks(["Cutting"], [1, 3, 4])).entry.total == 46_400.25
+    expect recipe(ask_for(ann, ticks(["Cutting"], [1]))) == [("1", 1)]
+    expect ask_for(ann, ticks(["Cutting"], [1, 3, 4])).entry.total == 46_400.25
 
-    refusal = ask(ann, ticks(["Cutting"], [4]))
+    refusal = ask_for(ann, ticks(["Cutting"], [4]))
     expect refusal.entry.total is none and recipe(refusal) == [("1", 2), ("-1", 3)]
 
     // Either refused total would have made this one unsafe.
-    expect ask(ann, ticks(["Cutting", "Sewing"], [1])).entry.total == 40_500
+    expect ask_for(ann, ticks(["Cutting", "Sewing"], [1])).entry.total == 40_500
   })
 }
 
 test "one auditor's totals don't count against another, who can't read them" {
   play(() => {
-    ((ann, ann_id), bo, rina) = (invited("ann"), new_auditor("bo"), new_clerk())
+    (ann, bo, rina) = (new_auditor("ann"), new_auditor("bo"), new_clerk())
     lock_with(rina, january, small_factory())
-    _ = ask(ann, ticks(["Cutting"], [1, 4]))
-    expect ask(bo, ticks(["Cutting"], [4])).entry.total == 25_400.25
+    _ = ask_for(ann, ticks(["Cutting"], [1, 4]))
+    expect ask_for(bo, ticks(["Cutting"], [4])).entry.total == 25_400.25
 
-    expect bo.send(Server.history.details(ann_id, 1)) fails e and e.kind is :not_found
+    expect bo.send(Server.history.details(id_of(ann), 1)) fails e and e.kind is :not_found
     expect bo.send(Server.history.list()).map(entry => entry.auditor) == ["bo"]
     expect rina.send(Server.history.list()).map(entry => (entry.auditor, entry.total else 0))
       == [("bo", 25_400.25), ("ann", 46_400.25)]
@@ -92,9 +86,9 @@ test "two months that differ by one newcomer can't be subtracted" {
     (ann, rina) = (new_auditor("ann"), new_clerk())
     lock_with(rina, january, small_factory())
     lock_with(rina, february, small_factory() + [worker("S6", "Sewing", 4, 12_750)])
-    expect ask(ann, ticks(["Sewing"], [4])).entry.total == 26_800
-    expect recipe(ask(ann, ticks(["Sewing"], [4], february))) == [("1", 2), ("-1", 1)]
-    expect ask(ann, ticks(["Packing"], [4], february)).entry.total == 25_900
+    expect ask_for(ann, ticks(["Sewing"], [4])).entry.total == 26_800
+    expect recipe(ask_for(ann, ticks(["Sewing"], [4], february))) == [("1", 2), ("-1", 1)]
+    expect ask_for(ann, ticks(["Packing"], [4], february)).entry.total == 25_900
   })
 }
 
@@ -103,45 +97,43 @@ test "a newcomer stays hidden when a spreadsheet has dropped the zeros from the 
     (ann, rina) = (new_auditor("ann"), new_clerk())
     sewers = [worker("0041", "Sewing", 4, 12_500), worker("0042", "Sewing", 4, 13_100)]
     lock_with(rina, january, sewers)
-    rina.send(Server.months.start(february, none))
-    sheet = """
-      card,name,line,grade,pay
-      41,Shirin,Sewing,4,12500
-      42,Rahima,Sewing,4,13100
-      43,Nasrin,Sewing,4,14777
-      """
-    _ = rina.send(Server.wage_sheet.add(february, sheet))
-    rina.send(Server.months.lock(seen_by(rina, february)))
-    expect ask(ann, ticks(["Sewing"], [4])).entry.total == 25_600
-    expect ask(ann, ticks(["Sewing"], [4], february)).entry.total is none
+    lock_with(rina, february, [
+      worker("41", "Sewing", 4, 12_500),
+      worker("42", "Sewing", 4, 13_100),
+      worker("43", "Sewing", 4, 14_777),
+    ])
+    expect ask_for(ann, ticks(["Sewing"], [4])).entry.total == 25_600
+    expect ask_for(ann, ticks(["Sewing"], [4], february)).entry.total is none
   })
 }
 
 test "an answer still counts after the server is killed, or its auditor's role changes and back" {
   play(() => {
-    ((ann, ann_id), admin) = (invited("ann"), signed_in("admin"))
+    (ann, admin) = (new_auditor("ann"), signed_in("admin"))
+    ann_id = id_of(ann)
     lock_with(admin, january, small_factory())
-    _ = ask(ann, ticks(["Cutting"], [1, 4]))
+    _ = ask_for(ann, ticks(["Cutting"], [1, 4]))
     kill()
     start([])
     admin.send(Server.people.set_role(ann_id, :clerk))
     admin.send(Server.people.set_role(ann_id, :auditor))
-    expect ask(ann, ticks(["Cutting"], [4])).entry.total is none
+    expect ask_for(ann, ticks(["Cutting"], [4])).entry.total is none
   })
 }
 
 test "an answer still counts after its auditor is disabled, and can't be shed by a new invitation" {
   play(() => {
-    ((ann, ann_id), rina) = (invited("ann"), new_clerk())
+    (ann, rina) = (new_auditor("ann"), new_clerk())
+    ann_id = id_of(ann)
     lock_with(rina, january, small_factory())
-    _ = ask(ann, ticks(["Cutting"], [1, 4]))
+    _ = ask_for(ann, ticks(["Cutting"], [1, 4]))
     rina.send(Server.people.set_disabled(ann_id, true))
     expect rina.send(Server.people.withdraw(ann_id)) fails _
     expect rina.send(Server.people.invite("ann", "ANN@example.com", :auditor)) fails _
     expect rina.send(Server.history.list()).map(entry => entry.auditor) == ["ann"]
 
     rina.send(Server.people.set_disabled(ann_id, false))
-    expect ask(signed_in("ann"), ticks(["Cutting"], [4])).entry.total is none
+    expect ask_for(signed_in("ann"), ticks(["Cutting"], [4])).entry.total is none
   })
 }
 
@@ -153,10 +145,10 @@ test "each side reads the history, opens a refusal and downloads the rows" with 
     lock_with(rina, january, small_factory())
     office = rina.open_tab("/history")
     expect office.is_visible("No questions have been asked yet.")
-    _ = ask(ann, ticks(["Cutting"], [1, 3, 4]))
-    _ = ask(ann, ticks(["Cutting"], [4]))
+    _ = ask_for(ann, ticks(["Cutting"], [1, 3, 4]))
+    _ = ask_for(ann, ticks(["Cutting"], [4]))
     wait(1h)
-    _ = ask(bo, ticks(["Cutting", "Packing", "Sewing"], [3]))
+    _ = ask_for(bo, ticks(["Cutting", "Packing", "Sewing"], [3]))
     wait(5s)
 
     expect office.texts(css(".stats dd")) == ["3", "2", "1"]
@@ -182,8 +174,8 @@ test "a download has just the rows that match the search" with test_tabs {
   play(() => {
     ann = new_auditor("ann")
     lock_with(new_clerk(), january, small_factory())
-    _ = ask(ann, ticks(["Cutting"], [4]))
-    _ = ask(ann, ticks(["Sewing"], [4]))
+    _ = ask_for(ann, ticks(["Cutting"], [4]))
+    _ = ask_for(ann, ticks(["Sewing"], [4]))
     tab = ann.open_tab("/history")
     tab.type(css("input[type=search]"), "cutting")
     wait(1s)
@@ -195,23 +187,16 @@ test "a download has just the rows that match the search" with test_tabs {
 
 // ## Auditors who share a name
 
-fn auditor_at(name: UserName, email: Text) -> TestClient {
-  (admin, since) = (signed_in("admin"), checkpoint())
-  admin.send(Server.people.invite(name, email, :auditor))
-  anonymous().send(Server.reset.set_password(code_mailed_to(email, since), "a-password"))
-  as_user(email).with_login(anonymous().post_call(Server.account.sign_in(email, "a-password")))
-}
-
 test "staff can tell which Md. Rahman was told what, and neither sees the other's address"
     with test_tabs {
   play(() => {
-    (a, b) =
-      (auditor_at("Md. Rahman", "rahman@a.example"), auditor_at("Md. Rahman", "rahman@b.example"))
-    rina = new_clerk()
+    (admin, rina) = (signed_in("admin"), new_clerk())
+    a = invite(admin, "Md. Rahman", "rahman@a.example", :auditor)
+    b = invite(admin, "Md. Rahman", "rahman@b.example", :auditor)
     lock_with(rina, january, small_factory())
-    _ = ask(a, ticks(["Cutting"], [4]))
+    _ = ask_for(a, ticks(["Cutting"], [4]))
     wait(1m)
-    _ = ask(b, ticks(["Sewing"], [4]))
+    _ = ask_for(b, ticks(["Sewing"], [4]))
 
     office = rina.open_tab("/history")
     expect rows(office) == [
@@ -237,7 +222,10 @@ test "whatever auditors are called, each place that shows staff a question says 
     admin = signed_in("admin")
     lock_with(admin, january, small_factory())
     askers: List<(Text, Line)> = [("a@x.example", "Cutting"), ("b@x.example", "Sewing")]
-    for i, (email, line) in askers { _ = ask(auditor_at(names[i], email), ticks([line], [4])) }
+    for i, (email, line) in askers {
+      _ = ask_for(invite(admin, names[i], email, :auditor), ticks([line], [4]))
+    }
+
     id = copy admin.send(Server.history.list())[0].auditor_id
     match fate {
       :stays => {}

@@ -2,13 +2,14 @@ import tasks
 import test_tabs { css }
 import server/scenarios { TestClient, anonymous, kill, start, wait }
 import ../share/wages { Card, Pay, Taka, Worker }
-import ./account { new_auditor }
-import ./history { ask }
-import ./main { play, rows }
-import ./months { lock_with, new_clerk, seen_by }
-import ./wage_sheet
-import ./workers { start_with }
+import ./main { play }
+import ./months
+import ./workers
 import ./testing/factories { april, february, january, march, ticks, worker }
+import ./testing/scenes {
+  ask_for, import_into, lock_list, lock_with, new_auditor, new_clerk, rows, seen_by, start_with,
+  type_into,
+}
 
 with scenarios
 
@@ -33,7 +34,7 @@ fn clerk_with_two_months() -> TestClient {
 }
 
 fn total_for(auditor: TestClient, month: YearMonth) -> Taka? {
-  ask(auditor, ticks(["Cutting"], [4], month)).entry.total
+  ask_for(auditor, ticks(["Cutting"], [4], month)).entry.total
 }
 
 // The cards of those who have joined, and of those who have left.
@@ -46,42 +47,33 @@ fn first_mark(clerk: TestClient, month: YearMonth) -> Seen<ShownMark> {
   Seen.of(clerk.send(Server.marks.turnover(month)).marks[0])
 }
 
-fn lock(clerk: TestClient, month: YearMonth) {
-  clerk.send(Server.months.lock(seen_by(clerk, month)))
-}
-
-fn import_cutters(clerk: TestClient, month: YearMonth, cards: [Card]) {
-  lines = cutters(cards).map(it => "{it.card},{it.name},{it.line},{it.grade},{it.pay}")
-  _ = clerk.send(Server.wage_sheet.add(month, "card,name,line,grade,pay\n{lines.join("\n")}"))
-}
-
 test "a mark holds on later sheets, through a restart, and when the card changes again" {
   play(() => {
     (ann, bob, rina) = (new_auditor("ann"), new_auditor("bob"), clerk_with_two_months())
     rina.send(Server.marks.make(february, "K-90", "K-42"))
-    lock(rina, february)
+    lock_list(rina, february)
     expect total_for(ann, january) == 39_500 and total_for(ann, february) is none
     expect total_for(bob, february) == 54_700 and total_for(bob, january) is none
 
-    start_with(rina, march, [])
-    import_cutters(rina, march, ["K-41", "K-90", "K-43", "K-45"])
+    start_with(rina, march, cutters(["K-41", "K-90", "K-43", "K-45"]))
     expect moves(rina, march) == ("K-45", "K-44")
     kill()
     start([])
-    lock(rina, march)
+    lock_list(rina, march)
     expect total_for(ann, march) is none and total_for(bob, march) == 55_500
 
-    start_with(rina, april, cutters(["K-41", "K-42", "K-90"]))
+    start_with(rina, april, [])
+    type_into(rina, april, cutters(["K-41", "K-42", "K-90"]))
     expect rina.send(Server.marks.take_back(first_mark(rina, april))) fails e
       and e.message.starts_with("Card K-90 is on a locked list")
     expect rina.send(Server.marks.make(february, "K-44", "K-42")) fails e and e.kind is :forbidden
-    expect lock(rina, april) fails e and e.message.starts_with("Cards K-42 and K-90 are")
+    expect lock_list(rina, april) fails e and e.message.starts_with("Cards K-42 and K-90 are")
 
     for gone in cutters(["K-42", "K-90"]) { rina.send(Server.workers.remove(april, Seen.of(gone))) }
-    import_cutters(rina, april, ["K-130", "K-43", "K-46"])
+    import_into(rina, april, cutters(["K-130", "K-43", "K-46"]))
     rina.send(Server.marks.make(april, "K-130", "K-90"))
     expect moves(rina, april) == ("K-46", "K-45")
-    lock(rina, april)
+    lock_list(rina, april)
     expect total_for(ann, april) is none
   })
 }
@@ -172,7 +164,7 @@ test "someone who returns hasn't joined, and leavers come from the nearest earli
     lock_with(rina, april, cutters(["K-44", "K-47"]))
     start_with(rina, february, cutters(["K-43", "K-45"]))
     expect moves(rina, march) == ("K-45 K-46", "K-42")
-    lock(rina, february)
+    lock_list(rina, february)
     expect moves(rina, march) == ("K-46", "K-43") and moves(rina, february) == ("", "")
 
     rina.send(Server.marks.make(march, "K-46", "K-47"))
@@ -186,19 +178,26 @@ test "a lock is refused if locking an earlier list has changed who has joined or
     start_with(rina, march, cutters(["K-41", "K-90"]))
     seen = seen_by(rina, march)
     expect seen.value.joined_count == 1 and seen.value.left_count == 2
-    lock(rina, february)
+    lock_list(rina, february)
     expect rina.send(Server.months.lock(seen)) fails e and e.message.contains("has changed")
   })
 }
 
 test "a mark outlasts its list, even if the next sheet drops the card's zeros" {
+  is_typed = each(false, true)
   play(() => {
     rina = new_clerk()
     lock_with(rina, january, cutters(["041", "042"]))
     start_with(rina, february, cutters(["041", "090"]))
     rina.send(Server.marks.make(february, "090", "42"))
     rina.send(Server.months.delete(seen_by(rina, february)))
-    start_with(rina, february, cutters(["41", "90"]))
+    start_with(rina, february, [])
+    if is_typed {
+      type_into(rina, february, cutters(["41", "90"]))
+    } else {
+      import_into(rina, february, cutters(["41", "90"]))
+    }
+
     expect moves(rina, february) == ("", "") and first_mark(rina, february).value.same_as == "042"
   })
 }

@@ -1,20 +1,14 @@
 import test_tabs { css }
-import server/scenarios { TestClient, anonymous, stored_rows, wait }
+import server/scenarios { anonymous, stored_rows, wait }
 import server/two_worlds
 import ../share/wages { Grade, Pay }
-import ./access { pry }
-import ./account { new_auditor, signed_in }
-import ./desk { toggle_and_ask }
-import ./history { ask }
-import ./main { play, rows }
-import ./months { lock_with, new_clerk }
+import ./main { play }
 import ./testing/factories { february, january, long_ago, minimum, small_factory, ticks }
+import ./testing/scenes {
+  ask_for, enter_all, lock_with, new_auditor, new_clerk, pry, rows, signed_in, toggle_and_ask,
+}
 
 with scenarios
-
-pub fn enter_all(auditor: TestClient, entered: [Minimum]) {
-  for it in entered { auditor.send(Server.minimums.enter(it)) }
-}
 
 test "the same grade and month replaces a minimum, and an out-of-date screen can't remove it" {
   play(() => {
@@ -61,7 +55,7 @@ test "nobody else can tell that an auditor has a minimum" {
   two_worlds.run(play, worlds => {
     (ann, bo, admin) = (new_auditor("ann"), new_auditor("bo"), signed_in("admin"))
     for month in [long_ago, january] { lock_with(admin, month, small_factory()[..3]) }
-    for auditor in [copy ann, copy bo] { _ = ask(auditor, ticks(["Cutting"], [4])) }
+    for auditor in [copy ann, copy bo] { _ = ask_for(auditor, ticks(["Cutting"], [4])) }
     _ = worlds.secretly(
       owner: ann,
       outsiders: [copy bo, copy admin, anonymous()],

@@ -1,24 +1,12 @@
 import calls { Edit }
 import tasks
 import test_tabs { css }
-import server/scenarios { TestClient, anonymous, wait }
+import server/scenarios { anonymous, wait }
 import ../share/wages { Worker }
-import ./account { new_auditor, signed_in }
-import ./main { play, rows }
-import ./people { invited }
-import ./workers { start_with }
+import ./main { play }
+import ./workers
 import ./testing/factories { february, january, small_factory, two_cutters, worker }
-
-pub fn new_clerk(name: Str = "rina") -> TestClient { invited(name, :clerk).0 }
-
-pub fn lock_with(clerk: TestClient, month: YearMonth, workers: [Worker]) {
-  start_with(clerk, month, workers)
-  clerk.send(Server.months.lock(seen_by(clerk, month)))
-}
-
-pub fn seen_by(clerk: TestClient, month: YearMonth) -> Seen<MonthSummary> {
-  Seen.of(clerk.send(Server.months.summary(month)))
-}
+import ./testing/scenes { lock_with, new_auditor, new_clerk, rows, seen_by, signed_in, start_with }
 
 test "only staff can see, start, lock or delete a month" with scenarios {
   play(() => {

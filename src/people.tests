@@ -1,23 +1,9 @@
 import test_tabs { open_tab }
-import server/scenarios { TestClient, anonymous, checkpoint }
-import ./account { mailed_code, signed_in }
-import ./main { play, rows }
+import server/scenarios { anonymous, checkpoint }
+import ./main { play }
 import ./people
 import ./reset
-import ./roles { Role }
-
-// Returns someone whom the admin has invited, and their account's id.
-pub fn invited(name: Str, role: Role = :auditor) -> (TestClient, Text) {
-  (admin, since) = (signed_in("admin"), checkpoint())
-  admin.send(Server.people.invite(name, "{name}@example.com", role))
-  anonymous().send(Server.reset.set_password(mailed_code(name, since), "a-password"))
-  (signed_in(name), id_of(admin, name))
-}
-
-fn id_of(staff: TestClient, name: Str) -> Text {
-  everyone = staff.send(Server.people.list())
-  copy (everyone.first_where(it => it.email == "{name}@example.com") else panic("not listed")).id
-}
+import ./testing/scenes { code_mailed_to, id_of, invite, new_auditor, new_clerk, rows, signed_in }
 
 test "an admin invites someone as a clerk, demotes them, and disables them"
     with scenarios, test_tabs {
@@ -29,7 +15,8 @@ test "an admin invites someone as a clerk, demotes them, and disables them"
     office.type("Their email", "ann@example.com")
     office.type("Their role", "clerk")
     office.click("Invite")
-    anonymous().send(Server.reset.set_password(mailed_code("ann", since), "a-password"))
+    anonymous()
+      .send(Server.reset.set_password(code_mailed_to("ann@example.com", since), "a-password"))
 
     ann = signed_in("ann")
     expect ann.send(Server.people.list()).size == 2
@@ -49,7 +36,7 @@ test "an admin invites someone as a clerk, demotes them, and disables them"
 
 test "a clerk can't give a role, or change another clerk or an admin" with scenarios {
   play(() => {
-    ((ann, _), _) = (invited("ann", :clerk), invited("bo", :clerk))
+    (ann, _) = (new_clerk("ann"), new_clerk("bo"))
     inviting = Server.people.invite("cy", "cy@example.com", :clerk)
     expect ann.send(inviting) fails e and e.kind is :forbidden
     for person in ann.send(Server.people.list()) {
@@ -60,16 +47,17 @@ test "a clerk can't give a role, or change another clerk or an admin" with scena
 
 test "an admin can disable another, even the first, but not themselves" with scenarios {
   play(() => {
-    ((ann, ann_id), first) = (invited("ann", :admin), signed_in("admin"))
-    ann.send(Server.people.set_disabled(id_of(ann, "admin"), true))
+    first = signed_in("admin")
+    ann = invite(first, "ann", "ann@example.com", :admin)
+    ann.send(Server.people.set_disabled(id_of(first), true))
     expect first.send(Server.people.list()) fails e and e.kind is :signed_out
-    expect ann.send(Server.people.set_disabled(ann_id, true)) fails e and e.kind is :forbidden
+    expect ann.send(Server.people.set_disabled(id_of(ann), true)) fails e and e.kind is :forbidden
   })
 }
 
 test "an auditor can't get a second account by inviting themselves" with scenarios {
   play(() => {
-    (ann, _) = invited("ann")
+    ann = new_auditor("ann")
     inviting = Server.people.invite("ann", "ann2@example.com", :auditor)
     expect ann.send(inviting) fails e and e.kind is :forbidden
   })

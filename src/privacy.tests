@@ -2,17 +2,16 @@
 import server/scenarios { Reply, TestClient, anonymous }
 import server/two_worlds
 import ../share/wages { Grade, Line, Pay, Taka, Worker, WorkerName }
-import ./access { pry }
-import ./account { new_auditor }
 import ./comparisons
 import ./disclosure { Group }
 import ./elimination { model_finds_leak }
-import ./history { Details, Term, ask }
+import ./history { Details, Term }
 import ./main { play }
 import ./marks
-import ./months { lock_with, new_clerk, seen_by }
-import ./workers { start_with }
+import ./months
+import ./workers
 import ./testing/factories { december, february, january, small_factory, ticks, worker }
+import ./testing/scenes { ask_for, lock_list, lock_with, new_auditor, new_clerk, pry, start_with }
 
 with scenarios
 
@@ -32,14 +31,14 @@ test "an auditor can't tell how a total is shared out, or who its workers are" {
     // They guess at a worker while the list is open, and again once it's locked.
     guess = Worker { ..worker("C3", "Cutting", 4, 12_900), name: "Shirin" }
     for outsider in [copy ann, anonymous()] { pry(outsider, january, guess) }
-    rina.send(Server.months.lock(seen_by(rina, january)))
+    lock_list(rina, january)
     for outsider in [copy ann, anonymous()] { pry(outsider, january, guess) }
-    expect ask(ann, ticks(["Cutting"], [4])).entry.total == 25_400
-    expect ask(ann, ticks(["Cutting"], [1, 4])).entry.total is none
+    expect ask_for(ann, ticks(["Cutting"], [4])).entry.total == 25_400
+    expect ask_for(ann, ticks(["Cutting"], [1, 4])).entry.total is none
 
     rina.send(Server.months.start(february, january))
-    rina.send(Server.months.lock(seen_by(rina, february)))
-    later = ask(ann, ticks(["Cutting"], [4], february)).entry
+    lock_list(rina, february)
+    later = ask_for(ann, ticks(["Cutting"], [4], february)).entry
     expect ann.send(Server.comparisons.ask(later.auditor_id, later.number)).month == january
   })
 }
@@ -59,11 +58,11 @@ test "an auditor can't tell that a list has been started, or what another audito
     (ann, bo, rina) = (new_auditor("ann"), new_auditor("bo"), new_clerk())
     lock_with(rina, january, small_factory()[..3])
     _ = worlds.secretly(owner: rina, outsiders: [copy ann, anonymous()], () => {
-      _ = ask(bo, ticks(["Cutting"], [1, 4]))
+      _ = ask_for(bo, ticks(["Cutting"], [1, 4]))
       rina.post_call(Server.months.start(february, january))
     })
 
-    _ = ask(ann, ticks(["Cutting"], [4]))
+    _ = ask_for(ann, ticks(["Cutting"], [4]))
     for outsider in [copy ann, anonymous()] { pry(outsider, february, small_factory()[1]) }
   })
 }
@@ -92,7 +91,7 @@ test "every verdict, total and explanation agrees with a plain model" (questions
     lock_with(rina, december, small_factory())
     start_with(rina, february, february_factory())
     rina.send(Server.marks.make(february, "S7", "S5"))
-    rina.send(Server.months.lock(seen_by(rina, february)))
+    lock_list(rina, february)
 
     var answered = Map<Int, Group>()  // by number
     for question in questions {
@@ -108,7 +107,7 @@ test "every verdict, total and explanation agrees with a plain model" (questions
       if members.is_empty() { continue }
 
       group = Set.of(members.map(it => it.card.replace("S7", "S5")))
-      Details { entry, terms, .. } = ask(ann, ticks(lines, grades, month))
+      Details { entry, terms, .. } = ask_for(ann, ticks(lines, grades, month))
       expect entry.head_count == members.size
       if model_finds_leak(answered.values() + [group]) {
         expect entry.total is none
@@ -140,8 +139,8 @@ test "the least and the most that can be paid get the same verdicts" {
   play(() => {
     ann = new_auditor("ann")
     lock_with(new_clerk(), january, small_factory().map(it => Worker { ..it, pay }))
-    expect ask(ann, ticks(["Cutting"], [4])).entry.total == Taka(pay) * 2
-    expect ask(ann, ticks(["Cutting"], [1, 4])).entry.total is none
-    expect ask(ann, ticks(["Packing", "Sewing"], [1, 3, 4])).entry.total == Taka(pay) * 8
+    expect ask_for(ann, ticks(["Cutting"], [4])).entry.total == Taka(pay) * 2
+    expect ask_for(ann, ticks(["Cutting"], [1, 4])).entry.total is none
+    expect ask_for(ann, ticks(["Packing", "Sewing"], [1, 3, 4])).entry.total == Taka(pay) * 8
   })
 }

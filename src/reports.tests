@@ -6,49 +6,22 @@ import test_tabs { BrowserTab, css }
 import server/backend
 import server/saved_state
 import server/scenarios { TestClient, anonymous, becomes_true, kill, start, stored_rows, wait }
-import ../share/report_plan { Scope }
 import ../share/wages { Card, Grade, Line, Pay, Worker }
-import ./account { new_auditor, signed_in }
 import ./desk { tangled_desk }
 import ./disclosure { Group }
 import ./elimination { model_finds_leak }
-import ./history { ask }
-import ./main { play, rows }
-import ./minimums { enter_all }
-import ./months { new_clerk, seen_by }
+import ./main { play }
+import ./minimums
 import ./roles { Role }
-import ./wage_sheet
 import ./testing/factories {
   february, february_workers, january, january_workers, minimum, ticks, worker,
 }
+import ./testing/scenes {
+  ask_for, enter_all, findings_of, history_size, lock_both_months, lock_with, new_auditor,
+  new_clerk, rows, signed_in, start_with, take_report,
+}
 
 with scenarios
-
-pub fn import_list(clerk: TestClient, month: YearMonth, workers: [Worker]) {
-  lines = workers.map(it => "{it.card},{it.name},{it.line},{it.grade},{it.pay}")
-  clerk.send(Server.months.start(month, none))
-  _ = clerk.send(Server.wage_sheet.add(month, "card,name,line,grade,pay\n{lines.join("\n")}"))
-}
-
-pub fn lock_list(clerk: TestClient, month: YearMonth, workers: [Worker]) {
-  import_list(clerk, month, workers)
-  clerk.send(Server.months.lock(seen_by(clerk, month)))
-}
-
-pub fn lock_both_months() {
-  admin = signed_in("admin")
-  lock_list(admin, january, january_workers())
-  lock_list(admin, february, february_workers())
-}
-
-fn findings_of(auditor: TestClient, month: YearMonth, kind: Kind = :full) -> List<Finding> {
-  auditor.send(Server.reports.read(month, kind))?.findings else panic("it has been begun")
-}
-
-pub fn take_report(auditor: TestClient, month: YearMonth, kind: Kind = :full) -> List<Finding> {
-  while auditor.send(Server.reports.ask_next(month, kind)) {}
-  findings_of(auditor, month, kind)
-}
 
 fn preview_of(auditor: TestClient, month: YearMonth, kind: Kind = :full) -> List<Part> {
   var so_far = Progress {}
@@ -84,8 +57,6 @@ fn refused(parts: [Part]) -> List<Text> {
 fn shortfalls(findings: [Finding]) -> List<Text> {
   findings.filter_map(it => it.standing?.shortfall().map(short => "{name_of(it.part)} by {short}"))
 }
-
-pub fn history_size(user: TestClient) -> Int { user.send(Server.history.list()).size }
 
 const january_report: List<Text> = [
   "1. factory (18) 240400.00",
@@ -166,7 +137,7 @@ test "an earlier question keeps its number in a report, and changes what the rep
     lock_both_months()
     bob = new_auditor("bob")
     expect refused(preview_of(bob, january)) == january_refusals
-    expect ask(bob, ticks(["Cutting"], [3], january)).entry.total == 27_500
+    expect ask_for(bob, ticks(["Cutting"], [3], january)).entry.total == 27_500
     expect told(take_report(bob, january))[7..] == [
       "9. Sewing 4 (4) 51200.00",
       "10. Cutting 4 (3) refused",
@@ -186,7 +157,7 @@ test "an earlier question keeps its number in a report, and changes what the rep
 test "parts that have the same ticks share a question" {
   play(() => {
     ann = new_auditor("ann")
-    lock_list(new_clerk(), january, january_workers().filter(it => it.line == "Packing"))
+    lock_with(new_clerk(), january, january_workers().filter(it => it.line == "Packing"))
     expect told(take_report(ann, january)) == [
       "1. factory (4) 51500.00",
       "2. grade 3 (2) 26500.00",
@@ -201,8 +172,8 @@ test "parts that have the same ticks share a question" {
 test "only an auditor previews, takes or reads a report, and only of a locked list" {
   play(() => {
     (ann, rina) = (new_auditor("ann"), new_clerk())
-    lock_list(rina, january, january_workers())
-    import_list(rina, february, february_workers())
+    lock_with(rina, january, january_workers())
+    start_with(rina, february, february_workers())
     for (user, month, status) in [
       (rina, january, 403),
       (anonymous(), january, 401),
@@ -273,7 +244,7 @@ test "a question that's too hard to test stops a preview and a report, and isn't
 test "whatever fails as a report is taken, taking it again ends with just its 17 questions" {
   set_time_limit(5m)
   play(() => {
-    lock_list(signed_in("admin"), january, january_workers())
+    lock_with(signed_in("admin"), january, january_workers())
     ann = new_auditor("ann")
     for _ in 0..13 { _ = ann.send(Server.reports.ask_next(january, :full)) }
 
@@ -389,7 +360,7 @@ test "in any factory, a report matches its preview and a plain model" (
     (ann, admin) = (new_auditor("ann"), signed_in("admin"))
     var all = List<Finding>()
     for month, workers in lists {
-      lock_list(admin, month, workers)
+      lock_with(admin, month, workers)
       previewed = preview_of(ann, month)
       findings = take_report(ann, month)
       expect previewed.map(part => (name_of(part), part.head_count, part.ruling?.is_given))

@@ -1,8 +1,7 @@
 import test_tabs
 import server/scenarios
-import ./account { signed_in }
-import ./main { play, rows }
-import ./months { new_clerk }
+import ./main { play }
+import ./testing/scenes { new_clerk, rows, signed_in }
 
 test "only an admin can load the sample, and only into an empty desk" with scenarios, test_tabs {
   play(() => {

@@ -1,10 +1,9 @@
 import test_tabs { css }
 import server/scenarios
-import ./account { new_auditor }
-import ./main { play, rows }
-import ./months { lock_with, new_clerk }
-import ./workers { start_with }
+import ./main { play }
+import ./workers
 import ./testing/factories { february, january, two_cutters }
+import ./testing/scenes { lock_with, new_auditor, new_clerk, rows, start_with }
 
 test "pay is read as people write it, unless it's ambiguous" {
   expect read_pay("13550.75") == 13_550.75

@@ -2,32 +2,28 @@ import test_tabs { BrowserTab, css }
 import server/backend
 import server/saved_state
 import server/scenarios { TestClient, wait }
-import ../share/wages { Grade, Pay }
-import ./account { new_auditor }
 import ./desk
 import ./history
-import ./main { play, rows }
-import ./months { new_clerk, seen_by }
+import ./main { play }
 import ./roles { Role }
 import ./state { Lock, Payroll }
 import ./wage_sheet
 import ./testing/factories { february, january, ticks, worker }
+import ./testing/scenes {
+  import_into, lock_list, new_auditor, new_clerk, rows, start_with, type_into,
+}
 
 with scenarios
-
-pub fn start_with(clerk: TestClient, month: YearMonth, workers: [Worker]) {
-  clerk.send(Server.months.start(month, none))
-  for typed in workers { clerk.send(Server.workers.add(month, typed)) }
-}
 
 test "a card is on a month's list once, however it's typed" {
   play(() => {
     rina = new_clerk()
-    start_with(rina, january, [worker("k1", "Cutting", 4, 12_500)])
+    for month in [january, february] { start_with(rina, month, []) }
+    type_into(rina, january, [worker("k1", "Cutting", 4, 12_500)])
     expect rina.send(Server.workers.add(january, worker(" K1 ", "Sewing", 3, 13_000))) fails e
       and e.message == "Card K1 is already on this list."
 
-    start_with(rina, february, [worker("K1", "Sewing", 3, 13_000)])
+    type_into(rina, february, [worker("K1", "Sewing", 3, 13_000)])
     expect rina.send(Server.workers.list(january)).map(it => it.pay) == [12_500]
   })
 }
@@ -38,12 +34,11 @@ data Writing { zeros: Zeros, is_lower: Bool, is_imported: Bool }
 
 fn enter(clerk: TestClient, month: YearMonth, number: Str, writing: Writing) {
   letters = if writing.is_lower { number.lower_ascii() } else { Text(number) }
-  card = Card("{"0".repeat(writing.zeros)}{letters}")
+  sewer = worker(Card("{"0".repeat(writing.zeros)}{letters}"), "Sewing", 4, 12_500)
   if writing.is_imported {
-    sheet: Text = "card,name,line,grade,pay\n{card},Mina,Sewing,4,12500"
-    _ = clerk.send(Server.wage_sheet.add(month, sheet))
+    import_into(clerk, month, [sewer])
   } else {
-    clerk.send(Server.workers.add(month, worker(card, "Sewing", 4, 12_500)))
+    type_into(clerk, month, [sewer])
   }
 }
 
@@ -105,7 +100,8 @@ test "lines that read the same are one line, and no others are" (typings: [Typin
   play(() => {
     rina = new_clerk()
     names = [("Line 1", "2"), ("Line", "12"), ("লাইন", "ক"), ("লাইন", "কা")]
-    start_with(rina, january, List.filled_by(8, i => {
+    start_with(rina, january, [])
+    type_into(rina, january, List.filled_by(8, i => {
       (first, second) = names[i / 2]
       worker(Card("{i}"), typed_line(first, second, typings[i]), 4, 12_500)
     }))
@@ -319,7 +315,7 @@ test "whatever another clerk does to the list, an edit is kept until it's saved 
     match interruption {
       :adds => tariq.send(Server.workers.add(january, worker("K0", "Cutting", 4, 12_500)))
       :removes | :replaces => tariq.send(Server.workers.remove(january, Seen.of(saved)))
-      :locks => tariq.send(Server.months.lock(seen_by(tariq, january)))
+      :locks => lock_list(tariq, january)
     }
 
     wait(5s)
