@@ -1,21 +1,19 @@
 import tasks
 import test_tabs { BrowserTab, css }
-import server/saved_state
 import server/scenarios { TestClient, anonymous, kill, start, stored_rows, wait }
 import ../share/report_plan { Scope }
 import ../share/too_hard { too_hard }
 import ../share/wages { Card, Grade, Line, Pay, Taka, Worker }
-import ./desk { tangled_desk }
+import ./desk
 import ./disclosure { Group }
 import ./elimination { model_finds_leak }
 import ./history { Entry }
 import ./main { play }
 import ./privacy { ticked }
-import ./roles { Role }
-import ./state { Lock, Payroll }
 import ./testing/factories {
   april, december, february, january, january_workers, march, minimum, ticks, worker,
 }
+import ./testing/saved_rows { put_locked_list, tangled_desk, tx_of }
 import ./testing/scenes {
   ask_for, enter_all, history_size, id_of, lock_both_months, lock_list, lock_with, new_auditor,
   new_clerk, signed_in, start_with, take_report, toggle_and_ask,
@@ -209,16 +207,9 @@ test "of a comparison and a question that overlap and together leak, just one is
 
 test "a comparison that's too hard to test is turned away, and nothing is saved" {
   set_time_limit(5m)
-  var db = tangled_desk(), tx = saved_state.fake_tx("ann", Moment.epoch(), Role.auditor.rank())
-  db.payrolls.put(december, Payroll {
-    version: "2",
-    lock: Lock { clerk_id: "", at: Moment.epoch() },
-  })
-
-  db.put_workers(
-    december,
-    List.filled_by(400, i => worker(Card("{i}"), Line("Line {i}"), 4, 12_500)),
-  )
+  var db = tangled_desk(), tx = tx_of("ann")
+  earlier = List.filled_by(400, i => worker(Card("{i}"), Line("Line {i}"), 4, 12_500))
+  put_locked_list(edit db, december, earlier)
   expect ask(edit db, edit tx, "ann", 1) fails e and "{e}" == "{too_hard()}"
   expect db.questions.size() == 300 and db.totals.size() == 0
 }

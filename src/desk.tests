@@ -1,13 +1,10 @@
-import random
 import tasks
 import test_tabs { css }
-import server/saved_state
 import server/scenarios { TestClient, anonymous, stored_rows, wait }
-import ../share/wages { Card, Grade, Line, Worker }
 import ./history
 import ./main { play }
-import ./state { Lock, Payroll, question }
 import ./testing/factories { february, four_that_leak, january, small_factory, ticks, worker }
+import ./testing/saved_rows { tangled_desk, tx_of }
 import ./testing/scenes {
   invite, lock_with, new_auditor, new_clerk, rows, signed_in, start_with, toggle_and_ask,
 }
@@ -55,26 +52,9 @@ test "the same ticks in any order are the same question" {
   })
 }
 
-// Ann has asked about so many random halves of the lines that nothing more can be tested.
-pub fn tangled_desk() -> State {
-  var db = State {}, rng = random.new(1), lines = List.filled_by(400, i => Line("Line {i}"))
-  db.payrolls.put(january, Payroll {
-    version: "1",
-    lock: Lock { clerk_id: "", at: Moment.epoch() },
-  })
-
-  db.put_workers(january, List.filled_by(800, i => worker(Card("{i}"), lines[i / 2], 4, 12_500)))
-  for number in 1..=300 {
-    rng.shuffle(edit lines)
-    db.questions.put(("ann", number), question(ticks(lines[..200], [4])))
-  }
-
-  db
-}
-
 test "a question that's too hard to test is turned away, and nothing is saved" {
   set_time_limit(5m)
-  var db = tangled_desk(), tx = saved_state.fake_tx("ann", Moment.epoch(), Role.auditor.rank())
+  var db = tangled_desk(), tx = tx_of("ann")
   expect ask(edit db, edit tx, ticks(["Line 1"], [4])) fails e and "{e}" == "{too_hard()}"
   expect db.questions.size() == 300 and db.totals.size() == 0
 }

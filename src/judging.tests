@@ -3,12 +3,11 @@ import random
 import sim
 import tasks
 import server/backend
-import server/saved_state
 import ../share/wages { Grade, Line }
 import ./reports { Progress }
-import ./roles { Role }
-import ./state { Lock, Mark, Payroll, question, State }
+import ./state { Mark, State }
 import ./testing/factories { february, january, long_ago, small_factory, ticks }
+import ./testing/saved_rows { put_locked_list, question, tx_of }
 
 test "an answer still counts after two years and 2,100 other questions" {
   var db = State {}
@@ -116,10 +115,9 @@ test "after three years of any ordinary audit, a question is judged and the firs
 test "after three busy years, a part of a report takes little memory, whatever was refused" {
   set_time_limit(5m)
   var db = long_audit(5_000, 40, 6, 10)
-  var tx = saved_state.fake_tx("ann", Moment.epoch(), Role.auditor.rank())
+  var tx = tx_of("ann")
   (ann, month) = (backend.fake_user("ann"), audit_month(36))
-  db.put_workers(month, small_factory())
-  db.payrolls.put(month, Payroll { version: "1", lock: Lock { clerk_id: "", at: Moment.epoch() } })
+  put_locked_list(edit db, month, small_factory())
 
   // These are a tenth of such an audit's refusals, with as many steps as its later ones have.
   steps = List.filled(2_500, Step { earlier_number: 1, times: big.Integer.from_int(1) })

@@ -4,18 +4,16 @@ import tasks
 import test_server
 import test_tabs { BrowserTab, css }
 import server/backend
-import server/saved_state
 import server/scenarios { TestClient, anonymous, becomes_true, kill, start, stored_rows, wait }
 import ../share/wages { Card, Grade, Line, Pay, Worker }
-import ./desk { tangled_desk }
 import ./disclosure { Group }
 import ./elimination { model_finds_leak }
 import ./main { play }
 import ./minimums
-import ./roles { Role }
 import ./testing/factories {
   february, february_workers, january, january_workers, minimum, ticks, worker,
 }
+import ./testing/saved_rows { tangled_desk, tx_of }
 import ./testing/scenes {
   ask_for, enter_all, findings_of, history_size, lock_both_months, lock_with, new_auditor,
   new_clerk, rows, signed_in, start_with, take_report,
@@ -234,7 +232,7 @@ test "a report that's cut short is unfinished, and carries on" {
 
 test "a question that's too hard to test stops a preview and a report, and isn't refused" {
   set_time_limit(5m)
-  var db = tangled_desk(), tx = saved_state.fake_tx("ann", Moment.epoch(), Role.auditor.rank())
+  var db = tangled_desk(), tx = tx_of("ann")
   ann = backend.fake_user("ann")
   expect preview(ann, db, january, :summary, Progress {}) fails e and "{e}" == "{too_hard()}"
   expect ask_next(edit db, edit tx, january, :summary) fails e and "{e}" == "{too_hard()}"

@@ -8,14 +8,13 @@ import ./desk { Receipt }
 import ./testing/factories {
   february, four_that_leak, january, march, small_factory, ticks, worker,
 }
+import ./testing/saved_rows { locked, put_locked_list, question, tx_of }
 
 // January is locked and March is open. Ann has been given the total of January's grade 4 cutters.
 // S5 used to have the card S0. Ann has a minimum for grade 4.
 fn example() -> State {
   var db = State {}
-  lock = Lock { clerk_id: "rina", at: Moment.epoch() }
-  db.payrolls.put(january, Payroll { version: "1", lock })
-  for member in small_factory() { db.put_worker(january, member) }
+  put_locked_list(edit db, january, small_factory())
   db.marks.put("S5", Mark { same_as: "S0", first_card: "S0" })
   put_in_march(edit db, worker("M1", "Cutting", 4, 12_500), "1")
   put_answer(edit db, ("ann", 1), ticks(["Cutting"], [4]), 25_400.25)
@@ -28,22 +27,11 @@ fn put_answer(edit db: State, key: (Text, Int), asked: Selection, total: Taka) {
   db.totals.put(key, Private(key.0, total))
 }
 
-pub fn question(selection: Selection, verdict: Verdict = :answered) -> Question {
-  Question {
-    selection,
-    has_every_line: false,
-    has_every_grade: false,
-    head_count: 2,
-    asked_at: Moment.epoch(),
-    verdict,
-  }
-}
-
 // Returns the first rule that someone would break by making this edit to the example. The tests
 // name it, so that one rule can't hide the loss of another.
 fn broken(user_id: Str, role: Role, make_edit: fn(edit State)) -> Text? {
   before = example()
-  var after = copy before, tx = saved_state.fake_tx(user_id, Moment.epoch(), role.rank())
+  var after = copy before, tx = tx_of(user_id, role)
   make_edit(edit after)
   saved_state.run_rules(before, after, edit tx)
   tx.broken_rule.map(name => "{name}")
@@ -106,13 +94,9 @@ test "a locked list is never changed, unlocked or deleted" {
 
 test "a list is only locked as it already stood" {
   rule = "a list is only locked as it already stood"
-  lock = Lock { clerk_id: "rina", at: Moment.epoch() }
-  expect broken("rina", :clerk, db => db.payrolls.put(march, Payroll { version: "1", lock }))
-    is none
-  expect broken("rina", :clerk, db => db.payrolls.put(march, Payroll { version: "2", lock }))
-    == rule
-  expect broken("rina", :clerk, db => db.payrolls.put(february, Payroll { version: "1", lock }))
-    == rule
+  expect broken("rina", :clerk, db => db.payrolls.put(march, locked(version: "1"))) is none
+  expect broken("rina", :clerk, db => db.payrolls.put(march, locked(version: "2"))) == rule
+  expect broken("rina", :clerk, db => db.payrolls.put(february, locked(version: "1"))) == rule
 }
 
 // Marks a card as it's done on March's list.
@@ -145,10 +129,10 @@ test "a card is marked as a worker who is on a locked list" {
 
 test "no list is locked with a worker on it twice" {
   second: Card = each("S0", "S9")
-  var before = example(), tx = saved_state.fake_tx("rina", Moment.epoch(), Role.clerk.rank())
+  var before = example(), tx = tx_of("rina", :clerk)
   for card in [Card("S5"), second] { before.put_worker(march, worker(card, "Sewing", 4, 12_500)) }
   var after = copy before
-  after.payrolls.put(march, Payroll { version: "1", lock: Lock { clerk_id: "rina", at: tx.now } })
+  after.payrolls.put(march, locked())
   saved_state.run_rules(before, after, edit tx)
   expect tx.broken_rule.map(name => "{name}")
     == if second == "S0" { some("no list is locked with a worker on it twice") } else { none }
@@ -243,10 +227,7 @@ test "however the store's tasks take turns, just three of four questions that le
       "PASSWORD",
       database,
       Role.admin.rank(),
-      (draft, admin) => {
-        lock = Lock { clerk_id: admin.id, at: Moment.epoch() }
-        draft.state.payrolls.put(january, Payroll { version: "1", lock })
-      },
+      (draft, _) => { draft.state.payrolls.put(january, locked()) },
     )
 
     questions = four_that_leak()

@@ -1,14 +1,12 @@
 import test_tabs { BrowserTab, css }
 import server/backend
-import server/saved_state
 import server/scenarios { TestClient, wait }
 import ./desk
 import ./history
 import ./main { play }
-import ./roles { Role }
-import ./state { Lock, Payroll }
 import ./wage_sheet
 import ./testing/factories { february, january, ticks, worker }
+import ./testing/saved_rows { put_locked_list, tx_of }
 import ./testing/scenes {
   import_into, lock_list, new_auditor, new_clerk, rows, start_with, type_into,
 }
@@ -168,14 +166,9 @@ test "however a line is typed and entered, it never reads as All lines, or has a
 
 test "a list that already has such a line still answers, but nobody is put on it" {
   (saved, typed): (Line, Line) = each(("All lines", "all lines"), ("Cut\nting", "Cut ting"))
-  var db = State {}, tx = saved_state.fake_tx("ann", Moment.epoch(), Role.auditor.rank())
+  var db = State {}, tx = tx_of("ann")
   workers = [worker("1", saved, 4, 12_500), worker("2", saved, 4, 12_600)]
-  db.put_workers(january, workers)
-  db.payrolls.put(january, Payroll {
-    version: "1",
-    lock: Lock { clerk_id: "", at: Moment.epoch() },
-  })
-
+  put_locked_list(edit db, january, workers)
   _ = desk.ask(edit db, edit tx, ticks([saved], [4]))
   expect history.list(backend.fake_user("ann"), db).map(it => it.total) == [some(25_100)]
 
