@@ -5,13 +5,13 @@ import ../share/report_plan { Scope }
 import ../share/too_hard { too_hard }
 import ../share/wages { Card, Grade, Line, Pay, Taka, Worker }
 import ./desk
-import ./disclosure { Group }
-import ./elimination { model_finds_leak }
 import ./history { Entry }
 import ./main { play }
-import ./privacy { ticked }
 import ./testing/factories {
   april, december, february, january, january_workers, march, minimum, ticks, worker,
+}
+import ./testing/model {
+  GridCell, ModelHistory, OneOfThree, SomeOfThree, model_grades, ticked, workers_at,
 }
 import ./testing/saved_rows { put_locked_list, tangled_desk, tx_of }
 import ./testing/scenes {
@@ -216,33 +216,15 @@ test "a comparison that's too hard to test is turned away, and nothing is saved"
 
 // ## Against a plain model
 
-type Three = Int where 0 <= it <= 2
-type Bits = Int where 1 <= it <= 7
-data Spot { line: Three, grade: Three }
-
 // The same three lines, as each month writes them.
 const earlier_lines: List<Line> = ["Line 1", "line  2", "Li\u{200b}ne 10"]
 const later_lines: List<Line> = ["LINE 1", "Line 2", "Line 10"]
-const model_grades: List<Grade> = [1, 4, 7]
-
-fn workers_at(spots: [Spot?], lines: [Line], least_pay: Int) -> List<Worker> {
-  var workers = List<Worker>()
-  for i, found in spots {
-    spot = found else continue
-    pay = Pay(Taka(1) * (least_pay + (1 << i)))
-    workers.push(worker(Card("W{i}"), lines[spot.line], model_grades[spot.grade], pay))
-  }
-
-  workers
-}
-
-fn cards_of(workers: [Worker]) -> Group { Set.of(workers.map(it => Text(it.card))) }
 
 test "in any two months, a comparison agrees with a plain model" (
-  stayers: [Spot; 4],
-  earlier_others: [Spot?; 5],
-  later_others: [Spot?; 5],
-  questions: [(Bits, Bits); 5],
+  stayers: [GridCell; 4],
+  earlier_others: [GridCell?; 5],
+  later_others: [GridCell?; 5],
+  questions: [(SomeOfThree, SomeOfThree); 5],
 ) {
   set_time_limit(5m)
   earlier = workers_at(stayers.map(it => some(it)) + earlier_others, earlier_lines, 12_000)
@@ -252,14 +234,14 @@ test "in any two months, a comparison agrees with a plain model" (
     lock_with(admin, january, later)
     lock_with(admin, february, earlier)
     lock_with(admin, april, later)
-    var given = List<Group>()
+    var model = ModelHistory {}
     for (line_bits, grade_bits) in questions {
       (lines, grades) = (ticked(later_lines, line_bits), ticked(model_grades, grade_bits))
       now = later.filter(it => lines.has(it.line) and grades.has(it.grade))
       if now.is_empty() { continue }
       answer = ask_for(ann, ticks(lines, grades, april)).entry
+      model.replay(answer.number, now, answer.head_count, answer.total)
       if answer.total is none { continue }
-      given.push(cards_of(now))
 
       is_all_lines = later.all(it => lines.has(it.line))
       is_all_grades = later.all(it => grades.has(it.grade))
@@ -276,13 +258,8 @@ test "in any two months, a comparison agrees with a plain model" (
       found = compared(ann, answer)
       expect (found is none) == then.is_empty()
       entry = found else continue
-      expect entry.month == february and entry.head_count == then.size
-      if model_finds_leak(given + [cards_of(then)]) {
-        expect entry.total is none
-      } else {
-        expect entry.total == then.sum(it => it.pay)
-        given.push(cards_of(then))
-      }
+      expect entry.month == february
+      model.replay(entry.number, then, entry.head_count, entry.total)
     }
   })
 }
@@ -508,20 +485,21 @@ fn named_by(scope: Scope, workers: [Worker]) -> (Text, List<Worker>) {
 
 // The earlier month has two other workers in each of the nine cells, so none of it is refused.
 test "whichever lines and grades are left, each part's earlier total is its own group's" (
-  spots: [Spot; 6],
+  cells: [GridCell; 6],
   has_one_line: Bool,
   has_one_grade: Bool,
 ) with test_tabs {
   set_time_limit(5m)
   later = workers_at(
-    spots.map(it => some(Spot {
-      line: if has_one_line { spots[0].line } else { it.line },
-      grade: if has_one_grade { spots[0].grade } else { it.grade },
+    cells.map(it => some(GridCell {
+      line: if has_one_line { cells[0].line } else { it.line },
+      grade: if has_one_grade { cells[0].grade } else { it.grade },
     })),
     later_lines,
     13_000,
   )
-  everywhere = List.filled_by(18, i => some(Spot { line: Three(i / 6), grade: Three(i % 3) }))
+  everywhere =
+    List.filled_by(18, i => some(GridCell { line: OneOfThree(i / 6), grade: OneOfThree(i % 3) }))
   earlier =
     workers_at(everywhere, later_lines, 12_000).map(it => Worker { ..it, card: Card("E{it.card}") })
   expect_parts_compared(earlier, later)

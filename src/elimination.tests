@@ -1,7 +1,7 @@
 import ../share/wages { Grade, Line }
-import ./disclosure { Group, Layout, groups_of, lay_out }
-import ./privacy { ticked }
 import ./testing/factories { april, february, january, march }
+import ./testing/model { Group, model_finds_leak, ticked }
+import ./testing/solver_inputs { Layout, groups_of, lay_out }
 
 // It has to come to the same verdict whichever way the groups are laid out.
 fn leak_in(groups: [Group]) -> Recipe? {
@@ -42,34 +42,6 @@ test "a line or a grade that's ticked twice counts once" {
 
 // ## Against a plain model
 
-// The rank of a small matrix, by the textbook's elimination.
-pub fn rank(take rows: List<List<Int>>) -> Int {
-  var found = 0, divisor = 1
-  while rows.pop() is some(row) {
-    column = row.find_where(n => n != 0) else continue
-    for edit other in rows {
-      times = other[column]
-      for i in 0..row.size {
-        other[i] = (other[i] * row[column] - row[i] * times) / divisor
-      }
-    }
-
-    divisor = row[column]
-    found += 1
-  }
-
-  found
-}
-
-// A worker is given away if being told their pay would be nothing new.
-pub fn model_finds_leak(groups: [Group]) -> Bool {
-  cards = Set.of(groups.flat_map(group => group.keys())).keys()
-  matrix = groups.map(group => cards.map(card => if group.has(card) { 1 } else { 0 }))
-  cards.any(card => {
-    rank(matrix + [cards.map(other => if other == card { 1 } else { 0 })]) == rank(copy matrix)
-  })
-}
-
 // Each mask is a group of up to eight workers, so sixteen are enough to use up every safe total.
 test "it agrees with the model as a history grows" (masks: [u8; 16]) {
   var groups = List<Group>()
@@ -82,22 +54,22 @@ test "it agrees with the model as a history grows" (masks: [u8; 16]) {
   }
 }
 
-// Where one of six workers is in a month, if they're on its list.
-type Spot = Int where 0 <= it <= 3
-type MonthIndex = Int where 0 <= it <= 3
-type Bits = Int where 1 <= it <= 3
-data Ticks { month: MonthIndex, lines: Bits, grades: Bits }
+// With just two lines and two grades, six workers often share a cell.
+type OneOfFour = Int where 0 <= it <= 3
+type SomeOfTwo = Int where 1 <= it <= 3
+data SmallTicks { month: OneOfFour, lines: SomeOfTwo, grades: SomeOfTwo }
 
+// `cells` says where each worker is in each month, if they're on its list.
 test "it agrees with the model as workers join, move, leave and return" (
-  spots: [[Spot?; 6]; 4],
-  questions: [Ticks; 16],
+  cells: [[OneOfFour?; 6]; 4],
+  questions: [SmallTicks; 16],
 ) {
   months = [january, february, march, april]
   (lines, grades): (List<Line>, List<Grade>) = (["A", "B"], [1, 2])
   var rosters = Rosters(), asked = List<Selection>(), groups = List<Group>()
   for i, month in reverse months {
-    for worker, spot in spots[i] {
-      at = spot else continue
+    for worker, cell in cells[i] {
+      at = cell else continue
       expect rosters.put(month, "{worker}", Place { line: lines[at / 2], grade: grades[at % 2] })
     }
   }
@@ -110,7 +82,7 @@ test "it agrees with the model as workers join, move, leave and return" (
     }
 
     members = [0, 1, 2, 3, 4, 5].filter(worker => {
-      spots[ticks.month][worker] is some(at) and selection.includes(lines[at / 2], grades[at % 2])
+      cells[ticks.month][worker] is some(at) and selection.includes(lines[at / 2], grades[at % 2])
     })
 
     groups.push(Set.of(members.map(worker => "{worker}")))
@@ -123,7 +95,7 @@ test "it agrees with the model as workers join, move, leave and return" (
 
 // ## Large numbers
 
-pub fn random_groups(count: Int, workers: Int) -> List<Group> {
+fn random_groups(count: Int, workers: Int) -> List<Group> {
   var rng = random.new(7), groups = List.filled(count, Group())
   for edit group in groups {
     for worker in 0..workers {

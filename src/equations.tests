@@ -1,5 +1,5 @@
-import ./disclosure { whole }
-import ./elimination { rank }
+import ./testing/model { rank }
+import ./testing/solver_inputs { whole }
 
 fn equation_of(row: [Int]) -> Equation {
   Map

@@ -1,5 +1,5 @@
-import ./disclosure { whole }
-import ./elimination { rank }
+import ./testing/model { rank }
+import ./testing/solver_inputs { whole }
 
 type Unknown = Int where 0 <= it <= 6
 

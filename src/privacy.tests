@@ -1,16 +1,15 @@
 // These go through the real server, and so cover what the proofs leave out, such as signing in.
 import server/scenarios { Reply, TestClient, anonymous }
 import server/two_worlds
-import ../share/wages { Grade, Line, Pay, Taka, Worker, WorkerName }
+import ../share/wages { Card, Grade, Line, Pay, Taka, Worker, WorkerName }
 import ./comparisons
-import ./disclosure { Group }
-import ./elimination { model_finds_leak }
 import ./history { Details, Term }
 import ./main { play }
 import ./marks
 import ./months
 import ./workers
 import ./testing/factories { december, february, january, small_factory, ticks, worker }
+import ./testing/model { Group, ModelHistory, SomeOfThree, cards_of, ticked }
 import ./testing/scenes { ask_for, lock_list, lock_with, new_auditor, new_clerk, pry, start_with }
 
 with scenarios
@@ -67,13 +66,7 @@ test "an auditor can't tell that a list has been started, or what another audito
   })
 }
 
-// A bit for each of three lines, or of three grades.
-type Bits = Int where 1 <= it <= 7
-data Ticks { lines: Bits, grades: Bits, is_february: Bool }
-
-pub fn ticked<T: Copy + Owned>(choices: [T], bits: Int) -> List<T> {
-  [0, 1, 2].filter(i => (bits >> i) & 1 == 1).map(i => choices[i])
-}
+data Ticks { lines: SomeOfThree, grades: SomeOfThree, is_february: Bool }
 
 // By February, C2 has left, C3 has been promoted, S6 has joined, and S5 has the new card S7.
 fn february_factory() -> List<Worker> {
@@ -93,12 +86,16 @@ test "every verdict, total and explanation agrees with a plain model" (questions
     rina.send(Server.marks.make(february, "S7", "S5"))
     lock_list(rina, february)
 
-    var answered = Map<Int, Group>()  // by number
+    var model = ModelHistory {}
     for question in questions {
       lines = ticked<Line>(["Cutting", "Packing", "Sewing"], question.lines)
       grades = ticked<Grade>([1, 3, 4], question.grades)
       (month, workers) = if question.is_february {
-        (february, february_factory())
+        // The model knows each worker by their first card.
+        (
+          february,
+          february_factory().map(it => Worker { ..it, card: Card(it.card.replace("S7", "S5")) }),
+        )
       } else {
         (december, small_factory())
       }
@@ -106,17 +103,14 @@ test "every verdict, total and explanation agrees with a plain model" (questions
       members = workers.filter(it => lines.has(it.line) and grades.has(it.grade))
       if members.is_empty() { continue }
 
-      group = Set.of(members.map(it => it.card.replace("S7", "S5")))
       Details { entry, terms, .. } = ask_for(ann, ticks(lines, grades, month))
-      expect entry.head_count == members.size
-      if model_finds_leak(answered.values() + [group]) {
-        expect entry.total is none
-        var known = copy answered
-        known[entry.number] = group
+      model.replay(entry.number, members, entry.head_count, entry.total)
+      if entry.total is none {
+        var known = copy model.given
+        known[entry.number] = cards_of(members)
         expect workers_left(terms, known) == 1
       } else {
-        expect entry.total == members.sum(it => it.pay) and terms.is_empty()
-        answered[entry.number] = group
+        expect terms.is_empty()
       }
     }
   })

@@ -5,14 +5,11 @@ import test_server
 import test_tabs { BrowserTab, css }
 import server/backend
 import server/scenarios { TestClient, anonymous, becomes_true, kill, start, stored_rows, wait }
-import ../share/wages { Card, Grade, Line, Pay, Worker }
-import ./disclosure { Group }
-import ./elimination { model_finds_leak }
+import ../share/wages { Grade, Line, Worker }
 import ./main { play }
 import ./minimums
-import ./testing/factories {
-  february, february_workers, january, january_workers, minimum, ticks, worker,
-}
+import ./testing/factories { february, february_workers, january, january_workers, minimum, ticks }
+import ./testing/model { GridCell, ModelHistory, model_grades, workers_at }
 import ./testing/saved_rows { tangled_desk, tx_of }
 import ./testing/scenes {
   ask_for, enter_all, findings_of, history_size, lock_both_months, lock_with, new_auditor,
@@ -257,18 +254,12 @@ test "whatever fails as a report is taken, taking it again ends with just its 17
 
 // Each auditor's verdicts are replayed on the model, in the order of their numbers.
 fn expect_right_verdicts(findings: [Finding], lists: Map<YearMonth, List<Worker>>) {
-  var given = List<Group>()
+  var model = ModelHistory {}
   for Finding { part, total, .. } in findings.sorted_by(it => it.part.ruling?.number else 0) {
     Selection { month, lines, grades } = part.ticks
     members = lists[month].filter(it => lines.has(it.line) and grades.has(it.grade))
-    group = Set.of(members.map(it => Text(it.card)))
-    expect part.head_count == members.size
-    if model_finds_leak(given + [group]) {
-      expect total is none
-    } else {
-      expect total == members.sum(it => it.pay)
-      given.push(group)
-    }
+    number = part.ruling?.number else panic("it has been asked")
+    model.replay(number, members, part.head_count, total)
   }
 }
 
@@ -300,11 +291,10 @@ fn lists_of(first: List<Worker>, second: List<Worker>) -> Map<YearMonth, List<Wo
 
 // ## Against a plain model
 
-// The ticket's order, given the parts that were refused. "Line 10" comes after "Line 9" in the
-// grid.
+// "Line 10" comes after "Line 9" in the grid.
 const model_lines: List<Line> = ["Line 2", "Line 9", "Line 10"]
-const model_grades: List<Grade> = [1, 4, 7]
 
+// NOTES.md's order, given the parts that were refused.
 fn model_order(workers: [Worker], refusals: [Text]) -> List<Text> {
   lines = model_lines.filter(line => workers.any(it => it.line == line))
   grades = model_grades.filter(grade => workers.any(it => it.grade == grade))
@@ -332,28 +322,15 @@ fn model_order(workers: [Worker], refusals: [Text]) -> List<Text> {
   names
 }
 
-// One of the nine cells.
-type Spot = Int where 0 <= it <= 8
-
-fn workers_at(spots: [Spot]) -> List<Worker> {
-  List.filled_by(spots.size, i => {
-    worker(
-      Card("W{i}"),
-      model_lines[spots[i] / 3],
-      model_grades[spots[i] % 3],
-      Pay(Taka(100) * (120 + i)),
-    )
-  })
-}
-
 test "in any factory, a report matches its preview and a plain model" (
-  spots: [Spot; 16],
-  moved_to: Spot,
-  newcomers: [Spot?; 2],
+  cells: [GridCell; 16],
+  moved_to: GridCell,
+  newcomers: [GridCell?; 2],
 ) {
   set_time_limit(5m)
-  later = [moved_to] + spots[1..] + newcomers.filter_map(it => it)
-  lists = lists_of(workers_at(spots), workers_at(later))
+  earlier = cells.map(it => some(it))
+  later = [some(moved_to)] + earlier[1..] + newcomers
+  lists = lists_of(workers_at(earlier, model_lines, 12_000), workers_at(later, model_lines, 12_000))
   play(() => {
     (ann, admin) = (new_auditor("ann"), signed_in("admin"))
     var all = List<Finding>()
