@@ -15,8 +15,8 @@ import ./testing/model {
 }
 import ./testing/saved_rows { put_locked_list, tangled_desk, tx_of }
 import ./testing/scenes {
-  ask_for, enter_all, history_size, id_of, lock_both_months, lock_list, lock_with, new_auditor,
-  new_clerk, signed_in, start_with, take_report, toggle_and_ask,
+  ask_for, compare_button, compare_in, enter_all, history_size, id_of, lock_both_months, lock_list,
+  lock_with, new_auditor, new_clerk, signed_in, start_with, take_report, toggle_and_ask,
 }
 
 with scenarios
@@ -266,14 +266,6 @@ test "in any two months, a comparison agrees with a plain model" (
 
 // ## Through the page
 
-const compare = "Compare with the month before"
-
-// Presses the button, and gives each month's figures and then the changes.
-fn compare_in(tab: BrowserTab) -> List<Text> {
-  tab.click(compare)
-  tab.texts(css(".comparison :is(h3, dd)")).chunks(4).map(texts => texts.join(" | "))
-}
-
 const sewing_compared: List<Text> = [
   "January 2026 | 8 | Tk 108,400.00 | Tk 13,550.00",
   "March 2026 | 8 | Tk 112,400.00 | Tk 14,050.00",
@@ -358,16 +350,16 @@ test "there's no button in the first month, on a refusal, or for staff" with tes
     enter_four_months()
     tab = new_auditor("eve").open_tab("/ask/2026-01")
     toggle_and_ask(tab, ["Sewing"])
-    expect tab.is_visible("Question 1 was answered") and not tab.is_visible(compare)
+    expect tab.is_visible("Question 1 was answered") and not tab.is_visible(compare_button)
 
     tab.type("Month", "March 2026")
     toggle_and_ask(tab, ["Cutting", "Grade 3", "Grade 4"])
-    expect tab.is_visible("Question 2 was refused") and not tab.is_visible(compare)
+    expect tab.is_visible("Question 2 was refused") and not tab.is_visible(compare_button)
 
     _ = new_auditor("ann").send(Server.desk.ask(ticks(["SEWING"], [2, 3, 4], march)))
     staff = new_clerk().open_tab("/history")
     staff.click("Open ann (ann@example.com)'s question 1")
-    expect staff.is_visible("Tk 112,400.00") and not staff.is_visible(compare)
+    expect staff.is_visible("Tk 112,400.00") and not staff.is_visible(compare_button)
   })
 }
 
@@ -393,7 +385,7 @@ test "a comparison whose reply is lost is shown, and recorded once" with test_ta
     tab = ann.open_tab("/ask/2026-03")
     toggle_and_ask(tab, ["SEWING"])
     tab.set_network(:lost_reply(1), only: "/_calls/comparisons/ask")
-    tab.click(compare)
+    tab.click(compare_button)
     wait(30s)
     expect tab.is_visible("Up 3.7%") and history_size(ann) == 2
   })

@@ -176,6 +176,31 @@ test "a refusal shows when the totals would have to be halved" with test_tabs {
   })
 }
 
+test "a refusal shows when one total would be taken twice, and the rest divided by three"
+    with test_tabs {
+  play(() => {
+    lock_with(new_clerk(), january, [
+      worker("1", "A", 4, 12_500),
+      worker("2", "B", 4, 12_600),
+      worker("3", "C", 4, 12_700),
+      worker("4", "D", 4, 12_800),
+    ])
+    tab = new_auditor("bob").open_tab("/")
+    toggle_and_ask(tab, ["A", "B", "C"])
+    expect tab.is_visible("Tk 37,800.00")
+    toggle_and_ask(tab, ["C", "D"])
+    expect tab.is_visible("Tk 37,900.00")
+    toggle_and_ask(tab, ["B", "C"])
+    expect tab.is_visible("Tk 38,000.00")
+
+    toggle_and_ask(tab, ["A", "B"])
+    expect tab.is_visible("Question 4 was refused")
+    expect tab.texts(css(".recipe b"))
+      == ["Question 3", "Question 2", "Question 1", "2 × Question 4", "3 × one worker's pay"]
+    expect tab.texts(css(".recipe .sign")) == ["", "+", "+", "−", "="]
+  })
+}
+
 test "a refusal says when it comes from another month" with test_tabs {
   play(() => {
     rina = new_clerk()

@@ -1,5 +1,4 @@
 import calls { Seen }
-import csv
 import tasks
 import test_server
 import test_tabs { BrowserTab, css }
@@ -12,8 +11,8 @@ import ./testing/factories { february, february_workers, january, january_worker
 import ./testing/model { GridCell, ModelHistory, model_grades, workers_at }
 import ./testing/saved_rows { tangled_desk, tx_of }
 import ./testing/scenes {
-  ask_for, enter_all, findings_of, history_size, lock_both_months, lock_with, new_auditor,
-  new_clerk, rows, signed_in, start_with, take_report,
+  ask_for, downloaded, enter_all, findings_of, history_size, lock_both_months, lock_with,
+  new_auditor, new_clerk, rows, signed_in, start_with, take_report,
 }
 
 with scenarios
@@ -369,11 +368,6 @@ fn grid_row(tab: BrowserTab, nth: Int) -> List<Text> {
   List.filled_by(tab.count(css("{row} td")), i => {
     tab.texts(css("{row} td:nth-of-type({i + 1}) > :not(.grades)")).join(" / ")
   })
-}
-
-fn downloaded(tab: BrowserTab) -> List<Text> {
-  tab.click("Download")
-  csv.rows(tab.downloads().last()?.text() else "", ',')[1..].map(row => row.join("|"))
 }
 
 test "an auditor previews a full report with no amounts, and takes a summary instead"

@@ -78,6 +78,31 @@ test "one bad row keeps the whole sheet out, and is named" with scenarios {
   })
 }
 
+const sheet_with_gaps = """
+  Pay|Grade|Line|Name|Card
+  12,500|4|Cutting|Akter, Shirin|k1
+
+  ||||
+  1,25,000.5|3|cutting|Mina|K2
+  """
+
+test "with bars or semicolons, commas are text, and empty rows are only counted" with scenarios {
+  sheet = sheet_with_gaps.replace("|", each("|", ";"))
+  play(() => {
+    rina = new_clerk()
+    start_with(rina, january, [])
+    expect rina.send(Server.wage_sheet.add(january, sheet.replace("3", "8"))) fails e
+      and e.message == "Nobody was added, because of row 5: the grade has to be 1 to 7."
+    expect rina.send(Server.workers.list(january)).is_empty()
+
+    expect rina.send(Server.wage_sheet.add(january, sheet)) == 2
+    expect rina.send(Server.workers.list(january)) == [
+      Worker { card: "K1", name: "Akter, Shirin", line: "Cutting", grade: 4, pay: 12_500 },
+      Worker { card: "K2", name: "Mina", line: "Cutting", grade: 3, pay: 125_000.50 },
+    ]
+  })
+}
+
 test "pay that's out of range is told both limits" {
   sheet = "card,name,line,grade,pay\nK1,Mina,Cutting,4,{each("10000000.01", "0", "9".repeat(30))}"
   expect read(sheet) fails e

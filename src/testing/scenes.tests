@@ -3,6 +3,7 @@
 // `Server.FILE.NAME(…)` makes the call that the page would. A client's `send` sends it and returns
 // the result, or fails as it would on the page. `post_call` returns the whole reply.
 import calls { Edit, Seen }
+import csv
 import test_tabs { BrowserTab, css }
 import time { YearMonth }
 import server/scenarios {
@@ -170,4 +171,18 @@ pub fn rows(tab: BrowserTab, table: Str = "main") -> List<Text> {
   cells = tab.texts(css("{table} tbody :is(th, td)"))
   width = tab.count(css("{table} thead th"))
   cells.chunks(max(width, 1)).map(row => row.filter(cell => not cell.is_empty()).join(" | "))
+}
+
+pub const compare_button = "Compare with the month before"
+
+// Presses the button, and gives each month's figures and then the changes.
+pub fn compare_in(tab: BrowserTab) -> List<Text> {
+  tab.click(compare_button)
+  tab.texts(css(".comparison :is(h3, dd)")).chunks(4).map(texts => texts.join(" | "))
+}
+
+// Presses Download, and gives the rows under the headings.
+pub fn downloaded(tab: BrowserTab) -> List<Text> {
+  tab.click("Download")
+  csv.rows(tab.downloads().last()?.text() else "", ',')[1..].map(row => row.join("|"))
 }
