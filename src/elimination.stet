@@ -6,7 +6,7 @@ import big { Integer }
 import random
 import ../share/selection { Selection }
 import ./disclosure { Recipe, Shifts }
-import ./peeling { Sum, Term }
+import ./peeling { Sign, SignedEquation, SignedUnknown }
 import ./rosters { Roster, Rosters }
 import ./state { Place }
 
@@ -47,14 +47,14 @@ fn find_evidence(rosters: Rosters, groups: [Selection]) -> Evidence {
 // a subtotal is what it was before, with those who came and without those who went. So a worker is
 // only counted in the months when they join, move or leave.
 type System {
-  equations: List<Sum>,
+  equations: List<SignedEquation>,
   unknown_count: Int,  // Each worker's unknown is their number, and the subtotals' come after.
   subtotals: Map<Place, Int> = Map(),  // each one's latest unknown
 }
 
 fn System.new(rosters: Rosters, groups: [Selection]) -> System {
   var system = System {
-    equations: List.filled(groups.size, Sum()),
+    equations: List.filled(groups.size, SignedEquation()),
     unknown_count: rosters.workers.size,
   }
 
@@ -75,39 +75,39 @@ fn System.new(rosters: Rosters, groups: [Selection]) -> System {
 }
 
 fn System.add_subtotals(edit self, before: Roster, after: Roster) {
-  var changes = Map<Place, Sum>()
-  note_moves(edit changes, after, before, true)
-  note_moves(edit changes, before, after, false)
+  var changes = Map<Place, SignedEquation>()
+  note_moves(edit changes, after, other: before, sign: :plus)
+  note_moves(edit changes, before, other: after, sign: :minus)
   for (place, change) in take changes.into_list() {
     var equation = change
     subtotal = @unknown_count
     @unknown_count += 1
-    equation.push(Term { unknown: subtotal, is_added: false })
+    equation.push(SignedUnknown { unknown: subtotal, sign: :minus })
     if @subtotals.put(place, subtotal) is some(earlier) {
-      equation.push(Term { unknown: earlier, is_added: true })
+      equation.push(SignedUnknown { unknown: earlier, sign: :plus })
     }
 
     @equations.push(equation)
   }
 }
 
-// Counts each worker who has a place on one roster that they don't have on the other.
-fn note_moves(edit changes: Map<Place, Sum>, roster: Roster, other: Roster, is_added: Bool) {
+// Adds or subtracts each worker who has a place on one roster that they don't have on the other.
+fn note_moves(edit changes: Map<Place, SignedEquation>, roster: Roster, other: Roster, sign: Sign) {
   other_spots = roster.places.map(place => other.places.position(place))
   for worker, found in roster.spots {
     spot = found else continue
     if other.spot_of(worker) is some(other_spot) and other_spots[spot] == other_spot { continue }
     place = roster.places.key_at(spot)
-    changes.get_or_insert(place, Sum()).push(Term { unknown: worker, is_added })
+    changes.get_or_insert(place, SignedEquation()).push(SignedUnknown { unknown: worker, sign })
   }
 }
 
-fn System.total_of(self, group: Selection) -> Sum {
-  var total = Sum()
+fn System.total_of(self, group: Selection) -> SignedEquation {
+  var total = SignedEquation()
   for line in Set.of(group.lines) {
     for grade in Set.of(group.grades) {
       subtotal = @subtotals.get(Place { line, grade }) else continue
-      total.push(Term { unknown: subtotal, is_added: true })
+      total.push(SignedUnknown { unknown: subtotal, sign: :plus })
     }
   }
 
@@ -115,11 +115,21 @@ fn System.total_of(self, group: Selection) -> Sum {
 }
 
 // Gives a weight for each equation, so that their sum counts this unknown a positive number of
-// times, and no other. That's the same matrix turned on its side. Most weights stay 0.
+// times, and no other. Most weights stay 0.
+//
+// That's the same matrix turned on its side. The weights are now what's unknown, each by its
+// equation's position, and each of this system's unknowns gets an equation that cancels it.
 fn System.weights_leaving(self, left: Int) -> List<Integer> {
-  var columns = peeling.columns_of(@equations, @unknown_count)
+  var cancellations = List.filled(@unknown_count, SignedEquation())
+  for position, equation in @equations {
+    for it in equation {
+      cancellations[it.unknown].push(SignedUnknown { ..it, unknown: position })
+    }
+  }
+
+  // One more unknown says how many times `left` is counted.
   times_left = @equations.size
-  columns[left].push(Term { unknown: times_left, is_added: false })
+  cancellations[left].push(SignedUnknown { unknown: times_left, sign: :minus })
   guesses = List.filled(times_left, Integer.from_int(0)) + [Integer.from_int(1)]
-  peeling.solve(columns, guesses, kept: times_left)
+  peeling.solve(cancellations, guesses, kept: times_left)
 }

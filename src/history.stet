@@ -28,8 +28,10 @@ pub Entry is fields.Fields
 // If the question was refused, adding up these terms would have left one worker's pay, or a
 // multiple of it. If it was answered, its auditor gets a standing, and can compare it if an earlier
 // month is locked. Staff get neither.
-pub data Details { entry: Entry, terms: List<Term>, standing: Standing?, can_compare: Bool }
-pub data Term { times: Integer, entry: Entry }
+pub data Details { entry: Entry, terms: List<ShownStep>, standing: Standing?, can_compare: Bool }
+
+// One of a refusal's steps, with the question whose total it counts.
+pub data ShownStep { times: Integer, entry: Entry }
 
 // Gives the newest first.
 export query list(user: User, db: State) -> List<Entry> {
@@ -65,7 +67,7 @@ export query details(user: User, db: State, auditor_id: Text, number: Int) -> De
     :refused(steps) => steps
   }
 
-  terms = steps.map(step => Term {
+  terms = steps.map(step => ShownStep {
     times: step.times,
     entry: find(db, user, auditor_id, step.earlier_number else number),
   })

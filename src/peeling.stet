@@ -3,120 +3,129 @@
 import big { Integer }
 import ./equations { Equation }
 
-// An unknown is only in one of a sum's terms. They have to come to 0.
-pub type Sum = List<Term>
-pub data Term { unknown: Int, is_added: Bool }
+// These have to come to 0, and no unknown is among them twice. It says what an `Equation` of ones
+// and minus ones would. But that's a map of big integers, which elimination needs, and building one
+// for each of an audit's equations would take longer than peeling them.
+pub type SignedEquation = List<SignedUnknown>
+pub data SignedUnknown { unknown: Int, sign: Sign }
+
+pub table Sign | times: Int {
+  plus         | 1
+  minus        | -1
+}
 
 // Does what `equations.solve` would.
-pub fn solve(sums: [Sum], take guesses: List<Integer>, kept: Int? = none) -> List<Integer> {
-  var peeler = Peeler(sums, guesses.size), peeled = List<(Int, Int)>()
-  while peeler.next_pivot(sums, kept) is some((position, pivot)) {
-    peeler.peel(sums[position], position, pivot)
+pub fn solve(
+  signed: [SignedEquation],
+  take guesses: List<Integer>,
+  kept: Int? = none,
+) -> List<Integer> {
+  var peeler = Peeler(signed, guesses.size), peeled = List<(Int, Int)>()
+  while peeler.next_pivot(signed, kept) is some((position, pivot)) {
+    peeler.peel(signed[position], position, pivot)
     peeled.push((position, pivot))
     guesses[pivot] = Integer.from_int(0)
   }
 
-  var values = equations.solve(peeler.core(sums), guesses, kept: kept)
+  var values = equations.solve(peeler.core(signed), guesses, kept: kept)
 
-  // A sum that was peeled later only counts this pivot if it's 0, so it stays balanced.
+  // An equation that was peeled later only counts this pivot if it's 0, so it stays balanced.
   for (position, pivot) in reverse peeled {
-    var excess = Integer.from_int(0), is_pivot_added = false
-    for Term { unknown, is_added } in sums[position] {
+    var excess = Integer.from_int(0), pivot_sign = Sign.minus
+    for SignedUnknown { unknown, sign } in signed[position] {
       if unknown == pivot {
-        is_pivot_added = is_added
+        pivot_sign = sign
       } else {
-        excess = if is_added { excess.add(values[unknown]) } else { excess.sub(values[unknown]) }
+        value = values[unknown]
+        excess = if sign is :plus { excess.add(value) } else { excess.sub(value) }
       }
     }
 
-    values[pivot] = if is_pivot_added { excess.neg() } else { excess }
+    values[pivot] = if pivot_sign is :plus { excess.neg() } else { excess }
   }
 
   values
 }
 
-// Turns the matrix on its side. Each unknown gets a sum, whose unknowns are the sums' positions.
-pub fn columns_of(sums: [Sum], unknown_count: Int) -> List<Sum> {
-  var columns = List.filled(unknown_count, Sum())
-  for position, sum in sums {
-    for term in sum {
-      columns[term.unknown].push(Term { ..term, unknown: position })
-    }
-  }
-
-  columns
-}
-
-// How many terms each sum and each unknown's column has left. Those that are peeled have none.
 type Peeler {
-  columns: List<Sum>,
-  sum_sizes: List<Int>,
-  column_sizes: List<Int>,
-
-  // Those that may be down to one term.
-  sums_to_try: List<Int>,
-  columns_to_try: List<Int>,
+  uses: List<List<Int>>,      // for each unknown, the positions of the equations that count it
+  unknowns_left: Countdowns,  // in each equation, by its position
+  uses_left: Countdowns,      // of each unknown
 }
 
-fn Peeler.new(sums: [Sum], unknown_count: Int) -> Peeler {
-  columns = columns_of(sums, unknown_count)
+fn Peeler.new(signed: [SignedEquation], unknown_count: Int) -> Peeler {
+  var uses = List.filled(unknown_count, List<Int>())
+  for position, equation in signed {
+    for it in equation { uses[it.unknown].push(position) }
+  }
+
   Peeler {
-    sum_sizes: sums.map(sum => sum.size),
-    column_sizes: columns.map(column => column.size),
-    sums_to_try: List.filled_by(sums.size, position => position),
-    columns_to_try: List.filled_by(unknown_count, unknown => unknown),
-    columns,
+    unknowns_left: Countdowns(signed.map(equation => equation.size)),
+    uses_left: Countdowns(uses.map(positions => positions.size)),
+    uses,
   }
 }
 
-// An unknown that's alone in a sum is 0. One that's only in one sum can balance it, whatever the
-// others are.
-fn Peeler.next_pivot(edit self, sums: [Sum], kept: Int?) -> (Int, Int)? {
-  while @sums_to_try.pop() is some(position) {
-    if @sum_sizes[position] == 1 { return (position, last_left(sums[position], @column_sizes)) }
+// Gives an equation's position, and one of its unknowns. An unknown that's alone in an equation is
+// 0. One that's only in one equation can balance it, whatever the others are.
+fn Peeler.next_pivot(edit self, signed: [SignedEquation], kept: Int?) -> (Int, Int)? {
+  if @unknowns_left.next_at_one() is some(position) {
+    alone = signed[position].first_where(it => @uses_left.has_any(it.unknown))
+    return (position, alone?.unknown else panic("one unknown is left"))
   }
 
-  while @columns_to_try.pop() is some(unknown) {
-    if @column_sizes[unknown] == 1 and unknown != kept {
-      return (last_left(@columns[unknown], @sum_sizes), unknown)
-    }
+  while @uses_left.next_at_one() is some(unknown) {
+    if unknown == kept { continue }
+    only_use = @uses[unknown].first_where(position => @unknowns_left.has_any(position))
+    return (only_use else panic("one use is left"), unknown)
   }
 
   none
 }
 
-fn last_left(terms: Sum, sizes: [Int]) -> Int {
-  terms.first_where(term => sizes[term.unknown] > 0)?.unknown else panic("one is left")
+fn Peeler.peel(edit self, equation: SignedEquation, position: Int, pivot: Int) {
+  @unknowns_left.clear(position)
+  @uses_left.clear(pivot)
+  for it in equation { @uses_left.count_down(it.unknown) }
+  for other in @uses[pivot] { @unknowns_left.count_down(other) }
 }
 
-fn Peeler.peel(edit self, sum: Sum, position: Int, pivot: Int) {
-  @sum_sizes[position] = 0
-  @column_sizes[pivot] = 0
-  shorten(sum, edit @column_sizes, edit @columns_to_try)
-  shorten(@columns[pivot], edit @sum_sizes, edit @sums_to_try)
-}
-
-// Takes one term from each of the sums or columns that cross these.
-fn shorten(terms: Sum, edit sizes: List<Int>, edit to_try: List<Int>) {
-  for Term { unknown, .. } in terms {
-    if sizes[unknown] == 0 { continue }
-    sizes[unknown] -= 1
-    if sizes[unknown] == 1 { to_try.push(unknown) }
-  }
-}
-
-fn Peeler.core(self, sums: [Sum]) -> List<Equation> {
+fn Peeler.core(self, signed: [SignedEquation]) -> List<Equation> {
   var core = List<Equation>()
-  for position, sum in sums {
-    if @sum_sizes[position] == 0 { continue }
+  for position, whole in signed {
+    if not @unknowns_left.has_any(position) { continue }
     var equation = Equation()
-    for Term { unknown, is_added } in sum {
-      if @column_sizes[unknown] == 0 { continue }
-      equation[unknown] = Integer.from_int(if is_added { 1 } else { -1 })
+    for SignedUnknown { unknown, sign } in whole {
+      if @uses_left.has_any(unknown) { equation[unknown] = Integer.from_int(sign.times) }
     }
 
     core.push(equation)
   }
 
   core
+}
+
+// Some counts that only go down, and the indexes of those that may be down to one.
+type Countdowns { counts: List<Int>, to_try: List<Int> }
+
+fn Countdowns.new(take counts: List<Int>) -> Countdowns {
+  Countdowns { to_try: List.filled_by(counts.size, index => index), counts }
+}
+
+fn Countdowns.has_any(self, index: Int) -> Bool { @counts[index] > 0 }
+
+fn Countdowns.clear(edit self, index: Int) { @counts[index] = 0 }
+
+fn Countdowns.count_down(edit self, index: Int) {
+  if @counts[index] == 0 { return }
+  @counts[index] -= 1
+  if @counts[index] == 1 { @to_try.push(index) }
+}
+
+fn Countdowns.next_at_one(edit self) -> Int? {
+  while @to_try.pop() is some(index) {
+    if @counts[index] == 1 { return index }
+  }
+
+  none
 }

@@ -3,7 +3,7 @@ import server/scenarios { Reply, TestClient, anonymous }
 import server/two_worlds
 import ../share/wages { Card, Grade, Line, Pay, Taka, Worker, WorkerName }
 import ./comparisons
-import ./history { Details, Term }
+import ./history { Details, ShownStep }
 import ./main { play }
 import ./marks
 import ./months
@@ -117,7 +117,7 @@ test "every verdict, total and explanation agrees with a plain model" (questions
 }
 
 // Follows a refusal's explanation, which may only use these groups.
-fn workers_left(terms: [Term], groups: Map<Int, Group>) -> Int {
+fn workers_left(terms: [ShownStep], groups: Map<Int, Group>) -> Int {
   var counted = Map<Text, Int>()
   for term in terms {
     for card in groups.get(term.entry.number) else panic("its total wasn't given") {

@@ -5,7 +5,7 @@ import ../../share/calendar { month_name }
 import ../../share/dues { Standing }
 import ../../share/report_plan { Scope }
 import ../../share/wages { Grade }
-import ../../src/history { Details, Entry, Term }
+import ../../src/history { Details, Entry, ShownStep }
 import ./comparison { Comparison }
 import ./figures { average, taka }
 
@@ -76,7 +76,7 @@ pub fn grade_names(grades: [Grade]) -> Text {
   "{if grades.size == 1 { "grade" } else { "grades" }} {grades.map(it => "{it}").join(", ")}"
 }
 
-view Reason(terms: List<Term>) {
+view Reason(terms: List<ShownStep>) {
   live months = Set.of(terms.map(term => term.entry.month))
 
   <p>"With earlier answers, its total would give away one worker's pay:"</p>
@@ -106,7 +106,7 @@ view Reason(terms: List<Term>) {
 }
 
 // Everyone else cancels out, so the head counts add up to how many times the one worker is left.
-fn times_left(terms: [Term]) -> Integer {
+fn times_left(terms: [ShownStep]) -> Integer {
   var sum = Integer.from_int(0)
   for term in terms { sum = sum.add(term.times.mul_int(term.entry.head_count)) }
   sum
