@@ -5,7 +5,7 @@ part proofs/disclosure
 import big { Integer }
 import time { YearMonth }
 import ../share/selection { Selection }
-import ./rosters { Roster, Rosters }
+import ./rosters { Roster, Rosters, WorkerIndex }
 import ./state { Place }
 
 pub spec fn is_in(rosters: Rosters, group: Selection, worker: Text) -> Bool {
@@ -49,15 +49,15 @@ pub fn is_recipe(rosters: Rosters, groups: [Selection], recipe: Recipe) -> Bool 
   claim if result { isolates(rosters, groups, recipe.weights, recipe.worker) }
 
   if recipe.weights.size != groups.size { return false }
-  left = rosters.workers.position(recipe.worker) else return false
-  for number, count in counts_of(rosters, groups, recipe.weights) {
-    if count.is_zero() == (number == left) { return false }
+  left = rosters.worker_index(recipe.worker) else return false
+  for i, count in counts_of(rosters, groups, recipe.weights) {
+    if count.is_zero() == (WorkerIndex(i) == left) { return false }
   }
 
   true
 }
 
-// How many times each worker is counted, by their number.
+// How many times each worker is counted, by `WorkerIndex`.
 fn counts_of(rosters: Rosters, groups: [Selection], weights: [Integer]) -> List<Integer> {
   require weights.size == groups.size
   claim result.size == rosters.workers.size
@@ -77,7 +77,7 @@ fn counts_of(rosters: Rosters, groups: [Selection], weights: [Integer]) -> List<
     }
 
     roster = rosters.by_month[month]
-    add_to_members(edit counts, roster, weights_by_spot(roster, month, groups, weights))
+    add_to_members(edit counts, roster, weights_by_place(roster, month, groups, weights))
     prove every worker: Text {
       value_for(rosters, counts, worker)
         == times_in(rosters, groups, weights, worker, months[..done + 1])
@@ -89,22 +89,28 @@ fn counts_of(rosters: Rosters, groups: [Selection], weights: [Integer]) -> List<
   counts
 }
 
-fn add_to_members(edit counts: List<Integer>, roster: Roster, by_spot: [Integer]) {
-  proved require roster.fits(counts.size) and by_spot.size == roster.places.size
+fn add_to_members(edit counts: List<Integer>, roster: Roster, by_place: [Integer]) {
+  proved require roster.fits(counts.size) and by_place.size == roster.places.size
   claim counts.size == old counts.size
-  claim every number, count in counts {
+  claim every i, count in counts {
     count.value()
-      == (old counts)[number].value()
-        + if roster.spot_of(number) is some(spot) { by_spot[spot].value() } else { 0 }
+      == (old counts)[i].value()
+        + if roster.place_index(WorkerIndex(i)) is some(place_index) {
+          by_place[Int(place_index)].value()
+        } else {
+          0
+        }
   }
 
-  for number in 0..counts.size {
-    if roster.spot_of(number) is some(spot) { counts[number] = counts[number].add(by_spot[spot]) }
+  for i in 0..counts.size {
+    if roster.place_index(WorkerIndex(i)) is some(place_index) {
+      counts[i] = counts[i].add(by_place[Int(place_index)])
+    }
   }
 }
 
-// How many times the month's groups count a worker in each of its places.
-fn weights_by_spot(
+// How many times the month's groups count a worker in each of its places, by `PlaceIndex`.
+fn weights_by_place(
   roster: Roster,
   month: YearMonth,
   groups: [Selection],
@@ -112,20 +118,20 @@ fn weights_by_spot(
 ) -> List<Integer> {
   require weights.size == groups.size
   claim result.size == roster.places.size
-  claim every spot, sum in result {
-    sum.value() == times_at(groups, weights, month, roster.places.key_at(spot))
+  claim every i, sum in result {
+    sum.value() == times_at(groups, weights, month, roster.places.key_at(i))
   }
 
   var sums = List.filled(roster.places.size, Integer.from_int(0))
-  for i, group in groups {
-    invariant every spot, sum in sums {
-      sum.value() == times_at(groups[..i], weights[..i], month, roster.places.key_at(spot))
+  for done, group in groups {
+    invariant every i, sum in sums {
+      sum.value() == times_at(groups[..done], weights[..done], month, roster.places.key_at(i))
     }
 
-    if group.month != month or weights[i].is_zero() { continue }
-    for spot, edit sum in sums {
-      place = roster.places.key_at(spot)
-      if group.includes(place.line, place.grade) { sum = sum.add(weights[i]) }
+    if group.month != month or weights[done].is_zero() { continue }
+    for i, edit sum in sums {
+      place = roster.places.key_at(i)
+      if group.includes(place.line, place.grade) { sum = sum.add(weights[done]) }
     }
   }
 
@@ -134,7 +140,7 @@ fn weights_by_spot(
 
 // ## The evidence for an answer
 
-// A rise or a cut in each worker's pay, by their number.
+// A rise or a cut in each worker's pay, by `WorkerIndex`.
 pub type Shifts = List<Integer>
 
 // Returns true if the shifts change everyone's pay, and yet no group's total. The totals then fit
@@ -146,7 +152,7 @@ pub fn is_cover(rosters: Rosters, groups: [Selection], shifts: Shifts) -> Bool {
   for month, _ in rosters.by_month {
     invariant every group in groups { _rest.has(group.month) or is_covered(rosters, group, shifts) }
 
-    changes = changes_by_spot(rosters, month, shifts)
+    changes = changes_by_place(rosters, month, shifts)
     for group in groups {
       if group.month == month and not change_in_total(changes, group).is_zero() { return false }
     }
@@ -158,7 +164,7 @@ pub fn is_cover(rosters: Rosters, groups: [Selection], shifts: Shifts) -> Bool {
 // What the shifts of one place's workers add up to.
 data Change { place: Place, sum: Integer }
 
-fn changes_by_spot(rosters: Rosters, month: YearMonth, shifts: Shifts) -> List<Change> {
+fn changes_by_place(rosters: Rosters, month: YearMonth, shifts: Shifts) -> List<Change> {
   require rosters.by_month.has(month) and shifts.size == rosters.workers.size
   claim every group: Selection {
     group.month != month
@@ -168,17 +174,17 @@ fn changes_by_spot(rosters: Rosters, month: YearMonth, shifts: Shifts) -> List<C
 
   roster = rosters.by_month[month]
   var changes = roster.places.map(place => Change { place, sum: Integer.from_int(0) })
-  for number, shift in shifts {
+  for done, shift in shifts {
     invariant changes.size == roster.places.size
     invariant every i, it in changes { it.place == roster.places.key_at(i) }
     invariant every group: Selection {
       group.month != month
         or change_within(changes, group)
-          == shift_within(rosters, group, shifts, rosters.workers.keys()[..number])
+          == shift_within(rosters, group, shifts, rosters.workers.keys()[..done])
     }
 
-    spot = roster.spot_of(number) else continue
-    edit change = changes[spot]
+    place_index = roster.place_index(WorkerIndex(done)) else continue
+    edit change = changes[Int(place_index)]
     change.sum = change.sum.add(shift)
   }
 

@@ -7,7 +7,7 @@ import random
 import ../share/selection { Selection }
 import ./disclosure { Recipe, Shifts }
 import ./peeling { Sign, SignedEquation, SignedUnknown }
-import ./rosters { Roster, Rosters }
+import ./rosters { PlaceIndex, Roster, Rosters, WorkerIndex }
 import ./state { Place }
 
 // Returns a way to work out one worker's pay from these groups' totals, or none if there isn't any.
@@ -48,7 +48,7 @@ fn find_evidence(rosters: Rosters, groups: [Selection]) -> Evidence {
 // only counted in the months when they join, move or leave.
 type System {
   equations: List<SignedEquation>,
-  unknown_count: Int,  // Each worker's unknown is their number, and the subtotals' come after.
+  unknown_count: Int,  // Each worker's unknown is their index, and the subtotals' come after.
   subtotals: Map<Place, Int> = Map(),  // each one's latest unknown
 }
 
@@ -93,12 +93,16 @@ fn System.add_subtotals(edit self, before: Roster, after: Roster) {
 
 // Adds or subtracts each worker who has a place on one roster that they don't have on the other.
 fn note_moves(edit changes: Map<Place, SignedEquation>, roster: Roster, other: Roster, sign: Sign) {
-  other_spots = roster.places.map(place => other.places.position(place))
-  for worker, found in roster.spots {
-    spot = found else continue
-    if other.spot_of(worker) is some(other_spot) and other_spots[spot] == other_spot { continue }
-    place = roster.places.key_at(spot)
-    changes.get_or_insert(place, SignedEquation()).push(SignedUnknown { unknown: worker, sign })
+  // Each roster has its own order of places.
+  on_other = roster.places.map(place => other.places.position(place).map(i => PlaceIndex(i)))
+  for unknown, found in roster.place_indexes {
+    here = found else continue
+    if other.place_index(WorkerIndex(unknown)) is some(there) and on_other[Int(here)] == there {
+      continue
+    }
+
+    place = roster.places.key_at(Int(here))
+    changes.get_or_insert(place, SignedEquation()).push(SignedUnknown { unknown, sign })
   }
 }
 

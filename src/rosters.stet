@@ -1,31 +1,42 @@
 // Who was where in each month. Every question is tested against all of an auditor's months, so each
-// name is kept once, and a month's roster only holds numbers.
+// name is kept once, and a month's roster only holds indexes.
 import time { YearMonth }
 import ./state { Place }
 
-// A worker's number is their position in `workers`.
+// Where a worker is in `Rosters.workers`. A list with an item for each worker is in that order too.
+pub type WorkerIndex = distinct Int
+
+// Where a place is in its month's `Roster.places`, and in any list with an item for each of those.
+pub type PlaceIndex = distinct Int
+
 pub type Rosters {
   pub readonly workers: Set<Text> = Set(),
   pub readonly by_month: Map<YearMonth, Roster> = Map(),
 }
   claim every _, roster in @by_month { roster.fits(@workers.size) }
 
-// By each worker's number, `spots` has the position of their place, if they're on this list.
-pub data Roster { places: Set<Place> = Set(), spots: List<Int?> = [] }
+// `place_indexes` says where each worker is, if they're on this list.
+pub data Roster { places: Set<Place> = Set(), place_indexes: List<PlaceIndex?> = [] }
 
-pub fn Roster.spot_of(self, number: Int) -> Int? { try @spots.get(number) }
+pub fn Roster.place_index(self, worker: WorkerIndex) -> PlaceIndex? {
+  try @place_indexes.get(Int(worker))
+}
 
 pub spec fn Roster.fits(self, worker_count: Int) -> Bool {
-  @spots.size <= worker_count and every found in @spots {
-    if found is some(spot) { 0 <= spot < @places.size }
+  @place_indexes.size <= worker_count and every found in @place_indexes {
+    if found is some(place_index) { 0 <= Int(place_index) < @places.size }
   }
 }
 
 pub fn Rosters.new() -> Rosters { Rosters {} }
 
+pub fn Rosters.worker_index(self, worker: Text) -> WorkerIndex? {
+  WorkerIndex(try @workers.position(worker))
+}
+
 pub spec fn Rosters.place_of(self, month: YearMonth, worker: Text) -> Place? {
   roster = try @by_month.get(month)
-  roster.places.keys().get(try roster.spot_of(try @workers.position(worker)))
+  roster.places.keys().get(Int(try roster.place_index(try @worker_index(worker))))
 }
 
 // Returns false if the worker already had a place in that month.
@@ -39,15 +50,15 @@ pub fn Rosters.put(edit self, month: YearMonth, worker: Text, place: Place) -> B
     }
   }
 
-  number = position_in(edit @workers, worker)
+  worker_index = WorkerIndex(index_in(edit @workers, worker))
   edit roster = @by_month.get_or_insert(month, Roster {})
-  spot = position_in(edit roster.places, place)
-  while roster.spots.size <= number { roster.spots.push(none) }
-  replace(edit roster.spots[number], spot) is none
+  place_index = PlaceIndex(index_in(edit roster.places, place))
+  while roster.place_indexes.size <= Int(worker_index) { roster.place_indexes.push(none) }
+  replace(edit roster.place_indexes[Int(worker_index)], place_index) is none
 }
 
 // Adds the key if it's new.
-fn position_in<K: Key + Copy + Owned>(edit keys: Set<K>, key: K) -> Int {
+fn index_in<K: Key + Copy + Owned>(edit keys: Set<K>, key: K) -> Int {
   if keys.position(key) is some(found) { return found }
   keys.add(key)
   keys.size - 1

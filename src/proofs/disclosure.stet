@@ -2,9 +2,9 @@
 // totals. But they would change one that had only a single worker's pay in it.
 part of disclosure
 
-spec fn value_for(rosters: Rosters, numbers: [Integer], worker: Text) -> Int {
-  number = rosters.workers.position(worker) else return 0
-  if numbers.get(number) is some(found) { found.value() } else { 0 }
+spec fn value_for(rosters: Rosters, by_worker: [Integer], worker: Text) -> Int {
+  index = rosters.worker_index(worker) else return 0
+  if by_worker.get(Int(index)) is some(found) { found.value() } else { 0 }
 }
 
 spec fn change_within(changes: [Change], group: Selection) -> Int {
