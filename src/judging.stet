@@ -23,13 +23,8 @@ pub fn verdict(
     (result is :answered) == promises.hides_everyone(places, marks, questions, auditor_id, [asked])
   }
 
-  earlier = answered(questions, auditor_id)
-  selections = earlier.values() + [asked]
-  rosters = rosters_of(places, marks, selections)
-  leak = elimination.find_leak(rosters, selections)
-  proof evidence_settles(places, marks, questions, auditor_id, [asked], selections, rosters, leak)
-  recipe = leak else return :answered
-  :refused(steps_of(recipe, earlier.keys()))
+  leak = leak_with(places, marks, questions, auditor_id, [asked]) else return :answered
+  :refused(steps_of(leak))
 }
 
 // `State.rules` asks this of whatever is about to be saved.
@@ -41,8 +36,7 @@ pub fn is_safe(places: Places, marks: Marks, questions: Questions, auditor_id: S
   }
 }
 
-// Whether the auditor could be told all of `more` as well. This does the work that `verdict` would
-// for the last of them, so a preview gives up just where its report would.
+// Whether the auditor could be told all of `more` as well.
 pub fn would_be_safe(
   places: Places,
   marks: Marks,
@@ -54,11 +48,32 @@ pub fn would_be_safe(
     result == promises.hides_everyone(places, marks, questions, auditor_id, more)
   }
 
-  selections = answered(questions, auditor_id).values() + more
+  leak_with(places, marks, questions, auditor_id, more) is none
+}
+
+// The recipe has a weight for each of the auditor's answers, whose numbers these are, and then for
+// each group that they haven't been told yet.
+type Leak { recipe: Recipe, numbers: List<Int> }
+
+// Finds what the auditor could work out if they were told all of `more` as well. A preview and its
+// report both come here, so they do the same work, and give up at the same question.
+fn leak_with(
+  places: Places,
+  marks: Marks,
+  questions: Questions,
+  auditor_id: Str,
+  more: [Selection],
+) -> Leak? {
+  claim if succeeds {
+    (result is none) == promises.hides_everyone(places, marks, questions, auditor_id, more)
+  }
+
+  earlier = answered(questions, auditor_id)
+  selections = earlier.values() + more
   rosters = rosters_of(places, marks, selections)
-  leak = elimination.find_leak(rosters, selections)
-  proof evidence_settles(places, marks, questions, auditor_id, more, selections, rosters, leak)
-  leak is none
+  recipe = elimination.find_leak(rosters, selections)
+  proof evidence_settles(places, marks, questions, auditor_id, more, selections, rosters, recipe)
+  Leak { recipe: try recipe, numbers: earlier.keys() }
 }
 
 // The auditor's answered questions from every month, by number. A worker is taken to have the same
@@ -138,13 +153,12 @@ fn listed_in(places: Places, month: YearMonth) -> List<(Card, Place)> {
   places.all().under(month).to_list().map(((key, place)) => (key.1, place))
 }
 
-// Puts a recipe in terms of the auditor's questions, which `numbers` lists up to the refused one.
-// To read as a sum would, those that add go first.
-fn steps_of(recipe: Recipe, numbers: [Int]) -> List<Step> {
+// To read as a sum would, the steps that add go first.
+fn steps_of(leak: Leak) -> List<Step> {
   var steps = List<Step>()
-  for i, weight in reverse recipe.weights {
+  for i, weight in reverse leak.recipe.weights {
     if weight.is_zero() { continue }
-    steps.push(Step { earlier_number: numbers.get(i), times: weight })
+    steps.push(Step { earlier_number: leak.numbers.get(i), times: weight })
   }
 
   steps.sort_by(step => step.times.negative)
