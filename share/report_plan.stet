@@ -1,6 +1,7 @@
 // What a month's report asks, and in what order. That follows from head counts and verdicts alone.
 import time { YearMonth }
 import ./headcount { Headcount }
+import ./named_group { NamedGroup }
 import ./selection { Selection }
 import ./wages { Grade, Line }
 
@@ -8,6 +9,16 @@ pub type Kind = summary | full
 
 // A line's rest is the grades of its refused cells, together.
 pub type Scope = factory | grade(Grade) | line(Line) | cell(Line, Grade) | rest(Line, List<Grade>)
+
+pub fn Scope.group(self) -> NamedGroup {
+  match self {
+    :factory => NamedGroup { lines: none, grades: none }
+    :grade(grade) => NamedGroup { lines: none, grades: [grade] }
+    :line(line) => NamedGroup { lines: [line], grades: none }
+    :cell(line, grade) => NamedGroup { lines: [line], grades: [grade] }
+    :rest(line, refused) => NamedGroup { lines: [line], grades: refused }
+  }
+}
 
 // The number is the question's in the auditor's history, and is none if it has only been previewed.
 pub data Ruling { is_given: Bool, number: Int? = none }
@@ -71,14 +82,12 @@ fn is_given(part: Part, rulings: Rulings) -> Bool { rulings.get(part.ticks)?.is_
 
 // Its ticks are in the order that the desk saves them in, so they can be found in a history.
 fn Plan.part(self, scope: Scope) -> Part {
-  (lines, grades): (List<Line>, List<Grade>) = match scope {
-    :factory => (@counts.lines(), @counts.grades)
-    :grade(grade) => (@counts.lines(), [grade])
-    :line(line) => ([line], @counts.grades)
-    :cell(line, grade) => ([line], [grade])
-    :rest(line, refused) => ([line], refused)
+  NamedGroup { lines, grades } = scope.group()
+  ticks = Selection {
+    month: @month,
+    lines: lines else @counts.lines(),
+    grades: grades else @counts.grades,
   }
 
-  ticks = Selection { month: @month, lines, grades }
   Part { scope, ticks, head_count: @counts.count(ticks) }
 }

@@ -4,6 +4,7 @@ import calls
 import time { YearMonth }
 import server/backend { Tx }
 import server/private_rows
+import ../share/named_group { NamedGroup }
 import ../share/report_plan { Scope }
 import ../share/selection { Selection }
 import ../share/wages { Card }
@@ -77,33 +78,35 @@ pub fn earlier_ticks(
     fail calls.invalid("That answer isn't for that part of a report.")
   }
 
-  (is_every_line, is_every_grade) = match part {
-    some(scope) => (scope is :factory | :grade(_), scope is :factory | :line(_))
-    none => (later.has_every_line, later.has_every_grade)
-  }
-
+  group = if part is some(scope) { scope.group() } else { later.group() }
   month = db.locked_month_before(later.selection.month)
     else fail calls.invalid("No earlier month is locked.")
   counts = access.headcount(db, month)
-  keys = later.selection.lines.map(line => line_key(line))
+  keys = group.lines?.map(line => line_key(line))
   ticks = Selection {
     month,
-    lines: counts.lines().filter(line => is_every_line or keys.has(line_key(line))),
-    grades: if is_every_grade { counts.grades } else { later.selection.grades },
+    lines: counts.lines().filter(line => keys?.has(line_key(line)) else true),
+    grades: group.grades else counts.grades,
   }
 
   (month, if counts.count(ticks) == 0 { none } else { ticks })
 }
 
 fn is_answer_to(question: Question, scope: Scope) -> Bool {
-  Selection { lines, grades, .. } = question.selection
-  match scope {
-    :factory => question.has_every_line and question.has_every_grade
-    :grade(grade) => question.has_every_line and grades == [grade]
-    :line(line) => lines == [line] and question.has_every_grade
-    :cell(line, grade) => lines == [line] and grades == [grade]
-    :rest(line, refused) => lines == [line] and grades == refused
+  NamedGroup { lines, grades } = scope.group()
+  has_lines = if lines is none {
+    question.has_every_line
+  } else {
+    lines == question.selection.lines
   }
+
+  has_grades = if grades is none {
+    question.has_every_grade
+  } else {
+    grades == question.selection.grades
+  }
+
+  has_lines and has_grades
 }
 
 // The earlier question is about just those who were then in the group that the part names, or else

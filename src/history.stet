@@ -9,7 +9,7 @@ import ./access
 import ./account
 import ./promises
 import ./roles { Role }
-import ./state { Question, State }
+import ./state { State }
 
 pub data Entry {
   auditor_id: Text,
@@ -104,21 +104,16 @@ fn find(db: State, user: User, auditor_id: Str, number: Int) -> Entry {
   }
 
   question = access.question(db, user, auditor_id, number)
+  group = question.group()
   Entry {
     auditor_id,
     auditor: account.name_of(db, auditor_id),
     number,
     asked_at: question.asked_at,
     month: question.selection.month,
-    lines: if question.has_every_line { "All lines" } else { question.selection.lines.join(", ") },
-    grades: describe_grades(question),
+    lines: group.lines_label(),
+    grades: group.grades_label(),
     head_count: question.head_count,
     total: access.total(db, user, auditor_id, number),
   }
-}
-
-fn describe_grades(question: Question) -> Text {
-  if question.has_every_grade { return "All grades" }
-  grades = question.selection.grades.map(grade => "{grade}")
-  if grades.size == 1 { "Grade {grades[0]}" } else { "Grades {grades.join(", ")}" }
 }

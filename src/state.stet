@@ -5,6 +5,7 @@ import server/members
 import server/private_rows { Private }
 import server/saved_state
 import server/store
+import ../share/named_group { NamedGroup }
 import ../share/report_plan { Kind }
 import ../share/selection { Selection }
 import ../share/wages { Card, Grade, Line, Pay, Taka, Worker, WorkerName }
@@ -40,6 +41,13 @@ pub data Question {
   head_count: Int,
   asked_at: Moment,
   verdict: Verdict,
+}
+
+pub fn Question.group(self) -> NamedGroup {
+  NamedGroup {
+    lines: if @has_every_line { none } else { @selection.lines },
+    grades: if @has_every_grade { none } else { @selection.grades },
+  }
 }
 
 // A refusal keeps the steps that would have led to one worker's pay.

@@ -3,6 +3,7 @@ import calls { Edit, Seen }
 import time { YearMonth }
 import unicode
 import server/backend { Staff, Tx }
+import ../share/named_group { all_lines }
 import ../share/wages { Card, Line, Worker, WorkerName }
 import ./access
 import ./state { State }
@@ -102,8 +103,8 @@ pub fn Spellings.tidy(edit self, typed: Worker) -> Worker {
 // with such a line still have to open.
 pub fn Spellings.objection_to(self, line: Line) -> Text? {
   key = line_key(line)
-  if key == line_key("All lines") {
-    return "a line can't be called “All lines”, which auditors read as every line"
+  if key == line_key(all_lines) {
+    return "a line can't be called “{all_lines}”, which auditors read as every line"
   }
 
   if has_line_break(line) { return "a line's name can't have a line break in it" }

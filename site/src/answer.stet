@@ -3,8 +3,8 @@ import big { Integer }
 import icons { Icon }
 import ../../share/calendar { month_name }
 import ../../share/dues { Standing }
+import ../../share/named_group { grade_names }
 import ../../share/report_plan { Scope }
-import ../../share/wages { Grade }
 import ../../src/history { Details, Entry, ShownStep }
 import ./comparison { Comparison }
 import ./figures { average, taka }
@@ -69,11 +69,6 @@ view Due(standing: Standing) {
       </span>
     }
   </div>
-}
-
-// Gives "grade 2" or "grades 2, 3".
-pub fn grade_names(grades: [Grade]) -> Text {
-  "{if grades.size == 1 { "grade" } else { "grades" }} {grades.map(it => "{it}").join(", ")}"
 }
 
 view Reason(terms: List<ShownStep>) {

@@ -4,14 +4,15 @@ import icons { Icon }
 import time { YearMonth }
 import widgets/dialog
 import ../../share/calendar { month_name }
+import ../../share/named_group { grade_names }
 import ../../share/report_plan { Kind, Part }
 import ../../share/wages { Grade, Taka }
 import ../../src/account
 import ../../src/reports { Finding, Report }
-import ./answer { LiveAnswer, grade_names }
+import ./answer { LiveAnswer }
 import ./figures { amount, average, taka }
 import ./history_table { save_sheet }
-import ./report_grid { ReportGrid, grades_of, lines_of }
+import ./report_grid { ReportGrid }
 
 pub view ReportFindings(month: YearMonth, kind: Kind, report: Report) {
   var opened: Part? = none
@@ -157,11 +158,12 @@ fn download(month: YearMonth, kind: Kind, findings: [Finding]) {
   ])
 
   for Finding { part, total, standing } in findings {
+    group = part.scope.group()
     cells: List<Text> = [
       part.ruling?.number.map(number => "{number}") else "",
       month_name(month),
-      lines_of(part),
-      grades_of(part),
+      group.lines_label(),
+      group.grades_label(),
       "{part.head_count}",
       if total is not none {
         "Answered"

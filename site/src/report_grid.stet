@@ -1,7 +1,7 @@
 // A report's parts, or a preview's, with lines going down and grades across.
 import ../../share/headcount { Headcount }
+import ../../share/named_group { all_grades, all_lines, grade_names }
 import ../../share/report_plan { Part }
-import ./answer { grade_names }
 
 // `outcome` draws what became of the part at that position.
 pub view ReportGrid(counts: Headcount, parts: List<Part>, outcome: view(Int)) {
@@ -22,7 +22,7 @@ pub view ReportGrid(counts: Headcount, parts: List<Part>, outcome: view(Int)) {
           <th scope="col">"Line"</th>
           for grade in counts.grades key grade { <th scope="col">"Grade {grade}"</th> }
           if @has_rests { <th scope="col">"Rest"</th> }
-          <th scope="col">"All grades"</th>
+          <th scope="col">{all_grades}</th>
         </tr>
       </thead>
       <tbody>
@@ -56,7 +56,7 @@ pub view ReportGrid(counts: Headcount, parts: List<Part>, outcome: view(Int)) {
       </tbody>
       <tfoot>
         <tr>
-          <th scope="row">"All lines"</th>
+          <th scope="row">{all_lines}</th>
           for grade in counts.grades key grade {
             if @positions.get(:grade(grade)) is some(at) {
               <PartCell part={parts[at]}>outcome(at)</PartCell>
@@ -78,21 +78,11 @@ view PartCell(part: Part, children: view()) {
     if part.scope is :rest(_, grades) {
       <b class="grades always">"Rest: {grade_names(grades)}"</b>
     } else {
-      <b class="grades">{grades_of(part)}</b>
+      <b class="grades">{part.scope.group().grades_label()}</b>
     }
     <small>{part.head_count.with_noun("worker", "workers")}</small>
     children()
   </td>
-}
-
-pub fn lines_of(part: Part) -> Text {
-  if part.scope is :factory | :grade(_) { "All lines" } else { part.ticks.lines.join(", ") }
-}
-
-pub fn grades_of(part: Part) -> Text {
-  if part.scope is :factory | :line(_) { return "All grades" }
-  grades = part.ticks.grades.map(grade => "{grade}")
-  if grades.size == 1 { "Grade {grades[0]}" } else { "Grades {grades.join(", ")}" }
 }
 
 // How far a preview or a report has got. Its rests are only counted once they're known.
