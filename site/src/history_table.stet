@@ -8,6 +8,7 @@ import widgets/dialog
 import ../../share/calendar { month_name }
 import ../../src/history { Entry }
 import ./answer { LiveAnswer }
+import ./downloads { save_sheet }
 import ./figures { amount }
 
 // `auditor` is their name, and then their address if that's shown.
@@ -126,9 +127,4 @@ fn download(rows: [Row], has_emails: Bool) {
   }
 
   save_sheet("wage-questions.csv", sheet.take_text())
-}
-
-// Without the mark at the start, Excel would garble Bangla names.
-pub fn save_sheet(name: Str, text: Str) {
-  Files.download(Files.from_bytes(name, "text/csv", "\u{feff}{text}"))
 }

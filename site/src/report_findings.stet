@@ -1,9 +1,7 @@
 // What a report found, set against the auditor's minimums.
-import csv
 import icons { Icon }
 import time { YearMonth }
 import widgets/dialog
-import ../../share/calendar { month_name }
 import ../../share/named_group { grade_names }
 import ../../share/report_plan { Kind, Part }
 import ../../share/wages { Grade, Taka }
@@ -11,7 +9,7 @@ import ../../src/account
 import ../../src/reports { Finding, Report }
 import ./answer { LiveAnswer }
 import ./figures { amount, average, taka }
-import ./history_table { save_sheet }
+import ./report_download { download_report }
 import ./report_grid { ReportGrid }
 
 pub view ReportFindings(month: YearMonth, kind: Kind, report: Report) {
@@ -24,7 +22,7 @@ pub view ReportFindings(month: YearMonth, kind: Kind, report: Report) {
   <section class="stack">
     <header>
       <hgroup><h2>"Every part"</h2><p>"Amounts are in taka."</p></hgroup>
-      <button on.click={download(month, kind, report.findings)}>
+      <button on.click={download_report(month, kind, report.findings)}>
         <Icon name={icons.download}/>"Download"
       </button>
     </header>
@@ -149,42 +147,3 @@ view AnswerDialog(part: Part, number: Int, on.close) {
     </div>
   </dialog.Dialog>
 }
-
-fn download(month: YearMonth, kind: Kind, findings: [Finding]) {
-  var sheet = csv.Writer.for_people(',', [:general, :general, :words])
-  sheet.write_row([
-    "Question", "Month", "Lines", "Grades", "Workers", "Verdict", "Total (Tk)", "Average (Tk)",
-    "Due (Tk)", "Shortfall (Tk)",
-  ])
-
-  for Finding { part, total, standing } in findings {
-    group = part.scope.group()
-    cells: List<Text> = [
-      part.ruling?.number.map(number => "{number}") else "",
-      month_name(month),
-      group.lines_label(),
-      group.grades_label(),
-      "{part.head_count}",
-      if total is not none {
-        "Answered"
-      } else if part.ruling is none {
-        "Not asked"
-      } else {
-        "Refused"
-      },
-      plain(total),
-      plain(total.map(sum => average(sum, part.head_count))),
-      if standing is some(:unjudged(grades)) {
-        "No minimum for {grade_names(grades)}"
-      } else {
-        plain(standing?.due())
-      },
-      plain(standing?.shortfall()),
-    ]
-    sheet.write_row(cells)
-  }
-
-  save_sheet("wage-report-{month}-{kind.name}.csv", sheet.take_text())
-}
-
-fn plain(value: Taka?) -> Text { value.map(it => "{it}") else "" }
