@@ -12,8 +12,8 @@ import ./access
 import ./desk
 import ./promises
 import ./roles { Role }
+import ./spellings { line_key }
 import ./state { Place, Question, State }
-import ./workers { line_key }
 
 // The month before, and the number of the auditor's question about the group then. There's no
 // question if nobody was in it.

@@ -7,8 +7,9 @@ import server/backend { Staff, Tx }
 import ../share/wages { Card, Grade, Line, WorkerName }
 import ./access
 import ./promises
+import ./spellings { Spellings }
 import ./state { Mark, State, worker_with }
-import ./workers { Spellings }
+import ./workers
 
 // A locked list only has marks.
 pub data Turnover { joined: List<Listed>, left: List<Listed>, marks: List<ShownMark> }

@@ -5,8 +5,9 @@ import time { YearMonth }
 import unicode
 import server/backend { Staff, Tx }
 import ../share/wages { Card, Grade, Line, Pay, Taka, Worker, WorkerName }
+import ./spellings { Spellings }
 import ./state { State }
-import ./workers { Spellings }
+import ./workers
 
 // Returns how many workers were added. If any row is wrong, none of them is.
 export mutation add(
@@ -25,8 +26,7 @@ export mutation add(
 fn newcomers(db: State, month: YearMonth, rows: [Row]) -> List<Worker> {
   var spellings = Spellings(db, month), by_card = Map<Card, Worker>()
   for row in rows {
-    if spellings.objection_to(row.worker.line) is some(reason) { fail problem(row.number, reason) }
-    worker = spellings.tidy(row.worker)
+    worker = spellings.tidy(row.worker) catch bad { fail problem(row.number, bad.reason) }
     if db.places.has((month, worker.card)) or by_card.has(worker.card) {
       fail problem(row.number, "card {worker.card} is already on the list, or on an earlier row")
     }

@@ -160,6 +160,13 @@ pub fn sign_in_by_form(tab: BrowserTab, name: Str, password: Str) {
   tab.click("Sign in")
 }
 
+pub fn add_by_form(tab: BrowserTab, card: Str, name: Str, pay: Str) {
+  tab.type("Card number", card)
+  tab.type(css("[name=name]"), name)
+  tab.type(css("[name=pay]"), pay)
+  tab.click("Add worker")
+}
+
 // Clicks each of these boxes, and then asks.
 pub fn toggle_and_ask(tab: BrowserTab, boxes: [Str]) {
   for box in boxes { tab.click(box) }
