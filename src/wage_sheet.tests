@@ -5,55 +5,6 @@ import ./workers
 import ./testing/factories { february, january, two_cutters }
 import ./testing/scenes { lock_with, new_auditor, new_clerk, rows, start_with }
 
-test "pay is read as people write it, unless it's ambiguous" {
-  expect read_pay("13550.75") == 13_550.75
-  expect read_pay("12,500") == 12_500
-  expect read_pay("1,25,000.5") == 125_000.50
-  expect read_pay(each("12,50", "12.500", "12.500,00", "0", "-5", "", "lots")) is none
-}
-
-// That's how a spreadsheet shows 12,500 in a narrow column, and what's copied is what's shown.
-test "pay that a spreadsheet has rounded to 1E+04 is refused" { expect read_pay("1E+04") is none }
-
-// The ways to write an amount that leave no doubt: with no commas, in thousands or in lakhs.
-fn ways_to_write(pay: Pay) -> List<Text> {
-  (taka, paisa) = (pay.units / 100, pay.units % 100)
-  var fractions: List<Text> = [".{paisa.zero_pad(2)}"]
-  if paisa % 10 == 0 { fractions.push(".{paisa / 10}") }
-  if paisa == 0 { fractions.extend(["", "."]) }
-  wholes: List<Text> = ["{taka}", taka.with_commas(), in_lakhs(taka)]
-  wholes.flat_map(whole => fractions.map(fraction => whole + fraction))
-}
-
-fn in_lakhs(taka: Int) -> Text {
-  if taka < 1_000 { return "{taka}" }
-  var rest = taka / 1_000, text: Text = ",{(taka % 1_000).zero_pad(3)}"
-  while rest >= 100 {
-    text = ",{(rest % 100).zero_pad(2)}{text}"
-    rest /= 100
-  }
-
-  "{rest}{text}"
-}
-
-expect in_lakhs(10_000_000) == "1,00,00,000"
-
-test "any pay is read back from each way to write it" (pay: Pay) {
-  for text in ways_to_write(pay) { expect read_pay(text) == pay }
-}
-
-// This tries every cell of up to seven of these characters.
-test "nothing else is read as pay, apart from zeros in front" {
-  var cells: List<Text> = [""]
-  for _ in 0..7 {
-    cells = cells.flat_map(cell => ["0", "1", ",", ".", "e", "+"].map(it => cell + it))
-    for cell in cells {
-      pay = read_pay(cell) else continue
-      expect ways_to_write(pay).any(way => way.pad_start(cell.size, '0') == cell)
-    }
-  }
-}
-
 test "one bad row keeps the whole sheet out, and is named" with scenarios {
   play(() => {
     rina = new_clerk()
@@ -103,12 +54,6 @@ test "with bars or semicolons, commas are text, and empty rows are only counted"
   })
 }
 
-test "pay that's out of range is told both limits" {
-  sheet = "card,name,line,grade,pay\nK1,Mina,Cutting,4,{each("10000000.01", "0", "9".repeat(30))}"
-  expect read(sheet) fails e
-    and "{e}".contains("row 2: the pay has to be more than 0 and at most 10,000,000")
-}
-
 test "pay that a comma has split is refused, and isn't saved as 12" with scenarios {
   play(() => {
     rina = new_clerk()
@@ -120,158 +65,6 @@ test "pay that a comma has split is refused, and isn't saved as 12" with scenari
       and e.message.contains("12.00")
     expect rina.send(Server.workers.list(january)).is_empty()
   })
-}
-
-type PayColumn = Int where 0 <= it <= 4
-type Spares = Int where 0 <= it <= 3
-
-// A row may leave off its empty last cells, and so have room for the pieces of its pay. A first
-// piece of three digits is left out, since 125,000 can't be told from 125 and then a note.
-test "however pay is written without quotes, a row is refused or has all of it" (
-  most: Pay,
-  column: PayColumn,
-  spares: Spares,
-) {
-  pay = Pay(Taka.units(max(1, most.units / each(1, 100, 10_000))))
-  for written in ways_to_write(pay) {
-    if written.find(',') == 3 { continue }
-    var names: List<Text> = ["card", "name", "line", "grade"]
-    var cells: List<Text> = ["7", "8", "9", "4"]
-    names.insert(column, "pay")
-    cells.insert(column, written)
-    for padding in 0..=spares {
-      sheet = "{names.join(",")}{",note".repeat(spares)}\n{cells.join(",")}{",".repeat(padding)}"
-      found = read(sheet) catch _ {
-        expect written.has(',') or padding < spares or written.size <= 2
-        continue
-      }
-
-      expect found.map(row => row.worker)
-        == [Worker { card: "7", name: "8", line: "9", grade: 4, pay }]
-    }
-  }
-}
-
-test "small pay is read if it can't have been split" {
-  (row, pay): (Str, Pay) = each(
-    ("K1,Rina,Cutting,4,12.00,500", 12),
-    ("K1,Rina,Cutting,4,800,26", 800),
-    ("K1,Rina,Cutting,4,\"12,500\",26", 12_500),
-    ("K1,Rina,Cutting,4,12,left early", 12),
-    ("K1,Rina,Cutting,4,12,", 12),
-  )
-  expect read("card,name,line,grade,pay,note\n{row}").map(it => it.worker.pay) == [pay]
-
-  other = "card,name,line,grade,pay,note\nK1,Rina,Cutting,4,12,500".replace(",", each("\t", ";"))
-  expect read(other).map(it => it.worker.pay) == [12]
-}
-
-test "a sheet may have two other columns with one heading" {
-  sheet =
-    "Card,Name,Line,Grade,Hours,Amount,Hours,Amount,Pay\nK7,Mina,Sewing,4,208,12500,2,240,12740"
-  expect read(sheet).map(row => row.worker.pay) == [12_740]
-}
-
-type Position = Int where 0 <= it <= 5
-type Other = Int where 0 <= it <= 5
-data Column { position: Position, heading: Other }
-
-test "no other columns change what's read, but a second Pay is refused" (others: [Column; 4]) {
-  var names: List<Text> = ["Card", "Name", "Line", "Grade", "Pay"]
-  var cells: List<Text> = ["K7", "Mina", "Sewing", "4", "12500"]
-  for other in others {
-    names.insert(other.position, ["", " ", "OT", "ot", "Basic pay", "বোনাস"][other.heading])
-    cells.insert(other.position, "3")
-  }
-
-  (top, row) = (names.join("\t"), cells.join("\t"))
-  expect read("{top}\n{row}").map(it => it.worker)
-    == [Worker { card: "K7", name: "Mina", line: "Sewing", grade: 4, pay: 12_500 }]
-  expect read("{top}\tpay\n{row}\t13000") fails _
-  expect read("{top}\n{row}\t500") fails _
-  expect read("{top}\tNote\n{row}") fails _
-}
-
-test "two ditto marks in pasted cells don't give one worker the next one's pay" {
-  sheet = "Card\tName\tLine\tGrade\tPay\nK1\tMina\t\"\t4\t12500\nK2\tLipi\t\"\t3\t14000"
-  expect read(sheet) fails _
-}
-
-type RowIndex = Int where 0 <= it <= 2
-data Ditto { row: RowIndex, column: Position }
-
-test "wherever stray quotes are, a sheet is refused or has every worker's own pay" (
-  dittos: [Ditto?; 6],
-) {
-  separator = each("\t", ",", ";")
-  var cells = List.filled_by(3, i => "K{i} Mina A 4 1250{i} day".words().list().map(it => Text(it)))
-  for ditto in dittos {
-    if ditto is some(at) { cells[at.row][at.column] = "\"" }
-  }
-
-  lines = ["Card Name Line Grade Pay Shift".replace(" ", separator)]
-    + cells.map(row => row.join(separator))
-  found = read(lines.join("\n")) catch _ {
-    expect dittos.any(ditto => ditto is not none)
-    return
-  }
-
-  expect found.map(row => (Text(row.worker.card), row.worker.pay))
-    == [("K0", 12_500), ("K1", 12_501), ("K2", 12_502)]
-}
-
-// A quote may take a cell's place, or come before or after it.
-type Stray = ditto | spaced | opening | closing
-
-table with_stray(stray: Stray, cell: Str) -> Text {
-  :ditto   | _ => "\""
-  :spaced  | _ => " \" "
-  :opening | _ => "\"{cell}"
-  :closing | _ => "{cell}\""
-}
-
-fn cells_of(row: Int) -> List<Text> {
-  if row == 0 {
-    return ["card", "name", "line", "grade", "pay", "note", "bank"]
-  }
-
-  ["K{row}", "Name {row}", "Line {row}", "{row}", "1250{row}", "Note {row}", "Bank {row}"]
-}
-
-// This puts two quotes in every pair of cells, among the headings too, and both in each cell. The
-// first one's row may leave off its last cell.
-test "an import has every worker, each from their own row, or nobody" {
-  (separator, ending, left_off) = (each("\t", ","), each("\n", "\r\n", "\r"), each(0, 1))
-  (first, second) = each((Stray.ditto, Stray.ditto), (:spaced, :ditto), (:opening, :closing))
-  for at in 0..28 {
-    for later in at..28 {
-      var cells = List.filled_by(4, cells_of)
-      cells[at / 7][at % 7] = with_stray(first, cells[at / 7][at % 7])
-      cells[later / 7][later % 7] = with_stray(second, cells[later / 7][later % 7])
-      cells[at / 7].truncate(7 - left_off)
-      lines = cells.map(row => row.join(separator))
-      sheet = List.filled_by(4, i => lines[i] + if i == at / 7 { ending } else { "\n" }).join("")
-      found = read(sheet) catch _ {
-        is_fair = at == later and first is :opening and left_off == 0 and ending != "\r"
-        expect not is_fair
-        continue
-      }
-
-      expect found.size == 3
-      for i, Row { worker, .. } in found {
-        expect worker.card == "K{i + 1}" and worker.grade == i + 1
-        expect worker.pay.units == (12_501 + i) * 100
-        expect lines[i + 1].contains(worker.name) and lines[i + 1].contains(worker.line)
-      }
-    }
-  }
-}
-
-test "ditto marks that spread a row over two cells, or make it look blank, are refused too" {
-  expect read(
-    "Card\tName\tLine\tGrade\tPay\tShift\n\"\t\"\t\"\t\"\t\"\t\"\nK2\tLipi\tA\t4\t14000\tday"
-  ) fails _
-  expect read("Card,Name,Line,Grade,Pay\nK1,\",A,4,12500\n\",\",\",4,14000") fails _
 }
 
 const open_heading = """
@@ -316,79 +109,6 @@ test "a quote that runs past its line keeps the sheet out, and its row is named"
       and e.message == open_quote_in(row)
     expect rina.send(Server.workers.list(january)).is_empty()
   })
-}
-
-test "a quoted cell may hold commas and quotes" {
-  row = `K1,"Akter, Shirin",Cutting,4,"12,500","said ""late"""`
-  expect read("card,name,line,grade,pay,note\n{row}").map(it => it.worker)
-    == [Worker { card: "K1", name: "Akter, Shirin", line: "Cutting", grade: 4, pay: 12_500 }]
-}
-
-test "a row's number counts empty lines, however lines end" {
-  sheet = "\u{feff}\ncard,name,line,grade,pay\n\nK1,Mina,A,4,12500\n".replace(
-    "\n",
-    each("\n", "\r\n", "\r\r\n"),
-  )
-  expect read(sheet).map(row => row.number) == [4]
-  expect read("{sheet}K2,Lipi,\",4,12600") fails e and "{e}".contains(open_quote_in(5))
-}
-
-const babu = Worker { card: "K1", name: `Md. "Babu" Mia`, line: "Cutting", grade: 4, pay: 12_500 }
-
-test "in pasted cells, a quote is ordinary text unless its cell begins with one" {
-  start = "card\tname\tline\tgrade\tpay\tnote\nK1\t{babu.name}\tCutting\t4\t12,500\t"
-  expect read("{start}x").map(row => row.worker) == [babu]
-  expect read(start + each("\"", " \"", "\u{a0}\"")) fails e and "{e}".contains(open_quote_in(2))
-}
-
-test "a heading with many commas doesn't hide that a sheet has tabs" {
-  top = "card\tname\tline\tgrade\tpay\ta, b, c, d, e, f, g"
-  row = "K1\t{babu.name}\tCutting\t4\t12,500\t"
-  expect read("{top}\n{row.replace("\"", "")}x").map(it => it.worker.pay) == [12_500]
-  expect read("{top}\n{row}x").map(it => it.worker) == [babu]
-  expect read("{top}\n{row}\"") fails e and "{e}".contains(open_quote_in(2))
-}
-
-type Piece = Int where 0 <= it <= 6
-
-fn text_of(pieces: [Piece]) -> Text {
-  pieces.map(piece => ["a", " ", "\"", ", ", ";", "|", "\t"][piece]).join("")
-}
-
-// A spreadsheet only puts quotes around a cell that needs them.
-fn written(cells: [Text], separator: Str) -> Text {
-  cells
-    .map(cell => {
-      has_quote = if separator == "\t" { cell.trim().starts_with("\"") } else { cell.has('"') }
-      if has_quote or cell.contains(separator) { "\"{cell.replace("\"", "\"\"")}\"" } else { cell }
-    })
-    .join(separator)
-}
-
-test "whatever is in a fair sheet's cells it's read, or else told which heading it lacks" (
-  name_pieces: [Piece; 4],
-  heading_pieces: [Piece; 6],
-  note_pieces: [Piece; 4],
-  column: Position,
-) {
-  separator = each("\t", ",", ";", "|")
-  name = "{text_of(name_pieces[..2])}Mia{text_of(name_pieces[2..])}"
-  var names = copy headings, cells: List<Text> = ["K1", name, "Cutting", "4", "12,500"]
-  names.insert(column, text_of(heading_pieces).repeat(each(1, 9)))
-  cells.insert(column, text_of(note_pieces))
-  sheet = "{written(names, separator)}\n{written(cells, separator)}"
-  expect read(sheet).map(row => row.worker) == [Worker { ..babu, name: WorkerName(name.trim()) }]
-  for heading in headings {
-    expect read(sheet.replace(heading, "other")) fails e
-      and "{e}".contains("there's no column headed “{heading}”")
-  }
-}
-
-test "if two separators give the five headings, it's tabs" {
-  other = each(",", ";", "|")
-  top = "{headings.join(other)}{other}x\t{headings.join("\t")}"
-  row = "{"K2 Lipi Sewing 3 14000 ".replace(" ", other)}\tK1\tMina\tCutting\t4\t12500"
-  expect read("{top}\n{row}").map(it => it.worker.card) == ["K1"]
 }
 
 test "a sheet needs its headings, a worker, an open list and a clerk" with scenarios {

@@ -1,0 +1,196 @@
+const five_headings: List<Text> = ["card", "name", "line", "grade", "pay"]
+
+fn open_quote_in(row: Int) -> BadRow {
+  BadRow(row, "a quotation mark isn't closed on that line. Remove the ditto mark or line break")
+}
+
+// ## Other columns
+
+test "a sheet may have two other columns with one heading" {
+  sheet =
+    "Card,Name,Line,Grade,Hours,Amount,Hours,Amount,Pay\nK7,Mina,Sewing,4,208,12500,2,240,12740"
+  expect read_rows(sheet).map(row => row.worker.pay) == [12_740]
+}
+
+type Position = Int where 0 <= it <= 5
+
+type Other = Int where 0 <= it <= 5
+
+data Column { position: Position, heading: Other }
+
+test "no other columns change what's read, but a second Pay is refused" (others: [Column; 4]) {
+  var names: List<Text> = ["Card", "Name", "Line", "Grade", "Pay"]
+  var cells: List<Text> = ["K7", "Mina", "Sewing", "4", "12500"]
+  for other in others {
+    names.insert(other.position, ["", " ", "OT", "ot", "Basic pay", "বোনাস"][other.heading])
+    cells.insert(other.position, "3")
+  }
+
+  (top, row) = (names.join("\t"), cells.join("\t"))
+  expect read_rows("{top}\n{row}").map(it => it.worker)
+    == [Worker { card: "K7", name: "Mina", line: "Sewing", grade: 4, pay: 12_500 }]
+  expect read_rows("{top}\tpay\n{row}\t13000") fails _
+  expect read_rows("{top}\n{row}\t500") fails _
+  expect read_rows("{top}\tNote\n{row}") fails _
+}
+
+// ## Fair sheets
+
+test "a quoted cell may hold commas and quotes" {
+  row = `K1,"Akter, Shirin",Cutting,4,"12,500","said ""late"""`
+  expect read_rows("card,name,line,grade,pay,note\n{row}").map(it => it.worker)
+    == [Worker { card: "K1", name: "Akter, Shirin", line: "Cutting", grade: 4, pay: 12_500 }]
+}
+
+test "a row's number counts empty lines, however lines end" {
+  sheet = "\u{feff}\ncard,name,line,grade,pay\n\nK1,Mina,A,4,12500\n".replace(
+    "\n",
+    each("\n", "\r\n", "\r\r\n"),
+  )
+  expect read_rows(sheet).map(row => row.number) == [4]
+  expect read_rows("{sheet}K2,Lipi,\",4,12600") fails e and e == open_quote_in(5)
+}
+
+const babu = Worker { card: "K1", name: `Md. "Babu" Mia`, line: "Cutting", grade: 4, pay: 12_500 }
+
+test "in pasted cells, a quote is ordinary text unless its cell begins with one" {
+  start = "card\tname\tline\tgrade\tpay\tnote\nK1\t{babu.name}\tCutting\t4\t12,500\t"
+  expect read_rows("{start}x").map(row => row.worker) == [babu]
+  expect read_rows(start + each("\"", " \"", "\u{a0}\"")) fails e and e == open_quote_in(2)
+}
+
+test "a heading with many commas doesn't hide that a sheet has tabs" {
+  top = "card\tname\tline\tgrade\tpay\ta, b, c, d, e, f, g"
+  row = "K1\t{babu.name}\tCutting\t4\t12,500\t"
+  expect read_rows("{top}\n{row.replace("\"", "")}x").map(it => it.worker.pay) == [12_500]
+  expect read_rows("{top}\n{row}x").map(it => it.worker) == [babu]
+  expect read_rows("{top}\n{row}\"") fails e and e == open_quote_in(2)
+}
+
+type Piece = Int where 0 <= it <= 6
+
+fn text_of(pieces: [Piece]) -> Text {
+  pieces.map(piece => ["a", " ", "\"", ", ", ";", "|", "\t"][piece]).join("")
+}
+
+// A spreadsheet only puts quotes around a cell that needs them.
+fn written(cells: [Text], separator: Str) -> Text {
+  cells
+    .map(cell => {
+      has_quote = if separator == "\t" { cell.trim().starts_with("\"") } else { cell.has('"') }
+      if has_quote or cell.contains(separator) { "\"{cell.replace("\"", "\"\"")}\"" } else { cell }
+    })
+    .join(separator)
+}
+
+test "whatever is in a fair sheet's cells it's read, or else told which heading it lacks" (
+  name_pieces: [Piece; 4],
+  heading_pieces: [Piece; 6],
+  note_pieces: [Piece; 4],
+  column: Position,
+) {
+  separator = each("\t", ",", ";", "|")
+  name = "{text_of(name_pieces[..2])}Mia{text_of(name_pieces[2..])}"
+  var names = copy five_headings, cells: List<Text> = ["K1", name, "Cutting", "4", "12,500"]
+  names.insert(column, text_of(heading_pieces).repeat(each(1, 9)))
+  cells.insert(column, text_of(note_pieces))
+  sheet = "{written(names, separator)}\n{written(cells, separator)}"
+  expect read_rows(sheet).map(row => row.worker)
+    == [Worker { ..babu, name: WorkerName(name.trim()) }]
+  for heading in five_headings {
+    expect read_rows(sheet.replace(heading, "other")) fails e
+      and e.reason == "there's no column headed “{heading}”"
+  }
+}
+
+test "if two separators give the five headings, it's tabs" {
+  other = each(",", ";", "|")
+  top = "{five_headings.join(other)}{other}x\t{five_headings.join("\t")}"
+  row = "{"K2 Lipi Sewing 3 14000 ".replace(" ", other)}\tK1\tMina\tCutting\t4\t12500"
+  expect read_rows("{top}\n{row}").map(it => it.worker.card) == ["K1"]
+}
+
+// ## Stray quotes
+
+test "two ditto marks in pasted cells don't give one worker the next one's pay" {
+  sheet = "Card\tName\tLine\tGrade\tPay\nK1\tMina\t\"\t4\t12500\nK2\tLipi\t\"\t3\t14000"
+  expect read_rows(sheet) fails _
+}
+
+type RowIndex = Int where 0 <= it <= 2
+
+data Ditto { row: RowIndex, column: Position }
+
+test "wherever stray quotes are, a sheet is refused or has every worker's own pay" (
+  dittos: [Ditto?; 6],
+) {
+  separator = each("\t", ",", ";")
+  var cells = List.filled_by(3, i => "K{i} Mina A 4 1250{i} day".words().list().map(it => Text(it)))
+  for ditto in dittos {
+    if ditto is some(at) { cells[at.row][at.column] = "\"" }
+  }
+
+  lines = ["Card Name Line Grade Pay Shift".replace(" ", separator)]
+    + cells.map(row => row.join(separator))
+  found = read_rows(lines.join("\n")) catch _ {
+    expect dittos.any(ditto => ditto is not none)
+    return
+  }
+
+  expect found.map(row => (Text(row.worker.card), row.worker.pay))
+    == [("K0", 12_500), ("K1", 12_501), ("K2", 12_502)]
+}
+
+// A quote may take a cell's place, or come before or after it.
+type Stray = ditto | spaced | opening | closing
+
+table with_stray(stray: Stray, cell: Str) -> Text {
+  :ditto   | _ => "\""
+  :spaced  | _ => " \" "
+  :opening | _ => "\"{cell}"
+  :closing | _ => "{cell}\""
+}
+
+fn cells_of(row: Int) -> List<Text> {
+  if row == 0 {
+    return ["card", "name", "line", "grade", "pay", "note", "bank"]
+  }
+
+  ["K{row}", "Name {row}", "Line {row}", "{row}", "1250{row}", "Note {row}", "Bank {row}"]
+}
+
+// This puts two quotes in every pair of cells, among the headings too, and both in each cell. The
+// first one's row may leave off its last cell.
+test "an import has every worker, each from their own row, or nobody" {
+  (separator, ending, left_off) = (each("\t", ","), each("\n", "\r\n", "\r"), each(0, 1))
+  (first, second) = each((Stray.ditto, Stray.ditto), (:spaced, :ditto), (:opening, :closing))
+  for at in 0..28 {
+    for later in at..28 {
+      var cells = List.filled_by(4, cells_of)
+      cells[at / 7][at % 7] = with_stray(first, cells[at / 7][at % 7])
+      cells[later / 7][later % 7] = with_stray(second, cells[later / 7][later % 7])
+      cells[at / 7].truncate(7 - left_off)
+      lines = cells.map(row => row.join(separator))
+      sheet = List.filled_by(4, i => lines[i] + if i == at / 7 { ending } else { "\n" }).join("")
+      found = read_rows(sheet) catch _ {
+        is_fair = at == later and first is :opening and left_off == 0 and ending != "\r"
+        expect not is_fair
+        continue
+      }
+
+      expect found.size == 3
+      for i, Row { worker, .. } in found {
+        expect worker.card == "K{i + 1}" and worker.grade == i + 1
+        expect worker.pay.units == (12_501 + i) * 100
+        expect lines[i + 1].contains(worker.name) and lines[i + 1].contains(worker.line)
+      }
+    }
+  }
+}
+
+test "ditto marks that spread a row over two cells, or make it look blank, are refused too" {
+  expect read_rows(
+    "Card\tName\tLine\tGrade\tPay\tShift\n\"\t\"\t\"\t\"\t\"\t\"\nK2\tLipi\tA\t4\t14000\tday"
+  ) fails _
+  expect read_rows("Card,Name,Line,Grade,Pay\nK1,\",A,4,12500\n\",\",\",4,14000") fails _
+}
