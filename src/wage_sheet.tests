@@ -90,23 +90,31 @@ const dittoed_note = """
   K3,Lipi,Cutting,4,12700,",DBBL
   """
 
-fn open_quote_in(row: Int) -> Text {
-  "Nobody was added, because of row {row}: a quotation mark isn't closed on that line. Remove the ditto mark or line break."
-}
+const open_quote = "a quotation mark isn't closed on that line. Remove the ditto mark or line break"
 
-test "a quote that runs past its line keeps the sheet out, and its row is named" with scenarios {
-  (sheet, row): (Text, Int) = each(
-    (dittoed_line, 3),
-    (dittoed_note, 3),
-    (open_heading, 1),
-    (open_heading.replace(",", "\t").replace("Remarks", ""), 1),
-    ("card,name,line,grade,pay,note\nK1,Rina,Cutting,4,12500,\"late\ntwice\"", 2),
+// sheet/rows.tests tries stray quotes everywhere. Most of these once lost a worker, or gave one the
+// next one's pay.
+test "ditto marks and quotes that run past their line keep the sheet out, and the row is named"
+    with scenarios {
+  (sheet, row, reason): (Text, Int, Str) = each(
+    (dittoed_line, 3, open_quote),
+    (dittoed_note, 3, open_quote),
+    (open_heading, 1, open_quote),
+    (open_heading.replace(",", "\t").replace("Remarks", ""), 1, open_quote),
+    ("card,name,line,grade,pay,note\nK1,Rina,Cutting,4,12500,\"late\ntwice\"", 2, open_quote),
+    ("Card\tName\tLine\tGrade\tPay\nK1\tMina\t\"\t4\t12500\nK2\tLipi\t\"\t3\t14000", 2, open_quote),
+    ("Card,Name,Line,Grade,Pay\nK1,\",A,4,12500\n\",\",\",4,14000", 2, open_quote),
+    (
+      "Card\tName\tLine\tGrade\tPay\tShift\n\"\t\"\t\"\t\"\t\"\t\"\nK2\tLipi\tA\t4\t14000\tday",
+      2,
+      "it has a different number of cells than the headings",
+    ),
   )
   play(() => {
     rina = new_clerk()
     start_with(rina, january, [])
     expect rina.send(Server.wage_sheet.add(january, sheet)) fails e
-      and e.message == open_quote_in(row)
+      and e.message == "Nobody was added, because of row {row}: {reason}."
     expect rina.send(Server.workers.list(january)).is_empty()
   })
 }
@@ -126,6 +134,8 @@ test "a sheet needs its headings, a worker, an open list and a clerk" with scena
       and e.kind is :forbidden
   })
 }
+
+// ## Through the page
 
 test "a clerk pastes some cells, and then drops a file" with scenarios, test_tabs {
   play(() => {

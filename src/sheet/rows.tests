@@ -111,34 +111,27 @@ test "if two separators give the five headings, it's tabs" {
 }
 
 // ## Stray quotes
+//
+// Wherever they are, a sheet is refused or has every worker from their own row. The first test
+// tries any two, of any kind, and the second draws more ditto marks at once. wage_sheet.tests has
+// the sheets that once lost a worker, with what the clerk is told.
 
-test "two ditto marks in pasted cells don't give one worker the next one's pay" {
-  sheet = "Card\tName\tLine\tGrade\tPay\nK1\tMina\t\"\t4\t12500\nK2\tLipi\t\"\t3\t14000"
-  expect read_rows(sheet) fails _
+// The headings and three workers, in seven columns.
+fn fair_cells() -> List<List<Text>> {
+  List.filled_by(4, row => if row == 0 {
+    five_headings + ["note", "bank"]
+  } else {
+    ["K{row}", "Name {row}", "Line {row}", "{row}", "1250{row}", "Note {row}", "Bank {row}"]
+  })
 }
 
-type RowIndex = Int where 0 <= it <= 2
-
-data Ditto { row: RowIndex, column: Position }
-
-test "wherever stray quotes are, a sheet is refused or has every worker's own pay" (
-  dittos: [Ditto?; 6],
-) {
-  separator = each("\t", ",", ";")
-  var cells = List.filled_by(3, i => "K{i} Mina A 4 1250{i} day".words().list().map(it => Text(it)))
-  for ditto in dittos {
-    if ditto is some(at) { cells[at.row][at.column] = "\"" }
+fn expect_own_rows(found: [Row], lines: [Text]) {
+  expect found.size == 3
+  for i, Row { worker, .. } in found {
+    expect worker.card == "K{i + 1}" and worker.grade == i + 1
+    expect worker.pay.units == (12_501 + i) * 100
+    expect lines[i + 1].contains(worker.name) and lines[i + 1].contains(worker.line)
   }
-
-  lines = ["Card Name Line Grade Pay Shift".replace(" ", separator)]
-    + cells.map(row => row.join(separator))
-  found = read_rows(lines.join("\n")) catch _ {
-    expect dittos.any(ditto => ditto is not none)
-    return
-  }
-
-  expect found.map(row => (Text(row.worker.card), row.worker.pay))
-    == [("K0", 12_500), ("K1", 12_501), ("K2", 12_502)]
 }
 
 // A quote may take a cell's place, or come before or after it.
@@ -151,22 +144,14 @@ table with_stray(stray: Stray, cell: Str) -> Text {
   :closing | _ => "{cell}\""
 }
 
-fn cells_of(row: Int) -> List<Text> {
-  if row == 0 {
-    return ["card", "name", "line", "grade", "pay", "note", "bank"]
-  }
-
-  ["K{row}", "Name {row}", "Line {row}", "{row}", "1250{row}", "Note {row}", "Bank {row}"]
-}
-
 // This puts two quotes in every pair of cells, among the headings too, and both in each cell. The
 // first one's row may leave off its last cell.
-test "an import has every worker, each from their own row, or nobody" {
+test "with any two stray quotes, a sheet is refused or has every worker's own row" {
   (separator, ending, left_off) = (each("\t", ","), each("\n", "\r\n", "\r"), each(0, 1))
   (first, second) = each((Stray.ditto, Stray.ditto), (:spaced, :ditto), (:opening, :closing))
   for at in 0..28 {
     for later in at..28 {
-      var cells = List.filled_by(4, cells_of)
+      var cells = fair_cells()
       cells[at / 7][at % 7] = with_stray(first, cells[at / 7][at % 7])
       cells[later / 7][later % 7] = with_stray(second, cells[later / 7][later % 7])
       cells[at / 7].truncate(7 - left_off)
@@ -178,19 +163,25 @@ test "an import has every worker, each from their own row, or nobody" {
         continue
       }
 
-      expect found.size == 3
-      for i, Row { worker, .. } in found {
-        expect worker.card == "K{i + 1}" and worker.grade == i + 1
-        expect worker.pay.units == (12_501 + i) * 100
-        expect lines[i + 1].contains(worker.name) and lines[i + 1].contains(worker.line)
-      }
+      expect_own_rows(found, lines)
     }
   }
 }
 
-test "ditto marks that spread a row over two cells, or make it look blank, are refused too" {
-  expect read_rows(
-    "Card\tName\tLine\tGrade\tPay\tShift\n\"\t\"\t\"\t\"\t\"\t\"\nK2\tLipi\tA\t4\t14000\tday"
-  ) fails _
-  expect read_rows("Card,Name,Line,Grade,Pay\nK1,\",A,4,12500\n\",\",\",4,14000") fails _
+type WorkerRow = Int where 1 <= it <= 3
+type AnyColumn = Int where 0 <= it <= 6
+
+test "with up to six ditto marks, a sheet is refused or has every worker's own row" (
+  dittos: [(WorkerRow, AnyColumn)?; 6],
+) {
+  var cells = fair_cells()
+  for (row, column) in dittos.filter_map(it => it) { cells[row][column] = "\"" }
+  separator = each("\t", ",", ";")
+  lines = cells.map(row => row.join(separator))
+  found = read_rows(lines.join("\n")) catch _ {
+    expect dittos.any(ditto => ditto is not none)
+    return
+  }
+
+  expect_own_rows(found, lines)
 }
