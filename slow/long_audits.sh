@@ -1,6 +1,6 @@
 #!/bin/sh
 # Measures the limits in README.md: three years of monthly reports in two factories, two ordinary
-# audits of three years, and then two tangled ones. It takes about an hour, so the gate doesn't
+# audits of three years, and then three tangled ones. It takes about an hour, so the gate doesn't
 # run it.
 set -e
 cd "$(dirname "$0")/.."
@@ -18,5 +18,6 @@ run "$project/slow/monthly_reports.py" 5000 40
 run "$project/slow/monthly_reports.py" 5000 40 busy
 run "$project/slow/ordinary_audit.py" 1200 20
 run "$project/slow/ordinary_audit.py" 5000 40
+run "$project/slow/tangled_audit.py" 5000 40 12
 run "$project/slow/tangled_audit.py" 1200 20 36
 run "$project/slow/tangled_audit.py" 5000 120 3

@@ -1,28 +1,32 @@
 #!/usr/bin/env python3
 """Asks the built server about random halves of the lines, until the desk gives up on a question.
 
-This measures README.md's limits. Pass the numbers of workers, lines and months.
+This measures README.md's limits. It stops by itself after 3,000 questions.
 """
+import argparse
 import json
+import os
 import random
 import sys
 import time
 import urllib.error
 
-from ordinary_audit import GRADES, LINES, MONTHS, make_sheets
-from ordinary_audit import invite_auditor, lock, running_server, sign_in, wait_for
+sys.path.insert(0, os.path.join(os.path.dirname(__file__), "..", "test"))
+from harness.factories import GRADES, THREE_YEARS, line_names, ordinary_sheets
+from harness.server import invite_auditor, lock, running_server
 
-with running_server():
+
+def audit(admin, worker_count, all_lines, months):
     rng = random.Random(1)
-    sheets, months = make_sheets(rng), MONTHS[: int(sys.argv[3])]
-    admin = wait_for(lambda: sign_in("admin@example.com"))
+    sheets = ordinary_sheets(rng, worker_count, all_lines)
     for month in months:
         lock(admin, month, sheets[month])
 
     auditor = invite_auditor(admin)
     slowest = 0
     for count in range(1, 3001):
-        lines, grades = rng.sample(LINES, len(LINES) // 2), rng.sample(GRADES, rng.randint(1, 4))
+        lines = rng.sample(all_lines, len(all_lines) // 2)
+        grades = rng.sample(GRADES, rng.randint(1, 4))
         ticked = {"month": rng.choice(months), "lines": lines, "grades": grades}
         started = time.monotonic()
         try:
@@ -37,3 +41,17 @@ with running_server():
         if count % 100 == 0:
             print(f"{count} questions, up to {slowest:.2f} s.")
     print(f"The slowest that it decided took {slowest:.2f} s.")
+
+
+def main():
+    parser = argparse.ArgumentParser(description=__doc__)
+    parser.add_argument("workers", type=int)
+    parser.add_argument("lines", type=int)
+    parser.add_argument("months", type=int, choices=range(1, 37), metavar="months")
+    options = parser.parse_args()
+    with running_server() as admin:
+        audit(admin, options.workers, line_names(options.lines), THREE_YEARS[: options.months])
+
+
+if __name__ == "__main__":
+    main()

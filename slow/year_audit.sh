@@ -9,4 +9,4 @@ folder=$(mktemp -d)
 trap 'rm -rf "$folder"' EXIT
 cd "$folder"
 export PROGRAM="$project/tmp/main" PORT="${PORT:-8090}"
-URL="http://127.0.0.1:$PORT" "$project/test/large_factory.py" 2700 year
+URL="http://127.0.0.1:$PORT" "$project/test/large_factory.py" --questions 2700 --months 12
