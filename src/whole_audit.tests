@@ -46,6 +46,7 @@ test "a report and the history each name a question's group, and compare it as t
     tab = ann.open_tab("/reports/2026-03/full")
     expect tab.texts(css(".shortfalls button")) == ["Grade 4", "Sewing, grade 4"]
     expect tab.texts(css(".shortfalls b")) == ["Short by Tk 200.00", "Short by Tk 200.00"]
+    expect tab.texts(css(".report tfoot th")) == ["All lines"]
     expect downloaded(tab) == [
       "1|March 2026|All lines|All grades|4|Answered|53400.00|13350.00|No minimum for grades 2, 3|",
       "2|March 2026|All lines|Grade 2|1|Refused||||",
@@ -58,6 +59,9 @@ test "a report and the history each name a question's group, and compare it as t
       "5|March 2026|Sewing|Grades 2, 3|2|Answered|28200.00|14100.00|No minimum for grades 2, 3|",
     ]
 
+    tab.resize(360, 740)
+    expect tab.texts(css(".report tbody .grades"))
+      == ["Grade 2", "Grade 3", "Grade 4", "Rest: grades 2, 3", "All grades"]
     tab.click("28,200.00: The rest of Sewing (grades 2, 3)")
     expect compare_in(tab) == [
       "January 2026 | 4 | Tk 57,200.00 | Tk 14,300.00",

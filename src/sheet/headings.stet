@@ -47,7 +47,8 @@ fn count_headings(top: TextLine, separator: csv.Separator) -> Int {
 }
 
 // The sheet will be refused, and the separator that comes nearest gives the right reason. A quote
-// or a CR may be that reason, so they're left out here. The space keeps a stray byte order mark.
+// or a CR may be that reason, so they're left out here. The space in front stops the reader from
+// dropping a byte order mark that a quote came before.
 fn nearest_separator(top: TextLine) -> csv.Separator {
   text = " " + top.text.replace("\"", "").replace("\r", " ")
   ([csv.guess_separator(top.text)] + separators).max_by(
