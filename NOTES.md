@@ -8,7 +8,8 @@ Who may do what:
 - A **clerk** keeps and locks the lists and their marks, sees all pay and every auditor's questions,
   and invites and disables auditors. An **admin** also gives out roles, and can load the sample
   factory. Neither asks, compares or previews anything, or sees a minimum, a due or a shortfall.
-- Anyone else sees only the sign-in form. Nobody can create their own account.
+- Anyone else sees only the sign-in form. Each account has its own history, so nobody can create
+  their own.
 
 Questions, which include each part of a report and the earlier half of each comparison:
 - No combination of one account's totals, added, subtracted or scaled, ever gives one worker's pay,
@@ -18,7 +19,8 @@ Questions, which include each part of a report and the earlier half of each comp
   given. A refused question doesn't count against later ones, and there's no cap on questions.
 - No pay and no minimum changes what's refused, a preview, or what a report or a comparison asks.
 - A question is about a locked list. Its total is exactly that month's pay of the workers who are on
-  a ticked line and in a ticked grade.
+  a ticked line and in a ticked grade. A comparison's is of the group that was named, even if several
+  of a report's parts share one answer.
 - Every question that's answered or refused goes in the history under the name of whoever asked it.
   It's never changed, removed or forgotten, even if the account is disabled or its role changes.
 - If a question is too hard to test, the auditor is told so, and nothing else is told or saved.
@@ -38,8 +40,9 @@ Lists:
 - A month has one list, and a card number is on it once. A locked list has each worker once.
 - Nobody locks a list that has changed since they last saw it, and nobody changes, unlocks or deletes
   a locked one.
-- No mark changes who is in a locked list's groups. So a mark is only made or taken back while its
-  new card is on no locked list, and either is a change to each open list with that card.
+- A card number is one worker's for good, and no mark changes who is in a locked list's groups. So a
+  mark is only made or taken back while its new card is on no locked list, and either is a change to
+  each open list with that card.
 - An import adds every worker in the sheet, each from their own row, or adds nobody.
 
 ## Other rules
