@@ -3,7 +3,7 @@
 This web app lets outside auditors check a garment factory's wages without learning what any one worker earns. A clerk enters or imports each month's workers, and locks the list. An auditor ticks lines and grades to ask for that group's total pay. The desk refuses any total that, with their earlier answers from any month, would give away one worker's pay. Both sides see the history.
 
 ## Try it
-You need Stet, and Node 22.15 or later. Run this in the project's folder. It saves in data/, so start without that folder.
+You need Stet, and Node 22.15 or later. Run this in the project's folder. It starts a new desk in data/. A lock is permanent, so remove that folder when you've finished with the sample.
 
     ADMIN_EMAIL=admin@example.com ADMIN_PASSWORD=try-the-wage-desk stet run
 
@@ -48,7 +48,7 @@ These are checked on every call, which fails if the check does:
 
 Everything else is only tested, in part by sending generated factories through the real server and comparing its answers with a plain model's. That includes:
 - **All that the page shows,** all head counts, and which figures and minimums are passed to the sums for dues and changes.
-- That a list holds what the clerk typed, copied, imported or marked, which spellings are one card or line, and who has joined or left.
+- That a list holds what the clerk typed, copied, imported or marked, which spellings are one card or line, who has joined or left, and that only the request to lock a list locks one.
 - The month, group and auditor that are shown with a question, and that a refusal's explanation does leave one worker.
 - That the elimination finds good evidence, and that no question in an ordinary audit is too hard.
 - Which parts a report has, that it shows every total that was given, and that it matches its preview.
